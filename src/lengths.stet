@@ -1,0 +1,33 @@
+// Checks that each row fills its wall exactly.
+import ./findings { Finding, Measure, Part }
+import ./plan { Plan, Room, Row }
+
+pub spec fn adds_up(row: Row, room: Room) -> Bool {
+  total = row.items.sum(item => Int(item.width()))
+  match row.at {
+    :wall(:north) | :wall(:south) => total == room.width
+    :wall(:east) | :wall(:west) => total == room.depth
+    :island(island) => total == island.length
+  }
+}
+
+pub fn check_lengths(plan: Plan) -> List<Finding> {
+  claim result.is_empty() == every row in plan.rows { adds_up(row, plan.room) }
+  claim every finding in result { finding.rule == :length }
+
+  plan.rows.filter_map(row => check_row(row, plan.room))
+}
+
+fn check_row(row: Row, room: Room) -> Finding? {
+  claim (result is none) == adds_up(row, room)
+  claim if result is some(finding) { finding.rule == :length }
+
+  needed = match row.at {
+    :wall(side) => if side is :north | :south { room.width } else { room.depth }
+    :island(island) => island.length
+  }
+
+  found = row.items.sum(item => Int(item.width()))
+  if found == needed { return none }
+  Finding { rule: :length, subject: Part { item: row.name }, measure: Measure { needed, found } }
+}

@@ -1,0 +1,43 @@
+// kitchen-check [FILE]
+//
+// Reads a plan from the named file, or from standard input, and prints the judgment of it.
+import cli
+import io
+import system
+import ./findings { Verdict }
+import ./kitchen
+import ./plan { read_plan }
+import ./report
+
+// Judges a kitchen plan. Exits with 0 if it's sound, 3 if it's awkward and 4 if it's unbuildable.
+data Options { file: cli.File? }
+
+Options is cli.Cli { file as "FILE" }
+
+const lost_output: u8 = 1
+const bad_input: u8 = 2
+
+table exit_code(verdict: Verdict) -> u8 {
+  :sound       => 0
+  :awkward     => 3
+  :unbuildable => 4
+}
+
+fn judge_file(file: cli.File?) -> kitchen.Judgment {
+  reader = io.reader_or_stdin(file?.path())
+  kitchen.judge(read_plan(reader.read_all()))
+}
+
+fn report_error(code: u8, message: Str) -> u8 {
+  io.report(code, "kitchen-check: {system.unquoted_line(message)}")
+}
+
+fn main() -> u8 {
+  options = cli.read<Options>("kitchen-check") catch e { return cli.report(e) }
+  judgment = judge_file(options.file) catch e { return report_error(bad_input, "{e}") }
+  io.with_stdout(print => print(report.report_text(judgment))) catch e {
+    return report_error(lost_output, "the output is incomplete: {e}")
+  }
+
+  exit_code(judgment.verdict)
+}

@@ -1,0 +1,39 @@
+// Puts a judgment into words for the carpenter.
+import ./findings { Finding, Measure, Part }
+import ./kitchen { Judgment }
+
+pub fn report_text(judgment: Judgment) -> Text {
+  var text = "The plan is {judgment.verdict.name}.\n"
+  text += section("Must be fixed", judgment.findings.map(describe))
+  text
+}
+
+fn section(title: Str, lines: [Text]) -> Text {
+  if lines.is_empty() { return "" }
+  "\n{title}:\n" + lines.map(line => "- {line}\n").join("")
+}
+
+pub fn describe(finding: Finding) -> Text {
+  subject = label(finding.subject)
+  sentence = match finding {
+    Finding { rule: :length, measure: some(measure), .. } =>
+      "{subject} adds up to {found(measure)}, but has to fill {needed(measure)}"
+    else => panic("a finding lacks what its rule reports")
+  }
+
+  "{finding.rule.name}: {sentence}"
+}
+
+fn label(part: Part) -> Text {
+  if part.detail.is_empty() { part.item } else { "{part.item} ({part.detail})" }
+}
+
+fn found(measure: Measure) -> Text { amount(measure.found, measure.unit) }
+fn needed(measure: Measure) -> Text { amount(measure.needed, measure.unit) }
+
+fn amount(number: Int, unit: findings.Unit) -> Text {
+  match unit {
+    :mm => "{number} mm"
+    :degrees => "{number}°"
+  }
+}
