@@ -3,6 +3,7 @@
 // A guideline makes a plan awkward. Any other rule makes it unbuildable.
 pub table Rule | is_guideline: Bool {
   length       | false
+  overlap      | false
 }
 
 pub type Verdict = sound | awkward | unbuildable
@@ -15,6 +16,37 @@ pub type Unit = mm | degrees
 pub data Measure { needed: Int, found: Int, unit: Unit = :mm }
 
 pub data Finding { rule: Rule, subject: Part, other: Part? = none, measure: Measure? = none }
+
+// How far the finding is from being put right.
+pub fn Finding.shortfall(self) -> Int {
+  if @measure is some(measure) { (measure.needed - measure.found).abs() } else { 0 }
+}
+
+// Whether two findings are about the same trouble, though perhaps not to the same degree.
+pub fn Finding.is_like(self, other: Finding) -> Bool {
+  @rule == other.rule and @subject == other.subject and @other?.item == other.other?.item
+}
+
+// Keeps the worst of the findings that are alike, so that a drawer that would hit both the oven's
+// handle and its side is reported once.
+pub fn worst_of(findings: [Finding]) -> List<Finding> {
+  claim every finding in findings {
+    any kept in result { kept.is_like(finding) }
+  }
+
+  claim every kept in result { findings.has(kept) }
+
+  var worst = List<Finding>()
+  for finding in findings {
+    if worst.find_where(kept => kept.is_like(finding)) is some(at) {
+      if finding.shortfall() > worst[at].shortfall() { worst[at] = finding }
+    } else {
+      worst.push(finding)
+    }
+  }
+
+  worst
+}
 
 pub fn verdict_of(findings: [Finding]) -> Verdict {
   if findings.any(finding => not finding.rule.is_guideline) { return :unbuildable }

@@ -1,11 +1,14 @@
 // The library's way in: judges a plan.
-import ./findings { Finding, Verdict, verdict_of }
+import ./collisions
+import ./findings { Finding, Verdict, verdict_of, worst_of }
+import ./layout { lay_out }
 import ./lengths
 import ./plan { Plan }
 
 pub data Judgment { verdict: Verdict, findings: List<Finding> }
 
 pub fn judge(plan: Plan) -> Judgment {
-  findings = lengths.check_lengths(plan)
+  layout = lay_out(plan)
+  findings = worst_of(lengths.check_lengths(plan) + collisions.check_overlaps(layout))
   Judgment { verdict: verdict_of(findings), findings }
 }

@@ -14,12 +14,24 @@ pub type Name = Text
 
 pub type Compass = north | east | south | west
 
-pub data Plan { room: Room, rows: List<Row> }
+pub data Plan { room: Room, rows: List<Row>, fixtures: List<Fixture> = [] }
 
 pub Plan is Json
 
 // The north and south walls are `width` long, and the east and west walls are `depth` long.
 pub data Room { width: Length, depth: Length, height: Length }
+
+// Something that's already there, such as a chimney breast or a radiator. Its northwest corner is
+// `x` from the west wall and `y` from the north one. With no top, it reaches the ceiling.
+pub data Fixture {
+  name: Name,
+  x: Distance,
+  y: Distance,
+  width: Length,
+  depth: Length,
+  bottom: Distance = 0,
+  top: Length? = none,
+}
 
 // Items that stand side by side, from left to right. A wall may have several rows, such as one of
 // base cabinets and one of wall cabinets. Its heights and depth apply to items that give none.
@@ -29,8 +41,12 @@ pub data Row {
   bottom: Distance = 0,
   top: Length,
   depth: Length,
+  countertop: Countertop? = none,
   items: List<Item>,
 } where bottom < top, "the top must be above the bottom"
+
+// It lies on the row's top, and sticks out by `overhang` at the front.
+pub data Countertop { thickness: Length, overhang: Distance = 0 }
 
 pub type Position = wall(Compass) | island(Island)
 
@@ -42,10 +58,27 @@ pub type Item = cabinet(Cabinet) | appliance(Appliance) | filler(Filler) | gap(G
 
 pub Item is Json { tag = :member("type") }
 
-pub data Cabinet { name: Name, width: Length }
-pub data Appliance { name: Name, width: Length }
+// Its depth is measured to the face of its shut doors, without their handles.
+pub data Cabinet {
+  name: Name,
+  width: Length,
+  bottom: Distance? = none,
+  top: Length? = none,
+  depth: Length? = none,
+}
+
+pub data Appliance {
+  name: Name,
+  width: Length,
+  bottom: Distance? = none,
+  top: Length? = none,
+  depth: Length? = none,
+  setback: Distance = 0,  // how far its back stands from the back of the row
+  covered: Bool = true,   // whether the countertop runs over it, if it's low enough
+}
+
 pub data Filler { width: Length }
-pub data Gap { width: Length }
+pub data Gap { width: Length, covered: Bool = false }
 
 pub fn Item.width(self) -> Length {
   match self {
@@ -54,6 +87,28 @@ pub fn Item.width(self) -> Length {
     :filler(filler) => filler.width
     :gap(gap) => gap.width
   }
+}
+
+pub fn Item.name(self) -> Name? {
+  match self {
+    :cabinet(cabinet) => cabinet.name
+    :appliance(appliance) => appliance.name
+    :filler(_) | :gap(_) => none
+  }
+}
+
+// Every name that the plan gives to something.
+pub fn Plan.names(self) -> List<Text> {
+  var names = List<Text>()
+  for fixture in @fixtures { names.push(fixture.name) }
+  for row in @rows {
+    names.push(row.name)
+    for item in row.items {
+      if item.name() is some(name) { names.push(name) }
+    }
+  }
+
+  names
 }
 
 // Reads a plan from JSON. An unknown field is refused, so that a misspelled one can't go unchecked.

@@ -18,6 +18,8 @@ pub fn describe(finding: Finding) -> Text {
   sentence = match finding {
     Finding { rule: :length, measure: some(measure), .. } =>
       "{subject} adds up to {found(measure)}, but has to fill {needed(measure)}"
+    Finding { rule: :overlap, other: some(other), measure: some(measure), .. } =>
+      "{subject} runs {found(measure)} into {label(other)}"
     else => panic("a finding lacks what its rule reports")
   }
 

@@ -1,0 +1,164 @@
+// Works out where everything in a plan stands. The checks look only at the result.
+import ./findings { Part }
+import ./plan { Appliance, Cabinet, Compass, Fixture, Item, Plan, Room, Row }
+import ./space { Block, Facing, Frame, Span }
+
+// A plan that contradicts itself, and so can't be judged.
+pub data Mistake { item: Text, problem: Problem }
+
+pub table Problem | message: Str {
+  repeated_name   | "another item has this name"
+  upside_down     | "a top must be above its bottom"
+  outside_room    | "a fixture must be inside the room"
+}
+
+Mistake is Shown {
+  fn text(self) -> Text { "{@item}: {@problem.message}" }
+}
+
+// `building` is a wall, the floor, the ceiling or a fixture.
+pub type Kind = building | body | countertop
+
+// Something that's in the way while every door and drawer is shut.
+pub data Solid { part: Part, kind: Kind, block: Block }
+
+pub data Layout { solids: List<Solid> = [] }
+
+pub fn lay_out(plan: Plan) -> Layout {
+  var layout = Layout { solids: shell(plan.room) }
+  check_names(layout.solids.map(solid => solid.part.item) + plan.names())
+  for fixture in plan.fixtures { layout.add_fixture(fixture, plan.room) }
+  for row in plan.rows { layout.add_row(row, frame_of(row, plan.room)) }
+  layout
+}
+
+fn check_names(names: [Text]) {
+  var seen = Set<Text>()
+  for name in names {
+    if seen.has(name) { fail Mistake { item: name, problem: :repeated_name } }
+    seen.add(name)
+  }
+}
+
+// Walls are so thick that nothing can be placed beyond one.
+const endless = 1 << 50
+
+fn shell(room: Room) -> List<Solid> {
+  all = Span { low: -endless, high: endless }
+  before = Span { low: -endless, high: 0 }
+  [
+    building("north wall", Block { x: all, y: before, z: all }),
+    building("east wall", Block { x: Span { low: room.width, high: endless }, y: all, z: all }),
+    building("south wall", Block { x: all, y: Span { low: room.depth, high: endless }, z: all }),
+    building("west wall", Block { x: before, y: all, z: all }),
+    building("floor", Block { x: all, y: all, z: before }),
+    building("ceiling", Block { x: all, y: all, z: Span { low: room.height, high: endless } }),
+  ]
+}
+
+fn building(name: Str, block: Block) -> Solid {
+  Solid { part: Part { item: name }, kind: :building, block }
+}
+
+fn span(start: Int, size: Int) -> Span { Span { low: start, high: start + size } }
+
+fn heights(item: Str, bottom: Int, top: Int) -> Span {
+  if top <= bottom { fail Mistake { item, problem: :upside_down } }
+  Span { low: bottom, high: top }
+}
+
+fn Layout.add_fixture(edit self, fixture: Fixture, room: Room) {
+  block = Block {
+    x: span(fixture.x, fixture.width),
+    y: span(fixture.y, fixture.depth),
+    z: heights(fixture.name, fixture.bottom, fixture.top else room.height),
+  }
+
+  if block.x.high > room.width or block.y.high > room.depth or block.z.high > room.height {
+    fail Mistake { item: fixture.name, problem: :outside_room }
+  }
+
+  @solids.push(building(fixture.name, block))
+}
+
+fn frame_of(row: Row, room: Room) -> Frame {
+  match row.at {
+    :wall(:north) => Frame { x: 0, y: 0, facing: :south }
+    :wall(:east) => Frame { x: room.width, y: 0, facing: :west }
+    :wall(:south) => Frame { x: room.width, y: room.depth, facing: :north }
+    :wall(:west) => Frame { x: 0, y: room.depth, facing: :east }
+    :island(island) => Frame { x: island.x, y: island.y, facing: facing_of(island.facing) }
+  }
+}
+
+table facing_of(compass: Compass) -> Facing {
+  :north => :north
+  :east  => :east
+  :south => :south
+  :west  => :west
+}
+
+// The stretch of its row that each item takes.
+fn slots(items: [Item]) -> List<Span> {
+  // Items stand edge to edge from the row's left end, each as wide as it was entered.
+  claim result.size == items.size
+  claim every at in 0..items.size {
+    result[at].low == (if at == 0 { 0 } else { result[at - 1].high })
+      and result[at].high == result[at].low + items[at].width()
+  }
+
+  var spans = List<Span>()
+  for item in items { spans.push(span(spans.last()?.high else 0, item.width())) }
+  spans
+}
+
+// An item's place in its row.
+data Slot { frame: Frame, along: Span }
+
+fn Layout.add_row(edit self, row: Row, frame: Frame) {
+  for at, along in slots(row.items) {
+    item = row.items[at]
+    slot = Slot { frame, along }
+    match item {
+      :cabinet(cabinet) => @add_cabinet(cabinet, row, slot)
+      :appliance(appliance) => @add_appliance(appliance, row, slot)
+      :filler(_) => {
+        block = frame.place(along, span(0, row.depth), Span { low: row.bottom, high: row.top })
+        @solids.push(Solid { part: Part { item: row.name, detail: "filler" }, kind: :body, block })
+      }
+      :gap(_) => {}
+    }
+
+    if row.countertop is some(countertop) and is_covered(item, row) {
+      out = span(0, row.depth + countertop.overhang)
+      @solids.push(Solid {
+        part: Part { item: row.name, detail: "countertop" },
+        kind: :countertop,
+        block: frame.place(along, out, span(row.top, countertop.thickness)),
+      })
+    }
+  }
+}
+
+// A countertop stops at anything that's taller than its row.
+fn is_covered(item: Item, row: Row) -> Bool {
+  match item {
+    :cabinet(cabinet) => (cabinet.top else row.top) <= row.top
+    :appliance(appliance) => appliance.covered and (appliance.top else row.top) <= row.top
+    :filler(_) => true
+    :gap(gap) => gap.covered
+  }
+}
+
+fn Layout.add_cabinet(edit self, cabinet: Cabinet, row: Row, slot: Slot) {
+  levels = heights(cabinet.name, cabinet.bottom else row.bottom, cabinet.top else row.top)
+  block = slot.frame.place(slot.along, span(0, cabinet.depth else row.depth), levels)
+  @solids.push(Solid { part: Part { item: cabinet.name }, kind: :body, block })
+}
+
+fn Layout.add_appliance(edit self, appliance: Appliance, row: Row, slot: Slot) {
+  levels = heights(appliance.name, appliance.bottom else row.bottom, appliance.top else row.top)
+  out = span(appliance.setback, appliance.depth else row.depth)
+  block = slot.frame.place(slot.along, out, levels)
+  @solids.push(Solid { part: Part { item: appliance.name }, kind: :body, block })
+}

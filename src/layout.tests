@@ -1,0 +1,63 @@
+import ./samples { base_row, cabinet, gap, room_with }
+
+fn block_of(plan: Plan, name: Str) -> Block {
+  solid = lay_out(plan).solids.first_where(each => each.part.item == name) else panic("no {name}")
+  solid.block
+}
+
+fn footprint(plan: Plan, name: Str) -> (Int, Int, Int, Int) {
+  block = block_of(plan, name)
+  (block.x.low, block.x.high, block.y.low, block.y.high)
+}
+
+test "a row starts at the left of someone who faces its wall" {
+  items = [gap(100), cabinet("a", 500)]
+  expect footprint(room_with([base_row(:north, items)]), "a") == (100, 600, 0, 600)
+  expect footprint(room_with([base_row(:east, items)]), "a") == (3400, 4000, 100, 600)
+  expect footprint(room_with([base_row(:south, items)]), "a") == (3400, 3900, 2400, 3000)
+  expect footprint(room_with([base_row(:west, items)]), "a") == (0, 600, 2400, 2900)
+}
+
+test "an island stands at its back left corner" {
+  at = plan.Position.island(plan.Island { x: 2000, y: 2000, facing: :north, length: 500 })
+  row = Row { name: "island", at, top: 870, depth: 600, items: [cabinet("a", 500)] }
+  expect footprint(room_with([row]), "a") == (1500, 2000, 1400, 2000)
+}
+
+test "a countertop stops at a tall cabinet, an uncovered appliance and a plain gap" {
+  row = base_row(:north, [
+    cabinet("low", 100),
+    :cabinet(Cabinet { name: "tall", width: 100, top: 871 }),
+    :appliance(Appliance { name: "washer", width: 100 }),
+    :appliance(Appliance { name: "cooker", width: 100, covered: false }),
+    :gap(plan.Gap { width: 100, covered: true }),
+  ])
+
+  tops = lay_out(room_with([row])).solids.filter(solid => solid.kind == :countertop)
+  expect tops.map(top => top.block.x.low) == [0, 200, 400]
+  expect tops[0].block == Block { x: span(0, 100), y: span(0, 620), z: span(870, 30) }
+}
+
+test "a plan that contradicts itself is refused" {
+  expect lay_out(room_with([base_row(:north, [cabinet("a", 5), cabinet("a", 5)])])) fails Mistake {
+    item: "a",
+    problem: :repeated_name,
+  }
+
+  expect lay_out(room_with([base_row(:north, [cabinet("floor", 5)])])) fails Mistake {
+    item: "floor",
+    problem: :repeated_name,
+  }
+
+  hanging = Cabinet { name: "a", width: 5, bottom: 870 }
+  expect lay_out(room_with([base_row(:north, [:cabinet(hanging)])])) fails Mistake {
+    item: "a",
+    problem: :upside_down,
+  }
+
+  pipe = Fixture { name: "pipe", x: 3950, y: 0, width: 51, depth: 50 }
+  expect lay_out(Plan { ..room_with([]), fixtures: [pipe] }) fails Mistake {
+    item: "pipe",
+    problem: :outside_room,
+  }
+}

@@ -1,0 +1,92 @@
+// Exact geometry in whole millimeters, for things that are square to the room. x runs east from the
+// west wall, y runs south from the north wall, and z runs up from the floor.
+
+pub type Axis = x | y | z
+
+pub table Direction | axis: Axis | is_positive: Bool {
+  east              | :x         | true
+  west              | :x         | false
+  south             | :y         | true
+  north             | :y         | false
+  up                | :z         | true
+  down              | :z         | false
+}
+
+// The millimeters from `low` up to `high`, without `high` itself.
+pub data Span { low: Int, high: Int }
+
+pub fn Span.size(self) -> Int { @high - @low }
+
+// Spans that only touch don't overlap.
+pub fn Span.overlaps(self, other: Span) -> Bool { max(@low, other.low) < min(@high, other.high) }
+
+pub fn Span.shared_with(self, other: Span) -> Span {
+  Span { low: max(@low, other.low), high: min(@high, other.high) }
+}
+
+pub fn Span.covers(self, other: Span) -> Bool { @low <= other.low and other.high <= @high }
+pub fn Span.shifted(self, step: Int) -> Span { Span { low: @low + step, high: @high + step } }
+fn Span.mirrored(self) -> Span { Span { low: -@high, high: -@low } }
+
+pub data Block { x: Span, y: Span, z: Span }
+
+pub fn Block.span(self, axis: Axis) -> Span {
+  match axis {
+    :x => @x
+    :y => @y
+    :z => @z
+  }
+}
+
+// Whether the cubic millimeter at this place is part of the block.
+pub spec fn holds(block: Block, x: Int, y: Int, z: Int) -> Bool {
+  block.x.low <= x < block.x.high
+    and block.y.low <= y < block.y.high
+    and block.z.low <= z < block.z.high
+}
+
+pub spec fn at_separate_heights(a: Block, b: Block) -> Bool {
+  a.z.high <= b.z.low or b.z.high <= a.z.low
+}
+
+pub fn Block.overlaps(self, other: Block) -> Bool {
+  claim result == any x: Int, y: Int, z: Int { holds(self, x, y, z) and holds(other, x, y, z) }
+  claim if at_separate_heights(self, other) { not result }
+
+  spec x = max(@x.low, other.x.low)
+  spec y = max(@y.low, other.y.low)
+  spec z = max(@z.low, other.z.low)
+  overlaps = @x.overlaps(other.x) and @y.overlaps(other.y) and @z.overlaps(other.z)
+  prove overlaps == (holds(self, x, y, z) and holds(other, x, y, z))
+  overlaps
+}
+
+// How far two overlapping blocks run into each other, by the least of their three axes.
+pub fn Block.overlap_depth(self, other: Block) -> Int {
+  depth = min(@x.shared_with(other.x).size(), @y.shared_with(other.y).size())
+  min(depth, @z.shared_with(other.z).size())
+}
+
+// Where a row stands: its back left corner, and the direction that its fronts look in.
+pub data Frame { x: Int, y: Int, facing: Facing }
+
+pub table Facing | front: Direction | back: Direction | left: Direction | right: Direction {
+  south          | :south           | :north          | :west           | :east
+  west           | :west            | :east           | :north          | :south
+  north          | :north           | :south          | :east           | :west
+  east           | :east            | :west           | :south          | :north
+}
+
+// Finds a block in the room from its place along the row and out from the row's back.
+pub fn Frame.place(self, along: Span, out: Span, heights: Span) -> Block {
+  claim result.z == heights
+
+  (x, y) = match @facing {
+    :south => (along, out)
+    :west => (out.mirrored(), along)
+    :north => (along.mirrored(), out.mirrored())
+    :east => (out, along.mirrored())
+  }
+
+  Block { x: x.shifted(@x), y: y.shifted(@y), z: heights }
+}
