@@ -1,6 +1,6 @@
 // Checks that nothing runs into anything else.
 import ./findings { Finding, Measure }
-import ./layout { Layout, Solid }
+import ./layout { Layout, Mover, Solid }
 
 // Finds things that would have to be in the same place, with everything shut.
 pub fn check_overlaps(layout: Layout) -> List<Finding> {
@@ -24,4 +24,16 @@ pub fn check_overlaps(layout: Layout) -> List<Finding> {
 // The building is as it is, and countertops are joined where they meet.
 fn may_overlap(a: Solid, b: Solid) -> Bool {
   a.kind == b.kind and a.kind is :building | :countertop
+}
+
+// Opens each door and drawer in turn, with everything else shut.
+pub fn check_opening(layout: Layout) -> List<Finding> {
+  layout.movers.flat_map(mover => layout.solids.filter_map(solid => check_contact(mover, solid)))
+}
+
+fn check_contact(mover: Mover, solid: Solid) -> Finding? {
+  found = try mover.sweeps.filter_map(sweep => sweep.first_contact(solid.block)).min()
+  if solid.part == mover.handle { return none }
+  measure = Measure { needed: mover.needs, found, unit: mover.unit }
+  Finding { rule: :blocked, subject: mover.part, other: solid.part, measure }
 }

@@ -4,6 +4,7 @@
 pub table Rule | is_guideline: Bool {
   length       | false
   overlap      | false
+  blocked      | false
 }
 
 pub type Verdict = sound | awkward | unbuildable

@@ -9,6 +9,10 @@ pub data Judgment { verdict: Verdict, findings: List<Finding> }
 
 pub fn judge(plan: Plan) -> Judgment {
   layout = lay_out(plan)
-  findings = worst_of(lengths.check_lengths(plan) + collisions.check_overlaps(layout))
+  findings = worst_of(
+    lengths.check_lengths(plan)
+      + collisions.check_overlaps(layout)
+      + collisions.check_opening(layout)
+  )
   Judgment { verdict: verdict_of(findings), findings }
 }

@@ -1,7 +1,10 @@
 // Works out where everything in a plan stands. The checks look only at the result.
-import ./findings { Part }
-import ./plan { Appliance, Cabinet, Compass, Fixture, Item, Plan, Room, Row }
+part fronts
+
+import ./findings { Part, Unit }
+import ./plan { Appliance, Cabinet, Compass, Fixture, Front, Handle, Item, Plan, Room, Row }
 import ./space { Block, Facing, Frame, Span }
+import ./sweep { Motion, Sweep }
 
 // A plan that contradicts itself, and so can't be judged.
 pub data Mistake { item: Text, problem: Problem }
@@ -10,6 +13,9 @@ pub table Problem | message: Str {
   repeated_name   | "another item has this name"
   upside_down     | "a top must be above its bottom"
   outside_room    | "a fixture must be inside the room"
+  front_outside   | "a door or drawer must be within the item's face"
+  fronts_overlap  | "two of its doors or drawers overlap"
+  handle_outside  | "a handle must be within its door or drawer"
 }
 
 Mistake is Shown {
@@ -17,12 +23,12 @@ Mistake is Shown {
 }
 
 // `building` is a wall, the floor, the ceiling or a fixture.
-pub type Kind = building | body | countertop
+pub type Kind = building | body | countertop | handle
 
 // Something that's in the way while every door and drawer is shut.
 pub data Solid { part: Part, kind: Kind, block: Block }
 
-pub data Layout { solids: List<Solid> = [] }
+pub data Layout { solids: List<Solid>, movers: List<Mover> = [] }
 
 pub fn lay_out(plan: Plan) -> Layout {
   var layout = Layout { solids: shell(plan.room) }
@@ -115,6 +121,10 @@ fn slots(items: [Item]) -> List<Span> {
 // An item's place in its row.
 data Slot { frame: Frame, along: Span }
 
+fn Slot.face(self, out: Int, levels: Span) -> Face {
+  Face { frame: @frame, along: @along, out, levels }
+}
+
 fn Layout.add_row(edit self, row: Row, frame: Frame) {
   for at, along in slots(row.items) {
     item = row.items[at]
@@ -152,8 +162,10 @@ fn is_covered(item: Item, row: Row) -> Bool {
 
 fn Layout.add_cabinet(edit self, cabinet: Cabinet, row: Row, slot: Slot) {
   levels = heights(cabinet.name, cabinet.bottom else row.bottom, cabinet.top else row.top)
-  block = slot.frame.place(slot.along, span(0, cabinet.depth else row.depth), levels)
+  depth = cabinet.depth else row.depth
+  block = slot.frame.place(slot.along, span(0, depth), levels)
   @solids.push(Solid { part: Part { item: cabinet.name }, kind: :body, block })
+  @add_fronts(cabinet.name, cabinet.fronts, slot.face(depth, levels))
 }
 
 fn Layout.add_appliance(edit self, appliance: Appliance, row: Row, slot: Slot) {
@@ -161,4 +173,5 @@ fn Layout.add_appliance(edit self, appliance: Appliance, row: Row, slot: Slot) {
   out = span(appliance.setback, appliance.depth else row.depth)
   block = slot.frame.place(slot.along, out, levels)
   @solids.push(Solid { part: Part { item: appliance.name }, kind: :body, block })
+  @add_fronts(appliance.name, appliance.fronts, slot.face(out.high, levels))
 }

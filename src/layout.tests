@@ -1,4 +1,4 @@
-import ./samples { base_row, cabinet, gap, room_with }
+import ./samples { bar, base_row, cabinet, drawer, gap, room_with }
 
 fn block_of(plan: Plan, name: Str) -> Block {
   solid = lay_out(plan).solids.first_where(each => each.part.item == name) else panic("no {name}")
@@ -60,4 +60,29 @@ test "a plan that contradicts itself is refused" {
     item: "pipe",
     problem: :outside_room,
   }
+}
+
+fn with_fronts(fronts: [Front]) -> Plan {
+  room_with([base_row(:north, [cabinet("a", 600, fronts)])])
+}
+
+test "fronts and handles have to fit where they're put" {
+  front = drawer(100, 400)
+  for wrong in [drawer(100, 871), Front { ..front, left: 600 }, Front { ..front, width: 601 }] {
+    expect lay_out(with_fronts([wrong])) fails Mistake { item: "a", problem: :front_outside }
+  }
+
+  for wrong in [bar(381), Handle { ..bar(200), width: 601 }, Handle { ..bar(200), inset: 41 }] {
+    expect lay_out(with_fronts([drawer(100, 400, wrong)])) fails Mistake {
+      item: "a",
+      problem: :handle_outside,
+    }
+  }
+
+  expect lay_out(with_fronts([front, drawer(399, 870)])) fails Mistake {
+    item: "a",
+    problem: :fronts_overlap,
+  }
+
+  expect lay_out(with_fronts([front, drawer(400, 870)])).movers.size == 2
 }

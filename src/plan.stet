@@ -65,6 +65,7 @@ pub data Cabinet {
   bottom: Distance? = none,
   top: Length? = none,
   depth: Length? = none,
+  fronts: List<Front> = [],
 }
 
 pub data Appliance {
@@ -75,10 +76,37 @@ pub data Appliance {
   depth: Length? = none,
   setback: Distance = 0,  // how far its back stands from the back of the row
   covered: Bool = true,   // whether the countertop runs over it, if it's low enough
+  fronts: List<Front> = [],
 }
 
 pub data Filler { width: Length }
 pub data Gap { width: Length, covered: Bool = false }
+
+// A door or a drawer. It starts `left` from its item's left edge, and covers the rest of the item's
+// face unless it says otherwise.
+pub data Front {
+  opens: Action,
+  left: Distance = 0,
+  width: Length? = none,
+  bottom: Distance? = none,
+  top: Length? = none,
+  handle: Handle? = none,
+}
+
+pub type Action = drawer(Drawer)
+
+pub Action is Json { tag = :member("type") }
+
+pub data Drawer { travel: Length }
+
+// `inset` is its distance from the front's left edge. Without one, it's centered.
+pub data Handle {
+  width: Length,
+  projection: Length,
+  bottom: Distance,
+  top: Length,
+  inset: Distance? = none,
+}
 
 pub fn Item.width(self) -> Length {
   match self {

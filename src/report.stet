@@ -20,6 +20,8 @@ pub fn describe(finding: Finding) -> Text {
       "{subject} adds up to {found(measure)}, but has to fill {needed(measure)}"
     Finding { rule: :overlap, other: some(other), measure: some(measure), .. } =>
       "{subject} runs {found(measure)} into {label(other)}"
+    Finding { rule: :blocked, other: some(other), measure: some(measure), .. } =>
+      "{subject} hits {label(other)} after {found(measure)}, but has to open {needed(measure)}"
     else => panic("a finding lacks what its rule reports")
   }
 

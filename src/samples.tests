@@ -1,6 +1,9 @@
 // Short ways to write the plans that the tests judge.
 import ./kitchen { judge }
-import ./plan { Cabinet, Compass, Countertop, Filler, Gap, Item, Length, Plan, Room, Row }
+import ./plan {
+  Appliance, Drawer, Front, Handle, Cabinet, Compass, Countertop, Filler, Gap, Item, Length, Plan,
+  Room, Row,
+}
 import ./report
 
 // The room is 4 m from west to east, and 3 m from north to south.
@@ -29,7 +32,30 @@ pub fn upper_row(wall: Compass, items: [Item]) -> Row {
 pub fn gap(width: Length) -> Item { :gap(Gap { width }) }
 pub fn filler(width: Length) -> Item { :filler(Filler { width }) }
 
-pub fn cabinet(name: Str, width: Length) -> Item { :cabinet(Cabinet { name, width }) }
+pub fn cabinet(name: Str, width: Length, fronts: [Front] = []) -> Item {
+  :cabinet(Cabinet { name, width, fronts: copy fronts })
+}
+
+pub fn appliance(name: Str, width: Length, fronts: [Front] = []) -> Item {
+  :appliance(Appliance { name, width, fronts: copy fronts })
+}
+
+pub fn drawer(bottom: plan.Distance, top: Length, handle: Handle? = none) -> Front {
+  Front { opens: :drawer(Drawer { travel: 500 }), bottom, top, handle }
+}
+
+// A bar that's 560 mm wide and 20 mm high, and sticks out 50 mm.
+pub fn bar(bottom: plan.Distance) -> Handle {
+  Handle { width: 560, projection: 50, bottom, top: bottom + 20 }
+}
+
+// Two rows that meet in the northwest corner, with nothing between the corner and each first item.
+pub fn corner(north: [Item], west: Item) -> Plan {
+  room_with([
+    base_row(:north, [cabinet("corner", 600)] + north),
+    base_row(:west, [gap(2400 - west.width()), west]),
+  ])
+}
 
 // Each finding, as the carpenter would read it.
 pub fn troubles(plan: Plan) -> List<Text> { judge(plan).findings.map(report.describe) }

@@ -67,6 +67,68 @@ pub fn Block.overlap_depth(self, other: Block) -> Int {
   min(depth, @z.shared_with(other.z).size())
 }
 
+pub spec fn has_volume(block: Block) -> Bool {
+  block.x.low < block.x.high and block.y.low < block.y.high and block.z.low < block.z.high
+}
+
+// The block's span as measured in a direction, so that `high` is always its leading face.
+pub fn Block.span_toward(self, toward: Direction) -> Span {
+  if toward.is_positive { @span(toward.axis) } else { @span(toward.axis).mirrored() }
+}
+
+// The same block, but with another span as measured in a direction.
+pub fn Block.with_span_toward(self, toward: Direction, measured: Span) -> Block {
+  span = if toward.is_positive { measured } else { measured.mirrored() }
+  match toward.axis {
+    :x => Block { ..self, x: span }
+    :y => Block { ..self, y: span }
+    :z => Block { ..self, z: span }
+  }
+}
+
+// The space just outside one of the block's faces.
+pub fn Block.beyond(self, toward: Direction, distance: Int) -> Block {
+  face = @span_toward(toward).high
+  @with_span_toward(toward, Span { low: face, high: face + distance })
+}
+
+// The distance from one of the block's faces to the obstacle, or none if it's at least `limit`, or
+// the obstacle isn't straight ahead.
+pub fn Block.free_distance(self, obstacle: Block, toward: Direction, limit: Int) -> Int? {
+  if not @beyond(toward, limit).overlaps(obstacle) { return none }
+  max(obstacle.span_toward(toward).low - @span_toward(toward).high, 0)
+}
+
+// Whether a block that has slid some distance overlaps the obstacle. It's spelled out, so as to
+// share no mistake with the code above.
+pub spec fn meets_after(block: Block, toward: Direction, distance: Int, obstacle: Block) -> Bool {
+  east = match toward {
+    :east => distance
+    :west => -distance
+    else => 0
+  }
+
+  south = match toward {
+    :south => distance
+    :north => -distance
+    else => 0
+  }
+
+  up = match toward {
+    :up => distance
+    :down => -distance
+    else => 0
+  }
+
+  spans_meet(block.x, east, obstacle.x)
+    and spans_meet(block.y, south, obstacle.y)
+    and spans_meet(block.z, up, obstacle.z)
+}
+
+spec fn spans_meet(span: Span, shift: Int, other: Span) -> Bool {
+  max(span.low + shift, other.low) < min(span.high + shift, other.high)
+}
+
 // Where a row stands: its back left corner, and the direction that its fronts look in.
 pub data Frame { x: Int, y: Int, facing: Facing }
 
