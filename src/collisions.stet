@@ -1,5 +1,5 @@
 // Checks that nothing runs into anything else.
-import ./findings { Finding, Measure }
+import ./findings { Finding, Measure, Rule }
 import ./layout { Layout, Mover, Solid }
 
 // Finds things that would have to be in the same place, with everything shut.
@@ -34,6 +34,14 @@ pub fn check_opening(layout: Layout) -> List<Finding> {
 fn check_contact(mover: Mover, solid: Solid) -> Finding? {
   found = try mover.sweeps.filter_map(sweep => sweep.first_contact(solid.block)).min()
   if solid.part == mover.handle { return none }
-  measure = Measure { needed: mover.needs, found, unit: mover.unit }
-  Finding { rule: :blocked, subject: mover.part, other: solid.part, measure }
+
+  opening = mover.opening
+  (rule, needed) = if found < opening.needs {
+    (Rule.blocked, opening.needs)
+  } else {
+    (Rule.knock, opening.extent)
+  }
+
+  measure = Measure { needed, found, unit: opening.unit }
+  Finding { rule, subject: mover.part, other: solid.part, measure }
 }

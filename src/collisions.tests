@@ -1,6 +1,8 @@
+import ./kitchen
 import ./plan { Cabinet, Fixture, Handle, Plan }
 import ./samples {
-  appliance, bar, base_row, cabinet, corner, drawer, filler, gap, room_with, troubles, upper_row,
+  appliance, bar, base_row, cabinet, corner, door, knob, drawer, filler, gap, room_with, troubles,
+  upper_row,
 }
 
 test "two rows can meet in a corner, but can't share it" {
@@ -45,4 +47,61 @@ test "a drawer's handle needs room too, but only at its own height" {
   expect troubles(Plan { ..pans, fixtures: [stool] })
     == ["blocked: pans (drawer) hits stool after 470 mm, but has to open 500 mm"]
   expect troubles(Plan { ..pans, fixtures: [Fixture { ..stool, top: 780 }] }) == []
+}
+
+test "a door beside a wall needs room for its knob, on every wall" {
+  wall = each(plan.Compass.all)
+  (hinged_left, hinged_right) = (door(:left, knob(700)), door(:right, knob(700)))
+  [trouble] =
+    troubles(room_with([base_row(wall, [cabinet("pots", 600, [hinged_left])])])) else panic("one")
+  expect trouble.ends_with("wall after 86°, but has to open 90°")
+  expect troubles(room_with([
+    base_row(wall, [filler(29), cabinet("pots", 600, [hinged_left])]),
+  ])).size == 1
+  expect troubles(room_with([base_row(wall, [filler(30), cabinet("pots", 600, [hinged_left])])]))
+    == []
+  expect troubles(room_with([base_row(wall, [cabinet("pots", 600, [hinged_right])])])) == []
+  expect troubles(room_with([base_row(wall, [cabinet("pots", 600, [door(:left)])])])) == []
+}
+
+test "a door that's stopped past the angle it needs is only awkward" {
+  wide =
+    room_with([base_row(:north, [filler(50), cabinet("pots", 600, [door(:left, angle: 110)])])])
+  expect troubles(wide)
+    == ["knock: pots (door) hits west wall after 94°, and its hinge goes on to 110°"]
+  expect kitchen.judge(wide).verdict == :awkward
+
+  front = plan.Front { opens: :door(plan.Door { hinge: :left, angle: 110, needs: 95 }) }
+  expect troubles(room_with([base_row(:north, [filler(50), appliance("fridge", 600, [front])])]))
+    == ["blocked: fridge (door) hits west wall after 94°, but has to open 95°"]
+}
+
+test "a pair of doors is hinged at both ends" {
+  expect troubles(room_with([base_row(:north, [cabinet("sink", 4000, [door(:both, knob(700))])])]))
+    == [
+      "blocked: sink (left door) hits west wall after 89°, but has to open 90°",
+      "blocked: sink (right door) hits east wall after 89°, but has to open 90°",
+    ]
+}
+
+test "a door sweeps a quarter circle, and not a square" {
+  pots = room_with([base_row(:north, [cabinet("pots", 500, [door(:left)])])])
+
+  // The post's nearest corner is 300 mm along and 400 mm out, so just 500 mm from the hinge.
+  post = Fixture { name: "post", x: 300, y: 1000, width: 50, depth: 50 }
+  expect troubles(Plan { ..pots, fixtures: [post] }) == []
+  expect troubles(Plan { ..pots, fixtures: [Fixture { ..post, x: 299 }] })
+    == ["blocked: pots (door) hits post after 53°, but has to open 90°"]
+}
+
+test "a door that drops or lifts is checked at the heights it passes through" {
+  oven = plan.Front { ..door(:bottom, bar(800)), bottom: 270 }
+  plain = room_with([base_row(:north, [appliance("oven", 600, [oven])])])
+  step = Fixture { name: "step", x: 0, y: 1000, width: 600, depth: 300, top: 220 }
+  expect troubles(Plan { ..plain, fixtures: [step] }) == []
+  expect troubles(Plan { ..plain, fixtures: [Fixture { ..step, top: 221 }] })
+    == ["blocked: oven (door) hits step after 89°, but has to open 90°"]
+
+  expect troubles(room_with([upper_row(:north, [cabinet("cups", 600, [door(:top, angle: 120)])])]))
+    == ["knock: cups (door) hits ceiling after 115°, and its hinge goes on to 120°"]
 }

@@ -1,12 +1,11 @@
 // Places doors and drawers, with their handles, on the face of a cabinet or an appliance.
 part of layout
 
-// A door or a drawer. It has to open as far as `needs`.
+// A door or a drawer.
 pub data Mover {
   part: Part,
   handle: Part,
-  needs: Int,
-  unit: Unit,
+  opening: Opening,
   sweeps: List<Sweep>,  // its panel, and its handle if it has one
 }
 
@@ -26,7 +25,7 @@ fn Layout.add_fronts(edit self, item: Str, fronts: [Front], whole: Face) {
     }
 
     number = if fronts.size > 1 { " {at + 1}" } else { "" }
-    @add_mover(Part { item, detail: "drawer{number}" }, front, face)
+    @add_front(item, number, front, face)
   }
 }
 
@@ -40,24 +39,84 @@ fn face_of(item: Str, front: Front, whole: Face) -> Face {
   Face { ..whole, along, levels }
 }
 
-fn Layout.add_mover(edit self, part: Part, front: Front, face: Face) {
+// How a single panel opens. It has to get as far as `needs`, and can go on to `extent`.
+pub data Opening {
+  motion: Motion,
+  needs: Int,
+  extent: Int,
+  unit: Unit,
+  opens_at_right: Bool = false,
+}
+
+fn Layout.add_front(edit self, item: Str, number: Str, front: Front, face: Face) {
+  match front.opens {
+    :drawer(drawer) => {
+      motion = Motion.slide(face.frame.facing.front)
+      opening = Opening { motion, needs: drawer.travel, extent: drawer.travel, unit: :mm }
+      @add_mover(Part { item, detail: "drawer{number}" }, opening, face, front.handle)
+    }
+    :door(door) => for (name, shut, leaf) in leaves(door.hinge, face) {
+      opening = door_opening(door, shut, leaf)
+      @add_mover(Part { item, detail: "{name}{number}" }, opening, leaf, front.handle)
+    }
+  }
+}
+
+// Each panel of a door: its name, the direction from its hinge to its opening edge, and its face.
+fn leaves(hinge: HingeSide, face: Face) -> List<(Text, Direction, Face)> {
+  facing = face.frame.facing
+  match hinge {
+    :left => [("door", facing.right, face)]
+    :right => [("door", facing.left, face)]
+    :bottom => [("door", :up, face)]
+    :top => [("door", :down, face)]
+    :both => {
+      middle = face.along.low + face.along.size() / 2
+      [
+        ("left door", facing.right, Face { ..face, along: Span { ..face.along, high: middle } }),
+        ("right door", facing.left, Face { ..face, along: Span { ..face.along, low: middle } }),
+      ]
+    }
+  }
+}
+
+// A door turns about the edge of its face, which is close to what a concealed hinge does.
+fn door_opening(door: Door, shut: Direction, leaf: Face) -> Opening {
+  facing = leaf.frame.facing
+  hinge = Hinge {
+    axis: if shut.axis == :z { facing.left.axis } else { :z },
+    shut,
+    open: facing.front,
+    pivot: leaf.panel().span_toward(shut).low,
+    face: leaf.panel().span_toward(facing.front).high,
+  }
+
+  Opening {
+    motion: :swing(hinge),
+    needs: door.needed_angle(),
+    extent: door.angle,
+    unit: :degrees,
+    opens_at_right: shut == facing.right,
+  }
+}
+
+fn Layout.add_mover(edit self, part: Part, opening: Opening, face: Face, handle: Handle?) {
   handle_part = Part { item: part.item, detail: "{part.detail} handle" }
   var blocks: List<Block> = [face.panel()]
-  if front.handle is some(handle) {
-    block = place_handle(part.item, handle, face)
+  if handle is some(grip) {
+    block = place_handle(part.item, grip, face, from_right: opening.opens_at_right)
     @solids.push(Solid { part: handle_part, kind: :handle, block })
     blocks.push(block)
   }
 
-  :drawer(drawer) = front.opens
-  motion = Motion.slide(face.frame.facing.front)
-  sweeps = blocks.map(block => Sweep { part: block, motion, extent: drawer.travel })
-  @movers.push(Mover { part, handle: handle_part, needs: drawer.travel, unit: :mm, sweeps })
+  sweeps = blocks.map(block => Sweep(block, opening.motion, opening.extent))
+  @movers.push(Mover { part, handle: handle_part, opening, sweeps })
 }
 
-fn place_handle(item: Str, handle: Handle, face: Face) -> Block {
+fn place_handle(item: Str, handle: Handle, face: Face, from_right: Bool) -> Block {
   spare = face.along.size() - handle.width
-  along = span(face.along.low + (handle.inset else (spare / 2)), handle.width)
+  inset = handle.inset else (spare / 2)
+  along = span(face.along.low + (if from_right { spare - inset } else { inset }), handle.width)
   levels = heights(item, handle.bottom, handle.top)
   if not face.along.covers(along) or not face.levels.covers(levels) {
     fail Mistake { item, problem: :handle_outside }

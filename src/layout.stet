@@ -2,9 +2,12 @@
 part fronts
 
 import ./findings { Part, Unit }
-import ./plan { Appliance, Cabinet, Compass, Fixture, Front, Handle, Item, Plan, Room, Row }
-import ./space { Block, Facing, Frame, Span }
+import ./plan {
+  Appliance, Cabinet, Compass, Door, Fixture, Front, Handle, HingeSide, Item, Plan, Room, Row,
+}
+import ./space { Block, Direction, Facing, Frame, Span }
 import ./sweep { Motion, Sweep }
+import ./swing { Hinge }
 
 // A plan that contradicts itself, and so can't be judged.
 pub data Mistake { item: Text, problem: Problem }

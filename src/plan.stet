@@ -93,13 +93,25 @@ pub data Front {
   handle: Handle? = none,
 }
 
-pub type Action = drawer(Drawer)
+pub type Action = drawer(Drawer) | door(Door)
 
 pub Action is Json { tag = :member("type") }
 
 pub data Drawer { travel: Length }
 
-// `inset` is its distance from the front's left edge. Without one, it's centered.
+// `both` is a pair of doors that share the front equally.
+pub type HingeSide = left | right | both | top | bottom
+
+pub type Degrees = Int where 1 <= it <= 180
+
+// The hinge lets the door swing to `angle`. The door is of no use unless it reaches `needs`.
+pub data Door { hinge: HingeSide, angle: Degrees = 90, needs: Degrees? = none }
+  where (needs else angle) <= angle, "a door can't need a wider angle than its hinge has"
+
+pub fn Door.needed_angle(self) -> Degrees { @needs else min(@angle, 90) }
+
+// `inset` is its distance from the opening edge of a door that's hinged at a side, and from the
+// left edge of any other front. Without one, it's centered.
 pub data Handle {
   width: Length,
   projection: Length,

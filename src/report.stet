@@ -4,7 +4,10 @@ import ./kitchen { Judgment }
 
 pub fn report_text(judgment: Judgment) -> Text {
   var text = "The plan is {judgment.verdict.name}.\n"
-  text += section("Must be fixed", judgment.findings.map(describe))
+  faults = judgment.findings.filter(finding => not finding.rule.is_guideline)
+  lapses = judgment.findings.filter(finding => finding.rule.is_guideline)
+  text += section("Must be fixed", faults.map(describe))
+  text += section("Against the guidelines", lapses.map(describe))
   text
 }
 
@@ -22,6 +25,7 @@ pub fn describe(finding: Finding) -> Text {
       "{subject} runs {found(measure)} into {label(other)}"
     Finding { rule: :blocked, other: some(other), measure: some(measure), .. } =>
       "{subject} hits {label(other)} after {found(measure)}, but has to open {needed(measure)}"
+    Finding { rule: :knock, other: some(other), measure: some(measure), .. } => "{subject} hits {label(other)} after {found(measure)}, and its hinge goes on to {needed(measure)}"
     else => panic("a finding lacks what its rule reports")
   }
 

@@ -1,8 +1,8 @@
 // Short ways to write the plans that the tests judge.
 import ./kitchen { judge }
 import ./plan {
-  Appliance, Drawer, Front, Handle, Cabinet, Compass, Countertop, Filler, Gap, Item, Length, Plan,
-  Room, Row,
+  Appliance, Door, HingeSide, Drawer, Front, Handle, Cabinet, Compass, Countertop, Filler, Gap,
+  Item, Length, Plan, Room, Row,
 }
 import ./report
 
@@ -42,6 +42,15 @@ pub fn appliance(name: Str, width: Length, fronts: [Front] = []) -> Item {
 
 pub fn drawer(bottom: plan.Distance, top: Length, handle: Handle? = none) -> Front {
   Front { opens: :drawer(Drawer { travel: 500 }), bottom, top, handle }
+}
+
+pub fn door(hinge: HingeSide, handle: Handle? = none, angle: plan.Degrees = 90) -> Front {
+  Front { opens: :door(Door { hinge, angle }), handle }
+}
+
+// A knob that's 20 mm square, 30 mm from the opening edge, and sticks out 30 mm.
+pub fn knob(bottom: plan.Distance) -> Handle {
+  Handle { width: 20, projection: 30, bottom, top: bottom + 20, inset: 30 }
 }
 
 // A bar that's 560 mm wide and 20 mm high, and sticks out 50 mm.

@@ -24,6 +24,11 @@ pub fn Span.shared_with(self, other: Span) -> Span {
   Span { low: max(@low, other.low), high: min(@high, other.high) }
 }
 
+// The least span that covers both.
+pub fn Span.joined(self, other: Span) -> Span {
+  Span { low: min(@low, other.low), high: max(@high, other.high) }
+}
+
 pub fn Span.covers(self, other: Span) -> Bool { @low <= other.low and other.high <= @high }
 pub fn Span.shifted(self, step: Int) -> Span { Span { low: @low + step, high: @high + step } }
 fn Span.mirrored(self) -> Span { Span { low: -@high, high: -@low } }
@@ -76,10 +81,8 @@ pub fn Block.span_toward(self, toward: Direction) -> Span {
   if toward.is_positive { @span(toward.axis) } else { @span(toward.axis).mirrored() }
 }
 
-// The same block, but with another span as measured in a direction.
-pub fn Block.with_span_toward(self, toward: Direction, measured: Span) -> Block {
-  span = if toward.is_positive { measured } else { measured.mirrored() }
-  match toward.axis {
+pub fn Block.with_span(self, axis: Axis, span: Span) -> Block {
+  match axis {
     :x => Block { ..self, x: span }
     :y => Block { ..self, y: span }
     :z => Block { ..self, z: span }
@@ -89,7 +92,13 @@ pub fn Block.with_span_toward(self, toward: Direction, measured: Span) -> Block 
 // The space just outside one of the block's faces.
 pub fn Block.beyond(self, toward: Direction, distance: Int) -> Block {
   face = @span_toward(toward).high
-  @with_span_toward(toward, Span { low: face, high: face + distance })
+  ahead = Span { low: face, high: face + distance }
+  @with_span(toward.axis, if toward.is_positive { ahead } else { ahead.mirrored() })
+}
+
+// The block together with the space beyond one of its faces.
+pub fn Block.stretched(self, toward: Direction, distance: Int) -> Block {
+  @with_span(toward.axis, @span(toward.axis).joined(@beyond(toward, distance).span(toward.axis)))
 }
 
 // The distance from one of the block's faces to the obstacle, or none if it's at least `limit`, or

@@ -1,10 +1,35 @@
 // The space that a moving part passes through as its door or drawer opens.
 import ./space { Block, Direction, at_separate_heights, has_volume, meets_after }
+import ./swing { Hinge, Wedge }
 
-// How far a slide goes is in millimeters.
-pub type Motion = slide(Direction)
+pub type Motion = slide(Direction) | swing(Hinge)
 
-pub data Sweep { part: Block, motion: Motion, extent: Int }
+pub type Sweep {
+  pub readonly part: Block,  // where it is when it's shut
+  pub readonly motion: Motion,
+  pub readonly extent: Int,  // in millimeters for a slide, and in degrees for a swing
+  wedges: List<Wedge>,
+  reach: Block,  // holds the whole path, so that most obstacles are ruled out at once
+}
+  claim if is_level(@motion) { @reach.z == @part.z }
+
+pub fn Sweep.new(part: Block, motion: Motion, extent: Int) -> Sweep {
+  claim result.part == part and result.motion == motion and result.extent == extent
+
+  match motion {
+    :slide(toward) => Sweep {
+      part,
+      motion,
+      extent,
+      wedges: [],
+      reach: part.stretched(toward, extent),
+    }
+    :swing(hinge) => {
+      wedges = hinge.wedges(part, extent)
+      Sweep { part, motion, extent, reach: hinge.reach(part, wedges), wedges }
+    }
+  }
+}
 
 // How far the part opens freely before it hits the obstacle, or none if it never does.
 pub fn Sweep.first_contact(self, obstacle: Block) -> Int? {
@@ -19,16 +44,22 @@ pub fn Sweep.first_contact(self, obstacle: Block) -> Int? {
     free < @extent and meets_after(@part, toward, free + 1, obstacle)
   }
 
-  claim if @is_level() and at_separate_heights(@part, obstacle) { result is none }
+  claim if is_level(@motion) and at_separate_heights(@part, obstacle) { result is none }
 
   match @motion {
     :slide(toward) => @part.free_distance(obstacle, toward, @extent)
+    :swing(hinge) => {
+      if not @reach.overlaps(obstacle) { return none }
+      @wedges.find_where(wedge => wedge.meets_block(hinge, obstacle))
+    }
   }
 }
 
-// Whether the part stays at its own heights as it moves.
-pub fn Sweep.is_level(self) -> Bool {
-  match @motion {
+// Whether a part stays at its own heights as it moves. One that's hinged at its top or bottom
+// doesn't.
+pub spec fn is_level(motion: Motion) -> Bool {
+  match motion {
     :slide(toward) => toward.axis != :z
+    :swing(hinge) => hinge.shut.axis != :z and hinge.open.axis != :z
   }
 }
