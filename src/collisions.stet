@@ -1,6 +1,7 @@
 // Checks that nothing runs into anything else.
 import ./findings { Finding, Measure, Rule }
 import ./layout { Layout, Mover, Solid }
+import ./plan { OpenTogether }
 
 // Finds things that would have to be in the same place, with everything shut.
 pub fn check_overlaps(layout: Layout) -> List<Finding> {
@@ -44,4 +45,30 @@ fn check_contact(mover: Mover, solid: Solid) -> Finding? {
 
   measure = Measure { needed, found, unit: opening.unit }
   Finding { rule, subject: mover.part, other: solid.part, measure }
+}
+
+// Finds doors and drawers that get in each other's way when both are opened as far as they need.
+pub fn check_clashes(layout: Layout, together: OpenTogether) -> List<Finding> {
+  var findings = List<Finding>()
+  for at, mover in layout.movers {
+    for later in layout.movers[at + 1..] {
+      if must_open_together(mover, later, together) and clash(mover, later) {
+        findings.push(Finding { rule: :clash, subject: mover.part, other: later.part })
+      }
+    }
+  }
+
+  findings
+}
+
+fn must_open_together(a: Mover, b: Mover, together: OpenTogether) -> Bool {
+  match together {
+    :everything => true
+    :appliances => a.owner != :cabinet or b.owner != :cabinet
+    :nothing => false
+  }
+}
+
+fn clash(a: Mover, b: Mover) -> Bool {
+  a.sweeps.any(one => b.sweeps.any(other => one.crosses(a.opening.needs, other, b.opening.needs)))
 }

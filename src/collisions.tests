@@ -105,3 +105,49 @@ test "a door that drops or lifts is checked at the heights it passes through" {
   expect troubles(room_with([upper_row(:north, [cabinet("cups", 600, [door(:top, angle: 120)])])]))
     == ["knock: cups (door) hits ceiling after 115°, and its hinge goes on to 120°"]
 }
+
+fn clashes(kitchen_plan: Plan, open_together: OpenTogether = :everything) -> List<Text> {
+  troubles(Plan {
+    ..kitchen_plan,
+    guidelines: plan.Guidelines { ..samples.lenient, open_together },
+  })
+}
+
+test "fronts that meet only when both are open break the guideline that he chose" {
+  pots = cabinet("pots", 600, [door(:right)])
+  with_cabinet = corner([pots], cabinet("pans", 600, [drawer(100, 400)]))
+  expect clashes(with_cabinet) == ["clash: pots (door) and pans (drawer) can't both be open"]
+  expect clashes(with_cabinet, :appliances) == []
+
+  with_oven = corner([pots], appliance("oven", 600, [door(:bottom)]))
+  expect clashes(with_oven, :appliances)
+    == ["clash: pots (door) and oven (door) can't both be open"]
+  expect clashes(with_oven, :nothing) == []
+}
+
+test "neighbors that only touch, or open at separate heights, don't clash" {
+  expect clashes(room_with([
+    base_row(:north, [
+      cabinet("a", 600, [door(:right)]),
+      cabinet("b", 600, [door(:left)]),
+      gap(30),
+      cabinet("c", 600, [door(:both, knob(700))]),
+      gap(30),
+      cabinet("d", 600, [drawer(100, 400, bar(300)), drawer(400, 870, bar(800))]),
+      appliance("e", 600, [door(:bottom)]),
+    ]),
+  ])) == []
+
+  high = plan.Front { ..door(:right), bottom: 400 }
+  expect clashes(corner([cabinet("pots", 600, [high])], cabinet("pans", 600, [drawer(0, 400)])))
+    == []
+}
+
+test "doors that are hinged back to back clash by their knobs" {
+  row = base_row(:north, [
+    cabinet("a", 600, [door(:right, knob(700))]),
+    cabinet("b", 600, [door(:left, knob(700))]),
+  ])
+
+  expect clashes(room_with([row])) == ["clash: a (door) and b (door) can't both be open"]
+}

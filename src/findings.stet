@@ -6,6 +6,7 @@ pub table Rule | is_guideline: Bool {
   overlap      | false
   blocked      | false
   knock        | true
+  clash        | true
 }
 
 pub type Verdict = sound | awkward | unbuildable

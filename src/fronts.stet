@@ -5,12 +5,15 @@ part of layout
 pub data Mover {
   part: Part,
   handle: Part,
+  owner: Owner,
   opening: Opening,
   sweeps: List<Sweep>,  // its panel, and its handle if it has one
 }
 
+pub type Owner = cabinet | appliance
+
 // An upright rectangle that's `out` from the back of its row.
-data Face { frame: Frame, along: Span, out: Int, levels: Span }
+data Face { owner: Owner, frame: Frame, along: Span, out: Int, levels: Span }
 
 // A panel is taken as the last millimeter behind its face, since the rest of it follows in its
 // path.
@@ -110,7 +113,7 @@ fn Layout.add_mover(edit self, part: Part, opening: Opening, face: Face, handle:
   }
 
   sweeps = blocks.map(block => Sweep(block, opening.motion, opening.extent))
-  @movers.push(Mover { part, handle: handle_part, opening, sweeps })
+  @movers.push(Mover { part, handle: handle_part, owner: face.owner, opening, sweeps })
 }
 
 fn place_handle(item: Str, handle: Handle, face: Face, from_right: Bool) -> Block {

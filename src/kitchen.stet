@@ -13,6 +13,7 @@ pub fn judge(plan: Plan) -> Judgment {
     lengths.check_lengths(plan)
       + collisions.check_overlaps(layout)
       + collisions.check_opening(layout)
+      + collisions.check_clashes(layout, plan.guidelines.open_together)
   )
   Judgment { verdict: verdict_of(findings), findings }
 }

@@ -124,8 +124,8 @@ fn slots(items: [Item]) -> List<Span> {
 // An item's place in its row.
 data Slot { frame: Frame, along: Span }
 
-fn Slot.face(self, out: Int, levels: Span) -> Face {
-  Face { frame: @frame, along: @along, out, levels }
+fn Slot.face(self, owner: Owner, out: Int, levels: Span) -> Face {
+  Face { owner, frame: @frame, along: @along, out, levels }
 }
 
 fn Layout.add_row(edit self, row: Row, frame: Frame) {
@@ -168,7 +168,7 @@ fn Layout.add_cabinet(edit self, cabinet: Cabinet, row: Row, slot: Slot) {
   depth = cabinet.depth else row.depth
   block = slot.frame.place(slot.along, span(0, depth), levels)
   @solids.push(Solid { part: Part { item: cabinet.name }, kind: :body, block })
-  @add_fronts(cabinet.name, cabinet.fronts, slot.face(depth, levels))
+  @add_fronts(cabinet.name, cabinet.fronts, slot.face(:cabinet, depth, levels))
 }
 
 fn Layout.add_appliance(edit self, appliance: Appliance, row: Row, slot: Slot) {
@@ -176,5 +176,5 @@ fn Layout.add_appliance(edit self, appliance: Appliance, row: Row, slot: Slot) {
   out = span(appliance.setback, appliance.depth else row.depth)
   block = slot.frame.place(slot.along, out, levels)
   @solids.push(Solid { part: Part { item: appliance.name }, kind: :body, block })
-  @add_fronts(appliance.name, appliance.fronts, slot.face(out.high, levels))
+  @add_fronts(appliance.name, appliance.fronts, slot.face(:appliance, out.high, levels))
 }

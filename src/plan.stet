@@ -14,12 +14,18 @@ pub type Name = Text
 
 pub type Compass = north | east | south | west
 
-pub data Plan { room: Room, rows: List<Row>, fixtures: List<Fixture> = [] }
+pub data Plan { room: Room, guidelines: Guidelines, rows: List<Row>, fixtures: List<Fixture> = [] }
 
 pub Plan is Json
 
 // The north and south walls are `width` long, and the east and west walls are `depth` long.
 pub data Room { width: Length, depth: Length, height: Length }
+
+// The carpenter's own standards, which a customer may waive.
+pub data Guidelines { open_together: OpenTogether = :everything }
+
+// Which doors and drawers must be able to stand open at once. `appliances` lets two cabinets clash.
+pub type OpenTogether = everything | appliances | nothing
 
 // Something that's already there, such as a chimney breast or a radiator. Its northwest corner is
 // `x` from the west wall and `y` from the north one. With no top, it reaches the ceiling.

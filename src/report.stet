@@ -26,6 +26,8 @@ pub fn describe(finding: Finding) -> Text {
     Finding { rule: :blocked, other: some(other), measure: some(measure), .. } =>
       "{subject} hits {label(other)} after {found(measure)}, but has to open {needed(measure)}"
     Finding { rule: :knock, other: some(other), measure: some(measure), .. } => "{subject} hits {label(other)} after {found(measure)}, and its hinge goes on to {needed(measure)}"
+    Finding { rule: :clash, other: some(other), .. } =>
+      "{subject} and {label(other)} can't both be open"
     else => panic("a finding lacks what its rule reports")
   }
 

@@ -1,14 +1,21 @@
 // Short ways to write the plans that the tests judge.
 import ./kitchen { judge }
 import ./plan {
-  Appliance, Door, HingeSide, Drawer, Front, Handle, Cabinet, Compass, Countertop, Filler, Gap,
-  Item, Length, Plan, Room, Row,
+  Appliance, Door, HingeSide, Drawer, Front, Handle, Cabinet, Compass, Countertop, Filler,
+  Guidelines, Gap, Item, Length, Plan, Room, Row,
 }
 import ./report
 
+// These ask for as little as they can, so that a test sees only the findings that it's about.
+pub const lenient = Guidelines { open_together: :nothing }
+
 // The room is 4 m from west to east, and 3 m from north to south.
 pub fn room_with(rows: [Row]) -> Plan {
-  Plan { room: Room { width: 4000, depth: 3000, height: 2400 }, rows: copy rows }
+  Plan {
+    room: Room { width: 4000, depth: 3000, height: 2400 },
+    guidelines: lenient,
+    rows: copy rows,
+  }
 }
 
 // A row of base cabinets that begins at the wall's left end. A gap fills the rest of the wall.

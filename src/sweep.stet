@@ -55,6 +55,32 @@ pub fn Sweep.first_contact(self, obstacle: Block) -> Int? {
   }
 }
 
+// Whether the two parts can touch, if each may be opened by any amount up to the one that's given.
+pub fn Sweep.crosses(self, limit: Int, other: Sweep, other_limit: Int) -> Bool {
+  require 0 < limit <= @extent, 0 < other_limit <= other.extent
+
+  claim if is_level(@motion) and is_level(other.motion) and at_separate_heights(@part, other.part) {
+    not result
+  }
+
+  if not @reach.overlaps(other.reach) { return false }
+  match (@motion, other.motion) {
+    (:slide(toward), :slide(other_toward)) =>
+      @part.stretched(toward, limit).overlaps(other.part.stretched(other_toward, other_limit))
+    (:slide(toward), :swing(_)) =>
+      other.first_contact(@part.stretched(toward, limit)) is some(free) and free < other_limit
+    (:swing(_), :slide(toward)) =>
+      @first_contact(other.part.stretched(toward, other_limit)) is some(free) and free < limit
+    (:swing(hinge), :swing(other_hinge)) => {
+      near = other.wedges[..other_limit].filter(wedge => wedge.meets_block(other_hinge, @reach))
+      @wedges[..limit].any(wedge => {
+        wedge.meets_block(hinge, other.reach)
+          and near.any(each => wedge.meets_wedge(hinge, @part, each, other_hinge, other.part))
+      })
+    }
+  }
+}
+
 // Whether a part stays at its own heights as it moves. One that's hinged at its top or bottom
 // doesn't.
 pub spec fn is_level(motion: Motion) -> Bool {

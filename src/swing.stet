@@ -79,6 +79,47 @@ pub fn Wedge.meets_block(self, hinge: Hinge, block: Block) -> Bool {
   @range_within(across, block.span(across), along).overlaps(range_of(block.span(along)))
 }
 
+// Whether two wedges share any space. Each extends along its own hinge as far as its part does.
+pub fn Wedge.meets_wedge(
+  self,
+  hinge: Hinge,
+  part: Block,
+  other: Wedge,
+  other_hinge: Hinge,
+  other_part: Block,
+) -> Bool {
+  (axis, other_axis) = (hinge.axis, other_hinge.axis)
+  if axis == other_axis {
+    return part.span(axis).overlaps(other_part.span(axis))
+      and not @has_edge_apart_from(other, hinge)
+      and not other.has_edge_apart_from(self, hinge)
+  }
+
+  // The hinges are at right angles. Each part cuts a strip from the other's wedge, and what's left
+  // of the two can only be apart on the third axis.
+  third = if hinge.shut.axis == other_axis { hinge.open.axis } else { hinge.shut.axis }
+  @range_within(other_axis, other_part.span(other_axis), third)
+    .overlaps(other.range_within(axis, part.span(axis), third))
+}
+
+// Two convex outlines are apart just when some edge of one of them separates them.
+fn Wedge.has_edge_apart_from(self, other: Wedge, hinge: Hinge) -> Bool {
+  (u, v) = (Int(hinge.shut.axis), Int(hinge.open.axis))
+  for at, a in @corners {
+    b = @corners[(at + 1) % 5]
+    (du, dv) = (b[u] - a[u], b[v] - a[v])
+    length = (du * du + dv * dv).sqrt()
+    if length < tolerance { continue }  // A panel has no thickness, so its corners coincide.
+
+    var own = Range {}, others = Range {}
+    for point in @corners { own.include((point[u] * dv - point[v] * du) / length) }
+    for point in other.corners { others.include((point[u] * dv - point[v] * du) / length) }
+    if not own.overlaps(others) { return true }
+  }
+
+  false
+}
+
 // How far the wedge extends on the axis `along`, counting only what lies in a strip of `across`.
 fn Wedge.range_within(self, across: Axis, strip: Span, along: Axis) -> Range {
   (u, v) = (Int(across), Int(along))
