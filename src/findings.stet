@@ -5,6 +5,7 @@ pub table Rule | is_guideline: Bool {
   length       | false
   overlap      | false
   blocked      | false
+  clearance    | false
   knock        | true
   clash        | true
 }

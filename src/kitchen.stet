@@ -1,4 +1,5 @@
 // The library's way in: judges a plan.
+import ./clearances
 import ./collisions
 import ./findings { Finding, Verdict, verdict_of, worst_of }
 import ./layout { lay_out }
@@ -13,6 +14,7 @@ pub fn judge(plan: Plan) -> Judgment {
     lengths.check_lengths(plan)
       + collisions.check_overlaps(layout)
       + collisions.check_opening(layout)
+      + clearances.check_clearances(layout)
       + collisions.check_clashes(layout, plan.guidelines.open_together)
   )
   Judgment { verdict: verdict_of(findings), findings }

@@ -3,7 +3,7 @@ part fronts
 
 import ./findings { Part, Unit }
 import ./plan {
-  Appliance, Cabinet, Compass, Door, Fixture, Front, Handle, HingeSide, Item, Plan, Room, Row,
+  Appliance, Cabinet, Side, Compass, Door, Fixture, Front, Handle, HingeSide, Item, Plan, Room, Row,
 }
 import ./space { Block, Direction, Facing, Frame, Span }
 import ./sweep { Motion, Sweep }
@@ -31,7 +31,10 @@ pub type Kind = building | body | countertop | handle
 // Something that's in the way while every door and drawer is shut.
 pub data Solid { part: Part, kind: Kind, block: Block }
 
-pub data Layout { solids: List<Solid>, movers: List<Mover> = [] }
+// A clearance: the space within `distance` of one face of the block `from`.
+pub data Zone { part: Part, from: Block, toward: Direction, distance: Int }
+
+pub data Layout { solids: List<Solid>, movers: List<Mover> = [], zones: List<Zone> = [] }
 
 pub fn lay_out(plan: Plan) -> Layout {
   var layout = Layout { solids: shell(plan.room) }
@@ -177,4 +180,29 @@ fn Layout.add_appliance(edit self, appliance: Appliance, row: Row, slot: Slot) {
   block = slot.frame.place(slot.along, out, levels)
   @solids.push(Solid { part: Part { item: appliance.name }, kind: :body, block })
   @add_fronts(appliance.name, appliance.fronts, slot.face(:appliance, out.high, levels))
+  @add_zones(appliance, block, slot.frame.facing)
+}
+
+fn Layout.add_zones(edit self, appliance: Appliance, body: Block, facing: Facing) {
+  for clearance in appliance.clearances {
+    levels =
+      heights(appliance.name, clearance.bottom else body.z.low, clearance.top else body.z.high)
+    @zones.push(Zone {
+      part: Part { item: appliance.name, detail: clearance.side.name },
+      from: Block { ..body, z: levels },
+      toward: direction_of(clearance.side, facing),
+      distance: clearance.distance,
+    })
+  }
+}
+
+fn direction_of(side: Side, facing: Facing) -> Direction {
+  match side {
+    :left => facing.left
+    :right => facing.right
+    :back => facing.back
+    :front => facing.front
+    :above => :up
+    :below => :down
+  }
 }

@@ -83,7 +83,16 @@ pub data Appliance {
   setback: Distance = 0,  // how far its back stands from the back of the row
   covered: Bool = true,   // whether the countertop runs over it, if it's low enough
   fronts: List<Front> = [],
+  clearances: List<Clearance> = [],
 }
+
+pub type Side = left | right | back | front | above | below
+
+// Space that the maker requires to be empty. Beside the appliance, it's at the appliance's own
+// heights unless it gives others, as a hob's does.
+pub data Clearance { side: Side, distance: Distance, bottom: Distance? = none, top: Length? = none }
+  where side is not :above | :below or (bottom is none and top is none),
+    "a clearance above or below takes no heights"
 
 pub data Filler { width: Length }
 pub data Gap { width: Length, covered: Bool = false }

@@ -25,6 +25,8 @@ pub fn describe(finding: Finding) -> Text {
       "{subject} runs {found(measure)} into {label(other)}"
     Finding { rule: :blocked, other: some(other), measure: some(measure), .. } =>
       "{subject} hits {label(other)} after {found(measure)}, but has to open {needed(measure)}"
+    Finding { rule: :clearance, other: some(other), measure: some(measure), .. } =>
+      "{subject} is {found(measure)} from {label(other)}, but its maker requires {needed(measure)}"
     Finding { rule: :knock, other: some(other), measure: some(measure), .. } => "{subject} hits {label(other)} after {found(measure)}, and its hinge goes on to {needed(measure)}"
     Finding { rule: :clash, other: some(other), .. } =>
       "{subject} and {label(other)} can't both be open"

@@ -104,8 +104,39 @@ pub fn Block.stretched(self, toward: Direction, distance: Int) -> Block {
 // The distance from one of the block's faces to the obstacle, or none if it's at least `limit`, or
 // the obstacle isn't straight ahead.
 pub fn Block.free_distance(self, obstacle: Block, toward: Direction, limit: Int) -> Int? {
+  claim (result is not none) == is_within_clearance(obstacle, self, toward, limit)
+
   if not @beyond(toward, limit).overlaps(obstacle) { return none }
   max(obstacle.span_toward(toward).low - @span_toward(toward).high, 0)
+}
+
+// Whether some of the obstacle is straight out from one face of a block, and nearer than
+// `distance`.
+pub spec fn is_within_clearance(
+  obstacle: Block,
+  block: Block,
+  toward: Direction,
+  distance: Int,
+) -> Bool {
+  level_in_x = spans_meet(block.x, 0, obstacle.x)
+  level_in_y = spans_meet(block.y, 0, obstacle.y)
+  level_in_z = spans_meet(block.z, 0, obstacle.z)
+  match toward {
+    :east => level_in_y and level_in_z and is_just_above(obstacle.x, block.x.high, distance)
+    :west => level_in_y and level_in_z and is_just_below(obstacle.x, block.x.low, distance)
+    :south => level_in_x and level_in_z and is_just_above(obstacle.y, block.y.high, distance)
+    :north => level_in_x and level_in_z and is_just_below(obstacle.y, block.y.low, distance)
+    :up => level_in_x and level_in_y and is_just_above(obstacle.z, block.z.high, distance)
+    :down => level_in_x and level_in_y and is_just_below(obstacle.z, block.z.low, distance)
+  }
+}
+
+spec fn is_just_above(span: Span, face: Int, distance: Int) -> Bool {
+  max(span.low, face) < min(span.high, face + distance)
+}
+
+spec fn is_just_below(span: Span, face: Int, distance: Int) -> Bool {
+  max(span.low, face - distance) < min(span.high, face)
 }
 
 // Whether a block that has slid some distance overlaps the obstacle. It's spelled out, so as to

@@ -1,0 +1,40 @@
+// Checks the clearances that the makers of appliances require.
+import ./findings { Finding, Measure }
+import ./layout { Layout, Solid, Zone }
+import ./space { is_within_clearance }
+
+// No zone has anything in it but the handles of its own appliance.
+pub spec fn has_every_clearance(layout: Layout) -> Bool {
+  every zone in layout.zones {
+    every solid in layout.solids { not intrudes(solid, zone) }
+  }
+}
+
+spec fn intrudes(solid: Solid, zone: Zone) -> Bool {
+  solid.part.item != zone.part.item
+    and is_within_clearance(solid.block, zone.from, zone.toward, zone.distance)
+}
+
+pub fn check_clearances(layout: Layout) -> List<Finding> {
+  claim result.is_empty() == has_every_clearance(layout)
+  claim every finding in result { finding.rule == :clearance }
+
+  layout.zones.flat_map(zone => check_zone(zone, layout.solids))
+}
+
+fn check_zone(zone: Zone, solids: [Solid]) -> List<Finding> {
+  claim result.is_empty() == every solid in solids { not intrudes(solid, zone) }
+  claim every finding in result { finding.rule == :clearance }
+
+  solids.filter_map(solid => check_solid(solid, zone))
+}
+
+fn check_solid(solid: Solid, zone: Zone) -> Finding? {
+  claim (result is not none) == intrudes(solid, zone)
+  claim if result is some(finding) { finding.rule == :clearance }
+
+  found = try zone.from.free_distance(solid.block, zone.toward, zone.distance)
+  if solid.part.item == zone.part.item { return none }
+  measure = Measure { needed: zone.distance, found }
+  Finding { rule: :clearance, subject: zone.part, other: solid.part, measure }
+}
