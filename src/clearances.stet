@@ -1,5 +1,5 @@
 // Checks the clearances that the makers of appliances require.
-import ./findings { Finding, Measure }
+import ./findings { Finding, Measure, are_all_guidelines }
 import ./layout { Layout, Solid, Zone }
 import ./space { is_within_clearance }
 
@@ -16,7 +16,7 @@ spec fn intrudes(solid: Solid, zone: Zone) -> Bool {
 }
 
 pub fn check_clearances(layout: Layout) -> List<Finding> {
-  claim result.is_empty() == has_every_clearance(layout)
+  claim are_all_guidelines(result) == has_every_clearance(layout)
   claim every finding in result { finding.rule == :clearance }
 
   layout.zones.flat_map(zone => check_zone(zone, layout.solids))

@@ -1,25 +1,38 @@
 // Checks that nothing runs into anything else.
-import ./findings { Finding, Measure, Rule }
+import ./findings { Finding, Measure, Rule, are_all_guidelines }
 import ./layout { Layout, Mover, Solid }
 import ./plan { OpenTogether }
 
+pub spec fn everything_fits(layout: Layout) -> Bool {
+  every at in 0..layout.solids.size {
+    every earlier in layout.solids[..at] { fit_together(layout.solids[at], earlier) }
+  }
+}
+
+spec fn fit_together(a: Solid, b: Solid) -> Bool {
+  may_overlap(a, b) or not a.block.overlaps(b.block)
+}
+
 // Finds things that would have to be in the same place, with everything shut.
 pub fn check_overlaps(layout: Layout) -> List<Finding> {
+  claim are_all_guidelines(result) == everything_fits(layout)
+  claim every finding in result { finding.rule == :overlap }
+
   var findings = List<Finding>()
   for at, solid in layout.solids {
-    for earlier in layout.solids[..at] {
-      if solid.block.overlaps(earlier.block) and not may_overlap(solid, earlier) {
-        findings.push(Finding {
-          rule: :overlap,
-          subject: solid.part,
-          other: earlier.part,
-          measure: Measure { needed: 0, found: solid.block.overlap_depth(earlier.block) },
-        })
-      }
-    }
+    findings += layout.solids[..at].filter_map(earlier => check_overlap(solid, earlier))
   }
 
   findings
+}
+
+fn check_overlap(a: Solid, b: Solid) -> Finding? {
+  claim (result is none) == fit_together(a, b)
+  claim if result is some(finding) { finding.rule == :overlap }
+
+  if not a.block.overlaps(b.block) or may_overlap(a, b) { return none }
+  measure = Measure { needed: 0, found: a.block.overlap_depth(b.block) }
+  Finding { rule: :overlap, subject: a.part, other: b.part, measure }
 }
 
 // The building is as it is, and countertops are joined where they meet.
@@ -27,12 +40,34 @@ fn may_overlap(a: Solid, b: Solid) -> Bool {
   a.kind == b.kind and a.kind is :building | :countertop
 }
 
+pub spec fn everything_opens(layout: Layout) -> Bool {
+  every mover in layout.movers {
+    every solid in layout.solids { gets_past(mover, solid) }
+  }
+}
+
+spec fn gets_past(mover: Mover, solid: Solid) -> Bool {
+  solid.part == mover.handle or every sweep in mover.sweeps {
+    if sweep.first_contact(solid.block) is some(free) { free >= mover.opening.needs }
+  }
+}
+
 // Opens each door and drawer in turn, with everything else shut.
 pub fn check_opening(layout: Layout) -> List<Finding> {
-  layout.movers.flat_map(mover => layout.solids.filter_map(solid => check_contact(mover, solid)))
+  claim are_all_guidelines(result) == everything_opens(layout)
+
+  layout.movers.flat_map(mover => check_mover(mover, layout.solids))
+}
+
+fn check_mover(mover: Mover, solids: [Solid]) -> List<Finding> {
+  claim are_all_guidelines(result) == every solid in solids { gets_past(mover, solid) }
+
+  solids.filter_map(solid => check_contact(mover, solid))
 }
 
 fn check_contact(mover: Mover, solid: Solid) -> Finding? {
+  claim (result is some(finding) and not finding.rule.is_guideline) == not gets_past(mover, solid)
+
   found = try mover.sweeps.filter_map(sweep => sweep.first_contact(solid.block)).min()
   if solid.part == mover.handle { return none }
 

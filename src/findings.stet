@@ -39,6 +39,7 @@ pub fn worst_of(findings: [Finding]) -> List<Finding> {
   }
 
   claim every kept in result { findings.has(kept) }
+  claim are_all_guidelines(result) == are_all_guidelines(findings)
 
   var worst = List<Finding>()
   for finding in findings {
@@ -50,6 +51,10 @@ pub fn worst_of(findings: [Finding]) -> List<Finding> {
   }
 
   worst
+}
+
+pub spec fn are_all_guidelines(findings: [Finding]) -> Bool {
+  every finding in findings { finding.rule.is_guideline }
 }
 
 pub fn verdict_of(findings: [Finding]) -> Verdict {

@@ -1,5 +1,5 @@
 // Checks that each row fills its wall exactly.
-import ./findings { Finding, Measure, Part }
+import ./findings { Finding, Measure, Part, are_all_guidelines }
 import ./plan { Plan, Room, Row }
 
 pub spec fn adds_up(row: Row, room: Room) -> Bool {
@@ -12,7 +12,7 @@ pub spec fn adds_up(row: Row, room: Room) -> Bool {
 }
 
 pub fn check_lengths(plan: Plan) -> List<Finding> {
-  claim result.is_empty() == every row in plan.rows { adds_up(row, plan.room) }
+  claim are_all_guidelines(result) == every row in plan.rows { adds_up(row, plan.room) }
   claim every finding in result { finding.rule == :length }
 
   plan.rows.filter_map(row => check_row(row, plan.room))

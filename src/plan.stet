@@ -1,6 +1,7 @@
 // A kitchen as the carpenter enters it. Every length is in millimeters, and every `bottom` and
 // `top` is a height above the floor. Left and right are as seen by someone who faces the cabinets.
 import json { Json }
+import ./findings { Rule }
 
 // A kilometer is beyond any kitchen, and keeps the geometry far from overflow.
 pub const max_length = 1_000_000
@@ -14,7 +15,13 @@ pub type Name = Text
 
 pub type Compass = north | east | south | west
 
-pub data Plan { room: Room, guidelines: Guidelines, rows: List<Row>, fixtures: List<Fixture> = [] }
+pub data Plan {
+  room: Room,
+  guidelines: Guidelines,
+  rows: List<Row>,
+  fixtures: List<Fixture> = [],
+  waivers: List<Waiver> = [],
+}
 
 pub Plan is Json
 
@@ -26,6 +33,10 @@ pub data Guidelines { open_together: OpenTogether = :everything }
 
 // Which doors and drawers must be able to stand open at once. `appliances` lets two cabinets clash.
 pub type OpenTogether = everything | appliances | nothing
+
+// A customer's agreement to let one item break one guideline. With `other`, it covers only what's
+// found between those two items.
+pub data Waiver { rule: Rule, item: Name, other: Name? = none, customer: Name }
 
 // Something that's already there, such as a chimney breast or a radiator. Its northwest corner is
 // `x` from the west wall and `y` from the north one. With no top, it reaches the ceiling.

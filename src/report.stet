@@ -1,6 +1,7 @@
 // Puts a judgment into words for the carpenter.
 import ./findings { Finding, Measure, Part }
 import ./kitchen { Judgment }
+import ./plan { Waiver }
 
 pub fn report_text(judgment: Judgment) -> Text {
   var text = "The plan is {judgment.verdict.name}.\n"
@@ -8,6 +9,11 @@ pub fn report_text(judgment: Judgment) -> Text {
   lapses = judgment.findings.filter(finding => finding.rule.is_guideline)
   text += section("Must be fixed", faults.map(describe))
   text += section("Against the guidelines", lapses.map(describe))
+  text += section(
+    "Waived",
+    judgment.excused.map(each => "{describe(each.finding)} (waived by {each.customer})"),
+  )
+  text += section("Waivers that excuse nothing", judgment.unused_waivers.map(describe_unused))
   text
 }
 
@@ -34,6 +40,17 @@ pub fn describe(finding: Finding) -> Text {
   }
 
   "{finding.rule.name}: {sentence}"
+}
+
+fn describe_unused(waiver: Waiver) -> Text {
+  items = if waiver.other is some(other) { "{waiver.item} and {other}" } else { "{waiver.item}" }
+  reason = if waiver.rule.is_guideline {
+    "no such finding"
+  } else {
+    "only a guideline can be waived"
+  }
+
+  "{waiver.rule.name}: {items}, by {waiver.customer} ({reason})"
 }
 
 fn label(part: Part) -> Text {
