@@ -3,15 +3,20 @@ import ./findings { Finding, Measure, are_all_guidelines }
 import ./layout { Layout, Solid, Zone }
 import ./space { is_within_clearance }
 
-// No zone has anything in it but the handles of its own appliance.
 pub spec fn has_every_clearance(layout: Layout) -> Bool {
   every zone in layout.zones {
-    every solid in layout.solids { not intrudes(solid, zone) }
+    is_clear(zone, layout.solids) and is_clear(zone, zone.housing)
   }
 }
 
+spec fn is_clear(zone: Zone, solids: [Solid]) -> Bool {
+  every solid in solids { not intrudes(solid, zone) }
+}
+
+// Anything counts but the appliance itself, its handles, and what was cut out to hold it.
 spec fn intrudes(solid: Solid, zone: Zone) -> Bool {
   solid.part.item != zone.part.item
+    and not solid.makes_way_for(zone.part.item)
     and is_within_clearance(solid.block, zone.from, zone.toward, zone.distance)
 }
 
@@ -19,11 +24,11 @@ pub fn check_clearances(layout: Layout) -> List<Finding> {
   claim are_all_guidelines(result) == has_every_clearance(layout)
   claim every finding in result { finding.rule == :clearance }
 
-  layout.zones.flat_map(zone => check_zone(zone, layout.solids))
+  layout.zones.flat_map(zone => check_zone(zone, layout.solids) + check_zone(zone, zone.housing))
 }
 
 fn check_zone(zone: Zone, solids: [Solid]) -> List<Finding> {
-  claim result.is_empty() == every solid in solids { not intrudes(solid, zone) }
+  claim are_all_guidelines(result) == is_clear(zone, solids)
   claim every finding in result { finding.rule == :clearance }
 
   solids.filter_map(solid => check_solid(solid, zone))
@@ -34,7 +39,7 @@ fn check_solid(solid: Solid, zone: Zone) -> Finding? {
   claim if result is some(finding) { finding.rule == :clearance }
 
   found = try zone.from.free_distance(solid.block, zone.toward, zone.distance)
-  if solid.part.item == zone.part.item { return none }
+  if solid.part.item == zone.part.item or solid.makes_way_for(zone.part.item) { return none }
   measure = Measure { needed: zone.distance, found }
   Finding { rule: :clearance, subject: zone.part, other: solid.part, measure }
 }

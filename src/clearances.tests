@@ -71,3 +71,48 @@ test "a clearance with no height is refused, and not passed" {
     problem: :upside_down,
   }
 }
+
+fn housed(appliance: Appliance, top: plan.Length = 870) -> Item {
+  :cabinet(Cabinet { name: "housing", width: 600, top, built_in: [appliance] })
+}
+
+test "a built-in appliance is measured against its cabinet's panels" {
+  clearances: List<Clearance> = [
+    Clearance { side: :right, distance: 2 },
+    Clearance { side: :above, distance: 50 },
+  ]
+  oven = Appliance { name: "oven", width: 560, bottom: 900, top: 1932, clearances }
+  expect troubles(room_with([base_row(:north, [housed(oven, 2000)])])) == []
+  expect troubles(room_with([base_row(:north, [housed(Appliance { ..oven, width: 562 }, 1999)])]))
+    == [
+      "clearance: oven (right) is 1 mm from housing (panel), but its maker requires 2 mm",
+      "clearance: oven (above) is 49 mm from housing (panel), but its maker requires 50 mm",
+    ]
+  expect lay_out(room_with([
+    base_row(:north, [housed(Appliance { ..oven, width: 601 })]),
+  ])) fails Mistake { item: "oven", problem: :wider_than_cabinet }
+}
+
+test "a hob is let into the countertop, and needs room above it" {
+  above = Clearance { side: :above, distance: 650 }
+  hob = Appliance {
+    name: "hob",
+    width: 560,
+    bottom: 850,
+    top: 905,
+    depth: 500,
+    setback: 50,
+    clearances: [above],
+  }
+
+  low = base_row(:north, [housed(hob)])
+  expect troubles(room_with([low])) == []
+  expect troubles(room_with([low, upper_row(:north, [cabinet("cups", 600)])]))
+    == ["clearance: hob (above) is 495 mm from cups, but its maker requires 650 mm"]
+}
+
+test "a built-in appliance that's too tall runs into the countertop" {
+  oven = Appliance { name: "oven", width: 560, bottom: 280, top: 875 }
+  expect troubles(room_with([base_row(:north, [housed(oven)])]))
+    == ["overlap: north base (countertop) runs 5 mm into oven"]
+}

@@ -35,9 +35,12 @@ fn check_overlap(a: Solid, b: Solid) -> Finding? {
   Finding { rule: :overlap, subject: a.part, other: b.part, measure }
 }
 
-// The building is as it is, and countertops are joined where they meet.
+// The building is as it is, and countertops are joined where they meet. A built-in appliance is
+// meant to be inside its cabinet.
 fn may_overlap(a: Solid, b: Solid) -> Bool {
-  a.kind == b.kind and a.kind is :building | :countertop
+  (a.kind == b.kind and a.kind is :building | :countertop)
+    or a.makes_way_for(b.part.item)
+    or b.makes_way_for(a.part.item)
 }
 
 pub spec fn everything_opens(layout: Layout) -> Bool {
@@ -47,9 +50,13 @@ pub spec fn everything_opens(layout: Layout) -> Bool {
 }
 
 spec fn gets_past(mover: Mover, solid: Solid) -> Bool {
-  solid.part == mover.handle or every sweep in mover.sweeps {
+  is_no_obstacle(solid, mover) or every sweep in mover.sweeps {
     if sweep.first_contact(solid.block) is some(free) { free >= mover.opening.needs }
   }
+}
+
+fn is_no_obstacle(solid: Solid, mover: Mover) -> Bool {
+  solid.part == mover.handle or (solid.kind == :body and solid.makes_way_for(mover.part.item))
 }
 
 // Opens each door and drawer in turn, with everything else shut.
@@ -69,7 +76,7 @@ fn check_contact(mover: Mover, solid: Solid) -> Finding? {
   claim (result is some(finding) and not finding.rule.is_guideline) == not gets_past(mover, solid)
 
   found = try mover.sweeps.filter_map(sweep => sweep.first_contact(solid.block)).min()
-  if solid.part == mover.handle { return none }
+  if is_no_obstacle(solid, mover) { return none }
 
   opening = mover.opening
   (rule, needed) = if found < opening.needs {

@@ -151,3 +151,10 @@ test "doors that are hinged back to back clash by their knobs" {
 
   expect clashes(room_with([row])) == ["clash: a (door) and b (door) can't both be open"]
 }
+
+test "a drawer hits the handle of a built-in oven" {
+  oven = plan.Appliance { name: "oven", width: 560, bottom: 270, fronts: [door(:bottom, bar(780))] }
+  housing = Cabinet { name: "housing", width: 600, fronts: [drawer(100, 270)], built_in: [oven] }
+  expect troubles(corner([cabinet("pans", 600, [drawer(700, 870)])], :cabinet(housing)))
+    == ["blocked: pans (drawer) hits oven (door handle) after 20 mm, but has to open 500 mm"]
+}

@@ -1,5 +1,5 @@
 // Works out where everything in a plan stands. The checks look only at the result.
-part fronts
+part fronts, units
 
 import ./findings { Part, Unit }
 import ./plan {
@@ -12,13 +12,14 @@ import ./swing { Hinge }
 // A plan that contradicts itself, and so can't be judged.
 pub data Mistake { item: Text, problem: Problem }
 
-pub table Problem | message: Str {
-  repeated_name   | "another item has this name"
-  upside_down     | "a top must be above its bottom"
-  outside_room    | "a fixture must be inside the room"
-  front_outside   | "a door or drawer must be within the item's face"
-  fronts_overlap  | "two of its doors or drawers overlap"
-  handle_outside  | "a handle must be within its door or drawer"
+pub table Problem    | message: Str {
+  repeated_name      | "another item has this name"
+  upside_down        | "a top must be above its bottom"
+  outside_room       | "a fixture must be inside the room"
+  wider_than_cabinet | "it's wider than the cabinet that it's built into"
+  front_outside      | "a door or drawer must be within the item's face"
+  fronts_overlap     | "two of its doors or drawers overlap"
+  handle_outside     | "a handle must be within its door or drawer"
 }
 
 Mistake is Shown {
@@ -29,10 +30,23 @@ Mistake is Shown {
 pub type Kind = building | body | countertop | handle
 
 // Something that's in the way while every door and drawer is shut.
-pub data Solid { part: Part, kind: Kind, block: Block }
+pub data Solid {
+  part: Part,
+  kind: Kind,
+  block: Block,
+  let_in: List<Text> = [],  // the built-in appliances that it's hollowed or cut out for
+}
+
+pub fn Solid.makes_way_for(self, item: Str) -> Bool { @let_in.any(name => name == item) }
 
 // A clearance: the space within `distance` of one face of the block `from`.
-pub data Zone { part: Part, from: Block, toward: Direction, distance: Int }
+pub data Zone {
+  part: Part,
+  from: Block,
+  toward: Direction,
+  distance: Int,
+  housing: List<Solid>,  // the panels of the cabinet that the appliance is built into
+}
 
 pub data Layout { solids: List<Solid>, movers: List<Mover> = [], zones: List<Zone> = [] }
 
@@ -132,14 +146,18 @@ fn Slot.face(self, owner: Owner, out: Int, levels: Span) -> Face {
 }
 
 fn Layout.add_row(edit self, row: Row, frame: Frame) {
+  levels = Span { low: row.bottom, high: row.top }
   for at, along in slots(row.items) {
     item = row.items[at]
     slot = Slot { frame, along }
     match item {
       :cabinet(cabinet) => @add_cabinet(cabinet, row, slot)
-      :appliance(appliance) => @add_appliance(appliance, row, slot)
+      :appliance(appliance) => {
+        body = @add_appliance(appliance, slot, along, row.depth, levels)
+        @add_zones(appliance, body, frame.facing, housing: [])
+      }
       :filler(_) => {
-        block = frame.place(along, span(0, row.depth), Span { low: row.bottom, high: row.top })
+        block = frame.place(along, span(0, row.depth), levels)
         @solids.push(Solid { part: Part { item: row.name, detail: "filler" }, kind: :body, block })
       }
       :gap(_) => {}
@@ -151,6 +169,7 @@ fn Layout.add_row(edit self, row: Row, frame: Frame) {
         part: Part { item: row.name, detail: "countertop" },
         kind: :countertop,
         block: frame.place(along, out, span(row.top, countertop.thickness)),
+        let_in: set_into_countertop(item, row.top + countertop.thickness),
       })
     }
   }
@@ -163,46 +182,5 @@ fn is_covered(item: Item, row: Row) -> Bool {
     :appliance(appliance) => appliance.covered and (appliance.top else row.top) <= row.top
     :filler(_) => true
     :gap(gap) => gap.covered
-  }
-}
-
-fn Layout.add_cabinet(edit self, cabinet: Cabinet, row: Row, slot: Slot) {
-  levels = heights(cabinet.name, cabinet.bottom else row.bottom, cabinet.top else row.top)
-  depth = cabinet.depth else row.depth
-  block = slot.frame.place(slot.along, span(0, depth), levels)
-  @solids.push(Solid { part: Part { item: cabinet.name }, kind: :body, block })
-  @add_fronts(cabinet.name, cabinet.fronts, slot.face(:cabinet, depth, levels))
-}
-
-fn Layout.add_appliance(edit self, appliance: Appliance, row: Row, slot: Slot) {
-  levels = heights(appliance.name, appliance.bottom else row.bottom, appliance.top else row.top)
-  out = span(appliance.setback, appliance.depth else row.depth)
-  block = slot.frame.place(slot.along, out, levels)
-  @solids.push(Solid { part: Part { item: appliance.name }, kind: :body, block })
-  @add_fronts(appliance.name, appliance.fronts, slot.face(:appliance, out.high, levels))
-  @add_zones(appliance, block, slot.frame.facing)
-}
-
-fn Layout.add_zones(edit self, appliance: Appliance, body: Block, facing: Facing) {
-  for clearance in appliance.clearances {
-    levels =
-      heights(appliance.name, clearance.bottom else body.z.low, clearance.top else body.z.high)
-    @zones.push(Zone {
-      part: Part { item: appliance.name, detail: clearance.side.name },
-      from: Block { ..body, z: levels },
-      toward: direction_of(clearance.side, facing),
-      distance: clearance.distance,
-    })
-  }
-}
-
-fn direction_of(side: Side, facing: Facing) -> Direction {
-  match side {
-    :left => facing.left
-    :right => facing.right
-    :back => facing.back
-    :front => facing.front
-    :above => :up
-    :below => :down
   }
 }

@@ -83,6 +83,8 @@ pub data Cabinet {
   top: Length? = none,
   depth: Length? = none,
   fronts: List<Front> = [],
+  built_in: List<Appliance> = [],  // each is centered in it, and has fronts as wide as it
+  panel: Length = 18,              // how thick its sides, top and bottom are
 }
 
 pub data Appliance {
@@ -171,6 +173,9 @@ pub fn Plan.names(self) -> List<Text> {
     names.push(row.name)
     for item in row.items {
       if item.name() is some(name) { names.push(name) }
+      if item is :cabinet(cabinet) {
+        for appliance in cabinet.built_in { names.push(appliance.name) }
+      }
     }
   }
 

@@ -92,8 +92,17 @@ pub fn Block.with_span(self, axis: Axis, span: Span) -> Block {
 // The space just outside one of the block's faces.
 pub fn Block.beyond(self, toward: Direction, distance: Int) -> Block {
   face = @span_toward(toward).high
-  ahead = Span { low: face, high: face + distance }
-  @with_span(toward.axis, if toward.is_positive { ahead } else { ahead.mirrored() })
+  @with_span_toward(toward, Span { low: face, high: face + distance })
+}
+
+// The layer just inside one of the block's faces.
+pub fn Block.skin(self, toward: Direction, thickness: Int) -> Block {
+  face = @span_toward(toward).high
+  @with_span_toward(toward, Span { low: face - thickness, high: face })
+}
+
+fn Block.with_span_toward(self, toward: Direction, measured: Span) -> Block {
+  @with_span(toward.axis, if toward.is_positive { measured } else { measured.mirrored() })
 }
 
 // The block together with the space beyond one of its faces.

@@ -1,0 +1,87 @@
+// Places cabinets and appliances, and the clearances around them.
+part of layout
+
+fn Layout.add_cabinet(edit self, cabinet: Cabinet, row: Row, slot: Slot) {
+  levels = heights(cabinet.name, cabinet.bottom else row.bottom, cabinet.top else row.top)
+  depth = cabinet.depth else row.depth
+  block = slot.frame.place(slot.along, span(0, depth), levels)
+  let_in = cabinet.built_in.map(appliance => Text(appliance.name))
+  @solids.push(Solid { part: Part { item: cabinet.name }, kind: :body, block, let_in })
+  @add_fronts(cabinet.name, cabinet.fronts, slot.face(:cabinet, depth, levels))
+
+  for appliance in cabinet.built_in {
+    spare = cabinet.width - appliance.width
+    if spare < 0 {
+      fail Mistake { item: appliance.name, problem: :wider_than_cabinet }
+    }
+
+    along = span(slot.along.low + spare / 2, appliance.width)
+    body = @add_appliance(appliance, slot, along, depth, levels)
+    @add_zones(appliance, body, slot.frame.facing, panels(cabinet, block, slot.frame.facing, body))
+  }
+}
+
+// The boards of a cabinet, which is hollow to an appliance inside it. Its back is taken as open,
+// and so is a top or a bottom that the appliance sticks out of, as a hob or a hood does.
+fn panels(cabinet: Cabinet, block: Block, facing: Facing, appliance: Block) -> List<Solid> {
+  var sides: List<Direction> = [facing.left, facing.right]
+  if appliance.z.high <= block.z.high { sides.push(:up) }
+  if appliance.z.low >= block.z.low { sides.push(:down) }
+  part = Part { item: cabinet.name, detail: "panel" }
+  sides.map(side => Solid { part, kind: :body, block: block.skin(side, cabinet.panel) })
+}
+
+// The appliances that rise through the item's countertop, as a hob does.
+fn set_into_countertop(item: Item, surface: Int) -> List<Text> {
+  :cabinet(cabinet) = item else return []
+  cabinet.built_in
+    .filter(appliance => (appliance.top else 0) >= surface)
+    .map(appliance => Text(appliance.name))
+}
+
+// Returns the appliance's body. `depth` and `usual` heights apply where it gives none of its own.
+fn Layout.add_appliance(
+  edit self,
+  appliance: Appliance,
+  slot: Slot,
+  along: Span,
+  depth: Int,
+  usual: Span,
+) -> Block {
+  levels = heights(appliance.name, appliance.bottom else usual.low, appliance.top else usual.high)
+  out = span(appliance.setback, appliance.depth else depth)
+  block = slot.frame.place(along, out, levels)
+  @solids.push(Solid { part: Part { item: appliance.name }, kind: :body, block })
+  @add_fronts(appliance.name, appliance.fronts, slot.face(:appliance, out.high, levels))
+  block
+}
+
+fn Layout.add_zones(
+  edit self,
+  appliance: Appliance,
+  body: Block,
+  facing: Facing,
+  housing: [Solid],
+) {
+  for clearance in appliance.clearances {
+    bottom = clearance.bottom else body.z.low
+    @zones.push(Zone {
+      part: Part { item: appliance.name, detail: clearance.side.name },
+      from: Block { ..body, z: heights(appliance.name, bottom, clearance.top else body.z.high) },
+      toward: direction_of(clearance.side, facing),
+      distance: clearance.distance,
+      housing: copy housing,
+    })
+  }
+}
+
+fn direction_of(side: Side, facing: Facing) -> Direction {
+  match side {
+    :left => facing.left
+    :right => facing.right
+    :back => facing.back
+    :front => facing.front
+    :above => :up
+    :below => :down
+  }
+}
