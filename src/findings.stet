@@ -8,6 +8,7 @@ pub table Rule | is_guideline: Bool {
   clearance    | false
   knock        | true
   clash        | true
+  aisle        | true
 }
 
 pub type Verdict = sound | awkward | unbuildable

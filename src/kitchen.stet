@@ -8,6 +8,7 @@ import ./layout { Layout, lay_out }
 import ./lengths { adds_up, check_lengths }
 import ./plan { Plan, Waiver }
 import ./waivers { Excused, excuses }
+import ./walking { check_walking }
 
 pub data Judgment {
   verdict: Verdict,
@@ -45,7 +46,7 @@ fn check_building(plan: Plan, layout: Layout) -> List<Finding> {
 }
 
 fn check_guidelines(plan: Plan, layout: Layout) -> List<Finding> {
-  check_clashes(layout, plan.guidelines.open_together)
+  check_clashes(layout, plan.guidelines.open_together) + check_walking(layout, plan.guidelines)
 }
 
 fn judge_findings(all: [Finding], given: [Waiver]) -> Judgment {

@@ -5,7 +5,7 @@ import ./findings { Part, Unit }
 import ./plan {
   Appliance, Cabinet, Side, Compass, Door, Fixture, Front, Handle, HingeSide, Item, Plan, Room, Row,
 }
-import ./space { Block, Direction, Facing, Frame, Span }
+import ./space { Axis, Block, Direction, Facing, Frame, Span }
 import ./sweep { Motion, Sweep }
 import ./swing { Hinge }
 
@@ -48,7 +48,16 @@ pub data Zone {
   housing: List<Solid>,  // the panels of the cabinet that the appliance is built into
 }
 
-pub data Layout { solids: List<Solid>, movers: List<Mover> = [], zones: List<Zone> = [] }
+// Something that a person stands in front of to use. The block is as wide as its fronts, and comes
+// out as far as its countertop.
+pub data Station { name: Text, block: Block, facing: Facing }
+
+pub data Layout {
+  solids: List<Solid>,
+  movers: List<Mover> = [],
+  zones: List<Zone> = [],
+  stations: List<Station> = [],
+}
 
 pub fn lay_out(plan: Plan) -> Layout {
   var layout = Layout { solids: shell(plan.room) }
@@ -146,33 +155,44 @@ fn Slot.face(self, owner: Owner, out: Int, levels: Span) -> Face {
 }
 
 fn Layout.add_row(edit self, row: Row, frame: Frame) {
-  levels = Span { low: row.bottom, high: row.top }
   for at, along in slots(row.items) {
-    item = row.items[at]
-    slot = Slot { frame, along }
-    match item {
-      :cabinet(cabinet) => @add_cabinet(cabinet, row, slot)
-      :appliance(appliance) => {
-        body = @add_appliance(appliance, slot, along, row.depth, levels)
-        @add_zones(appliance, body, frame.facing, housing: [])
-      }
-      :filler(_) => {
-        block = frame.place(along, span(0, row.depth), levels)
-        @solids.push(Solid { part: Part { item: row.name, detail: "filler" }, kind: :body, block })
-      }
-      :gap(_) => {}
-    }
-
-    if row.countertop is some(countertop) and is_covered(item, row) {
-      out = span(0, row.depth + countertop.overhang)
-      @solids.push(Solid {
-        part: Part { item: row.name, detail: "countertop" },
-        kind: :countertop,
-        block: frame.place(along, out, span(row.top, countertop.thickness)),
-        let_in: set_into_countertop(item, row.top + countertop.thickness),
-      })
+    (item, slot) = (row.items[at], Slot { frame, along })
+    (first_solid, first_mover) = (@solids.size, @movers.size)
+    @add_item(item, row, slot)
+    @add_countertop(item, row, slot)
+    if station_of(item, @solids[first_solid..], @movers[first_mover..], frame.facing)
+        is some(station) {
+      @stations.push(station)
     }
   }
+}
+
+fn Layout.add_item(edit self, item: Item, row: Row, slot: Slot) {
+  levels = Span { low: row.bottom, high: row.top }
+  match item {
+    :cabinet(cabinet) => @add_cabinet(cabinet, row, slot)
+    :appliance(appliance) => {
+      body = @add_appliance(appliance, slot, slot.along, row.depth, levels)
+      @add_zones(appliance, body, slot.frame.facing, housing: [])
+    }
+    :filler(_) => {
+      block = slot.frame.place(slot.along, span(0, row.depth), levels)
+      @solids.push(Solid { part: Part { item: row.name, detail: "filler" }, kind: :body, block })
+    }
+    :gap(_) => {}
+  }
+}
+
+fn Layout.add_countertop(edit self, item: Item, row: Row, slot: Slot) {
+  countertop = row.countertop else return
+  if not is_covered(item, row) { return }
+  (out, levels) = (span(0, row.depth + countertop.overhang), span(row.top, countertop.thickness))
+  @solids.push(Solid {
+    part: Part { item: row.name, detail: "countertop" },
+    kind: :countertop,
+    block: slot.frame.place(slot.along, out, levels),
+    let_in: set_into_countertop(item, levels.high),
+  })
 }
 
 // A countertop stops at anything that's taller than its row.

@@ -29,7 +29,11 @@ pub Plan is Json
 pub data Room { width: Length, depth: Length, height: Length }
 
 // The carpenter's own standards, which a customer may waive.
-pub data Guidelines { open_together: OpenTogether = :everything }
+pub data Guidelines {
+  aisle: Distance,          // the clear floor in front of each cabinet and appliance
+  headroom: Length = 2000,  // anything that's higher isn't in a person's way
+  open_together: OpenTogether = :everything,
+}
 
 // Which doors and drawers must be able to stand open at once. `appliances` lets two cabinets clash.
 pub type OpenTogether = everything | appliances | nothing

@@ -36,6 +36,7 @@ pub fn describe(finding: Finding) -> Text {
     Finding { rule: :knock, other: some(other), measure: some(measure), .. } => "{subject} hits {label(other)} after {found(measure)}, and its hinge goes on to {needed(measure)}"
     Finding { rule: :clash, other: some(other), .. } =>
       "{subject} and {label(other)} can't both be open"
+    Finding { rule: :aisle, other: some(other), measure: some(measure), .. } => "{subject} has {found(measure)} to stand in before {label(other)}, and should have {needed(measure)}"
     else => panic("a finding lacks what its rule reports")
   }
 

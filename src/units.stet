@@ -85,3 +85,27 @@ fn direction_of(side: Side, facing: Facing) -> Direction {
     :below => :down
   }
 }
+
+// `solids` and `movers` are the item's own, and its body comes first. A cabinet with nothing to
+// open or use is no station, since it may be buried in a corner.
+fn station_of(item: Item, solids: [Solid], movers: [Mover], facing: Facing) -> Station? {
+  name = match item {
+    :cabinet(cabinet) if not cabinet.fronts.is_empty() or not cabinet.built_in.is_empty() =>
+      cabinet.name
+    :appliance(appliance) => appliance.name
+    else => return none
+  }
+
+  (across, out) = (facing.left.axis, facing.front.axis)
+  body = solids[0].block
+  width = extent(movers.map(mover => mover.sweeps[0].part), across) else body.span(across)
+  fixed = solids.filter(solid => solid.kind != :handle).map(solid => solid.block)
+  depth = extent(fixed, out) else panic("it has a body")
+  Station { name, block: body.with_span(across, width).with_span(out, depth), facing }
+}
+
+fn extent(blocks: [Block], axis: Axis) -> Span? {
+  var whole = (try blocks.first()).span(axis)
+  for block in blocks { whole = whole.joined(block.span(axis)) }
+  whole
+}

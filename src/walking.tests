@@ -1,0 +1,44 @@
+import ./plan { Fixture, Front, Plan }
+import ./samples {
+  bar, base_row, cabinet, corner, door, drawer, gap, lenient, room_with, troubles, upper_row,
+}
+
+fn with_aisle(kitchen: Plan, aisle: plan.Distance) -> Plan {
+  Plan { ..kitchen, guidelines: Guidelines { ..lenient, aisle } }
+}
+
+test "an aisle is measured from countertop to countertop, without the handles" {
+  galley = room_with([
+    base_row(:north, [cabinet("pans", 600, [drawer(100, 870, bar(800))])]),
+    base_row(:south, [gap(3400), cabinet("pots", 600, [drawer(100, 870, bar(800))])]),
+  ])
+
+  expect troubles(with_aisle(galley, 1760)) == []
+  expect troubles(with_aisle(galley, 1761)) == [
+    "aisle: pans has 1760 mm to stand in before south base (countertop), and should have 1761 mm",
+    "aisle: pots has 1760 mm to stand in before north base (countertop), and should have 1761 mm",
+  ]
+}
+
+test "a corner, a blind cabinet and a wall cabinet leave the aisle alone" {
+  pans = cabinet("pans", 600, [drawer(100, 870)])
+  expect troubles(with_aisle(corner([cabinet("pots", 300, [door(:right)])], pans), 1200)) == []
+  expect troubles(
+    with_aisle(
+      room_with([
+        base_row(:north, [cabinet("blind", 1000, [Front { ..door(:right), left: 650 }])]),
+        base_row(:west, [gap(1800), pans]),
+        upper_row(:north, [cabinet("cups", 600, [door(:right)])]),
+      ]),
+      1200,
+    )
+  ) == []
+}
+
+test "something overhead narrows an aisle only if it's below the headroom" {
+  pans = with_aisle(room_with([base_row(:north, [cabinet("pans", 600, [drawer(100, 870)])])]), 1000)
+  beam = Fixture { name: "beam", x: 0, y: 1000, width: 4000, depth: 200, bottom: 2000 }
+  expect troubles(Plan { ..pans, fixtures: [beam] }) == []
+  expect troubles(Plan { ..pans, fixtures: [Fixture { ..beam, bottom: 1999 }] })
+    == ["aisle: pans has 380 mm to stand in before beam, and should have 1000 mm"]
+}
