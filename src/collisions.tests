@@ -158,3 +158,18 @@ test "a drawer hits the handle of a built-in oven" {
   expect troubles(corner([cabinet("pans", 600, [drawer(700, 870)])], :cabinet(housing)))
     == ["blocked: pans (drawer) hits oven (door handle) after 20 mm, but has to open 500 mm"]
 }
+
+test "the room's own door and windows open inward" {
+  hall = plan.Doorway { name: "hall", width: 800, top: 2000, fronts: [door(:right)] }
+  north = base_row(:north, [cabinet("corner", 600)])
+  expect troubles(room_with([north, base_row(:west, [gap(1500), :doorway(hall)])])) == []
+  expect troubles(room_with([north, base_row(:west, [gap(1600), :doorway(hall)])]))
+    == ["blocked: hall (door) hits north base (countertop) after 0°, but has to open 90°"]
+
+  window = plan.Window { name: "window", width: 600, bottom: 900, top: 2000, fronts: [door(:left)] }
+  tap = Fixture { name: "tap", x: 280, y: 50, width: 40, depth: 40, bottom: 900, top: 1200 }
+  sill = room_with([base_row(:north, [:window(window)])])
+  expect troubles(sill) == []
+  expect troubles(Plan { ..sill, fixtures: [tap] })
+    == ["blocked: window (door) hits tap after 8°, but has to open 90°"]
+}

@@ -9,6 +9,7 @@ pub table Rule | is_guideline: Bool {
   knock        | true
   clash        | true
   aisle        | true
+  passage      | true
 }
 
 pub type Verdict = sound | awkward | unbuildable

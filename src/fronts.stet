@@ -10,7 +10,7 @@ pub data Mover {
   sweeps: List<Sweep>,  // its panel, and its handle if it has one
 }
 
-pub type Owner = cabinet | appliance
+pub type Owner = cabinet | appliance | room
 
 // An upright rectangle that's `out` from the back of its row.
 data Face { owner: Owner, frame: Frame, along: Span, out: Int, levels: Span }

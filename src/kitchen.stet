@@ -46,7 +46,8 @@ fn check_building(plan: Plan, layout: Layout) -> List<Finding> {
 }
 
 fn check_guidelines(plan: Plan, layout: Layout) -> List<Finding> {
-  check_clashes(layout, plan.guidelines.open_together) + check_walking(layout, plan.guidelines)
+  check_clashes(layout, plan.guidelines.open_together)
+    + check_walking(layout, plan.room, plan.guidelines)
 }
 
 fn judge_findings(all: [Finding], given: [Waiver]) -> Judgment {

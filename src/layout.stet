@@ -52,11 +52,15 @@ pub data Zone {
 // out as far as its countertop.
 pub data Station { name: Text, block: Block, facing: Facing }
 
+// The first millimeter of floor inside a doorway.
+pub data Doorstep { name: Text, block: Block }
+
 pub data Layout {
   solids: List<Solid>,
   movers: List<Mover> = [],
   zones: List<Zone> = [],
   stations: List<Station> = [],
+  doorways: List<Doorstep> = [],
 }
 
 pub fn lay_out(plan: Plan) -> Layout {
@@ -180,6 +184,18 @@ fn Layout.add_item(edit self, item: Item, row: Row, slot: Slot) {
       @solids.push(Solid { part: Part { item: row.name, detail: "filler" }, kind: :body, block })
     }
     :gap(_) => {}
+    :doorway(doorway) => {
+      opening = heights(doorway.name, 0, doorway.top)
+      @add_fronts(doorway.name, doorway.fronts, slot.face(:room, 0, opening))
+      @doorways.push(Doorstep {
+        name: doorway.name,
+        block: slot.frame.place(slot.along, span(0, 1), opening),
+      })
+    }
+    :window(window) => {
+      opening = heights(window.name, window.bottom, window.top)
+      @add_fronts(window.name, window.fronts, slot.face(:room, 0, opening))
+    }
   }
 }
 
@@ -202,5 +218,7 @@ fn is_covered(item: Item, row: Row) -> Bool {
     :appliance(appliance) => appliance.covered and (appliance.top else row.top) <= row.top
     :filler(_) => true
     :gap(gap) => gap.covered
+    :doorway(_) => false
+    :window(window) => window.bottom >= row.top
   }
 }

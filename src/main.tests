@@ -4,7 +4,7 @@ import server/scenarios { CommandResult, run_command }
 const one_wall = `
   {
     "room": {"width": 1200, "depth": 2000, "height": 2400},
-    "guidelines": {"aisle": 1000},
+    "guidelines": {"aisle": 1000, "passage": 800},
     "rows": [{"name": "base", "at": {"wall": "north"}, "top": 870, "depth": 600, "items": [
       {"type": "cabinet", "name": "pots", "width": 600},
       {"type": "filler", "width": 50},

@@ -31,6 +31,7 @@ pub data Room { width: Length, depth: Length, height: Length }
 // The carpenter's own standards, which a customer may waive.
 pub data Guidelines {
   aisle: Distance,          // the clear floor in front of each cabinet and appliance
+  passage: Distance,        // the narrowest place on the way to any of them
   headroom: Length = 2000,  // anything that's higher isn't in a person's way
   open_together: OpenTogether = :everything,
 }
@@ -75,7 +76,13 @@ pub type Position = wall(Compass) | island(Island)
 // one.
 pub data Island { x: Distance, y: Distance, facing: Compass, length: Length }
 
-pub type Item = cabinet(Cabinet) | appliance(Appliance) | filler(Filler) | gap(Gap)
+pub type Item =
+  | cabinet(Cabinet)
+  | appliance(Appliance)
+  | filler(Filler)
+  | gap(Gap)
+  | doorway(Doorway)
+  | window(Window)
 
 pub Item is Json { tag = :member("type") }
 
@@ -113,6 +120,17 @@ pub data Clearance { side: Side, distance: Distance, bottom: Distance? = none, t
 
 pub data Filler { width: Length }
 pub data Gap { width: Length, covered: Bool = false }
+
+// Doorways and windows are gaps in their row, and may have doors or casements that open inward.
+pub data Doorway { name: Name, width: Length, top: Length, fronts: List<Front> = [] }
+
+pub data Window {
+  name: Name,
+  width: Length,
+  bottom: Distance,
+  top: Length,
+  fronts: List<Front> = [],
+}
 
 // A door or a drawer. It starts `left` from its item's left edge, and covers the rest of the item's
 // face unless it says otherwise.
@@ -158,6 +176,8 @@ pub fn Item.width(self) -> Length {
     :appliance(appliance) => appliance.width
     :filler(filler) => filler.width
     :gap(gap) => gap.width
+    :doorway(doorway) => doorway.width
+    :window(window) => window.width
   }
 }
 
@@ -165,6 +185,8 @@ pub fn Item.name(self) -> Name? {
   match self {
     :cabinet(cabinet) => cabinet.name
     :appliance(appliance) => appliance.name
+    :doorway(doorway) => doorway.name
+    :window(window) => window.name
     :filler(_) | :gap(_) => none
   }
 }

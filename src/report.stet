@@ -37,6 +37,9 @@ pub fn describe(finding: Finding) -> Text {
     Finding { rule: :clash, other: some(other), .. } =>
       "{subject} and {label(other)} can't both be open"
     Finding { rule: :aisle, other: some(other), measure: some(measure), .. } => "{subject} has {found(measure)} to stand in before {label(other)}, and should have {needed(measure)}"
+    Finding { rule: :passage, other: some(other), .. } =>
+      "the way from {label(other)} to {subject} is too narrow"
+    Finding { rule: :passage, other: none, .. } => "the way up to {subject} is too narrow"
     else => panic("a finding lacks what its rule reports")
   }
 

@@ -1,15 +1,17 @@
 // Checks that there's room to stand and to walk.
 import ./findings { Finding, Measure, Part }
+import ./floor { Floor }
 import ./layout { Layout, Solid, Station }
-import ./plan { Guidelines }
+import ./plan { Guidelines, Room }
 import ./space { Block, Span }
 
-pub fn check_walking(layout: Layout, guidelines: Guidelines) -> List<Finding> {
+pub fn check_walking(layout: Layout, room: Room, guidelines: Guidelines) -> List<Finding> {
   person = Span { low: 0, high: guidelines.headroom }
   obstacles =
     layout.solids.filter(solid => solid.kind != :handle and solid.block.z.overlaps(person))
   stations = layout.stations.filter(station => not is_reached_over_something(station, layout))
   stations.filter_map(station => check_aisle(station, obstacles, guidelines))
+    + check_passage(destinations(layout, stations, guidelines), obstacles, room, guidelines.passage)
 }
 
 // A wall cabinet is used from wherever one stands for the cabinet or the countertop below it.
@@ -37,4 +39,32 @@ fn check_aisle(station: Station, obstacles: [Solid], guidelines: Guidelines) -> 
   (found, other) = try ahead.min_by(((distance, _)) => distance)
   measure = Measure { needed: guidelines.aisle, found }
   Finding { rule: :aisle, subject: Part { item: station.name }, other, measure }
+}
+
+// Some floor that a person has to be able to get to.
+data Destination { name: Text, block: Block }
+
+fn destinations(layout: Layout, stations: [Station], guidelines: Guidelines) -> List<Destination> {
+  layout.doorways.map(doorway => Destination { name: doorway.name, block: doorway.block })
+    + stations.map(station => Destination {
+      name: station.name,
+      block: stance(station, guidelines.headroom).beyond(station.facing.front, guidelines.passage),
+    })
+}
+
+// Walks from the first place to all of them.
+fn check_passage(
+  places: [Destination],
+  obstacles: [Solid],
+  room: Room,
+  passage: Int,
+) -> List<Finding> {
+  if places.is_empty() or passage == 0 { return [] }
+  start = places[0]
+  floor = Floor(room.width, room.depth, passage, obstacles.map(solid => solid.block), start.block)
+  places.filter(place => not floor.reaches(place.block)).map(place => Finding {
+    rule: :passage,
+    subject: Part { item: place.name },
+    other: if place.name == start.name { none } else { Part { item: start.name } },
+  })
 }

@@ -1,4 +1,4 @@
-import ./plan { Fixture, Front, Plan }
+import ./plan { Doorway, Fixture, Front, Plan }
 import ./samples {
   bar, base_row, cabinet, corner, door, drawer, gap, lenient, room_with, troubles, upper_row,
 }
@@ -41,4 +41,40 @@ test "something overhead narrows an aisle only if it's below the headroom" {
   expect troubles(Plan { ..pans, fixtures: [beam] }) == []
   expect troubles(Plan { ..pans, fixtures: [Fixture { ..beam, bottom: 1999 }] })
     == ["aisle: pans has 380 mm to stand in before beam, and should have 1000 mm"]
+}
+
+// A counter reaches south from the north wall, between the doorway and the pans.
+fn with_peninsula(length: plan.Length, doorway: Bool = true) -> Plan {
+  way_in: plan.Item = if doorway {
+    :doorway(Doorway { name: "hall", width: 800, top: 2000 })
+  } else {
+    cabinet("pots", 600, [door(:right)])
+  }
+
+  kitchen = room_with([
+    base_row(:west, [way_in]),
+    base_row(:east, [cabinet("pans", 600, [drawer(100, 870)])]),
+  ])
+  counter = Fixture { name: "counter", x: 1700, y: 0, width: 600, depth: length, top: 900 }
+  Plan {
+    ..kitchen,
+    guidelines: Guidelines { ..lenient, aisle: 1000, passage: 800 },
+    fixtures: [counter],
+  }
+}
+
+test "a pinch point is found though no cabinet faces it" {
+  expect troubles(with_peninsula(2200)) == []
+  expect troubles(with_peninsula(2201)) == ["passage: the way from hall to pans is too narrow"]
+  expect troubles(with_peninsula(2201, doorway: false))
+    == ["passage: the way from pots to pans is too narrow"]
+}
+
+test "a doorway that's walled in cuts off everything" {
+  boiler = Fixture { name: "boiler", x: 500, y: 1500, width: 300, depth: 1500 }
+  post = Fixture { name: "post", x: 0, y: 1500, width: 300, depth: 300 }
+  expect troubles(Plan { ..with_peninsula(1), fixtures: [boiler, post] }) == [
+    "passage: the way up to hall is too narrow",
+    "passage: the way from hall to pans is too narrow",
+  ]
 }
