@@ -10,6 +10,7 @@ pub table Rule | is_guideline: Bool {
   clash        | true
   aisle        | true
   passage      | true
+  countertop   | true
 }
 
 pub type Verdict = sound | awkward | unbuildable

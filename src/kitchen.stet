@@ -3,6 +3,7 @@ import ./clearances { check_clearances, has_every_clearance }
 import ./collisions {
   check_clashes, check_opening, check_overlaps, everything_fits, everything_opens,
 }
+import ./countertops { check_countertops }
 import ./findings { Finding, Verdict, are_all_guidelines, verdict_of, worst_of }
 import ./layout { Layout, lay_out }
 import ./lengths { adds_up, check_lengths }
@@ -48,6 +49,7 @@ fn check_building(plan: Plan, layout: Layout) -> List<Finding> {
 fn check_guidelines(plan: Plan, layout: Layout) -> List<Finding> {
   check_clashes(layout, plan.guidelines.open_together)
     + check_walking(layout, plan.room, plan.guidelines)
+    + check_countertops(layout, plan.guidelines.countertop)
 }
 
 fn judge_findings(all: [Finding], given: [Waiver]) -> Judgment {

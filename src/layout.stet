@@ -3,7 +3,8 @@ part fronts, units
 
 import ./findings { Part, Unit }
 import ./plan {
-  Appliance, Cabinet, Side, Compass, Door, Fixture, Front, Handle, HingeSide, Item, Plan, Room, Row,
+  Appliance, Cabinet, WorkArea, Side, Compass, Door, Fixture, Front, Handle, HingeSide, Item, Plan,
+  Room, Row,
 }
 import ./space { Axis, Block, Direction, Facing, Frame, Span }
 import ./sweep { Motion, Sweep }
@@ -16,6 +17,7 @@ pub table Problem    | message: Str {
   repeated_name      | "another item has this name"
   upside_down        | "a top must be above its bottom"
   outside_room       | "a fixture must be inside the room"
+  no_guideline       | "no guideline says how much countertop its work area needs"
   wider_than_cabinet | "it's wider than the cabinet that it's built into"
   front_outside      | "a door or drawer must be within the item's face"
   fronts_overlap     | "two of its doors or drawers overlap"
@@ -52,6 +54,8 @@ pub data Zone {
 // out as far as its countertop.
 pub data Station { name: Text, block: Block, facing: Facing }
 
+pub data Workplace { name: Text, area: WorkArea, block: Block, facing: Facing }
+
 // The first millimeter of floor inside a doorway.
 pub data Doorstep { name: Text, block: Block }
 
@@ -60,6 +64,7 @@ pub data Layout {
   movers: List<Mover> = [],
   zones: List<Zone> = [],
   stations: List<Station> = [],
+  workplaces: List<Workplace> = [],
   doorways: List<Doorstep> = [],
 }
 
@@ -68,6 +73,12 @@ pub fn lay_out(plan: Plan) -> Layout {
   check_names(layout.solids.map(solid => solid.part.item) + plan.names())
   for fixture in plan.fixtures { layout.add_fixture(fixture, plan.room) }
   for row in plan.rows { layout.add_row(row, frame_of(row, plan.room)) }
+  for place in layout.workplaces {
+    if not plan.guidelines.countertop.any(landing => landing.beside == place.area) {
+      fail Mistake { item: place.name, problem: :no_guideline }
+    }
+  }
+
   layout
 }
 
@@ -218,7 +229,6 @@ fn is_covered(item: Item, row: Row) -> Bool {
     :appliance(appliance) => appliance.covered and (appliance.top else row.top) <= row.top
     :filler(_) => true
     :gap(gap) => gap.covered
-    :doorway(_) => false
-    :window(window) => window.bottom >= row.top
+    :doorway(_) | :window(_) => false
   }
 }

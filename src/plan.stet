@@ -34,7 +34,25 @@ pub data Guidelines {
   passage: Distance,        // the narrowest place on the way to any of them
   headroom: Length = 2000,  // anything that's higher isn't in a person's way
   open_together: OpenTogether = :everything,
+  countertop: List<Landing> = [],
 }
+
+pub table WorkArea | takes_countertop: Bool {
+  sink             | true
+  hob              | true
+  oven             | false
+  fridge           | false
+  prep             | false
+}
+
+// The free countertop that a work area should have: so much on either side, and so much on the
+// other. Each stretch may begin up to `within` away, past an air gap or an end panel.
+pub data Landing {
+  beside: WorkArea,
+  one_side: Distance,
+  other_side: Distance = 0,
+  within: Distance = 0,
+} where other_side <= one_side, "other_side can't be longer than one_side"
 
 // Which doors and drawers must be able to stand open at once. `appliances` lets two cabinets clash.
 pub type OpenTogether = everything | appliances | nothing
@@ -94,6 +112,7 @@ pub data Cabinet {
   top: Length? = none,
   depth: Length? = none,
   fronts: List<Front> = [],
+  work_area: WorkArea? = none,
   built_in: List<Appliance> = [],  // each is centered in it, and has fronts as wide as it
   panel: Length = 18,              // how thick its sides, top and bottom are
 }
@@ -108,6 +127,7 @@ pub data Appliance {
   covered: Bool = true,   // whether the countertop runs over it, if it's low enough
   fronts: List<Front> = [],
   clearances: List<Clearance> = [],
+  work_area: WorkArea? = none,
 }
 
 pub type Side = left | right | back | front | above | below

@@ -40,6 +40,8 @@ pub fn describe(finding: Finding) -> Text {
     Finding { rule: :passage, other: some(other), .. } =>
       "the way from {label(other)} to {subject} is too narrow"
     Finding { rule: :passage, other: none, .. } => "the way up to {subject} is too narrow"
+    Finding { rule: :countertop, measure: some(measure), .. } =>
+      "{subject} has {found(measure)} beside it, and should have {needed(measure)}"
     else => panic("a finding lacks what its rule reports")
   }
 

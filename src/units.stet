@@ -8,6 +8,7 @@ fn Layout.add_cabinet(edit self, cabinet: Cabinet, row: Row, slot: Slot) {
   let_in = cabinet.built_in.map(appliance => Text(appliance.name))
   @solids.push(Solid { part: Part { item: cabinet.name }, kind: :body, block, let_in })
   @add_fronts(cabinet.name, cabinet.fronts, slot.face(:cabinet, depth, levels))
+  @add_workplace(cabinet.name, cabinet.work_area, block, slot.frame.facing)
 
   for appliance in cabinet.built_in {
     spare = cabinet.width - appliance.width
@@ -53,7 +54,12 @@ fn Layout.add_appliance(
   block = slot.frame.place(along, out, levels)
   @solids.push(Solid { part: Part { item: appliance.name }, kind: :body, block })
   @add_fronts(appliance.name, appliance.fronts, slot.face(:appliance, out.high, levels))
+  @add_workplace(appliance.name, appliance.work_area, block, slot.frame.facing)
   block
+}
+
+fn Layout.add_workplace(edit self, name: Str, work_area: WorkArea?, block: Block, facing: Facing) {
+  if work_area is some(area) { @workplaces.push(Workplace { name, area, block, facing }) }
 }
 
 fn Layout.add_zones(
@@ -90,8 +96,7 @@ fn direction_of(side: Side, facing: Facing) -> Direction {
 // open or use is no station, since it may be buried in a corner.
 fn station_of(item: Item, solids: [Solid], movers: [Mover], facing: Facing) -> Station? {
   name = match item {
-    :cabinet(cabinet) if not cabinet.fronts.is_empty() or not cabinet.built_in.is_empty() =>
-      cabinet.name
+    :cabinet(cabinet) if is_used(cabinet) => cabinet.name
     :appliance(appliance) => appliance.name
     else => return none
   }
@@ -102,6 +107,10 @@ fn station_of(item: Item, solids: [Solid], movers: [Mover], facing: Facing) -> S
   fixed = solids.filter(solid => solid.kind != :handle).map(solid => solid.block)
   depth = extent(fixed, out) else panic("it has a body")
   Station { name, block: body.with_span(across, width).with_span(out, depth), facing }
+}
+
+fn is_used(cabinet: Cabinet) -> Bool {
+  not cabinet.fronts.is_empty() or not cabinet.built_in.is_empty() or cabinet.work_area is not none
 }
 
 fn extent(blocks: [Block], axis: Axis) -> Span? {
