@@ -67,8 +67,7 @@ test "a door beside a wall needs room for its knob, on every wall" {
 test "a door that's stopped past the angle it needs is only awkward" {
   wide =
     room_with([base_row(:north, [filler(50), cabinet("pots", 600, [door(:left, angle: 110)])])])
-  expect troubles(wide)
-    == ["knock: pots (door) hits west wall after 94°, and its hinge goes on to 110°"]
+  expect troubles(wide) == ["knock: pots (door) hits west wall after 94°, but can swing 110°"]
   expect kitchen.judge(wide).verdict == :awkward
 
   front = plan.Front { opens: :door(plan.Door { hinge: :left, angle: 110, needs: 95 }) }
@@ -103,7 +102,7 @@ test "a door that drops or lifts is checked at the heights it passes through" {
     == ["blocked: oven (door) hits step after 89°, but has to open 90°"]
 
   expect troubles(room_with([upper_row(:north, [cabinet("cups", 600, [door(:top, angle: 120)])])]))
-    == ["knock: cups (door) hits ceiling after 115°, and its hinge goes on to 120°"]
+    == ["knock: cups (door) hits ceiling after 115°, but can swing 120°"]
 }
 
 fn clashes(kitchen_plan: Plan, open_together: OpenTogether = :everything) -> List<Text> {

@@ -20,8 +20,8 @@ test "either side may be the longer one, on every wall" {
   expect troubles(asking([base_row(wall, between(600, 300))])) == []
   expect troubles(asking([base_row(wall, between(300, 600))])) == []
   expect troubles(asking([base_row(wall, between(299, 599))])) == [
-    "countertop: sink (longer side) has 599 mm beside it, and should have 600 mm",
-    "countertop: sink (shorter side) has 299 mm beside it, and should have 300 mm",
+    "countertop: sink (longer side) has 599 mm beside it, but should have 600 mm",
+    "countertop: sink (shorter side) has 299 mm beside it, but should have 300 mm",
   ]
 }
 

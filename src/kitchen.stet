@@ -18,6 +18,11 @@ pub data Judgment {
   unused_waivers: List<Waiver>,
 }
 
+// What was found, whether it's waived or not.
+pub fn Judgment.all_findings(self) -> List<Finding> {
+  @findings + @excused.map(each => each.finding)
+}
+
 // Fails with a layout.Mistake if the plan contradicts itself.
 pub fn judge(plan: Plan) -> Judgment {
   // Whatever has been waived, a plan that's passed can be built.

@@ -4,6 +4,7 @@
 import cli
 import io
 import system
+import ./advice
 import ./findings { Verdict }
 import ./kitchen
 import ./plan { read_plan }
@@ -23,9 +24,11 @@ table exit_code(verdict: Verdict) -> u8 {
   :unbuildable => 4
 }
 
-fn judge_file(file: cli.File?) -> kitchen.Judgment {
+fn judge_file(file: cli.File?) -> (Verdict, Text) {
   reader = io.reader_or_stdin(file?.path())
-  kitchen.judge(read_plan(reader.read_all()))
+  plan = read_plan(reader.read_all())
+  judgment = kitchen.judge(plan)
+  (judgment.verdict, report.report_text(judgment, advice.suggest(plan, judgment)))
 }
 
 fn report_error(code: u8, message: Str) -> u8 {
@@ -34,10 +37,10 @@ fn report_error(code: u8, message: Str) -> u8 {
 
 fn main() -> u8 {
   options = cli.read<Options>("kitchen-check") catch e { return cli.report(e) }
-  judgment = judge_file(options.file) catch e { return report_error(bad_input, "{e}") }
-  io.with_stdout(print => print(report.report_text(judgment))) catch e {
+  (verdict, text) = judge_file(options.file) catch e { return report_error(bad_input, "{e}") }
+  io.with_stdout(print => print(text)) catch e {
     return report_error(lost_output, "the output is incomplete: {e}")
   }
 
-  exit_code(judgment.verdict)
+  exit_code(verdict)
 }

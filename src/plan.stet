@@ -175,8 +175,12 @@ pub type HingeSide = left | right | both | top | bottom
 pub type Degrees = Int where 1 <= it <= 180
 
 // The hinge lets the door swing to `angle`. The door is of no use unless it reaches `needs`.
-pub data Door { hinge: HingeSide, angle: Degrees = 90, needs: Degrees? = none }
-  where (needs else angle) <= angle, "a door can't need a wider angle than its hinge has"
+pub data Door {
+  hinge: HingeSide,
+  angle: Degrees = 90,
+  needs: Degrees? = none,
+  reversible: Bool? = none,
+} where (needs else angle) <= angle, "a door can't need a wider angle than its hinge has"
 
 pub fn Door.needed_angle(self) -> Degrees { @needs else min(@angle, 90) }
 

@@ -1,9 +1,11 @@
 // Puts a judgment into words for the carpenter.
+import ./advice { Suggestion }
+import ./changes { Change }
 import ./findings { Finding, Measure, Part }
 import ./kitchen { Judgment }
 import ./plan { Waiver }
 
-pub fn report_text(judgment: Judgment) -> Text {
+pub fn report_text(judgment: Judgment, suggestions: [Suggestion] = []) -> Text {
   var text = "The plan is {judgment.verdict.name}.\n"
   faults = judgment.findings.filter(finding => not finding.rule.is_guideline)
   lapses = judgment.findings.filter(finding => finding.rule.is_guideline)
@@ -14,6 +16,7 @@ pub fn report_text(judgment: Judgment) -> Text {
     judgment.excused.map(each => "{describe(each.finding)} (waived by {each.customer})"),
   )
   text += section("Waivers that excuse nothing", judgment.unused_waivers.map(describe_unused))
+  text += section("Suggestions, each tried on its own", suggestions.map(describe_suggestion))
   text
 }
 
@@ -33,15 +36,17 @@ pub fn describe(finding: Finding) -> Text {
       "{subject} hits {label(other)} after {found(measure)}, but has to open {needed(measure)}"
     Finding { rule: :clearance, other: some(other), measure: some(measure), .. } =>
       "{subject} is {found(measure)} from {label(other)}, but its maker requires {needed(measure)}"
-    Finding { rule: :knock, other: some(other), measure: some(measure), .. } => "{subject} hits {label(other)} after {found(measure)}, and its hinge goes on to {needed(measure)}"
+    Finding { rule: :knock, other: some(other), measure: some(measure), .. } =>
+      "{subject} hits {label(other)} after {found(measure)}, but can swing {needed(measure)}"
     Finding { rule: :clash, other: some(other), .. } =>
       "{subject} and {label(other)} can't both be open"
-    Finding { rule: :aisle, other: some(other), measure: some(measure), .. } => "{subject} has {found(measure)} to stand in before {label(other)}, and should have {needed(measure)}"
+    Finding { rule: :aisle, other: some(other), measure: some(measure), .. } =>
+      "{subject} faces {label(other)} across {found(measure)}, but should have {needed(measure)}"
     Finding { rule: :passage, other: some(other), .. } =>
       "the way from {label(other)} to {subject} is too narrow"
     Finding { rule: :passage, other: none, .. } => "the way up to {subject} is too narrow"
     Finding { rule: :countertop, measure: some(measure), .. } =>
-      "{subject} has {found(measure)} beside it, and should have {needed(measure)}"
+      "{subject} has {found(measure)} beside it, but should have {needed(measure)}"
     else => panic("a finding lacks what its rule reports")
   }
 
@@ -57,6 +62,20 @@ fn describe_unused(waiver: Waiver) -> Text {
   }
 
   "{waiver.rule.name}: {items}, by {waiver.customer} ({reason})"
+}
+
+fn describe_suggestion(suggestion: Suggestion) -> Text {
+  var text = "{describe_change(suggestion.change)}. The plan is then {suggestion.verdict.name}."
+  for finding in suggestion.cures { text += "\n    cures {describe(finding)}" }
+  for finding in suggestion.causes { text += "\n    causes {describe(finding)}" }
+  text
+}
+
+pub fn describe_change(change: Change) -> Text {
+  match change {
+    :reverse_hinge(reversal) =>
+      "Hinge front {reversal.front + 1} of {reversal.item} on the {reversal.hinge.name}"
+  }
 }
 
 fn label(part: Part) -> Text {

@@ -15,8 +15,8 @@ test "an aisle is measured from countertop to countertop, without the handles" {
 
   expect troubles(with_aisle(galley, 1760)) == []
   expect troubles(with_aisle(galley, 1761)) == [
-    "aisle: pans has 1760 mm to stand in before south base (countertop), and should have 1761 mm",
-    "aisle: pots has 1760 mm to stand in before north base (countertop), and should have 1761 mm",
+    "aisle: pans faces south base (countertop) across 1760 mm, but should have 1761 mm",
+    "aisle: pots faces north base (countertop) across 1760 mm, but should have 1761 mm",
   ]
 }
 
@@ -40,7 +40,7 @@ test "something overhead narrows an aisle only if it's below the headroom" {
   beam = Fixture { name: "beam", x: 0, y: 1000, width: 4000, depth: 200, bottom: 2000 }
   expect troubles(Plan { ..pans, fixtures: [beam] }) == []
   expect troubles(Plan { ..pans, fixtures: [Fixture { ..beam, bottom: 1999 }] })
-    == ["aisle: pans has 380 mm to stand in before beam, and should have 1000 mm"]
+    == ["aisle: pans faces beam across 380 mm, but should have 1000 mm"]
 }
 
 // A counter reaches south from the north wall, between the doorway and the pans.

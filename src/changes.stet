@@ -1,0 +1,70 @@
+// The small changes to a plan that may be suggested.
+import ./plan { Door, Front, HingeSide, Item, Plan }
+
+pub type Change = reverse_hinge(Reversal)
+
+// Hangs one of an item's fronts, counted from 0, on its other side. Its handle moves across with
+// it.
+pub data Reversal { item: Text, front: Size, hinge: HingeSide }
+
+// Returns the changed plan. The change has to have been proposed for this plan.
+pub fn Change.applied_to(self, plan: Plan) -> Plan {
+  var changed = plan
+  match self {
+    :reverse_hinge(reversal) => for edit row in changed.rows {
+      for edit item in row.items { rehang_item(edit item, reversal) }
+    }
+  }
+
+  changed
+}
+
+fn rehang_item(edit item: Item, reversal: Reversal) {
+  match edit item {
+    :cabinet(cabinet) => {
+      rehang(cabinet.name, edit cabinet.fronts, reversal)
+      for edit appliance in cabinet.built_in {
+        rehang(appliance.name, edit appliance.fronts, reversal)
+      }
+    }
+    :appliance(appliance) => rehang(appliance.name, edit appliance.fronts, reversal)
+    :doorway(doorway) => rehang(doorway.name, edit doorway.fronts, reversal)
+    :window(window) => rehang(window.name, edit window.fronts, reversal)
+    :filler(_) | :gap(_) => {}
+  }
+}
+
+fn rehang(name: Str, edit fronts: List<Front>, reversal: Reversal) {
+  if name != reversal.item { return }
+  :door(door) = fronts[reversal.front].opens else panic("only a door is reversed")
+  fronts[reversal.front].opens = :door(Door { ..door, hinge: reversal.hinge })
+}
+
+// Every hinge of the item that can be reversed.
+pub fn reversals(item: Item) -> List<Reversal> {
+  match item {
+    :cabinet(cabinet) => reversals_of(cabinet.name, cabinet.fronts, is_custom: true)
+      + cabinet.built_in.flat_map(each => reversals_of(each.name, each.fronts))
+    :appliance(appliance) => reversals_of(appliance.name, appliance.fronts)
+    :doorway(doorway) => reversals_of(doorway.name, doorway.fronts)
+    :window(window) => reversals_of(window.name, window.fronts)
+    :filler(_) | :gap(_) => []
+  }
+}
+
+// The carpenter can hang his own doors either way. Any other has to be marked as reversible.
+fn reversals_of(item: Str, fronts: [Front], is_custom: Bool = false) -> List<Reversal> {
+  var found = List<Reversal>()
+  for at, front in fronts {
+    :door(door) = front.opens else continue
+    if door.hinge is :left | :right and (door.reversible else is_custom) {
+      found.push(Reversal {
+        item,
+        front: at,
+        hinge: if door.hinge == :left { :right } else { :left },
+      })
+    }
+  }
+
+  found
+}
