@@ -20,4 +20,4 @@
    customer has waived.
 5. A plan is sound only if every guideline is met, or was waived for that very item.
 6. A suggested hinge or filler really helps. It cures something, never makes the plan harder to
-   build, and leaves each row as long as it was.
+   build, and never spoils a row that adds up.

@@ -1,8 +1,10 @@
 // Suggests changes that would help. Each is tried on a copy of the plan, which is judged afresh.
-import ./changes { Change, reversals }
+import ./changes { Change, Ending, reversals }
+import ./fillers { Hand, Strip, donors, insert_strip }
 import ./findings { Finding, Verdict, are_all_guidelines }
 import ./kitchen { Judgment, judge }
-import ./plan { Plan }
+import ./layout { lay_out }
+import ./plan { Length, Plan }
 
 // What one change would do on its own. Two suggestions may be alternatives.
 pub data Suggestion {
@@ -15,17 +17,66 @@ pub data Suggestion {
 // `judgment` is the one that `judge` gave for this plan.
 pub fn suggest(plan: Plan, judgment: Judgment) -> List<Suggestion> {
   var suggestions = List<Suggestion>()
-  for row in plan.rows {
-    for item in row.items {
-      for reversal in reversals(item).filter(each => is_in_trouble(each.item, judgment)) {
-        if try_change(plan, judgment, :reverse_hinge(reversal)) is some(suggestion) {
-          suggestions.push(suggestion)
-        }
-      }
+  for row_at, row in plan.rows {
+    if fill_out(plan, judgment, row_at) is some(ending) { suggestions.push(ending) }
+    for at, item in row.items {
+      if not item.names().any(name => is_in_trouble(name, judgment)) { continue }
+      suggestions += reversals(item)
+        .filter_map(each => try_change(plan, judgment, :reverse_hinge(each)))
+      suggestions += Hand.all.filter_map(side => best_strip(plan, judgment, row_at, at, side))
     }
   }
 
   suggestions
+}
+
+// A row that's short by no more than his widest filler is made up with one that's cut to fit.
+fn fill_out(plan: Plan, judgment: Judgment, row: Size) -> Suggestion? {
+  finding = try judgment.findings.first_where(
+    each => each.rule == :length and each.subject.item == plan.rows[row].name
+  )
+  measure = finding.measure else panic("a length has a measure")
+  width = try Length.of(measure.needed - measure.found)
+  if plan.guidelines.filler_widths.all(widest => widest < width) { return none }
+  try_change(plan, judgment, :fill_out(Ending { row, width }))
+}
+
+// The strip on one side of an item that does the most good, and the narrowest of those. Each width
+// is tried from the nearest gap or filler, and from the nearest cabinet that can spare it.
+fn best_strip(plan: Plan, judgment: Judgment, row: Size, item: Size, side: Hand) -> Suggestion? {
+  items = plan.rows[row].items
+  var helpful = List<Suggestion>()
+  for width in plan.guidelines.filler_widths.sorted() {
+    possible =
+      donors(items, item, side, width).map(donor => Strip { row, item, side, width, donor })
+    spare = possible.first_where(strip => items[strip.donor] is not :cabinet(_))
+    cabinet = possible.first_where(
+      strip => items[strip.donor] is :cabinet(_) and keeps_its_fronts(plan, strip)
+    )
+    for choice in [spare, cabinet] {
+      if choice is some(strip)
+          and try_change(plan, judgment, :insert_filler(strip)) is some(suggestion) {
+        helpful.push(suggestion)
+      }
+    }
+  }
+
+  try helpful.min_by(each => (-faults_in(each.cures), each.causes.size - each.cures.size))
+}
+
+// Whether the cabinet that's narrowed still has room for its doors, drawers and handles.
+fn keeps_its_fronts(plan: Plan, strip: Strip) -> Bool {
+  var row = plan.rows[strip.row]
+  insert_strip(edit row.items, strip)
+  _ = lay_out(Plan { room: plan.room, guidelines: plan.guidelines, rows: [row] }) catch _ {
+    return false
+  }
+
+  true
+}
+
+fn faults_in(findings: [Finding]) -> Int {
+  findings.count(finding => not finding.rule.is_guideline)
 }
 
 fn is_in_trouble(item: Str, judgment: Judgment) -> Bool {

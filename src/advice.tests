@@ -1,11 +1,13 @@
 import ./plan { Door, Fixture, Front, Guidelines, Waiver }
 import ./report { describe_change }
-import ./samples { appliance, base_row, cabinet, door, knob, lenient, room_with }
+import ./samples {
+  appliance, bar, base_row, cabinet, corner, door, drawer, gap, knob, lenient, room_with,
+}
 
 // Each suggestion in words, with the verdict that it leads to.
 fn advice_for(kitchen_plan: Plan) -> List<Text> {
   suggest(kitchen_plan, judge(kitchen_plan))
-    .map(each => "{describe_change(each.change)}: {each.verdict.name}")
+    .map(each => "{describe_change(each.change, kitchen_plan)}: {each.verdict.name}")
 }
 
 test "a door that hits the wall is hung on its other side" {
@@ -50,4 +52,57 @@ test "nothing is suggested for what the customer has waived" {
     ..knocking,
     waivers: [Waiver { rule: :knock, item: "pots", customer: "Al" }],
   }) == []
+}
+
+fn with_fillers(kitchen_plan: Plan) -> Plan {
+  Plan {
+    ..kitchen_plan,
+    guidelines: Guidelines { ..kitchen_plan.guidelines, filler_widths: [80, 20, 50, 40] },
+  }
+}
+
+fn oven() -> plan.Item {
+  appliance("oven", 600, [Front { ..door(:bottom, bar(780)), bottom: 270 }])
+}
+
+test "the narrowest filler that gets the drawer past the oven's handle is suggested" {
+  expect advice_for(with_fillers(corner([cabinet("pans", 600, [drawer(700, 870)])], oven())))
+    == ["Put a 50 mm filler left of pans, and take that from the 2800 mm gap (item 3): sound"]
+}
+
+test "with no gap to take from, the nearest cabinet whose handle still fits is narrowed" {
+  north = [
+    cabinet("pans", 600, [drawer(700, 870, bar(800))]),
+    appliance("washer", 600),
+    cabinet("rest", 2200),
+  ]
+
+  // Each bar is in the way of the other front, so it takes both fillers to make the plan sound.
+  expect advice_for(with_fillers(corner(north, oven()))) == [
+    "Put a 50 mm filler left of pans, and take that from rest: unbuildable",
+    "Put a 50 mm filler right of oven, and take that from the 1800 mm gap (item 1): unbuildable",
+  ]
+}
+
+test "a filler never moves a doorway or narrows an appliance" {
+  hall: plan.Item = :doorway(plan.Doorway { name: "hall", width: 800, top: 2000 })
+  fridge = appliance("fridge", 600, [door(:left, knob(700))])
+  expect advice_for(with_fillers(room_with([base_row(:north, [fridge, hall])]))) == []
+  expect advice_for(with_fillers(room_with([base_row(:north, [fridge, gap(40), hall])])))
+    == ["Put a 40 mm filler left of fridge, and take that from the 40 mm gap (item 2): sound"]
+}
+
+test "a filler goes on the right too, and may use up a gap" {
+  fridge = appliance("fridge", 600, [door(:right, knob(700))])
+  tight = with_fillers(room_with([base_row(:north, [appliance("washer", 3360), gap(40), fridge])]))
+  [suggestion] = suggest(tight, judge(tight)) else panic("one suggestion")
+  expect suggestion.change.applied_to(tight).rows[0].items
+    == [appliance("washer", 3360), fridge, samples.filler(40)]
+}
+
+test "a short row is filled out only by as much as a filler can be" {
+  for (width, count) in [(3919, 0), (3920, 1), (4001, 0)] {
+    row = plan.Row { ..base_row(:north, []), items: [gap(width)] }
+    expect advice_for(with_fillers(room_with([row]))).size == count
+  }
 }

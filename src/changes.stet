@@ -1,11 +1,15 @@
 // The small changes to a plan that may be suggested.
-import ./plan { Door, Front, HingeSide, Item, Plan }
+import ./fillers { Strip, insert_strip }
+import ./plan { Filler, Length, Door, Front, HingeSide, Item, Plan }
 
-pub type Change = reverse_hinge(Reversal)
+pub type Change = reverse_hinge(Reversal) | insert_filler(Strip) | fill_out(Ending)
 
 // Hangs one of an item's fronts, counted from 0, on its other side. Its handle moves across with
 // it.
 pub data Reversal { item: Text, front: Size, hinge: HingeSide }
+
+// A filler at the right end of a row that falls short of its wall.
+pub data Ending { row: Size, width: Length }
 
 // Returns the changed plan. The change has to have been proposed for this plan.
 pub fn Change.applied_to(self, plan: Plan) -> Plan {
@@ -14,6 +18,9 @@ pub fn Change.applied_to(self, plan: Plan) -> Plan {
     :reverse_hinge(reversal) => for edit row in changed.rows {
       for edit item in row.items { rehang_item(edit item, reversal) }
     }
+    :insert_filler(strip) => insert_strip(edit changed.rows[strip.row].items, strip)
+    :fill_out(ending) =>
+      changed.rows[ending.row].items.push(:filler(Filler { width: ending.width }))
   }
 
   changed

@@ -13,6 +13,8 @@ fn clashing(given: [Waiver]) -> Plan {
   }
 }
 
+fn report_for(kitchen: Plan) -> Text { report_text(kitchen, judge(kitchen)) }
+
 fn waiver(rule: Rule, item: Str, other: plan.Name? = none) -> Waiver {
   Waiver { rule, item, other, customer: "Mrs Hall" }
 }
@@ -20,7 +22,7 @@ fn waiver(rule: Rule, item: Str, other: plan.Name? = none) -> Waiver {
 test "a waiver excuses the guideline that it names, for the items that it names" {
   expect judge(clashing([])).verdict == :awkward
   for fitting in [waiver(:clash, "pots"), waiver(:clash, "pans"), waiver(:clash, "pans", "pots")] {
-    expect report_text(judge(clashing([fitting]))) == """
+    expect report_for(clashing([fitting])) == """
       The plan is sound.
 
       Waived:
@@ -51,7 +53,7 @@ test "no waiver excuses a maker's clearance" {
     == :unbuildable
 
   given: List<Waiver> = [waiver(:clearance, "fridge"), waiver(:clash, "fridge", "sink")]
-  expect report_text(judge(Plan { ..tight, waivers: given })) == """
+  expect report_for(Plan { ..tight, waivers: given }) == """
     The plan is unbuildable.
 
     Must be fixed:

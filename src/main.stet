@@ -28,7 +28,7 @@ fn judge_file(file: cli.File?) -> (Verdict, Text) {
   reader = io.reader_or_stdin(file?.path())
   plan = read_plan(reader.read_all())
   judgment = kitchen.judge(plan)
-  (judgment.verdict, report.report_text(judgment, advice.suggest(plan, judgment)))
+  (judgment.verdict, report.report_text(plan, judgment, advice.suggest(plan, judgment)))
 }
 
 fn report_error(code: u8, message: Str) -> u8 {

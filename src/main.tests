@@ -39,6 +39,10 @@ test "a row that's a millimeter short is unbuildable" with scenarios {
         Must be fixed:
         - length: base adds up to 1199 mm, but has to fill 1200 mm
 
+        Suggestions, each tried on its own:
+        - Put a 1 mm filler at the right end of base. The plan is then sound.
+            cures length: base adds up to 1199 mm, but has to fill 1200 mm
+
         """,
     }
   })

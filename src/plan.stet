@@ -35,6 +35,7 @@ pub data Guidelines {
   headroom: Length = 2000,  // anything that's higher isn't in a person's way
   open_together: OpenTogether = :everything,
   countertop: List<Landing> = [],
+  filler_widths: List<Length> = [10, 20, 30, 40, 50, 60, 80, 100, 150],  // those he would cut
 }
 
 pub table WorkArea | takes_countertop: Bool {
@@ -215,18 +216,24 @@ pub fn Item.name(self) -> Name? {
   }
 }
 
+// The item's name, and those of the appliances that are built into it.
+pub fn Item.names(self) -> List<Text> {
+  var names = List<Text>()
+  if @name() is some(name) { names.push(name) }
+  if self is :cabinet(cabinet) {
+    for appliance in cabinet.built_in { names.push(appliance.name) }
+  }
+
+  names
+}
+
 // Every name that the plan gives to something.
 pub fn Plan.names(self) -> List<Text> {
   var names = List<Text>()
   for fixture in @fixtures { names.push(fixture.name) }
   for row in @rows {
     names.push(row.name)
-    for item in row.items {
-      if item.name() is some(name) { names.push(name) }
-      if item is :cabinet(cabinet) {
-        for appliance in cabinet.built_in { names.push(appliance.name) }
-      }
-    }
+    for item in row.items { names += item.names() }
   }
 
   names

@@ -3,9 +3,9 @@ import ./advice { Suggestion }
 import ./changes { Change }
 import ./findings { Finding, Measure, Part }
 import ./kitchen { Judgment }
-import ./plan { Waiver }
+import ./plan { Item, Plan, Waiver }
 
-pub fn report_text(judgment: Judgment, suggestions: [Suggestion] = []) -> Text {
+pub fn report_text(plan: Plan, judgment: Judgment, suggestions: [Suggestion] = []) -> Text {
   var text = "The plan is {judgment.verdict.name}.\n"
   faults = judgment.findings.filter(finding => not finding.rule.is_guideline)
   lapses = judgment.findings.filter(finding => finding.rule.is_guideline)
@@ -16,7 +16,10 @@ pub fn report_text(judgment: Judgment, suggestions: [Suggestion] = []) -> Text {
     judgment.excused.map(each => "{describe(each.finding)} (waived by {each.customer})"),
   )
   text += section("Waivers that excuse nothing", judgment.unused_waivers.map(describe_unused))
-  text += section("Suggestions, each tried on its own", suggestions.map(describe_suggestion))
+  text += section(
+    "Suggestions, each tried on its own",
+    suggestions.map(each => describe_suggestion(each, plan)),
+  )
   text
 }
 
@@ -64,18 +67,32 @@ fn describe_unused(waiver: Waiver) -> Text {
   "{waiver.rule.name}: {items}, by {waiver.customer} ({reason})"
 }
 
-fn describe_suggestion(suggestion: Suggestion) -> Text {
-  var text = "{describe_change(suggestion.change)}. The plan is then {suggestion.verdict.name}."
+fn describe_suggestion(suggestion: Suggestion, plan: Plan) -> Text {
+  change = describe_change(suggestion.change, plan)
+  var text = "{change}. The plan is then {suggestion.verdict.name}."
   for finding in suggestion.cures { text += "\n    cures {describe(finding)}" }
   for finding in suggestion.causes { text += "\n    causes {describe(finding)}" }
   text
 }
 
-pub fn describe_change(change: Change) -> Text {
+pub fn describe_change(change: Change, plan: Plan) -> Text {
   match change {
     :reverse_hinge(reversal) =>
       "Hinge front {reversal.front + 1} of {reversal.item} on the {reversal.hinge.name}"
+    :insert_filler(strip) => {
+      items = plan.rows[strip.row].items
+      place = "{strip.side.name} of {item_label(items, strip.item)}"
+      "Put a {strip.width} mm filler {place}, and take that from {item_label(items, strip.donor)}"
+    }
+    :fill_out(ending) =>
+      "Put a {ending.width} mm filler at the right end of {plan.rows[ending.row].name}"
   }
+}
+
+fn item_label(items: [Item], at: Size) -> Text {
+  if items[at].name() is some(name) { return name }
+  kind = if items[at] is :gap(_) { "gap" } else { "filler" }
+  "the {items[at].width()} mm {kind} (item {at + 1})"
 }
 
 fn label(part: Part) -> Text {

@@ -7,7 +7,7 @@ import ./plan {
 import ./report
 
 // These ask for as little as they can, so that a test sees only the findings that it's about.
-pub const lenient = Guidelines { aisle: 0, passage: 0, open_together: :nothing }
+pub const lenient = Guidelines { aisle: 0, passage: 0, filler_widths: [], open_together: :nothing }
 
 // The room is 4 m from west to east, and 3 m from north to south.
 pub fn room_with(rows: [Row]) -> Plan {

@@ -1,0 +1,59 @@
+// Puts a filler strip into a row, and finds the width for it elsewhere in that row.
+import ./plan { Filler, Item, Length }
+
+pub type Hand = left | right
+
+// A strip on one side of a row's item. The item moves away from that side to make room, as does
+// all that's between it and the donor, which gets narrower. Positions are counted from 0.
+pub data Strip { row: Size, item: Size, side: Hand, width: Length, donor: Size }
+
+pub fn insert_strip(edit items: List<Item>, strip: Strip) {
+  require strip.item < items.size, strip.donor < items.size
+  require can_give(items[strip.donor], strip.width)
+
+  // The row adds up to just what it did.
+  claim items.sum(item => Int(item.width())) == (old items).sum(item => Int(item.width()))
+
+  at = if strip.side == :left { strip.item } else { strip.item + 1 }
+  rest = items[strip.donor].width() - strip.width
+  if rest > 0 {
+    set_width(edit items[strip.donor], rest)
+    items.insert(at, :filler(Filler { width: strip.width }))
+  } else {
+    _ = items.remove(strip.donor)
+    items.insert(if strip.donor < at { at - 1 } else { at }, :filler(Filler { width: strip.width }))
+  }
+}
+
+// A gap or a filler may be used up. A cabinet keeps at least half its width, and all of it if it
+// houses an appliance.
+fn can_give(item: Item, width: Length) -> Bool {
+  match item {
+    :gap(_) | :filler(_) => item.width() >= width
+    :cabinet(cabinet) => cabinet.built_in.is_empty() and cabinet.width >= 2 * width
+    :appliance(_) | :doorway(_) | :window(_) => false
+  }
+}
+
+fn set_width(edit item: Item, width: Length) {
+  claim item.width() == width
+
+  match edit item {
+    :gap(gap) => gap.width = width
+    :filler(filler) => filler.width = width
+    :cabinet(cabinet) => cabinet.width = width
+    :appliance(_) | :doorway(_) | :window(_) => panic("its width is fixed")
+  }
+}
+
+// The positions of the items that could give up the width for a strip, nearest first. The search
+// stops at a doorway or a window, since those can't be moved.
+pub fn donors(items: [Item], at: Size, side: Hand, width: Length) -> List<Size> {
+  var found = List<Size>(), next = Int(at)
+  while items.get(next) is some(item) and item is not :doorway(_) | :window(_) {
+    if can_give(item, width) { found.push(next) }
+    next += if side == :left { 1 } else { -1 }
+  }
+
+  found
+}
