@@ -116,3 +116,8 @@ test "a built-in appliance that's too tall runs into the countertop" {
   expect troubles(room_with([base_row(:north, [housed(oven)])]))
     == ["overlap: north base (countertop) runs 5 mm into oven"]
 }
+
+test "a hob beside a corner is let into both of the countertops that are joined there" {
+  hob = Appliance { name: "hob", width: 580, bottom: 855, top: 905 }
+  expect troubles(samples.corner([], housed(hob))) == []
+}

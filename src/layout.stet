@@ -73,6 +73,7 @@ pub fn lay_out(plan: Plan) -> Layout {
   check_names(layout.solids.map(solid => solid.part.item) + plan.names())
   for fixture in plan.fixtures { layout.add_fixture(fixture, plan.room) }
   for row in plan.rows { layout.add_row(row, frame_of(row, plan.room)) }
+  layout.join_countertops()
   for place in layout.workplaces {
     if not plan.guidelines.countertop.any(landing => landing.beside == place.area) {
       fail Mistake { item: place.name, problem: :no_guideline }
@@ -220,6 +221,15 @@ fn Layout.add_countertop(edit self, item: Item, row: Row, slot: Slot) {
     block: slot.frame.place(slot.along, out, levels),
     let_in: set_into_countertop(item, levels.high),
   })
+}
+
+// Countertops at one height are one surface, so a hob's cut-out may run on past a corner's joint.
+fn Layout.join_countertops(edit self) {
+  cut = @solids.filter(solid => solid.kind == :countertop and not solid.let_in.is_empty())
+  for edit solid in @solids {
+    if solid.kind != :countertop { continue }
+    solid.let_in = cut.filter(top => top.block.z == solid.block.z).flat_map(top => top.let_in)
+  }
 }
 
 // A countertop stops at anything that's taller than its row.
