@@ -26,7 +26,11 @@ table exit_code(verdict: Verdict) -> u8 {
 
 fn judge_file(file: cli.File?) -> (Verdict, Text) {
   reader = io.reader_or_stdin(file?.path())
-  plan = read_plan(reader.read_all())
+  judge_source(reader.read_all())
+}
+
+fn judge_source(source: [u8]) -> (Verdict, Text) {
+  plan = read_plan(source)
   judgment = kitchen.judge(plan)
   (judgment.verdict, report.report_text(plan, judgment, advice.suggest(plan, judgment)))
 }

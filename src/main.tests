@@ -1,5 +1,9 @@
 // These tests run the real main on a simulated machine.
+import tasks
 import server/scenarios { CommandResult, run_command }
+
+const cottage: [u8] = embed "../examples/cottage.json"
+const cottage_report: [u8] = embed "../examples/cottage.txt"
 
 const one_wall = `
   {
@@ -56,5 +60,43 @@ test "input that isn't a plan is refused" with scenarios {
     expect run_command("", input: one_wall.replace("550", "549.5")).exit_code == 2
     expect run_command("", input: one_wall.replace(`"top"`, `"botom": 9, "top"`)).exit_code == 2
     expect run_command("", input: one_wall.replace("pots", `a\nb`)).exit_code == 2
+  })
+}
+
+fn cottage_text() -> Text { cottage.utf8() else panic("it's text") }
+
+test "the cottage is unbuildable, awkward once it's mended, and sound with its waiver"
+    with scenarios {
+  mended = cottage_text()
+    .replace(
+      `{"type": "gap", "width": 600, "covered": true},`,
+      `{"type": "gap", "width": 600, "covered": true}, {"type": "filler", "width": 50},`,
+    )
+    .replace(`"pan drawers", "width": 600`, `"pan drawers", "width": 550`)
+    .replace(`"hinge": "left"},` + "\n", `"hinge": "right"},` + "\n")
+
+  with_tool(() => {
+    first = run_command("", input: cottage_text())
+    expect first.exit_code == 4 and first.stdout.bytes == cottage_report
+    expect run_command("", input: mended.replace(`"rule": "clash"`, `"rule": "knock"`)).exit_code
+      == 3
+    expect run_command("", input: mended).exit_code == 0
+  })
+}
+
+test "a plan that contradicts itself is refused by name" with scenarios {
+  with_tool(() => {
+    expect run_command("", input: cottage_text().replace("crockery", "sink"))
+      == refusal("sink: another item has this name")
+  })
+}
+
+// Changes one digit of a real plan, which mostly leaves it readable, and often makes it absurd.
+test "an odd plan is judged or refused, and never crashes or hangs" (position: u16, digits: u16) {
+  places = List.filled_by(cottage.size, at => at).filter(at => cottage[at].is_digit())
+  at = places[Int(position) % places.size]
+  source = concat([cottage[..at], "{digits}", cottage[at + 1..]])
+  _ = tasks.isolated(limits: tasks.Limits { cpu: :total(5s), memory: 1 << 28 }, () => {
+    judge_source(source).1.size catch _ { 0 }
   })
 }

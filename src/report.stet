@@ -1,7 +1,7 @@
 // Puts a judgment into words for the carpenter.
 import ./advice { Suggestion }
 import ./changes { Change }
-import ./findings { Finding, Measure, Part }
+import ./findings { Finding, Measure, Part, Verdict }
 import ./kitchen { Judgment }
 import ./plan { Item, Plan, Waiver }
 
@@ -18,7 +18,7 @@ pub fn report_text(plan: Plan, judgment: Judgment, suggestions: [Suggestion] = [
   text += section("Waivers that excuse nothing", judgment.unused_waivers.map(describe_unused))
   text += section(
     "Suggestions, each tried on its own",
-    suggestions.map(each => describe_suggestion(each, plan)),
+    suggestions.map(each => describe_suggestion(each, plan, judgment.verdict)),
   )
   text
 }
@@ -67,9 +67,10 @@ fn describe_unused(waiver: Waiver) -> Text {
   "{waiver.rule.name}: {items}, by {waiver.customer} ({reason})"
 }
 
-fn describe_suggestion(suggestion: Suggestion, plan: Plan) -> Text {
+fn describe_suggestion(suggestion: Suggestion, plan: Plan, before: Verdict) -> Text {
   change = describe_change(suggestion.change, plan)
-  var text = "{change}. The plan is then {suggestion.verdict.name}."
+  link = if suggestion.verdict == before { "still" } else { "then" }
+  var text = "{change}. The plan is {link} {suggestion.verdict.name}."
   for finding in suggestion.cures { text += "\n    cures {describe(finding)}" }
   for finding in suggestion.causes { text += "\n    causes {describe(finding)}" }
   text

@@ -23,3 +23,25 @@ expect_text err 'no such file or folder'
 
 expect_exit 0 "$PROGRAM" --help
 expect_text out usage
+
+# A kitchen far beyond any real one: 96 cabinets, whose every door knocks its neighbor's knob.
+python3 - > large.json <<'PLAN'
+import json
+
+def row(wall, level, bottom, top, depth):
+    knob = {"width": 20, "projection": 30, "bottom": top - 90, "top": top - 70, "inset": 30}
+    front = {"opens": {"type": "door", "hinge": "left", "angle": 180}, "handle": knob}
+    cabinets = [{"type": "cabinet", "name": f"{wall} {level} {n}", "width": 600, "fronts": [front]}
+                for n in range(COUNT)]
+    return {"name": f"{wall} {level}", "at": {"wall": wall}, "bottom": bottom, "top": top,
+            "depth": depth, "items": cabinets + [{"type": "gap", "width": 600}]}
+
+COUNT = 12
+side = 600 * (COUNT + 1)
+rows = [row(wall, *level) for wall in ["north", "east", "south", "west"]
+        for level in [("base", 0, 870, 600), ("upper", 1400, 2100, 350)]]
+print(json.dumps({"room": {"width": side, "depth": side, "height": 2400},
+                  "guidelines": {"aisle": 1000, "passage": 800}, "rows": rows}))
+PLAN
+expect_exit 4 "$PROGRAM" large.json
+expect_text out 'Hinge front 1 of north base 0 on the right'
