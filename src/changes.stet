@@ -1,6 +1,6 @@
 // The small changes to a plan that may be suggested.
 import ./fillers { Strip, insert_strip }
-import ./plan { Filler, Length, Door, Front, HingeSide, Item, Plan }
+import ./plan { Door, Filler, Front, HingeSide, Item, Length, Plan }
 
 pub type Change = reverse_hinge(Reversal) | insert_filler(Strip) | fill_out(Ending)
 

@@ -2,6 +2,8 @@
 import ./findings { Finding, Measure, Rule, are_all_guidelines }
 import ./layout { Layout, Mover, Solid }
 import ./plan { OpenTogether }
+import ./space { at_separate_heights }
+import ./sweep { is_level }
 
 pub spec fn everything_fits(layout: Layout) -> Bool {
   every at in 0..layout.solids.size {
@@ -28,6 +30,7 @@ pub fn check_overlaps(layout: Layout) -> List<Finding> {
 
 fn check_overlap(a: Solid, b: Solid) -> Finding? {
   claim (result is none) == fit_together(a, b)
+  claim if at_separate_heights(a.block, b.block) { result is none }
   claim if result is some(finding) { finding.rule == :overlap }
 
   if not a.block.overlaps(b.block) or may_overlap(a, b) { return none }
@@ -74,6 +77,11 @@ fn check_mover(mover: Mover, solids: [Solid]) -> List<Finding> {
 
 fn check_contact(mover: Mover, solid: Solid) -> Finding? {
   claim (result is some(finding) and not finding.rule.is_guideline) == not gets_past(mover, solid)
+  claim if mover.sweeps.all(
+    each => is_level(each.motion) and at_separate_heights(each.part, solid.block)
+  ) {
+    result is none
+  }
 
   found = try mover.sweeps.filter_map(sweep => sweep.first_contact(solid.block)).min()
   if is_no_obstacle(solid, mover) { return none }
@@ -91,6 +99,8 @@ fn check_contact(mover: Mover, solid: Solid) -> Finding? {
 
 // Finds doors and drawers that get in each other's way when both are opened as far as they need.
 pub fn check_clashes(layout: Layout, together: OpenTogether) -> List<Finding> {
+  claim are_all_guidelines(result)
+
   var findings = List<Finding>()
   for at, mover in layout.movers {
     for later in layout.movers[at + 1..] {

@@ -1,7 +1,7 @@
 import ./kitchen
 import ./plan { Cabinet, Fixture, Handle, Plan }
 import ./samples {
-  appliance, bar, base_row, cabinet, corner, door, knob, drawer, filler, gap, room_with, troubles,
+  appliance, bar, base_row, cabinet, corner, door, drawer, filler, gap, knob, room_with, troubles,
   upper_row,
 }
 

@@ -1,10 +1,12 @@
 // Checks that there's somewhere to put things down beside each work area.
-import ./findings { Finding, Measure, Part }
+import ./findings { Finding, Measure, Part, are_all_guidelines }
 import ./layout { Layout, Workplace }
 import ./plan { Landing }
 import ./space { Block, Direction, Span }
 
 pub fn check_countertops(layout: Layout, landings: [Landing]) -> List<Finding> {
+  claim are_all_guidelines(result)
+
   var findings = List<Finding>()
   for place in layout.workplaces {
     (tops, taken) = surfaces(layout, place)

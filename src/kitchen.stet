@@ -25,8 +25,10 @@ pub fn Judgment.all_findings(self) -> List<Finding> {
 
 // Fails with a layout.Mistake if the plan contradicts itself.
 pub fn judge(plan: Plan) -> Judgment {
-  // Whatever has been waived, a plan that's passed can be built.
-  claim if succeeds and result.verdict != :unbuildable { can_be_built(plan, lay_out(plan)) }
+  // Whatever has been waived, a plan is passed just when it can be built.
+  claim if succeeds {
+    (result.verdict != :unbuildable) == can_be_built(plan, lay_out(plan))
+  }
 
   judge_findings(inspect(plan, lay_out(plan)), plan.waivers)
 }
@@ -40,7 +42,7 @@ spec fn can_be_built(plan: Plan, layout: Layout) -> Bool {
 
 // Everything that's wrong, before any waiver is looked at.
 fn inspect(plan: Plan, layout: Layout) -> List<Finding> {
-  claim if are_all_guidelines(result) { can_be_built(plan, layout) }
+  claim are_all_guidelines(result) == can_be_built(plan, layout)
 
   worst_of(check_building(plan, layout) + check_guidelines(plan, layout))
 }
@@ -52,6 +54,8 @@ fn check_building(plan: Plan, layout: Layout) -> List<Finding> {
 }
 
 fn check_guidelines(plan: Plan, layout: Layout) -> List<Finding> {
+  claim are_all_guidelines(result)
+
   check_clashes(layout, plan.guidelines.open_together)
     + check_walking(layout, plan.room, plan.guidelines)
     + check_countertops(layout, plan.guidelines.countertop)

@@ -3,8 +3,8 @@ part fronts, units
 
 import ./findings { Part, Unit }
 import ./plan {
-  Appliance, Cabinet, WorkArea, Side, Compass, Door, Fixture, Front, Handle, HingeSide, Item, Plan,
-  Room, Row,
+  Appliance, Cabinet, Compass, Door, Fixture, Front, Handle, HingeSide, Item, Plan, Room, Row, Side,
+  WorkArea,
 }
 import ./space { Axis, Block, Direction, Facing, Frame, Span }
 import ./sweep { Motion, Sweep }

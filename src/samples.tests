@@ -1,8 +1,8 @@
 // Short ways to write the plans that the tests judge.
 import ./kitchen { judge }
 import ./plan {
-  Appliance, Door, HingeSide, Drawer, Front, Handle, Cabinet, Compass, Countertop, Filler,
-  Guidelines, Gap, Item, Length, Plan, Room, Row,
+  Appliance, Cabinet, Compass, Countertop, Door, Drawer, Filler, Front, Gap, Guidelines, Handle,
+  HingeSide, Item, Length, Plan, Room, Row,
 }
 import ./report
 

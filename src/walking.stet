@@ -1,11 +1,13 @@
 // Checks that there's room to stand and to walk.
-import ./findings { Finding, Measure, Part }
+import ./findings { Finding, Measure, Part, are_all_guidelines }
 import ./floor { Floor }
 import ./layout { Layout, Solid, Station }
 import ./plan { Guidelines, Room }
 import ./space { Block, Span }
 
 pub fn check_walking(layout: Layout, room: Room, guidelines: Guidelines) -> List<Finding> {
+  claim are_all_guidelines(result)
+
   person = Span { low: 0, high: guidelines.headroom }
   obstacles =
     layout.solids.filter(solid => solid.kind != :handle and solid.block.z.overlaps(person))
