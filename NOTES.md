@@ -15,9 +15,45 @@
    millimeter.
 2. A plan is never passed if a drawer or a door would hit something, such as the oven's handle,
    before it's open.
-3. Things at separate heights never count as colliding.
+3. Things at separate heights never count as colliding. A door that drops or lifts is at every height
+   that it passes through.
 4. A plan is never passed if an appliance lacks a clearance that its maker requires, whatever the
    customer has waived.
-5. A plan is sound only if every guideline is met, or was waived for that very item.
+5. A plan is sound only if every guideline is met, or was waived for an item that breaks it.
 6. A suggested hinge or filler really helps. It cures something, never makes the plan harder to
    build, and never spoils a row that adds up.
+
+## Other rules
+- Things that only touch don't collide. There's no built-in tolerance for a wall that's out of true.
+- No length may be over a kilometer.
+- A wall with no row is bare. A row that doesn't add up is still laid out from its left end, and checked.
+- A door turns about the edge of its face, as a concealed hinge nearly does. If a thick door bulges
+  past its side as it opens, as a fridge's may, enter that as a side clearance.
+- A door's arc is followed a degree at a time, so a graze of under 0.04 mm for each meter of door may
+  be missed. Angles are reported rounded down.
+- Two fronts clash if their paths cross while each opens as far as it needs. With `appliances`,
+  that's checked unless both belong to cabinets.
+- Only the worst contact between a front, or a clearance, and any one item is reported.
+- A clearance is measured straight out from one face, with everything shut. Other items' handles,
+  countertops and fillers all count, and a filler is as deep and as high as its row.
+- A built-in appliance is centered in its cabinet, and its fronts span the cabinet's width. Its
+  clearances are measured to that cabinet's sides, top and bottom, apart from one that it sticks out
+  of. The cabinet's back is open. One that reaches the countertop's surface is let into it.
+- A countertop stops at anything taller than its row, and at doorways and windows.
+- A doorway or a window is in the way only by its door or casement. A cabinet may cover a fixed window.
+- An aisle is measured out from the countertop's edge, across the middle half of an item's fronts,
+  to the nearest thing below the headroom that isn't a handle. A cabinet with no fronts, appliance or
+  work area needs none, and nor does anything above another unit or a countertop.
+- A passage is wide enough if a square of that size can slide from the first doorway (or the first
+  unit, if there's no doorway) to every other doorway, and to within its own width of every unit.
+  An `aisle` or a `passage` of 0 turns that check off.
+- Countertop is measured in a straight line through the middle of a work area. It runs into a corner
+  but not around it, and ends at a sink, a hob or anything that stands on it. A plan is refused if
+  one of its work areas has no countertop guideline.
+- A waiver covers findings in which its item is either party. One that excuses nothing is listed.
+- Suggestions are made only for items that an unwaived finding names, one change at a time. A change
+  may break a guideline only to cure something unbuildable, and then the report says so.
+- A filler's width comes from the nearest gap or filler, or the nearest cabinet that can spare it.
+  A cabinet keeps at least half its width, and appliances, their housings, doorways and windows keep
+  all of theirs. Doorways and windows never move. A row that's short by no more than the widest
+  filler gets one that's cut to fit.

@@ -1,3 +1,102 @@
 # Kitchen Layout Check
 
-Judges a custom kitchen plan before any wood is cut, and marks it sound, awkward or unbuildable.
+Judges a custom kitchen plan before any wood is cut. It opens every door and drawer at its own
+height, checks the makers' clearances, the walking space and the countertop beside each work area,
+and marks the plan **sound**, **awkward** or **unbuildable**. Where a reversed hinge or a filler
+strip would help, it says so. It's a library, with a small command.
+
+    stet build
+    tmp/main examples/cottage.json    # or give the plan on standard input
+
+That prints [examples/cottage.txt](examples/cottage.txt), which has lines such as:
+
+    - blocked: pan drawers (drawer 2) hits oven (door handle) after 40 mm, but has to open 500 mm
+    - Hinge front 1 of cups on the right. The plan is still unbuildable.
+
+It exits with 0 for sound, 3 for awkward, 4 for unbuildable, 2 for a plan that can't be read or
+contradicts itself, and 1 if the output was lost.
+
+| Rule | What was found | Can it be waived? |
+|-|-|-|
+| `length` | A row doesn't add up to its wall | No |
+| `overlap` | Two things are in the same place | No |
+| `blocked` | A door or drawer can't open as far as it has to | No |
+| `clearance` | An appliance lacks space that its maker requires | No |
+| `knock` | A door opens far enough, but hits something before its hinge stops | Yes |
+| `clash` | Two doors or drawers can't both be open | Yes |
+| `aisle` | There's too little room to stand in front of something | Yes |
+| `passage` | The way to something is too narrow | Yes |
+| `countertop` | There's too little free countertop beside a work area | Yes |
+
+## Writing a plan
+Start from [examples/cottage.json](examples/cottage.json). Lengths are whole millimeters. Every
+`bottom` and `top` is a height above the floor. Left and right are as you face the cabinets. `x` and
+`y` are distances from the west and the north wall. Each name has to be different. Fields in
+brackets may be left out.
+
+| Part | Fields |
+|-|-|
+| plan | `room`, `guidelines`, `rows`, [`fixtures`], [`waivers`] |
+| room | `width` (west to east), `depth`, `height` |
+| guidelines | `aisle`, `passage`, [`headroom`: 2000], [`open_together`: `everything`, or `appliances` or `nothing`], [`countertop`: a list], [`filler_widths`: 10, 20, 30, 40, 50, 60, 80, 100, 150] |
+| countertop guideline | `beside` (`sink`, `hob`, `oven`, `fridge` or `prep`), `one_side`, [`other_side`: 0], [`within`: 0, how far away the countertop may begin] |
+| row | `name`, `at`, [`bottom`: 0], `top`, `depth`, [`countertop`: `thickness`, [`overhang`]], `items` from left to right |
+| a row's `at` | `{"wall": "north"}`, or `{"island": {…}}` with its back left corner's `x` and `y`, `facing` and `length` |
+| `"type": "cabinet"` | `name`, `width`, [`bottom`, `top`, `depth`: the row's], [`fronts`], [`work_area`], [`built_in`: appliances], [`panel`: 18] |
+| `"type": "appliance"` | `name`, `width`, [`bottom`, `top`, `depth`: the row's or the cabinet's], [`setback`: 0], [`covered`: true], [`fronts`], [`clearances`], [`work_area`] |
+| `"type": "filler"` | `width` |
+| `"type": "gap"` | `width`, [`covered`: false] |
+| `"type": "doorway"` | `name`, `width`, `top`, [`fronts`] |
+| `"type": "window"` | `name`, `width`, `bottom`, `top`, [`fronts`] |
+| front | `opens`, [`left`, `width`, `bottom`, `top`: the whole face], [`handle`] |
+| `opens`, `"type": "drawer"` | `travel` |
+| `opens`, `"type": "door"` | `hinge` (`left`, `right`, `both`, `top` or `bottom`), [`angle`: 90], [`needs`: 90, or `angle` if that's less], [`reversible`: true only for a cabinet] |
+| handle | `width`, `projection`, `bottom`, `top`, [`inset`: centered. It's from a side-hung door's opening edge, and otherwise from the left] |
+| clearance | `side` (`left`, `right`, `back`, `front`, `above` or `below`), `distance`, [`bottom`, `top`: the appliance's] |
+| fixture | `name`, `x`, `y`, `width`, `depth`, [`bottom`: 0], [`top`: the ceiling] |
+| waiver | `rule`, `item`, [`other`: a second item], `customer` |
+
+Each row fills its whole wall, so in a corner one row has a gap where the other stands. `covered`
+says whether the row's countertop runs over an item. If a maker requires a door to open past 90°,
+give that as its `needs`. [NOTES.md](NOTES.md) says how each thing is measured.
+
+## As a library
+A plan is a plain value, whose types are in src/plan.stet. The library uses no files or other ports.
+
+```stet
+import /src/advice { suggest }
+import /src/kitchen { judge }
+import /src/plan { Plan }
+
+// Makes the first suggested change, again and again, until nothing more helps.
+pub fn mend(take plan: Plan) -> Plan {
+  while suggest(plan, judge(plan)).first() is some(suggestion) {
+    plan = suggestion.change.applied_to(plan)
+  }
+
+  plan
+}
+```
+
+## What's proved, and what's tested
+Proved, for every plan that gets a verdict:
+- A plan is unbuildable unless each row adds up exactly to its wall.
+- No waiver changes whether a plan is unbuildable, so none excuses a maker's clearance. A waiver
+  excuses only the rule that it names, in findings about the item that it names. A plan is sound
+  just when every finding is excused.
+
+Proved of the parts once they've been placed in the room. Placing them from the entered numbers,
+and which parts may touch (such as an oven and its own housing), are only tested:
+- A plan whose rows add up is unbuildable just when two things overlap, something is inside a
+  required clearance, or a door or drawer is found to stop short.
+- A drawer's first contact is found exactly, to the millimeter.
+- Fixed things, drawers and side-hung doors never collide with something at a separate height.
+- A stretch of countertop is counted up to its first millimeter that isn't free. Finding the
+  countertops, and what stands on them, is only tested.
+
+Checked on every call: each suggestion is tried on a copy of the plan, and is offered only if it
+cures a finding, and adds or worsens nothing that makes a plan unbuildable.
+
+Only tested: the arc of a swinging door, including the heights that a drop-down or lift-up door
+passes through, and clashes between open fronts (both against a point-by-point model); passages
+(against a walk by millimeters); aisles; reading a plan; and the report's wording.
