@@ -81,7 +81,7 @@ pub fn mend(take plan: Plan) -> Plan {
 ## What's proved, and what's tested
 Proved, for every plan that gets a verdict:
 - A plan is unbuildable unless each row adds up exactly to its wall.
-- No waiver changes whether a plan is unbuildable, so none excuses a maker's clearance. A waiver
+- No waiver excuses a finding that makes a plan unbuildable, such as a missing clearance. A waiver
   excuses only the rule that it names, in findings about the item that it names. A plan is sound
   just when every finding is excused.
 
