@@ -1,7 +1,8 @@
-import ./plan { Door, Fixture, Front, Guidelines, Waiver }
+import ./plan { Appliance, Cabinet, Clearance, Door, Fixture, Front, Guidelines, Waiver }
 import ./report { describe_change }
 import ./samples {
-  appliance, bar, base_row, cabinet, corner, door, drawer, gap, knob, lenient, room_with,
+  appliance, bar, base_row, cabinet, corner, door, drawer, filler, full_report, gap, knob, lenient,
+  room_with, square_room,
 }
 
 // Each suggestion in words, with the verdict that it leads to.
@@ -97,7 +98,7 @@ test "a filler goes on the right too, and may use up a gap" {
   tight = with_fillers(room_with([base_row(:north, [appliance("washer", 3360), gap(40), fridge])]))
   [suggestion] = suggest(tight, judge(tight)) else panic("one suggestion")
   expect suggestion.change.applied_to(tight).rows[0].items
-    == [appliance("washer", 3360), fridge, samples.filler(40)]
+    == [appliance("washer", 3360), fridge, filler(40)]
 }
 
 test "a short row is filled out only by as much as a filler can be" {
@@ -105,4 +106,56 @@ test "a short row is filled out only by as much as a filler can be" {
     row = plan.Row { ..base_row(:north, []), items: [gap(width)] }
     expect advice_for(with_fillers(room_with([row]))).size == count
   }
+}
+
+// An appliance that needs 50 mm on each of these sides.
+fn airy(name: Str, top: Length, sides: [plan.Side]) -> plan.Item {
+  clearances = sides.map(side => Clearance { side, distance: 50 })
+  :appliance(Appliance { name, width: 600, top, clearances })
+}
+
+test "a filler isn't suggested in a clearance that the countertop is in too" {
+  items = [cabinet("trays", 600), airy("fridge", 1800, [:left]), gap(1800)]
+  expect full_report(square_room([(:north, items)])) == """
+    The plan is unbuildable.
+
+    Must be fixed:
+    - clearance: fridge (left) is 0 mm from trays, but its maker requires 50 mm
+    - clearance: fridge (left) is 0 mm from north base (countertop), but its maker requires 50 mm
+
+    """
+
+  range = airy("range", 900, [:left, :right])
+  expect advice_for(square_room([
+    (:north, [cabinet("trays", 600), range, cabinet("pots", 600), gap(1200)]),
+  ])) == []
+}
+
+test "a filler that really gives a clearance is suggested" {
+  hob = Appliance {
+    name: "hob",
+    width: 580,
+    bottom: 855,
+    top: 905,
+    depth: 510,
+    setback: 50,
+    clearances: [Clearance { side: :left, distance: 50, bottom: 905, top: 1400 }],
+  }
+
+  larder = Cabinet { name: "larder", width: 600, top: 2100 }
+  housing = Cabinet { name: "housing", width: 600, built_in: [hob] }
+  expect full_report(square_room([(:north, [:cabinet(larder), :cabinet(housing), gap(1800)])]))
+    == """
+      The plan is unbuildable.
+
+      Must be fixed:
+      - clearance: hob (left) is 10 mm from larder, but its maker requires 50 mm
+
+      Suggestions, each tried on its own:
+      - Put a 40 mm filler right of larder, and take that from larder. The plan is then sound.
+          cures clearance: hob (left) is 10 mm from larder, but its maker requires 50 mm
+      - Put a 40 mm filler left of housing, and take that from the 1800 mm gap (item 3). The plan is then sound.
+          cures clearance: hob (left) is 10 mm from larder, but its maker requires 50 mm
+
+      """
 }

@@ -1,4 +1,5 @@
 // Short ways to write the plans that the tests judge.
+import ./advice { suggest }
 import ./kitchen { judge }
 import ./plan {
   Appliance, Cabinet, Compass, Countertop, Door, Drawer, Filler, Front, Gap, Guidelines, Handle,
@@ -75,3 +76,18 @@ pub fn corner(north: [Item], west: Item) -> Plan {
 
 // Each finding, as the carpenter would read it.
 pub fn troubles(plan: Plan) -> List<Text> { judge(plan).findings.map(report.describe) }
+
+// A room that's 3 m square, with a carpenter's usual guidelines. Each row's items are as given.
+pub fn square_room(rows: [(Compass, List<Item>)]) -> Plan {
+  Plan {
+    room: Room { width: 3000, depth: 3000, height: 2400 },
+    guidelines: Guidelines { aisle: 1000, passage: 800 },
+    rows: rows.map(((wall, items)) => Row { ..base_row(wall, []), items }),
+  }
+}
+
+// All that the command would print.
+pub fn full_report(plan: Plan) -> Text {
+  judgment = judge(plan)
+  report.report_text(plan, judgment, suggest(plan, judgment))
+}
