@@ -22,6 +22,7 @@
 5. A plan is sound only if every guideline is met, or was waived for an item that breaks it.
 6. A suggested hinge or filler really helps. It cures something, never makes the plan harder to
    build, and never spoils a row that adds up.
+7. A trouble that a suggestion says it cures hasn't just passed to a filler.
 
 ## Other rules
 - Things that only touch don't collide. There's no built-in tolerance for a wall that's out of true.
@@ -53,6 +54,9 @@
 - A waiver covers findings in which its item is either party. One that excuses nothing is listed.
 - Suggestions are made only for items that an unwaived finding names, one change at a time. A change
   may break a guideline only to cure something unbuildable, and then the report says so.
+- No change is suggested if it gets a filler into a required clearance, into something else or where
+  it blocks a door or drawer, whatever else is in the way there. A filler that was already in the
+  way may stay or move, so long as that gets no worse.
 - A filler's width comes from the nearest gap or filler, or the nearest cabinet that can spare it.
   A cabinet keeps at least half its width, and appliances, their housings, doorways and windows keep
   all of theirs. Doorways and windows never move. A row that's short by no more than the widest

@@ -95,7 +95,9 @@ and which parts may touch (such as an oven and its own housing), are only tested
   countertops, and what stands on them, is only tested.
 
 Checked on every call: each suggestion is tried on a copy of the plan, and is offered only if it
-cures a finding, and adds or worsens nothing that makes a plan unbuildable.
+cures a finding, and adds or worsens nothing that makes a plan unbuildable. Each filler is checked on
+its own, so a trouble that has only passed to one isn't called cured. Telling the fillers apart is
+only tested (against plans in which each is a named cabinet).
 
 Only tested: the arc of a swinging door, including the heights that a drop-down or lift-up door
 passes through, and clashes between open fronts (both against a point-by-point model); passages

@@ -1,7 +1,8 @@
 // Suggests changes that would help. Each is tried on a copy of the plan, which is judged afresh.
 import ./changes { Change, Ending, reversals }
+import ./filler_troubles { new_filler_troubles }
 import ./fillers { Hand, Strip, donors, insert_strip }
-import ./findings { Finding, Verdict, are_all_guidelines }
+import ./findings { Finding, Verdict, are_all_guidelines, is_new_or_worse }
 import ./kitchen { Judgment, judge }
 import ./layout { lay_out }
 import ./plan { Length, Plan }
@@ -85,7 +86,8 @@ fn is_in_trouble(item: Str, judgment: Judgment) -> Bool {
 
 fn try_change(plan: Plan, before: Judgment, change: Change) -> Suggestion? {
   after = judge(change.applied_to(plan))
-  (cures, causes) = try weigh(before.findings, before.all_findings(), after.all_findings())
+  (gone, causes) = try weigh(before.findings, before.all_findings(), after.all_findings())
+  cures = try real_cures(gone, new_filler_troubles(plan, change))
   Suggestion { change, verdict: after.verdict, cures, causes }
 }
 
@@ -119,8 +121,16 @@ fn weigh(open: [Finding], before: [Finding], after: [Finding]) -> (List<Finding>
   (cures, causes)
 }
 
-fn is_new_or_worse(finding: Finding, before: [Finding]) -> Bool {
-  not before.any(earlier => earlier.is_like(finding) and earlier.shortfall() >= finding.shortfall())
+// The cures that haven't just passed to a filler, or none if the change isn't to be suggested.
+// `at_fillers` are the troubles that it gets fillers into.
+fn real_cures(cures: [Finding], at_fillers: [Finding]) -> List<Finding>? {
+  real = cures.filter(cure => not has_passed(cure, at_fillers))
+  if real.is_empty() or has_fault(at_fillers) { return none }
+  real
+}
+
+fn has_passed(cure: Finding, at_fillers: [Finding]) -> Bool {
+  at_fillers.any(trouble => trouble.rule == cure.rule and trouble.subject == cure.subject)
 }
 
 fn has_fault(findings: [Finding]) -> Bool { findings.any(finding => not finding.rule.is_guideline) }

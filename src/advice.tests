@@ -2,7 +2,7 @@ import ./plan { Appliance, Cabinet, Clearance, Door, Fixture, Front, Guidelines,
 import ./report { describe_change }
 import ./samples {
   appliance, bar, base_row, cabinet, corner, door, drawer, filler, full_report, gap, knob, lenient,
-  room_with, square_room,
+  room_with, square_room, upper_row,
 }
 
 // Each suggestion in words, with the verdict that it leads to.
@@ -158,4 +158,76 @@ test "a filler that really gives a clearance is suggested" {
           cures clearance: hob (left) is 10 mm from larder, but its maker requires 50 mm
 
       """
+}
+
+// The fridge's knob hits the wall. A 40 mm filler cures that, and moves the rest of the row along.
+fn fridge_before(rest: [plan.Item]) -> Plan {
+  fridge = appliance("fridge", 600, [door(:left, knob(700))])
+  kitchen = room_with([base_row(:north, [fridge] + rest)])
+  Plan { ..kitchen, guidelines: Guidelines { ..lenient, filler_widths: [40] } }
+}
+
+test "a filler isn't moved into something, though the countertop is in that already" {
+  kitchen = fridge_before([filler(30), :gap(plan.Gap { width: 500, covered: true })])
+  for (x, count) in [(670, 1), (669, 0)] {
+    low = upper_row(:north, [
+      gap(x),
+      :cabinet(Cabinet { name: "dresser", width: 300, bottom: 800 }),
+    ])
+    expect advice_for(Plan { ..kitchen, rows: kitchen.rows + [low] }).size == count
+  }
+}
+
+test "a filler isn't moved into a clearance, though another filler is further in" {
+  for (space, count) in [(80, 1), (79, 0)] {
+    rest = [filler(30), gap(space), filler(10), airy("freezer", 870, [:left])]
+    expect advice_for(fridge_before(rest)).size == count
+  }
+}
+
+test "a filler that's no more in the way than it was doesn't stop a suggestion" {
+  (freezer, spare) = (airy("freezer", 870, [:left]), each(40, 100))
+  moved = fridge_before([filler(30), freezer, gap(spare)])
+  left_alone = fridge_before([gap(spare), filler(50), freezer])
+  for kitchen in [moved, left_alone] {
+    expect suggest(kitchen, judge(kitchen)).map(each => each.cures.map(cure => cure.rule))
+      == [[:blocked]]
+  }
+}
+
+// The front stands on the west wall, and opens across the left end of a deep cabinet on the north
+// one.
+fn opening_onto_bins(front: Front, start: Length) -> Plan {
+  north = base_row(:north, [gap(start), cabinet("bins", 600)])
+  cooker = Appliance { name: "cooker", width: 600, top: 900, fronts: [front] }
+  kitchen = room_with([north, base_row(:west, [gap(2400), :appliance(cooker)])])
+  Plan { ..kitchen, guidelines: Guidelines { ..lenient, filler_widths: [150] } }
+}
+
+test "a filler isn't put where it blocks a drawer that the countertop blocks too" {
+  kitchen = opening_onto_bins(drawer(700, 900), 1000)
+  expect judge(kitchen).findings.map(each => each.rule) == [:blocked, :blocked]
+  expect advice_for(kitchen) == []
+}
+
+test "a knock isn't cured by a filler that takes the knock" {
+  wide = Front { opens: :door(Door { hinge: :right, needs: 10 }) }
+  kitchen = opening_onto_bins(wide, 1100)
+  expect judge(kitchen).findings.map(each => each.rule) == [:knock, :knock]
+  expect advice_for(kitchen) == []
+}
+
+test "a filler that cures a fault isn't said to cure an aisle that it narrows" {
+  pots = base_row(:north, [cabinet("pots", 600, [door(:left, knob(700))])])
+  pans = base_row(:south, [gap(3960), cabinet("pans", 40, [drawer(100, 870)])])
+  kitchen = Plan {
+    ..room_with([plan.Row { ..pots, countertop: none }, pans]),
+    guidelines: Guidelines { ..lenient, aisle: 1800, filler_widths: [40] },
+  }
+
+  strip = suggest(kitchen, judge(kitchen)).first_where(each => each.change is :insert_filler(_))
+    else panic("a filler frees the door")
+  expect strip.cures.map(each => each.rule) == [:blocked]
+  expect strip.causes.map(report.describe)
+    == ["aisle: pans faces north base (filler) across 1780 mm, but should have 1800 mm"]
 }

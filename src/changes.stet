@@ -26,6 +26,14 @@ pub fn Change.applied_to(self, plan: Plan) -> Plan {
   changed
 }
 
+// Where an item of the changed plan stood in its row before, or none if it's the new filler.
+pub fn Change.former_position(self, plan: Plan, row: Size, at: Size) -> Size? {
+  match self {
+    :insert_filler(strip) if strip.row == row => strip.former_positions(plan.rows[row].items)[at]
+    else => if at < plan.rows[row].items.size { at } else { none }
+  }
+}
+
 fn rehang_item(edit item: Item, reversal: Reversal) {
   match edit item {
     :cabinet(cabinet) => {

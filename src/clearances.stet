@@ -34,7 +34,7 @@ fn check_zone(zone: Zone, solids: [Solid]) -> List<Finding> {
   solids.filter_map(solid => check_solid(solid, zone))
 }
 
-fn check_solid(solid: Solid, zone: Zone) -> Finding? {
+pub fn check_solid(solid: Solid, zone: Zone) -> Finding? {
   claim (result is not none) == intrudes(solid, zone)
   claim if result is some(finding) { finding.rule == :clearance }
 

@@ -28,7 +28,7 @@ pub fn check_overlaps(layout: Layout) -> List<Finding> {
   findings
 }
 
-fn check_overlap(a: Solid, b: Solid) -> Finding? {
+pub fn check_overlap(a: Solid, b: Solid) -> Finding? {
   claim (result is none) == fit_together(a, b)
   claim if at_separate_heights(a.block, b.block) { result is none }
   claim if result is some(finding) { finding.rule == :overlap }
@@ -75,7 +75,7 @@ fn check_mover(mover: Mover, solids: [Solid]) -> List<Finding> {
   solids.filter_map(solid => check_contact(mover, solid))
 }
 
-fn check_contact(mover: Mover, solid: Solid) -> Finding? {
+pub fn check_contact(mover: Mover, solid: Solid) -> Finding? {
   claim (result is some(finding) and not finding.rule.is_guideline) == not gets_past(mover, solid)
   claim if mover.sweeps.all(
     each => is_level(each.motion) and at_separate_heights(each.part, solid.block)

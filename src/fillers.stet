@@ -7,6 +7,11 @@ pub type Hand = left | right
 // all that's between it and the donor, which gets narrower. Positions are counted from 0.
 pub data Strip { row: Size, item: Size, side: Hand, width: Length, donor: Size }
 
+// It goes in before the item that's at this position.
+fn Strip.position(self) -> Int {
+  if @side == :left { @item } else { @item + 1 }
+}
+
 pub fn insert_strip(edit items: List<Item>, strip: Strip) {
   require strip.item < items.size, strip.donor < items.size
   require can_give(items[strip.donor], strip.width)
@@ -14,7 +19,7 @@ pub fn insert_strip(edit items: List<Item>, strip: Strip) {
   // The row adds up to just what it did.
   claim items.sum(item => Int(item.width())) == (old items).sum(item => Int(item.width()))
 
-  at = if strip.side == :left { strip.item } else { strip.item + 1 }
+  at = strip.position()
   rest = items[strip.donor].width() - strip.width
   if rest > 0 {
     set_width(edit items[strip.donor], rest)
@@ -23,6 +28,15 @@ pub fn insert_strip(edit items: List<Item>, strip: Strip) {
     _ = items.remove(strip.donor)
     items.insert(if strip.donor < at { at - 1 } else { at }, :filler(Filler { width: strip.width }))
   }
+}
+
+// For each item of the row once the strip is in, its position in `items`. The strip has none.
+pub fn Strip.former_positions(self, items: [Item]) -> List<Size?> {
+  var positions = List<Size?>()
+  for at in 0..items.size { positions.push(at) }
+  positions.insert(@position(), none)
+  if items[@donor].width() == @width { positions.retain(at => at != @donor) }
+  positions
 }
 
 // A gap or a filler may be used up. A cabinet keeps at least half its width, and all of it if it

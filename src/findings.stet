@@ -34,6 +34,10 @@ pub fn Finding.is_like(self, other: Finding) -> Bool {
   @rule == other.rule and @subject == other.subject and @other?.item == other.other?.item
 }
 
+pub fn is_new_or_worse(finding: Finding, before: [Finding]) -> Bool {
+  not before.any(earlier => earlier.is_like(finding) and earlier.shortfall() >= finding.shortfall())
+}
+
 // Keeps the worst of the findings that are alike, so that a drawer that would hit both the oven's
 // handle and its side is reported once.
 pub fn worst_of(findings: [Finding]) -> List<Finding> {

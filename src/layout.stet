@@ -66,13 +66,14 @@ pub data Layout {
   stations: List<Station> = [],
   workplaces: List<Workplace> = [],
   doorways: List<Doorstep> = [],
+  fillers: Map<(Size, Size), Solid> = Map(),  // those among the solids, by row and position in it
 }
 
 pub fn lay_out(plan: Plan) -> Layout {
   var layout = Layout { solids: shell(plan.room) }
   check_names(layout.solids.map(solid => solid.part.item) + plan.names())
   for fixture in plan.fixtures { layout.add_fixture(fixture, plan.room) }
-  for row in plan.rows { layout.add_row(row, frame_of(row, plan.room)) }
+  for at, row in plan.rows { layout.add_row(at, row, frame_of(row, plan.room)) }
   layout.join_countertops()
   for place in layout.workplaces {
     if not plan.guidelines.countertop.any(landing => landing.beside == place.area) {
@@ -170,11 +171,12 @@ fn Slot.face(self, owner: Owner, out: Int, levels: Span) -> Face {
   Face { owner, frame: @frame, along: @along, out, levels }
 }
 
-fn Layout.add_row(edit self, row: Row, frame: Frame) {
+fn Layout.add_row(edit self, row_at: Size, row: Row, frame: Frame) {
   for at, along in slots(row.items) {
     (item, slot) = (row.items[at], Slot { frame, along })
     (first_solid, first_mover) = (@solids.size, @movers.size)
     @add_item(item, row, slot)
+    if item is :filler(_) { @fillers[(row_at, at)] = @solids[first_solid] }
     @add_countertop(item, row, slot)
     if station_of(item, @solids[first_solid..], @movers[first_mover..], frame.facing)
         is some(station) {

@@ -32,7 +32,7 @@ fn stance(station: Station, headroom: Int) -> Block {
   station.block.with_span(axis, middle).with_span(:z, Span { low: 0, high: headroom })
 }
 
-fn check_aisle(station: Station, obstacles: [Solid], guidelines: Guidelines) -> Finding? {
+pub fn check_aisle(station: Station, obstacles: [Solid], guidelines: Guidelines) -> Finding? {
   from = stance(station, guidelines.headroom)
   ahead = obstacles.filter_map(solid => {
     (try from.free_distance(solid.block, station.facing.front, guidelines.aisle), solid.part)
