@@ -1,6 +1,7 @@
-import ./plan { Doorway, Fixture, Front, Plan }
+import ./plan { Doorway, Fixture, Front, Item, Length, Plan, Waiver }
 import ./samples {
-  bar, base_row, cabinet, corner, door, drawer, gap, lenient, room_with, troubles, upper_row,
+  bar, base_row, cabinet, corner, door, drawer, full_report, gap, lenient, room_with, square_room,
+  troubles, upper_row,
 }
 
 fn with_aisle(kitchen: Plan, aisle: plan.Distance) -> Plan {
@@ -44,8 +45,8 @@ test "something overhead narrows an aisle only if it's below the headroom" {
 }
 
 // A counter reaches south from the north wall, between the doorway and the pans.
-fn with_peninsula(length: plan.Length, doorway: Bool = true) -> Plan {
-  way_in: plan.Item = if doorway {
+fn with_peninsula(length: Length, doorway: Bool = true) -> Plan {
+  way_in: Item = if doorway {
     :doorway(Doorway { name: "hall", width: 800, top: 2000 })
   } else {
     cabinet("pots", 600, [door(:right)])
@@ -77,4 +78,48 @@ test "a doorway that's walled in cuts off everything" {
     "passage: the way up to hall is too narrow",
     "passage: the way from hall to pans is too narrow",
   ]
+}
+
+// The items of a 3 m wall that has just a doorway.
+fn opening(name: Str, left: Length, width: Length) -> List<Item> {
+  [gap(left), :doorway(Doorway { name, width, top: 2000 }), gap(3000 - left - width)]
+}
+
+// With its countertop, this takes 620 mm from the west end of the south wall.
+fn west_run() -> (plan.Compass, List<Item>) {
+  (:west, [cabinet("pans", 1500, [drawer(0, 870)]), gap(1500)])
+}
+
+test "a doorway that's partly covered is as bad as one that's wholly covered" {
+  partly = square_room([west_run(), (:south, opening("hall", 2080, 800))])
+  expect full_report(partly) == """
+    The plan is awkward.
+
+    Against the guidelines:
+    - passage: the way up to hall is too narrow
+    - passage: the way from hall to pans is too narrow
+
+    """
+
+  waiver = Waiver { rule: :passage, item: "hall", customer: "Al" }
+  expect troubles(Plan { ..partly, waivers: [waiver] }) == []
+  expect troubles(Plan { ..partly, guidelines: Guidelines { aisle: 1000, passage: 0 } }) == []
+}
+
+test "a doorway that's narrower than the passage is fine if nothing stands across it" {
+  expect full_report(square_room([west_run(), (:south, opening("hall", 1620, 760))]))
+    == "The plan is sound.\n"
+  expect troubles(square_room([west_run(), (:south, opening("hall", 1621, 760))])).size == 2
+}
+
+test "a wide arch may be partly covered if a whole passage is left" {
+  hall = (plan.Compass.east, opening("hall", 500, 800))
+  expect troubles(square_room([west_run(), hall, (:south, opening("arch", 1580, 1200))])) == []
+  expect full_report(square_room([west_run(), hall, (:south, opening("arch", 1581, 1200))])) == """
+    The plan is awkward.
+
+    Against the guidelines:
+    - passage: the way from hall to arch is too narrow
+
+    """
 }
