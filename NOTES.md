@@ -23,6 +23,8 @@
 6. A suggested hinge or filler really helps. It cures something, never makes the plan harder to
    build, and never spoils a row that adds up.
 7. A trouble that a suggestion says it cures hasn't just passed to a filler.
+8. A plan isn't sound, unless that's waived, if cabinets leave less of a doorway than the passage or
+   the doorway's own width, whichever is less.
 
 ## Other rules
 - Things that only touch don't collide. There's no built-in tolerance for a wall that's out of true.
@@ -48,6 +50,9 @@
 - A passage is wide enough if a square of that size can slide from the first doorway (or the first
   unit, if there's no doorway) to every other doorway, and to within its own width of every unit.
   An `aisle` or a `passage` of 0 turns that check off.
+- A doorway can be used only where that square stands against its wall, either wholly within the
+  doorway's width or covering all of it. The walk starts from such a place, and has to reach one at
+  each other doorway.
 - Countertop is measured in a straight line through the middle of a work area. It runs into a corner
   but not around it, and ends at a sink, a hob or anything that stands on it. A plan is refused if
   one of its work areas has no countertop guideline.

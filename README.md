@@ -25,7 +25,7 @@ contradicts itself, and 1 if the output was lost.
 | `knock` | A door opens far enough, but hits something before its hinge stops | Yes |
 | `clash` | Two doors or drawers can't both be open | Yes |
 | `aisle` | There's too little room to stand in front of something | Yes |
-| `passage` | The way to something is too narrow | Yes |
+| `passage` | The way to something, or what's left of a doorway, is too narrow | Yes |
 | `countertop` | There's too little free countertop beside a work area | Yes |
 
 ## Writing a plan
@@ -101,4 +101,4 @@ only tested (against plans in which each is a named cabinet).
 
 Only tested: the arc of a swinging door, including the heights that a drop-down or lift-up door
 passes through, and clashes between open fronts (both against a point-by-point model); passages
-(against a walk by millimeters); aisles; reading a plan; and the report's wording.
+and doorways (against a walk by millimeters); aisles; reading a plan; and the report's wording.

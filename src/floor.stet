@@ -1,10 +1,9 @@
 // Finds where a person can walk to. A person is a square, and is located by its northwest corner.
 // The floor is cut into cells at each place where the square starts or stops touching something,
 // so the answer is exact, and its cost doesn't depend on the room's size.
-import ./space { Block, Span }
+import ./space { Block, Facing, Span }
 
 pub type Floor {
-  side: Int,
   x_cuts: List<Int>,
   y_cuts: List<Int>,
   cells: List<Cell>,  // from west to east, and then from north to south
@@ -12,26 +11,60 @@ pub type Floor {
 
 type Cell = blocked | free | reached
 
-// Walks a square from everywhere that it overlaps `start`. The heights of blocks are ignored.
-pub fn Floor.new(width: Int, depth: Int, side: Int, obstacles: [Block], start: Block) -> Floor {
+// A rectangle of places for the square's northwest corner.
+pub data Places { x: Span, y: Span }
+
+// Walks a square from every free place in `start`. The heights of obstacles are ignored.
+pub fn Floor.new(width: Int, depth: Int, side: Int, obstacles: [Block], start: Places) -> Floor {
   require side > 0
 
-  edges = obstacles + [start]
-  x_cuts = cuts(edges.map(block => touching(block.x, side)), width - side + 1)
-  y_cuts = cuts(edges.map(block => touching(block.y, side)), depth - side + 1)
+  taken = obstacles.map(obstacle => places_on(obstacle, side))
+  x_cuts = cuts(taken.map(places => places.x), width - side + 1)
+  y_cuts = cuts(taken.map(places => places.y), depth - side + 1)
   cells = List.filled((x_cuts.size - 1) * (y_cuts.size - 1), Cell.free)
-  var floor = Floor { side, x_cuts, y_cuts, cells }
-  for obstacle in obstacles {
-    for cell in floor.cells_touching(obstacle) { floor.cells[cell] = :blocked }
+  var floor = Floor { x_cuts, y_cuts, cells }
+  for places in taken {
+    for cell in floor.cells_with(places) { floor.cells[cell] = :blocked }
   }
 
-  floor.flood(floor.cells_touching(start))
+  floor.flood(floor.cells_with(start))
   floor
 }
 
-// Whether the square can get to somewhere that it overlaps the block.
-pub fn Floor.reaches(self, block: Block) -> Bool {
-  @cells_touching(block).any(cell => @cells[cell] == :reached)
+// Whether the square can get to any of the places.
+pub fn Floor.reaches(self, places: Places) -> Bool {
+  @cells_with(places).any(cell => @cells[cell] == :reached)
+}
+
+// Where the square overlaps the block.
+pub fn places_on(block: Block, side: Int) -> Places {
+  Places { x: touching(block.x, side), y: touching(block.y, side) }
+}
+
+// Where the square stands against a doorway's wall, within the doorway or covering all of it.
+// `step` is the first millimeter of floor inside the doorway.
+pub fn places_in_doorway(step: Block, facing: Facing, side: Int) -> Places {
+  match facing {
+    :south => Places { x: lined_up(step.x, side), y: only(step.y.low) }
+    :north => Places { x: lined_up(step.x, side), y: only(step.y.high - side) }
+    :east => Places { x: only(step.x.low), y: lined_up(step.y, side) }
+    :west => Places { x: only(step.x.high - side), y: lined_up(step.y, side) }
+  }
+}
+
+fn only(position: Int) -> Span { Span { low: position, high: position + 1 } }
+
+// The positions at which a square is within the opening, or covers it.
+fn lined_up(opening: Span, side: Int) -> Span {
+  // Those are just where it takes up its own width of the opening, or all of a narrower one.
+  claim every at: Int {
+    (result.low <= at < result.high)
+      == (min(at + side, opening.high) - max(at, opening.low)
+        == min(side, opening.high - opening.low))
+  }
+
+  last = opening.high - side
+  Span { low: min(opening.low, last), high: max(opening.low, last) + 1 }
 }
 
 // The positions at which a square overlaps the span.
@@ -62,9 +95,9 @@ fn indexes(places: [Int], positions: Span) -> Span {
 
 fn Floor.columns(self) -> Int { @x_cuts.size - 1 }
 
-fn Floor.cells_touching(self, block: Block) -> List<Int> {
-  columns = indexes(@x_cuts, touching(block.x, @side))
-  rows = indexes(@y_cuts, touching(block.y, @side))
+fn Floor.cells_with(self, places: Places) -> List<Int> {
+  columns = indexes(@x_cuts, places.x)
+  rows = indexes(@y_cuts, places.y)
   var cells = List<Int>()
   for row in rows.low..rows.high {
     for column in columns.low..columns.high { cells.push(row * @columns() + column) }

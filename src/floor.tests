@@ -39,11 +39,12 @@ test "the cells reach just what a walk by millimeters does" {
     var obstacles = List<Block>()
     for _ in 0..rng.below(9) { obstacles.push(draw(edit rng)) }
     start = draw(edit rng)
-    floor = Floor(14, 12, side, obstacles, start)
+    floor = Floor(14, 12, side, obstacles, places_on(start, side))
     visited = walk(side, obstacles, start)
     for _ in 0..5 {
       goal = draw(edit rng)
-      expect floor.reaches(goal) == visited.any(((x, y)) => stands_on(x, y, side, goal))
+      expect floor.reaches(places_on(goal, side))
+        == visited.any(((x, y)) => stands_on(x, y, side, goal))
     }
   }
 }

@@ -57,7 +57,7 @@ pub data Station { name: Text, block: Block, facing: Facing }
 pub data Workplace { name: Text, area: WorkArea, block: Block, facing: Facing }
 
 // The first millimeter of floor inside a doorway.
-pub data Doorstep { name: Text, block: Block }
+pub data Doorstep { name: Text, block: Block, facing: Facing }
 
 pub data Layout {
   solids: List<Solid>,
@@ -204,6 +204,7 @@ fn Layout.add_item(edit self, item: Item, row: Row, slot: Slot) {
       @doorways.push(Doorstep {
         name: doorway.name,
         block: slot.frame.place(slot.along, span(0, 1), opening),
+        facing: slot.frame.facing,
       })
     }
     :window(window) => {

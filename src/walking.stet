@@ -1,6 +1,6 @@
 // Checks that there's room to stand and to walk.
 import ./findings { Finding, Measure, Part, are_all_guidelines }
-import ./floor { Floor }
+import ./floor { Floor, Places, places_in_doorway, places_on }
 import ./layout { Layout, Solid, Station }
 import ./plan { Guidelines, Room }
 import ./space { Block, Span }
@@ -43,30 +43,37 @@ pub fn check_aisle(station: Station, obstacles: [Solid], guidelines: Guidelines)
   Finding { rule: :aisle, subject: Part { item: station.name }, other, measure }
 }
 
-// Some floor that a person has to be able to get to.
-data Destination { name: Text, block: Block }
+// A person has to be able to get to one of these places.
+data Destination { name: Text, places: Places }
 
 fn destinations(layout: Layout, stations: [Station], guidelines: Guidelines) -> List<Destination> {
-  layout.doorways.map(doorway => Destination { name: doorway.name, block: doorway.block })
+  side = guidelines.passage
+  layout.doorways.map(doorway => Destination {
+    name: doorway.name,
+    places: places_in_doorway(doorway.block, doorway.facing, side),
+  })
     + stations.map(station => Destination {
       name: station.name,
-      block: stance(station, guidelines.headroom).beyond(station.facing.front, guidelines.passage),
+      places: places_on(
+        stance(station, guidelines.headroom).beyond(station.facing.front, side),
+        side,
+      ),
     })
 }
 
-// Walks from the first place to all of them.
+// Walks from the first goal to all of them.
 fn check_passage(
-  places: [Destination],
+  goals: [Destination],
   obstacles: [Solid],
   room: Room,
   passage: Int,
 ) -> List<Finding> {
-  if places.is_empty() or passage == 0 { return [] }
-  start = places[0]
-  floor = Floor(room.width, room.depth, passage, obstacles.map(solid => solid.block), start.block)
-  places.filter(place => not floor.reaches(place.block)).map(place => Finding {
+  if goals.is_empty() or passage == 0 { return [] }
+  start = goals[0]
+  floor = Floor(room.width, room.depth, passage, obstacles.map(solid => solid.block), start.places)
+  goals.filter(goal => not floor.reaches(goal.places)).map(goal => Finding {
     rule: :passage,
-    subject: Part { item: place.name },
-    other: if place.name == start.name { none } else { Part { item: start.name } },
+    subject: Part { item: goal.name },
+    other: if goal.name == start.name { none } else { Part { item: start.name } },
   })
 }
