@@ -1,8 +1,8 @@
 import ./kitchen
-import ./plan { Cabinet, Fixture, Handle, Plan }
+import ./plan { Appliance, Cabinet, Fixture, Handle, Item, Plan }
 import ./samples {
-  appliance, bar, base_row, cabinet, corner, door, drawer, filler, gap, knob, room_with, troubles,
-  upper_row,
+  appliance, bar, base_row, cabinet, corner, door, drawer, filler, full_report, gap, knob,
+  room_with, square_room, troubles, upper_row,
 }
 
 test "two rows can meet in a corner, but can't share it" {
@@ -27,7 +27,7 @@ test "a cabinet has to fit under the ceiling and beside a fixture" {
     == ["overlap: larder runs 10 mm into ceiling", "overlap: larder runs 20 mm into pipe"]
 }
 
-fn warmer() -> plan.Item { appliance("warmer", 600, [drawer(700, 870, bar(780))]) }
+fn warmer() -> Item { appliance("warmer", 600, [drawer(700, 870, bar(780))]) }
 
 test "a drawer hits a handle that's at its height, and passes below one that isn't" {
   expect troubles(corner([cabinet("pans", 600, [drawer(600, 781)])], warmer()))
@@ -152,7 +152,7 @@ test "doors that are hinged back to back clash by their knobs" {
 }
 
 test "a drawer hits the handle of a built-in oven" {
-  oven = plan.Appliance { name: "oven", width: 560, bottom: 270, fronts: [door(:bottom, bar(780))] }
+  oven = Appliance { name: "oven", width: 560, bottom: 270, fronts: [door(:bottom, bar(780))] }
   housing = Cabinet { name: "housing", width: 600, fronts: [drawer(100, 270)], built_in: [oven] }
   expect troubles(corner([cabinet("pans", 600, [drawer(700, 870)])], :cabinet(housing)))
     == ["blocked: pans (drawer) hits oven (door handle) after 20 mm, but has to open 500 mm"]
@@ -171,4 +171,40 @@ test "the room's own door and windows open inward" {
   expect troubles(sill) == []
   expect troubles(Plan { ..sill, fixtures: [tap] })
     == ["blocked: window (door) hits tap after 8°, but has to open 90°"]
+}
+
+// Its opening is 564 mm wide, and from 18 to 852 mm high.
+fn housing(built_in: [Appliance]) -> Item {
+  :cabinet(Cabinet { name: "housing", width: 600, built_in: copy built_in })
+}
+
+test "an oven that's wider than its housing's opening is unbuildable" {
+  oven = Appliance { name: "oven", width: 570, bottom: 250, top: 845 }
+  expect full_report(square_room([(:north, [housing([oven]), gap(2400)])])) == """
+    The plan is unbuildable.
+
+    Must be fixed:
+    - overlap: oven runs 3 mm into housing (panel)
+
+    """
+}
+
+test "only the deepest overlap with a housing is reported" {
+  oven = Appliance { name: "oven", width: 565, bottom: 250, top: 857 }
+  expect full_report(square_room([(:north, [housing([oven]), gap(2400)])])) == """
+    The plan is unbuildable.
+
+    Must be fixed:
+    - overlap: oven runs 5 mm into housing (panel)
+
+    """
+}
+
+test "an appliance may touch its housing, be level with its ends or stick out of it" {
+  oven = Appliance { name: "oven", width: 564, bottom: 250, top: 852 }
+  hob = Appliance { name: "hob", width: 580, bottom: 855, top: 905, depth: 510, setback: 50 }
+  washer = Appliance { name: "washer", width: 600 }
+  laundry = Cabinet { name: "laundry", width: 636, built_in: [washer] }
+  expect full_report(square_room([(:north, [housing([oven, hob]), :cabinet(laundry), gap(1764)])]))
+    == "The plan is sound.\n"
 }
