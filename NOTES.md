@@ -1,14 +1,9 @@
 # Notes
 
 ## Open questions
-- **Are rooms square?** The spec doesn't say what shape a room has. Here it's a rectangle with right
-  angles. A chimney breast or the missing corner of an L is a fixture, and a run that stands
-  against one is entered like an island. Slanted walls and diagonal corner cabinets can't be entered.
-- **Which collisions make a plan unbuildable?** Here, a door or drawer that can't open as far as it
-  has to while everything else is shut. Two that only meet when both are open, or a door that
-  touches something later in its swing, break a guideline, so a customer can waive them.
-- **Is a plan sound once its last guideline is waived?** Here it is, and the report still lists what
-  was excused, and for whom.
+- **Should an appliance that sticks out of its cabinet have to fit between the sides?** The owner
+  asked for it to be judged as a hob is, so here it doesn't, even if it's an oven that sticks out by
+  a millimeter. For its clearances, it also keeps the board at an end that it's level with.
 
 ## Rules that must always hold
 1. A plan is never passed unless its cabinets, fillers and gaps add up to each wall's length, to the
@@ -25,8 +20,14 @@
 7. A trouble that a suggestion says it cures hasn't just passed to a filler.
 8. A plan isn't sound, unless that's waived, if cabinets leave less of a doorway than the passage or
    the doorway's own width, whichever is less.
+9. A plan is never passed with an appliance too big for its housing's opening, whatever is waived.
 
 ## Other rules
+- A room is a rectangle. A chimney breast or the missing corner of an L is a fixture, and a run that
+  stands against one is entered like an island. Slanted walls and diagonal corner cabinets can't be
+  entered.
+- Whether a door or drawer is blocked is judged with everything else shut.
+- A plan whose findings are all waived is sound. The report still lists what was excused, and for whom.
 - Things that only touch don't collide. There's no built-in tolerance for a wall that's out of true.
 - No length may be over a kilometer.
 - A wall with no row is bare. A row that doesn't add up is still laid out from its left end, and checked.
@@ -42,6 +43,9 @@
 - A built-in appliance is centered in its cabinet, and its fronts span the cabinet's width. Its
   clearances are measured to that cabinet's sides, top and bottom, apart from one that it sticks out
   of. The cabinet's back is open. One that reaches the countertop's surface is let into it.
+- A built-in appliance that lies within its cabinet's heights mustn't run into the sides, top or
+  bottom, and only the deepest overlap is reported. Where it's exactly level with the top or the
+  bottom, there's no board at that end, for its clearances either.
 - A countertop stops at anything taller than its row, and at doorways and windows.
 - A doorway or a window is in the way only by its door or casement. A cabinet may cover a fixed window.
 - An aisle is measured out from the countertop's edge, across the middle half of an item's fronts,

@@ -19,7 +19,7 @@ contradicts itself, and 1 if the output was lost.
 | Rule | What was found | Can it be waived? |
 |-|-|-|
 | `length` | A row doesn't add up to its wall | No |
-| `overlap` | Two things are in the same place | No |
+| `overlap` | Two things are in the same place, or an appliance doesn't fit its housing | No |
 | `blocked` | A door or drawer can't open as far as it has to | No |
 | `clearance` | An appliance lacks space that its maker requires | No |
 | `knock` | A door opens far enough, but hits something before its hinge stops | Yes |
@@ -58,7 +58,9 @@ brackets may be left out.
 
 Each row fills its whole wall, so in a corner one row has a gap where the other stands. `covered`
 says whether the row's countertop runs over an item. If a maker requires a door to open past 90°,
-give that as its `needs`. [NOTES.md](NOTES.md) says how each thing is measured.
+give that as its `needs`. For a built-in appliance, enter the sizes of the body that goes into the
+opening, and not those of a front or a trim that overlaps the cabinet. [NOTES.md](NOTES.md) says how
+each thing is measured.
 
 ## As a library
 A plan is a plain value, whose types are in src/plan.stet. The library uses no files or other ports.
@@ -87,8 +89,11 @@ Proved, for every plan that gets a verdict:
 
 Proved of the parts once they've been placed in the room. Placing them from the entered numbers,
 and which parts may touch (such as an oven and its own housing), are only tested:
-- A plan whose rows add up is unbuildable just when two things overlap, something is inside a
-  required clearance, or a door or drawer is found to stop short.
+- A plan whose rows add up is unbuildable just when two things overlap, a housed appliance runs into
+  one of its cabinet's panels, something is inside a required clearance, or a door or drawer is found
+  to stop short.
+- An appliance that's inside its cabinet runs into a panel just when it doesn't fit the opening.
+  Picking out the housed appliances, which are those within their cabinets' heights, is only tested.
 - A drawer's first contact is found exactly, to the millimeter.
 - Fixed things, drawers and side-hung doors never collide with something at a separate height.
 - A stretch of countertop is counted up to its first millimeter that isn't free. Finding the

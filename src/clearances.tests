@@ -93,6 +93,18 @@ test "a built-in appliance is measured against its cabinet's panels" {
   ])) fails Mistake { item: "oven", problem: :wider_than_cabinet }
 }
 
+test "there's no board to keep clear of at an end that an appliance is level with" {
+  beside = Clearance { side: :left, distance: 2 }
+  washer = Appliance { name: "washer", width: 560, clearances: [beside] }
+  expect troubles(room_with([base_row(:north, [housed(washer)])])) == []
+  expect troubles(room_with([base_row(:north, [housed(Appliance { ..washer, width: 562 })])]))
+    == ["clearance: washer (left) is 1 mm from housing (panel), but its maker requires 2 mm"]
+
+  // One that sticks out of the top still has the cabinet's bottom beside it.
+  expect troubles(room_with([base_row(:north, [housed(Appliance { ..washer, top: 900 })])]))
+    == ["clearance: washer (left) is 0 mm from housing (panel), but its maker requires 2 mm"]
+}
+
 test "a hob is let into the countertop, and needs room above it" {
   above = Clearance { side: :above, distance: 650 }
   hob = Appliance {

@@ -1,6 +1,6 @@
 // Checks that nothing runs into anything else.
 import ./findings { Finding, Measure, Rule, are_all_guidelines }
-import ./layout { Layout, Mover, Solid }
+import ./layout { Housed, Layout, Mover, Solid }
 import ./plan { OpenTogether }
 import ./space { at_separate_heights }
 import ./sweep { is_level }
@@ -44,6 +44,27 @@ fn may_overlap(a: Solid, b: Solid) -> Bool {
   (a.kind == b.kind and a.kind is :building | :countertop)
     or a.makes_way_for(b.part.item)
     or b.makes_way_for(a.part.item)
+}
+
+pub spec fn every_appliance_fits(layout: Layout) -> Bool {
+  every housed in layout.housed { clears_its_panels(housed) }
+}
+
+spec fn clears_its_panels(housed: Housed) -> Bool {
+  every panel in housed.panels { fit_together(housed.appliance, panel) }
+}
+
+// Finds built-in appliances that are too big for their cabinets' openings.
+pub fn check_housings(layout: Layout) -> List<Finding> {
+  claim are_all_guidelines(result) == every_appliance_fits(layout)
+
+  layout.housed.flat_map(housed => check_housed(housed))
+}
+
+fn check_housed(housed: Housed) -> List<Finding> {
+  claim are_all_guidelines(result) == clears_its_panels(housed)
+
+  housed.panels.filter_map(panel => check_overlap(housed.appliance, panel))
 }
 
 pub spec fn everything_opens(layout: Layout) -> Bool {

@@ -1,7 +1,8 @@
 // The library's way in: judges a plan.
 import ./clearances { check_clearances, has_every_clearance }
 import ./collisions {
-  check_clashes, check_opening, check_overlaps, everything_fits, everything_opens,
+  check_clashes, check_housings, check_opening, check_overlaps, every_appliance_fits,
+  everything_fits, everything_opens,
 }
 import ./countertops { check_countertops }
 import ./findings { Finding, Verdict, are_all_guidelines, verdict_of, worst_of }
@@ -36,6 +37,7 @@ pub fn judge(plan: Plan) -> Judgment {
 spec fn can_be_built(plan: Plan, layout: Layout) -> Bool {
   (every row in plan.rows { adds_up(row, plan.room) })
     and everything_fits(layout)
+    and every_appliance_fits(layout)
     and everything_opens(layout)
     and has_every_clearance(layout)
 }
@@ -50,7 +52,11 @@ fn inspect(plan: Plan, layout: Layout) -> List<Finding> {
 fn check_building(plan: Plan, layout: Layout) -> List<Finding> {
   claim are_all_guidelines(result) == can_be_built(plan, layout)
 
-  check_lengths(plan) + check_overlaps(layout) + check_opening(layout) + check_clearances(layout)
+  check_lengths(plan)
+    + check_overlaps(layout)
+    + check_housings(layout)
+    + check_opening(layout)
+    + check_clearances(layout)
 }
 
 fn check_guidelines(plan: Plan, layout: Layout) -> List<Finding> {

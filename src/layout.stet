@@ -50,6 +50,9 @@ pub data Zone {
   housing: List<Solid>,  // the panels of the cabinet that the appliance is built into
 }
 
+// A built-in appliance that lies within its cabinet's heights, and the panels that it goes between.
+pub data Housed { appliance: Solid, panels: List<Solid> }
+
 // Something that a person stands in front of to use. The block is as wide as its fronts, and comes
 // out as far as its countertop.
 pub data Station { name: Text, block: Block, facing: Facing }
@@ -63,6 +66,7 @@ pub data Layout {
   solids: List<Solid>,
   movers: List<Mover> = [],
   zones: List<Zone> = [],
+  housed: List<Housed> = [],
   stations: List<Station> = [],
   workplaces: List<Workplace> = [],
   doorways: List<Doorstep> = [],
@@ -191,7 +195,7 @@ fn Layout.add_item(edit self, item: Item, row: Row, slot: Slot) {
     :cabinet(cabinet) => @add_cabinet(cabinet, row, slot)
     :appliance(appliance) => {
       body = @add_appliance(appliance, slot, slot.along, row.depth, levels)
-      @add_zones(appliance, body, slot.frame.facing, housing: [])
+      @add_zones(appliance, body.block, slot.frame.facing, housing: [])
     }
     :filler(_) => {
       block = slot.frame.place(slot.along, span(0, row.depth), levels)

@@ -18,18 +18,42 @@ fn Layout.add_cabinet(edit self, cabinet: Cabinet, row: Row, slot: Slot) {
 
     along = span(slot.along.low + spare / 2, appliance.width)
     body = @add_appliance(appliance, slot, along, depth, levels)
-    @add_zones(appliance, body, slot.frame.facing, panels(cabinet, block, slot.frame.facing, body))
+    boards = panels(cabinet, block, slot.frame.facing, body.block)
+    @add_zones(appliance, body.block, slot.frame.facing, boards)
+    if levels.covers(body.block.z) { @housed.push(Housed { appliance: body, panels: boards }) }
   }
 }
 
 // The boards of a cabinet, which is hollow to an appliance inside it. Its back is taken as open,
-// and so is a top or a bottom that the appliance sticks out of, as a hob or a hood does.
+// and so is a top or a bottom that the appliance sticks out of, as a hob or a hood does. An end
+// that it's level with is open too, unless it sticks out of the other one.
 fn panels(cabinet: Cabinet, block: Block, facing: Facing, appliance: Block) -> List<Solid> {
+  claim if is_inside(appliance, block, facing) {
+    (every board in result { not appliance.overlaps(board.block) })
+      == fits_opening(appliance, block, facing, cabinet.panel)
+  }
+
+  (above, below) = (block.z.high - appliance.z.high, appliance.z.low - block.z.low)
   var sides: List<Direction> = [facing.left, facing.right]
-  if appliance.z.high <= block.z.high { sides.push(:up) }
-  if appliance.z.low >= block.z.low { sides.push(:down) }
+  if above > 0 or (above == 0 and below < 0) { sides.push(:up) }
+  if below > 0 or (below == 0 and above < 0) { sides.push(:down) }
   part = Part { item: cabinet.name, detail: "panel" }
   sides.map(side => Solid { part, kind: :body, block: block.skin(side, cabinet.panel) })
+}
+
+// It may still stick out at the front.
+spec fn is_inside(appliance: Block, cabinet: Block, facing: Facing) -> Bool {
+  appliance.overlaps(cabinet)
+    and cabinet.z.covers(appliance.z)
+    and cabinet.span(facing.left.axis).covers(appliance.span(facing.left.axis))
+}
+
+spec fn fits_opening(appliance: Block, cabinet: Block, facing: Facing, panel: Int) -> Bool {
+  (inner, outer) = (appliance.span(facing.left.axis), cabinet.span(facing.left.axis))
+  outer.low + panel <= inner.low
+    and inner.high <= outer.high - panel
+    and (appliance.z.low == cabinet.z.low or cabinet.z.low + panel <= appliance.z.low)
+    and (appliance.z.high == cabinet.z.high or appliance.z.high <= cabinet.z.high - panel)
 }
 
 // The appliances that rise through the item's countertop, as a hob does.
@@ -48,14 +72,15 @@ fn Layout.add_appliance(
   along: Span,
   depth: Int,
   usual: Span,
-) -> Block {
+) -> Solid {
   levels = heights(appliance.name, appliance.bottom else usual.low, appliance.top else usual.high)
   out = span(appliance.setback, appliance.depth else depth)
   block = slot.frame.place(along, out, levels)
-  @solids.push(Solid { part: Part { item: appliance.name }, kind: :body, block })
+  body = Solid { part: Part { item: appliance.name }, kind: :body, block }
+  @solids.push(body)
   @add_fronts(appliance.name, appliance.fronts, slot.face(:appliance, out.high, levels))
   @add_workplace(appliance.name, appliance.work_area, block, slot.frame.facing)
-  block
+  body
 }
 
 fn Layout.add_workplace(edit self, name: Str, work_area: WorkArea?, block: Block, facing: Facing) {
