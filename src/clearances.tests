@@ -133,3 +133,50 @@ test "a hob beside a corner is let into both of the countertops that are joined 
   hob = Appliance { name: "hob", width: 580, bottom: 855, top: 905 }
   expect troubles(samples.corner([], housed(hob))) == []
 }
+
+// A hob that's 60 mm from the north wall and 40 mm from its countertop's edge.
+fn hob_needing(side: plan.Side, distance: plan.Distance) -> Item {
+  housed(Appliance {
+    name: "hob",
+    width: 560,
+    bottom: 855,
+    top: 905,
+    depth: 520,
+    setback: 60,
+    clearances: [Clearance { side, distance }],
+  })
+}
+
+test "a countertop across the aisle counts against a hob's clearance" {
+  south = base_row(:south, [cabinet("pots", 4000)])
+
+  // In a U, the far run isn't excused by being joined to the run between them.
+  between: List<plan.Row> = each([], [base_row(:east, [gap(600), cabinet("pans", 1800)])])
+  for (distance, found) in [
+    (1800, List<Text>()),
+    (
+      1801,
+      [
+        "clearance: hob (front) is 1800 mm from south base (countertop), but its maker requires 1801 mm",
+      ],
+    ),
+  ] {
+    north = base_row(:north, [hob_needing(:front, distance), cabinet("rest", 3400)])
+    expect troubles(room_with([north, south] + between)) == found
+  }
+}
+
+test "a hob is let into the countertop of a row that stands back to back with its own" {
+  hob = base_row(:north, [hob_needing(:back, 61)])
+  front = plan.Island { x: 1000, y: 1500, facing: :south, length: 600 }
+  back = plan.Island { x: 1600, y: 1500, facing: :north, length: 600 }
+  expect troubles(room_with([
+    plan.Row { ..hob, at: :island(front), items: [hob.items[0]] },
+    plan.Row {
+      ..hob,
+      name: "bar",
+      at: :island(back),
+      items: [:gap(plan.Gap { width: 600, covered: true })],
+    },
+  ])) == []
+}

@@ -230,14 +230,20 @@ fn Layout.add_countertop(edit self, item: Item, row: Row, slot: Slot) {
   })
 }
 
-// Countertops at one height are one surface, so a hob's cut-out may run on past a corner's joint.
+// Countertops that meet at one height are one surface, so a hob's cut-out may run on past a
+// corner's joint. One across the aisle is in the hob's way like anything else.
 fn Layout.join_countertops(edit self) {
-  cut = @solids.filter(solid => solid.kind == :countertop and not solid.let_in.is_empty())
-  for edit solid in @solids {
-    if solid.kind != :countertop { continue }
-    solid.let_in = cut.filter(top => top.block.z == solid.block.z).flat_map(top => top.let_in)
+  tops = @solids.filter(solid => solid.kind == :countertop)
+  for cut in tops.filter(top => not top.let_in.is_empty()) {
+    own = tops.filter(top => top.part == cut.part)
+    joined = tops.filter(top => own.any(each => meet(each.block, top.block))).map(top => top.part)
+    for edit solid in @solids {
+      if solid.kind == :countertop and joined.has(solid.part) { solid.let_in += cut.let_in }
+    }
   }
 }
+
+fn meet(a: Block, b: Block) -> Bool { a.z == b.z and a.x.touches(b.x) and a.y.touches(b.y) }
 
 // A countertop stops at anything that's taller than its row.
 fn is_covered(item: Item, row: Row) -> Bool {

@@ -20,6 +20,9 @@ pub fn Span.size(self) -> Int { @high - @low }
 // Spans that only touch don't overlap.
 pub fn Span.overlaps(self, other: Span) -> Bool { max(@low, other.low) < min(@high, other.high) }
 
+// Whether they touch or overlap.
+pub fn Span.touches(self, other: Span) -> Bool { @low <= other.high and other.low <= @high }
+
 pub fn Span.shared_with(self, other: Span) -> Span {
   Span { low: max(@low, other.low), high: min(@high, other.high) }
 }
