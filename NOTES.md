@@ -44,6 +44,8 @@
   clearances are measured to that cabinet's sides, top and bottom, apart from one that it sticks out
   of. The cabinet's back is open. One that reaches the countertop's surface is let into it, and into
   any countertop that meets that one at the same height. Every other countertop counts against it.
+- Where a built-in appliance's front stands out of its cabinet, all of that front is in the way, and
+  not just the narrower body behind it.
 - A built-in appliance that lies within its cabinet's heights mustn't run into the sides, top or
   bottom, and only the deepest overlap is reported. Where it's exactly level with the top or the
   bottom, there's no board at that end, for its clearances either.

@@ -208,3 +208,28 @@ test "an appliance may touch its housing, be level with its ends or stick out of
   expect full_report(square_room([(:north, [housing([oven, hob]), :cabinet(laundry), gap(1764)])]))
     == "The plan is sound.\n"
 }
+
+// The oven's body is 20 mm in from each side of its housing, and its front spans the housing.
+fn with_oven_front_at(face: plan.Length, travel: plan.Length) -> Plan {
+  oven = Appliance {
+    name: "oven",
+    width: 560,
+    bottom: 250,
+    top: 845,
+    depth: face,
+    fronts: [plan.Front { opens: :drawer(plan.Drawer { travel: 1 }) }],
+  }
+
+  pans = plan.Front { opens: :drawer(plan.Drawer { travel }), bottom: 300, top: 600 }
+  room_with([
+    base_row(:north, [gap(600), cabinet("pans", 600, [pans])]),
+    base_row(:west, [gap(1310), housing([oven])]),
+  ])
+}
+
+test "a drawer hits the edge of a built-in oven's front, where that stands out of its housing" {
+  expect troubles(with_oven_front_at(620, travel: 490)) == []
+  expect troubles(with_oven_front_at(620, travel: 500))
+    == ["blocked: pans (drawer) hits oven (drawer) after 490 mm, but has to open 500 mm"]
+  expect troubles(with_oven_front_at(600, travel: 500)) == []
+}

@@ -69,6 +69,10 @@ pub fn Block.overlaps(self, other: Block) -> Bool {
   overlaps
 }
 
+pub fn Block.covers(self, other: Block) -> Bool {
+  @x.covers(other.x) and @y.covers(other.y) and @z.covers(other.z)
+}
+
 // How far two overlapping blocks run into each other, by the least of their three axes.
 pub fn Block.overlap_depth(self, other: Block) -> Int {
   depth = min(@x.shared_with(other.x).size(), @y.shared_with(other.y).size())

@@ -17,11 +17,21 @@ fn Layout.add_cabinet(edit self, cabinet: Cabinet, row: Row, slot: Slot) {
     }
 
     along = span(slot.along.low + spare / 2, appliance.width)
+    first_mover = @movers.size
     body = @add_appliance(appliance, slot, along, depth, levels)
+    @solids += @movers[first_mover..].filter_map(mover => exposed_front(mover, body.block, block))
     boards = panels(cabinet, block, slot.frame.facing, body.block)
     @add_zones(appliance, body.block, slot.frame.facing, boards)
     if levels.covers(body.block.z) { @housed.push(Housed { appliance: body, panels: boards }) }
   }
+}
+
+// A built-in appliance's front may be wider than its body. Where it also stands out of the cabinet,
+// it's in the way by itself.
+fn exposed_front(mover: Mover, body: Block, cabinet: Block) -> Solid? {
+  block = mover.sweeps[0].part
+  if body.covers(block) or cabinet.covers(block) { return none }
+  Solid { part: mover.part, kind: :body, block, let_in: [mover.part.item] }
 }
 
 // The boards of a cabinet, which is hollow to an appliance inside it. Its back is taken as open,
