@@ -1,0 +1,223 @@
+// Draws kitchens that have everything a plan can: oblong rooms, islands, wall cabinets, doorways,
+// windows, fixtures and built-in appliances. They're a hundredth of the real size, so things often
+// just touch or just miss, and a model can go through them a millimeter at a time.
+import random
+import /src/plan {
+  Action, Appliance, Cabinet, Clearance, Compass, Countertop, Door, Doorway, Drawer, Filler,
+  Fixture, Front, Gap, Guidelines, Handle, HingeSide, Island, Item, Landing, OpenTogether, Plan,
+  Room, Row, Side, Window, WorkArea,
+}
+
+// None of them contradicts itself. Some are nearly bare, and some are crowded.
+pub fn dollhouse(seed: Int) -> Plan {
+  var dice = Dice { rng: random.new(u64(seed)) }
+  room = Room { width: dice.between(22, 36), depth: dice.between(22, 36), height: 24 }
+  bareness = dice.between(1, 4)
+  var rows = List<Row>()
+  for wall in Compass.all {
+    length = if wall is :north | :south { room.width } else { room.depth }
+    if dice.one_in(bareness) { rows.push(dice.filled(dice.base_row(:wall(wall)), length)) }
+    if dice.one_in(2 * bareness) { rows.push(dice.filled(dice.upper_row(wall), length)) }
+  }
+
+  if rows.is_empty() or dice.one_in(2 * bareness) {
+    (x, y) = (dice.between(9, room.width - 9), dice.between(9, room.depth - 9))
+    island = Island { x, y, facing: dice.pick(Compass.all), length: dice.between(4, 11) }
+    rows.push(dice.filled(dice.base_row(:island(island)), island.length))
+  }
+
+  fixtures = List.filled_by(dice.between(0, 2), _ => dice.fixture(room))
+  Plan { room, guidelines: dice.guidelines(), rows, fixtures }
+}
+
+type Dice { rng: random.Rng, names: Int = 0 }
+
+fn Dice.between(edit self, low: Int, high: Int) -> Int { low + @rng.below(high - low + 1) }
+fn Dice.one_in(edit self, chances: Int) -> Bool { @rng.below(chances) == 0 }
+fn Dice.pick<T: Copy>(edit self, choices: [T]) -> T { choices[@rng.below(choices.size)] }
+
+// A number for a field that's usually left out.
+fn Dice.seldom(edit self, low: Int, high: Int) -> plan.Length? {
+  if @one_in(4) { @between(low, high) } else { none }
+}
+
+fn Dice.name(edit self, kind: Str) -> Text {
+  @names += 1
+  "{kind} {@names}"
+}
+
+fn Dice.guidelines(edit self) -> Guidelines {
+  Guidelines {
+    aisle: @between(0, 12),
+    passage: @between(0, 8),
+    headroom: @pick([14, 15, 20]),
+    open_together: @pick(OpenTogether.all),
+    countertop: WorkArea.all.map(beside => {
+      one_side = @between(0, 8)
+      Landing { beside, one_side, other_side: @between(0, one_side), within: @between(0, 3) }
+    }),
+    filler_widths: [1, 2],
+  }
+}
+
+fn Dice.fixture(edit self, room: Room) -> Fixture {
+  (width, depth, bottom) = (@between(1, 4), @between(1, 4), @pick([0, 0, 10, 11, 15, 20]))
+  (x, y) = (@between(0, room.width - width), @between(0, room.depth - depth))
+  Fixture { name: @name("fixture"), x, y, width, depth, bottom, top: @seldom(bottom + 1, 24) }
+}
+
+fn Dice.base_row(edit self, at: plan.Position) -> Row {
+  surface = Countertop { thickness: @pick([1, 1, 2]), overhang: @between(0, 1) }
+  Row {
+    name: @name("base row"),
+    at,
+    bottom: @between(0, 1),
+    top: @pick([8, 9, 9, 9]),
+    depth: @between(5, 6),
+    countertop: if @one_in(5) { none } else { surface },
+    items: [],
+  }
+}
+
+fn Dice.upper_row(edit self, wall: Compass) -> Row {
+  (bottom, depth) = (@pick([10, 14, 14]), @between(3, 4))
+  Row { name: @name("upper row"), at: :wall(wall), bottom, top: 21, depth, items: [] }
+}
+
+// A row on a wall mostly leaves the corner to the one before it. A few rows don't add up.
+fn Dice.filled(edit self, take row: Row, length: Int) -> Row {
+  var rest = length + if @one_in(20) { @pick([-1, 1]) } else { 0 }
+  if row.at is :wall(_) and not @one_in(6) {
+    row.items.push(:gap(Gap { width: @between(6, 9), covered: @one_in(3) }))
+    rest -= row.items[0].width()
+  }
+
+  while rest > 0 {
+    item = @item(row, min(rest, @between(3, 8)))
+    rest -= item.width()
+    row.items.push(item)
+  }
+
+  row
+}
+
+fn Dice.item(edit self, row: Row, width: Int) -> Item {
+  match @between(if width < 3 { 8 } else { 0 }, 12) {
+    0..=3 => :cabinet(@cabinet(row, width))
+    4 | 5 => :appliance(@appliance(width, width, row.bottom, row.top))
+    6 | 7 if row.bottom > 1 => :window(Window {
+      name: @name("window"),
+      width,
+      bottom: 11,
+      top: 20,
+      fronts: @fronts(width, 11, 20),
+    })
+    6 => :doorway(Doorway { name: @name("doorway"), width, top: 20, fronts: @fronts(width, 0, 20) })
+    8 => :filler(Filler { width: min(width, @between(1, 2)) })
+    else => :gap(Gap { width: @between(1, width), covered: @one_in(2) })
+  }
+}
+
+fn Dice.cabinet(edit self, row: Row, width: Int) -> Cabinet {
+  bottom: plan.Distance? = if @one_in(6) { row.bottom + 1 } else { none }
+  top: plan.Length? = if @one_in(4) { @pick([row.top - 1, row.top, row.top + 1, 21]) } else { none }
+  (low, high) = (bottom else row.bottom, top else row.top)
+  var built_in = List<Appliance>()
+  if @one_in(4) {
+    built_in.push(@appliance(width - @between(0, min(width - 1, 4)), width, low, high))
+  }
+
+  if @one_in(6) {
+    hob = @appliance(width - @between(0, 2), width, high - 1, high + 1)
+    built_in.push(Appliance { ..hob, bottom: high - 1, top: high + @between(1, 2), fronts: [] })
+  }
+
+  Cabinet {
+    name: @name("cabinet"),
+    width,
+    bottom,
+    top,
+    depth: @seldom(row.depth - 1, row.depth + 1),
+    fronts: if built_in.is_empty() or @one_in(3) { @fronts(width, low, high) } else { [] },
+    work_area: @work_area(),
+    built_in,
+    panel: @pick([1, 1, 1, 2]),
+  }
+}
+
+// Its fronts are `face` wide, and it's from `low` to `high` unless it says otherwise.
+fn Dice.appliance(edit self, width: Int, face: Int, low: Int, high: Int) -> Appliance {
+  bottom: plan.Distance? = if @one_in(3) { max(low + @between(-1, 1), 0) } else { none }
+  top = @seldom(max(high - 2, low + 2), high + 2)
+  (from, to) = (bottom else low, top else high)
+  Appliance {
+    name: @name("appliance"),
+    width,
+    bottom,
+    top,
+    depth: @seldom(2, 7),
+    setback: @pick([0, 0, 1]),
+    covered: not @one_in(4),
+    fronts: @fronts(face, from, to),
+    clearances: List.filled_by(@between(0, 2), _ => @clearance(low, high)),
+    work_area: @work_area(),
+  }
+}
+
+fn Dice.clearance(edit self, low: Int, high: Int) -> Clearance {
+  (side, distance) = (@pick(Side.all), @pick([0, 1, 1, 2, 3, 12]))
+  if side is :above | :below or not @one_in(3) { return Clearance { side, distance } }
+  if @one_in(2) { return Clearance { side, distance, top: high + 5 } }
+  Clearance { side, distance, bottom: @between(low, high + 2), top: high + 5 }
+}
+
+fn Dice.work_area(edit self) -> WorkArea? {
+  if @one_in(3) { @pick(WorkArea.all) } else { none }
+}
+
+// None, one, or two that are stacked or side by side.
+fn Dice.fronts(edit self, width: Int, bottom: Int, top: Int) -> List<Front> {
+  match @between(0, 4) {
+    0 => []
+    1 if top - bottom >= 2 => {
+      split = @between(bottom + 1, top - 1)
+      [
+        Front { ..@front(width, bottom, split), top: split },
+        Front { ..@front(width, split, top), bottom: split },
+      ]
+    }
+    2 => {
+      split = @between(1, width - 1)
+      [
+        Front { ..@front(split, bottom, top), width: split },
+        Front { ..@front(width - split, bottom, top), left: split },
+      ]
+    }
+    else => [@front(width, bottom, top)]
+  }
+}
+
+fn Dice.front(edit self, width: Int, bottom: Int, top: Int) -> Front {
+  hinge = @pick(HingeSide.all.filter(each => each != :both or width >= 2))
+  angle = @pick([60, 90, 90, 90, 110, 180])
+  door = Door {
+    hinge,
+    angle,
+    needs: if @one_in(4) { @between(1, angle) } else { none },
+    reversible: if @one_in(2) { @one_in(2) } else { none },
+  }
+
+  opens: Action = if @one_in(3) { :drawer(Drawer { travel: @between(1, 6) }) } else { :door(door) }
+  if @one_in(3) { return Front { opens } }
+  leaf = if hinge == :both { width / 2 } else { width }
+  (grip, low) = (@between(1, leaf), @between(bottom, top - 1))
+  handle = Handle {
+    width: grip,
+    projection: @between(1, 2),
+    bottom: low,
+    top: low + 1,
+    inset: if @one_in(2) { @between(0, leaf - grip) } else { none },
+  }
+
+  Front { opens, handle }
+}

@@ -1,0 +1,22 @@
+// Where the library puts each part, against the model.
+import arrays
+import /src/layout { lay_out }
+import /src/space { Block }
+import ./dollhouses { dollhouse }
+import ./model { Box, Model, differences, far }
+
+fn box_of(block: Block) -> Box {
+  Box {
+    low: arrays.map([block.x, block.y, block.z], span => max(span.low, -far)),
+    high: arrays.map([block.x, block.y, block.z], span => min(span.high, far)),
+  }
+}
+
+test "everything stands where it was entered, and nothing else is in the room" {
+  for seed in 0..500 {
+    kitchen = dollhouse(seed)
+    placed = lay_out(kitchen).solids.map(each => "{each.part} {each.kind} {box_of(each.block)}")
+    entered = Model(kitchen).things.map(each => "{each.part} {each.stuff} {each.box}")
+    expect differences(placed, entered) == [] and placed.size == entered.size
+  }
+}
