@@ -233,3 +233,15 @@ test "a drawer hits the edge of a built-in oven's front, where that stands out o
     == ["blocked: pans (drawer) hits oven (drawer) after 490 mm, but has to open 500 mm"]
   expect troubles(with_oven_front_at(600, travel: 500)) == []
 }
+
+test "an open door's handle may just touch the face of a deeper neighbor" {
+  // The bar begins 20 mm from the hinge.
+  pots = cabinet("pots", 600, [door(:left, bar(700))])
+  for (depth, found) in [
+    (620, List<Text>()),
+    (621, ["blocked: pots (door) hits larder after 72°, but has to open 90°"]),
+  ] {
+    larder = Cabinet { name: "larder", width: 600, top: 2100, depth }
+    expect troubles(room_with([base_row(:north, [:cabinet(larder), pots])])) == found
+  }
+}

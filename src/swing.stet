@@ -13,7 +13,7 @@ const tolerance = 0.000_001
 // A coordinate for each Axis. The one along the hinge isn't used.
 type Point = [F64; 3]
 
-// The convex outline of all that a part passes through in one degree, as seen along its hinge.
+// The convex outline of what a part passes through in one degree, as seen along its hinge.
 pub type Wedge { corners: [Point; 5] }
 
 // Wedge n covers the turn from n degrees to the next.
@@ -21,11 +21,15 @@ pub fn Hinge.wedges(self, part: Block, degrees: Int) -> List<Wedge> {
   radii = part.span_toward(@shut).shifted(-@pivot)
   (inner, outer) = (F64(radii.low), F64(radii.high))
   projection = F64(part.span_toward(@open).high - @face)
+
+  // The outline's inner side runs straight on from the part's own, as it stands after the turn. A
+  // chord would cut inside the arc, and hit what a handle only touches.
+  heel = min(inner / turns[1].cos, outer)
   List.filled_by(degrees, degree => {
     (from, to) = (turns[degree], turns[degree + 1])
     Wedge {
       corners: [
-        @point(inner, 0.0, from),
+        @point(heel, 0.0, from),
         @point(outer, 0.0, from),
         @point(outer, projection, from),
         @point(outer, projection, to),
