@@ -245,3 +245,15 @@ test "an open door's handle may just touch the face of a deeper neighbor" {
     expect troubles(room_with([base_row(:north, [:cabinet(larder), pots])])) == found
   }
 }
+
+test "a built-in appliance's door knocks the edge of its other front" {
+  grip = Handle { width: 10, projection: 30, bottom: 700, top: 720, inset: 570 }
+  fronts = [
+    plan.Front { ..drawer(250, 845), width: 20 },
+    plan.Front { ..door(:left, grip, angle: 180), left: 20 },
+  ]
+
+  oven = Appliance { name: "oven", width: 560, bottom: 250, top: 845, depth: 620, fronts }
+  expect troubles(room_with([base_row(:north, [gap(1000), housing([oven])])])).first()
+    == "knock: oven (door 2) hits oven (drawer 1) after 90°, but can swing 180°"
+}

@@ -19,7 +19,9 @@ fn Layout.add_cabinet(edit self, cabinet: Cabinet, row: Row, slot: Slot) {
     along = span(slot.along.low + spare / 2, appliance.width)
     first_mover = @movers.size
     body = @add_appliance(appliance, slot, along, depth, levels)
-    @solids += @movers[first_mover..].filter_map(mover => exposed_front(mover, body.block, block))
+    @solids += @movers[first_mover..].flat_map(
+      mover => exposed_edges(mover, body.block, block, slot.frame.facing)
+    )
     boards = panels(cabinet, block, slot.frame.facing, body.block)
     @add_zones(appliance, body.block, slot.frame.facing, boards)
     if levels.covers(body.block.z) { @housed.push(Housed { appliance: body, panels: boards }) }
@@ -27,11 +29,17 @@ fn Layout.add_cabinet(edit self, cabinet: Cabinet, row: Row, slot: Slot) {
 }
 
 // A built-in appliance's front may be wider than its body. Where it also stands out of the cabinet,
-// it's in the way by itself.
-fn exposed_front(mover: Mover, body: Block, cabinet: Block) -> Solid? {
-  block = mover.sweeps[0].part
-  if body.covers(block) or cabinet.covers(block) { return none }
-  Solid { part: mover.part, kind: :body, block, let_in: [mover.part.item] }
+// the edges that stick out beside the body are in the way by themselves.
+fn exposed_edges(mover: Mover, body: Block, cabinet: Block, facing: Facing) -> List<Solid> {
+  (panel, axis) = (mover.sweeps[0].part, facing.left.axis)
+  if cabinet.covers(panel) { return [] }
+  (whole, inner) = (panel.span(axis), body.span(axis))
+  [
+    Span { ..whole, high: min(whole.high, inner.low) },
+    Span { ..whole, low: max(whole.low, inner.high) },
+  ]
+    .filter(edge => edge.size() > 0)
+    .map(edge => Solid { part: mover.part, kind: :body, block: panel.with_span(axis, edge) })
 }
 
 // The boards of a cabinet, which is hollow to an appliance inside it. Its back is taken as open,

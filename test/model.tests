@@ -233,9 +233,14 @@ fn Model.add_fronts(edit self, unit: Unit, fronts: [Front]) {
 
   if unit.housing is none { return }
   for leaf in copy @leaves[first..] {
-    box = unit.site.box(leaf.panel)
-    if not unit.site.box(whole).holds(box) and not unit.box().holds(box) {
-      @add(unit.name(), leaf.part.detail, :body, box)
+    if unit.site.box(whole).holds(unit.site.box(leaf.panel)) { continue }
+    for edge in [
+      Spot { ..leaf.panel, right: min(leaf.panel.right, unit.spot.left) },
+      Spot { ..leaf.panel, left: max(leaf.panel.left, unit.spot.right) },
+    ] {
+      if edge.left < edge.right {
+        @add(unit.name(), leaf.part.detail, :body, unit.site.box(edge))
+      }
     }
   }
 }
