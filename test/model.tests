@@ -279,3 +279,37 @@ pub fn differences(actual: [Text], expected: [Text]) -> List<Text> {
   extra.map(line => "extra: {line}")
     + expected.filter(line => not actual.has(line)).map(line => "missing: {line}")
 }
+
+// The worst shortfall that's been found of each trouble.
+pub type Troubles { worst: Map<Text, Int> = Map() }
+
+pub fn Troubles.new() -> Troubles { Troubles {} }
+
+pub fn Troubles.note(edit self, trouble: Str, shortfall: Int) {
+  @worst[trouble] = max(@worst.get(trouble) else 0, shortfall)
+}
+
+pub fn Troubles.lines(self) -> List<Text> {
+  @worst.map((trouble, shortfall) => "{trouble} by {shortfall}")
+}
+
+// The layer that's `distance` out from one side of the spot, where 0 is the one that touches it.
+pub fn Spot.layer(self, side: plan.Side, distance: Int) -> Spot {
+  match side {
+    :left => Spot { ..self, left: @left - distance - 1, right: @left - distance }
+    :right => Spot { ..self, left: @right + distance, right: @right + distance + 1 }
+    :back => Spot { ..self, back: @back - distance - 1, front: @back - distance }
+    :front => Spot { ..self, back: @front + distance, front: @front + distance + 1 }
+    :below => Spot { ..self, bottom: @bottom - distance - 1, top: @bottom - distance }
+    :above => Spot { ..self, bottom: @top + distance, top: @top + distance + 1 }
+  }
+}
+
+// How many layers are free between that side and the box, if that's fewer than `limit`.
+pub fn Site.steps_to(self, box: Box, from: Spot, side: plan.Side, limit: Int) -> Int? {
+  for distance in 0..limit {
+    if @box(from.layer(side, distance)).meets(box) { return distance }
+  }
+
+  none
+}

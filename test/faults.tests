@@ -1,0 +1,229 @@
+// Overlaps, clearances, and doors and drawers that hit something, against the model.
+import /src/findings { Part, Rule }
+import /src/kitchen { judge }
+import /src/plan { Plan }
+import ./dollhouses { dollhouse }
+import ./model { Box, Leaf, Model, Spot, Thing, Troubles, Unit, differences }
+
+fn trouble(rule: Rule, subject: Part, other: Str) -> Text {
+  if rule == :overlap {
+    "{min(subject.item, Text(other))} overlaps {max(subject.item, Text(other))}"
+  } else {
+    "{rule.name}: {subject.item} ({subject.detail}) and {other}"
+  }
+}
+
+fn reported(kitchen: Plan, rules: [Rule]) -> List<Text> {
+  var troubles = Troubles()
+  for finding in judge(kitchen).findings.filter(each => rules.has(each.rule)) {
+    other = finding.other else panic("these rules are about two things")
+    troubles.note(trouble(finding.rule, finding.subject, other.item), finding.shortfall())
+  }
+
+  troubles.lines()
+}
+
+fn is_housing(thing: Thing, unit: Unit) -> Bool {
+  unit.housing is some((cabinet, _)) and thing.part == Part { item: cabinet.name }
+}
+
+// Whether it's the appliance's cabinet, or a countertop that the appliance is let into.
+fn holds_appliance(model: Model, thing: Thing, unit: Unit) -> Bool {
+  if thing.stuff != :countertop or unit.housing is none { return is_housing(thing, unit) }
+  surface = unit.countertop() else return false
+  tops = model.things.filter(each => {
+    each.stuff == :countertop
+      and (each.box.low[2], each.box.high[2]) == (surface.bottom, surface.top)
+  })
+
+  unit.spot.top >= surface.top and tops.any(top => {
+    top.part == thing.part
+      and tops.any(own => own.part.item == unit.row.name and own.box.depth_in(top.box) >= 0)
+  })
+}
+
+fn boards_around(unit: Unit) -> List<Thing> {
+  (cabinet, outer) = unit.housing else return []
+  (inner, thickness) = (unit.spot, cabinet.panel)
+  var boards: List<Spot> = [
+    Spot { ..outer, right: outer.left + thickness },
+    Spot { ..outer, left: outer.right - thickness },
+  ]
+
+  if inner.top < outer.top or (inner.top == outer.top and inner.bottom < outer.bottom) {
+    boards.push(Spot { ..outer, bottom: outer.top - thickness })
+  }
+
+  if inner.bottom > outer.bottom or (inner.bottom == outer.bottom and inner.top > outer.top) {
+    boards.push(Spot { ..outer, top: outer.bottom + thickness })
+  }
+
+  boards.map(spot => Thing {
+    part: Part { item: cabinet.name },
+    stuff: :body,
+    box: unit.site.box(spot),
+  })
+}
+
+fn overlaps(model: Model) -> List<Text> {
+  var troubles = Troubles()
+  built_in = model.units.filter(unit => unit.housing is not none)
+  for at, a in model.things {
+    for b in model.things[..at].filter(each => each.box.meets(a.box)) {
+      if a.stuff == b.stuff and a.stuff is :building | :countertop { continue }
+      is_meant = built_in.any(unit => {
+        (a.part.item == unit.name() and holds_appliance(model, b, unit))
+          or (b.part.item == unit.name() and holds_appliance(model, a, unit))
+      })
+
+      if not is_meant {
+        troubles.note(trouble(:overlap, a.part, b.part.item), a.box.depth_in(b.box))
+      }
+    }
+  }
+
+  for unit in built_in {
+    (_, outer) = unit.housing else continue
+    if unit.spot.bottom < outer.bottom or unit.spot.top > outer.top { continue }
+    for board in boards_around(unit).filter(each => each.box.meets(unit.box())) {
+      troubles.note(trouble(:overlap, board.part, unit.name()), board.box.depth_in(unit.box()))
+    }
+  }
+
+  troubles.lines()
+}
+
+fn missing_clearances(model: Model) -> List<Text> {
+  var troubles = Troubles()
+  for unit in model.units {
+    :appliance(appliance) = unit.item else continue
+    others = model.things.filter(thing => {
+      thing.part.item != appliance.name and not holds_appliance(model, thing, unit)
+    })
+
+    for clearance in appliance.clearances {
+      (bottom, top) = (clearance.bottom else unit.spot.bottom, clearance.top else unit.spot.top)
+      (from, subject) = (
+        Spot { ..unit.spot, bottom, top },
+        Part { item: appliance.name, detail: clearance.side.name },
+      )
+      for thing in others + boards_around(unit) {
+        free = unit.site.steps_to(thing.box, from, clearance.side, clearance.distance) else continue
+        troubles.note(trouble(:clearance, subject, thing.part.item), clearance.distance - free)
+      }
+    }
+  }
+
+  troubles.lines()
+}
+
+// A rectangle as seen along a hinge: from the hinge toward the opening edge, and out from the face.
+data Outline { near: F64, far: F64, back: F64, front: F64 }
+
+// The box in the door's own terms, or none if it's past either end of the part along the hinge.
+fn outline(leaf: Leaf, part: Spot, box: Box) -> Outline? {
+  site = leaf.site
+  ends = [box.low, box.high].map(point => (point[0] - site.x, point[1] - site.y))
+  along = ends.map(((x, y)) => x * site.dy - y * site.dx).sorted()
+  out = ends.map(((x, y)) => x * site.dx + y * site.dy - leaf.panel.front).sorted()
+  (bottom, top) = (box.low[2], box.high[2])
+  is_level = part.bottom < top and bottom < part.top
+  is_abreast = part.left < along[1] and along[0] < part.right
+  (near, far) = match leaf.hinge {
+    some(:left) if is_level => (along[0] - leaf.panel.left, along[1] - leaf.panel.left)
+    some(:right) if is_level => (leaf.panel.right - along[1], leaf.panel.right - along[0])
+    some(:bottom) if is_abreast => (bottom - leaf.panel.bottom, top - leaf.panel.bottom)
+    some(:top) if is_abreast => (leaf.panel.top - top, leaf.panel.top - bottom)
+    else => return none
+  }
+
+  Outline { near: F64(near), far: F64(far), back: F64(out[0]), front: F64(out[1]) }
+}
+
+// Whether the other lies wholly to one side of this outline, once it's been turned by the angle.
+fn Outline.is_clear_of(self, other: Outline, cos: F64, sin: F64) -> Bool {
+  (u, v) = ((other.near + other.far) / 2.0, (other.back + other.front) / 2.0)
+  (du, dv) = (other.far - u, other.front - v)
+  (x, y) = (u * cos - v * sin, u * sin + v * cos)
+  dx = du * cos.abs() + dv * sin.abs() - 0.000_01
+  dy = du * sin.abs() + dv * cos.abs() - 0.000_01
+  x + dx <= @near or @far <= x - dx or y + dy <= @back or @front <= y - dy
+}
+
+// Turns the part a tenth of a degree at a time, and returns the whole degrees that were free.
+fn free_turn(leaf: Leaf, part: Spot, box: Box, angle: Int) -> Int? {
+  obstacle = try outline(leaf, part, box)
+  shut = outline(leaf, part, leaf.site.box(part)) else panic("a part is abreast of itself")
+  moving = Outline { ..shut, back: 0.0 }
+  distance_u = max(max(obstacle.near, -obstacle.far), 0.0)
+  distance_v = max(max(obstacle.back, -obstacle.front), 0.0)
+  if distance_u.hypot(distance_v) >= moving.far.hypot(moving.front) { return none }
+  for tenths in 1..=10 * angle {
+    turn = (F64(tenths) / 10.0).to_radians()
+    (cos, sin) = (turn.cos(), turn.sin())
+    if not obstacle.is_clear_of(moving, cos, sin) and not moving.is_clear_of(obstacle, cos, -sin) {
+      return (tenths - 1) / 10
+    }
+  }
+
+  none
+}
+
+fn contacts(model: Model) -> List<Text> {
+  var troubles = Troubles()
+  for leaf in model.leaves {
+    unit = model.units.first_where(each => each.name() == leaf.part.item) else panic("its item")
+    parts: List<Spot> = if leaf.handle is some(handle) {
+      [leaf.panel, handle]
+    } else {
+      [leaf.panel]
+    }
+
+    (needs, extent) = match leaf.front.opens {
+      :drawer(drawer) => (Int(drawer.travel), Int(drawer.travel))
+      :door(door) => (Int(door.needs else min(door.angle, 90)), Int(door.angle))
+    }
+
+    for thing in model.things {
+      is_own = thing.part == Part { ..leaf.part, detail: "{leaf.part.detail} handle" }
+      if is_own or is_housing(thing, unit) { continue }
+      free = parts
+          .filter_map(part => if leaf.hinge is none {
+            leaf.site.steps_to(thing.box, part, :front, extent)
+          } else {
+            free_turn(leaf, part, thing.box, extent)
+          })
+          .min()
+        else continue
+
+      (rule, needed) = if free < needs { (Rule.blocked, needs) } else { (Rule.knock, extent) }
+      troubles.note(trouble(rule, leaf.part, thing.part.item), needed - free)
+    }
+  }
+
+  troubles.lines()
+}
+
+// Expects the same troubles, each to the same degree, and enough of them to mean something.
+fn compare(rules: [Rule], kitchens: Int, model: fn(Model) -> List<Text>) {
+  var troubled = 0
+  for seed in 0..kitchens {
+    kitchen = dollhouse(seed)
+    expected = model(Model(kitchen))
+    expect differences(reported(kitchen, rules), expected).map(line => "kitchen {seed}: {line}")
+      == []
+    if not expected.is_empty() { troubled += 1 }
+  }
+
+  expect kitchens / 10 <= troubled <= kitchens - kitchens / 10
+}
+
+test "overlaps are just those that the entered numbers give" { compare([:overlap], 2000, overlaps) }
+
+test "missing clearances are just those that the entered numbers give" {
+  compare([:clearance], 2000, missing_clearances)
+}
+
+test "doors and drawers stop just where the entered numbers say" {
+  compare([:blocked, :knock], 2000, contacts)
+}
