@@ -31,8 +31,8 @@ pub fn check_countertops(layout: Layout, landings: [Landing]) -> List<Finding> {
 // the parts of them that are taken by a sink, a hob or something that stands there.
 fn surfaces(layout: Layout, place: Workplace) -> (List<Block>, List<Block>) {
   out = place.facing.front.axis
-  middle = place.block.span(out).low + place.block.span(out).size() / 2
-  line = Span { low: middle, high: middle + 1 }
+  front_half = place.block.skin(place.facing.front, place.block.span(out).size().ceil_div(2))
+  line = front_half.skin(place.facing.back, 1).span(out)
   solids = layout.solids.filter(solid => solid.block.span(out).overlaps(line))
   tops = solids.filter(solid => solid.kind == :countertop).map(solid => solid.block)
   standing = solids.filter(solid => {

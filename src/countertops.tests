@@ -65,3 +65,12 @@ test "a work area with no guideline is refused, and not passed" {
     problem: :no_guideline,
   }
 }
+
+test "a dresser that's half as deep as the sink leaves the countertop free, on every wall" {
+  wall = each(plan.Compass.all)
+  base = base_row(wall, between(600, 600))
+  for (depth, found) in [(300, List<(Text, Int)>()), (301, [("sink", 0)])] {
+    dresser = Row { ..samples.upper_row(wall, [cabinet("dresser", 600)]), bottom: 900, depth }
+    expect lengths(asking([base, dresser])) == found
+  }
+}
