@@ -1,0 +1,253 @@
+// Every suggestion for a dollhouse, against the same change made by hand.
+import /src/advice { Suggestion, suggest }
+import /src/changes { Change, Reversal }
+import /src/fillers { Hand, Strip }
+import /src/findings { Finding }
+import /src/kitchen { judge }
+import /src/plan { Cabinet, Door, Filler, Front, Item, Plan, Waiver }
+import ./dollhouses { dollhouse }
+import ./model { Model }
+
+// Every third finding is waived, if it can be.
+fn partly_waived(seed: Int) -> Plan {
+  var kitchen = dollhouse(seed)
+  for at, finding in judge(kitchen).findings {
+    if at % 3 == 2 {
+      kitchen.waivers.push(Waiver {
+        rule: finding.rule,
+        item: finding.subject.item,
+        customer: "Al",
+      })
+    }
+  }
+
+  kitchen
+}
+
+// A filler becomes a plain cabinet of the same size, so that it's reported on its own.
+fn with_named_fillers(take kitchen: Plan) -> Plan {
+  for edit row in kitchen.rows {
+    for at, edit item in row.items {
+      width = item.width()
+      if item is :filler(_) {
+        item = :cabinet(Cabinet { name: "filler {at} of {row.name}", width })
+      }
+    }
+  }
+
+  kitchen
+}
+
+fn rehung(take fronts: List<Front>, reversal: Reversal) -> List<Front> {
+  :door(door) = fronts[reversal.front].opens else panic("it's a door")
+  expect door.hinge is :left | :right
+    and reversal.hinge is :left | :right
+    and door.hinge != reversal.hinge
+  fronts[reversal.front].opens = :door(Door { ..door, hinge: reversal.hinge })
+  fronts
+}
+
+fn rehang(edit item: Item, reversal: Reversal) {
+  is_named = item.name() == reversal.item
+  match edit item {
+    :cabinet(it) if is_named => it.fronts = rehung(it.fronts, reversal)
+    :cabinet(cabinet) => for edit it in cabinet.built_in {
+      if it.name == reversal.item { it.fronts = rehung(it.fronts, reversal) }
+    }
+    :appliance(it) if is_named => it.fronts = rehung(it.fronts, reversal)
+    :doorway(it) if is_named => it.fronts = rehung(it.fronts, reversal)
+    :window(it) if is_named => it.fronts = rehung(it.fronts, reversal)
+    else => {}
+  }
+}
+
+// The item once it has given up some width, if any of it is left.
+fn narrowed(take item: Item, by: Int) -> List<Item> {
+  width = plan.Length.of(item.width() - by) else return []
+  match edit item {
+    :cabinet(it) => it.width = width
+    :filler(it) => it.width = width
+    :gap(it) => it.width = width
+    else => panic("its width is fixed")
+  }
+
+  [item]
+}
+
+// `filler` makes the new filler from its width.
+fn by_hand(take kitchen: Plan, change: Change, filler: fn(plan.Length) -> Item) -> Plan {
+  match change {
+    :reverse_hinge(reversal) => for edit row in kitchen.rows {
+      for edit item in row.items { rehang(edit item, reversal) }
+    }
+    :fill_out(ending) => kitchen.rows[ending.row].items.push(filler(ending.width))
+    :insert_filler(strip) => {
+      var items = List<Item>()
+      for at, item in kitchen.rows[strip.row].items {
+        if at == strip.item and strip.side == :left { items.push(filler(strip.width)) }
+        if at == strip.donor { items += narrowed(item, strip.width) } else { items.push(item) }
+        if at == strip.item and strip.side == :right { items.push(filler(strip.width)) }
+      }
+
+      kitchen.rows[strip.row].items = items
+    }
+  }
+
+  kitchen
+}
+
+fn changed(kitchen: Plan, change: Change) -> Plan {
+  by_hand(kitchen, change, width => :filler(Filler { width }))
+}
+
+// The same, for a kitchen whose fillers have been named.
+fn changed_by_name(kitchen: Plan, change: Change) -> Plan {
+  by_hand(kitchen, change, width => :cabinet(Cabinet { name: "filler", width }))
+}
+
+fn is_fault(finding: Finding) -> Bool { finding.rule is :length | :overlap | :blocked | :clearance }
+
+fn key(finding: Finding) -> Text {
+  "{finding.rule.name} {finding.subject} {finding.other?.item else ""}"
+}
+
+fn new_or_worse(before: Plan, after: Plan) -> List<Finding> {
+  was = Map.of(judge(before).all_findings(), each => (key(each), each.shortfall()))
+  judge(after).all_findings().filter(each => each.shortfall() > (was.get(key(each)) else -1))
+}
+
+fn expect_real_help(kitchen: Plan, suggestion: Suggestion) {
+  after = changed(kitchen, suggestion.change)
+  expect suggestion.change.applied_to(kitchen) == after
+  (open, judgment) = (judge(kitchen).findings, judge(after))
+  expect suggestion.verdict == judgment.verdict
+  expect not suggestion.cures.is_empty() and suggestion.cures.all(cure => open.has(cure))
+  expect not judgment.all_findings().any(each => suggestion.cures.map(key).has(key(each)))
+  expect suggestion.causes == new_or_worse(kitchen, after) and not suggestion.causes.any(is_fault)
+  expect suggestion.causes.is_empty() or suggestion.cures.any(is_fault)
+}
+
+fn expect_nothing_passed_to_fillers(kitchen: Plan, suggestion: Suggestion) {
+  before = with_named_fillers(kitchen)
+  after = changed_by_name(before, suggestion.change)
+  for trouble in new_or_worse(before, after) {
+    if not [trouble.subject.item, trouble.other?.item else ""].any(
+      name => name.starts_with("filler")
+    ) {
+      continue
+    }
+
+    expect not is_fault(trouble)
+    expect not suggestion.cures.any(
+      cure => (cure.rule, cure.subject) == (trouble.rule, trouble.subject)
+    )
+  }
+}
+
+fn expect_fixed_things_left_alone(kitchen: Plan, change: Change) {
+  after = Model(change.applied_to(kitchen)).units
+  for unit in Model(kitchen).units {
+    name = unit.item.name() else continue
+    now = after.first_where(each => each.item.name() == name) else panic("{name} is gone")
+    match unit.item {
+      :doorway(_) | :window(_) => expect now.spot == unit.spot
+      :cabinet(it) if it.built_in.is_empty() => expect 2 * now.item.width() >= it.width
+      else => expect now.item.width() == unit.item.width()
+    }
+  }
+}
+
+test "each suggestion is the change that it says, and really helps" {
+  set_time_limit(120s)
+  var hinges = 0, strips = 0, endings = 0
+  for seed in 0..400 {
+    kitchen = partly_waived(seed)
+    for suggestion in suggest(kitchen, judge(kitchen)) {
+      expect_real_help(kitchen, suggestion)
+      expect_nothing_passed_to_fillers(kitchen, suggestion)
+      expect_fixed_things_left_alone(kitchen, suggestion.change)
+      match suggestion.change {
+        :reverse_hinge(_) => hinges += 1
+        :insert_filler(_) => strips += 1
+        :fill_out(_) => endings += 1
+      }
+    }
+  }
+
+  expect hinges >= 50 and strips >= 200 and endings >= 5
+}
+
+fn is_better(before: Plan, after: Plan) -> Bool {
+  (was, now) = (judge(before).findings, judge(after).findings)
+  now.size < was.size and now.all(finding => was.has(finding))
+}
+
+// Whether it takes away some finding, and leaves the rest as they were, for each filler too.
+fn only_helps(kitchen: Plan, change: Change) -> Bool {
+  named = with_named_fillers(kitchen)
+  is_better(kitchen, changed(kitchen, change)) and is_better(named, changed_by_name(named, change))
+}
+
+fn is_suggested(kitchen: Plan, is_wanted: fn(Change) -> Bool) -> Bool {
+  suggest(kitchen, judge(kitchen)).any(each => is_wanted(each.change))
+}
+
+// The kitchens that have a few things wrong, which are quick to find suggestions for.
+fn nearly_right(count: Int) -> List<Plan> {
+  List.filled_by(count, seed => dollhouse(seed)).filter(each => 1 <= judge(each).findings.size <= 6)
+}
+
+test "a hinge that only helps is suggested just when it may be reversed" {
+  var offered = 0, withheld = 0
+  for kitchen in nearly_right(3000) {
+    for unit in Model(kitchen).units {
+      fronts = match unit.item {
+        :cabinet(it) => it.fronts
+        :appliance(it) => it.fronts
+        :doorway(it) => it.fronts
+        :window(it) => it.fronts
+        else => continue
+      }
+
+      for at, front in fronts {
+        :door(door) = front.opens else continue
+        if door.hinge is not :left | :right { continue }
+        hinge: plan.HingeSide = if door.hinge == :left { :right } else { :left }
+        change = Change.reverse_hinge(Reversal { item: unit.name(), front: at, hinge })
+        if not only_helps(kitchen, change) { continue }
+        may_reverse = door.reversible else (unit.item is :cabinet(_))
+        expect is_suggested(kitchen, each => each == change) == may_reverse
+        if may_reverse { offered += 1 } else { withheld += 1 }
+      }
+    }
+  }
+
+  expect offered >= 20 and withheld >= 20
+}
+
+test "a filler is suggested beside an item in trouble, if one from the next gap only helps" {
+  var offered = 0
+  for kitchen in nearly_right(3000) {
+    troubled = judge(kitchen).findings.map(finding => finding.subject.item)
+    for row_at, row in kitchen.rows {
+      for at, item in row.items {
+        if item is :doorway(_) | :window(_) or not item.names().any(name => troubled.has(name)) {
+          continue
+        }
+
+        for (side, donor) in [(Hand.left, at + 1), (Hand.right, at - 1)] {
+          some(:gap(_)) = row.items.get(donor) else continue
+          strip = Strip { row: row_at, item: at, side, width: 1, donor }
+          if not only_helps(kitchen, :insert_filler(strip)) { continue }
+          expect is_suggested(kitchen, change => {
+            change is :insert_filler(it) and (it.row, it.item, it.side) == (row_at, at, side)
+          })
+
+          offered += 1
+        }
+      }
+    }
+  }
+
+  expect offered >= 20
+}
