@@ -1,9 +1,9 @@
 // Checks that nothing runs into anything else.
-import ./findings { Finding, Measure, Rule, are_all_guidelines }
+import ./findings { Finding, Measure, Rule, are_all_guidelines, reports }
 import ./layout { Housed, Layout, Mover, Solid }
 import ./plan { OpenTogether }
 import ./space { at_separate_heights }
-import ./sweep { is_level }
+import ./sweep { Sweep, is_level }
 
 pub spec fn everything_fits(layout: Layout) -> Bool {
   every at in 0..layout.solids.size {
@@ -15,10 +15,28 @@ spec fn fit_together(a: Solid, b: Solid) -> Bool {
   may_overlap(a, b) or not a.block.overlaps(b.block)
 }
 
+// Whether the finding is about two things that share some height, and run into each other.
+pub spec fn is_overlap(finding: Finding, layout: Layout) -> Bool {
+  (any a in layout.solids {
+    any b in layout.solids { is_between(finding, a, b) }
+  }) or any housed in layout.housed { is_in_housing(finding, housed) }
+}
+
+spec fn is_in_housing(finding: Finding, housed: Housed) -> Bool {
+  any panel in housed.panels { is_between(finding, housed.appliance, panel) }
+}
+
+spec fn is_between(finding: Finding, a: Solid, b: Solid) -> Bool {
+  finding.subject == a.part
+    and finding.other == b.part
+    and not at_separate_heights(a.block, b.block)
+    and not fit_together(a, b)
+}
+
 // Finds things that would have to be in the same place, with everything shut.
 pub fn check_overlaps(layout: Layout) -> List<Finding> {
   claim are_all_guidelines(result) == everything_fits(layout)
-  claim every finding in result { finding.rule == :overlap }
+  claim every finding in result { finding.rule == :overlap and is_overlap(finding, layout) }
 
   var findings = List<Finding>()
   for at, solid in layout.solids {
@@ -31,7 +49,7 @@ pub fn check_overlaps(layout: Layout) -> List<Finding> {
 pub fn check_overlap(a: Solid, b: Solid) -> Finding? {
   claim (result is none) == fit_together(a, b)
   claim if at_separate_heights(a.block, b.block) { result is none }
-  claim if result is some(finding) { finding.rule == :overlap }
+  claim if result is some(finding) { finding.rule == :overlap and is_between(finding, a, b) }
 
   if not a.block.overlaps(b.block) or may_overlap(a, b) { return none }
   measure = Measure { needed: 0, found: a.block.overlap_depth(b.block) }
@@ -57,12 +75,14 @@ spec fn clears_its_panels(housed: Housed) -> Bool {
 // Finds built-in appliances that are too big for their cabinets' openings.
 pub fn check_housings(layout: Layout) -> List<Finding> {
   claim are_all_guidelines(result) == every_appliance_fits(layout)
+  claim every finding in result { finding.rule == :overlap and is_overlap(finding, layout) }
 
   layout.housed.flat_map(housed => check_housed(housed))
 }
 
 fn check_housed(housed: Housed) -> List<Finding> {
   claim are_all_guidelines(result) == clears_its_panels(housed)
+  claim every finding in result { finding.rule == :overlap and is_in_housing(finding, housed) }
 
   housed.panels.filter_map(panel => check_overlap(housed.appliance, panel))
 }
@@ -83,21 +103,66 @@ fn is_no_obstacle(solid: Solid, mover: Mover) -> Bool {
   solid.part == mover.handle or (solid.kind == :body and solid.makes_way_for(mover.part.item))
 }
 
+// Whether the door or drawer meets the solid anywhere on its way, even past where it has to get.
+pub spec fn hits(mover: Mover, solid: Solid) -> Bool {
+  not is_no_obstacle(solid, mover)
+    and any sweep in mover.sweeps { sweep.first_contact(solid.block) is not none }
+}
+
+// Whether the finding is about a door or drawer that hits something, at a height that both are at.
+pub spec fn is_contact(finding: Finding, layout: Layout) -> Bool {
+  any mover in layout.movers {
+    any solid in layout.solids { is_contact_with(finding, mover, solid) }
+  }
+}
+
+spec fn is_contact_with(finding: Finding, mover: Mover, solid: Solid) -> Bool {
+  finding.rule == (if gets_past(mover, solid) { Rule.knock } else { Rule.blocked })
+    and finding.subject == mover.part
+    and finding.other == solid.part
+    and hits(mover, solid)
+    and any sweep in mover.sweeps {
+      not is_level(sweep.motion) or not at_separate_heights(sweep.part, solid.block)
+    }
+}
+
+pub spec fn reports_every_knock(findings: [Finding], layout: Layout) -> Bool {
+  every mover in layout.movers { reports_knocks_of(findings, mover, layout.solids) }
+}
+
+spec fn reports_knocks_of(findings: [Finding], mover: Mover, solids: [Solid]) -> Bool {
+  every solid in solids {
+    if hits(mover, solid) and gets_past(mover, solid) {
+      reports(findings, :knock, mover.part, solid.part.item)
+    }
+  }
+}
+
 // Opens each door and drawer in turn, with everything else shut.
 pub fn check_opening(layout: Layout) -> List<Finding> {
   claim are_all_guidelines(result) == everything_opens(layout)
+  claim reports_every_knock(result, layout)
+  claim every finding in result {
+    finding.rule is :blocked | :knock and is_contact(finding, layout)
+  }
 
   layout.movers.flat_map(mover => check_mover(mover, layout.solids))
 }
 
 fn check_mover(mover: Mover, solids: [Solid]) -> List<Finding> {
   claim are_all_guidelines(result) == every solid in solids { gets_past(mover, solid) }
+  claim reports_knocks_of(result, mover, solids)
+  claim every finding in result {
+    any solid in solids { is_contact_with(finding, mover, solid) }
+  }
 
   solids.filter_map(solid => check_contact(mover, solid))
 }
 
 pub fn check_contact(mover: Mover, solid: Solid) -> Finding? {
   claim (result is some(finding) and not finding.rule.is_guideline) == not gets_past(mover, solid)
+  claim (result is not none) == hits(mover, solid)
+  claim if result is some(finding) { is_contact_with(finding, mover, solid) }
   claim if mover.sweeps.all(
     each => is_level(each.motion) and at_separate_heights(each.part, solid.block)
   ) {
@@ -118,9 +183,64 @@ pub fn check_contact(mover: Mover, solid: Solid) -> Finding? {
   Finding { rule, subject: mover.part, other: solid.part, measure }
 }
 
+// Whether the guideline asks for both to be open at once, and their paths cross.
+pub spec fn clashes(a: Mover, b: Mover, together: OpenTogether) -> Bool {
+  together != :nothing
+    and not (together == :appliances and a.owner == :cabinet and b.owner == :cabinet)
+    and any one in a.sweeps {
+      any other in b.sweeps { paths_cross(one, a.opening.needs, other, b.opening.needs) }
+    }
+}
+
+spec fn paths_cross(one: Sweep, limit: Int, other: Sweep, other_limit: Int) -> Bool {
+  0 < limit <= one.extent
+    and 0 < other_limit <= other.extent
+    and one.crosses(limit, other, other_limit)
+}
+
+pub spec fn reports_every_clash(
+  findings: [Finding],
+  layout: Layout,
+  together: OpenTogether,
+) -> Bool {
+  every at in 0..layout.movers.size {
+    every later in layout.movers[at + 1..] {
+      if clashes(layout.movers[at], later, together) {
+        reports(findings, :clash, layout.movers[at].part, later.part.item)
+      }
+    }
+  }
+}
+
+// Whether the finding is about two fronts that clash, at a height that both are at.
+pub spec fn is_clash(finding: Finding, layout: Layout, together: OpenTogether) -> Bool {
+  any at in 0..layout.movers.size {
+    any later in layout.movers[at + 1..] {
+      is_clash_of(finding, layout.movers[at], later, together)
+    }
+  }
+}
+
+spec fn is_clash_of(finding: Finding, a: Mover, b: Mover, together: OpenTogether) -> Bool {
+  finding.subject == a.part
+    and finding.other == b.part
+    and clashes(a, b, together)
+    and any one in a.sweeps {
+      any other in b.sweeps {
+        not is_level(one.motion)
+          or not is_level(other.motion)
+          or not at_separate_heights(one.part, other.part)
+      }
+    }
+}
+
 // Finds doors and drawers that get in each other's way when both are opened as far as they need.
 pub fn check_clashes(layout: Layout, together: OpenTogether) -> List<Finding> {
   claim are_all_guidelines(result)
+  claim reports_every_clash(result, layout, together)
+  claim every finding in result {
+    finding.rule == :clash and is_clash(finding, layout, together)
+  }
 
   var findings = List<Finding>()
   for at, mover in layout.movers {

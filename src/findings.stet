@@ -31,7 +31,21 @@ pub fn Finding.shortfall(self) -> Int {
 
 // Whether two findings are about the same trouble, though perhaps not to the same degree.
 pub fn Finding.is_like(self, other: Finding) -> Bool {
+  claim result == is_about(self, other.rule, other.subject, other.other?.item)
+
   @rule == other.rule and @subject == other.subject and @other?.item == other.other?.item
+}
+
+// Whether the finding is that `subject` breaks the rule, by itself or with the item `other`.
+pub spec fn is_about(finding: Finding, rule: Rule, subject: Part, other: Text?) -> Bool {
+  finding.rule == rule and finding.subject == subject and match finding.other {
+    some(part) => other is some(item) and item == part.item
+    none => other is none
+  }
+}
+
+pub spec fn reports(findings: [Finding], rule: Rule, subject: Part, other: Text?) -> Bool {
+  any finding in findings { is_about(finding, rule, subject, other) }
 }
 
 pub fn is_new_or_worse(finding: Finding, before: [Finding]) -> Bool {
@@ -42,7 +56,9 @@ pub fn is_new_or_worse(finding: Finding, before: [Finding]) -> Bool {
 // handle and its side is reported once.
 pub fn worst_of(findings: [Finding]) -> List<Finding> {
   claim every finding in findings {
-    any kept in result { kept.is_like(finding) }
+    any kept in result {
+      kept.is_like(finding) and kept.shortfall() >= finding.shortfall()
+    }
   }
 
   claim every kept in result { findings.has(kept) }
