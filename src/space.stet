@@ -121,6 +121,11 @@ pub fn Block.stretched(self, toward: Direction, distance: Int) -> Block {
 // the obstacle isn't straight ahead.
 pub fn Block.free_distance(self, obstacle: Block, toward: Direction, limit: Int) -> Int? {
   claim (result is not none) == is_within_clearance(obstacle, self, toward, limit)
+  claim if result is some(free) {
+    0 <= free < limit
+      and is_within_clearance(obstacle, self, toward, free + 1)
+      and not is_within_clearance(obstacle, self, toward, free)
+  }
 
   if not @beyond(toward, limit).overlaps(obstacle) { return none }
   max(obstacle.span_toward(toward).low - @span_toward(toward).high, 0)

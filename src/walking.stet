@@ -1,23 +1,41 @@
 // Checks that there's room to stand and to walk.
-import ./findings { Finding, Measure, Part, are_all_guidelines }
+part rules/walking
+
+import ./findings { Finding, Measure, Part, are_all_guidelines, reports }
 import ./floor { Floor, Places, places_in_doorway, places_on }
 import ./layout { Layout, Solid, Station }
 import ./plan { Guidelines, Room }
-import ./space { Block, Span }
+import ./space { Block, Span, is_within_clearance }
 
 pub fn check_walking(layout: Layout, room: Room, guidelines: Guidelines) -> List<Finding> {
   claim are_all_guidelines(result)
+  claim reports_every_aisle(result, layout, guidelines)
+  claim every finding in result {
+    finding.rule == :passage
+      or (finding.rule == :aisle and is_narrow_aisle(finding, layout, guidelines))
+  }
 
   person = Span { low: 0, high: guidelines.headroom }
   obstacles =
     layout.solids.filter(solid => solid.kind != :handle and solid.block.z.overlaps(person))
   stations = layout.stations.filter(station => not is_reached_over_something(station, layout))
-  stations.filter_map(station => check_aisle(station, obstacles, guidelines))
+  check_aisles(stations, obstacles, guidelines)
     + check_passage(destinations(layout, stations, guidelines), obstacles, room, guidelines.passage)
+}
+
+fn check_aisles(stations: [Station], obstacles: [Solid], guidelines: Guidelines) -> List<Finding> {
+  claim every station in stations { reports_aisle(result, station, obstacles, guidelines) }
+  claim every finding in result {
+    any station in stations { is_aisle_of(finding, station, obstacles, guidelines) }
+  }
+
+  stations.filter_map(station => check_aisle(station, obstacles, guidelines))
 }
 
 // A wall cabinet is used from wherever one stands for the cabinet or the countertop below it.
 fn is_reached_over_something(station: Station, layout: Layout) -> Bool {
+  claim result == not needs_aisle(station, layout)
+
   below = station.block.beyond(:down, station.block.z.low)
   layout.stations.any(other => other.block.overlaps(below))
     or layout.solids.any(solid => solid.kind == :countertop and solid.block.overlaps(below))
@@ -26,6 +44,8 @@ fn is_reached_over_something(station: Station, layout: Layout) -> Bool {
 // Where someone stands to use it: before the middle half of its fronts. The ends are left out so
 // that the edge of a countertop that turns a corner isn't taken for the far side of the aisle.
 fn stance(station: Station, headroom: Int) -> Block {
+  claim is_stance(result, station, headroom)
+
   axis = station.facing.left.axis
   whole = station.block.span(axis)
   middle = Span { low: whole.low + whole.size() / 4, high: whole.high - whole.size() / 4 }
@@ -33,6 +53,10 @@ fn stance(station: Station, headroom: Int) -> Block {
 }
 
 pub fn check_aisle(station: Station, obstacles: [Solid], guidelines: Guidelines) -> Finding? {
+  claim (result is none)
+    == every solid in obstacles { not is_ahead(solid, station, guidelines, guidelines.aisle) }
+  claim if result is some(finding) { is_aisle_of(finding, station, obstacles, guidelines) }
+
   from = stance(station, guidelines.headroom)
   ahead = obstacles.filter_map(solid => {
     (try from.free_distance(solid.block, station.facing.front, guidelines.aisle), solid.part)
@@ -68,6 +92,8 @@ fn check_passage(
   room: Room,
   passage: Int,
 ) -> List<Finding> {
+  claim every finding in result { finding.rule == :passage }
+
   if goals.is_empty() or passage == 0 { return [] }
   start = goals[0]
   floor = Floor(room.width, room.depth, passage, obstacles.map(solid => solid.block), start.places)

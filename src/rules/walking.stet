@@ -1,0 +1,111 @@
+// The guidelines on room to stand and to walk, as the claims state them.
+part of walking
+
+// It needs none if it's above another unit or a countertop.
+spec fn needs_aisle(station: Station, layout: Layout) -> Bool {
+  (every other in layout.stations { not is_under(other.block, station) })
+    and every solid in layout.solids {
+      solid.kind != :countertop or not is_under(solid.block, station)
+    }
+}
+
+spec fn is_under(block: Block, station: Station) -> Bool {
+  is_within_clearance(block, station.block, :down, station.block.z.low)
+}
+
+// It's the station from the floor to the headroom, without a quarter of its width at each end.
+spec fn is_stance(block: Block, station: Station, headroom: Int) -> Bool {
+  whole = station.block
+  block.z.low == 0
+    and block.z.high == headroom
+    and if station.facing is :north | :south {
+      block.y == whole.y and is_middle_half(block.x, whole.x)
+    } else {
+      block.x == whole.x and is_middle_half(block.y, whole.y)
+    }
+}
+
+spec fn is_middle_half(part: Span, whole: Span) -> Bool {
+  quarter = (whole.high - whole.low) / 4
+  part.low == whole.low + quarter and part.high == whole.high - quarter
+}
+
+spec fn is_ahead(solid: Solid, station: Station, guidelines: Guidelines, distance: Int) -> Bool {
+  is_within_clearance(
+    solid.block,
+    stance(station, guidelines.headroom),
+    station.facing.front,
+    distance,
+  )
+}
+
+// Whether the solid is in the station's aisle, `distance` away, and none of the others is nearer.
+spec fn is_nearest(
+  solid: Solid,
+  distance: Int,
+  station: Station,
+  solids: [Solid],
+  guidelines: Guidelines,
+) -> Bool {
+  0 <= distance < guidelines.aisle
+    and is_ahead(solid, station, guidelines, distance + 1)
+    and every other in solids { not is_ahead(other, station, guidelines, distance) }
+}
+
+spec fn is_aisle_of(
+  finding: Finding,
+  station: Station,
+  solids: [Solid],
+  guidelines: Guidelines,
+) -> Bool {
+  finding.rule == :aisle
+    and finding.subject == Part { item: station.name }
+    and finding.measure is some(measure)
+    and any solid in solids {
+      finding.other == solid.part and is_nearest(solid, measure.found, station, solids, guidelines)
+    }
+}
+
+spec fn reports_aisle(
+  findings: [Finding],
+  station: Station,
+  solids: [Solid],
+  guidelines: Guidelines,
+) -> Bool {
+  (every solid in solids { not is_ahead(solid, station, guidelines, guidelines.aisle) })
+    or any solid in solids {
+      is_ahead(solid, station, guidelines, guidelines.aisle)
+        and reports(findings, :aisle, Part { item: station.name }, solid.part.item)
+    }
+}
+
+spec fn narrows(solid: Solid, station: Station, guidelines: Guidelines) -> Bool {
+  solid.kind != :handle and is_ahead(solid, station, guidelines, guidelines.aisle)
+}
+
+// Each narrow aisle is reported, with one of the things that narrow it.
+pub spec fn reports_every_aisle(
+  findings: [Finding],
+  layout: Layout,
+  guidelines: Guidelines,
+) -> Bool {
+  every station in layout.stations {
+    not needs_aisle(station, layout)
+      or (every solid in layout.solids { not narrows(solid, station, guidelines) })
+      or any solid in layout.solids {
+        narrows(solid, station, guidelines)
+          and reports(findings, :aisle, Part { item: station.name }, solid.part.item)
+      }
+  }
+}
+
+// Whether the finding is about a unit that needs an aisle, and something that's in it.
+pub spec fn is_narrow_aisle(finding: Finding, layout: Layout, guidelines: Guidelines) -> Bool {
+  any station in layout.stations {
+    finding.subject.item == station.name
+      and needs_aisle(station, layout)
+      and any solid in layout.solids {
+        finding.other == solid.part and narrows(solid, station, guidelines)
+      }
+  }
+}
