@@ -1,6 +1,8 @@
 // Finds where a person can walk to. A person is a square, and is located by its northwest corner.
 // The floor is cut into cells at each place where the square starts or stops touching something,
 // so the answer is exact, and its cost doesn't depend on the room's size.
+part proofs/floor
+
 import ./space { Block, Facing, Span }
 
 pub type Floor {
@@ -8,6 +10,7 @@ pub type Floor {
   y_cuts: List<Int>,
   cells: List<Cell>,  // from west to east, and then from north to south
 }
+  claim are_rising(@x_cuts) and are_rising(@y_cuts)
 
 type Cell = blocked | free | reached
 
@@ -18,21 +21,39 @@ pub data Places { x: Span, y: Span }
 pub fn Floor.new(width: Int, depth: Int, side: Int, obstacles: [Block], start: Places) -> Floor {
   require side > 0
 
+  claim result.keeps_clear(obstacles, side)
+
   taken = obstacles.map(obstacle => places_on(obstacle, side))
   x_cuts = cuts(taken.map(places => places.x), width - side + 1)
   y_cuts = cuts(taken.map(places => places.y), depth - side + 1)
   cells = List.filled((x_cuts.size - 1) * (y_cuts.size - 1), Cell.free)
   var floor = Floor { x_cuts, y_cuts, cells }
-  for places in taken {
-    for cell in floor.cells_with(places) { floor.cells[cell] = :blocked }
+  for at, places in taken {
+    invariant every done in taken[..at] { floor.blocks(done) }
+
+    floor.block(places)
   }
 
   floor.flood(floor.cells_with(start))
   floor
 }
 
+fn Floor.block(edit self, places: Places) {
+  claim @blocks(places) and @still_blocks(old self)
+
+  cells = @cells_with(places)
+  for at, cell in cells {
+    invariant @still_blocks(old self)
+    invariant every done in cells[..at] { @is_blocked(done) }
+
+    @cells[cell] = :blocked
+  }
+}
+
 // Whether the square can get to any of the places.
 pub fn Floor.reaches(self, places: Places) -> Bool {
+  claim if result { @is_open_at(places) }
+
   @cells_with(places).any(cell => @cells[cell] == :reached)
 }
 
@@ -44,6 +65,11 @@ pub fn places_on(block: Block, side: Int) -> Places {
 // Where the square stands against a doorway's wall, within the doorway or covering all of it.
 // `step` is the first millimeter of floor inside the doorway.
 pub fn places_in_doorway(step: Block, facing: Facing, side: Int) -> Places {
+  claim result.x.low < result.x.high and result.y.low < result.y.high
+  claim every x: Int, y: Int {
+    is_among(x, y, result) == is_in_doorway(x, y, side, step, facing)
+  }
+
   match facing {
     :south => Places { x: lined_up(step.x, side), y: only(step.y.low) }
     :north => Places { x: lined_up(step.x, side), y: only(step.y.high - side) }
@@ -52,15 +78,35 @@ pub fn places_in_doorway(step: Block, facing: Facing, side: Int) -> Places {
   }
 }
 
+pub spec fn is_among(x: Int, y: Int, places: Places) -> Bool {
+  places.x.low <= x < places.x.high and places.y.low <= y < places.y.high
+}
+
+// Whether the square with this corner overlaps the block, as seen from above.
+pub spec fn is_on(x: Int, y: Int, side: Int, block: Block) -> Bool {
+  x < block.x.high and block.x.low < x + side and y < block.y.high and block.y.low < y + side
+}
+
+pub spec fn is_in_doorway(x: Int, y: Int, side: Int, step: Block, facing: Facing) -> Bool {
+  match facing {
+    :south => y == step.y.low and takes_up(x, side, step.x)
+    :north => y + side == step.y.high and takes_up(x, side, step.x)
+    :east => x == step.x.low and takes_up(y, side, step.y)
+    :west => x + side == step.x.high and takes_up(y, side, step.y)
+  }
+}
+
+// Whether the square takes up its own width of the opening, or all of a narrower one.
+spec fn takes_up(at: Int, side: Int, opening: Span) -> Bool {
+  min(at + side, opening.high) - max(at, opening.low) == min(side, opening.high - opening.low)
+}
+
 fn only(position: Int) -> Span { Span { low: position, high: position + 1 } }
 
 // The positions at which a square is within the opening, or covers it.
 fn lined_up(opening: Span, side: Int) -> Span {
-  // Those are just where it takes up its own width of the opening, or all of a narrower one.
   claim every at: Int {
-    (result.low <= at < result.high)
-      == (min(at + side, opening.high) - max(at, opening.low)
-        == min(side, opening.high - opening.low))
+    (result.low <= at < result.high) == takes_up(at, side, opening)
   }
 
   last = opening.high - side
@@ -72,6 +118,8 @@ fn touching(span: Span, side: Int) -> Span { Span { low: span.low - side + 1, hi
 
 // Where the cells begin and end, among the positions from 0 up to `end`.
 fn cuts(spans: [Span], end: Int) -> List<Int> {
+  claim are_rising(result)
+
   if end <= 0 { return [0] }  // The square doesn't fit in the room.
   var places: List<Int> = [0, end]
   for span in spans {
@@ -87,6 +135,11 @@ fn cuts(spans: [Span], end: Int) -> List<Int> {
 
 // The indexes of the cells on one axis that have any of these positions.
 fn indexes(places: [Int], positions: Span) -> Span {
+  proved require are_rising(places)
+  claim every at: Int {
+    (result.low <= at < result.high) == has_any(places, at, positions)
+  }
+
   Span {
     low: places[1..].partition_point(end => end <= positions.low),
     high: places[..places.size - 1].partition_point(start => start < positions.high),
@@ -96,17 +149,32 @@ fn indexes(places: [Int], positions: Span) -> Span {
 fn Floor.columns(self) -> Int { @x_cuts.size - 1 }
 
 fn Floor.cells_with(self, places: Places) -> List<Int> {
+  claim every row: Int, column: Int {
+    not @cell_has(row, column, places) or result.has(@index(row, column))
+  }
+
+  claim every cell in result { @is_cell_with(cell, places) }
+
   columns = indexes(@x_cuts, places.x)
   rows = indexes(@y_cuts, places.y)
   var cells = List<Int>()
   for row in rows.low..rows.high {
-    for column in columns.low..columns.high { cells.push(row * @columns() + column) }
+    invariant every cell in cells { @is_cell_with(cell, places) }
+
+    for column in columns.low..columns.high {
+      invariant every cell in cells { @is_cell_with(cell, places) }
+
+      prove @cell_has(row, column, places) and @is_cell_with(@index(row, column), places)
+      cells.push(row * @columns() + column)
+    }
   }
 
   cells
 }
 
 fn Floor.flood(edit self, take waiting: List<Int>) {
+  claim @still_blocks(old self)
+
   columns = @columns()
   while waiting.pop() is some(cell) {
     if @cells[cell] != :free { continue }

@@ -2,14 +2,18 @@
 part rules/walking
 
 import ./findings { Finding, Measure, Part, are_all_guidelines, reports }
-import ./floor { Floor, Places, places_in_doorway, places_on }
-import ./layout { Layout, Solid, Station }
+import ./floor {
+  Floor, Places, has_clear_place, is_among, is_in_doorway, is_on, open_places_are_clear,
+  places_in_doorway, places_on,
+}
+import ./layout { Doorstep, Layout, Solid, Station }
 import ./plan { Guidelines, Room }
 import ./space { Block, Span, is_within_clearance }
 
 pub fn check_walking(layout: Layout, room: Room, guidelines: Guidelines) -> List<Finding> {
   claim are_all_guidelines(result)
   claim reports_every_aisle(result, layout, guidelines)
+  claim reports_every_doorway(result, layout, guidelines)
   claim every finding in result {
     finding.rule == :passage
       or (finding.rule == :aisle and is_narrow_aisle(finding, layout, guidelines))
@@ -19,8 +23,20 @@ pub fn check_walking(layout: Layout, room: Room, guidelines: Guidelines) -> List
   obstacles =
     layout.solids.filter(solid => solid.kind != :handle and solid.block.z.overlaps(person))
   stations = layout.stations.filter(station => not is_reached_over_something(station, layout))
-  check_aisles(stations, obstacles, guidelines)
-    + check_passage(destinations(layout, stations, guidelines), obstacles, room, guidelines.passage)
+  blocks = obstacles.map(solid => solid.block)
+  goals = destinations(layout, stations, guidelines)
+  findings = check_aisles(stations, obstacles, guidelines)
+    + check_passage(goals, blocks, room, guidelines.passage)
+  prove every solid in layout.solids {
+    not is_in_the_way(solid, guidelines) or blocks.has(solid.block)
+  }
+
+  prove every at in 0..layout.doorways.size {
+    not has_clear_place(goals[at].places, blocks, guidelines.passage)
+      or is_usable(layout.doorways[at], layout, guidelines)
+  }
+
+  findings
 }
 
 fn check_aisles(stations: [Station], obstacles: [Solid], guidelines: Guidelines) -> List<Finding> {
@@ -71,6 +87,11 @@ pub fn check_aisle(station: Station, obstacles: [Solid], guidelines: Guidelines)
 data Destination { name: Text, places: Places }
 
 fn destinations(layout: Layout, stations: [Station], guidelines: Guidelines) -> List<Destination> {
+  claim result.size >= layout.doorways.size
+  claim every at in 0..layout.doorways.size {
+    leads_to(result[at], layout.doorways[at], guidelines.passage)
+  }
+
   side = guidelines.passage
   layout.doorways.map(doorway => Destination {
     name: doorway.name,
@@ -88,15 +109,28 @@ fn destinations(layout: Layout, stations: [Station], guidelines: Guidelines) -> 
 // Walks from the first goal to all of them.
 fn check_passage(
   goals: [Destination],
-  obstacles: [Solid],
+  obstacles: [Block],
   room: Room,
   passage: Int,
 ) -> List<Finding> {
   claim every finding in result { finding.rule == :passage }
+  claim passage == 0 or every goal in goals {
+    is_empty(goal.places)
+      or has_clear_place(goal.places, obstacles, passage)
+      or reports_way(result, goals[0].name, goal.name)
+  }
 
   if goals.is_empty() or passage == 0 { return [] }
   start = goals[0]
-  floor = Floor(room.width, room.depth, passage, obstacles.map(solid => solid.block), start.places)
+  floor = Floor(room.width, room.depth, passage, obstacles, start.places)
+  prove every goal in goals {
+    if floor.is_open_at(goal.places) and not is_empty(goal.places) {
+      has_clear_place(goal.places, obstacles, passage)
+    }
+  } by {
+    open_places_are_clear(floor, goal.places, obstacles, passage)
+  }
+
   goals.filter(goal => not floor.reaches(goal.places)).map(goal => Finding {
     rule: :passage,
     subject: Part { item: goal.name },

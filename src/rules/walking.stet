@@ -109,3 +109,42 @@ pub spec fn is_narrow_aisle(finding: Finding, layout: Layout, guidelines: Guidel
       }
   }
 }
+
+spec fn is_in_the_way(solid: Solid, guidelines: Guidelines) -> Bool {
+  solid.kind != :handle and max(solid.block.z.low, 0) < min(solid.block.z.high, guidelines.headroom)
+}
+
+// Whether a square as wide as the passage can stand in the doorway, clear of everything.
+spec fn is_usable(doorway: Doorstep, layout: Layout, guidelines: Guidelines) -> Bool {
+  any x: Int, y: Int {
+    is_in_doorway(x, y, guidelines.passage, doorway.block, doorway.facing)
+      and every solid in layout.solids {
+        not is_in_the_way(solid, guidelines) or not is_on(x, y, guidelines.passage, solid.block)
+      }
+  }
+}
+
+spec fn reports_way(findings: [Finding], from: Text, to: Text) -> Bool {
+  reports(findings, :passage, Part { item: to }, if from == to { none } else { from })
+}
+
+pub spec fn reports_every_doorway(
+  findings: [Finding],
+  layout: Layout,
+  guidelines: Guidelines,
+) -> Bool {
+  guidelines.passage == 0 or every doorway in layout.doorways {
+    is_usable(doorway, layout, guidelines)
+      or reports_way(findings, layout.doorways[0].name, doorway.name)
+  }
+}
+
+spec fn is_empty(places: Places) -> Bool {
+  places.x.high <= places.x.low or places.y.high <= places.y.low
+}
+
+spec fn leads_to(goal: Destination, doorway: Doorstep, side: Int) -> Bool {
+  goal.name == doorway.name and not is_empty(goal.places) and every x: Int, y: Int {
+    is_among(x, y, goal.places) == is_in_doorway(x, y, side, doorway.block, doorway.facing)
+  }
+}
