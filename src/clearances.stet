@@ -20,23 +20,39 @@ spec fn intrudes(solid: Solid, zone: Zone) -> Bool {
     and is_within_clearance(solid.block, zone.from, zone.toward, zone.distance)
 }
 
+// Whether the finding is about a clearance, and something that's in it.
+pub spec fn is_lacking(finding: Finding, layout: Layout) -> Bool {
+  any zone in layout.zones {
+    is_intrusion(finding, zone, layout.solids) or is_intrusion(finding, zone, zone.housing)
+  }
+}
+
+spec fn is_intrusion(finding: Finding, zone: Zone, solids: [Solid]) -> Bool {
+  finding.subject == zone.part
+    and any solid in solids { finding.other == solid.part and intrudes(solid, zone) }
+}
+
 pub fn check_clearances(layout: Layout) -> List<Finding> {
   claim are_all_guidelines(result) == has_every_clearance(layout)
-  claim every finding in result { finding.rule == :clearance }
+  claim every finding in result { finding.rule == :clearance and is_lacking(finding, layout) }
 
   layout.zones.flat_map(zone => check_zone(zone, layout.solids) + check_zone(zone, zone.housing))
 }
 
 fn check_zone(zone: Zone, solids: [Solid]) -> List<Finding> {
   claim are_all_guidelines(result) == is_clear(zone, solids)
-  claim every finding in result { finding.rule == :clearance }
+  claim every finding in result {
+    finding.rule == :clearance and is_intrusion(finding, zone, solids)
+  }
 
   solids.filter_map(solid => check_solid(solid, zone))
 }
 
 pub fn check_solid(solid: Solid, zone: Zone) -> Finding? {
   claim (result is not none) == intrudes(solid, zone)
-  claim if result is some(finding) { finding.rule == :clearance }
+  claim if result is some(finding) {
+    finding.rule == :clearance and finding.subject == zone.part and finding.other == solid.part
+  }
 
   found = try zone.from.free_distance(solid.block, zone.toward, zone.distance)
   if solid.part.item == zone.part.item or solid.makes_way_for(zone.part.item) { return none }

@@ -13,14 +13,18 @@ pub spec fn adds_up(row: Row, room: Room) -> Bool {
 
 pub fn check_lengths(plan: Plan) -> List<Finding> {
   claim are_all_guidelines(result) == every row in plan.rows { adds_up(row, plan.room) }
-  claim every finding in result { finding.rule == :length }
+  claim every finding in result {
+    finding.rule == :length and any row in plan.rows {
+      finding.subject.item == row.name and not adds_up(row, plan.room)
+    }
+  }
 
   plan.rows.filter_map(row => check_row(row, plan.room))
 }
 
 fn check_row(row: Row, room: Room) -> Finding? {
   claim (result is none) == adds_up(row, room)
-  claim if result is some(finding) { finding.rule == :length }
+  claim if result is some(finding) { finding.rule == :length and finding.subject.item == row.name }
 
   needed = match row.at {
     :wall(side) => if side is :north | :south { room.width } else { room.depth }

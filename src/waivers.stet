@@ -15,6 +15,16 @@ pub fn excuses(waiver: Waiver, finding: Finding) -> Bool {
 
   claim if result and waiver.other is some(other) { involves(finding, other) }
 
+  // One that names a guideline and either party is honored.
+  claim if finding.rule is :knock | :clash | :aisle | :passage | :countertop
+      and waiver.rule == finding.rule
+      and involves(finding, waiver.item) {
+    match waiver.other {
+      none => result
+      some(other) => result or other == waiver.item or not involves(finding, other)
+    }
+  }
+
   if not finding.rule.is_guideline or finding.rule != waiver.rule { return false }
   (subject, other) = (finding.subject.item, finding.other?.item)
   match waiver.other {
@@ -28,11 +38,25 @@ spec fn involves(finding: Finding, item: Str) -> Bool {
   finding.subject.item == item or (finding.other is some(other) and other.item == item)
 }
 
+pub spec fn is_waived(finding: Finding, waivers: [Waiver]) -> Bool {
+  any waiver in waivers { excuses(waiver, finding) }
+}
+
 pub fn unexcused(findings: [Finding], waivers: [Waiver]) -> List<Finding> {
   findings.filter(finding => not waivers.any(waiver => excuses(waiver, finding)))
 }
 
 pub fn excused(findings: [Finding], waivers: [Waiver]) -> List<Excused> {
+  claim every finding in findings {
+    not is_waived(finding, waivers) or any each in result { each.finding == finding }
+  }
+
+  claim every each in result {
+    findings.has(each.finding) and any waiver in waivers {
+      excuses(waiver, each.finding) and waiver.customer == each.customer
+    }
+  }
+
   findings.filter_map(finding => {
     waiver = try waivers.first_where(each => excuses(each, finding))
     Excused { finding, customer: waiver.customer }
