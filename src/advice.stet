@@ -15,17 +15,82 @@ pub data Suggestion {
   causes: List<Finding>,  // guidelines that it breaks, or breaks further, to cure something worse
 }
 
+// Whether the suggestion is true of the plan with its change made, and is worth making.
+pub spec fn really_helps(suggestion: Suggestion, plan: Plan, before: Judgment) -> Bool {
+  opaque
+  judge(suggestion.change.applied_to(plan)) returns after
+    and suggestion.verdict == after.verdict
+    and has_cures(suggestion.cures, before.findings, after.all_findings())
+    and owns_up(suggestion.causes, before.all_findings(), after.all_findings())
+    and (suggestion.verdict != :unbuildable or not are_all_guidelines(before.all_findings()))
+    and new_filler_troubles(plan, suggestion.change) returns at_fillers
+    and spares_fillers(suggestion.cures, at_fillers)
+}
+
+// Something that was open is gone, and so is all that's called cured.
+spec fn has_cures(cures: [Finding], open: [Finding], after: [Finding]) -> Bool {
+  not cures.is_empty() and every cure in cures {
+    open.has(cure) and every finding in after { not finding.is_like(cure) }
+  }
+}
+
+// Whatever is new or worse is among the causes, and is only a guideline.
+spec fn owns_up(causes: [Finding], before: [Finding], after: [Finding]) -> Bool {
+  are_all_guidelines(causes) and every finding in after {
+    causes.has(finding) or any earlier in before {
+      earlier.is_like(finding) and earlier.shortfall() >= finding.shortfall()
+    }
+  }
+}
+
+// No filler gets into a fault, or takes on a trouble that's called cured.
+spec fn spares_fillers(cures: [Finding], at_fillers: [Finding]) -> Bool {
+  are_all_guidelines(at_fillers) and every trouble in at_fillers {
+    every cure in cures { cure.rule != trouble.rule or cure.subject != trouble.subject }
+  }
+}
+
 // `judgment` is the one that `judge` gave for this plan.
 pub fn suggest(plan: Plan, judgment: Judgment) -> List<Suggestion> {
+  claim if succeeds {
+    every suggestion in result { really_helps(suggestion, plan, judgment) }
+  }
+
   var suggestions = List<Suggestion>()
   for row_at, row in plan.rows {
+    invariant every each in suggestions { really_helps(each, plan, judgment) }
+
     if fill_out(plan, judgment, row_at) is some(ending) { suggestions.push(ending) }
     for at, item in row.items {
+      invariant every each in suggestions { really_helps(each, plan, judgment) }
+
       if not item.names().any(name => is_in_trouble(name, judgment)) { continue }
-      suggestions += reversals(item)
-        .filter_map(each => try_change(plan, judgment, :reverse_hinge(each)))
-      suggestions += Hand.all.filter_map(side => best_strip(plan, judgment, row_at, at, side))
+      suggestions += suggest_at(plan, judgment, row_at, at)
     }
+  }
+
+  suggestions
+}
+
+// The hinges of one item, and then a strip on each side of it.
+fn suggest_at(plan: Plan, judgment: Judgment, row: Size, item: Size) -> List<Suggestion> {
+  claim if succeeds {
+    every suggestion in result { really_helps(suggestion, plan, judgment) }
+  }
+
+  var suggestions = List<Suggestion>()
+  for reversal in reversals(plan.rows[row].items[item]) {
+    invariant every each in suggestions { really_helps(each, plan, judgment) }
+
+    if try_change(plan, judgment, :reverse_hinge(reversal)) is some(hinge) {
+      suggestions.push(hinge)
+    }
+  }
+
+  for side in Hand.all {
+    invariant every each in suggestions { really_helps(each, plan, judgment) }
+
+    if best_strip(plan, judgment, row, item, side) is some(strip) { suggestions.push(strip) }
   }
 
   suggestions
@@ -33,6 +98,8 @@ pub fn suggest(plan: Plan, judgment: Judgment) -> List<Suggestion> {
 
 // A row that's short by no more than his widest filler is made up with one that's cut to fit.
 fn fill_out(plan: Plan, judgment: Judgment, row: Size) -> Suggestion? {
+  claim if succeeds and result is some(suggestion) { really_helps(suggestion, plan, judgment) }
+
   finding = try judgment.findings.first_where(
     each => each.rule == :length and each.subject.item == plan.rows[row].name
   )
@@ -45,9 +112,13 @@ fn fill_out(plan: Plan, judgment: Judgment, row: Size) -> Suggestion? {
 // The strip on one side of an item that does the most good, and the narrowest of those. Each width
 // is tried from the nearest gap or filler, and from the nearest cabinet that can spare it.
 fn best_strip(plan: Plan, judgment: Judgment, row: Size, item: Size, side: Hand) -> Suggestion? {
+  claim if succeeds and result is some(suggestion) { really_helps(suggestion, plan, judgment) }
+
   items = plan.rows[row].items
   var helpful = List<Suggestion>()
   for width in plan.guidelines.filler_widths.sorted() {
+    invariant every each in helpful { really_helps(each, plan, judgment) }
+
     possible =
       donors(items, item, side, width).map(donor => Strip { row, item, side, width, donor })
     spare = possible.first_where(strip => items[strip.donor] is not :cabinet(_))
@@ -55,6 +126,8 @@ fn best_strip(plan: Plan, judgment: Judgment, row: Size, item: Size, side: Hand)
       strip => items[strip.donor] is :cabinet(_) and keeps_its_fronts(plan, strip)
     )
     for choice in [spare, cabinet] {
+      invariant every each in helpful { really_helps(each, plan, judgment) }
+
       if choice is some(strip)
           and try_change(plan, judgment, :insert_filler(strip)) is some(suggestion) {
         helpful.push(suggestion)
@@ -85,6 +158,8 @@ fn is_in_trouble(item: Str, judgment: Judgment) -> Bool {
 }
 
 fn try_change(plan: Plan, before: Judgment, change: Change) -> Suggestion? {
+  claim if succeeds and result is some(suggestion) { really_helps(suggestion, plan, before) }
+
   after = judge(change.applied_to(plan))
   (gone, causes) = try weigh(before.findings, before.all_findings(), after.all_findings())
   cures = try real_cures(gone, new_filler_troubles(plan, change))
@@ -96,10 +171,8 @@ fn try_change(plan: Plan, before: Judgment, change: Change) -> Suggestion? {
 // unseen.
 fn weigh(open: [Finding], before: [Finding], after: [Finding]) -> (List<Finding>, List<Finding>)? {
   // Something is really gone.
-  claim if result is some((cures, _)) {
-    not cures.is_empty() and every cure in cures {
-      open.has(cure) and every finding in after { not finding.is_like(cure) }
-    }
+  claim if result is some((cures, causes)) {
+    has_cures(cures, open, after) and owns_up(causes, before, after)
   }
 
   // A plan that could be built still can be, and gets no worse in any way.
@@ -124,6 +197,12 @@ fn weigh(open: [Finding], before: [Finding], after: [Finding]) -> (List<Finding>
 // The cures that haven't just passed to a filler, or none if the change isn't to be suggested.
 // `at_fillers` are the troubles that it gets fillers into.
 fn real_cures(cures: [Finding], at_fillers: [Finding]) -> List<Finding>? {
+  claim if result is some(real) {
+    not real.is_empty()
+      and spares_fillers(real, at_fillers)
+      and every cure in real { cures.has(cure) }
+  }
+
   real = cures.filter(cure => not has_passed(cure, at_fillers))
   if real.is_empty() or has_fault(at_fillers) { return none }
   real

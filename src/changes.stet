@@ -13,6 +13,15 @@ pub data Ending { row: Size, width: Length }
 
 // Returns the changed plan. The change has to have been proposed for this plan.
 pub fn Change.applied_to(self, plan: Plan) -> Plan {
+  // Only the row that's filled out adds up to anything else than it did.
+  claim result.room == plan.room and result.rows.size == plan.rows.size
+  claim every at in 0..plan.rows.size {
+    result.rows[at].at == plan.rows[at].at
+      and total_width(result.rows[at].items)
+        == total_width(plan.rows[at].items)
+          + if self is :fill_out(ending) and ending.row == at { ending.width } else { 0 }
+  }
+
   var changed = plan
   match self {
     :reverse_hinge(reversal) => for edit row in changed.rows {
@@ -26,6 +35,8 @@ pub fn Change.applied_to(self, plan: Plan) -> Plan {
   changed
 }
 
+spec fn total_width(items: [Item]) -> Int { items.sum(item => Int(item.width())) }
+
 // Where an item of the changed plan stood in its row before, or none if it's the new filler.
 pub fn Change.former_position(self, plan: Plan, row: Size, at: Size) -> Size? {
   match self {
@@ -35,6 +46,8 @@ pub fn Change.former_position(self, plan: Plan, row: Size, at: Size) -> Size? {
 }
 
 fn rehang_item(edit item: Item, reversal: Reversal) {
+  claim item.width() == (old item).width()
+
   match edit item {
     :cabinet(cabinet) => {
       rehang(cabinet.name, edit cabinet.fronts, reversal)
