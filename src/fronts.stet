@@ -20,8 +20,18 @@ data Face { owner: Owner, frame: Frame, along: Span, out: Int, levels: Span }
 fn Face.panel(self) -> Block { @frame.place(@along, span(@out - 1, 1), @levels) }
 
 fn Layout.add_fronts(edit self, item: Str, fronts: [Front], whole: Face) {
+  claim extends(self, old self)
+  claim if succeeds {
+    has_fronts(self, item, whole.owner, whole.frame, spot_of(whole), fronts)
+  }
+
   faces = fronts.map(front => face_of(item, front, whole))
   for at, front in fronts {
+    invariant extends(self, old self)
+    invariant every done in fronts[..at] {
+      has_front(self, item, whole.owner, whole.frame, panel_spot(done, spot_of(whole)), done)
+    }
+
     face = faces[at]
     if faces[..at].any(earlier => earlier.panel().overlaps(face.panel())) {
       fail Mistake { item, problem: :fronts_overlap }
@@ -33,6 +43,12 @@ fn Layout.add_fronts(edit self, item: Str, fronts: [Front], whole: Face) {
 }
 
 fn face_of(item: Str, front: Front, whole: Face) -> Face {
+  claim if succeeds {
+    spot_of(result) == panel_spot(front, spot_of(whole))
+      and result.owner == whole.owner
+      and result.frame == whole.frame
+  }
+
   along = span(whole.along.low + front.left, front.width else (whole.along.size() - front.left))
   levels = heights(item, front.bottom else whole.levels.low, front.top else whole.levels.high)
   if along.size() <= 0 or not whole.along.covers(along) or not whole.levels.covers(levels) {
@@ -52,35 +68,46 @@ pub data Opening {
 }
 
 fn Layout.add_front(edit self, item: Str, number: Str, front: Front, face: Face) {
+  claim extends(self, old self)
+  claim if succeeds {
+    has_front(self, item, face.owner, face.frame, spot_of(face), front)
+  }
+
   match front.opens {
     :drawer(drawer) => {
       motion = Motion.slide(face.frame.facing.front)
       opening = Opening { motion, needs: drawer.travel, extent: drawer.travel, unit: :mm }
       @add_mover(Part { item, detail: "drawer{number}" }, opening, face, front.handle)
     }
-    :door(door) => for (name, shut, leaf) in leaves(door.hinge, face) {
-      opening = door_opening(door, shut, leaf)
-      @add_mover(Part { item, detail: "{name}{number}" }, opening, leaf, front.handle)
+    :door(door) if door.hinge == :both => {
+      middle = face.along.low + face.along.size() / 2
+      left = Face { ..face, along: Span { ..face.along, high: middle } }
+      right = Face { ..face, along: Span { ..face.along, low: middle } }
+      @add_leaf(Part { item, detail: "left door{number}" }, front, door, :left, left)
+      @add_leaf(Part { item, detail: "right door{number}" }, front, door, :right, right)
     }
+    :door(door) => @add_leaf(Part { item, detail: "door{number}" }, front, door, door.hinge, face)
   }
 }
 
-// Each panel of a door: its name, the direction from its hinge to its opening edge, and its face.
-fn leaves(hinge: HingeSide, face: Face) -> List<(Text, Direction, Face)> {
-  facing = face.frame.facing
-  match hinge {
-    :left => [("door", facing.right, face)]
-    :right => [("door", facing.left, face)]
-    :bottom => [("door", :up, face)]
-    :top => [("door", :down, face)]
-    :both => {
-      middle = face.along.low + face.along.size() / 2
-      [
-        ("left door", facing.right, Face { ..face, along: Span { ..face.along, high: middle } }),
-        ("right door", facing.left, Face { ..face, along: Span { ..face.along, low: middle } }),
-      ]
-    }
+// Adds one panel of a door, which is hung on that side.
+fn Layout.add_leaf(edit self, part: Part, front: Front, door: Door, side: HingeSide, leaf: Face) {
+  proved require front.opens == :door(door)
+  claim extends(self, old self)
+  claim if succeeds {
+    has_leaf(self, part.item, leaf.owner, leaf.frame, spot_of(leaf), front, side)
   }
+
+  facing = leaf.frame.facing
+  shut: Direction = match side {
+    :left => facing.right
+    :right => facing.left
+    :bottom => :up
+    :top => :down
+    :both => panic("each of a pair is hung on its own side")
+  }
+
+  @add_mover(part, door_opening(door, shut, leaf), leaf, front.handle)
 }
 
 // A door turns about the edge of its face, which is close to what a concealed hinge does.
@@ -104,6 +131,27 @@ fn door_opening(door: Door, shut: Direction, leaf: Face) -> Opening {
 }
 
 fn Layout.add_mover(edit self, part: Part, opening: Opening, face: Face, handle: Handle?) {
+  claim extends(self, old self)
+  claim if succeeds {
+    @movers.last() is some(mover)
+      and mover.part == part
+      and mover.handle.item == part.item
+      and mover.owner == face.owner
+      and mover.opening == opening
+      and carries(mover, face.frame, spot_of(face), handle, opening.opens_at_right)
+  }
+
+  claim if succeeds and handle is some(grip) {
+    has_solid(
+      self,
+      part.item,
+      :handle,
+      face.frame,
+      handle_spot(grip, spot_of(face), opening.opens_at_right),
+      [],
+    )
+  }
+
   handle_part = Part { item: part.item, detail: "{part.detail} handle" }
   var blocks: List<Block> = [face.panel()]
   if handle is some(grip) {
@@ -117,6 +165,10 @@ fn Layout.add_mover(edit self, part: Part, opening: Opening, face: Face, handle:
 }
 
 fn place_handle(item: Str, handle: Handle, face: Face, from_right: Bool) -> Block {
+  claim if succeeds {
+    is_at(result, face.frame, handle_spot(handle, spot_of(face), from_right))
+  }
+
   spare = face.along.size() - handle.width
   inset = handle.inset else (spare / 2)
   along = span(face.along.low + (if from_right { spare - inset } else { inset }), handle.width)

@@ -1,5 +1,5 @@
 // Works out where everything in a plan stands. The checks look only at the result.
-part fronts, units
+part fronts, units, proofs/layout, rules/fronts, rules/layout
 
 import ./findings { Part, Unit }
 import ./plan {
