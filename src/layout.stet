@@ -1,10 +1,10 @@
 // Works out where everything in a plan stands. The checks look only at the result.
-part fronts, units, proofs/layout, rules/fronts, rules/layout
+part fronts, units, proofs/layout, rules/fronts, rules/layout, rules/units
 
 import ./findings { Part, Unit }
 import ./plan {
-  Appliance, Cabinet, Compass, Door, Fixture, Front, Handle, HingeSide, Item, Plan, Room, Row, Side,
-  WorkArea,
+  Appliance, Cabinet, Clearance, Compass, Distance, Door, Fixture, Front, Handle, HingeSide, Item,
+  Plan, Room, Row, Side, WorkArea,
 }
 import ./space { Axis, Block, Direction, Facing, Frame, Span }
 import ./sweep { Motion, Sweep }
@@ -74,10 +74,25 @@ pub data Layout {
 }
 
 pub fn lay_out(plan: Plan) -> Layout {
+  claim if succeeds { is_laid_out(plan, result) }
+
   var layout = Layout { solids: shell(plan.room) }
   check_names(layout.solids.map(solid => solid.part.item) + plan.names())
-  for fixture in plan.fixtures { layout.add_fixture(fixture, plan.room) }
-  for at, row in plan.rows { layout.add_row(at, row, frame_of(row, plan.room)) }
+  for at, fixture in plan.fixtures {
+    invariant has_room(layout, plan.room)
+    invariant every done in plan.fixtures[..at] { has_fixture(layout, done, plan.room) }
+
+    layout.add_fixture(fixture, plan.room)
+  }
+
+  for at, row in plan.rows {
+    invariant has_room(layout, plan.room)
+    invariant every fixture in plan.fixtures { has_fixture(layout, fixture, plan.room) }
+    invariant every done in plan.rows[..at] { has_row(layout, done, left_end(done, plan.room)) }
+
+    layout.add_row(at, row, frame_of(row, plan.room))
+  }
+
   layout.join_countertops()
   for place in layout.workplaces {
     if not plan.guidelines.countertop.any(landing => landing.beside == place.area) {
@@ -124,6 +139,9 @@ fn heights(item: Str, bottom: Int, top: Int) -> Span {
 }
 
 fn Layout.add_fixture(edit self, fixture: Fixture, room: Room) {
+  claim extends(self, old self)
+  claim if succeeds { has_fixture(self, fixture, room) }
+
   block = Block {
     x: span(fixture.x, fixture.width),
     y: span(fixture.y, fixture.depth),
@@ -138,6 +156,8 @@ fn Layout.add_fixture(edit self, fixture: Fixture, room: Room) {
 }
 
 fn frame_of(row: Row, room: Room) -> Frame {
+  claim result == left_end(row, room)
+
   match row.at {
     :wall(:north) => Frame { x: 0, y: 0, facing: :south }
     :wall(:east) => Frame { x: room.width, y: 0, facing: :west }
@@ -163,6 +183,8 @@ fn slots(items: [Item]) -> List<Span> {
       and result[at].high == result[at].low + items[at].width()
   }
 
+  claim every at in 0..items.size { result[at].low == width_before(items, at) }
+
   var spans = List<Span>()
   for item in items { spans.push(span(spans.last()?.high else 0, item.width())) }
   spans
@@ -176,20 +198,48 @@ fn Slot.face(self, owner: Owner, out: Int, levels: Span) -> Face {
 }
 
 fn Layout.add_row(edit self, row_at: Size, row: Row, frame: Frame) {
+  claim extends(self, old self)
+  claim if succeeds { has_row(self, row, frame) }
+
   for at, along in slots(row.items) {
-    (item, slot) = (row.items[at], Slot { frame, along })
-    (first_solid, first_mover) = (@solids.size, @movers.size)
-    @add_item(item, row, slot)
-    if item is :filler(_) { @fillers[(row_at, at)] = @solids[first_solid] }
-    @add_countertop(item, row, slot)
-    if station_of(item, @solids[first_solid..], @movers[first_mover..], frame.facing)
-        is some(station) {
-      @stations.push(station)
+    invariant extends(self, old self)
+    invariant every done in 0..at {
+      has_item(self, row.items[done], row, frame, width_before(row.items, done))
     }
+
+    @fill_slot(row_at, at, row, Slot { frame, along })
   }
 }
 
+fn Layout.fill_slot(edit self, row_at: Size, at: Size, row: Row, slot: Slot) {
+  proved require at < row.items.size and slot.along.high - slot.along.low == row.items[at].width()
+  claim extends(self, old self)
+  claim if succeeds {
+    has_item(self, row.items[at], row, slot.frame, slot.along.low)
+  }
+
+  item = row.items[at]
+  (first_solid, first_mover) = (@solids.size, @movers.size)
+  @add_item(item, row, slot)
+  spec placed = self
+  if item is :filler(_) { @fillers[(row_at, at)] = @solids[first_solid] }
+  @add_countertop(item, row, slot)
+  spec covered = self
+  if station_of(item, @solids[first_solid..], @movers[first_mover..], slot.frame.facing)
+      is some(station) {
+    @stations.push(station)
+  }
+
+  prove extends(self, placed) and extends(self, covered)
+}
+
 fn Layout.add_item(edit self, item: Item, row: Row, slot: Slot) {
+  proved require slot.along.high - slot.along.low == item.width()
+  claim extends(self, old self)
+  claim if succeeds {
+    has_unit(self, item, row, slot.frame, slot_at(slot.along.low, item, row))
+  }
+
   levels = Span { low: row.bottom, high: row.top }
   match item {
     :cabinet(cabinet) => @add_cabinet(cabinet, row, slot)
@@ -219,6 +269,10 @@ fn Layout.add_item(edit self, item: Item, row: Row, slot: Slot) {
 }
 
 fn Layout.add_countertop(edit self, item: Item, row: Row, slot: Slot) {
+  proved require slot.along.high - slot.along.low == item.width()
+  claim extends(self, old self)
+  claim has_countertop(self, item, row, slot.frame, slot_at(slot.along.low, item, row))
+
   countertop = row.countertop else return
   if not is_covered(item, row) { return }
   (out, levels) = (span(0, row.depth + countertop.overhang), span(row.top, countertop.thickness))
@@ -233,6 +287,8 @@ fn Layout.add_countertop(edit self, item: Item, row: Row, slot: Slot) {
 // Countertops that meet at one height are one surface, so a hob's cut-out may run on past a
 // corner's joint. One across the aisle is in the hob's way like anything else.
 fn Layout.join_countertops(edit self) {
+  claim extends(self, old self)
+
   tops = @solids.filter(solid => solid.kind == :countertop)
   for cut in tops.filter(top => not top.let_in.is_empty()) {
     own = tops.filter(top => top.part == cut.part)

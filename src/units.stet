@@ -2,6 +2,17 @@
 part of layout
 
 fn Layout.add_cabinet(edit self, cabinet: Cabinet, row: Row, slot: Slot) {
+  proved require slot.along.high - slot.along.low == cabinet.width
+  claim extends(self, old self)
+  claim if succeeds {
+    has_cabinet(
+      self,
+      cabinet,
+      slot.frame,
+      cabinet_spot(cabinet, slot_at(slot.along.low, :cabinet(cabinet), row)),
+    )
+  }
+
   levels = heights(cabinet.name, cabinet.bottom else row.bottom, cabinet.top else row.top)
   depth = cabinet.depth else row.depth
   block = slot.frame.place(slot.along, span(0, depth), levels)
@@ -10,22 +21,57 @@ fn Layout.add_cabinet(edit self, cabinet: Cabinet, row: Row, slot: Slot) {
   @add_fronts(cabinet.name, cabinet.fronts, slot.face(:cabinet, depth, levels))
   @add_workplace(cabinet.name, cabinet.work_area, block, slot.frame.facing)
 
-  for appliance in cabinet.built_in {
-    spare = cabinet.width - appliance.width
-    if spare < 0 {
-      fail Mistake { item: appliance.name, problem: :wider_than_cabinet }
-    }
+  spec casing = Casing { cabinet, spot: spot_in(slot, depth, levels) }
+  spec empty = self
+  for at, appliance in cabinet.built_in {
+    invariant extends(self, empty) and extends(self, old self)
+    invariant every done in cabinet.built_in[..at] { has_built_in(self, done, slot.frame, casing) }
 
-    along = span(slot.along.low + spare / 2, appliance.width)
-    first_mover = @movers.size
-    body = @add_appliance(appliance, slot, along, depth, levels)
-    @solids += @movers[first_mover..].flat_map(
-      mover => exposed_edges(mover, body.block, block, slot.frame.facing)
-    )
-    boards = panels(cabinet, block, slot.frame.facing, body.block)
-    @add_zones(appliance, body.block, slot.frame.facing, boards)
-    if levels.covers(body.block.z) { @housed.push(Housed { appliance: body, panels: boards }) }
+    @add_built_in(appliance, cabinet, slot, depth, levels)
   }
+}
+
+// `depth` and `levels` are the cabinet's.
+fn Layout.add_built_in(
+  edit self,
+  appliance: Appliance,
+  cabinet: Cabinet,
+  slot: Slot,
+  depth: Int,
+  levels: Span,
+) {
+  proved require slot.along.high - slot.along.low == cabinet.width
+  claim extends(self, old self)
+  claim if succeeds {
+    has_built_in(self, appliance, slot.frame, Casing {
+      cabinet,
+      spot: spot_in(slot, depth, levels),
+    })
+  }
+
+  spare = cabinet.width - appliance.width
+  if spare < 0 {
+    fail Mistake { item: appliance.name, problem: :wider_than_cabinet }
+  }
+
+  (block, facing) = (slot.frame.place(slot.along, span(0, depth), levels), slot.frame.facing)
+  along = span(slot.along.low + spare / 2, appliance.width)
+  first_mover = @movers.size
+  body = @add_appliance(appliance, slot, along, depth, levels)
+  spec placed = self
+  @solids += @movers[first_mover..].flat_map(
+    mover => exposed_edges(mover, body.block, block, facing)
+  )
+  prove extends(self, placed)
+  boards = panels(cabinet, block, facing, body.block)
+  spec casing = Casing { cabinet, spot: spot_in(slot, depth, levels) }
+  prove are_boards(boards, slot.frame, appliance_spot(appliance, casing.spot), casing)
+  @add_zones(appliance, body.block, facing, boards)
+  spec zoned = self
+  prove extends(zoned, placed)
+  prove has_zones(self, appliance, slot.frame, appliance_spot(appliance, casing.spot), casing)
+  if levels.covers(body.block.z) { @housed.push(Housed { appliance: body, panels: boards }) }
+  prove extends(self, zoned) and extends(self, placed)
 }
 
 // A built-in appliance's front may be wider than its body. Where it also stands out of the cabinet,
@@ -50,6 +96,11 @@ fn panels(cabinet: Cabinet, block: Block, facing: Facing, appliance: Block) -> L
     (every board in result { not appliance.overlaps(board.block) })
       == fits_opening(appliance, block, facing, cabinet.panel)
   }
+
+  claim has_skin(result, cabinet, block, facing.left)
+    and has_skin(result, cabinet, block, facing.right)
+  claim appliance.z.high >= block.z.high or has_skin(result, cabinet, block, :up)
+  claim appliance.z.low <= block.z.low or has_skin(result, cabinet, block, :down)
 
   (above, below) = (block.z.high - appliance.z.high, appliance.z.low - block.z.low)
   var sides: List<Direction> = [facing.left, facing.right]
@@ -91,6 +142,18 @@ fn Layout.add_appliance(
   depth: Int,
   usual: Span,
 ) -> Solid {
+  spec around = spot_in(slot, depth, usual)
+  proved require runs(
+    along,
+    appliance_spot(appliance, around).left,
+    appliance_spot(appliance, around).right,
+  )
+  claim extends(self, old self)
+  claim if succeeds {
+    has_appliance(self, appliance, slot.frame, around)
+      and is_solid(result, appliance.name, :body, slot.frame, appliance_spot(appliance, around), [])
+  }
+
   levels = heights(appliance.name, appliance.bottom else usual.low, appliance.top else usual.high)
   out = span(appliance.setback, appliance.depth else depth)
   block = slot.frame.place(along, out, levels)
@@ -112,7 +175,19 @@ fn Layout.add_zones(
   facing: Facing,
   housing: [Solid],
 ) {
-  for clearance in appliance.clearances {
+  claim extends(self, old self)
+  claim if succeeds {
+    every clearance in appliance.clearances {
+      has_zone_from(self, appliance.name, clearance, body, facing, housing)
+    }
+  }
+
+  for at, clearance in appliance.clearances {
+    invariant extends(self, old self)
+    invariant every done in appliance.clearances[..at] {
+      has_zone_from(self, appliance.name, done, body, facing, housing)
+    }
+
     bottom = clearance.bottom else body.z.low
     @zones.push(Zone {
       part: Part { item: appliance.name, detail: clearance.side.name },
@@ -125,6 +200,8 @@ fn Layout.add_zones(
 }
 
 fn direction_of(side: Side, facing: Facing) -> Direction {
+  claim leads_out(result, side, facing)
+
   match side {
     :left => facing.left
     :right => facing.right

@@ -79,3 +79,137 @@ proof fn front_stays(
   about extends(after, before), has_front(before, item, owner, frame, panel, front)
   claim has_front(after, item, owner, frame, panel, front)
 }
+
+proof fn face_stays(
+  after: Layout,
+  before: Layout,
+  item: Str,
+  owner: Owner,
+  frame: Frame,
+  whole: Spot,
+  fronts: [Front],
+) {
+  require extends(after, before), has_fronts(before, item, owner, frame, whole, fronts)
+
+  about extends(after, before), has_fronts(before, item, owner, frame, whole, fronts)
+  claim has_fronts(after, item, owner, frame, whole, fronts)
+}
+
+proof fn zone_stays(
+  after: Layout,
+  before: Layout,
+  name: Str,
+  clearance: Clearance,
+  frame: Frame,
+  body: Spot,
+  casing: Casing?,
+) {
+  require extends(after, before), has_zone(before, name, clearance, frame, body, casing)
+
+  about extends(after, before), has_zone(before, name, clearance, frame, body, casing)
+  claim has_zone(after, name, clearance, frame, body, casing)
+}
+
+proof fn appliance_stays(
+  after: Layout,
+  before: Layout,
+  appliance: Appliance,
+  frame: Frame,
+  around: Spot,
+) {
+  require extends(after, before), has_appliance(before, appliance, frame, around)
+
+  about extends(after, before), has_appliance(before, appliance, frame, around)
+  claim has_appliance(after, appliance, frame, around)
+}
+
+proof fn built_in_stays(
+  after: Layout,
+  before: Layout,
+  appliance: Appliance,
+  frame: Frame,
+  casing: Casing,
+) {
+  require extends(after, before), has_built_in(before, appliance, frame, casing)
+
+  about extends(after, before), has_built_in(before, appliance, frame, casing)
+  claim has_built_in(after, appliance, frame, casing)
+}
+
+proof fn cabinet_stays(after: Layout, before: Layout, cabinet: Cabinet, frame: Frame, spot: Spot) {
+  require extends(after, before), has_cabinet(before, cabinet, frame, spot)
+
+  about extends(after, before), has_cabinet(before, cabinet, frame, spot)
+  claim has_cabinet(after, cabinet, frame, spot)
+}
+
+proof fn unit_stays(after: Layout, before: Layout, item: Item, row: Row, frame: Frame, slot: Spot) {
+  require extends(after, before), has_unit(before, item, row, frame, slot)
+
+  about extends(after, before), has_unit(before, item, row, frame, slot)
+  claim has_unit(after, item, row, frame, slot)
+}
+
+proof fn item_stays(after: Layout, before: Layout, item: Item, row: Row, frame: Frame, left: Int) {
+  require extends(after, before), has_item(before, item, row, frame, left)
+
+  about extends(after, before), has_item(before, item, row, frame, left)
+  claim has_item(after, item, row, frame, left)
+}
+
+proof fn row_stays(after: Layout, before: Layout, row: Row, frame: Frame) {
+  require extends(after, before), has_row(before, row, frame)
+
+  about extends(after, before), has_row(before, row, frame)
+  claim has_row(after, row, frame)
+}
+
+proof fn building_stays(after: Layout, before: Layout, spot: Spot) {
+  require extends(after, before), has_building(before, spot)
+
+  about extends(after, before), has_building(before, spot)
+  claim has_building(after, spot)
+}
+
+spec fn spot_in(slot: Slot, depth: Int, levels: Span) -> Spot {
+  Spot {
+    left: slot.along.low,
+    right: slot.along.high,
+    back: 0,
+    front: depth,
+    bottom: levels.low,
+    top: levels.high,
+  }
+}
+
+spec fn has_skin(boards: [Solid], cabinet: Cabinet, block: Block, side: Direction) -> Bool {
+  any board in boards {
+    board.part.item == cabinet.name
+      and board.kind == :body
+      and board.let_in.is_empty()
+      and board.block == block.skin(side, cabinet.panel)
+  }
+}
+
+spec fn has_zone_from(
+  layout: Layout,
+  name: Str,
+  clearance: Clearance,
+  body: Block,
+  facing: Facing,
+  housing: [Solid],
+) -> Bool {
+  any zone in layout.zones {
+    zone.part.item == name
+      and zone.distance == clearance.distance
+      and zone.from.x == body.x
+      and zone.from.y == body.y
+      and runs(
+        zone.from.z,
+        given_or(clearance.bottom, body.z.low),
+        given_or(clearance.top, body.z.high),
+      )
+      and leads_out(zone.toward, clearance.side, facing)
+      and zone.housing == housing
+  }
+}

@@ -1,0 +1,156 @@
+// Where the entered numbers put cabinets, appliances and their clearances.
+part of layout
+
+spec fn given_or(given: Distance?, usual: Int) -> Int {
+  if given is some(it) { it } else { usual }
+}
+
+spec fn cabinet_spot(cabinet: Cabinet, slot: Spot) -> Spot {
+  Spot {
+    ..slot,
+    front: given_or(cabinet.depth, slot.front),
+    bottom: given_or(cabinet.bottom, slot.bottom),
+    top: given_or(cabinet.top, slot.top),
+  }
+}
+
+// `around` is its place in the row, or the cabinet that it's built into.
+spec fn appliance_spot(appliance: Appliance, around: Spot) -> Spot {
+  left = around.left + (around.right - around.left - appliance.width) / 2
+  Spot {
+    left,
+    right: left + appliance.width,
+    back: appliance.setback,
+    front: appliance.setback + given_or(appliance.depth, around.front),
+    bottom: given_or(appliance.bottom, around.bottom),
+    top: given_or(appliance.top, around.top),
+  }
+}
+
+spec fn has_cabinet(layout: Layout, cabinet: Cabinet, frame: Frame, spot: Spot) -> Bool {
+  has_solid(layout, cabinet.name, :body, frame, spot, cabinet.built_in)
+    and has_fronts(layout, cabinet.name, :cabinet, frame, spot, cabinet.fronts)
+    and has_workplace(layout, cabinet.name, cabinet.work_area, frame, spot)
+    and every appliance in cabinet.built_in {
+      has_built_in(layout, appliance, frame, Casing { cabinet, spot })
+    }
+}
+
+spec data Casing { cabinet: Cabinet, spot: Spot }
+
+spec fn has_built_in(layout: Layout, appliance: Appliance, frame: Frame, casing: Casing) -> Bool {
+  body = appliance_spot(appliance, casing.spot)
+  has_appliance(layout, appliance, frame, casing.spot)
+    and has_zones(layout, appliance, frame, body, casing)
+    and (body.bottom < casing.spot.bottom
+      or body.top > casing.spot.top
+      or is_housed(layout, appliance.name, frame, body, casing))
+}
+
+spec fn is_housed(layout: Layout, name: Str, frame: Frame, body: Spot, casing: Casing) -> Bool {
+  any housed in layout.housed {
+    is_solid(housed.appliance, name, :body, frame, body, [])
+      and are_boards(housed.panels, frame, body, casing)
+  }
+}
+
+// Its fronts are as wide as what's around it.
+spec fn has_appliance(layout: Layout, appliance: Appliance, frame: Frame, around: Spot) -> Bool {
+  body = appliance_spot(appliance, around)
+  has_solid(layout, appliance.name, :body, frame, body, [])
+    and has_fronts(
+      layout,
+      appliance.name,
+      :appliance,
+      frame,
+      Spot { ..body, left: around.left, right: around.right },
+      appliance.fronts,
+    )
+    and has_workplace(layout, appliance.name, appliance.work_area, frame, body)
+}
+
+spec fn has_workplace(
+  layout: Layout,
+  name: Str,
+  area: WorkArea?,
+  frame: Frame,
+  spot: Spot,
+) -> Bool {
+  area is none or any place in layout.workplaces {
+    place.name == name
+      and place.area == area
+      and place.facing == frame.facing
+      and is_at(place.block, frame, spot)
+  }
+}
+
+// Both sides, and the top and the bottom wherever the appliance stops short of them.
+spec fn are_boards(boards: [Solid], frame: Frame, body: Spot, casing: Casing) -> Bool {
+  (outer, name, panel) = (casing.spot, casing.cabinet.name, casing.cabinet.panel)
+  has_board(boards, name, frame, Spot { ..outer, right: outer.left + panel })
+    and has_board(boards, name, frame, Spot { ..outer, left: outer.right - panel })
+    and (body.top >= outer.top
+      or has_board(boards, name, frame, Spot { ..outer, bottom: outer.top - panel }))
+    and (body.bottom <= outer.bottom
+      or has_board(boards, name, frame, Spot { ..outer, top: outer.bottom + panel }))
+}
+
+spec fn has_board(boards: [Solid], name: Str, frame: Frame, spot: Spot) -> Bool {
+  any board in boards { is_solid(board, name, :body, frame, spot, []) }
+}
+
+spec fn has_zones(
+  layout: Layout,
+  appliance: Appliance,
+  frame: Frame,
+  body: Spot,
+  casing: Casing?,
+) -> Bool {
+  every clearance in appliance.clearances {
+    has_zone(layout, appliance.name, clearance, frame, body, casing)
+  }
+}
+
+spec fn has_zone(
+  layout: Layout,
+  name: Str,
+  clearance: Clearance,
+  frame: Frame,
+  body: Spot,
+  casing: Casing?,
+) -> Bool {
+  any zone in layout.zones {
+    is_zone(zone, name, clearance, frame, body) and match casing {
+      some(cabinet) => are_boards(zone.housing, frame, body, cabinet)
+      none => true
+    }
+  }
+}
+
+spec fn is_zone(zone: Zone, name: Str, clearance: Clearance, frame: Frame, body: Spot) -> Bool {
+  (bottom, top) = (given_or(clearance.bottom, body.bottom), given_or(clearance.top, body.top))
+  zone.part.item == name
+    and zone.distance == clearance.distance
+    and is_at(zone.from, frame, Spot { ..body, bottom, top })
+    and leads_out(zone.toward, clearance.side, frame.facing)
+}
+
+// Whether going that way leads out of that side of something with this facing.
+spec fn leads_out(toward: Direction, side: Side, facing: Facing) -> Bool {
+  quarter_turns = match facing {
+    :south => 0
+    :west => 1
+    :north => 2
+    :east => 3
+  }
+
+  clockwise: [Direction] = [:south, :west, :north, :east]
+  toward == match side {
+    :front => clockwise[quarter_turns]
+    :left => clockwise[(quarter_turns + 1) % 4]
+    :back => clockwise[(quarter_turns + 2) % 4]
+    :right => clockwise[(quarter_turns + 3) % 4]
+    :above => :up
+    :below => :down
+  }
+}
