@@ -2,7 +2,7 @@
 import ./findings { Finding, Measure, Rule, are_all_guidelines, reports }
 import ./layout { Housed, Layout, Mover, Solid }
 import ./plan { OpenTogether }
-import ./space { at_separate_heights }
+import ./space { at_separate_heights, is_within_clearance }
 import ./sweep { Sweep, is_level }
 
 pub spec fn everything_fits(layout: Layout) -> Bool {
@@ -99,6 +99,25 @@ spec fn gets_past(mover: Mover, solid: Solid) -> Bool {
   }
 }
 
+// Whether no part of another item is straight ahead of any drawer, within its travel.
+pub spec fn drawers_are_clear(layout: Layout) -> Bool {
+  every mover in layout.movers {
+    every solid in layout.solids {
+      solid.part.item == mover.handle.item
+        or (solid.kind == :body and not solid.let_in.is_empty())
+        or is_out_of_reach(solid, mover)
+    }
+  }
+}
+
+spec fn is_out_of_reach(solid: Solid, mover: Mover) -> Bool {
+  every sweep in mover.sweeps {
+    if sweep.motion is :slide(toward) and sweep.extent == mover.opening.needs {
+      not is_within_clearance(solid.block, sweep.part, toward, sweep.extent)
+    }
+  }
+}
+
 fn is_no_obstacle(solid: Solid, mover: Mover) -> Bool {
   solid.part == mover.handle or (solid.kind == :body and solid.makes_way_for(mover.part.item))
 }
@@ -141,6 +160,7 @@ spec fn reports_knocks_of(findings: [Finding], mover: Mover, solids: [Solid]) ->
 // Opens each door and drawer in turn, with everything else shut.
 pub fn check_opening(layout: Layout) -> List<Finding> {
   claim are_all_guidelines(result) == everything_opens(layout)
+  claim if are_all_guidelines(result) { drawers_are_clear(layout) }
   claim reports_every_knock(result, layout)
   claim every finding in result {
     finding.rule is :blocked | :knock and is_contact(finding, layout)

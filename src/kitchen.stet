@@ -1,19 +1,23 @@
 // The library's way in: judges a plan.
-part proofs/kitchen
+part proofs/kitchen, rules/kitchen
 
 import ./clearances { check_clearances, has_every_clearance, is_lacking }
 import ./collisions {
-  check_clashes, check_housings, check_opening, check_overlaps, every_appliance_fits,
-  everything_fits, everything_opens, is_clash, is_contact, is_overlap, reports_every_clash,
-  reports_every_knock,
+  check_clashes, check_housings, check_opening, check_overlaps, drawers_are_clear,
+  every_appliance_fits, everything_fits, everything_opens, is_clash, is_contact, is_overlap,
+  reports_every_clash, reports_every_knock,
 }
 import ./countertops { check_countertops, is_short_countertop, reports_every_countertop }
 import ./findings {
   Finding, Part, Rule, Verdict, are_all_guidelines, reports, verdict_of, worst_of,
 }
-import ./layout { Layout, lay_out }
+import ./layout {
+  Casing, Kind, Layout, Owner, Spot, given_or, has_leaf, has_solid, has_zone, is_at, lay_out,
+  leads_out,
+}
 import ./lengths { adds_up, check_lengths }
-import ./plan { Plan, Waiver }
+import ./plan { Clearance, Front, Plan, Waiver }
+import ./space { Block, Direction, Frame, is_within_clearance }
 import ./waivers { Excused, excuses, is_waived }
 import ./walking { check_walking, is_narrow_aisle, reports_every_aisle, reports_every_doorway }
 
@@ -113,6 +117,7 @@ spec fn can_be_built(plan: Plan, layout: Layout) -> Bool {
     and everything_fits(layout)
     and every_appliance_fits(layout)
     and everything_opens(layout)
+    and drawers_are_clear(layout)
     and has_every_clearance(layout)
 }
 

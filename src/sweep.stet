@@ -1,5 +1,7 @@
 // The space that a moving part passes through as its door or drawer opens.
-import ./space { Block, Direction, at_separate_heights, has_volume, meets_after }
+import ./space {
+  Block, Direction, at_separate_heights, has_volume, is_within_clearance, meets_after,
+}
 import ./swing { Hinge, Wedge }
 
 pub type Motion = slide(Direction) | swing(Hinge)
@@ -42,6 +44,11 @@ pub fn Sweep.first_contact(self, obstacle: Block) -> Int? {
 
   claim if @motion is :slide(toward) and result is some(free) and has_volume(@part) {
     free < @extent and meets_after(@part, toward, free + 1, obstacle)
+  }
+
+  claim if @motion is :slide(toward) {
+    (result is some(free) and free < @extent)
+      == is_within_clearance(obstacle, @part, toward, @extent)
   }
 
   claim if is_level(@motion) and at_separate_heights(@part, obstacle) { result is none }

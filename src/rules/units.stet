@@ -1,7 +1,7 @@
 // Where the entered numbers put cabinets, appliances and their clearances.
 part of layout
 
-spec fn given_or(given: Distance?, usual: Int) -> Int {
+pub spec fn given_or(given: Distance?, usual: Int) -> Int {
   if given is some(it) { it } else { usual }
 }
 
@@ -36,7 +36,7 @@ spec fn has_cabinet(layout: Layout, cabinet: Cabinet, frame: Frame, spot: Spot) 
     }
 }
 
-spec data Casing { cabinet: Cabinet, spot: Spot }
+pub spec data Casing { cabinet: Cabinet, spot: Spot }
 
 spec fn has_built_in(layout: Layout, appliance: Appliance, frame: Frame, casing: Casing) -> Bool {
   body = appliance_spot(appliance, casing.spot)
@@ -111,7 +111,7 @@ spec fn has_zones(
   }
 }
 
-spec fn has_zone(
+pub spec fn has_zone(
   layout: Layout,
   name: Str,
   clearance: Clearance,
@@ -136,7 +136,7 @@ spec fn is_zone(zone: Zone, name: Str, clearance: Clearance, frame: Frame, body:
 }
 
 // Whether going that way leads out of that side of something with this facing.
-spec fn leads_out(toward: Direction, side: Side, facing: Facing) -> Bool {
+pub spec fn leads_out(toward: Direction, side: Side, facing: Facing) -> Bool {
   quarter_turns = match facing {
     :south => 0
     :west => 1

@@ -1,0 +1,59 @@
+// The two harms that cost the carpenter most, from the entered numbers to the verdict. `lay_out`
+// claims `has_leaf`, `has_zone` and `has_solid` of each front, clearance and part that's entered.
+part of kitchen
+
+// A part of an item that houses no appliance, and the block that its numbers give.
+spec data Entered { item: Text, kind: Kind, frame: Frame, spot: Spot, block: Block }
+
+spec fn is_in(layout: Layout, part: Entered) -> Bool {
+  has_solid(layout, part.item, part.kind, part.frame, part.spot, [])
+    and is_at(part.block, part.frame, part.spot)
+}
+
+// No drawer of a plan that's passed has a part of another item, such as a handle, within its
+// travel.
+pub proof fn passed_drawers_open(
+  plan: Plan,
+  face: Entered,
+  owner: Owner,
+  front: Front,
+  other: Entered,
+) {
+  require other.item != face.item, is_at(face.block, face.frame, face.spot)
+  claim if lay_out(plan) returns layout
+      and judge(plan) returns judgment
+      and judgment.verdict != :unbuildable
+      and front.opens is :drawer(drawer)
+      and has_leaf(layout, face.item, owner, face.frame, face.spot, front, none)
+      and is_in(layout, other) {
+    not is_within_clearance(other.block, face.block, face.frame.facing.front, drawer.travel)
+  }
+}
+
+// Nor is such a part in an appliance's clearance, unless it's a countertop that may be cut out.
+// `from` is the appliance's body, at the clearance's heights.
+pub proof fn passed_clearances_are_kept(
+  plan: Plan,
+  body: Entered,
+  casing: Casing?,
+  clearance: Clearance,
+  from: Block,
+  toward: Direction,
+  other: Entered,
+) {
+  require other.item != body.item, other.kind != :countertop
+  require leads_out(toward, clearance.side, body.frame.facing)
+  require is_at(from, body.frame, Spot {
+    ..body.spot,
+    bottom: given_or(clearance.bottom, body.spot.bottom),
+    top: given_or(clearance.top, body.spot.top),
+  })
+
+  claim if lay_out(plan) returns layout
+      and judge(plan) returns judgment
+      and judgment.verdict != :unbuildable
+      and has_zone(layout, body.item, clearance, body.frame, body.spot, casing)
+      and is_in(layout, other) {
+    not is_within_clearance(other.block, from, toward, clearance.distance)
+  }
+}
