@@ -44,6 +44,8 @@ test "a cure for a fault may break a guideline, and says so" {
   expect suggestion.verdict == :awkward
   expect suggestion.cures.map(each => each.rule) == [:blocked]
   expect suggestion.causes.map(each => each.rule) == [:clash]
+  expect full_report(strict)
+    .ends_with("    causes clash: pots (door) and pans (door) can't both be open\n")
 }
 
 test "nothing is suggested for what the customer has waived" {

@@ -123,3 +123,17 @@ test "a wide arch may be partly covered if a whole passage is left" {
 
     """
 }
+
+// NOTES.md has an open question about this.
+test "only the nearest thing across an aisle has to be waived" {
+  pans = with_aisle(room_with([base_row(:north, [cabinet("pans", 600, [drawer(100, 870)])])]), 1000)
+  post = Fixture { name: "post", x: 250, y: 1400, width: 100, depth: 100 }
+  pier = Fixture { name: "pier", x: 0, y: 1500, width: 600, depth: 300 }
+  for (item, found) in [
+    ("post", List<Text>()),
+    ("pier", ["aisle: pans faces post across 780 mm, but should have 1000 mm"]),
+  ] {
+    waiver = Waiver { rule: :aisle, item, customer: "Al" }
+    expect troubles(Plan { ..pans, fixtures: [post, pier], waivers: [waiver] }) == found
+  }
+}
