@@ -62,8 +62,6 @@ pub fn suggest(plan: Plan, judgment: Judgment) -> List<Suggestion> {
 
     if fill_out(plan, judgment, row_at) is some(ending) { suggestions.push(ending) }
     for at, item in row.items {
-      invariant every each in suggestions { really_helps(each, plan, judgment) }
-
       if not item.names().any(name => is_in_trouble(name, judgment)) { continue }
       suggestions += suggest_at(plan, judgment, row_at, at)
     }
@@ -80,8 +78,6 @@ fn suggest_at(plan: Plan, judgment: Judgment, row: Size, item: Size) -> List<Sug
 
   var suggestions = List<Suggestion>()
   for reversal in reversals(plan.rows[row].items[item]) {
-    invariant every each in suggestions { really_helps(each, plan, judgment) }
-
     if try_change(plan, judgment, :reverse_hinge(reversal)) is some(hinge) {
       suggestions.push(hinge)
     }
@@ -126,8 +122,6 @@ fn best_strip(plan: Plan, judgment: Judgment, row: Size, item: Size, side: Hand)
       strip => items[strip.donor] is :cabinet(_) and keeps_its_fronts(plan, strip)
     )
     for choice in [spare, cabinet] {
-      invariant every each in helpful { really_helps(each, plan, judgment) }
-
       if choice is some(strip)
           and try_change(plan, judgment, :insert_filler(strip)) is some(suggestion) {
         helpful.push(suggestion)

@@ -120,9 +120,6 @@ fn free_beside(
   edge = block.span_toward(toward).high
   top_spans = tops.map(top => top.span_toward(toward))
   taken_spans = taken.map(each => each.span_toward(toward))
-  prove every at: Int {
-    is_clear_at(at, toward, tops, taken) == (is_in(at, top_spans) and not is_in(at, taken_spans))
-  }
 
   longest_run(edge, within, top_spans, taken_spans)
 }
@@ -140,7 +137,6 @@ fn longest_run(edge: Int, within: Distance, tops: [Span], taken: [Span]) -> Int 
     invariant longest >= 0
       and edge <= best <= edge + within
       and is_clear(best, longest, tops, taken)
-    invariant not is_clear(edge, longest + 1, tops, taken)
     invariant every each in starts[..at] {
       not (edge < each <= edge + within) or not is_clear(each, longest + 1, tops, taken)
     }
@@ -152,8 +148,6 @@ fn longest_run(edge: Int, within: Distance, tops: [Span], taken: [Span]) -> Int 
     }
   }
 
-  prove every span in tops { starts.has(span.low) }
-  prove every span in taken { starts.has(span.high) }
   prove every start in edge..=edge + within { not is_clear(start, longest + 1, tops, taken) } by {
     runs_begin_at_an_edge(edge, start, longest + 1, tops, taken)
   }

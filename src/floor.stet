@@ -28,11 +28,7 @@ pub fn Floor.new(width: Int, depth: Int, side: Int, obstacles: [Block], start: P
   y_cuts = cuts(taken.map(places => places.y), depth - side + 1)
   cells = List.filled((x_cuts.size - 1) * (y_cuts.size - 1), Cell.free)
   var floor = Floor { x_cuts, y_cuts, cells }
-  for at, places in taken {
-    invariant every done in taken[..at] { floor.blocks(done) }
-
-    floor.block(places)
-  }
+  for places in taken { floor.block(places) }
 
   floor.flood(floor.cells_with(start))
   floor
@@ -43,7 +39,6 @@ fn Floor.block(edit self, places: Places) {
 
   cells = @cells_with(places)
   for at, cell in cells {
-    invariant @still_blocks(old self)
     invariant every done in cells[..at] { @is_blocked(done) }
 
     @cells[cell] = :blocked
@@ -162,8 +157,6 @@ fn Floor.cells_with(self, places: Places) -> List<Int> {
     invariant every cell in cells { @is_cell_with(cell, places) }
 
     for column in columns.low..columns.high {
-      invariant every cell in cells { @is_cell_with(cell, places) }
-
       prove @cell_has(row, column, places) and @is_cell_with(@index(row, column), places)
       cells.push(row * @columns() + column)
     }

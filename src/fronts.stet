@@ -28,9 +28,6 @@ fn Layout.add_fronts(edit self, item: Str, fronts: [Front], whole: Face) {
   faces = fronts.map(front => face_of(item, front, whole))
   for at, front in fronts {
     invariant extends(self, old self)
-    invariant every done in fronts[..at] {
-      has_front(self, item, whole.owner, whole.frame, panel_spot(done, spot_of(whole)), done)
-    }
 
     face = faces[at]
     if faces[..at].any(earlier => earlier.panel().overlaps(face.panel())) {

@@ -79,7 +79,6 @@ pub fn lay_out(plan: Plan) -> Layout {
   var layout = Layout { solids: shell(plan.room) }
   check_names(layout.solids.map(solid => solid.part.item) + plan.names())
   for at, fixture in plan.fixtures {
-    invariant has_room(layout, plan.room)
     invariant every done in plan.fixtures[..at] { has_fixture(layout, done, plan.room) }
 
     layout.add_fixture(fixture, plan.room)
@@ -88,7 +87,6 @@ pub fn lay_out(plan: Plan) -> Layout {
   for at, row in plan.rows {
     invariant has_room(layout, plan.room)
     invariant every fixture in plan.fixtures { has_fixture(layout, fixture, plan.room) }
-    invariant every done in plan.rows[..at] { has_row(layout, done, left_end(done, plan.room)) }
 
     layout.add_row(at, row, frame_of(row, plan.room))
   }
@@ -202,7 +200,6 @@ fn Layout.add_row(edit self, row_at: Size, row: Row, frame: Frame) {
   claim if succeeds { has_row(self, row, frame) }
 
   for at, along in slots(row.items) {
-    invariant extends(self, old self)
     invariant every done in 0..at {
       has_item(self, row.items[done], row, frame, width_before(row.items, done))
     }

@@ -58,20 +58,14 @@ fn Layout.add_built_in(
   along = span(slot.along.low + spare / 2, appliance.width)
   first_mover = @movers.size
   body = @add_appliance(appliance, slot, along, depth, levels)
-  spec placed = self
   @solids += @movers[first_mover..].flat_map(
     mover => exposed_edges(mover, body.block, block, facing)
   )
-  prove extends(self, placed)
   boards = panels(cabinet, block, facing, body.block)
   spec casing = Casing { cabinet, spot: spot_in(slot, depth, levels) }
   prove are_boards(boards, slot.frame, appliance_spot(appliance, casing.spot), casing)
   @add_zones(appliance, body.block, facing, boards)
-  spec zoned = self
-  prove extends(zoned, placed)
-  prove has_zones(self, appliance, slot.frame, appliance_spot(appliance, casing.spot), casing)
   if levels.covers(body.block.z) { @housed.push(Housed { appliance: body, panels: boards }) }
-  prove extends(self, zoned) and extends(self, placed)
 }
 
 // A built-in appliance's front may be wider than its body. Where it also stands out of the cabinet,
@@ -182,12 +176,7 @@ fn Layout.add_zones(
     }
   }
 
-  for at, clearance in appliance.clearances {
-    invariant extends(self, old self)
-    invariant every done in appliance.clearances[..at] {
-      has_zone_from(self, appliance.name, done, body, facing, housing)
-    }
-
+  for clearance in appliance.clearances {
     bottom = clearance.bottom else body.z.low
     @zones.push(Zone {
       part: Part { item: appliance.name, detail: clearance.side.name },

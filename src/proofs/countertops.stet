@@ -82,11 +82,5 @@ proof fn runs_begin_at_an_edge(edge: Int, start: Int, length: Int, tops: [Span],
   decreases start - edge
   claim not is_clear(start, length, tops, taken)
 
-  if start > edge {
-    runs_begin_at_an_edge(edge, start - 1, length, tops, taken)
-    prove if is_clear(start, length, tops, taken) { is_in(start, tops) and not is_in(start, taken) }
-    prove if is_clear(start, length, tops, taken) {
-      is_in(start - 1, tops) and not is_in(start - 1, taken)
-    }
-  }
+  if start > edge { runs_begin_at_an_edge(edge, start - 1, length, tops, taken) }
 }

@@ -72,12 +72,9 @@ pub proof fn open_places_are_clear(floor: Floor, places: Places, obstacles: [Blo
   } by {
     spec x = max(floor.x_cuts[column], places.x.low)
     spec y = max(floor.y_cuts[row], places.y.low)
-    prove x < floor.x_cuts[column + 1] and y < floor.y_cuts[row + 1]
     prove every taken: Places {
       not is_among(x, y, taken) or floor.cell_has(row, column, taken)
     }
-
-    prove is_among(x, y, places) and is_clear_place(x, y, obstacles, side)
   }
 }
 

@@ -17,8 +17,6 @@ proof fn reports_are_kept(before: [Finding], after: [Finding]) {
 proof fn knocks_are_kept(before: [Finding], after: [Finding], layout: Layout) {
   require keeps(before, after), reports_every_knock(before, layout)
   claim reports_every_knock(after, layout)
-
-  reports_are_kept(before, after)
 }
 
 proof fn guidelines_are_kept(before: [Finding], after: [Finding], plan: Plan, layout: Layout) {
