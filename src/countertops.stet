@@ -33,18 +33,8 @@ fn check_landing(layout: Layout, place: Workplace, landing: Landing) -> List<Fin
   (tops, taken) = surfaces(layout, place)
   left = free_beside(place.block, place.facing.left, tops, taken, landing.within)
   right = free_beside(place.block, place.facing.right, tops, taken, landing.within)
-  proof measures(
-    layout, place, tops, taken, place.facing.left, landing.within, left, landing.one_side,
-  )
-  proof measures(
-    layout, place, tops, taken, place.facing.right, landing.within, right, landing.one_side,
-  )
-  proof measures(
-    layout, place, tops, taken, place.facing.left, landing.within, left, landing.other_side,
-  )
-  proof measures(
-    layout, place, tops, taken, place.facing.right, landing.within, right, landing.other_side,
-  )
+  proof measures(layout, place, tops, taken, place.facing.left, landing, left)
+  proof measures(layout, place, tops, taken, place.facing.right, landing, right)
   check_side(place, "longer side", landing.one_side, max(left, right))
     + check_side(place, "shorter side", landing.other_side, min(left, right))
 }
@@ -67,6 +57,8 @@ fn surfaces(layout: Layout, place: Workplace) -> (List<Block>, List<Block>) {
     other => other.area.takes_countertop and crosses_line(other.block, place)
   )
   taken = standing.map(solid => solid.block) + sunk.map(other => other.block)
+
+  // Each list has all that the rule means, and nothing else.
   prove every solid in layout.solids { not is_top(solid, place) or tops.has(solid.block) }
   prove every block in tops {
     any solid in layout.solids { is_top(solid, place) and solid.block == block }
@@ -120,7 +112,6 @@ fn free_beside(
   edge = block.span_toward(toward).high
   top_spans = tops.map(top => top.span_toward(toward))
   taken_spans = taken.map(each => each.span_toward(toward))
-
   longest_run(edge, within, top_spans, taken_spans)
 }
 

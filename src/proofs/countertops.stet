@@ -7,13 +7,22 @@ proof fn measures(
   tops: [Block],
   taken: [Block],
   toward: Direction,
-  within: Int,
+  landing: Landing,
   longest: Int,
-  length: Int,
 ) {
   require are_surfaces(tops, taken, layout, place)
-  require is_longest_run(longest, place.block.span_toward(toward).high, within, toward, tops, taken)
-  claim has_free(layout, place, toward, within, length) == (length <= longest)
+  require is_longest_run(
+    longest,
+    place.block.span_toward(toward).high,
+    landing.within,
+    toward,
+    tops,
+    taken,
+  )
+  claim has_free(layout, place, toward, landing.within, landing.one_side)
+    == (landing.one_side <= longest)
+  claim has_free(layout, place, toward, landing.within, landing.other_side)
+    == (landing.other_side <= longest)
 }
 
 spec fn is_clear_at(at: Int, toward: Direction, tops: [Block], taken: [Block]) -> Bool {
