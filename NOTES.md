@@ -4,6 +4,9 @@
 - **Should an appliance that sticks out of its cabinet have to fit between the sides?** The owner
   asked for it to be judged as a hob is, so here it doesn't, even if it's an oven that sticks out by
   a millimeter. For its clearances, it also keeps the board at an end that it's level with.
+- **Should a waived aisle be measured again, to the next thing across it?** Here only the nearest
+  thing is reported. So a waiver that names just a post also passes the island behind that post,
+  though the island is too near as well.
 
 ## Rules that must always hold
 1. A plan is never passed unless its cabinets, fillers and gaps add up to each wall's length, to the
@@ -61,8 +64,8 @@
   doorway's width or covering all of it. The walk starts from such a place, and has to reach one at
   each other doorway.
 - Countertop is measured in a straight line through the middle of a work area. It runs into a corner
-  but not around it, and ends at a sink, a hob or anything that stands on it. A plan is refused if
-  one of its work areas has no countertop guideline.
+  but not around it, and ends at a sink, a hob or anything that stands on it and comes out past that
+  line. A plan is refused if one of its work areas has no countertop guideline.
 - A waiver covers findings in which its item is either party. One that excuses nothing is listed.
 - Suggestions are made only for items that an unwaived finding names, one change at a time. A change
   may break a guideline only to cure something unbuildable, and then the report says so.

@@ -81,29 +81,48 @@ pub fn mend(take plan: Plan) -> Plan {
 ```
 
 ## What's proved, and what's tested
-Proved, for every plan that gets a verdict:
-- A plan is unbuildable unless each row adds up exactly to its wall.
-- No waiver excuses a finding that makes a plan unbuildable, such as a missing clearance. A waiver
-  excuses only the rule that it names, in findings about the item that it names. A plan is sound
-  just when every finding is excused.
+The proofs are about every plan that gets a verdict. That a valid plan gets one is only tested.
 
-Proved of the parts once they've been placed in the room. Placing them from the entered numbers,
-and which parts may touch (such as an oven and its own housing), are only tested:
-- A plan whose rows add up is unbuildable just when two things overlap, a housed appliance runs into
-  one of its cabinet's panels, something is inside a required clearance, or a door or drawer is found
-  to stop short.
+**Placing.** It's proved that each wall, fixture, cabinet, appliance, filler, countertop, doorway,
+work area, door, drawer, hinge, handle and clearance is placed where the entered numbers say, and so
+are the panels that a built-in appliance stands between. These are only tested:
+- That nothing else is placed.
+- Which parts may touch, such as an oven and its housing, or a hob and the countertops it's let into.
+- The edges of a built-in appliance's front, and a board at an end that the appliance is level with.
+- Which units need room in front of them, and how wide and deep each is taken to be for that.
+
+**Proved of the placed parts:**
+- A plan is unbuildable just when a row doesn't add up exactly to its wall, two things overlap, an
+  appliance within its cabinet's heights runs into a panel, something is inside a required clearance,
+  or a door or drawer is found to stop short. No waiver changes that.
 - An appliance that's inside its cabinet runs into a panel just when it doesn't fit the opening.
-  Picking out the housed appliances, which are those within their cabinets' heights, is only tested.
 - A drawer's first contact is found exactly, to the millimeter.
-- Fixed things, drawers and side-hung doors never collide with something at a separate height.
-- A stretch of countertop is counted up to its first millimeter that isn't free. Finding the
-  countertops, and what stands on them, is only tested.
+- An aisle is listed just when something other than a handle is in it, and a countertop just when
+  too little of it is free.
+- A doorway is listed unless a square as wide as the passage can stand in it, clear of everything
+  below the headroom but handles. Whether the square can walk there, or to a unit, is only tested.
+- A knock or a clash is listed just when the paths are found to meet. The arc of a swinging door, and
+  whether two paths cross, are only tested.
+- Every overlap, blocked front, knock and clash that's listed is between two things that share some
+  height, unless it's about a door that drops or lifts. The heights that those pass are only tested.
+- A plan is sound just when everything that's listed is waived. A waiver excuses only the guideline
+  that it names, in findings about the item that it names.
 
-Checked on every call: each suggestion is tried on a copy of the plan, and is offered only if it
-cures a finding, and adds or worsens nothing that makes a plan unbuildable. Each filler is checked on
-its own, so a trouble that has only passed to one isn't called cured. Telling the fillers apart is
-only tested (against plans in which each is a named cabinet).
+**Suggestions** are checked on every call, by judging a copy of the plan with the change made. It's
+proved that `suggest` returns none that fails this check:
+- It has the copy's verdict, and cures at least one open finding. All that it calls cured is gone.
+- Nothing that makes a plan unbuildable is new or worse, and it names each guideline that is.
+- It gets no filler into such a fault, and no trouble that it calls cured has passed to a filler.
+  Finding each filler's troubles is only tested.
 
-Only tested: the arc of a swinging door, including the heights that a drop-down or lift-up door
-passes through, and clashes between open fronts (both against a point-by-point model); passages
-and doorways (against a walk by millimeters); aisles; reading a plan; and the report's wording.
+It's also proved that a reversed hinge, or a filler beside an item, leaves each row adding up to what
+it did. The rest of what a change does to a plan, and that a helpful one is offered, are only tested.
+
+**Tests.** Thousands of drawn kitchens, with every kind of part, are compared with a model that works
+from the entered numbers: where each part stands, each overlap, clearance and contact, each aisle,
+passage and countertop, and the distances that are reported. They're also turned to each wall, waived
+and changed by hand. Clashes are compared with a point-by-point model of two parts. Reading a plan and
+the report's wording are only tested, on examples.
+
+The rules that the claims state are in src/rules/ or beside their checks, and the steps between them
+are in src/proofs/.
