@@ -1,14 +1,14 @@
 // Where the library puts each part, against the model.
-import arrays
 import /src/layout { lay_out }
 import /src/space { Block }
 import ./dollhouses { dollhouse }
 import ./model { Box, Model, differences, far }
 
 fn box_of(block: Block) -> Box {
+  (x, y, z) = (block.x, block.y, block.z)
   Box {
-    low: arrays.map([block.x, block.y, block.z], span => max(span.low, -far)),
-    high: arrays.map([block.x, block.y, block.z], span => min(span.high, far)),
+    low: [max(x.low, -far), max(y.low, -far), max(z.low, -far)],
+    high: [min(x.high, far), min(y.high, far), min(z.high, far)],
   }
 }
 
