@@ -257,3 +257,56 @@ test "a built-in appliance's door knocks the edge of its other front" {
   expect troubles(room_with([base_row(:north, [gap(1000), housing([oven])])])).first()
     == "knock: oven (door 2) hits oven (drawer 1) after 90°, but can swing 180°"
 }
+
+// An oven whose door is `face` out from the wall, in a housing with fronts of its own.
+fn housed_behind(fronts: [plan.Front], face: plan.Length, door_of_oven: plan.Front) -> Plan {
+  oven = Appliance {
+    name: "oven",
+    width: 560,
+    bottom: 250,
+    top: 845,
+    depth: face,
+    fronts: [door_of_oven],
+  }
+
+  housed = Cabinet { name: "housing", width: 600, fronts: copy fronts, built_in: [oven] }
+  room_with([base_row(:north, [gap(1000), :cabinet(housed)])])
+}
+
+// It's no wider than the oven's body, so it fits between the housing's sides.
+fn narrow(front: plan.Front) -> plan.Front { plan.Front { ..front, left: 20, width: 560 } }
+
+test "a built-in oven's door hits the front of its housing's drawer" {
+  (face, drop) = (each(599, 600), narrow(door(:bottom)))
+  expect troubles(housed_behind([drawer(100, 250)], face, drop)) == []
+  expect troubles(housed_behind([drawer(100, 300)], face, drop))
+    == ["blocked: oven (door) hits housing (drawer) after 0°, but has to open 90°"]
+}
+
+test "a door that's set back in its housing hits the housing's side" {
+  wide = plan.Front { opens: :door(plan.Door { hinge: :left, angle: 110, needs: 110 }) }
+  expect troubles(housed_behind([], 600, narrow(wide))) == []
+  expect troubles(housed_behind([], 550, narrow(wide)))
+    == ["blocked: oven (door) hits housing (panel) after 92°, but has to open 110°"]
+}
+
+// Passing this would also put the oven's handle 50 mm behind where it really is.
+test "a front that's as wide as its housing can't be inside it" {
+  expect troubles(housed_behind([], 600, door(:bottom, bar(780)))) == []
+  expect troubles(housed_behind([], 550, door(:bottom, bar(780))))
+    == ["blocked: oven (door) hits housing (panel) after 0°, but has to open 90°"]
+}
+
+test "a housing's doors are opened first only if they hide all of the appliance's front" {
+  (doors, drop) = (door(each(plan.HingeSide.left, :both, :top)), narrow(door(:bottom)))
+  expect troubles(housed_behind([doors], 580, drop)) == []
+  for (fronts, face) in [
+    (doors, 600),
+    (plan.Front { ..doors, top: 844 }, 580),
+    (plan.Front { ..doors, width: 579 }, 580),
+    (drawer(0, 870), 580),
+  ] {
+    expect kitchen.judge(housed_behind([fronts], face, drop)).findings.map(each => each.rule)
+      == [:blocked]
+  }
+}
