@@ -65,6 +65,45 @@ fn boards_around(unit: Unit) -> List<Thing> {
   })
 }
 
+fn sticks_out(unit: Unit) -> Bool {
+  unit.housing is some((_, outer))
+    and (unit.spot.bottom < outer.bottom or unit.spot.top > outer.top)
+}
+
+// The doors and drawers of the cabinet that the appliance is built into.
+fn leaves_around(model: Model, unit: Unit) -> List<Leaf> {
+  (cabinet, _) = unit.housing else return []
+  model.leaves.filter(leaf => leaf.part.item == cabinet.name)
+}
+
+// A shut front lies over what's level with it.
+fn shut_over(leaf: Leaf, inner: Spot) -> Thing {
+  box = leaf.site.box(leaf.panel)
+  over = leaf.site.box(leaf.panel.layer(:front, 0))
+  Thing {
+    part: leaf.part,
+    stuff: :body,
+    box: if box.meets(leaf.site.box(inner)) { over } else { box },
+  }
+}
+
+// What's in the way of a built-in appliance's front, of its own cabinet.
+fn housing_around(model: Model, unit: Unit, leaf: Leaf) -> List<Thing> {
+  (inner, outer) = (leaf.panel, leaves_around(model, unit))
+  doors = outer.filter(each => {
+    each.hinge is not none
+      and each.panel.front > inner.front
+      and each.panel.bottom <= inner.bottom
+      and each.panel.top >= inner.top
+  })
+
+  is_hidden = doors.any(each => each.panel.left <= inner.left)
+    and doors.any(each => each.panel.right >= inner.right)
+  shut =
+    outer.filter(each => not (is_hidden and doors.has(each))).map(each => shut_over(each, inner))
+  if sticks_out(unit) { shut } else { shut + boards_around(unit) }
+}
+
 fn overlaps(model: Model) -> List<Text> {
   var troubles = Troubles()
   built_in = model.units.filter(unit => unit.housing is not none)
@@ -82,9 +121,7 @@ fn overlaps(model: Model) -> List<Text> {
     }
   }
 
-  for unit in built_in {
-    (_, outer) = unit.housing else continue
-    if unit.spot.bottom < outer.bottom or unit.spot.top > outer.top { continue }
+  for unit in built_in.filter(each => not sticks_out(each)) {
     for board in boards_around(unit).filter(each => each.box.meets(unit.box())) {
       troubles.note(trouble(:overlap, board.part, unit.name()), board.box.depth_in(unit.box()))
     }
@@ -184,9 +221,9 @@ fn contacts(model: Model) -> List<Text> {
       :door(door) => (Int(door.needs else min(door.angle, 90)), Int(door.angle))
     }
 
-    for thing in model.things {
-      is_own = thing.part == Part { ..leaf.part, detail: "{leaf.part.detail} handle" }
-      if is_own or is_housing(thing, unit) { continue }
+    own_handle = Part { ..leaf.part, detail: "{leaf.part.detail} handle" }
+    others = model.things.filter(thing => thing.part != own_handle and not is_housing(thing, unit))
+    for thing in others + housing_around(model, unit, leaf) {
       free = parts
           .filter_map(part => if leaf.hinge is none {
             leaf.site.steps_to(thing.box, part, :front, extent)
