@@ -47,6 +47,10 @@
   clearances are measured to that cabinet's sides, top and bottom, apart from one that it sticks out
   of. The cabinet's back is open. One that reaches the countertop's surface is let into it, and into
   any countertop that meets that one at the same height. Every other countertop counts against it.
+- A built-in appliance's doors and drawers have to get past its cabinet's shut fronts and, if it lies
+  within the cabinet's heights, past the sides, top and bottom. Doors that hide all of such a front
+  from further out are opened first. A shut front is 1 mm thick, and lies over anything that's level
+  with it.
 - Where a built-in appliance's front stands out of its cabinet, all of that front is in the way, and
   not just the narrower body behind it.
 - A built-in appliance that lies within its cabinet's heights mustn't run into the sides, top or

@@ -59,8 +59,10 @@ brackets may be left out.
 Each row fills its whole wall, so in a corner one row has a gap where the other stands. `covered`
 says whether the row's countertop runs over an item. If a maker requires a door to open past 90°,
 give that as its `needs`. For a built-in appliance, enter the sizes of the body that goes into the
-opening, and not those of a front or a trim that overlaps the cabinet. [NOTES.md](NOTES.md) says how
-each thing is measured.
+opening, and not those of a front or a trim that overlaps the cabinet. Its door and handle are put
+at `setback` plus `depth`, so give it the `setback` that brings them to where they really are. A front
+that's behind the cabinet's face needs a `left` and a `width` that fit between the sides.
+[NOTES.md](NOTES.md) says how each thing is measured.
 
 ## As a library
 A plan is a plain value, whose types are in src/plan.stet. The library uses no files or other ports.
@@ -89,6 +91,7 @@ are the panels that a built-in appliance stands between. These are only tested:
 - That nothing else is placed.
 - Which parts may touch, such as an oven and its housing, or a hob and the countertops it's let into.
 - The edges of a built-in appliance's front, and a board at an end that the appliance is level with.
+- Which of a cabinet's boards and shut fronts are in the way of its own appliance's doors and drawers.
 - Which units need room in front of them, and how wide and deep each is taken to be for that.
 
 **Proved of the placed parts:**

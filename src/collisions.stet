@@ -88,9 +88,12 @@ fn check_housed(housed: Housed) -> List<Finding> {
 }
 
 pub spec fn everything_opens(layout: Layout) -> Bool {
-  every mover in layout.movers {
-    every solid in layout.solids { gets_past(mover, solid) }
-  }
+  (every mover in layout.movers { gets_past_all(mover, layout.solids) })
+    and every inner in layout.enclosed { gets_past_all(inner.mover, inner.housing) }
+}
+
+spec fn gets_past_all(mover: Mover, solids: [Solid]) -> Bool {
+  every solid in solids { gets_past(mover, solid) }
 }
 
 spec fn gets_past(mover: Mover, solid: Solid) -> Bool {
@@ -130,9 +133,12 @@ pub spec fn hits(mover: Mover, solid: Solid) -> Bool {
 
 // Whether the finding is about a door or drawer that hits something, at a height that both are at.
 pub spec fn is_contact(finding: Finding, layout: Layout) -> Bool {
-  any mover in layout.movers {
-    any solid in layout.solids { is_contact_with(finding, mover, solid) }
-  }
+  (any mover in layout.movers { is_contact_among(finding, mover, layout.solids) })
+    or any inner in layout.enclosed { is_contact_among(finding, inner.mover, inner.housing) }
+}
+
+spec fn is_contact_among(finding: Finding, mover: Mover, solids: [Solid]) -> Bool {
+  any solid in solids { is_contact_with(finding, mover, solid) }
 }
 
 spec fn is_contact_with(finding: Finding, mover: Mover, solid: Solid) -> Bool {
@@ -146,7 +152,8 @@ spec fn is_contact_with(finding: Finding, mover: Mover, solid: Solid) -> Bool {
 }
 
 pub spec fn reports_every_knock(findings: [Finding], layout: Layout) -> Bool {
-  every mover in layout.movers { reports_knocks_of(findings, mover, layout.solids) }
+  (every mover in layout.movers { reports_knocks_of(findings, mover, layout.solids) })
+    and every inner in layout.enclosed { reports_knocks_of(findings, inner.mover, inner.housing) }
 }
 
 spec fn reports_knocks_of(findings: [Finding], mover: Mover, solids: [Solid]) -> Bool {
@@ -167,14 +174,13 @@ pub fn check_opening(layout: Layout) -> List<Finding> {
   }
 
   layout.movers.flat_map(mover => check_mover(mover, layout.solids))
+    + layout.enclosed.flat_map(inner => check_mover(inner.mover, inner.housing))
 }
 
 fn check_mover(mover: Mover, solids: [Solid]) -> List<Finding> {
-  claim are_all_guidelines(result) == every solid in solids { gets_past(mover, solid) }
+  claim are_all_guidelines(result) == gets_past_all(mover, solids)
   claim reports_knocks_of(result, mover, solids)
-  claim every finding in result {
-    any solid in solids { is_contact_with(finding, mover, solid) }
-  }
+  claim every finding in result { is_contact_among(finding, mover, solids) }
 
   solids.filter_map(solid => check_contact(mover, solid))
 }

@@ -53,6 +53,9 @@ pub data Zone {
 // A built-in appliance that lies within its cabinet's heights, and the panels that it goes between.
 pub data Housed { appliance: Solid, panels: List<Solid> }
 
+// A built-in appliance's door or drawer, and the parts of its cabinet that it has to get past.
+pub data Enclosed { mover: Mover, housing: List<Solid> }
+
 // Something that a person stands in front of to use. The block is as wide as its fronts, and comes
 // out as far as its countertop.
 pub data Station { name: Text, block: Block, facing: Facing }
@@ -67,6 +70,7 @@ pub data Layout {
   movers: List<Mover> = [],
   zones: List<Zone> = [],
   housed: List<Housed> = [],
+  enclosed: List<Enclosed> = [],
   stations: List<Station> = [],
   workplaces: List<Workplace> = [],
   doorways: List<Doorstep> = [],

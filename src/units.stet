@@ -65,7 +65,41 @@ fn Layout.add_built_in(
   spec casing = Casing { cabinet, spot: spot_in(slot, depth, levels) }
   prove are_boards(boards, slot.frame, appliance_spot(appliance, casing.spot), casing)
   @add_zones(appliance, body.block, facing, boards)
-  if levels.covers(body.block.z) { @housed.push(Housed { appliance: body, panels: boards }) }
+  is_within = levels.covers(body.block.z)
+  if is_within { @housed.push(Housed { appliance: body, panels: boards }) }
+  fronts = @movers.filter(mover => mover.part.item == cabinet.name)
+  @enclosed += @movers[first_mover..].map(mover => {
+    shut = fronts_in_the_way(fronts, mover.sweeps[0].part, facing)
+    Enclosed { mover, housing: if is_within { shut + boards } else { shut } }
+  })
+}
+
+// The cabinet's fronts, as a front of its appliance meets them. Doors that hide all of that one are
+// opened first, as for a microwave in a cupboard.
+fn fronts_in_the_way(fronts: [Mover], inner: Block, facing: Facing) -> List<Solid> {
+  across = facing.left.axis
+  doors = fronts.filter(front => is_door_before(front, inner, facing))
+  is_hidden = extent(doors.map(door => door.sweeps[0].part), across) is some(width)
+    and width.covers(inner.span(across))
+  fronts
+    .filter(front => not (is_hidden and is_door_before(front, inner, facing)))
+    .map(front => shut_over(front, inner, facing))
+}
+
+// Whether it's a door that's further out than the block, at all of the block's heights.
+fn is_door_before(front: Mover, inner: Block, facing: Facing) -> Bool {
+  panel = front.sweeps[0].part
+  front.opening.motion is :swing(_)
+    and panel.z.covers(inner.z)
+    and panel.span_toward(facing.front).high > inner.span_toward(facing.front).high
+}
+
+// A cabinet's shut front. Its thickness isn't entered, so it's taken to lie just over anything in
+// the cabinet that's level with it.
+fn shut_over(front: Mover, inner: Block, facing: Facing) -> Solid {
+  panel = front.sweeps[0].part
+  block = if panel.overlaps(inner) { panel.beyond(facing.front, 1) } else { panel }
+  Solid { part: front.part, kind: :body, block }
 }
 
 // A built-in appliance's front may be wider than its body. Where it also stands out of the cabinet,
