@@ -180,3 +180,31 @@ test "a hob is let into the countertop of a row that stands back to back with it
     },
   ])) == []
 }
+
+fn with_fronts(fronts: [plan.Front], appliance: Appliance) -> plan.Plan {
+  housing = Cabinet { name: "housing", width: 600, fronts: copy fronts, built_in: [appliance] }
+  room_with([base_row(:north, [gap(1000), :cabinet(housing)])])
+}
+
+test "a cupboard's shut door counts against the clearance of what's behind it" {
+  clearances: List<Clearance> = [
+    Clearance { side: :front, distance: 50 },
+    Clearance { side: :left, distance: 32 },
+  ]
+
+  boiler = Appliance { name: "boiler", width: 500, depth: 549, clearances }
+  expect troubles(with_fronts([door(:left)], boiler)) == []
+  for (depth, free) in [(550, 49), (599, 0), (600, 0)] {
+    expect troubles(with_fronts([door(:left)], Appliance { ..boiler, depth })) == [
+      "clearance: boiler (front) is {free} mm from housing (door), but its maker requires 50 mm",
+    ]
+  }
+}
+
+test "a drawer's front counts against the air gap under an oven" {
+  below = Clearance { side: :below, distance: 5 }
+  oven = Appliance { name: "oven", width: 560, bottom: 250, top: 845, clearances: [below] }
+  expect troubles(with_fronts([samples.drawer(100, 245)], oven)) == []
+  expect troubles(with_fronts([samples.drawer(100, 250)], oven))
+    == ["clearance: oven (below) is 0 mm from housing (drawer), but its maker requires 5 mm"]
+}
