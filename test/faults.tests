@@ -138,13 +138,14 @@ fn missing_clearances(model: Model) -> List<Text> {
       thing.part.item != appliance.name and not holds_appliance(model, thing, unit)
     })
 
+    shut = leaves_around(model, unit).map(leaf => shut_over(leaf, unit.spot))
     for clearance in appliance.clearances {
       (bottom, top) = (clearance.bottom else unit.spot.bottom, clearance.top else unit.spot.top)
       (from, subject) = (
         Spot { ..unit.spot, bottom, top },
         Part { item: appliance.name, detail: clearance.side.name },
       )
-      for thing in others + boards_around(unit) {
+      for thing in others + boards_around(unit) + shut {
         free = unit.site.steps_to(thing.box, from, clearance.side, clearance.distance) else continue
         troubles.note(trouble(:clearance, subject, thing.part.item), clearance.distance - free)
       }
