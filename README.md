@@ -91,7 +91,8 @@ are the panels that a built-in appliance stands between. These are only tested:
 - That nothing else is placed.
 - Which parts may touch, such as an oven and its housing, or a hob and the countertops it's let into.
 - The edges of a built-in appliance's front, and a board at an end that the appliance is level with.
-- Which of a cabinet's boards and shut fronts are in the way of its own appliance's doors and drawers.
+- Which of a cabinet's boards and shut fronts are in the way of its own appliance's doors and drawers,
+  and that its shut fronts count against that appliance's clearances.
 - Which units need room in front of them, and how wide and deep each is taken to be for that.
 
 **Proved of the placed parts:**

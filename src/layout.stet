@@ -47,7 +47,7 @@ pub data Zone {
   from: Block,
   toward: Direction,
   distance: Int,
-  housing: List<Solid>,  // the panels of the cabinet that the appliance is built into
+  housing: List<Solid>,  // the panels and shut fronts of the cabinet that it's built into
 }
 
 // A built-in appliance that lies within its cabinet's heights, and the panels that it goes between.

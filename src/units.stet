@@ -64,10 +64,11 @@ fn Layout.add_built_in(
   boards = panels(cabinet, block, facing, body.block)
   spec casing = Casing { cabinet, spot: spot_in(slot, depth, levels) }
   prove are_boards(boards, slot.frame, appliance_spot(appliance, casing.spot), casing)
-  @add_zones(appliance, body.block, facing, boards)
+  fronts = @movers.filter(mover => mover.part.item == cabinet.name)
+  housing = boards + fronts.map(front => shut_over(front, body.block, facing))
+  @add_zones(appliance, body.block, facing, housing)
   is_within = levels.covers(body.block.z)
   if is_within { @housed.push(Housed { appliance: body, panels: boards }) }
-  fronts = @movers.filter(mover => mover.part.item == cabinet.name)
   @enclosed += @movers[first_mover..].map(mover => {
     shut = fronts_in_the_way(fronts, mover.sweeps[0].part, facing)
     Enclosed { mover, housing: if is_within { shut + boards } else { shut } }
