@@ -208,3 +208,11 @@ test "a drawer's front counts against the air gap under an oven" {
   expect troubles(with_fronts([samples.drawer(100, 250)], oven))
     == ["clearance: oven (below) is 0 mm from housing (drawer), but its maker requires 5 mm"]
 }
+
+test "an appliance that stands on the countertop isn't let into it" {
+  below = Clearance { side: :below, distance: 20 }
+  grill = Appliance { name: "grill", width: 560, bottom: 900, top: 1200, clearances: [below] }
+  expect troubles(with_fronts([], grill)) == [
+    "clearance: grill (below) is 0 mm from north base (countertop), but its maker requires 20 mm",
+  ]
+}

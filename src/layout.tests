@@ -86,3 +86,19 @@ test "fronts and handles have to fit where they're put" {
 
   expect lay_out(with_fronts([front, drawer(400, 870)])).movers.size == 2
 }
+
+// It's too wide for the opening, which mustn't go unseen because it's somewhere else.
+test "an appliance that's nowhere near the cabinet that it's built into is refused" {
+  oven = Appliance { name: "oven", width: 590 }
+  astray = each(
+    Appliance { ..oven, setback: 350 },
+    Appliance { ..oven, bottom: 18, top: 400 },  // as if measured from the cabinet's bottom
+    Appliance { ..oven, bottom: 2101, top: 2400 },
+  )
+
+  housing = Cabinet { name: "housing", width: 600, built_in: [astray] }
+  expect lay_out(room_with([samples.upper_row(:north, [:cabinet(housing)])])) fails Mistake {
+    item: "oven",
+    ..,
+  }
+}
