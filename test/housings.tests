@@ -2,6 +2,7 @@
 import random
 import /src/findings { Rule }
 import /src/kitchen { judge }
+import /src/layout { Mistake }
 import /src/plan { Appliance, Cabinet, Compass, Guidelines, Plan, Room, Row, Waiver }
 import /src/report { describe }
 
@@ -59,4 +60,41 @@ test "an appliance within its housing's heights is passed just when it fits the 
   }
 
   expect passed >= 500 and refused >= 500
+}
+
+// The cabinet is 500 mm deep and from 100 to 900 mm high. Its countertop, if any, goes up to 930.
+test "a built-in appliance is judged just when it's at its cabinet, and is sunk only if it's lower" {
+  (setback, is_covered) = (each(0, 499, 500, 501), each(false, true))
+  highest = if is_covered { 930 } else { 900 }
+  levels = [50, 99, 100, 101, 899, 900, 901, 929, 930, 931, 1000]
+  (bottom, top) = (each(levels), each(levels))
+  if bottom >= top { return }
+
+  below = plan.Clearance { side: :below, distance: 1 }
+  oven = Appliance {
+    name: "oven",
+    width: 590,
+    bottom,
+    top,
+    depth: 50,
+    setback,
+    clearances: [below],
+  }
+
+  var kitchen =
+    plan_with(Cabinet { name: "housing", width: 600, built_in: [oven] }, each(Compass.all))
+  if is_covered {
+    kitchen.rows[0].countertop = plan.Countertop { thickness: 30 }
+  }
+
+  if setback >= 500 or top < 100 or bottom > highest {
+    expect judge(kitchen) fails Mistake { item: "oven", .. }
+    return
+  }
+
+  found = judge(kitchen).findings.map(each => (each.rule, each.other?.detail else ""))
+  expect found.has((:overlap, "panel")) == (100 <= bottom and top <= 900)
+  if top > 930 {
+    expect found.has((:clearance, "countertop")) == (bottom == 930)
+  }
 }
