@@ -45,9 +45,11 @@
   countertops and fillers all count, and a filler is as deep and as high as its row.
 - A built-in appliance is centered in its cabinet, and its fronts span the cabinet's width. Its
   clearances are measured to that cabinet's shut fronts, and to its sides, top and bottom, apart from
-  one that it sticks out of. The cabinet's back is open. One that reaches the countertop's surface is
-  let into it, and into any countertop that meets that one at the same height. Every other countertop
-  counts against it.
+  one that it sticks out of. The cabinet's back is open. One that rises to the countertop's surface from
+  below is let into it, and into any countertop that meets that one at the same height. Every other
+  countertop counts against it.
+- A plan is refused if a built-in appliance is wholly in front of its cabinet, or is above or below
+  it without touching it or its countertop.
 - A built-in appliance's doors and drawers have to get past its cabinet's shut fronts and, if it lies
   within the cabinet's heights, past the sides, top and bottom. Doors that hide all of such a front
   from further out are opened first. A shut front is 1 mm thick, and lies over anything that's level

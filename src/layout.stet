@@ -19,6 +19,7 @@ pub table Problem    | message: Str {
   outside_room       | "a fixture must be inside the room"
   no_guideline       | "no guideline says how much countertop its work area needs"
   wider_than_cabinet | "it's wider than the cabinet that it's built into"
+  outside_cabinet    | "it doesn't touch the cabinet that it's built into, or that one's countertop"
   front_outside      | "a door or drawer must be within the item's face"
   fronts_overlap     | "two of its doors or drawers overlap"
   handle_outside     | "a handle must be within its door or drawer"

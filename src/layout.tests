@@ -99,6 +99,6 @@ test "an appliance that's nowhere near the cabinet that it's built into is refus
   housing = Cabinet { name: "housing", width: 600, built_in: [astray] }
   expect lay_out(room_with([samples.upper_row(:north, [:cabinet(housing)])])) fails Mistake {
     item: "oven",
-    ..,
+    problem: :outside_cabinet,
   }
 }

@@ -27,8 +27,30 @@ fn Layout.add_cabinet(edit self, cabinet: Cabinet, row: Row, slot: Slot) {
     invariant extends(self, empty) and extends(self, old self)
     invariant every done in cabinet.built_in[..at] { has_built_in(self, done, slot.frame, casing) }
 
+    if not is_at_cabinet(appliance, cabinet, row, depth, levels) {
+      fail Mistake { item: appliance.name, problem: :outside_cabinet }
+    }
+
     @add_built_in(appliance, cabinet, slot, depth, levels)
   }
+}
+
+// It may hang under the cabinet as a hood does, or lie on its countertop. `depth` and `levels` are
+// the cabinet's.
+fn is_at_cabinet(
+  appliance: Appliance,
+  cabinet: Cabinet,
+  row: Row,
+  depth: Int,
+  levels: Span,
+) -> Bool {
+  highest = match row.countertop {
+    some(countertop) if is_covered(:cabinet(cabinet), row) => row.top + countertop.thickness
+    else => levels.high
+  }
+
+  own = Span { low: appliance.bottom else levels.low, high: appliance.top else levels.high }
+  appliance.setback < depth and own.touches(Span { ..levels, high: highest })
 }
 
 // `depth` and `levels` are the cabinet's.
@@ -158,7 +180,7 @@ spec fn fits_opening(appliance: Block, cabinet: Block, facing: Facing, panel: In
 fn set_into_countertop(item: Item, surface: Int) -> List<Text> {
   :cabinet(cabinet) = item else return []
   cabinet.built_in
-    .filter(appliance => (appliance.top else 0) >= surface)
+    .filter(appliance => (appliance.bottom else 0) < surface <= (appliance.top else 0))
     .map(appliance => Text(appliance.name))
 }
 
