@@ -124,16 +124,35 @@ test "a wide arch may be partly covered if a whole passage is left" {
     """
 }
 
-// NOTES.md has an open question about this.
-test "only the nearest thing across an aisle has to be waived" {
-  pans = with_aisle(room_with([base_row(:north, [cabinet("pans", 600, [drawer(100, 870)])])]), 1000)
-  post = Fixture { name: "post", x: 250, y: 1400, width: 100, depth: 100 }
-  pier = Fixture { name: "pier", x: 0, y: 1500, width: 600, depth: 300 }
-  for (item, found) in [
-    ("post", List<Text>()),
-    ("pier", ["aisle: pans faces post across 780 mm, but should have 1000 mm"]),
-  ] {
-    waiver = Waiver { rule: :aisle, item, customer: "Al" }
-    expect troubles(Plan { ..pans, fixtures: [post, pier], waivers: [waiver] }) == found
-  }
+fn waiving(kitchen: Plan, item: Str) -> Plan {
+  Plan { ..kitchen, waivers: [Waiver { rule: :aisle, item, other: "pans", customer: "Al" }] }
+}
+
+fn pans_and(others: [plan.Row], aisle: plan.Distance) -> Plan {
+  north = base_row(:north, [cabinet("pans", 600, [drawer(100, 870)])])
+  with_aisle(room_with([north] + others), aisle)
+}
+
+test "waiving a low beam or a post doesn't pass what else is across the aisle" {
+  pier = Fixture { name: "pier", x: 0, y: 1120, width: 600, depth: 300, top: 900 }
+  waived = each(
+    Fixture { name: "beam", x: 0, y: 700, width: 4000, depth: 200, bottom: 1980 },
+    Fixture { name: "post", x: 250, y: 1100, width: 100, depth: 100 },
+    Fixture { name: "post", x: 250, y: 1120, width: 100, depth: 100 },
+  )
+
+  fixtures: List<Fixture> = each([waived, pier], [pier, waived])
+  expect troubles(waiving(Plan { ..pans_and([], 1000), fixtures }, waived.name))
+    == ["aisle: pans faces pier across 500 mm, but should have 1000 mm"]
+}
+
+test "one waiver does for the whole run across the aisle, and the wall behind it" {
+  galley = pans_and(
+    [base_row(:south, [cabinet("pots", 4000)]), upper_row(:south, [cabinet("cups", 4000)])],
+    2500,
+  )
+
+  expect troubles(galley)
+    == ["aisle: pans faces south base (countertop) across 1760 mm, but should have 2500 mm"]
+  expect troubles(waiving(galley, "south base")) == []
 }
