@@ -49,8 +49,16 @@ fn stances(model: Model) -> List<(Unit, Spot)> {
 
 fn obstacles(model: Model) -> List<Thing> { model.things.filter(thing => thing.stuff != :handle) }
 
-test "an aisle is reported just when it's narrow, with its width and what's across it" {
-  var narrow = 0, wide = 0
+// A wall is one side of an aisle with all that's along it, and an island is one with all that's in
+// it.
+fn side_of(model: Model, item: Str) -> Text {
+  unit =
+    model.units.first_where(each => each.name() == item or each.row.name == item) else return item
+  if unit.row.at is :wall(wall) { "{wall.name} wall" } else { unit.row.name }
+}
+
+test "an aisle is reported to each side that narrows it, with its width and what's across it" {
+  var narrow = 0, wide = 0, twice = 0
   for seed in 0..kitchens {
     model = Model(dollhouse(seed))
     (aisle, findings) = (model.plan.guidelines.aisle, reported(model.plan, :aisle))
@@ -60,22 +68,30 @@ test "an aisle is reported just when it's narrow, with its width and what's acro
         (try unit.site.steps_to(thing.box, stance, :front, aisle), thing.part)
       })
 
-      nearest = ahead.map(((free, _)) => free).min() else {
-        wide += 1
-        continue
+      var nearest = Map<Text, Int>()
+      for (free, part) in ahead {
+        side = side_of(model, part.item)
+        nearest[side] = min(nearest.get(side) else free, free)
       }
 
-      narrow += 1
-      expected.push("{seed}: {unit.name()} has {nearest} of {aisle}")
-      for finding in findings.filter(each => each.subject.item == unit.name()) {
-        expect finding.other is some(other) and ahead.has((nearest, other))
+      for side, free in nearest {
+        expected.push("{seed}: {unit.name()} has {free} of {aisle} to {side}")
       }
+
+      for finding in findings.filter(each => each.subject.item == unit.name()) {
+        expect finding.other is some(other) and ahead.has((finding.measure?.found else -1, other))
+      }
+
+      if nearest.is_empty() { wide += 1 } else { narrow += 1 }
+      if nearest.size > 1 { twice += 1 }
     }
 
-    expect differences(findings.map(each => measured(seed, each)), expected) == []
+    actual =
+      findings.map(each => "{measured(seed, each)} to {side_of(model, each.other?.item else "")}")
+    expect differences(actual, expected) == [] and actual.size == expected.size
   }
 
-  expect narrow >= 500 and wide >= 500
+  expect narrow >= 500 and wide >= 500 and twice >= 50
 }
 
 fn measured(seed: Int, finding: Finding) -> Text {
