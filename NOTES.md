@@ -4,9 +4,6 @@
 - **Should an appliance that sticks out of its cabinet have to fit between the sides?** The owner
   asked for it to be judged as a hob is, so here it doesn't, even if it's an oven that sticks out by
   a millimeter. For its clearances, it also keeps the board at an end that it's level with.
-- **Should a waived aisle be measured again, to the next thing across it?** Here only the nearest
-  thing is reported. So a waiver that names just a post also passes the island behind that post,
-  though the island is too near as well.
 
 ## Rules that must always hold
 1. A plan is never passed unless its cabinets, fillers and gaps add up to each wall's length, to the
@@ -17,7 +14,8 @@
    that it passes through.
 4. A plan is never passed if an appliance lacks a clearance that its maker requires, whatever the
    customer has waived.
-5. A plan is sound only if every guideline is met, or was waived for an item that breaks it.
+5. A plan is sound only if every guideline is met, or was waived for an item that breaks it. A waiver
+   for a post or a low beam never passes an island or a wall that narrows the same aisle.
 6. A suggested hinge or filler really helps. It cures something, never makes the plan harder to
    build, and never spoils a row that adds up.
 7. A trouble that a suggestion says it cures hasn't just passed to a filler.
@@ -62,8 +60,9 @@
 - A countertop stops at anything taller than its row, and at doorways and windows.
 - A doorway or a window is in the way only by its door or casement. A cabinet may cover a fixed window.
 - An aisle is measured out from the countertop's edge, across the middle half of an item's fronts,
-  to the nearest thing below the headroom that isn't a handle. A cabinet with no fronts, appliance or
-  work area needs none, and nor does anything above another unit or a countertop.
+  to whatever is below the headroom and isn't a handle. Each fixture that narrows it is reported, and
+  so is the nearest part of each island, and of each wall with all that's along it. A cabinet with no
+  fronts, appliance or work area needs none, and nor does anything above another unit or a countertop.
 - A passage is wide enough if a square of that size can slide from the first doorway (or the first
   unit, if there's no doorway) to every other doorway, and to within its own width of every unit.
   An `aisle` or a `passage` of 0 turns that check off.

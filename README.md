@@ -101,8 +101,9 @@ are the panels that a built-in appliance stands between. These are only tested:
   or a door or drawer is found to stop short. No waiver changes that.
 - An appliance that's inside its cabinet runs into a panel just when it doesn't fit the opening.
 - A drawer's first contact is found exactly, to the millimeter.
-- An aisle is listed just when something other than a handle is in it, and a countertop just when
-  too little of it is free.
+- An aisle is listed just when something other than a handle is in it, for each fixture, island or
+  wall that narrows it. Which island or wall a part belongs to is only tested.
+- A countertop is listed just when too little of it is free.
 - A doorway is listed unless a square as wide as the passage can stand in it, clear of everything
   below the headroom but handles. Whether the square can walk there, or to a unit, is only tested.
 - A knock or a clash is listed just when the paths are found to meet. The arc of a swinging door, and

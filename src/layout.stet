@@ -76,12 +76,17 @@ pub data Layout {
   workplaces: List<Workplace> = [],
   doorways: List<Doorstep> = [],
   fillers: Map<(Size, Size), Solid> = Map(),  // those among the solids, by row and position in it
+  sides: Map<Text, Text> = Map(),  // the wall or the island of each row and item, by their names
 }
+
+// The side of an aisle that something is on. A wall is one with all that's along it, and an island
+// is one with all that's in it. A fixture is on its own.
+pub fn Layout.side_of(self, item: Str) -> Text { @sides.get(item) else item }
 
 pub fn lay_out(plan: Plan) -> Layout {
   claim if succeeds { is_laid_out(plan, result) }
 
-  var layout = Layout { solids: shell(plan.room) }
+  var layout = Layout { solids: shell(plan.room), sides: sides_of(plan.rows) }
   check_names(layout.solids.map(solid => solid.part.item) + plan.names())
   for at, fixture in plan.fixtures {
     invariant every done in plan.fixtures[..at] { has_fixture(layout, done, plan.room) }
@@ -112,6 +117,17 @@ fn check_names(names: [Text]) {
     if seen.has(name) { fail Mistake { item: name, problem: :repeated_name } }
     seen.add(name)
   }
+}
+
+fn sides_of(rows: [Row]) -> Map<Text, Text> {
+  var sides = Map<Text, Text>()
+  for row in rows {
+    side: Text = if row.at is :wall(wall) { "{wall.name} wall" } else { row.name }
+    sides[row.name] = side
+    for name in row.items.flat_map(item => item.names()) { sides[name] = side }
+  }
+
+  sides
 }
 
 // Walls are so thick that nothing can be placed beyond one.

@@ -25,7 +25,7 @@ pub fn check_walking(layout: Layout, room: Room, guidelines: Guidelines) -> List
   stations = layout.stations.filter(station => not is_reached_over_something(station, layout))
   blocks = obstacles.map(solid => solid.block)
   goals = destinations(layout, stations, guidelines)
-  findings = check_aisles(stations, obstacles, guidelines)
+  findings = check_aisles(stations, obstacles, layout, guidelines)
     + check_passage(goals, blocks, room, guidelines.passage)
   prove every solid in layout.solids {
     not is_in_the_way(solid, guidelines) or blocks.has(solid.block)
@@ -39,13 +39,87 @@ pub fn check_walking(layout: Layout, room: Room, guidelines: Guidelines) -> List
   findings
 }
 
-fn check_aisles(stations: [Station], obstacles: [Solid], guidelines: Guidelines) -> List<Finding> {
-  claim every station in stations { reports_aisle(result, station, obstacles, guidelines) }
-  claim every finding in result {
-    any station in stations { is_aisle_of(finding, station, obstacles, guidelines) }
+fn check_aisles(
+  stations: [Station],
+  obstacles: [Solid],
+  layout: Layout,
+  guidelines: Guidelines,
+) -> List<Finding> {
+  claim every station in stations {
+    reports_aisle(result, station, obstacles, layout, guidelines)
   }
 
-  stations.filter_map(station => check_aisle(station, obstacles, guidelines))
+  claim every finding in result {
+    any station in stations { is_aisle_to(finding, station, obstacles, guidelines) }
+  }
+
+  stations.flat_map(station => check_sides(station, obstacles, layout, guidelines))
+}
+
+// Each side is measured on its own, so that a waiver for a post doesn't pass the island behind it.
+fn check_sides(
+  station: Station,
+  obstacles: [Solid],
+  layout: Layout,
+  guidelines: Guidelines,
+) -> List<Finding> {
+  claim reports_aisle(result, station, obstacles, layout, guidelines)
+  claim every finding in result { is_aisle_to(finding, station, obstacles, guidelines) }
+
+  from = stance(station, guidelines.headroom)
+  ahead = obstacles.filter(solid => {
+    from.free_distance(solid.block, station.facing.front, guidelines.aisle) is not none
+  })
+
+  var sides = List<Text>()
+  for at, solid in ahead {
+    invariant every done in ahead[..at] { sides.has(layout.side_of(done.part.item)) }
+
+    sides.push_unique(layout.side_of(solid.part.item))
+  }
+
+  findings = sides.filter_map(side => check_side(station, side, ahead, layout, guidelines))
+  prove every solid in obstacles {
+    not is_ahead(solid, station, guidelines, guidelines.aisle) or ahead.has(solid)
+  }
+
+  prove every solid in ahead {
+    any finding in findings {
+      is_to_side(finding, station, layout.side_of(solid.part.item), layout)
+    }
+  }
+
+  prove every solid in ahead {
+    reports_side(findings, station, layout.side_of(solid.part.item), layout)
+  } by {
+    side_is_reported(findings, station, layout.side_of(solid.part.item), layout)
+  }
+
+  findings
+}
+
+fn check_side(
+  station: Station,
+  side: Text,
+  obstacles: [Solid],
+  layout: Layout,
+  guidelines: Guidelines,
+) -> Finding? {
+  claim (result is none) == every solid in obstacles {
+    layout.side_of(solid.part.item) != side
+      or not is_ahead(solid, station, guidelines, guidelines.aisle)
+  }
+
+  claim if result is some(finding) {
+    is_aisle_to(finding, station, obstacles, guidelines)
+      and is_to_side(finding, station, side, layout)
+  }
+
+  check_aisle(
+    station,
+    obstacles.filter(solid => layout.side_of(solid.part.item) == side),
+    guidelines,
+  )
 }
 
 // A wall cabinet is used from wherever one stands for the cabinet or the countertop below it.

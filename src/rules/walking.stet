@@ -66,36 +66,73 @@ spec fn is_aisle_of(
     }
 }
 
-spec fn reports_aisle(
-  findings: [Finding],
+// Whether the finding is about the station, and one of the solids that's in its aisle.
+spec fn is_aisle_to(
+  finding: Finding,
   station: Station,
   solids: [Solid],
   guidelines: Guidelines,
 ) -> Bool {
-  (every solid in solids { not is_ahead(solid, station, guidelines, guidelines.aisle) })
-    or any solid in solids {
-      is_ahead(solid, station, guidelines, guidelines.aisle)
-        and reports(findings, :aisle, Part { item: station.name }, solid.part.item)
+  finding.rule == :aisle
+    and finding.subject == Part { item: station.name }
+    and any solid in solids {
+      finding.other == solid.part and is_ahead(solid, station, guidelines, guidelines.aisle)
     }
+}
+
+// Whether the station's aisle is reported to something that's on this side of it.
+spec fn reports_side(findings: [Finding], station: Station, side: Text, layout: Layout) -> Bool {
+  any item: Text {
+    layout.side_of(item) == side and reports(findings, :aisle, Part { item: station.name }, item)
+  }
+}
+
+spec fn is_to_side(finding: Finding, station: Station, side: Text, layout: Layout) -> Bool {
+  finding.rule == :aisle
+    and finding.subject == Part { item: station.name }
+    and finding.other is some(other)
+    and layout.side_of(other.item) == side
+}
+
+proof fn side_is_reported(findings: [Finding], station: Station, side: Text, layout: Layout) {
+  require any finding in findings { is_to_side(finding, station, side, layout) }
+  claim reports_side(findings, station, side, layout)
+
+  if findings.first_where(each => is_to_side(each, station, side, layout)) is some(finding)
+      and finding.other is some(other) {
+    prove layout.side_of(other.item) == side
+      and reports(findings, :aisle, Part { item: station.name }, other.item)
+  }
+}
+
+spec fn reports_aisle(
+  findings: [Finding],
+  station: Station,
+  solids: [Solid],
+  layout: Layout,
+  guidelines: Guidelines,
+) -> Bool {
+  every solid in solids {
+    not is_ahead(solid, station, guidelines, guidelines.aisle)
+      or reports_side(findings, station, layout.side_of(solid.part.item), layout)
+  }
 }
 
 spec fn narrows(solid: Solid, station: Station, guidelines: Guidelines) -> Bool {
   solid.kind != :handle and is_ahead(solid, station, guidelines, guidelines.aisle)
 }
 
-// Each narrow aisle is reported, with one of the things that narrow it.
+// Whatever narrows an aisle is reported, or something else on its side of the aisle is.
 pub spec fn reports_every_aisle(
   findings: [Finding],
   layout: Layout,
   guidelines: Guidelines,
 ) -> Bool {
   every station in layout.stations {
-    not needs_aisle(station, layout)
-      or (every solid in layout.solids { not narrows(solid, station, guidelines) })
-      or any solid in layout.solids {
-        narrows(solid, station, guidelines)
-          and reports(findings, :aisle, Part { item: station.name }, solid.part.item)
-      }
+    not needs_aisle(station, layout) or every solid in layout.solids {
+      not narrows(solid, station, guidelines)
+        or reports_side(findings, station, layout.side_of(solid.part.item), layout)
+    }
   }
 }
 
