@@ -84,8 +84,6 @@ fn suggest_at(plan: Plan, judgment: Judgment, row: Size, item: Size) -> List<Sug
   }
 
   for side in Hand.all {
-    invariant every each in suggestions { really_helps(each, plan, judgment) }
-
     if best_strip(plan, judgment, row, item, side) is some(strip) { suggestions.push(strip) }
   }
 

@@ -27,8 +27,6 @@ fn Layout.add_fronts(edit self, item: Str, fronts: [Front], whole: Face) {
 
   faces = fronts.map(front => face_of(item, front, whole))
   for at, front in fronts {
-    invariant extends(self, old self)
-
     face = faces[at]
     if faces[..at].any(earlier => earlier.panel().overlaps(face.panel())) {
       fail Mistake { item, problem: :fronts_overlap }

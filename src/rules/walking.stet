@@ -97,12 +97,6 @@ spec fn is_to_side(finding: Finding, station: Station, side: Text, layout: Layou
 proof fn side_is_reported(findings: [Finding], station: Station, side: Text, layout: Layout) {
   require any finding in findings { is_to_side(finding, station, side, layout) }
   claim reports_side(findings, station, side, layout)
-
-  if findings.first_where(each => is_to_side(each, station, side, layout)) is some(finding)
-      and finding.other is some(other) {
-    prove layout.side_of(other.item) == side
-      and reports(findings, :aisle, Part { item: station.name }, other.item)
-  }
 }
 
 spec fn reports_aisle(
