@@ -1,5 +1,5 @@
 // Checks that there's room to stand and to walk.
-part rules/walking
+part proofs/walking, rules/walking
 
 import ./findings { Finding, Measure, Part, are_all_guidelines, reports }
 import ./floor {

@@ -87,18 +87,6 @@ spec fn reports_side(findings: [Finding], station: Station, side: Text, layout: 
   }
 }
 
-spec fn is_to_side(finding: Finding, station: Station, side: Text, layout: Layout) -> Bool {
-  finding.rule == :aisle
-    and finding.subject == Part { item: station.name }
-    and finding.other is some(other)
-    and layout.side_of(other.item) == side
-}
-
-proof fn side_is_reported(findings: [Finding], station: Station, side: Text, layout: Layout) {
-  require any finding in findings { is_to_side(finding, station, side, layout) }
-  claim reports_side(findings, station, side, layout)
-}
-
 spec fn reports_aisle(
   findings: [Finding],
   station: Station,
