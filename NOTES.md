@@ -3,7 +3,25 @@
 ## Open questions
 - **Should an appliance that sticks out of its cabinet have to fit between the sides?** The owner
   asked for it to be judged as a hob is, so here it doesn't, even if it's an oven that sticks out by
-  a millimeter. For its clearances, it also keeps the board at an end that it's level with.
+  a millimeter. For its clearances, it also keeps the board at an end that it's level with. So a
+  590 mm oven passes in a 564 mm opening if it rises through the countertop. The other way is to mark
+  hobs and hoods as such, and hold everything else to the opening.
+- **Should a drawer's box count against the appliances in its cabinet?** Only its front is entered,
+  so here it doesn't. A hob that needs 50 mm below passes over a drawer that rises to the countertop,
+  and a drawer passes in front of an appliance that's set back and has no door. The other way is to
+  enter each box's height.
+- **Should a door that hides an appliance be taken as open while that appliance is opened?** Here the
+  door itself doesn't count, but its handle does, and the two may clash. The other way is to open it
+  fully, and check the inner door against it there.
+- **How high may a countertop be, and still count as beside a work area?** Here any height does, even
+  a top on the wall cabinets. Two countertops may also cross at different heights. The other way is a
+  guideline for the greatest step.
+- **Should the countertop over a suggested filler be held to the rule on fillers?** Here it's part of
+  the row's one countertop. So if that already blocks a drawer, a filler may be said to cure the
+  drawer's hitting a larder, though the countertop over the filler then stands where the larder did.
+  The other way withholds some fillers that help.
+- **Is the library for other projects?** Here its modules are imported within this one, and `stet add`
+  refuses it. The other way is a kitchen.stet at the top, which would fix the names that callers use.
 
 ## Rules that must always hold
 1. A plan is never passed unless its cabinets, fillers and gaps add up to each wall's length, to the
@@ -28,10 +46,12 @@
   stands against one is entered like an island. Slanted walls and diagonal corner cabinets can't be
   entered.
 - Whether a door or drawer is blocked is judged with everything else shut.
-- A plan whose findings are all waived is sound. The report still lists what was excused, and for whom.
+- A plan whose findings are all waived is sound. The report still lists what was excused, and for
+  whom.
 - Things that only touch don't collide. There's no built-in tolerance for a wall that's out of true.
 - No length may be over a kilometer.
-- A wall with no row is bare. A row that doesn't add up is still laid out from its left end, and checked.
+- A wall with no row is bare. A row that doesn't add up is still laid out from its left end, and
+  checked.
 - A door turns about the edge of its face, as a concealed hinge nearly does. If a thick door bulges
   past its side as it opens, as a fridge's may, enter that as a side clearance.
 - A door's arc is followed a degree at a time, so a graze of under 0.04 mm for each meter of door may
@@ -42,27 +62,30 @@
 - A clearance is measured straight out from one face, with everything shut. Other items' handles,
   countertops and fillers all count, and a filler is as deep and as high as its row.
 - A built-in appliance is centered in its cabinet, and its fronts span the cabinet's width. Its
-  clearances are measured to that cabinet's shut fronts, and to its sides, top and bottom, apart from
-  one that it sticks out of. The cabinet's back is open. One that rises to the countertop's surface from
-  below is let into it, and into any countertop that meets that one at the same height. Every other
-  countertop counts against it.
+  clearances are measured to that cabinet's shut fronts, and to its sides, top and bottom, apart
+  from one that it sticks out of. The cabinet's back is open. One that rises to the countertop's
+  surface from below is let into it, and into any countertop that meets that one at the same height.
+  Every other countertop counts against it.
 - A plan is refused if a built-in appliance is wholly in front of its cabinet, or is above or below
   it without touching it or its countertop.
 - A built-in appliance's doors and drawers have to get past its cabinet's shut fronts and, if it lies
   within the cabinet's heights, past the sides, top and bottom. Doors that hide all of such a front
-  from further out are opened first. A shut front is 1 mm thick, and lies over anything that's level
-  with it.
+  from further out don't count, though their handles do. A shut front is 1 mm thick, and lies over
+  anything that's level with it.
 - Where a built-in appliance's front stands out of its cabinet, all of that front is in the way, and
   not just the narrower body behind it.
 - A built-in appliance that lies within its cabinet's heights mustn't run into the sides, top or
   bottom, and only the deepest overlap is reported. Where it's exactly level with the top or the
   bottom, there's no board at that end, for its clearances either.
 - A countertop stops at anything taller than its row, and at doorways and windows.
-- A doorway or a window is in the way only by its door or casement. A cabinet may cover a fixed window.
+- A doorway or a window is in the way only by its door or casement. A cabinet may cover a fixed
+  window.
 - An aisle is measured out from the countertop's edge, across the middle half of an item's fronts,
   to whatever is below the headroom and isn't a handle. Each fixture that narrows it is reported, and
   so is the nearest part of each island, and of each wall with all that's along it. A cabinet with no
   fronts, appliance or work area needs none, and nor does anything above another unit or a countertop.
+- A ceiling that's below the headroom is in every aisle and passage, so a low room needs a lower
+  `headroom`.
 - A passage is wide enough if a square of that size can slide from the first doorway (or the first
   unit, if there's no doorway) to every other doorway, and to within its own width of every unit.
   An `aisle` or a `passage` of 0 turns that check off.
@@ -71,7 +94,9 @@
   each other doorway.
 - Countertop is measured in a straight line through the middle of a work area. It runs into a corner
   but not around it, and ends at a sink, a hob or anything that stands on it and comes out past that
-  line. A plan is refused if one of its work areas has no countertop guideline.
+  line. Beside a built-in appliance it's measured from the appliance's body, so `within` has to
+  reach past a tall housing's side, or a wider hob above. A plan is refused if one of its work areas
+  has no countertop guideline.
 - A waiver covers findings in which its item is either party. One that excuses nothing is listed.
 - Suggestions are made only for items that an unwaived finding names, one change at a time. A change
   may break a guideline only to cure something unbuildable, and then the report says so.

@@ -90,6 +90,7 @@ work area, door, drawer, hinge, handle and clearance is placed where the entered
 are the panels that a built-in appliance stands between. These are only tested:
 - That nothing else is placed.
 - Which parts may touch, such as an oven and its housing, or a hob and the countertops it's let into.
+- That a built-in appliance is refused unless it's at its cabinet.
 - The edges of a built-in appliance's front, and a board at an end that the appliance is level with.
 - Which of a cabinet's boards and shut fronts are in the way of its own appliance's doors and drawers,
   and that its shut fronts count against that appliance's clearances.
@@ -117,6 +118,7 @@ are the panels that a built-in appliance stands between. These are only tested:
 proved that `suggest` returns none that fails this check:
 - It has the copy's verdict, and cures at least one open finding. All that it calls cured is gone.
 - Nothing that makes a plan unbuildable is new or worse, and it names each guideline that is.
+  How bad a finding is, and so what counts as worse, is only tested.
 - It gets no filler into such a fault, and no trouble that it calls cured has passed to a filler.
   Finding each filler's troubles is only tested.
 
