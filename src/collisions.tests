@@ -310,3 +310,44 @@ test "a housing's doors are opened first only if they hide all of the appliance'
       == [:blocked]
   }
 }
+
+test "a fridge that ends above its tower still has to go between the sides" {
+  fronts = [plan.Front { ..door(:left), bottom: 100 }]
+  fridge = Appliance { name: "fridge", width: 595, top: 2200, fronts }
+  tower = Cabinet { name: "tower", width: 600, top: 2100, built_in: [fridge] }
+  expect full_report(square_room([(:north, [gap(600), :cabinet(tower), gap(1800)])])) == """
+    The plan is unbuildable.
+
+    Must be fixed:
+    - overlap: fridge runs 16 mm into tower (panel)
+
+    """
+}
+
+test "an oven that rises through the countertop has to fit, and a hood under its cabinet needn't" {
+  fronts = [plan.Front { ..door(:bottom), bottom: 305, top: 860 }]
+  oven = Appliance { name: "oven", width: 590, bottom: 305, top: 900, fronts }
+  hood = Appliance { name: "hood", width: 598, bottom: 1560, top: 1700 }
+  spices = Cabinet { name: "spices", width: 600, built_in: [hood] }
+  var kitchen = square_room([(:north, [gap(600), housing([oven]), gap(1800)])])
+  kitchen.rows.push(plan.Row {
+    ..upper_row(:north, []),
+    bottom: 1700,
+    items: [gap(600), :cabinet(spices), gap(1800)],
+  })
+
+  expect full_report(kitchen) == """
+    The plan is unbuildable.
+
+    Must be fixed:
+    - overlap: oven runs 13 mm into housing (panel)
+
+    """
+}
+
+test "the door of a fridge that ends above its tower has to get past the sides" {
+  fridge = Appliance { name: "fridge", width: 560, top: 2200, depth: 550, fronts: [door(:left)] }
+  tower = Cabinet { name: "tower", width: 600, top: 2100, built_in: [fridge] }
+  expect troubles(room_with([base_row(:north, [gap(600), :cabinet(tower)])]))
+    == ["blocked: fridge (door) hits tower (panel) after 0°, but has to open 90°"]
+}
