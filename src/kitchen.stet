@@ -16,7 +16,7 @@ import ./layout {
   leads_out,
 }
 import ./lengths { adds_up, check_lengths }
-import ./plan { Clearance, Front, Plan, Waiver }
+import ./plan { Appliance, Cabinet, Clearance, Front, Plan, Row, Waiver }
 import ./space { Block, Direction, Frame, is_within_clearance }
 import ./waivers { Excused, excuses, is_waived }
 import ./walking { check_walking, is_narrow_aisle, reports_every_aisle, reports_every_doorway }

@@ -50,13 +50,8 @@ fn boards_around(unit: Unit) -> List<Thing> {
     Spot { ..outer, left: outer.right - thickness },
   ]
 
-  if inner.top < outer.top or (inner.top == outer.top and inner.bottom < outer.bottom) {
-    boards.push(Spot { ..outer, bottom: outer.top - thickness })
-  }
-
-  if inner.bottom > outer.bottom or (inner.bottom == outer.bottom and inner.top > outer.top) {
-    boards.push(Spot { ..outer, top: outer.bottom + thickness })
-  }
+  if inner.top < outer.top { boards.push(Spot { ..outer, bottom: outer.top - thickness }) }
+  if inner.bottom > outer.bottom { boards.push(Spot { ..outer, top: outer.bottom + thickness }) }
 
   boards.map(spot => Thing {
     part: Part { item: cabinet.name },
@@ -65,9 +60,18 @@ fn boards_around(unit: Unit) -> List<Thing> {
   })
 }
 
-fn sticks_out(unit: Unit) -> Bool {
+fn is_hob(unit: Unit) -> Bool {
+  unit.item is :appliance(appliance)
+    and appliance.fronts.is_empty()
+    and unit.countertop() is some(surface)
+    and unit.spot.bottom < surface.top <= unit.spot.top
+}
+
+fn has_to_fit(unit: Unit) -> Bool {
   unit.housing is some((_, outer))
-    and (unit.spot.bottom < outer.bottom or unit.spot.top > outer.top)
+    and unit.spot.bottom < outer.top
+    and unit.spot.top > outer.bottom
+    and not is_hob(unit)
 }
 
 // The doors and drawers of the cabinet that the appliance is built into.
@@ -101,7 +105,7 @@ fn housing_around(model: Model, unit: Unit, leaf: Leaf) -> List<Thing> {
     and doors.any(each => each.panel.right >= inner.right)
   shut =
     outer.filter(each => not (is_hidden and doors.has(each))).map(each => shut_over(each, inner))
-  if sticks_out(unit) { shut } else { shut + boards_around(unit) }
+  if has_to_fit(unit) { shut + boards_around(unit) } else { shut }
 }
 
 fn overlaps(model: Model) -> List<Text> {
@@ -121,7 +125,7 @@ fn overlaps(model: Model) -> List<Text> {
     }
   }
 
-  for unit in built_in.filter(each => not sticks_out(each)) {
+  for unit in built_in.filter(has_to_fit) {
     for board in boards_around(unit).filter(each => each.box.meets(unit.box())) {
       troubles.note(trouble(:overlap, board.part, unit.name()), board.box.depth_in(unit.box()))
     }

@@ -25,7 +25,7 @@ fn plan_with(cabinet: Cabinet, wall: Compass) -> Plan {
   }
 }
 
-test "an appliance within its housing's heights is passed just when it fits the opening" {
+test "an appliance is passed just when it fits its housing's opening, whether or not it sticks out" {
   var rng = random.new(3), passed = 0, refused = 0
   for _ in 0..3000 {
     // How far the appliance is inside the cabinet at each end, and at both sides together.
@@ -48,7 +48,7 @@ test "an appliance within its housing's heights is passed just when it fits the 
       if end > 0 { deepest = max(deepest, panel - end) }
     }
 
-    if above < 0 or below < 0 or deepest <= 0 {
+    if deepest <= 0 {
       expect judgment.verdict == :sound
       passed += 1
     } else {
@@ -70,6 +70,9 @@ test "a built-in appliance is judged just when it's at its cabinet, and is sunk 
   (bottom, top) = (each(levels), each(levels))
   if bottom >= top { return }
 
+  // The front is narrow enough to get out between the sides.
+  front = plan.Front { opens: :drawer(plan.Drawer { travel: 1 }), left: 100, width: 400 }
+  fronts: List<plan.Front> = each([], [front])
   below = plan.Clearance { side: :below, distance: 1 }
   oven = Appliance {
     name: "oven",
@@ -78,6 +81,7 @@ test "a built-in appliance is judged just when it's at its cabinet, and is sunk 
     top,
     depth: 50,
     setback,
+    fronts,
     clearances: [below],
   }
 
@@ -93,7 +97,8 @@ test "a built-in appliance is judged just when it's at its cabinet, and is sunk 
   }
 
   found = judge(kitchen).findings.map(each => (each.rule, each.other?.detail else ""))
-  expect found.has((:overlap, "panel")) == (100 <= bottom and top <= 900)
+  is_hob = is_covered and bottom < 930 <= top and fronts.is_empty()
+  expect found.has((:overlap, "panel")) == (bottom < 900 and top > 100 and not is_hob)
   if top > 930 {
     expect found.has((:clearance, "countertop")) == (bottom == 930)
   }

@@ -1,4 +1,4 @@
-// The two harms that cost the carpenter most, from the entered numbers to the verdict. `lay_out`
+// The harms that cost the carpenter most, from the entered numbers to the verdict. `lay_out`
 // claims `has_leaf`, `has_zone` and `has_solid` of each front, clearance and part that's entered.
 part of kitchen
 
@@ -55,5 +55,33 @@ pub proof fn passed_clearances_are_kept(
       and has_zone(layout, body.item, clearance, body.frame, body.spot, casing)
       and is_in(layout, other) {
     not is_within_clearance(other.block, from, toward, clearance.distance)
+  }
+}
+
+spec fn is_built_in(appliance: Appliance, cabinet: Cabinet, row: Row, plan: Plan) -> Bool {
+  plan.rows.has(row) and row.items.has(:cabinet(cabinet)) and cabinet.built_in.has(appliance)
+}
+
+// No plan is passed with an appliance, other than a hob, that's too big for its housing's opening.
+pub proof fn passed_appliances_fit(plan: Plan, row: Row, cabinet: Cabinet, appliance: Appliance) {
+  require is_built_in(appliance, cabinet, row, plan)
+
+  spec low = given_or(cabinet.bottom, row.bottom)
+  spec high = given_or(cabinet.top, row.top)
+  spec bottom = given_or(appliance.bottom, low)
+  spec top = given_or(appliance.top, high)
+  spec is_hob = appliance.fronts.is_empty()
+    and high <= row.top
+    and row.countertop is some(countertop)
+    and top >= row.top + countertop.thickness
+
+  claim if judge(plan) returns judgment
+      and judgment.verdict != :unbuildable
+      and bottom < high
+      and top > low
+      and not is_hob {
+    appliance.width <= cabinet.width - 2 * cabinet.panel
+      and (bottom <= low or bottom >= low + cabinet.panel)
+      and (top >= high or top <= high - cabinet.panel)
   }
 }
