@@ -1,11 +1,6 @@
 # Notes
 
 ## Open questions
-- **Should an appliance that sticks out of its cabinet have to fit between the sides?** The owner
-  asked for it to be judged as a hob is, so here it doesn't, even if it's an oven that sticks out by
-  a millimeter. For its clearances, it also keeps the board at an end that it's level with. So a
-  590 mm oven passes in a 564 mm opening if it rises through the countertop. The other way is to mark
-  hobs and hoods as such, and hold everything else to the opening.
 - **Should a drawer's box count against the appliances in its cabinet?** Only its front is entered,
   so here it doesn't. A hob that needs 50 mm below passes over a drawer that rises to the countertop,
   and a drawer passes in front of an appliance that's set back and has no door. The other way is to
@@ -39,7 +34,8 @@
 7. A trouble that a suggestion says it cures hasn't just passed to a filler.
 8. A plan isn't sound, unless that's waived, if cabinets leave less of a doorway than the passage or
    the doorway's own width, whichever is less.
-9. A plan is never passed with an appliance too big for its housing's opening, whatever is waived.
+9. A plan is never passed with an appliance, other than a hob, that's too big for its housing's
+   opening, whatever is waived.
 
 ## Other rules
 - A room is a rectangle. A chimney breast or the missing corner of an L is a fixture, and a run that
@@ -62,21 +58,22 @@
 - A clearance is measured straight out from one face, with everything shut. Other items' handles,
   countertops and fillers all count, and a filler is as deep and as high as its row.
 - A built-in appliance is centered in its cabinet, and its fronts span the cabinet's width. Its
-  clearances are measured to that cabinet's shut fronts, and to its sides, top and bottom, apart
-  from one that it sticks out of. The cabinet's back is open. One that rises to the countertop's
-  surface from below is let into it, and into any countertop that meets that one at the same height.
-  Every other countertop counts against it.
+  clearances are measured to that cabinet's shut fronts, and to its sides, top and bottom. The
+  cabinet's back is open, and there's no board at an end that the appliance sticks out of or is level
+  with.
+- A built-in appliance that rises to the countertop's surface from below is let into it, and into any
+  countertop that meets that one at the same height. Every other countertop counts against it. One
+  that's let in and has no fronts is a hob, whatever its name or work area.
 - A plan is refused if a built-in appliance is wholly in front of its cabinet, or is above or below
   it without touching it or its countertop.
-- A built-in appliance's doors and drawers have to get past its cabinet's shut fronts and, if it lies
-  within the cabinet's heights, past the sides, top and bottom. Doors that hide all of such a front
+- A built-in appliance's doors and drawers have to get past its cabinet's shut fronts and, if it shares
+  some height with the cabinet, past the sides, top and bottom. Doors that hide all of such a front
   from further out don't count, though their handles do. A shut front is 1 mm thick, and lies over
   anything that's level with it.
 - Where a built-in appliance's front stands out of its cabinet, all of that front is in the way, and
   not just the narrower body behind it.
-- A built-in appliance that lies within its cabinet's heights mustn't run into the sides, top or
-  bottom, and only the deepest overlap is reported. Where it's exactly level with the top or the
-  bottom, there's no board at that end, for its clearances either.
+- A built-in appliance that shares some height with its cabinet mustn't run into the sides, top or
+  bottom, unless it's a hob. Only the deepest overlap is reported.
 - A countertop stops at anything taller than its row, and at doorways and windows.
 - A doorway or a window is in the way only by its door or casement. A cabinet may cover a fixed
   window.

@@ -85,20 +85,23 @@ pub fn mend(take plan: Plan) -> Plan {
 ## What's proved, and what's tested
 The proofs are about every plan that gets a verdict. That a valid plan gets one is only tested.
 
+**From the entered numbers to the verdict,** it's proved that no plan is passed with an appliance,
+other than a hob, that shares some height with its housing and is too big for the opening.
+
 **Placing.** It's proved that each wall, fixture, cabinet, appliance, filler, countertop, doorway,
 work area, door, drawer, hinge, handle and clearance is placed where the entered numbers say, and so
 are the panels that a built-in appliance stands between. These are only tested:
 - That nothing else is placed.
 - Which parts may touch, such as an oven and its housing, or a hob and the countertops it's let into.
 - That a built-in appliance is refused unless it's at its cabinet.
-- The edges of a built-in appliance's front, and a board at an end that the appliance is level with.
+- The edges of a built-in appliance's front.
 - Which of a cabinet's boards and shut fronts are in the way of its own appliance's doors and drawers,
   and that its shut fronts count against that appliance's clearances.
 - Which units need room in front of them, and how wide and deep each is taken to be for that.
 
 **Proved of the placed parts:**
 - A plan is unbuildable just when a row doesn't add up exactly to its wall, two things overlap, an
-  appliance within its cabinet's heights runs into a panel, something is inside a required clearance,
+  appliance that has to fit its cabinet runs into a panel, something is inside a required clearance,
   or a door or drawer is found to stop short. No waiver changes that.
 - An appliance that's inside its cabinet runs into a panel just when it doesn't fit the opening.
 - A drawer's first contact is found exactly, to the millimeter.

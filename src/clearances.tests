@@ -100,9 +100,8 @@ test "there's no board to keep clear of at an end that an appliance is level wit
   expect troubles(room_with([base_row(:north, [housed(Appliance { ..washer, width: 562 })])]))
     == ["clearance: washer (left) is 1 mm from housing (panel), but its maker requires 2 mm"]
 
-  // One that sticks out of the top still has the cabinet's bottom beside it.
-  expect troubles(room_with([base_row(:north, [housed(Appliance { ..washer, top: 900 })])]))
-    == ["clearance: washer (left) is 0 mm from housing (panel), but its maker requires 2 mm"]
+  // That holds though it sticks out of the other end.
+  expect troubles(room_with([base_row(:north, [housed(Appliance { ..washer, top: 900 })])])) == []
 }
 
 test "a hob is let into the countertop, and needs room above it" {

@@ -200,7 +200,7 @@ test "only the deepest overlap with a housing is reported" {
     """
 }
 
-test "an appliance may touch its housing, be level with its ends or stick out of it" {
+test "an appliance may touch its housing or be level with its ends, and a hob may be wider" {
   oven = Appliance { name: "oven", width: 564, bottom: 250, top: 852 }
   hob = Appliance { name: "hob", width: 580, bottom: 855, top: 905, depth: 510, setback: 50 }
   washer = Appliance { name: "washer", width: 600 }

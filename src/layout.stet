@@ -51,7 +51,7 @@ pub data Zone {
   housing: List<Solid>,  // the panels and shut fronts of the cabinet that it's built into
 }
 
-// A built-in appliance that lies within its cabinet's heights, and the panels that it goes between.
+// A built-in appliance that has to fit its cabinet, and the panels that it goes between.
 pub data Housed { appliance: Solid, panels: List<Solid> }
 
 // A built-in appliance's door or drawer, and the parts of its cabinet that it has to get past.

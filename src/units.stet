@@ -7,9 +7,8 @@ fn Layout.add_cabinet(edit self, cabinet: Cabinet, row: Row, slot: Slot) {
   claim if succeeds {
     has_cabinet(
       self,
-      cabinet,
       slot.frame,
-      cabinet_spot(cabinet, slot_at(slot.along.low, :cabinet(cabinet), row)),
+      casing_of(cabinet, row, slot_at(slot.along.low, :cabinet(cabinet), row)),
     )
   }
 
@@ -21,39 +20,31 @@ fn Layout.add_cabinet(edit self, cabinet: Cabinet, row: Row, slot: Slot) {
   @add_fronts(cabinet.name, cabinet.fronts, slot.face(:cabinet, depth, levels))
   @add_workplace(cabinet.name, cabinet.work_area, block, slot.frame.facing)
 
-  spec casing = Casing { cabinet, spot: spot_in(slot, depth, levels) }
+  surface = surface_over(cabinet, row)
+  spec casing = Casing { cabinet, spot: spot_in(slot, depth, levels), surface }
   spec empty = self
   for at, appliance in cabinet.built_in {
     invariant extends(self, empty) and extends(self, old self)
     invariant every done in cabinet.built_in[..at] { has_built_in(self, done, slot.frame, casing) }
 
-    if not is_at_cabinet(appliance, cabinet, row, depth, levels) {
-      fail Mistake { item: appliance.name, problem: :outside_cabinet }
-    }
-
-    @add_built_in(appliance, cabinet, slot, depth, levels)
+    @add_built_in(appliance, cabinet, slot, depth, levels, surface)
   }
 }
 
-// It may hang under the cabinet as a hood does, or lie on its countertop. `depth` and `levels` are
-// the cabinet's.
-fn is_at_cabinet(
-  appliance: Appliance,
-  cabinet: Cabinet,
-  row: Row,
-  depth: Int,
-  levels: Span,
-) -> Bool {
-  highest = match row.countertop {
-    some(countertop) if is_covered(:cabinet(cabinet), row) => row.top + countertop.thickness
-    else => levels.high
-  }
+// The height of the countertop's surface, if one lies over the cabinet.
+fn surface_over(cabinet: Cabinet, row: Row) -> Int? {
+  countertop = try row.countertop
+  if is_covered(:cabinet(cabinet), row) { row.top + countertop.thickness } else { none }
+}
 
+// It may hang under the cabinet as a hood does, or lie on its countertop. `depth`, `levels` and
+// `surface` are the cabinet's.
+fn is_at_cabinet(appliance: Appliance, depth: Int, levels: Span, surface: Int?) -> Bool {
   own = Span { low: appliance.bottom else levels.low, high: appliance.top else levels.high }
-  appliance.setback < depth and own.touches(Span { ..levels, high: highest })
+  appliance.setback < depth and own.touches(Span { ..levels, high: surface else levels.high })
 }
 
-// `depth` and `levels` are the cabinet's.
+// `depth`, `levels` and `surface` are the cabinet's.
 fn Layout.add_built_in(
   edit self,
   appliance: Appliance,
@@ -61,14 +52,16 @@ fn Layout.add_built_in(
   slot: Slot,
   depth: Int,
   levels: Span,
+  surface: Int?,
 ) {
-  proved require slot.along.high - slot.along.low == cabinet.width
+  spec casing = Casing { cabinet, spot: spot_in(slot, depth, levels), surface }
+  proved require slot.along.high - slot.along.low == cabinet.width and levels.low < levels.high
+  proved require if surface is some(height) { levels.high < height }
   claim extends(self, old self)
-  claim if succeeds {
-    has_built_in(self, appliance, slot.frame, Casing {
-      cabinet,
-      spot: spot_in(slot, depth, levels),
-    })
+  claim if succeeds { has_built_in(self, appliance, slot.frame, casing) }
+
+  if not is_at_cabinet(appliance, depth, levels, surface) {
+    fail Mistake { item: appliance.name, problem: :outside_cabinet }
   }
 
   spare = cabinet.width - appliance.width
@@ -84,16 +77,15 @@ fn Layout.add_built_in(
     mover => exposed_edges(mover, body.block, block, facing)
   )
   boards = panels(cabinet, block, facing, body.block)
-  spec casing = Casing { cabinet, spot: spot_in(slot, depth, levels) }
   prove are_boards(boards, slot.frame, appliance_spot(appliance, casing.spot), casing)
   fronts = @movers.filter(mover => mover.part.item == cabinet.name)
   housing = boards + fronts.map(front => shut_over(front, body.block, facing))
   @add_zones(appliance, body.block, facing, housing)
-  is_within = levels.covers(body.block.z)
-  if is_within { @housed.push(Housed { appliance: body, panels: boards }) }
+  has_to_fit = levels.overlaps(body.block.z) and not is_hob(appliance, surface)
+  if has_to_fit { @housed.push(Housed { appliance: body, panels: boards }) }
   @enclosed += @movers[first_mover..].map(mover => {
     shut = fronts_in_the_way(fronts, mover.sweeps[0].part, facing)
-    Enclosed { mover, housing: if is_within { shut + boards } else { shut } }
+    Enclosed { mover, housing: if has_to_fit { shut + boards } else { shut } }
   })
 }
 
@@ -140,8 +132,7 @@ fn exposed_edges(mover: Mover, body: Block, cabinet: Block, facing: Facing) -> L
 }
 
 // The boards of a cabinet, which is hollow to an appliance inside it. Its back is taken as open,
-// and so is a top or a bottom that the appliance sticks out of, as a hob or a hood does. An end
-// that it's level with is open too, unless it sticks out of the other one.
+// and so is a top or a bottom that the appliance sticks out of or is level with.
 fn panels(cabinet: Cabinet, block: Block, facing: Facing, appliance: Block) -> List<Solid> {
   claim if is_inside(appliance, block, facing) {
     (every board in result { not appliance.overlaps(board.block) })
@@ -153,18 +144,16 @@ fn panels(cabinet: Cabinet, block: Block, facing: Facing, appliance: Block) -> L
   claim appliance.z.high >= block.z.high or has_skin(result, cabinet, block, :up)
   claim appliance.z.low <= block.z.low or has_skin(result, cabinet, block, :down)
 
-  (above, below) = (block.z.high - appliance.z.high, appliance.z.low - block.z.low)
   var sides: List<Direction> = [facing.left, facing.right]
-  if above > 0 or (above == 0 and below < 0) { sides.push(:up) }
-  if below > 0 or (below == 0 and above < 0) { sides.push(:down) }
+  if appliance.z.high < block.z.high { sides.push(:up) }
+  if appliance.z.low > block.z.low { sides.push(:down) }
   part = Part { item: cabinet.name, detail: "panel" }
   sides.map(side => Solid { part, kind: :body, block: block.skin(side, cabinet.panel) })
 }
 
-// It may still stick out at the front.
+// It may still stick out at the front, the top or the bottom.
 spec fn is_inside(appliance: Block, cabinet: Block, facing: Facing) -> Bool {
   appliance.overlaps(cabinet)
-    and cabinet.z.covers(appliance.z)
     and cabinet.span(facing.left.axis).covers(appliance.span(facing.left.axis))
 }
 
@@ -172,16 +161,25 @@ spec fn fits_opening(appliance: Block, cabinet: Block, facing: Facing, panel: In
   (inner, outer) = (appliance.span(facing.left.axis), cabinet.span(facing.left.axis))
   outer.low + panel <= inner.low
     and inner.high <= outer.high - panel
-    and (appliance.z.low == cabinet.z.low or cabinet.z.low + panel <= appliance.z.low)
-    and (appliance.z.high == cabinet.z.high or appliance.z.high <= cabinet.z.high - panel)
+    and (appliance.z.low <= cabinet.z.low or cabinet.z.low + panel <= appliance.z.low)
+    and (appliance.z.high >= cabinet.z.high or appliance.z.high <= cabinet.z.high - panel)
 }
 
 // The appliances that rise through the item's countertop, as a hob does.
 fn set_into_countertop(item: Item, surface: Int) -> List<Text> {
   :cabinet(cabinet) = item else return []
   cabinet.built_in
-    .filter(appliance => (appliance.bottom else 0) < surface <= (appliance.top else 0))
+    .filter(appliance => is_let_in(appliance, surface))
     .map(appliance => Text(appliance.name))
+}
+
+// A height that's left out is the cabinet's, and so is below the surface.
+fn is_let_in(appliance: Appliance, surface: Int) -> Bool {
+  (appliance.bottom else 0) < surface <= (appliance.top else 0)
+}
+
+fn is_hob(appliance: Appliance, surface: Int?) -> Bool {
+  appliance.fronts.is_empty() and surface is some(height) and is_let_in(appliance, height)
 }
 
 // Returns the appliance's body. `depth` and `usual` heights apply where it gives none of its own.

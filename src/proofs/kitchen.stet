@@ -1,4 +1,5 @@
-// A lapse stays reported as findings are joined, merged and set aside.
+// A lapse stays reported as findings are joined, merged and set aside, and what holds of the placed
+// parts holds of the entered numbers.
 part of kitchen
 
 spec fn keeps(before: [Finding], after: [Finding]) -> Bool {
@@ -46,5 +47,20 @@ proof fn lists_the_same(all: [Finding], listed: [Finding], plan: Plan, layout: L
     if all.find(finding) is some(at) {
       prove is_real(all[at], plan, layout) and identical(all[at], finding)
     }
+  }
+}
+
+proof fn boards_leave_room(layout: Layout, appliance: Appliance, frame: Frame, casing: Casing) {
+  spec body = appliance_spot(appliance, casing.spot)
+  spec outer = casing.spot
+  spec panel = casing.cabinet.panel
+
+  require has_built_in(layout, appliance, frame, casing), every_appliance_fits(layout)
+
+  claim if must_fit(appliance, body, casing) {
+    outer.left + panel <= body.left
+      and body.right <= outer.right - panel
+      and (body.bottom <= outer.bottom or body.bottom >= outer.bottom + panel)
+      and (body.top >= outer.top or body.top <= outer.top - panel)
   }
 }

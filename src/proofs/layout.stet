@@ -136,11 +136,11 @@ proof fn built_in_stays(
   claim has_built_in(after, appliance, frame, casing)
 }
 
-proof fn cabinet_stays(after: Layout, before: Layout, cabinet: Cabinet, frame: Frame, spot: Spot) {
-  require extends(after, before), has_cabinet(before, cabinet, frame, spot)
+proof fn cabinet_stays(after: Layout, before: Layout, frame: Frame, casing: Casing) {
+  require extends(after, before), has_cabinet(before, frame, casing)
 
-  about extends(after, before), has_cabinet(before, cabinet, frame, spot)
-  claim has_cabinet(after, cabinet, frame, spot)
+  about extends(after, before), has_cabinet(before, frame, casing)
+  claim has_cabinet(after, frame, casing)
 }
 
 proof fn unit_stays(after: Layout, before: Layout, item: Item, row: Row, frame: Frame, slot: Spot) {
@@ -212,4 +212,19 @@ spec fn has_zone_from(
       and leads_out(zone.toward, clearance.side, facing)
       and zone.housing == housing
   }
+}
+
+pub proof fn built_in_is_placed(
+  appliance: Appliance,
+  cabinet: Cabinet,
+  at: Size,
+  row: Row,
+  plan: Plan,
+  layout: Layout,
+) {
+  require is_laid_out(plan, layout), is_built_in(appliance, cabinet, at, row, plan)
+  claim has_built_in(layout, appliance, left_end(row, plan.room), casing_at(cabinet, at, row))
+
+  prove has_row(layout, row, left_end(row, plan.room))
+  prove has_cabinet(layout, left_end(row, plan.room), casing_at(cabinet, at, row))
 }

@@ -58,13 +58,15 @@ pub proof fn passed_clearances_are_kept(
   }
 }
 
-spec fn is_built_in(appliance: Appliance, cabinet: Cabinet, row: Row, plan: Plan) -> Bool {
-  plan.rows.has(row) and row.items.has(:cabinet(cabinet)) and cabinet.built_in.has(appliance)
-}
-
 // No plan is passed with an appliance, other than a hob, that's too big for its housing's opening.
-pub proof fn passed_appliances_fit(plan: Plan, row: Row, cabinet: Cabinet, appliance: Appliance) {
-  require is_built_in(appliance, cabinet, row, plan)
+pub proof fn passed_appliances_fit(
+  plan: Plan,
+  row: Row,
+  at: Size,
+  cabinet: Cabinet,
+  appliance: Appliance,
+) {
+  require is_built_in(appliance, cabinet, at, row, plan)
 
   spec low = given_or(cabinet.bottom, row.bottom)
   spec high = given_or(cabinet.top, row.top)
@@ -83,5 +85,12 @@ pub proof fn passed_appliances_fit(plan: Plan, row: Row, cabinet: Cabinet, appli
     appliance.width <= cabinet.width - 2 * cabinet.panel
       and (bottom <= low or bottom >= low + cabinet.panel)
       and (top >= high or top <= high - cabinet.panel)
+  }
+
+  if lay_out(plan) returns layout
+      and judge(plan) returns judgment
+      and judgment.verdict != :unbuildable {
+    built_in_is_placed(appliance, cabinet, at, row, plan, layout)
+    boards_leave_room(layout, appliance, left_end(row, plan.room), casing_at(cabinet, at, row))
   }
 }

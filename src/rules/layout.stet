@@ -98,7 +98,7 @@ spec fn has_fixture(layout: Layout, fixture: Fixture, room: Room) -> Bool {
 }
 
 // A row on a wall has its back to that wall, and starts in the corner on the left.
-spec fn left_end(row: Row, room: Room) -> Frame {
+pub spec fn left_end(row: Row, room: Room) -> Frame {
   match row.at {
     :wall(wall) => Frame {
       x: if wall is :east | :south { room.width } else { 0 },
@@ -152,7 +152,7 @@ spec fn slot_at(left: Int, item: Item, row: Row) -> Spot {
 
 spec fn has_unit(layout: Layout, item: Item, row: Row, frame: Frame, slot: Spot) -> Bool {
   match item {
-    :cabinet(cabinet) => has_cabinet(layout, cabinet, frame, cabinet_spot(cabinet, slot))
+    :cabinet(cabinet) => has_cabinet(layout, frame, casing_of(cabinet, row, slot))
     :appliance(appliance) => has_appliance(layout, appliance, frame, slot)
       and has_zones(layout, appliance, frame, appliance_spot(appliance, slot), none)
     :filler(_) => has_solid(layout, row.name, :body, frame, slot, [])

@@ -5,17 +5,42 @@ pub spec fn given_or(given: Distance?, usual: Int) -> Int {
   if given is some(it) { it } else { usual }
 }
 
-spec fn cabinet_spot(cabinet: Cabinet, slot: Spot) -> Spot {
-  Spot {
+// A cabinet in its place. `surface` is the height of its countertop's, if it has one.
+pub spec data Casing { cabinet: Cabinet, spot: Spot, surface: Int? }
+
+spec fn casing_of(cabinet: Cabinet, row: Row, slot: Spot) -> Casing {
+  spot = Spot {
     ..slot,
     front: given_or(cabinet.depth, slot.front),
     bottom: given_or(cabinet.bottom, slot.bottom),
     top: given_or(cabinet.top, slot.top),
   }
+
+  surface: Int? = match row.countertop {
+    some(countertop) if spot.top <= row.top => row.top + countertop.thickness
+    else => none
+  }
+
+  Casing { cabinet, spot, surface }
+}
+
+// Whether the plan has the appliance in that cabinet, which is at position `at` of the row.
+pub spec fn is_built_in(
+  appliance: Appliance,
+  cabinet: Cabinet,
+  at: Size,
+  row: Row,
+  plan: Plan,
+) -> Bool {
+  plan.rows.has(row) and row.items.get(at) == :cabinet(cabinet) and cabinet.built_in.has(appliance)
+}
+
+pub spec fn casing_at(cabinet: Cabinet, at: Size, row: Row) -> Casing {
+  casing_of(cabinet, row, slot_at(width_before(row.items, at), :cabinet(cabinet), row))
 }
 
 // `around` is its place in the row, or the cabinet that it's built into.
-spec fn appliance_spot(appliance: Appliance, around: Spot) -> Spot {
+pub spec fn appliance_spot(appliance: Appliance, around: Spot) -> Spot {
   left = around.left + (around.right - around.left - appliance.width) / 2
   Spot {
     left,
@@ -27,24 +52,42 @@ spec fn appliance_spot(appliance: Appliance, around: Spot) -> Spot {
   }
 }
 
-spec fn has_cabinet(layout: Layout, cabinet: Cabinet, frame: Frame, spot: Spot) -> Bool {
+spec fn has_cabinet(layout: Layout, frame: Frame, casing: Casing) -> Bool {
+  (cabinet, spot) = (casing.cabinet, casing.spot)
   has_solid(layout, cabinet.name, :body, frame, spot, cabinet.built_in)
     and has_fronts(layout, cabinet.name, :cabinet, frame, spot, cabinet.fronts)
     and has_workplace(layout, cabinet.name, cabinet.work_area, frame, spot)
-    and every appliance in cabinet.built_in {
-      has_built_in(layout, appliance, frame, Casing { cabinet, spot })
-    }
+    and every appliance in cabinet.built_in { has_built_in(layout, appliance, frame, casing) }
 }
 
-pub spec data Casing { cabinet: Cabinet, spot: Spot }
-
-spec fn has_built_in(layout: Layout, appliance: Appliance, frame: Frame, casing: Casing) -> Bool {
+pub spec fn has_built_in(
+  layout: Layout,
+  appliance: Appliance,
+  frame: Frame,
+  casing: Casing,
+) -> Bool {
   body = appliance_spot(appliance, casing.spot)
   has_appliance(layout, appliance, frame, casing.spot)
     and has_zones(layout, appliance, frame, body, casing)
-    and (body.bottom < casing.spot.bottom
-      or body.top > casing.spot.top
+    and is_at_casing(body, casing)
+    and (not must_fit(appliance, body, casing)
       or is_housed(layout, appliance.name, frame, body, casing))
+}
+
+// So an appliance can't get clear of the boards by being entered past them.
+spec fn is_at_casing(body: Spot, casing: Casing) -> Bool {
+  casing.spot.left <= body.left
+    and body.right <= casing.spot.right
+    and casing.spot.back <= body.back < casing.spot.front
+    and body.bottom < body.top
+    and casing.spot.bottom < casing.spot.top
+}
+
+// It shares some height with its cabinet, and isn't a hob.
+pub spec fn must_fit(appliance: Appliance, body: Spot, casing: Casing) -> Bool {
+  body.bottom < casing.spot.top
+    and body.top > casing.spot.bottom
+    and not (appliance.fronts.is_empty() and casing.surface is some(height) and body.top >= height)
 }
 
 spec fn is_housed(layout: Layout, name: Str, frame: Frame, body: Spot, casing: Casing) -> Bool {
