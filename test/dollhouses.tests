@@ -30,6 +30,30 @@ pub fn dollhouse(seed: Int) -> Plan {
   Plan { room, guidelines: dice.guidelines(), rows, fixtures }
 }
 
+// A kitchen that has just one cupboard, with an appliance behind its fronts or level with them.
+pub fn cupboard(seed: Int) -> Plan {
+  var dice = Dice { rng: random.new(u64(seed)) }
+  (left, bottom) = (dice.between(1, 6), dice.between(5, 10))
+  (width, top) = (dice.between(2, 15 - left), dice.between(bottom + 1, 19))
+  appliance = Appliance {
+    name: "appliance",
+    width: 12,
+    bottom: dice.between(5, bottom),
+    top: dice.between(top, 19),
+    depth: dice.between(3, 6),
+    fronts: [Front { ..dice.front(width, bottom, top), left, width, bottom, top }],
+    clearances: [dice.clearance(5, 19)],
+  }
+
+  cabinet = Cabinet { name: "cupboard", width: 16, fronts: dice.grid(), built_in: [appliance], panel: 1 }
+  items: List<Item> = [:gap(Gap { width: 22 }), :cabinet(cabinet), :gap(Gap { width: 22 })]
+  Plan {
+    room: Room { width: 60, depth: 60, height: 60 },
+    guidelines: Guidelines { aisle: 0, passage: 0 },
+    rows: [Row { name: "row", at: :wall(dice.pick(Compass.all)), bottom: 4, top: 20, depth: 6, items }],
+  }
+}
+
 type Dice { rng: random.Rng, names: Int = 0 }
 
 fn Dice.between(edit self, low: Int, high: Int) -> Int { low + @rng.below(high - low + 1) }
@@ -195,6 +219,22 @@ fn Dice.fronts(edit self, width: Int, bottom: Int, top: Int) -> List<Front> {
     }
     else => [@front(width, bottom, top)]
   }
+}
+
+// The cupboard's fronts, in one or two rows and columns. Some stop short of the next.
+fn Dice.grid(edit self) -> List<Front> {
+  columns: List<Int> = if @one_in(2) { [0, 16] } else { [0, @between(3, 13), 16] }
+  rows: List<Int> = if @one_in(2) { [4, 20] } else { [4, @between(7, 17), 20] }
+  var fronts = List<Front>()
+  for column in 1..columns.size {
+    for row in 1..rows.size {
+      (left, bottom) = (columns[column - 1], rows[row - 1])
+      (width, top) = (columns[column] - left - @pick([0, 0, 1]), rows[row] - @pick([0, 0, 1]))
+      fronts.push(Front { ..@front(width, bottom, top), left, width, bottom, top })
+    }
+  }
+
+  fronts
 }
 
 fn Dice.front(edit self, width: Int, bottom: Int, top: Int) -> Front {

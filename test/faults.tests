@@ -1,9 +1,12 @@
 // Overlaps, clearances, and doors and drawers that hit something, against the model.
 import /src/findings { Part, Rule }
 import /src/kitchen { judge }
+import /src/layout { lay_out }
 import /src/plan { Plan }
-import ./dollhouses { dollhouse }
+import ./dollhouses { cupboard, dollhouse }
 import ./model { Box, Leaf, Model, Spot, Thing, Troubles, Unit, differences }
+
+const kitchens = 2000
 
 fn trouble(rule: Rule, subject: Part, other: Str) -> Text {
   if rule == :overlap {
@@ -91,21 +94,77 @@ fn shut_over(leaf: Leaf, inner: Spot) -> Thing {
   }
 }
 
+// The cabinet's doors that stand open while this front of its appliance is opened.
+fn opened_first(model: Model, unit: Unit, leaf: Leaf) -> List<Leaf> {
+  inner = leaf.panel
+  ahead =
+    leaf.site.box(Spot { ..inner, back: inner.front, front: (unit.housing?.1 else inner).front })
+  doors = leaves_around(model, unit)
+    .filter(each => each.hinge is not none and each.site.box(each.panel).meets(ahead))
+  for height in inner.bottom..inner.top {
+    level = doors.map(each => each.panel).filter(panel => panel.bottom <= height < panel.top)
+    if level.all(panel => panel.left > inner.left)
+        or level.all(panel => panel.right < inner.right) {
+      return []
+    }
+  }
+
+  doors.filter(each => each.front.opens is :door(door) and (door.needs else door.angle) >= 90)
+}
+
+// Where a door's panel or handle is at a right angle.
+fn at_right_angle(leaf: Leaf, part: Spot) -> Thing {
+  (panel, face) = (leaf.panel, leaf.panel.front)
+  (near, out) = (part.back - face, part.front - face)
+  spot = match leaf.hinge {
+    some(:left) => Spot {
+      ..part,
+      left: panel.left - out,
+      right: panel.left - near,
+      back: face + part.left - panel.left,
+      front: face + part.right - panel.left,
+    }
+    some(:right) => Spot {
+      ..part,
+      left: panel.right + near,
+      right: panel.right + out,
+      back: face + panel.right - part.right,
+      front: face + panel.right - part.left,
+    }
+    some(:bottom) => Spot {
+      ..part,
+      bottom: panel.bottom - out,
+      top: panel.bottom - near,
+      back: face + part.bottom - panel.bottom,
+      front: face + part.top - panel.bottom,
+    }
+    some(:top) => Spot {
+      ..part,
+      bottom: panel.top + near,
+      top: panel.top + out,
+      back: face + panel.top - part.top,
+      front: face + panel.top - part.bottom,
+    }
+    else => panic("it's one leaf of a door")
+  }
+
+  Thing { part: leaf.part, stuff: :body, box: leaf.site.box(spot) }
+}
+
+fn moving_parts(leaf: Leaf) -> List<Spot> {
+  if leaf.handle is some(handle) { [leaf.panel, handle] } else { [leaf.panel] }
+}
+
 // What's in the way of a built-in appliance's front, of its own cabinet.
 fn housing_around(model: Model, unit: Unit, leaf: Leaf) -> List<Thing> {
-  (inner, outer) = (leaf.panel, leaves_around(model, unit))
-  doors = outer.filter(each => {
-    each.hinge is not none
-      and each.panel.front > inner.front
-      and each.panel.bottom <= inner.bottom
-      and each.panel.top >= inner.top
+  open = opened_first(model, unit, leaf)
+  fronts = leaves_around(model, unit).flat_map(each => if open.has(each) {
+    moving_parts(each).map(part => at_right_angle(each, part))
+  } else {
+    [shut_over(each, leaf.panel)]
   })
 
-  is_hidden = doors.any(each => each.panel.left <= inner.left)
-    and doors.any(each => each.panel.right >= inner.right)
-  shut =
-    outer.filter(each => not (is_hidden and doors.has(each))).map(each => shut_over(each, inner))
-  if has_to_fit(unit) { shut + boards_around(unit) } else { shut }
+  if has_to_fit(unit) { fronts + boards_around(unit) } else { fronts }
 }
 
 fn overlaps(model: Model) -> List<Text> {
@@ -215,21 +274,19 @@ fn contacts(model: Model) -> List<Text> {
   var troubles = Troubles()
   for leaf in model.leaves {
     unit = model.units.first_where(each => each.name() == leaf.part.item) else panic("its item")
-    parts: List<Spot> = if leaf.handle is some(handle) {
-      [leaf.panel, handle]
-    } else {
-      [leaf.panel]
-    }
-
     (needs, extent) = match leaf.front.opens {
       :drawer(drawer) => (Int(drawer.travel), Int(drawer.travel))
       :door(door) => (Int(door.needs else min(door.angle, 90)), Int(door.angle))
     }
 
-    own_handle = Part { ..leaf.part, detail: "{leaf.part.detail} handle" }
-    others = model.things.filter(thing => thing.part != own_handle and not is_housing(thing, unit))
+    moved = ([leaf] + opened_first(model, unit, leaf)).map(each => Part {
+      ..each.part,
+      detail: "{each.part.detail} handle",
+    })
+
+    others = model.things.filter(thing => not moved.has(thing.part) and not is_housing(thing, unit))
     for thing in others + housing_around(model, unit, leaf) {
-      free = parts
+      free = moving_parts(leaf)
           .filter_map(part => if leaf.hinge is none {
             leaf.site.steps_to(thing.box, part, :front, extent)
           } else {
@@ -247,10 +304,10 @@ fn contacts(model: Model) -> List<Text> {
 }
 
 // Expects the same troubles, each to the same degree, and enough of them to mean something.
-fn compare(rules: [Rule], kitchens: Int, model: fn(Model) -> List<Text>) {
+fn compare(rules: [Rule], draw: fn(Int) -> Plan, model: fn(Model) -> List<Text>) {
   var troubled = 0
   for seed in 0..kitchens {
-    kitchen = dollhouse(seed)
+    kitchen = draw(seed)
     expected = model(Model(kitchen))
     expect differences(reported(kitchen, rules), expected).map(line => "kitchen {seed}: {line}")
       == []
@@ -260,12 +317,53 @@ fn compare(rules: [Rule], kitchens: Int, model: fn(Model) -> List<Text>) {
   expect kitchens / 10 <= troubled <= kitchens - kitchens / 10
 }
 
-test "overlaps are just those that the entered numbers give" { compare([:overlap], 2000, overlaps) }
+test "overlaps are just those that the entered numbers give" {
+  compare([:overlap], dollhouse, overlaps)
+}
 
 test "missing clearances are just those that the entered numbers give" {
-  compare([:clearance], 2000, missing_clearances)
+  compare([:clearance], dollhouse, missing_clearances)
 }
 
 test "doors and drawers stop just where the entered numbers say" {
-  compare([:blocked, :knock], 2000, contacts)
+  compare([:blocked, :knock], dollhouse, contacts)
+}
+
+test "an appliance in a cupboard meets the doors that hide it open, and all else shut" {
+  compare([:blocked, :knock], cupboard, contacts)
+}
+
+// Whether two paths cross is the library's own answer here, since sweep.tests checks that.
+test "an appliance's front clashes with every front that it crosses, but for those opened first" {
+  var clashes = 0, excused = 0
+  for seed in 0..kitchens {
+    model = Model(cupboard(seed))
+    unit = model.units.first_where(each => each.housing is not none) else panic("the appliance")
+    movers = lay_out(model.plan).movers
+    var expected = List<Text>()
+    for at, leaf in model.leaves {
+      if leaf.part.item != unit.name() { continue }
+      (inner, open) = (movers[at], opened_first(model, unit, leaf).map(each => each.part))
+      for outer in movers.filter(each => each.part.item != unit.name()) {
+        crosses = outer.sweeps.any(one => {
+          inner.sweeps.any(other => one.crosses(outer.opening.needs, other, inner.opening.needs))
+        })
+
+        if crosses and open.has(outer.part) { excused += 1 }
+        if crosses and not open.has(outer.part) { expected.push("{seed}: {outer.part}") }
+      }
+    }
+
+    actual = judge(model.plan).findings
+      .filter(
+        each => each.rule == :clash
+          and each.subject.item != unit.name()
+          and each.other?.item == unit.name()
+      )
+      .map(each => "{seed}: {each.subject}")
+    expect differences(actual, expected) == []
+    clashes += actual.size
+  }
+
+  expect clashes >= 200 and excused >= 200
 }
