@@ -5,9 +5,14 @@
   so here it doesn't. A hob that needs 50 mm below passes over a drawer that rises to the countertop,
   and a drawer passes in front of an appliance that's set back and has no door. The other way is to
   enter each box's height.
-- **Should a door that hides an appliance be taken as open while that appliance is opened?** Here the
-  door itself doesn't count, but its handle does, and the two may clash. The other way is to open it
-  fully, and check the inner door against it there.
+- **May a front clash with a hiding door whose `needs` is under 90°?** That door counts as shut, so
+  here it may, as with any other shut front. The other way is to list only that it's blocked.
+- **Do doors hide a front if there's a gap between them?** Here they do if they're side by side,
+  however wide the gap. One above the other, they have to meet, so a 3 mm gap there leaves the
+  appliance blocked. The other way is a guideline for the widest gap.
+- **Must a cupboard's door be able to shut over its appliance's handle?** Here that isn't checked, and
+  nor is a body that stands out through a shut door. A `front` clearance is measured from the body, so
+  one that's as deep as the handle checks it. The other way is to report an overlap.
 - **How high may a countertop be, and still count as beside a work area?** Here any height does, even
   a top on the wall cabinets. Two countertops may also cross at different heights. The other way is a
   guideline for the greatest step.
@@ -41,7 +46,8 @@
 - A room is a rectangle. A chimney breast or the missing corner of an L is a fixture, and a run that
   stands against one is entered like an island. Slanted walls and diagonal corner cabinets can't be
   entered.
-- Whether a door or drawer is blocked is judged with everything else shut.
+- Whether a door or drawer is blocked is judged with everything else shut, but for the doors that
+  hide it.
 - A plan whose findings are all waived is sound. The report still lists what was excused, and for
   whom.
 - Things that only touch don't collide. There's no built-in tolerance for a wall that's out of true.
@@ -67,9 +73,11 @@
 - A plan is refused if a built-in appliance is wholly in front of its cabinet, or is above or below
   it without touching it or its countertop.
 - A built-in appliance's doors and drawers have to get past its cabinet's shut fronts and, if it shares
-  some height with the cabinet, past the sides, top and bottom. Doors that hide all of such a front
-  from further out don't count, though their handles do. A shut front is 1 mm thick, and lies over
-  anything that's level with it.
+  some height with the cabinet, past the sides, top and bottom. A shut front is 1 mm thick, and lies
+  over anything that's level with it.
+- Each of an appliance's fronts, and each leaf of a pair, is hidden or not by itself. Only the doors
+  that are in front of some of it, and further out, stand open for it. An open door is 1 mm thick, on
+  the inside of its hinge. It's shut for the appliance's clearances and for every other front.
 - Where a built-in appliance's front stands out of its cabinet, all of that front is in the way, and
   not just the narrower body behind it.
 - A built-in appliance that shares some height with its cabinet mustn't run into the sides, top or

@@ -62,6 +62,12 @@ give that as its `needs`. For a built-in appliance, enter the sizes of the body 
 opening, and not those of a front or a trim that overlaps the cabinet. Its door and handle are put
 at `setback` plus `depth`, so give it the `setback` that brings them to where they really are. A front
 that's behind the cabinet's face needs a `left` and a `width` that fit between the sides.
+
+Cupboard doors that hide all of an appliance's front are assumed to stand open at a right angle,
+handles and all, while that front is opened, even if they could go further. The front can be blocked by
+them or knock against them there, but never clashes with them. A door whose `needs` is under 90° counts
+as shut.
+
 [NOTES.md](NOTES.md) says how each thing is measured.
 
 ## As a library
@@ -95,8 +101,9 @@ are the panels that a built-in appliance stands between. These are only tested:
 - Which parts may touch, such as an oven and its housing, or a hob and the countertops it's let into.
 - That a built-in appliance is refused unless it's at its cabinet.
 - The edges of a built-in appliance's front.
-- Which of a cabinet's boards and shut fronts are in the way of its own appliance's doors and drawers,
-  and that its shut fronts count against that appliance's clearances.
+- Which of a cabinet's boards, fronts and handles are in the way of its own appliance's doors and
+  drawers, which doors stand open for those, and where they then are.
+- That a cabinet's shut fronts count against its appliance's clearances.
 - Which units need room in front of them, and how wide and deep each is taken to be for that.
 
 **Proved of the placed parts:**
@@ -110,8 +117,9 @@ are the panels that a built-in appliance stands between. These are only tested:
 - A countertop is listed just when too little of it is free.
 - A doorway is listed unless a square as wide as the passage can stand in it, clear of everything
   below the headroom but handles. Whether the square can walk there, or to a unit, is only tested.
-- A knock or a clash is listed just when the paths are found to meet. The arc of a swinging door, and
-  whether two paths cross, are only tested.
+- A knock or a clash is listed just when the paths are found to meet, except that no front clashes
+  with a door that stands open for it. The arc of a swinging door, and whether two paths cross, are
+  only tested.
 - Every overlap, blocked front, knock and clash that's listed is between two things that share some
   height, unless it's about a door that drops or lifts. The heights that those pass are only tested.
 - A plan is sound just when everything that's listed is waived. A waiver excuses only the guideline

@@ -102,12 +102,14 @@ spec fn gets_past(mover: Mover, solid: Solid) -> Bool {
   }
 }
 
-// Whether no part of another item is straight ahead of any drawer, within its travel.
+// Whether no part of another item is straight ahead of any drawer, within its travel. A handle of
+// the drawer's own housing may be, since its door may stand open.
 pub spec fn drawers_are_clear(layout: Layout) -> Bool {
   every mover in layout.movers {
     every solid in layout.solids {
       solid.part.item == mover.handle.item
         or (solid.kind == :body and not solid.let_in.is_empty())
+        or (solid.kind == :handle and mover.owner == :built_in(solid.part.item))
         or is_out_of_reach(solid, mover)
     }
   }
@@ -122,7 +124,9 @@ spec fn is_out_of_reach(solid: Solid, mover: Mover) -> Bool {
 }
 
 fn is_no_obstacle(solid: Solid, mover: Mover) -> Bool {
-  solid.part == mover.handle or (solid.kind == :body and solid.makes_way_for(mover.part.item))
+  solid.part == mover.handle
+    or (solid.kind == :body and solid.makes_way_for(mover.part.item))
+    or (solid.kind == :handle and mover.opens_after(solid.part))
 }
 
 // Whether the door or drawer meets the solid anywhere on its way, even past where it has to get.
@@ -164,7 +168,7 @@ spec fn reports_knocks_of(findings: [Finding], mover: Mover, solids: [Solid]) ->
   }
 }
 
-// Opens each door and drawer in turn, with everything else shut.
+// Opens each door and drawer in turn, with everything else shut but the doors that hide it.
 pub fn check_opening(layout: Layout) -> List<Finding> {
   claim are_all_guidelines(result) == everything_opens(layout)
   claim if are_all_guidelines(result) { drawers_are_clear(layout) }
@@ -213,6 +217,7 @@ pub fn check_contact(mover: Mover, solid: Solid) -> Finding? {
 pub spec fn clashes(a: Mover, b: Mover, together: OpenTogether) -> Bool {
   together != :nothing
     and not (together == :appliances and a.owner == :cabinet and b.owner == :cabinet)
+    and not (a.opens_after(b.part) or b.opens_after(a.part))
     and any one in a.sweeps {
       any other in b.sweeps { paths_cross(one, a.opening.needs, other, b.opening.needs) }
     }
@@ -281,6 +286,8 @@ pub fn check_clashes(layout: Layout, together: OpenTogether) -> List<Finding> {
 }
 
 fn must_open_together(a: Mover, b: Mover, together: OpenTogether) -> Bool {
+  // `check_opening` tries a hidden front against the doors where they stand open.
+  if a.opens_after(b.part) or b.opens_after(a.part) { return false }
   match together {
     :everything => true
     :appliances => a.owner != :cabinet or b.owner != :cabinet

@@ -8,9 +8,17 @@ pub data Mover {
   owner: Owner,
   opening: Opening,
   sweeps: List<Sweep>,  // its panel, and its handle if it has one
+  // the details of its housing's doors that hide it, and their handles
+  opened_first: List<Text> = [],
 }
 
-pub type Owner = cabinet | appliance | room
+// `built_in` is an appliance in the cabinet of that name.
+pub type Owner = cabinet | appliance | built_in(Text) | room
+
+// Whether that door, or that handle's door, stands open while this one is opened.
+pub fn Mover.opens_after(self, part: Part) -> Bool {
+  @owner is :built_in(housing) and housing == part.item and @opened_first.has(part.detail)
+}
 
 // An upright rectangle that's `out` from the back of its row.
 data Face { owner: Owner, frame: Frame, along: Span, out: Int, levels: Span }

@@ -8,7 +8,7 @@ import ./plan {
 }
 import ./space { Axis, Block, Direction, Facing, Frame, Span }
 import ./sweep { Motion, Sweep }
-import ./swing { Hinge }
+import ./swing { Hinge, right_angle }
 
 // A plan that contradicts itself, and so can't be judged.
 pub data Mistake { item: Text, problem: Problem }
@@ -262,7 +262,7 @@ fn Layout.add_item(edit self, item: Item, row: Row, slot: Slot) {
   match item {
     :cabinet(cabinet) => @add_cabinet(cabinet, row, slot)
     :appliance(appliance) => {
-      body = @add_appliance(appliance, slot, slot.along, row.depth, levels)
+      body = @add_appliance(appliance, :appliance, slot, slot.along, row.depth, levels)
       @add_zones(appliance, body.block, slot.frame.facing, housing: [])
     }
     :filler(_) => {

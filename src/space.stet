@@ -34,7 +34,7 @@ pub fn Span.joined(self, other: Span) -> Span {
 
 pub fn Span.covers(self, other: Span) -> Bool { @low <= other.low and other.high <= @high }
 pub fn Span.shifted(self, step: Int) -> Span { Span { low: @low + step, high: @high + step } }
-fn Span.mirrored(self) -> Span { Span { low: -@high, high: -@low } }
+pub fn Span.mirrored(self) -> Span { Span { low: -@high, high: -@low } }
 
 pub data Block { x: Span, y: Span, z: Span }
 
@@ -108,7 +108,7 @@ pub fn Block.skin(self, toward: Direction, thickness: Int) -> Block {
   @with_span_toward(toward, Span { low: face - thickness, high: face })
 }
 
-fn Block.with_span_toward(self, toward: Direction, measured: Span) -> Block {
+pub fn Block.with_span_toward(self, toward: Direction, measured: Span) -> Block {
   @with_span(toward.axis, if toward.is_positive { measured } else { measured.mirrored() })
 }
 

@@ -7,6 +7,17 @@ import ./space { Axis, Block, Direction, Span }
 // points toward `open`. `pivot` and `face` locate the line, as measured in those two directions.
 pub data Hinge { axis: Axis, shut: Direction, open: Direction, pivot: Int, face: Int }
 
+pub const right_angle = 90
+
+// Where a part of the door is once it has turned that far.
+pub fn Hinge.at_right_angle(self, part: Block) -> Block {
+  radii = part.span_toward(@shut).shifted(-@pivot)
+  projection = part.span_toward(@open).shifted(-@face)
+  part
+    .with_span_toward(@open, radii.shifted(@face))
+    .with_span_toward(@shut, projection.mirrored().shifted(@pivot))
+}
+
 // Things that only touch mustn't collide because of a rounding error. This is in millimeters.
 const tolerance = 0.000_001
 

@@ -72,7 +72,7 @@ fn Layout.add_built_in(
   (block, facing) = (slot.frame.place(slot.along, span(0, depth), levels), slot.frame.facing)
   along = span(slot.along.low + spare / 2, appliance.width)
   first_mover = @movers.size
-  body = @add_appliance(appliance, slot, along, depth, levels)
+  body = @add_appliance(appliance, :built_in(cabinet.name), slot, along, depth, levels)
   @solids += @movers[first_mover..].flat_map(
     mover => exposed_edges(mover, body.block, block, facing)
   )
@@ -83,30 +83,58 @@ fn Layout.add_built_in(
   @add_zones(appliance, body.block, facing, housing)
   has_to_fit = levels.overlaps(body.block.z) and not is_hob(appliance, surface)
   if has_to_fit { @housed.push(Housed { appliance: body, panels: boards }) }
-  @enclosed += @movers[first_mover..].map(mover => {
-    shut = fronts_in_the_way(fronts, mover.sweeps[0].part, facing)
-    Enclosed { mover, housing: if has_to_fit { shut + boards } else { shut } }
-  })
+  @enclose(first_mover, fronts, if has_to_fit { boards } else { [] }, facing)
 }
 
-// The cabinet's fronts, as a front of its appliance meets them. Doors that hide all of that one are
-// opened first, as for a microwave in a cupboard.
-fn fronts_in_the_way(fronts: [Mover], inner: Block, facing: Facing) -> List<Solid> {
+// Puts the movers from `first` on, which are an appliance's, behind its cabinet's fronts and
+// boards.
+fn Layout.enclose(edit self, first: Size, fronts: [Mover], boards: [Solid], facing: Facing) {
+  claim extends(self, old self)
+
+  for edit mover in @movers[first..] {
+    inner = mover.sweeps[0].part
+    open = doors_hiding(inner, fronts, facing).filter(door => door.opening.needs >= right_angle)
+    mover.opened_first = open.flat_map(door => [door.part.detail, door.handle.detail])
+    shut = fronts.filter(front => not mover.opens_after(front.part))
+    housing = shut.map(front => shut_over(front, inner, facing)) + open.flat_map(standing_open)
+    @enclosed.push(Enclosed { mover, housing: housing + boards })
+  }
+}
+
+// The doors that hide some of the block, if together they hide all of it. A gap between two that
+// are side by side doesn't count.
+fn doors_hiding(inner: Block, fronts: [Mover], facing: Facing) -> List<Mover> {
   across = facing.left.axis
   doors = fronts.filter(front => is_door_before(front, inner, facing))
-  is_hidden = extent(doors.map(door => door.sweeps[0].part), across) is some(width)
-    and width.covers(inner.span(across))
-  fronts
-    .filter(front => not (is_hidden and is_door_before(front, inner, facing)))
-    .map(front => shut_over(front, inner, facing))
+  leaves = doors.map(door => door.sweeps[0].part)
+
+  // The lowest height at which they fall short is the block's bottom, or the top of one of them.
+  levels = [inner.z.low] + leaves.map(leaf => leaf.z.high).filter(top => top < inner.z.high)
+  is_hidden = levels.all(level => {
+    extent(leaves.filter(leaf => leaf.z.low <= level < leaf.z.high), across) is some(width)
+      and width.covers(inner.span(across))
+  })
+
+  if is_hidden { doors } else { [] }
 }
 
-// Whether it's a door that's further out than the block, at all of the block's heights.
+// Whether it's a door that's further out than the block, and in front of some of it.
 fn is_door_before(front: Mover, inner: Block, facing: Facing) -> Bool {
-  panel = front.sweeps[0].part
+  (panel, across) = (front.sweeps[0].part, facing.left.axis)
   front.opening.motion is :swing(_)
-    and panel.z.covers(inner.z)
+    and panel.z.overlaps(inner.z)
+    and panel.span(across).overlaps(inner.span(across))
     and panel.span_toward(facing.front).high > inner.span_toward(facing.front).high
+}
+
+// A door and its handle at a right angle. Both are bodies, since it's only the shut handle that's
+// out of the way.
+fn standing_open(door: Mover) -> List<Solid> {
+  :swing(hinge) = door.opening.motion else panic("only a door is opened first")
+  parts = [door.part, door.handle]
+  List.filled_by(door.sweeps.size, at => {
+    Solid { part: parts[at], kind: :body, block: hinge.at_right_angle(door.sweeps[at].part) }
+  })
 }
 
 // A cabinet's shut front. Its thickness isn't entered, so it's taken to lie just over anything in
@@ -186,6 +214,7 @@ fn is_hob(appliance: Appliance, surface: Int?) -> Bool {
 fn Layout.add_appliance(
   edit self,
   appliance: Appliance,
+  owner: Owner,
   slot: Slot,
   along: Span,
   depth: Int,
@@ -199,7 +228,7 @@ fn Layout.add_appliance(
   )
   claim extends(self, old self)
   claim if succeeds {
-    has_appliance(self, appliance, slot.frame, around)
+    has_appliance(self, appliance, owner, slot.frame, around)
       and is_solid(result, appliance.name, :body, slot.frame, appliance_spot(appliance, around), [])
   }
 
@@ -208,7 +237,7 @@ fn Layout.add_appliance(
   block = slot.frame.place(along, out, levels)
   body = Solid { part: Part { item: appliance.name }, kind: :body, block }
   @solids.push(body)
-  @add_fronts(appliance.name, appliance.fronts, slot.face(:appliance, out.high, levels))
+  @add_fronts(appliance.name, appliance.fronts, slot.face(owner, out.high, levels))
   @add_workplace(appliance.name, appliance.work_area, block, slot.frame.facing)
   body
 }

@@ -45,12 +45,21 @@ pub fn cupboard(seed: Int) -> Plan {
     clearances: [dice.clearance(5, 19)],
   }
 
-  cabinet = Cabinet { name: "cupboard", width: 16, fronts: dice.grid(), built_in: [appliance], panel: 1 }
+  cabinet = Cabinet {
+    name: "cupboard",
+    width: 16,
+    fronts: dice.grid(),
+    built_in: [appliance],
+    panel: 1,
+  }
+
   items: List<Item> = [:gap(Gap { width: 22 }), :cabinet(cabinet), :gap(Gap { width: 22 })]
   Plan {
     room: Room { width: 60, depth: 60, height: 60 },
     guidelines: Guidelines { aisle: 0, passage: 0 },
-    rows: [Row { name: "row", at: :wall(dice.pick(Compass.all)), bottom: 4, top: 20, depth: 6, items }],
+    rows: [
+      Row { name: "row", at: :wall(dice.pick(Compass.all)), bottom: 4, top: 20, depth: 6, items },
+    ],
   }
 }
 

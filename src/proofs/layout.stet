@@ -4,7 +4,8 @@ part of layout
 spec fn extends(after: Layout, before: Layout) -> Bool {
   before.solids.size <= after.solids.size
     and (every at in 0..before.solids.size { is_same_solid(before.solids[at], after.solids[at]) })
-    and starts_with(after.movers, before.movers)
+    and before.movers.size <= after.movers.size
+    and (every at in 0..before.movers.size { is_same_mover(before.movers[at], after.movers[at]) })
     and starts_with(after.zones, before.zones)
     and starts_with(after.housed, before.housed)
     and starts_with(after.workplaces, before.workplaces)
@@ -21,6 +22,15 @@ spec fn is_same_solid(a: Solid, b: Solid) -> Bool {
     and a.kind == b.kind
     and a.block == b.block
     and (a.kind == :countertop or a.let_in == b.let_in)
+}
+
+// It may still be put behind doors.
+spec fn is_same_mover(a: Mover, b: Mover) -> Bool {
+  a.part == b.part
+    and a.handle == b.handle
+    and a.owner == b.owner
+    and a.opening == b.opening
+    and identical(a.sweeps, b.sweeps)
 }
 
 spec fn spot_of(face: Face) -> Spot {
@@ -114,13 +124,14 @@ proof fn appliance_stays(
   after: Layout,
   before: Layout,
   appliance: Appliance,
+  owner: Owner,
   frame: Frame,
   around: Spot,
 ) {
-  require extends(after, before), has_appliance(before, appliance, frame, around)
+  require extends(after, before), has_appliance(before, appliance, owner, frame, around)
 
-  about extends(after, before), has_appliance(before, appliance, frame, around)
-  claim has_appliance(after, appliance, frame, around)
+  about extends(after, before), has_appliance(before, appliance, owner, frame, around)
+  claim has_appliance(after, appliance, owner, frame, around)
 }
 
 proof fn built_in_stays(

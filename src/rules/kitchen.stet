@@ -11,7 +11,7 @@ spec fn is_in(layout: Layout, part: Entered) -> Bool {
 }
 
 // No drawer of a plan that's passed has a part of another item, such as a handle, within its
-// travel.
+// travel. That leaves out the handles of an appliance's own housing, whose doors may stand open.
 pub proof fn passed_drawers_open(
   plan: Plan,
   face: Entered,
@@ -20,6 +20,7 @@ pub proof fn passed_drawers_open(
   other: Entered,
 ) {
   require other.item != face.item, is_at(face.block, face.frame, face.spot)
+  require other.kind != :handle or owner != :built_in(other.item)
   claim if lay_out(plan) returns layout
       and judge(plan) returns judgment
       and judgment.verdict != :unbuildable

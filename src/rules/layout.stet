@@ -153,7 +153,7 @@ spec fn slot_at(left: Int, item: Item, row: Row) -> Spot {
 spec fn has_unit(layout: Layout, item: Item, row: Row, frame: Frame, slot: Spot) -> Bool {
   match item {
     :cabinet(cabinet) => has_cabinet(layout, frame, casing_of(cabinet, row, slot))
-    :appliance(appliance) => has_appliance(layout, appliance, frame, slot)
+    :appliance(appliance) => has_appliance(layout, appliance, :appliance, frame, slot)
       and has_zones(layout, appliance, frame, appliance_spot(appliance, slot), none)
     :filler(_) => has_solid(layout, row.name, :body, frame, slot, [])
     :gap(_) => true

@@ -67,7 +67,7 @@ pub spec fn has_built_in(
   casing: Casing,
 ) -> Bool {
   body = appliance_spot(appliance, casing.spot)
-  has_appliance(layout, appliance, frame, casing.spot)
+  has_appliance(layout, appliance, :built_in(casing.cabinet.name), frame, casing.spot)
     and has_zones(layout, appliance, frame, body, casing)
     and is_at_casing(body, casing)
     and (not must_fit(appliance, body, casing)
@@ -98,13 +98,19 @@ spec fn is_housed(layout: Layout, name: Str, frame: Frame, body: Spot, casing: C
 }
 
 // Its fronts are as wide as what's around it.
-spec fn has_appliance(layout: Layout, appliance: Appliance, frame: Frame, around: Spot) -> Bool {
+spec fn has_appliance(
+  layout: Layout,
+  appliance: Appliance,
+  owner: Owner,
+  frame: Frame,
+  around: Spot,
+) -> Bool {
   body = appliance_spot(appliance, around)
   has_solid(layout, appliance.name, :body, frame, body, [])
     and has_fronts(
       layout,
       appliance.name,
-      :appliance,
+      owner,
       frame,
       Spot { ..body, left: around.left, right: around.right },
       appliance.fronts,
