@@ -12,9 +12,9 @@ import ./findings {
   Finding, Part, Rule, Verdict, are_all_guidelines, reports, verdict_of, worst_of,
 }
 import ./layout {
-  Casing, Kind, Layout, Owner, Spot, appliance_spot, built_in_is_placed, casing_at, given_or,
-  has_built_in, has_leaf, has_solid, has_zone, is_at, is_built_in, lay_out, leads_out, left_end,
-  must_fit,
+  Casing, Kind, Layout, Owner, Spot, air_space, appliance_spot, box_spot, built_in_is_placed,
+  casing_at, given_or, has_built_in, has_leaf, has_solid, has_zone, is_at, is_built_in, lay_out,
+  leads_out, left_end, must_fit, spots_meet,
 }
 import ./lengths { adds_up, check_lengths }
 import ./plan { Appliance, Cabinet, Clearance, Front, Plan, Row, Waiver }

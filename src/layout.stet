@@ -3,8 +3,8 @@ part fronts, units, proofs/layout, rules/fronts, rules/layout, rules/units
 
 import ./findings { Part, Unit }
 import ./plan {
-  Appliance, Cabinet, Clearance, Compass, Distance, Door, Fixture, Front, Handle, HingeSide, Item,
-  Plan, Room, Row, Side, WorkArea,
+  Appliance, Cabinet, Clearance, Compass, Distance, Door, Drawer, Fixture, Front, Handle, HingeSide,
+  Item, Plan, Room, Row, Side, WorkArea,
 }
 import ./space { Axis, Block, Direction, Facing, Frame, Span }
 import ./sweep { Motion, Sweep }

@@ -83,6 +83,15 @@ fn leaves_around(model: Model, unit: Unit) -> List<Leaf> {
   model.leaves.filter(leaf => leaf.part.item == cabinet.name)
 }
 
+// The shut boxes of that cabinet's drawers.
+fn boxes_around(model: Model, unit: Unit) -> List<Thing> {
+  leaves_around(model, unit).filter_map(leaf => {
+    :drawer(drawer) = leaf.front.opens else return none
+    spot = Spot { ..leaf.panel, back: max(leaf.panel.front - drawer.travel, 0) }
+    Thing { part: leaf.part, stuff: :body, box: leaf.site.box(spot) }
+  })
+}
+
 // A shut front lies over what's level with it.
 fn shut_over(leaf: Leaf, inner: Spot) -> Thing {
   box = leaf.site.box(leaf.panel)
@@ -184,9 +193,10 @@ fn overlaps(model: Model) -> List<Text> {
     }
   }
 
-  for unit in built_in.filter(has_to_fit) {
-    for board in boards_around(unit).filter(each => each.box.meets(unit.box())) {
-      troubles.note(trouble(:overlap, board.part, unit.name()), board.box.depth_in(unit.box()))
+  for unit in built_in {
+    inside = boxes_around(model, unit) + if has_to_fit(unit) { boards_around(unit) } else { [] }
+    for thing in inside.filter(each => each.box.meets(unit.box())) {
+      troubles.note(trouble(:overlap, thing.part, unit.name()), thing.box.depth_in(unit.box()))
     }
   }
 
@@ -208,7 +218,7 @@ fn missing_clearances(model: Model) -> List<Text> {
         Spot { ..unit.spot, bottom, top },
         Part { item: appliance.name, detail: clearance.side.name },
       )
-      for thing in others + boards_around(unit) + shut {
+      for thing in others + boards_around(unit) + shut + boxes_around(model, unit) {
         free = unit.site.steps_to(thing.box, from, clearance.side, clearance.distance) else continue
         troubles.note(trouble(:clearance, subject, thing.part.item), clearance.distance - free)
       }
@@ -331,6 +341,11 @@ test "doors and drawers stop just where the entered numbers say" {
 
 test "an appliance in a cupboard meets the doors that hide it open, and all else shut" {
   compare([:blocked, :knock], cupboard, contacts)
+}
+
+test "an appliance in a cupboard overlaps, and is too near, just the boxes that the numbers give" {
+  compare([:overlap], cupboard, overlaps)
+  compare([:clearance], cupboard, missing_clearances)
 }
 
 // Whether two paths cross is the library's own answer here, since sweep.tests checks that.

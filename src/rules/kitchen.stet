@@ -95,3 +95,27 @@ pub proof fn passed_appliances_fit(
     boards_leave_room(layout, appliance, left_end(row, plan.room), casing_at(cabinet, at, row))
   }
 }
+
+// No plan is passed if a drawer's box is in a built-in appliance of its cabinet, or in that
+// appliance's required clearance.
+pub proof fn passed_boxes_are_clear(
+  plan: Plan,
+  row: Row,
+  at: Size,
+  cabinet: Cabinet,
+  appliance: Appliance,
+  front: Front,
+) {
+  require is_built_in(appliance, cabinet, at, row, plan), cabinet.fronts.has(front)
+
+  spec casing = casing_at(cabinet, at, row)
+  spec body = appliance_spot(appliance, casing.spot)
+  claim if judge(plan) returns judgment
+      and judgment.verdict != :unbuildable
+      and front.opens is :drawer(drawer) {
+    not spots_meet(body, box_spot(front, drawer, casing.spot))
+      and every clearance in appliance.clearances {
+        not spots_meet(air_space(clearance, body), box_spot(front, drawer, casing.spot))
+      }
+  }
+}

@@ -22,6 +22,12 @@ pub spec fn is_at(block: Block, frame: Frame, spot: Spot) -> Bool {
   }
 }
 
+pub spec fn spots_meet(a: Spot, b: Spot) -> Bool {
+  max(a.left, b.left) < min(a.right, b.right)
+    and max(a.back, b.back) < min(a.front, b.front)
+    and max(a.bottom, b.bottom) < min(a.top, b.top)
+}
+
 // Unless it's a countertop, it makes way for no appliance but its `guests`.
 pub spec fn has_solid(
   layout: Layout,

@@ -184,6 +184,20 @@ spec fn is_zone(zone: Zone, name: Str, clearance: Clearance, frame: Frame, body:
     and leads_out(zone.toward, clearance.side, frame.facing)
 }
 
+// The space that the clearance keeps empty.
+pub spec fn air_space(clearance: Clearance, body: Spot) -> Spot {
+  (bottom, top) = (given_or(clearance.bottom, body.bottom), given_or(clearance.top, body.top))
+  (from, distance) = (Spot { ..body, bottom, top }, clearance.distance)
+  match clearance.side {
+    :left => Spot { ..from, left: from.left - distance, right: from.left }
+    :right => Spot { ..from, left: from.right, right: from.right + distance }
+    :back => Spot { ..from, back: from.back - distance, front: from.back }
+    :front => Spot { ..from, back: from.front, front: from.front + distance }
+    :below => Spot { ..from, bottom: from.bottom - distance, top: from.bottom }
+    :above => Spot { ..from, bottom: from.top, top: from.top + distance }
+  }
+}
+
 // Whether going that way leads out of that side of something with this facing.
 pub spec fn leads_out(toward: Direction, side: Side, facing: Facing) -> Bool {
   quarter_turns = match facing {
