@@ -1,10 +1,6 @@
 # Notes
 
 ## Open questions
-- **Should a drawer's box count against the appliances in its cabinet?** Only its front is entered,
-  so here it doesn't. A hob that needs 50 mm below passes over a drawer that rises to the countertop,
-  and a drawer passes in front of an appliance that's set back and has no door. The other way is to
-  enter each box's height.
 - **May a front clash with a hiding door whose `needs` is under 90°?** That door counts as shut, so
   here it may, as with any other shut front. The other way is to list only that it's blocked.
 - **Do doors hide a front if there's a gap between them?** Here they do if they're side by side,
@@ -41,6 +37,8 @@
    the doorway's own width, whichever is less.
 9. A plan is never passed with an appliance, other than a hob, that's too big for its housing's
    opening, whatever is waived.
+10. A plan is never passed if a drawer's box is in a built-in appliance of its cabinet, or in that
+    appliance's required clearance.
 
 ## Other rules
 - A room is a rectangle. A chimney breast or the missing corner of an L is a fixture, and a run that
@@ -81,7 +79,9 @@
 - Where a built-in appliance's front stands out of its cabinet, all of that front is in the way, and
   not just the narrower body behind it.
 - A built-in appliance that shares some height with its cabinet mustn't run into the sides, top or
-  bottom, unless it's a hob. Only the deepest overlap is reported.
+  bottom, unless it's a hob. Only its deepest overlap with those and the drawers' boxes is reported.
+- A drawer's box is measured against an appliance's body and clearances, and not against its handles
+  or its fronts as they open. An appliance's own drawers have no boxes.
 - A countertop stops at anything taller than its row, and at doorways and windows.
 - A doorway or a window is in the way only by its door or casement. A cabinet may cover a fixed
   window.

@@ -19,7 +19,7 @@ contradicts itself, and 1 if the output was lost.
 | Rule | What was found | Can it be waived? |
 |-|-|-|
 | `length` | A row doesn't add up to its wall | No |
-| `overlap` | Two things are in the same place, or an appliance doesn't fit its housing | No |
+| `overlap` | Two things are in the same place, or an appliance doesn't fit its housing or runs into a drawer's box | No |
 | `blocked` | A door or drawer can't open as far as it has to | No |
 | `clearance` | An appliance lacks space that its maker requires | No |
 | `knock` | A door opens far enough, but hits something before its hinge stops | Yes |
@@ -68,6 +68,10 @@ handles and all, while that front is opened, even if they could go further. The 
 them or knock against them there, but never clashes with them. A door whose `needs` is under 90° counts
 as shut.
 
+A cabinet's drawer has a box, which is as wide and as high as its front. It reaches back from the face
+by its `travel`, but not past the cabinet's back. The shut box counts only against that cabinet's
+built-in appliances, hobs included, and their clearances.
+
 [NOTES.md](NOTES.md) says how each thing is measured.
 
 ## As a library
@@ -91,12 +95,14 @@ pub fn mend(take plan: Plan) -> Plan {
 ## What's proved, and what's tested
 The proofs are about every plan that gets a verdict. That a valid plan gets one is only tested.
 
-**From the entered numbers to the verdict,** it's proved that no plan is passed with an appliance,
-other than a hob, that shares some height with its housing and is too big for the opening.
+**From the entered numbers to the verdict,** it's proved that no plan is passed:
+- With an appliance, other than a hob, that shares some height with its housing and is too big for the
+  opening.
+- With a drawer's box in a built-in appliance of its cabinet, or in that appliance's clearance.
 
 **Placing.** It's proved that each wall, fixture, cabinet, appliance, filler, countertop, doorway,
 work area, door, drawer, hinge, handle and clearance is placed where the entered numbers say, and so
-are the panels that a built-in appliance stands between. These are only tested:
+are the panels and the drawers' boxes around a built-in appliance. These are only tested:
 - That nothing else is placed.
 - Which parts may touch, such as an oven and its housing, or a hob and the countertops it's let into.
 - That a built-in appliance is refused unless it's at its cabinet.
@@ -108,8 +114,8 @@ are the panels that a built-in appliance stands between. These are only tested:
 
 **Proved of the placed parts:**
 - A plan is unbuildable just when a row doesn't add up exactly to its wall, two things overlap, an
-  appliance that has to fit its cabinet runs into a panel, something is inside a required clearance,
-  or a door or drawer is found to stop short. No waiver changes that.
+  appliance runs into a drawer's box or a panel that it has to fit, something is inside a required
+  clearance, or a door or drawer is found to stop short. No waiver changes that.
 - An appliance that's inside its cabinet runs into a panel just when it doesn't fit the opening.
 - A drawer's first contact is found exactly, to the millimeter.
 - An aisle is listed just when something other than a handle is in it, for each fixture, island or

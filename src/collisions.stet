@@ -23,7 +23,7 @@ pub spec fn is_overlap(finding: Finding, layout: Layout) -> Bool {
 }
 
 spec fn is_in_housing(finding: Finding, housed: Housed) -> Bool {
-  any panel in housed.panels { is_between(finding, housed.appliance, panel) }
+  any part in housed.housing { is_between(finding, housed.appliance, part) }
 }
 
 spec fn is_between(finding: Finding, a: Solid, b: Solid) -> Bool {
@@ -65,14 +65,15 @@ fn may_overlap(a: Solid, b: Solid) -> Bool {
 }
 
 pub spec fn every_appliance_fits(layout: Layout) -> Bool {
-  every housed in layout.housed { clears_its_panels(housed) }
+  every housed in layout.housed { clears_its_housing(housed) }
 }
 
-spec fn clears_its_panels(housed: Housed) -> Bool {
-  every panel in housed.panels { fit_together(housed.appliance, panel) }
+spec fn clears_its_housing(housed: Housed) -> Bool {
+  every part in housed.housing { fit_together(housed.appliance, part) }
 }
 
-// Finds built-in appliances that are too big for their cabinets' openings.
+// Finds built-in appliances that are too big for their cabinets' openings, or run into a drawer's
+// box.
 pub fn check_housings(layout: Layout) -> List<Finding> {
   claim are_all_guidelines(result) == every_appliance_fits(layout)
   claim every finding in result { finding.rule == :overlap and is_overlap(finding, layout) }
@@ -81,10 +82,10 @@ pub fn check_housings(layout: Layout) -> List<Finding> {
 }
 
 fn check_housed(housed: Housed) -> List<Finding> {
-  claim are_all_guidelines(result) == clears_its_panels(housed)
+  claim are_all_guidelines(result) == clears_its_housing(housed)
   claim every finding in result { finding.rule == :overlap and is_in_housing(finding, housed) }
 
-  housed.panels.filter_map(panel => check_overlap(housed.appliance, panel))
+  housed.housing.filter_map(part => check_overlap(housed.appliance, part))
 }
 
 pub spec fn everything_opens(layout: Layout) -> Bool {

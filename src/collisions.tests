@@ -279,8 +279,10 @@ fn narrow(front: plan.Front) -> plan.Front { plan.Front { ..front, left: 20, wid
 test "a built-in oven's door hits the front of its housing's drawer" {
   (face, drop) = (each(599, 600), narrow(door(:bottom)))
   expect troubles(housed_behind([drawer(100, 250)], face, drop)) == []
-  expect troubles(housed_behind([drawer(100, 300)], face, drop))
-    == ["blocked: oven (door) hits housing (drawer) after 0°, but has to open 90°"]
+  expect troubles(housed_behind([drawer(100, 300)], face, drop)) == [
+    "overlap: oven runs 50 mm into housing (drawer box)",
+    "blocked: oven (door) hits housing (drawer) after 0°, but has to open 90°",
+  ]
 }
 
 test "a door that's set back in its housing hits the housing's side" {
@@ -304,11 +306,14 @@ test "a housing's doors are opened first only if they hide all of the appliance'
     (doors, 600),
     (plan.Front { ..doors, top: 844 }, 580),
     (plan.Front { ..doors, width: 579 }, 580),
-    (drawer(0, 870), 580),
+    (plan.Front { opens: :drawer(plan.Drawer { travel: 20 }) }, 580),
   ] {
     expect kitchen.judge(housed_behind([fronts], face, drop)).findings.map(each => each.rule)
       == [:blocked]
   }
+
+  expect kitchen.judge(housed_behind([drawer(0, 870)], 580, drop)).findings.map(each => each.rule)
+    == [:overlap, :blocked]
 }
 
 test "a fridge that ends above its tower still has to go between the sides" {

@@ -40,9 +40,30 @@ fn Layout.add_fronts(edit self, item: Str, fronts: [Front], whole: Face) {
       fail Mistake { item, problem: :fronts_overlap }
     }
 
-    number = if fronts.size > 1 { " {at + 1}" } else { "" }
-    @add_front(item, number, front, face)
+    @add_front(item, number_of(at, fronts), front, face)
   }
+}
+
+// What follows "door" or "drawer" in a front's name.
+fn number_of(at: Size, fronts: [Front]) -> Text {
+  if fronts.size > 1 { " {at + 1}" } else { "" }
+}
+
+// The shut boxes of a cabinet's drawers.
+fn drawer_boxes(cabinet: Cabinet, whole: Face) -> List<Solid> {
+  spec spot = Spot { ..spot_of(whole), back: 0 }
+  claim if succeeds { are_boxes(result, cabinet, whole.frame, spot) }
+
+  var boxes = List<Solid>()
+  for at, front in cabinet.fronts {
+    :drawer(drawer) = front.opens else continue
+    face = face_of(cabinet.name, front, whole)
+    out = Span { low: max(face.out - drawer.travel, 0), high: face.out }
+    part = Part { item: cabinet.name, detail: "drawer{number_of(at, cabinet.fronts)} box" }
+    boxes.push(Solid { part, kind: :body, block: face.frame.place(face.along, out, face.levels) })
+  }
+
+  boxes
 }
 
 fn face_of(item: Str, front: Front, whole: Face) -> Face {

@@ -17,7 +17,7 @@ import ./layout {
   leads_out, left_end, must_fit, spots_meet,
 }
 import ./lengths { adds_up, check_lengths }
-import ./plan { Appliance, Cabinet, Clearance, Front, Plan, Row, Waiver }
+import ./plan { Appliance, Cabinet, Clearance, Drawer, Front, Plan, Row, Waiver }
 import ./space { Block, Direction, Frame, is_within_clearance }
 import ./waivers { Excused, excuses, is_waived }
 import ./walking { check_walking, is_narrow_aisle, reports_every_aisle, reports_every_doorway }

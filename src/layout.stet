@@ -48,11 +48,11 @@ pub data Zone {
   from: Block,
   toward: Direction,
   distance: Int,
-  housing: List<Solid>,  // the panels and shut fronts of the cabinet that it's built into
+  housing: List<Solid>,  // the panels, shut fronts and drawer boxes of the cabinet that it's in
 }
 
-// A built-in appliance that has to fit its cabinet, and the panels that it goes between.
-pub data Housed { appliance: Solid, panels: List<Solid> }
+// A built-in appliance, its cabinet's drawer boxes, and the panels if it has to go between them.
+pub data Housed { appliance: Solid, housing: List<Solid> }
 
 // A built-in appliance's door or drawer, and the parts of its cabinet that it has to get past.
 pub data Enclosed { mover: Mover, housing: List<Solid> }

@@ -79,11 +79,19 @@ fn Layout.add_built_in(
   boards = panels(cabinet, block, facing, body.block)
   prove are_boards(boards, slot.frame, appliance_spot(appliance, casing.spot), casing)
   fronts = @movers.filter(mover => mover.part.item == cabinet.name)
-  housing = boards + fronts.map(front => shut_over(front, body.block, facing))
+  boxes = drawer_boxes(cabinet, slot.face(:cabinet, depth, levels))
+  housing = boards + fronts.map(front => shut_over(front, body.block, facing)) + boxes
+  spec spot = appliance_spot(appliance, casing.spot)
+  prove are_boards(housing, slot.frame, spot, casing)
+  prove are_boxes(housing, cabinet, slot.frame, casing.spot)
   @add_zones(appliance, body.block, facing, housing)
+  prove has_zones(self, appliance, slot.frame, spot, casing)
   has_to_fit = levels.overlaps(body.block.z) and not is_hob(appliance, surface)
-  if has_to_fit { @housed.push(Housed { appliance: body, panels: boards }) }
-  @enclose(first_mover, fronts, if has_to_fit { boards } else { [] }, facing)
+  around: List<Solid> = if has_to_fit { boards } else { [] }
+  @housed.push(Housed { appliance: body, housing: around + boxes })
+  prove is_housed(self, appliance, slot.frame, spot, casing)
+  prove has_built_in(self, appliance, slot.frame, casing)
+  @enclose(first_mover, fronts, around, facing)
 }
 
 // Puts the movers from `first` on, which are an appliance's, behind its cabinet's fronts and

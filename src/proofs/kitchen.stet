@@ -64,3 +64,23 @@ proof fn boards_leave_room(layout: Layout, appliance: Appliance, frame: Frame, c
       and (body.top >= outer.top or body.top <= outer.top - panel)
   }
 }
+
+proof fn box_leaves_room(
+  layout: Layout,
+  appliance: Appliance,
+  frame: Frame,
+  casing: Casing,
+  front: Front,
+  drawer: Drawer,
+) {
+  spec body = appliance_spot(appliance, casing.spot)
+  spec box = box_spot(front, drawer, casing.spot)
+
+  require has_built_in(layout, appliance, frame, casing)
+  require every_appliance_fits(layout), has_every_clearance(layout)
+  require casing.cabinet.fronts.has(front), front.opens == :drawer(drawer)
+  require appliance.name != casing.cabinet.name
+
+  claim not spots_meet(body, box)
+  claim every clearance in appliance.clearances { not spots_meet(air_space(clearance, body), box) }
+}

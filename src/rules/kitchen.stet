@@ -107,6 +107,7 @@ pub proof fn passed_boxes_are_clear(
   front: Front,
 ) {
   require is_built_in(appliance, cabinet, at, row, plan), cabinet.fronts.has(front)
+  require appliance.name != cabinet.name  // A plan that repeats a name is refused.
 
   spec casing = casing_at(cabinet, at, row)
   spec body = appliance_spot(appliance, casing.spot)
@@ -117,5 +118,13 @@ pub proof fn passed_boxes_are_clear(
       and every clearance in appliance.clearances {
         not spots_meet(air_space(clearance, body), box_spot(front, drawer, casing.spot))
       }
+  }
+
+  if lay_out(plan) returns layout
+      and judge(plan) returns judgment
+      and judgment.verdict != :unbuildable
+      and front.opens is :drawer(drawer) {
+    built_in_is_placed(appliance, cabinet, at, row, plan, layout)
+    box_leaves_room(layout, appliance, left_end(row, plan.room), casing, front, drawer)
   }
 }

@@ -70,8 +70,7 @@ pub spec fn has_built_in(
   has_appliance(layout, appliance, :built_in(casing.cabinet.name), frame, casing.spot)
     and has_zones(layout, appliance, frame, body, casing)
     and is_at_casing(body, casing)
-    and (not must_fit(appliance, body, casing)
-      or is_housed(layout, appliance.name, frame, body, casing))
+    and is_housed(layout, appliance, frame, body, casing)
 }
 
 // So an appliance can't get clear of the boards by being entered past them.
@@ -90,10 +89,17 @@ pub spec fn must_fit(appliance: Appliance, body: Spot, casing: Casing) -> Bool {
     and not (appliance.fronts.is_empty() and casing.surface is some(height) and body.top >= height)
 }
 
-spec fn is_housed(layout: Layout, name: Str, frame: Frame, body: Spot, casing: Casing) -> Bool {
+spec fn is_housed(
+  layout: Layout,
+  appliance: Appliance,
+  frame: Frame,
+  body: Spot,
+  casing: Casing,
+) -> Bool {
   any housed in layout.housed {
-    is_solid(housed.appliance, name, :body, frame, body, [])
-      and are_boards(housed.panels, frame, body, casing)
+    is_solid(housed.appliance, appliance.name, :body, frame, body, [])
+      and (not must_fit(appliance, body, casing) or are_boards(housed.housing, frame, body, casing))
+      and are_boxes(housed.housing, casing.cabinet, frame, casing.spot)
   }
 }
 
@@ -136,16 +142,24 @@ spec fn has_workplace(
 // Both sides, and the top and the bottom wherever the appliance stops short of them.
 spec fn are_boards(boards: [Solid], frame: Frame, body: Spot, casing: Casing) -> Bool {
   (outer, name, panel) = (casing.spot, casing.cabinet.name, casing.cabinet.panel)
-  has_board(boards, name, frame, Spot { ..outer, right: outer.left + panel })
-    and has_board(boards, name, frame, Spot { ..outer, left: outer.right - panel })
+  has_part(boards, name, frame, Spot { ..outer, right: outer.left + panel })
+    and has_part(boards, name, frame, Spot { ..outer, left: outer.right - panel })
     and (body.top >= outer.top
-      or has_board(boards, name, frame, Spot { ..outer, bottom: outer.top - panel }))
+      or has_part(boards, name, frame, Spot { ..outer, bottom: outer.top - panel }))
     and (body.bottom <= outer.bottom
-      or has_board(boards, name, frame, Spot { ..outer, top: outer.bottom + panel }))
+      or has_part(boards, name, frame, Spot { ..outer, top: outer.bottom + panel }))
 }
 
-spec fn has_board(boards: [Solid], name: Str, frame: Frame, spot: Spot) -> Bool {
-  any board in boards { is_solid(board, name, :body, frame, spot, []) }
+spec fn are_boxes(parts: [Solid], cabinet: Cabinet, frame: Frame, spot: Spot) -> Bool {
+  every front in cabinet.fronts {
+    if front.opens is :drawer(drawer) {
+      has_part(parts, cabinet.name, frame, box_spot(front, drawer, spot))
+    }
+  }
+}
+
+spec fn has_part(parts: [Solid], name: Str, frame: Frame, spot: Spot) -> Bool {
+  any part in parts { is_solid(part, name, :body, frame, spot, []) }
 }
 
 spec fn has_zones(
@@ -170,7 +184,8 @@ pub spec fn has_zone(
 ) -> Bool {
   any zone in layout.zones {
     is_zone(zone, name, clearance, frame, body) and match casing {
-      some(cabinet) => are_boards(zone.housing, frame, body, cabinet)
+      some(outer) => are_boards(zone.housing, frame, body, outer)
+        and are_boxes(zone.housing, outer.cabinet, frame, outer.spot)
       none => true
     }
   }
