@@ -81,7 +81,8 @@
 - A built-in appliance that shares some height with its cabinet mustn't run into the sides, top or
   bottom, unless it's a hob. Only its deepest overlap with those and the drawers' boxes is reported.
 - A drawer's box is measured against an appliance's body and clearances, and not against its handles
-  or its fronts as they open. An appliance's own drawers have no boxes.
+  or its fronts as they open. Only a cabinet's drawers have boxes, so a `box_top` on any other is held
+  to its front's heights, and then has no effect.
 - A countertop stops at anything taller than its row, and at doorways and windows.
 - A doorway or a window is in the way only by its door or casement. A cabinet may cover a fixed
   window.

@@ -49,7 +49,7 @@ brackets may be left out.
 | `"type": "doorway"` | `name`, `width`, `top`, [`fronts`] |
 | `"type": "window"` | `name`, `width`, `bottom`, `top`, [`fronts`] |
 | front | `opens`, [`left`, `width`, `bottom`, `top`: the whole face], [`handle`] |
-| `opens`, `"type": "drawer"` | `travel` |
+| `opens`, `"type": "drawer"` | `travel`, [`box_top`: the front's top. It has to be above the front's bottom, and no higher than its top] |
 | `opens`, `"type": "door"` | `hinge` (`left`, `right`, `both`, `top` or `bottom`), [`angle`: 90], [`needs`: 90, or `angle` if that's less], [`reversible`: true only for a cabinet] |
 | handle | `width`, `projection`, `bottom`, `top`, [`inset`: centered. It's from a side-hung door's opening edge, and otherwise from the left] |
 | clearance | `side` (`left`, `right`, `back`, `front`, `above` or `below`), `distance`, [`bottom`, `top`: the appliance's] |
@@ -68,9 +68,9 @@ handles and all, while that front is opened, even if they could go further. The 
 them or knock against them there, but never clashes with them. A door whose `needs` is under 90° counts
 as shut.
 
-A cabinet's drawer has a box, which is as wide and as high as its front. It reaches back from the face
-by its `travel`, but not past the cabinet's back. The shut box counts only against that cabinet's
-built-in appliances, hobs included, and their clearances.
+A cabinet's drawer has a box, which is as wide as its front and rises from the front's bottom to
+`box_top`. It reaches back from the face by its `travel`, but not past the cabinet's back. The shut box
+counts only against that cabinet's built-in appliances, hobs included, and their clearances.
 
 [NOTES.md](NOTES.md) says how each thing is measured.
 

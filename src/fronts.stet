@@ -59,8 +59,9 @@ fn drawer_boxes(cabinet: Cabinet, whole: Face) -> List<Solid> {
     :drawer(drawer) = front.opens else continue
     face = face_of(cabinet.name, front, whole)
     out = Span { low: max(face.out - drawer.travel, 0), high: face.out }
+    levels = Span { ..face.levels, high: drawer.box_top else face.levels.high }
     part = Part { item: cabinet.name, detail: "drawer{number_of(at, cabinet.fronts)} box" }
-    boxes.push(Solid { part, kind: :body, block: face.frame.place(face.along, out, face.levels) })
+    boxes.push(Solid { part, kind: :body, block: face.frame.place(face.along, out, levels) })
   }
 
   boxes
@@ -77,6 +78,12 @@ fn face_of(item: Str, front: Front, whole: Face) -> Face {
   levels = heights(item, front.bottom else whole.levels.low, front.top else whole.levels.high)
   if along.size() <= 0 or not whole.along.covers(along) or not whole.levels.covers(levels) {
     fail Mistake { item, problem: :front_outside }
+  }
+
+  if front.opens is :drawer(drawer)
+      and drawer.box_top is some(top)
+      and not (levels.low < top <= levels.high) {
+    fail Mistake { item, problem: :box_outside }
   }
 
   Face { ..whole, along, levels }

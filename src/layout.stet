@@ -23,6 +23,7 @@ pub table Problem    | message: Str {
   front_outside      | "a door or drawer must be within the item's face"
   fronts_overlap     | "two of its doors or drawers overlap"
   handle_outside     | "a handle must be within its door or drawer"
+  box_outside        | "a box_top must be above its drawer's bottom, and no higher than its top"
 }
 
 Mistake is Shown {

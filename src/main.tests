@@ -84,6 +84,16 @@ test "the cottage is unbuildable, awkward once it's mended, and sound with its w
   })
 }
 
+test "a drawer's box_top is read, and has to be within its front" with scenarios {
+  drawer = `"width": 600, "fronts": [{"opens": {"type": "drawer", "travel": 500, "box_top": 870}}]`
+  source = one_wall.replace(`"width": 600`, drawer)
+  with_tool(() => {
+    expect run_command("", input: source).exit_code == 0
+    expect run_command("", input: source.replace("870}}", "871}}"))
+      == refusal("pots: a box_top must be above its drawer's bottom, and no higher than its top")
+  })
+}
+
 test "a plan that contradicts itself is refused by name" with scenarios {
   with_tool(() => {
     expect run_command("", input: cottage_text().replace("crockery", "sink"))

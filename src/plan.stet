@@ -168,7 +168,8 @@ pub type Action = drawer(Drawer) | door(Door)
 
 pub Action is Json { tag = :member("type") }
 
-pub data Drawer { travel: Length }
+// In a cabinet, its box rises from the front's bottom to `box_top`, or else to the front's top.
+pub data Drawer { travel: Length, box_top: Length? = none }
 
 // `both` is a pair of doors that share the front equally.
 pub type HingeSide = left | right | both | top | bottom

@@ -256,7 +256,8 @@ fn Dice.front(edit self, width: Int, bottom: Int, top: Int) -> Front {
     reversible: if @one_in(2) { @one_in(2) } else { none },
   }
 
-  opens: Action = if @one_in(3) { :drawer(Drawer { travel: @between(1, 6) }) } else { :door(door) }
+  drawer = Drawer { travel: @between(1, 6), box_top: @seldom(bottom + 1, top) }
+  opens: Action = if @one_in(3) { :drawer(drawer) } else { :door(door) }
   if @one_in(3) { return Front { opens } }
   leaf = if hinge == :both { width / 2 } else { width }
   (grip, low) = (@between(1, leaf), @between(bottom, top - 1))

@@ -1,4 +1,5 @@
 // The boxes of a cabinet's drawers, against the appliances that are built into it.
+import /src/layout { Mistake }
 import /src/plan { Appliance, Cabinet, Clearance, Drawer, Front, Handle, Item, Length, Plan }
 import /src/samples { base_row, drawer, full_report, gap, room_with, square_room, troubles }
 
@@ -7,8 +8,9 @@ fn pull(bottom: Length) -> Handle {
 }
 
 // Three drawers, under a hob that needs 50 mm below it.
-fn under_hob(name: Str, hob: Str) -> Item {
-  fronts = [drawer(100, 400, pull(340)), drawer(403, 700, pull(640)), drawer(703, 867, pull(807))]
+fn under_hob(name: Str, hob: Str, box_top: Length? = none) -> Item {
+  highest = Front { ..drawer(703, 867, pull(807)), opens: :drawer(Drawer { travel: 500, box_top }) }
+  fronts = [drawer(100, 400, pull(340)), drawer(403, 700, pull(640)), highest]
   below = Clearance { side: :below, distance: 50 }
   built_in = [
     Appliance {
@@ -35,6 +37,29 @@ test "a hob can't be over a drawer that rises past its underside" {
       - clearance: hob (below) is 0 mm from pans (drawer 3 box), but its maker requires 50 mm
 
       """
+}
+
+test "a box that's lower than its front may leave the hob its air space" {
+  items = [gap(600), under_hob("pans", "hob", 801), under_hob("pots", "griddle", 800), gap(800)]
+  expect full_report(square_room([(:north, items)])) == """
+    The plan is unbuildable.
+
+    Must be fixed:
+    - clearance: hob (below) is 49 mm from pans (drawer 3 box), but its maker requires 50 mm
+
+    """
+}
+
+test "a box_top is refused unless it's within its front, whatever the drawer is in" {
+  box_top = each(1, 100, 101, 400, 401)
+  front = Front { ..drawer(100, 400), opens: :drawer(Drawer { travel: 500, box_top }) }
+  pans = each(samples.cabinet("pans", 600, [front]), samples.appliance("pans", 600, [front]))
+  kitchen = room_with([base_row(:north, [pans])])
+  if 100 < box_top <= 400 {
+    expect troubles(kitchen) == []
+  } else {
+    expect troubles(kitchen) fails Mistake { item: "pans", problem: :box_outside }
+  }
 }
 
 fn behind(front: Front, appliance: Appliance) -> Plan {

@@ -87,7 +87,8 @@ fn leaves_around(model: Model, unit: Unit) -> List<Leaf> {
 fn boxes_around(model: Model, unit: Unit) -> List<Thing> {
   leaves_around(model, unit).filter_map(leaf => {
     :drawer(drawer) = leaf.front.opens else return none
-    spot = Spot { ..leaf.panel, back: max(leaf.panel.front - drawer.travel, 0) }
+    (back, top) = (max(leaf.panel.front - drawer.travel, 0), drawer.box_top else leaf.panel.top)
+    spot = Spot { ..leaf.panel, back, top }
     Thing { part: leaf.part, stuff: :body, box: leaf.site.box(spot) }
   })
 }

@@ -29,7 +29,9 @@ spec fn panel_spot(front: Front, whole: Spot) -> Spot {
 
 // The shut box of a drawer on the face of that cabinet.
 pub spec fn box_spot(front: Front, drawer: Drawer, cabinet: Spot) -> Spot {
-  Spot { ..panel_spot(front, cabinet), back: max(cabinet.front - drawer.travel, cabinet.back) }
+  panel = panel_spot(front, cabinet)
+  back = max(cabinet.front - drawer.travel, cabinet.back)
+  Spot { ..panel, back, top: given_or(drawer.box_top, panel.top) }
 }
 
 spec fn has_front(
