@@ -233,3 +233,56 @@ test "a filler that cures a fault isn't said to cure an aisle that it narrows" {
   expect strip.causes.map(report.describe)
     == ["aisle: pans faces north base (filler) across 1780 mm, but should have 1800 mm"]
 }
+
+// The countertop ends at a larder, 1 m from the west wall. The item stands on an island that faces
+// them from 400 mm away, and reaches from 700 to 1300 mm.
+fn facing_larder(item: plan.Item) -> Plan {
+  larder = Cabinet { name: "larder", width: 600, top: 2100 }
+  covered = plan.Gap { width: 600, covered: true }
+  north =
+    square_room([(:north, [:gap(covered), cabinet("pans", 400), :cabinet(larder), gap(1400)])])
+  at = plan.Position.island(plan.Island { x: 1300, y: 1600, facing: :north, length: 600 })
+  island = plan.Row { name: "island", at, top: 1000, depth: 600, items: [item] }
+  Plan { ..north, guidelines: Guidelines { aisle: 0, passage: 0 }, rows: north.rows + [island] }
+}
+
+// Its drawer laps 20 mm over the larder, above where a filler would end.
+fn chest() -> plan.Item {
+  cabinet("chest", 600, [Front { ..drawer(875, 950), left: 280, width: 320 }])
+}
+
+test "a filler doesn't cure a drawer that then hits the countertop over it" {
+  expect full_report(facing_larder(chest())) == """
+    The plan is unbuildable.
+
+    Must be fixed:
+    - blocked: chest (drawer) hits north base (countertop) after 380 mm, but has to open 500 mm
+    - blocked: chest (drawer) hits larder after 400 mm, but has to open 500 mm
+
+    """
+}
+
+test "a filler doesn't cure an overlap that passes to the countertop over it" {
+  rail = Fixture { name: "rail", x: 700, y: 0, width: 320, depth: 50, bottom: 880, top: 890 }
+  kitchen = Plan { ..facing_larder(gap(600)), fixtures: [rail] }
+  expect judge(kitchen).findings.map(each => each.rule) == [:overlap, :overlap]
+  expect advice_for(kitchen) == []
+}
+
+test "a filler is still suggested for what it does cure, though its countertop is in the way" {
+  pipe = Fixture { name: "pipe", x: 1010, y: 0, width: 10, depth: 50, bottom: 1500 }
+  kitchen = Plan { ..facing_larder(chest()), fixtures: [pipe] }
+  expect suggest(kitchen, judge(kitchen)).map(each => each.cures.map(report.describe))
+    == [["overlap: larder runs 10 mm into pipe"]]
+}
+
+test "a hob's clearance doesn't pass to the countertop that it's let into" {
+  beside = Clearance { side: :left, distance: 50, bottom: 880, top: 1400 }
+  hob = Appliance { name: "hob", width: 580, bottom: 855, top: 905, clearances: [beside] }
+  larder = Cabinet { name: "larder", width: 600, top: 2100 }
+  housing = Cabinet { name: "housing", width: 600, built_in: [hob] }
+  expect advice_for(square_room([(:north, [:cabinet(larder), :cabinet(housing), gap(1800)])])) == [
+    "Put a 40 mm filler right of larder, and take that from larder: sound",
+    "Put a 40 mm filler left of housing, and take that from the 1800 mm gap (item 3): sound",
+  ]
+}
