@@ -5,8 +5,10 @@ import /src/findings { Finding }
 import /src/kitchen { judge }
 import /src/plan {
   Appliance, Cabinet, Clearance, Compass, Countertop, Door, Drawer, Filler, Fixture, Front, Gap,
-  Guidelines, Handle, Item, Plan, Room, Row,
+  Guidelines, Handle, Island, Item, Plan, Room, Row,
 }
+import /src/report { describe }
+import ./model { Model }
 
 const side = 1800
 
@@ -126,4 +128,105 @@ test "no suggestion gets a filler into a fault, or passes what it cures to one" 
   }
 
   expect tried >= 300
+}
+
+// A countertop that ends at a larder, and something near there that's at the countertop's height.
+fn larder_kitchen(seed: u64) -> Plan {
+  var rng = random.new(seed)
+  (bottom, reach) = (pick(edit rng, [860, 875, 900]), pick(edit rng, [10, 20, 45, 60]))
+  larder = Cabinet {
+    name: "larder",
+    width: 400,
+    top: 2100,
+    depth: pick(edit rng, [400, 550, 600, 650]),
+  }
+
+  strip = pick(edit rng, [0, 0, 11])
+  var items: List<Item> = [
+    :gap(Gap { width: 800 - strip, covered: true }),
+    :cabinet(larder),
+    :gap(Gap { width: 600 }),
+  ]
+  if strip > 0 { items.insert(1, :filler(Filler { width: strip })) }
+  countertop = Countertop { thickness: 30, overhang: pick(edit rng, [0, 20]) }
+  north = Row { name: "north", at: :wall(:north), top: 870, depth: 600, countertop, items }
+
+  // Whichever it is, its east end is `reach` past the larder's side.
+  door = Door { hinge: :left, angle: 120, needs: pick(edit rng, [20, 45, 90]) }
+  front = Front {
+    opens: if rng.below(2) == 0 { :drawer(Drawer { travel: 500 }) } else { :door(door) },
+    bottom,
+  }
+
+  var oven = Appliance { name: "oven", width: 500, fronts: [front] }
+  var fixtures = List<Fixture>()
+  match rng.below(4) {
+    0 => fixtures.push(Fixture {
+      name: "rail",
+      x: 500,
+      y: 0,
+      width: 300 + reach,
+      depth: 9,
+      bottom,
+      top: 950,
+    })
+    1 => oven.clearances.push(Clearance { side: :front, distance: 700, bottom })
+    else => {}
+  }
+
+  at = Island { x: 800 + reach, y: pick(edit rng, [1400, 1550, 1700]), facing: :north, length: 500 }
+  island = Row { name: "island", at: :island(at), top: 1000, depth: 500, items: [:appliance(oven)] }
+  kitchen = crowded_kitchen(seed)
+  Plan { ..kitchen, rows: [north, island], fixtures }
+}
+
+// What the countertop over each filler is in the way of. A copy of it is put in the same place, as
+// a row with a name of its own, and so is reported on its own.
+fn troubles_over_fillers(kitchen: Plan) -> List<Finding> {
+  tops = Model(kitchen).units.filter(unit => unit.item is :filler(_)).map(unit => {
+    (width, corner) = (unit.item.width(), unit.site.point(unit.spot.left, 0, 0))
+    :wall(wall) = unit.row.at else panic("only the walls have fillers")
+    facing = Compass.all[(Int(wall) + 2) % 4]
+    Row {
+      ..unit.row,
+      name: "over {unit.row.name} {width % 10}",
+      at: :island(Island { x: corner[0], y: corner[1], facing, length: width }),
+      items: [:gap(Gap { width, covered: true })],
+    }
+  })
+
+  judge(Plan { ..kitchen, rows: kitchen.rows + tops }).findings
+    .filter(finding => parties(finding).any(name => name.starts_with("over")))
+}
+
+fn parties(finding: Finding) -> List<Text> { [finding.subject.item, finding.other?.item else ""] }
+
+// Whether what had the one trouble has the other, and is no better off.
+fn is_left_with(cure: Finding, trouble: Finding) -> Bool {
+  match (cure.rule, trouble.rule) {
+    (:overlap, :overlap) => parties(cure).any(name => parties(trouble).has(name))
+    (:knock, :blocked) => cure.subject == trouble.subject
+    else => cure.rule == trouble.rule and cure.subject == trouble.subject
+  }
+}
+
+test "no suggestion passes what it cures to the countertop over a filler" {
+  var tried = 0
+  for seed in 0..600 {
+    kitchen = if seed < 100 { crowded_kitchen(u64(seed)) } else { larder_kitchen(u64(seed)) }
+    before = troubles_over_fillers(kitchen)
+    for suggestion in suggest(kitchen, judge(kitchen)) {
+      fresh = troubles_over_fillers(suggestion.change.applied_to(kitchen)).filter(trouble => {
+        not before.any(each => each.is_like(trouble) and each.shortfall() >= trouble.shortfall())
+      })
+
+      expect suggestion.cures
+          .filter(cure => fresh.any(each => is_left_with(cure, each)))
+          .map(describe)
+        == []
+      if not fresh.is_empty() { tried += 1 }
+    }
+  }
+
+  expect tried >= 20
 }
