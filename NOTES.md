@@ -9,15 +9,9 @@
 - **Must a cupboard's door be able to shut over its appliance's handle?** Here that isn't checked, and
   nor is a body that stands out through a shut door. A `front` clearance is measured from the body, so
   one that's as deep as the handle checks it. The other way is to report an overlap.
-- **How high may a countertop be, and still count as beside a work area?** Here any height does, even
-  a top on the wall cabinets. Two countertops may also cross at different heights. The other way is a
-  guideline for the greatest step.
-- **Should the countertop over a suggested filler be held to the rule on fillers?** Here it's part of
-  the row's one countertop. So if that already blocks a drawer, a filler may be said to cure the
-  drawer's hitting a larder, though the countertop over the filler then stands where the larder did.
-  The other way withholds some fillers that help.
-- **Is the library for other projects?** Here its modules are imported within this one, and `stet add`
-  refuses it. The other way is a kitchen.stet at the top, which would fix the names that callers use.
+- **Is a filler withheld if its countertop is in a fault, though it really cures something else?** Here
+  it's suggested, for that other cure alone, so long as the row's countertop is in that fault no worse
+  than before. The other way is to withhold it, as when the strip itself gets into a fault.
 
 ## Rules that must always hold
 1. A plan is never passed unless its cabinets, fillers and gaps add up to each wall's length, to the
@@ -32,7 +26,7 @@
    for a post or a low beam never passes an island or a wall that narrows the same aisle.
 6. A suggested hinge or filler really helps. It cures something, never makes the plan harder to
    build, and never spoils a row that adds up.
-7. A trouble that a suggestion says it cures hasn't just passed to a filler.
+7. A trouble that a suggestion says it cures hasn't just passed to a filler or its countertop.
 8. A plan isn't sound, unless that's waived, if cabinets leave less of a doorway than the passage or
    the doorway's own width, whichever is less.
 9. A plan is never passed with an appliance, other than a hob, that's too big for its housing's
@@ -98,6 +92,7 @@
 - A doorway can be used only where that square stands against its wall, either wholly within the
   doorway's width or covering all of it. The walk starts from such a place, and has to reach one at
   each other doorway.
+- Countertop at any height counts as beside a work area, even a top on the wall cabinets.
 - Countertop is measured in a straight line through the middle of a work area. It runs into a corner
   but not around it, and ends at a sink, a hob or anything that stands on it and comes out past that
   line. Beside a built-in appliance it's measured from the appliance's body, so `within` has to
@@ -109,6 +104,9 @@
 - No change is suggested if it gets a filler into a required clearance, into something else or where
   it blocks a door or drawer, whatever else is in the way there. A filler that was already in the
   way may stay or move, so long as that gets no worse.
+- A trouble has passed to a filler or its countertop if that part is now in the way of the same door,
+  drawer or clearance, or overlaps either party to an overlap, and wasn't as badly before. An aisle
+  passes to any that's left in it.
 - A filler's width comes from the nearest gap or filler, or the nearest cabinet that can spare it.
   A cabinet keeps at least half its width, and appliances, their housings, doorways and windows keep
   all of theirs. Doorways and windows never move. A row that's short by no more than the widest

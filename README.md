@@ -75,7 +75,8 @@ counts only against that cabinet's built-in appliances, hobs included, and their
 [NOTES.md](NOTES.md) says how each thing is measured.
 
 ## As a library
-A plan is a plain value, whose types are in src/plan.stet. The library uses no files or other ports.
+A plan is a plain value, whose types are in src/plan.stet. The library uses no files or other ports,
+and is imported only within this project.
 
 ```stet
 import /src/advice { suggest }
@@ -136,8 +137,8 @@ proved that `suggest` returns none that fails this check:
 - It has the copy's verdict, and cures at least one open finding. All that it calls cured is gone.
 - Nothing that makes a plan unbuildable is new or worse, and it names each guideline that is.
   How bad a finding is, and so what counts as worse, is only tested.
-- It gets no filler into such a fault, and no trouble that it calls cured has passed to a filler.
-  Finding each filler's troubles is only tested.
+- It gets no filler into such a fault, and no trouble that it calls cured has passed to a filler or
+  the countertop over one. Finding the troubles of each filler and its countertop is only tested.
 
 It's also proved that a reversed hinge, or a filler beside an item, leaves each row adding up to what
 it did. The rest of what a change does to a plan, and that a helpful one is offered, are only tested.

@@ -1,6 +1,6 @@
 // Suggests changes that would help. Each is tried on a copy of the plan, which is judged afresh.
 import ./changes { Change, Ending, reversals }
-import ./filler_troubles { new_filler_troubles }
+import ./filler_troubles { FillerTroubles, new_filler_troubles }
 import ./fillers { Hand, Strip, donors, insert_strip }
 import ./findings { Finding, Verdict, are_all_guidelines, is_new_or_worse }
 import ./kitchen { Judgment, judge }
@@ -43,10 +43,25 @@ spec fn owns_up(causes: [Finding], before: [Finding], after: [Finding]) -> Bool 
   }
 }
 
-// No filler gets into a fault, or takes on a trouble that's called cured.
-spec fn spares_fillers(cures: [Finding], at_fillers: [Finding]) -> Bool {
-  are_all_guidelines(at_fillers) and every trouble in at_fillers {
-    every cure in cures { cure.rule != trouble.rule or cure.subject != trouble.subject }
+// No filler gets into a fault, and neither it nor its countertop takes on a trouble that's called
+// cured.
+spec fn spares_fillers(cures: [Finding], at_fillers: FillerTroubles) -> Bool {
+  are_all_guidelines(at_fillers.at_strips)
+    and takes_none(at_fillers.at_strips, cures)
+    and takes_none(at_fillers.at_countertops, cures)
+}
+
+// A door that knocked isn't cured by being blocked, and an overlap may pass from either party.
+spec fn takes_none(troubles: [Finding], cures: [Finding]) -> Bool {
+  every trouble in troubles {
+    every cure in cures {
+      match (cure.rule, trouble.rule) {
+        (:overlap, :overlap) =>
+          trouble.other?.item != cure.subject.item and trouble.other?.item != cure.other?.item
+        (:knock, :blocked) => cure.subject != trouble.subject
+        else => cure.rule != trouble.rule or cure.subject != trouble.subject
+      }
+    }
   }
 }
 
@@ -186,22 +201,31 @@ fn weigh(open: [Finding], before: [Finding], after: [Finding]) -> (List<Finding>
   (cures, causes)
 }
 
-// The cures that haven't just passed to a filler, or none if the change isn't to be suggested.
-// `at_fillers` are the troubles that it gets fillers into.
-fn real_cures(cures: [Finding], at_fillers: [Finding]) -> List<Finding>? {
+// The cures that haven't just passed to a filler or its countertop, or none if the change isn't to
+// be suggested. `at_fillers` are the troubles that it gets those into.
+fn real_cures(cures: [Finding], at_fillers: FillerTroubles) -> List<Finding>? {
   claim if result is some(real) {
     not real.is_empty()
       and spares_fillers(real, at_fillers)
       and every cure in real { cures.has(cure) }
   }
 
-  real = cures.filter(cure => not has_passed(cure, at_fillers))
-  if real.is_empty() or has_fault(at_fillers) { return none }
+  real = cures.filter(cure => {
+    not has_passed(cure, at_fillers.at_strips) and not has_passed(cure, at_fillers.at_countertops)
+  })
+
+  if real.is_empty() or has_fault(at_fillers.at_strips) { return none }
   real
 }
 
-fn has_passed(cure: Finding, at_fillers: [Finding]) -> Bool {
-  at_fillers.any(trouble => trouble.rule == cure.rule and trouble.subject == cure.subject)
+// In an overlap the filler's part is the subject, and in any other trouble it's the obstacle.
+fn has_passed(cure: Finding, troubles: [Finding]) -> Bool {
+  troubles.any(trouble => match trouble.rule {
+    :overlap => cure.rule == :overlap
+      and (trouble.other?.item == cure.subject.item or trouble.other?.item == cure.other?.item)
+    :blocked => cure.rule is :blocked | :knock and trouble.subject == cure.subject
+    else => cure.rule == trouble.rule and trouble.subject == cure.subject
+  })
 }
 
 fn has_fault(findings: [Finding]) -> Bool { findings.any(finding => not finding.rule.is_guideline) }

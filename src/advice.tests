@@ -269,6 +269,17 @@ test "a filler doesn't cure an overlap that passes to the countertop over it" {
   expect advice_for(kitchen) == []
 }
 
+test "a knock isn't cured by a filler whose countertop then blocks the door" {
+  stiff = Door { hinge: :left, angle: 75, needs: 70 }
+  front = Front { opens: :door(stiff), bottom: 875, left: 140, width: 420 }
+  kitchen = facing_larder(appliance("cooler", 600, [front]))
+  expect judge(kitchen).findings.map(each => each.rule) == [:blocked, :knock]
+
+  // Moving the larder the other way takes some countertop out of the door's path, which does help.
+  expect advice_for(kitchen)
+    == ["Put a 20 mm filler right of larder, and take that from the 600 mm gap (item 1): awkward"]
+}
+
 test "a filler is still suggested for what it does cure, though its countertop is in the way" {
   pipe = Fixture { name: "pipe", x: 1010, y: 0, width: 10, depth: 50, bottom: 1500 }
   kitchen = Plan { ..facing_larder(chest()), fixtures: [pipe] }

@@ -8,37 +8,48 @@ import ./layout { Layout, Solid, lay_out }
 import ./plan { Guidelines, Plan }
 import ./walking { check_aisle }
 
-// The troubles that each filler has after the change, and that it didn't have as badly before.
-pub fn new_filler_troubles(plan: Plan, change: Change) -> List<Finding> {
+pub data FillerTroubles { at_strips: List<Finding> = [], at_countertops: List<Finding> = [] }
+
+// The troubles that each filler and the countertop over it have after the change, and that they
+// didn't have as badly before.
+pub fn new_filler_troubles(plan: Plan, change: Change) -> FillerTroubles {
   (before, after) = (lay_out(plan), lay_out(change.applied_to(plan)))
-  var fresh = List<Finding>()
+  var fresh = FillerTroubles {}
   for (row, at), filler in after.fillers {
-    earlier = match change.former_position(plan, row, at) {
-      some(former) => collisions_with(before.fillers[(row, former)], before)
-      none => []
+    former = change.former_position(plan, row, at).map(position => before.fillers[(row, position)])
+    fresh.at_strips += new_troubles(former?.strip, before, filler.strip, after, plan.guidelines)
+    if filler.countertop is some(top) {
+      fresh.at_countertops += new_troubles(former?.countertop, before, top, after, plan.guidelines)
     }
-
-    fresh += collisions_with(filler, after).filter(each => is_new_or_worse(each, earlier))
-
-    // An aisle is one trouble, which passes to any filler that's left in it.
-    fresh += aisles_narrowed_by(filler, after, plan.guidelines)
   }
 
   fresh
 }
 
-// What the filler overlaps, the fronts that hit it and the clearances that it's in.
-fn collisions_with(filler: Solid, layout: Layout) -> List<Finding> {
-  layout.solids.filter_map(other => if other == filler {
-    none
-  } else {
-    check_overlap(filler, other)
-  })
-    + layout.movers.filter_map(mover => check_contact(mover, filler))
-    + layout.zones.filter_map(zone => check_solid(filler, zone))
+// `was` and `now` are one part's positions among the solids. A new part has no `was`.
+fn new_troubles(
+  was: Size?,
+  before: Layout,
+  now: Size,
+  after: Layout,
+  guidelines: Guidelines,
+) -> List<Finding> {
+  earlier = if was is some(at) { collisions_with(before.solids[at], before) } else { [] }
+  part = after.solids[now]
+
+  // An aisle is one trouble, which passes to any filler that's left in it.
+  collisions_with(part, after).filter(each => is_new_or_worse(each, earlier))
+    + aisles_narrowed_by(part, after, guidelines)
 }
 
-fn aisles_narrowed_by(filler: Solid, layout: Layout, guidelines: Guidelines) -> List<Finding> {
-  alone = [filler]
+// What the part overlaps, the fronts that hit it and the clearances that it's in.
+fn collisions_with(part: Solid, layout: Layout) -> List<Finding> {
+  layout.solids.filter_map(other => if other == part { none } else { check_overlap(part, other) })
+    + layout.movers.filter_map(mover => check_contact(mover, part))
+    + layout.zones.filter_map(zone => check_solid(part, zone))
+}
+
+fn aisles_narrowed_by(part: Solid, layout: Layout, guidelines: Guidelines) -> List<Finding> {
+  alone = [part]
   layout.stations.filter_map(station => check_aisle(station, alone, guidelines))
 }

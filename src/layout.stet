@@ -67,6 +67,9 @@ pub data Workplace { name: Text, area: WorkArea, block: Block, facing: Facing }
 // The first millimeter of floor inside a doorway.
 pub data Doorstep { name: Text, block: Block, facing: Facing }
 
+// Where a filler and the piece of countertop over it are among the solids.
+pub data FillerParts { strip: Size, countertop: Size? }
+
 pub data Layout {
   solids: List<Solid>,
   movers: List<Mover> = [],
@@ -76,7 +79,7 @@ pub data Layout {
   stations: List<Station> = [],
   workplaces: List<Workplace> = [],
   doorways: List<Doorstep> = [],
-  fillers: Map<(Size, Size), Solid> = Map(),  // those among the solids, by row and position in it
+  fillers: Map<(Size, Size), FillerParts> = Map(),  // by row and position in it
   sides: Map<Text, Text> = Map(),  // the wall or the island of each row and item, by their names
 }
 
@@ -241,9 +244,13 @@ fn Layout.fill_slot(edit self, row_at: Size, at: Size, row: Row, slot: Slot) {
   (first_solid, first_mover) = (@solids.size, @movers.size)
   @add_item(item, row, slot)
   spec placed = self
-  if item is :filler(_) { @fillers[(row_at, at)] = @solids[first_solid] }
   @add_countertop(item, row, slot)
   spec covered = self
+  if item is :filler(_) {
+    countertop: Size? = if row.countertop is none { none } else { first_solid + 1 }
+    @fillers[(row_at, at)] = FillerParts { strip: first_solid, countertop }
+  }
+
   if station_of(item, @solids[first_solid..], @movers[first_mover..], slot.frame.facing)
       is some(station) {
     @stations.push(station)

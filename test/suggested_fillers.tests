@@ -174,6 +174,11 @@ fn larder_kitchen(seed: u64) -> Plan {
     else => {}
   }
 
+  // A filler really gets the larder off this pipe, and so is suggested whatever else it does.
+  if rng.below(2) == 0 {
+    fixtures.push(Fixture { name: "pipe", x: 800, y: 0, width: 10, depth: 10, bottom: 1500 })
+  }
+
   at = Island { x: 800 + reach, y: pick(edit rng, [1400, 1550, 1700]), facing: :north, length: 500 }
   island = Row { name: "island", at: :island(at), top: 1000, depth: 500, items: [:appliance(oven)] }
   kitchen = crowded_kitchen(seed)
@@ -228,5 +233,5 @@ test "no suggestion passes what it cures to the countertop over a filler" {
     }
   }
 
-  expect tried >= 20
+  expect tried >= 50
 }
