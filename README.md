@@ -120,7 +120,8 @@ are the panels and the drawers' boxes around a built-in appliance. These are onl
 - An appliance that's inside its cabinet runs into a panel just when it doesn't fit the opening.
 - A drawer's first contact is found exactly, to the millimeter.
 - An aisle is listed just when something other than a handle is in it, for each fixture, island or
-  wall that narrows it. Which island or wall a part belongs to is only tested.
+  wall that narrows it. The table of sides never puts a name with an island or a wall that it isn't in.
+  That the table is complete, and is the one that's used, is only tested.
 - A countertop is listed just when too little of it is free.
 - A doorway is listed unless a square as wide as the passage can stand in it, clear of everything
   below the headroom but handles. Whether the square can walk there, or to a unit, is only tested.

@@ -124,6 +124,10 @@ fn check_names(names: [Text]) {
 }
 
 fn sides_of(rows: [Row]) -> Map<Text, Text> {
+  claim every name, side in result {
+    any row in rows { is_in_row(name, row) and is_side_of(side, row) }
+  }
+
   var sides = Map<Text, Text>()
   for row in rows {
     side: Text = if row.at is :wall(wall) { "{wall.name} wall" } else { row.name }

@@ -156,3 +156,30 @@ test "one waiver does for the whole run across the aisle, and the wall behind it
     == ["aisle: pans faces south base (countertop) across 1760 mm, but should have 2500 mm"]
   expect troubles(waiving(galley, "south base")) == []
 }
+
+fn island(name: Str, y: plan.Distance, depth: Length, item: Str) -> plan.Row {
+  at = plan.Position.island(plan.Island { x: 900, y, facing: :south, length: 600 })
+  plan.Row { name, at, top: 870, depth, items: [cabinet(item, 600)] }
+}
+
+test "a waiver for one island doesn't pass another that narrows the same aisle" {
+  pull = plan.Handle { width: 128, projection: 32, bottom: 807, top: 819 }
+  pans = cabinet("pans", 600, [drawer(100, 867, pull)])
+  var kitchen = square_room([(:north, [gap(900), pans, gap(1500)])])
+  kitchen.guidelines.passage = 0
+  kitchen.rows += [
+    island("narrow island", 1220, 200, "rack"),
+    island("main island", 1520, 600, "counter"),
+  ]
+  kitchen.waivers = [Waiver { rule: :aisle, item: "pans", other: "rack", customer: "Mrs Hall" }]
+  expect full_report(kitchen) == """
+    The plan is awkward.
+
+    Against the guidelines:
+    - aisle: pans faces counter across 900 mm, but should have 1000 mm
+
+    Waived:
+    - aisle: pans faces rack across 600 mm, but should have 1000 mm (waived by Mrs Hall)
+
+    """
+}

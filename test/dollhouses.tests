@@ -20,7 +20,8 @@ pub fn dollhouse(seed: Int) -> Plan {
     if dice.one_in(2 * bareness) { rows.push(dice.filled(dice.upper_row(wall), length)) }
   }
 
-  if rows.is_empty() or dice.one_in(2 * bareness) {
+  islands = if rows.is_empty() or dice.one_in(2 * bareness) { dice.between(1, 2) } else { 0 }
+  for _ in 0..islands {
     (x, y) = (dice.between(9, room.width - 9), dice.between(9, room.depth - 9))
     island = Island { x, y, facing: dice.pick(Compass.all), length: dice.between(4, 11) }
     rows.push(dice.filled(dice.base_row(:island(island)), island.length))

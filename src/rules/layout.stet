@@ -129,6 +129,18 @@ pub spec fn left_end(row: Row, room: Room) -> Frame {
   }
 }
 
+spec fn is_in_row(name: Text, row: Row) -> Bool {
+  name == row.name or any item in row.items { item.names().has(name) }
+}
+
+// Each island goes by its own name, and so is never on a side with another.
+spec fn is_side_of(side: Text, row: Row) -> Bool {
+  match row.at {
+    :wall(wall) => side == "{wall.name} wall"
+    :island(_) => side == row.name
+  }
+}
+
 // Each item starts where those before it end.
 spec fn has_row(layout: Layout, row: Row, frame: Frame) -> Bool {
   every at in 0..row.items.size {
