@@ -99,14 +99,16 @@ The proofs are about every plan that gets a verdict. That a valid plan gets one 
 **From the entered numbers to the verdict,** it's proved that no plan is passed:
 - With an appliance, other than a hob, that shares some height with its housing and is too big for the
   opening.
-- With a drawer's box in a built-in appliance of its cabinet, or in that appliance's clearance.
+- With a drawer's box in a built-in appliance of its cabinet, or in that appliance's clearance. That
+  takes the two to have different names, and refusing a repeated name is only tested.
 
 **Placing.** It's proved that each wall, fixture, cabinet, appliance, filler, countertop, doorway,
 work area, door, drawer, hinge, handle and clearance is placed where the entered numbers say, and so
 are the panels and the drawers' boxes around a built-in appliance. These are only tested:
 - That nothing else is placed.
 - Which parts may touch, such as an oven and its housing, or a hob and the countertops it's let into.
-- That a built-in appliance is refused unless it's at its cabinet.
+- That a built-in appliance is refused unless it's at its cabinet, and a `box_top` unless it's within
+  its front.
 - The edges of a built-in appliance's front.
 - Which of a cabinet's boards, fronts and handles are in the way of its own appliance's doors and
   drawers, which doors stand open for those, and where they then are.
@@ -120,8 +122,10 @@ are the panels and the drawers' boxes around a built-in appliance. These are onl
 - An appliance that's inside its cabinet runs into a panel just when it doesn't fit the opening.
 - A drawer's first contact is found exactly, to the millimeter.
 - An aisle is listed just when something other than a handle is in it, for each fixture, island or
-  wall that narrows it. The table of sides never puts a name with an island or a wall that it isn't in.
-  That the table is complete, and is the one that's used, is only tested.
+  wall that narrows it. Of the parts that it's given, the aisle's check names the nearest on each of
+  those sides, at its true distance.
+- The table of those sides never puts a name with an island or a wall that it isn't in. That the table
+  is complete, and is the one that's used, is only tested.
 - A countertop is listed just when too little of it is free.
 - A doorway is listed unless a square as wide as the passage can stand in it, clear of everything
   below the headroom but handles. Whether the square can walk there, or to a unit, is only tested.

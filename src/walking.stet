@@ -50,7 +50,7 @@ fn check_aisles(
   }
 
   claim every finding in result {
-    any station in stations { is_aisle_to(finding, station, obstacles, guidelines) }
+    any station in stations { is_aisle_to(finding, station, obstacles, layout, guidelines) }
   }
 
   stations.flat_map(station => check_sides(station, obstacles, layout, guidelines))
@@ -64,7 +64,7 @@ fn check_sides(
   guidelines: Guidelines,
 ) -> List<Finding> {
   claim reports_aisle(result, station, obstacles, layout, guidelines)
-  claim every finding in result { is_aisle_to(finding, station, obstacles, guidelines) }
+  claim every finding in result { is_aisle_to(finding, station, obstacles, layout, guidelines) }
 
   from = stance(station, guidelines.headroom)
   ahead = obstacles.filter(solid => {
@@ -111,7 +111,7 @@ fn check_side(
   }
 
   claim if result is some(finding) {
-    is_aisle_to(finding, station, obstacles, guidelines)
+    is_aisle_to(finding, station, obstacles, layout, guidelines)
       and is_to_side(finding, station, side, layout)
   }
 

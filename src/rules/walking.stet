@@ -66,17 +66,26 @@ spec fn is_aisle_of(
     }
 }
 
-// Whether the finding is about the station, and one of the solids that's in its aisle.
+// Whether the finding is about the station, and a solid that's in its aisle at the distance given,
+// with none nearer on the same side.
 spec fn is_aisle_to(
   finding: Finding,
   station: Station,
   solids: [Solid],
+  layout: Layout,
   guidelines: Guidelines,
 ) -> Bool {
   finding.rule == :aisle
     and finding.subject == Part { item: station.name }
+    and finding.measure is some(measure)
+    and 0 <= measure.found < guidelines.aisle
     and any solid in solids {
-      finding.other == solid.part and is_ahead(solid, station, guidelines, guidelines.aisle)
+      finding.other == solid.part
+        and is_ahead(solid, station, guidelines, measure.found + 1)
+        and every other in solids {
+          layout.side_of(other.part.item) != layout.side_of(solid.part.item)
+            or not is_ahead(other, station, guidelines, measure.found)
+        }
     }
 }
 
