@@ -247,9 +247,7 @@ fn Layout.fill_slot(edit self, row_at: Size, at: Size, row: Row, slot: Slot) {
   item = row.items[at]
   (first_solid, first_mover) = (@solids.size, @movers.size)
   @add_item(item, row, slot)
-  spec placed = self
   @add_countertop(item, row, slot)
-  spec covered = self
   if item is :filler(_) {
     countertop: Size? = if row.countertop is none { none } else { first_solid + 1 }
     @fillers[(row_at, at)] = FillerParts { strip: first_solid, countertop }
@@ -259,8 +257,6 @@ fn Layout.fill_slot(edit self, row_at: Size, at: Size, row: Row, slot: Slot) {
       is some(station) {
     @stations.push(station)
   }
-
-  prove extends(self, placed) and extends(self, covered)
 }
 
 fn Layout.add_item(edit self, item: Item, row: Row, slot: Slot) {

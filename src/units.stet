@@ -77,11 +77,11 @@ fn Layout.add_built_in(
     mover => exposed_edges(mover, body.block, block, facing)
   )
   boards = panels(cabinet, block, facing, body.block)
-  prove are_boards(boards, slot.frame, appliance_spot(appliance, casing.spot), casing)
+  spec spot = appliance_spot(appliance, casing.spot)
+  prove are_boards(boards, slot.frame, spot, casing)
   fronts = @movers.filter(mover => mover.part.item == cabinet.name)
   boxes = drawer_boxes(cabinet, slot.face(:cabinet, depth, levels))
   housing = boards + fronts.map(front => shut_over(front, body.block, facing)) + boxes
-  spec spot = appliance_spot(appliance, casing.spot)
   prove are_boards(housing, slot.frame, spot, casing)
   prove are_boxes(housing, cabinet, slot.frame, casing.spot)
   @add_zones(appliance, body.block, facing, housing)

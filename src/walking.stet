@@ -79,9 +79,6 @@ fn check_sides(
   }
 
   findings = sides.filter_map(side => check_side(station, side, ahead, layout, guidelines))
-  prove every solid in obstacles {
-    not is_ahead(solid, station, guidelines, guidelines.aisle) or ahead.has(solid)
-  }
 
   prove every solid in ahead {
     any finding in findings {

@@ -235,7 +235,4 @@ pub proof fn built_in_is_placed(
 ) {
   require is_laid_out(plan, layout), is_built_in(appliance, cabinet, at, row, plan)
   claim has_built_in(layout, appliance, left_end(row, plan.room), casing_at(cabinet, at, row))
-
-  prove has_row(layout, row, left_end(row, plan.room))
-  prove has_cabinet(layout, left_end(row, plan.room), casing_at(cabinet, at, row))
 }

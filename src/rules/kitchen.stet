@@ -91,7 +91,6 @@ pub proof fn passed_appliances_fit(
   if lay_out(plan) returns layout
       and judge(plan) returns judgment
       and judgment.verdict != :unbuildable {
-    built_in_is_placed(appliance, cabinet, at, row, plan, layout)
     boards_leave_room(layout, appliance, left_end(row, plan.room), casing_at(cabinet, at, row))
   }
 }
