@@ -23,7 +23,8 @@
 4. A plan is never passed if an appliance lacks a clearance that its maker requires, whatever the
    customer has waived.
 5. A plan is sound only if every guideline is met, or was waived for an item that breaks it. A waiver
-   for a post or a low beam never passes an island or a wall that narrows the same aisle.
+   for a post, a low beam or an island never passes another island or a wall that narrows the same
+   aisle.
 6. A suggested hinge or filler really helps. It cures something, never makes the plan harder to
    build, and never spoils a row that adds up.
 7. A trouble that a suggestion says it cures hasn't just passed to a filler or its countertop.
