@@ -1,17 +1,9 @@
 # Notes
 
 ## Open questions
-- **May a front clash with a hiding door whose `needs` is under 90°?** That door counts as shut, so
-  here it may, as with any other shut front. The other way is to list only that it's blocked.
-- **Do doors hide a front if there's a gap between them?** Here they do if they're side by side,
-  however wide the gap. One above the other, they have to meet, so a 3 mm gap there leaves the
-  appliance blocked. The other way is a guideline for the widest gap.
-- **Must a cupboard's door be able to shut over its appliance's handle?** Here that isn't checked, and
-  nor is a body that stands out through a shut door. A `front` clearance is measured from the body, so
-  one that's as deep as the handle checks it. The other way is to report an overlap.
-- **Is a filler withheld if its countertop is in a fault, though it really cures something else?** Here
-  it's suggested, for that other cure alone, so long as the row's countertop is in that fault no worse
-  than before. The other way is to withhold it, as when the strip itself gets into a fault.
+- **Should a narrowed gap or filler show its old width in `Rows as mended`?** The ticket's cases have
+  `(was 600)` only on cabinets, and so does the program. The change that took from a gap or a filler
+  gives its old width. The other way is to mark those too.
 
 ## Rules that must always hold
 1. A plan is never passed unless its cabinets, fillers and gaps add up to each wall's length, to the
@@ -25,7 +17,7 @@
 5. A plan is sound only if every guideline is met, or was waived for an item that breaks it. A waiver
    for a post, a low beam or an island never passes another island or a wall that narrows the same
    aisle.
-6. A suggested hinge or filler really helps. It cures something, never makes the plan harder to
+6. A suggested hinge, filler or gap really helps. It cures something, never makes the plan harder to
    build, and never spoils a row that adds up.
 7. A trouble that a suggestion says it cures hasn't just passed to a filler or its countertop.
 8. A plan isn't sound, unless that's waived, if cabinets leave less of a doorway than the passage or
@@ -34,6 +26,13 @@
    opening, whatever is waived.
 10. A plan is never passed if a drawer's box is in a built-in appliance of its cabinet, or in that
     appliance's required clearance.
+11. A mend always ends, and never makes a plan harder to build. No fault is new or worse than as
+    entered, and every row that added up still does.
+12. No cabinet ends below the least width that it was entered with, however many changes take from it.
+13. A mend never adds, changes or drops a waiver.
+14. The saved plan, checked afresh, gives exactly the report that ended the mend, and mending it again
+    changes nothing.
+15. `--save` never replaces a file, and leaves none half written.
 
 ## Other rules
 - A room is a rectangle. A chimney breast or the missing corner of an L is a fixture, and a run that
@@ -71,6 +70,10 @@
 - Each of an appliance's fronts, and each leaf of a pair, is hidden or not by itself. Only the doors
   that are in front of some of it, and further out, stand open for it. An open door is 1 mm thick, on
   the inside of its hinge. It's shut for the appliance's clearances and for every other front.
+- Doors that are side by side hide a front however wide the gap between them. One above the other, they
+  have to meet. A hiding door whose `needs` is under 90° counts as shut, so the front may clash with it.
+- An appliance's handle or body that comes even 1 mm through a shut cupboard door gives `blocked`, for
+  that door.
 - Where a built-in appliance's front stands out of its cabinet, all of that front is in the way, and
   not just the narrower body behind it.
 - A built-in appliance that shares some height with its cabinet mustn't run into the sides, top or
@@ -105,10 +108,28 @@
 - No change is suggested if it gets a filler into a required clearance, into something else or where
   it blocks a door or drawer, whatever else is in the way there. A filler that was already in the
   way may stay or move, so long as that gets no worse.
+- A filler whose countertop is in a fault is still suggested for whatever else it really cures, so long
+  as the row's countertop is in that fault no worse than before.
 - A trouble has passed to a filler or its countertop if that part is now in the way of the same door,
   drawer or clearance, or overlaps either party to an overlap, and wasn't as badly before. An aisle
   passes to any that's left in it.
 - A filler's width comes from the nearest gap or filler, or the nearest cabinet that can spare it.
-  A cabinet keeps at least half its width, and appliances, their housings, doorways and windows keep
-  all of theirs. Doorways and windows never move. A row that's short by no more than the widest
-  filler gets one that's cut to fit.
+  A cabinet keeps its least width and room for its fronts and handles. Appliances, their housings,
+  doorways and windows keep all their width. Doorways and windows never move. A row that's short by no
+  more than the widest filler gets one that's cut to fit.
+- An air gap is tried beside an appliance that isn't built in and is named in a fault, on each side,
+  left or right, for which a clearance is entered, even one of 0. It's listed after that appliance's
+  fillers, left first, and only if it cures a fault. The countertop doesn't cover it.
+- The widths tried for an air gap are the most that the side lacks, if any, and each wider filler width.
+  Each is tried from the nearest gap or filler that can spare it on that side, then on the other, and
+  then from the nearest cabinet likewise. The one that's offered cures the most faults, then is the
+  narrowest, then has the fewest causes, then was tried first.
+- A new gap or filler is an item of its own, even beside another.
+- A `min_width` is at least 1, like any width.
+- A mend first makes up short rows, in row order. Otherwise it makes the suggestion that cures the most
+  faults, then has the most cures less causes, then is the narrowest (a hinge counts as 0), then is
+  listed first.
+- `Rows as mended` also lists a row in which a filler has become a gap of the same width, or the other
+  way round.
+- A saved plan spells out the defaults that are fixed, such as `"panel": 18`. What follows from
+  something else, such as a cabinet's `top` from its row's, stays left out.
