@@ -73,3 +73,22 @@ test "a door beside those that hide the front stays shut, handle and all" {
   expect troubles(utility([beside, Front { ..door(:right), left: 120 }], angle: 120))
     == ["knock: washer (door) hits utility (door 1 handle) after 95°, but can swing 120°"]
 }
+
+test "a handle or a body that comes 1 mm through a shut door blocks it" {
+  through = each(0, 1)
+  handle = Handle { width: 20, projection: 20 + through, bottom: 500, top: 520 }
+  porthole = Front { ..door(:left, handle), bottom: 300, top: 720, left: 125, width: 450 }
+  washer = Appliance { name: "washer", width: 595, top: 845, depth: 560, setback: 20 }
+  (inside, part) = each(
+    (Appliance { ..washer, fronts: [porthole] }, "washer (door handle)"),
+    (Appliance { ..washer, depth: 580 + through }, "washer"),
+  )
+
+  cupboard = Cabinet { name: "utility", width: 700, fronts: [door(:left)], built_in: [inside] }
+  expect troubles(square_room([(:north, [gap(600), :cabinet(cupboard), gap(1700)])]))
+    == if through == 0 {
+      []
+    } else {
+      ["blocked: utility (door) hits {part} after 0°, but has to open 90°"]
+    }
+}
