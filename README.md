@@ -42,7 +42,7 @@ brackets may be left out.
 | countertop guideline | `beside` (`sink`, `hob`, `oven`, `fridge` or `prep`), `one_side`, [`other_side`: 0], [`within`: 0, how far away the countertop may begin] |
 | row | `name`, `at`, [`bottom`: 0], `top`, `depth`, [`countertop`: `thickness`, [`overhang`]], `items` from left to right |
 | a row's `at` | `{"wall": "north"}`, or `{"island": {…}}` with its back left corner's `x` and `y`, `facing` and `length` |
-| `"type": "cabinet"` | `name`, `width`, [`bottom`, `top`, `depth`: the row's], [`fronts`], [`work_area`], [`built_in`: appliances], [`panel`: 18] |
+| `"type": "cabinet"` | `name`, `width`, [`min_width`: half the width, rounded up. No suggestion leaves it narrower], [`bottom`, `top`, `depth`: the row's], [`fronts`], [`work_area`], [`built_in`: appliances], [`panel`: 18] |
 | `"type": "appliance"` | `name`, `width`, [`bottom`, `top`, `depth`: the row's or the cabinet's], [`setback`: 0], [`covered`: true], [`fronts`], [`clearances`], [`work_area`] |
 | `"type": "filler"` | `width` |
 | `"type": "gap"` | `width`, [`covered`: false] |

@@ -103,6 +103,34 @@ test "a filler goes on the right too, and may use up a gap" {
     == [appliance("washer", 3360), fridge, filler(40)]
 }
 
+// The fridge's knob needs a 40 mm filler, which only the pots can give.
+fn fridge_beside(pots: Cabinet) -> Plan {
+  fridge = appliance("fridge", 600, [door(:left, knob(700))])
+  washer = appliance("washer", 3400 - pots.width)
+  with_fillers(room_with([base_row(:north, [fridge, :cabinet(pots), washer])]))
+}
+
+test "a cabinet keeps its min_width, or else half its width, rounded up" {
+  pots = Cabinet { name: "pots", width: 600 }
+  for (donor, count) in [
+    (Cabinet { ..pots, min_width: 560 }, 1),
+    (Cabinet { ..pots, min_width: 561 }, 0),
+    (Cabinet { ..pots, width: 80 }, 1),
+    (Cabinet { ..pots, width: 79 }, 0),
+    (Cabinet { ..pots, width: 41, min_width: 1 }, 1),
+    (Cabinet { ..pots, min_width: 1, built_in: [Appliance { name: "oven", width: 100 }] }, 0),
+  ] {
+    expect advice_for(fridge_beside(donor)).size == count
+  }
+}
+
+test "a narrowed cabinet keeps the least width that it was entered with" {
+  kitchen = fridge_beside(Cabinet { name: "pots", width: 601 })
+  [suggestion] = suggest(kitchen, judge(kitchen)) else panic("one suggestion")
+  expect suggestion.change.applied_to(kitchen).rows[0].items[2]
+    == :cabinet(Cabinet { name: "pots", width: 561, min_width: 301 })
+}
+
 test "a short row is filled out only by as much as a filler can be" {
   for (width, count) in [(3919, 0), (3920, 1), (4001, 0)] {
     row = plan.Row { ..base_row(:north, []), items: [gap(width)] }

@@ -39,12 +39,13 @@ pub fn Strip.former_positions(self, items: [Item]) -> List<Size?> {
   positions
 }
 
-// A gap or a filler may be used up. A cabinet keeps at least half its width, and all of it if it
+// A gap or a filler may be used up. A cabinet keeps its least width, and all its width if it
 // houses an appliance.
 fn can_give(item: Item, width: Length) -> Bool {
   match item {
     :gap(_) | :filler(_) => item.width() >= width
-    :cabinet(cabinet) => cabinet.built_in.is_empty() and cabinet.width >= 2 * width
+    :cabinet(cabinet) =>
+      cabinet.built_in.is_empty() and cabinet.width - width >= cabinet.least_width()
     :appliance(_) | :doorway(_) | :window(_) => false
   }
 }
@@ -55,7 +56,11 @@ fn set_width(edit item: Item, width: Length) {
   match edit item {
     :gap(gap) => gap.width = width
     :filler(filler) => filler.width = width
-    :cabinet(cabinet) => cabinet.width = width
+    :cabinet(cabinet) => {
+      // Otherwise the next change could take half of what's left.
+      cabinet.min_width = cabinet.least_width()
+      cabinet.width = width
+    }
     :appliance(_) | :doorway(_) | :window(_) => panic("its width is fixed")
   }
 }

@@ -94,6 +94,17 @@ test "a drawer's box_top is read, and has to be within its front" with scenarios
   })
 }
 
+test "a min_width that's over the width is refused" with scenarios {
+  source = one_wall.replace(`"width": 600`, `"width": 600, "min_width": LEAST`)
+  with_tool(() => {
+    expect run_command("", input: source.replace("LEAST", "600")).exit_code == 0
+    expect run_command("", input: source.replace("LEAST", "601"))
+      == refusal(`"rows[0].items[0]": min_width can't be over the width`)
+    expect run_command("", input: source.replace("LEAST", "0"))
+      == refusal(`"rows[0].items[0].min_width": must be 1 to 1000000`)
+  })
+}
+
 test "a plan that contradicts itself is refused by name" with scenarios {
   with_tool(() => {
     expect run_command("", input: cottage_text().replace("crockery", "sink"))

@@ -109,6 +109,7 @@ pub Item is Json { tag = :member("type") }
 pub data Cabinet {
   name: Name,
   width: Length,
+  min_width: Length? = none,
   bottom: Distance? = none,
   top: Length? = none,
   depth: Length? = none,
@@ -116,7 +117,10 @@ pub data Cabinet {
   work_area: WorkArea? = none,
   built_in: List<Appliance> = [],  // each is centered in it, and has fronts as wide as it
   panel: Length = 18,              // how thick its sides, top and bottom are
-}
+} where (min_width else width) <= width, "min_width can't be over the width"
+
+// No suggestion leaves it narrower than this.
+pub fn Cabinet.least_width(self) -> Length { @min_width else ((@width + 1) / 2) }
 
 pub data Appliance {
   name: Name,

@@ -61,11 +61,15 @@ fn rehang(edit item: Item, reversal: Reversal) {
   }
 }
 
+fn least_width(cabinet: Cabinet) -> plan.Length {
+  cabinet.min_width else (cabinet.width - cabinet.width / 2)
+}
+
 // The item once it has given up some width, if any of it is left.
 fn narrowed(take item: Item, by: Int) -> List<Item> {
   width = plan.Length.of(item.width() - by) else return []
   match edit item {
-    :cabinet(it) => it.width = width
+    :cabinet(it) => it = Cabinet { ..it, width, min_width: least_width(it) }
     :filler(it) => it.width = width
     :gap(it) => it.width = width
     else => panic("its width is fixed")
@@ -151,7 +155,7 @@ fn expect_fixed_things_left_alone(kitchen: Plan, change: Change) {
     now = after.first_where(each => each.item.name() == name) else panic("{name} is gone")
     match unit.item {
       :doorway(_) | :window(_) => expect now.spot == unit.spot
-      :cabinet(it) if it.built_in.is_empty() => expect 2 * now.item.width() >= it.width
+      :cabinet(it) if it.built_in.is_empty() => expect now.item.width() >= least_width(it)
       else => expect now.item.width() == unit.item.width()
     }
   }
