@@ -2,8 +2,8 @@
 
 Judges a custom kitchen plan before any wood is cut. It opens every door and drawer at its own
 height, checks the makers' clearances, the walking space and the countertop beside each work area,
-and marks the plan **sound**, **awkward** or **unbuildable**. Where a reversed hinge or a filler
-strip would help, it says so. It's a library, with a small command.
+and marks the plan **sound**, **awkward** or **unbuildable**. Where a reversed hinge, a filler
+strip or an air gap would help, it says so. It's a library, with a small command.
 
     stet build
     tmp/main examples/cottage.json    # or give the plan on standard input

@@ -2,10 +2,10 @@
 import ./changes { Change, Ending, reversals }
 import ./filler_troubles { FillerTroubles, new_filler_troubles }
 import ./fillers { Hand, Strip, donors, insert_strip }
-import ./findings { Finding, Verdict, are_all_guidelines, is_new_or_worse }
+import ./findings { Finding, Part, Verdict, are_all_guidelines, is_new_or_worse }
 import ./kitchen { Judgment, judge }
 import ./layout { lay_out }
-import ./plan { Length, Plan }
+import ./plan { Appliance, Length, Plan }
 
 // What one change would do on its own. Two suggestions may be alternatives.
 pub data Suggestion {
@@ -85,7 +85,7 @@ pub fn suggest(plan: Plan, judgment: Judgment) -> List<Suggestion> {
   suggestions
 }
 
-// The hinges of one item, and then a strip on each side of it.
+// The hinges of one item, then a filler on each side of it, and then an air gap on each.
 fn suggest_at(plan: Plan, judgment: Judgment, row: Size, item: Size) -> List<Suggestion> {
   claim if succeeds {
     every suggestion in result { really_helps(suggestion, plan, judgment) }
@@ -100,6 +100,10 @@ fn suggest_at(plan: Plan, judgment: Judgment, row: Size, item: Size) -> List<Sug
 
   for side in Hand.all {
     if best_strip(plan, judgment, row, item, side) is some(strip) { suggestions.push(strip) }
+  }
+
+  for side in Hand.all {
+    if best_gap(plan, judgment, row, item, side) is some(gap) { suggestions.push(gap) }
   }
 
   suggestions
@@ -123,17 +127,11 @@ fn fill_out(plan: Plan, judgment: Judgment, row: Size) -> Suggestion? {
 fn best_strip(plan: Plan, judgment: Judgment, row: Size, item: Size, side: Hand) -> Suggestion? {
   claim if succeeds and result is some(suggestion) { really_helps(suggestion, plan, judgment) }
 
-  items = plan.rows[row].items
   var helpful = List<Suggestion>()
   for width in plan.guidelines.filler_widths.sorted() {
     invariant every each in helpful { really_helps(each, plan, judgment) }
 
-    possible =
-      donors(items, item, side, width).map(donor => Strip { row, item, side, width, donor })
-    spare = possible.first_where(strip => items[strip.donor] is not :cabinet(_))
-    cabinet = possible.first_where(
-      strip => items[strip.donor] is :cabinet(_) and keeps_its_fronts(plan, strip)
-    )
+    (spare, cabinet) = nearest_strips(plan, row, item, side, width, toward: side.opposite())
     for choice in [spare, cabinet] {
       if choice is some(strip)
           and try_change(plan, judgment, :insert_filler(strip)) is some(suggestion) {
@@ -145,10 +143,72 @@ fn best_strip(plan: Plan, judgment: Judgment, row: Size, item: Size, side: Hand)
   try helpful.min_by(each => (-faults_in(each.cures), each.causes.size - each.cures.size))
 }
 
+// The air gap on one side of an appliance that cures the most faults, and the narrowest of those.
+fn best_gap(plan: Plan, judgment: Judgment, row: Size, item: Size, side: Hand) -> Suggestion? {
+  claim if succeeds and result is some(suggestion) { really_helps(suggestion, plan, judgment) }
+
+  :appliance(appliance) = plan.rows[row].items[item] else return none
+  var helpful = List<Suggestion>()
+  for width in gap_widths(appliance, side, judgment, plan.guidelines.filler_widths) {
+    invariant every each in helpful { really_helps(each, plan, judgment) }
+
+    (spare, cabinet) = nearest_strips(plan, row, item, side, width, toward: side)
+    (far_spare, far_cabinet) = nearest_strips(plan, row, item, side, width, toward: side.opposite())
+    for choice in [spare, far_spare, cabinet, far_cabinet] {
+      if choice is some(strip)
+          and try_change(plan, judgment, :leave_gap(strip)) is some(suggestion)
+          and has_fault(suggestion.cures) {
+        helpful.push(suggestion)
+      }
+    }
+  }
+
+  try helpful.min_by(each => (-faults_in(each.cures), each.change.width(), each.causes.size))
+}
+
+// The most that the side lacks, and each wider filler width. There are none unless the appliance is
+// named in a fault, and has a clearance on that side.
+fn gap_widths(
+  appliance: Appliance,
+  side: Hand,
+  judgment: Judgment,
+  filler_widths: [Length],
+) -> List<Length> {
+  faults =
+    judgment.findings.filter(each => not each.rule.is_guideline and each.names(appliance.name))
+  has_clearance = appliance.clearances.any(clearance => clearance.side.name == side.name)
+  if faults.is_empty() or not has_clearance { return [] }
+
+  zone = Part { item: appliance.name, detail: side.name }
+  lacks = faults.filter(each => each.rule == :clearance and each.subject == zone)
+  most = lacks.map(each => Length(each.shortfall())).max() else return copy filler_widths
+  [most] + filler_widths.filter(width => width > most)
+}
+
+// The strip as it's taken from the nearest gap or filler that can spare it, toward one end of the
+// row, and as it's taken from the nearest such cabinet.
+fn nearest_strips(
+  plan: Plan,
+  row: Size,
+  item: Size,
+  side: Hand,
+  width: Length,
+  toward: Hand,
+) -> (Strip?, Strip?) {
+  items = plan.rows[row].items
+  possible =
+    donors(items, item, toward, width).map(donor => Strip { row, item, side, width, donor })
+  spare = possible.first_where(strip => items[strip.donor] is not :cabinet(_))
+  cabinet = possible.first_where(
+    strip => items[strip.donor] is :cabinet(_) and keeps_its_fronts(plan, strip)
+  )
+  (spare, cabinet)
+}
+
 // Whether the cabinet that's narrowed still has room for its doors, drawers and handles.
 fn keeps_its_fronts(plan: Plan, strip: Strip) -> Bool {
   var row = plan.rows[strip.row]
-  insert_strip(edit row.items, strip)
+  insert_strip(edit row.items, strip, :wood)
   _ = lay_out(Plan { room: plan.room, guidelines: plan.guidelines, rows: [row] }) catch _ {
     return false
   }
@@ -161,7 +221,7 @@ fn faults_in(findings: [Finding]) -> Int {
 }
 
 fn is_in_trouble(item: Str, judgment: Judgment) -> Bool {
-  judgment.findings.any(finding => finding.subject.item == item or finding.other?.item == item)
+  judgment.findings.any(finding => finding.names(item))
 }
 
 fn try_change(plan: Plan, before: Judgment, change: Change) -> Suggestion? {

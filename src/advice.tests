@@ -1,3 +1,4 @@
+import /test/dollhouses { dollhouse }
 import ./plan { Appliance, Cabinet, Clearance, Door, Fixture, Front, Guidelines, Waiver }
 import ./report { describe_change }
 import ./samples {
@@ -153,12 +154,21 @@ test "a filler isn't suggested in a clearance that the countertop is in too" {
     - clearance: fridge (left) is 0 mm from trays, but its maker requires 50 mm
     - clearance: fridge (left) is 0 mm from north base (countertop), but its maker requires 50 mm
 
+    Suggestions, each tried on its own:
+    - Leave a 50 mm gap left of fridge, and take that from the 1800 mm gap (item 3). The plan is then sound.
+        cures clearance: fridge (left) is 0 mm from trays, but its maker requires 50 mm
+        cures clearance: fridge (left) is 0 mm from north base (countertop), but its maker requires 50 mm
+
     """
 
   range = airy("range", 900, [:left, :right])
   expect advice_for(square_room([
     (:north, [cabinet("trays", 600), range, cabinet("pots", 600), gap(1200)]),
-  ])) == []
+  ]))
+    == [
+      "Leave a 50 mm gap left of range, and take that from the 1200 mm gap (item 4): unbuildable",
+      "Leave a 50 mm gap right of range, and take that from the 1200 mm gap (item 4): unbuildable",
+    ]
 }
 
 test "a filler that really gives a clearance is suggested" {
@@ -211,7 +221,11 @@ test "a filler isn't moved into something, though the countertop is in that alre
 test "a filler isn't moved into a clearance, though another filler is further in" {
   for (space, count) in [(80, 1), (79, 0)] {
     rest = [filler(30), gap(space), filler(10), airy("freezer", 870, [:left])]
-    expect advice_for(fridge_before(rest)).size == count
+    advice = advice_for(fridge_before(rest))
+    expect advice.count(line => line.starts_with("Put a 40 mm filler left of fridge")) == count
+    expect advice[count..] == [
+      "Leave a 50 mm gap left of freezer, and take that from the {space} mm gap (item 3): unbuildable",
+    ]
   }
 }
 
@@ -219,9 +233,11 @@ test "a filler that's no more in the way than it was doesn't stop a suggestion" 
   (freezer, spare) = (airy("freezer", 870, [:left]), each(40, 100))
   moved = fridge_before([filler(30), freezer, gap(spare)])
   left_alone = fridge_before([gap(spare), filler(50), freezer])
-  for kitchen in [moved, left_alone] {
+
+  // The second suggestion is a gap, which gets one or two things out of the freezer's clearance.
+  for (kitchen, count) in [(moved, 2), (left_alone, 1)] {
     expect suggest(kitchen, judge(kitchen)).map(each => each.cures.map(cure => cure.rule))
-      == [[:blocked]]
+      == [[:blocked], List.filled(count, findings.Rule.clearance)]
   }
 }
 
@@ -324,4 +340,92 @@ test "a hob's clearance doesn't pass to the countertop that it's let into" {
     "Put a 40 mm filler right of larder, and take that from larder: sound",
     "Put a 40 mm filler left of housing, and take that from the 1800 mm gap (item 3): sound",
   ]
+}
+
+// The places that an air gap is tried from, in order. It's written from the rule's words.
+fn places_for_gap(kitchen: Plan, wanted: Strip) -> List<Size> {
+  items = kitchen.rows[wanted.row].items
+  positions = List.filled_by(items.size, at => Size(at))
+  (left, right) =
+    (positions[..wanted.item].reversed(), positions[wanted.item + 1..].filter(_ => true))
+  var places = List<Size>()
+  for wants_cabinet in [false, true] {
+    for way in if wanted.side == :left { [left, right] } else { [right, left] } {
+      for donor in way {
+        rest = items[donor].width() - wanted.width
+        can_spare = match items[donor] {
+          :doorway(_) | :window(_) => break
+          :appliance(_) => false
+          :gap(_) | :filler(_) => not wants_cabinet and rest >= 0
+          :cabinet(it) => wants_cabinet
+            and it.built_in.is_empty()
+            and (if it.min_width is some(least) { rest >= least } else { 2 * rest >= it.width })
+            and can_be_judged(Change.leave_gap(Strip { ..wanted, donor }).applied_to(kitchen))
+        }
+
+        if can_spare {
+          places.push(donor)
+          break
+        }
+      }
+    }
+  }
+
+  places
+}
+
+fn can_be_judged(kitchen: Plan) -> Bool {
+  _ = lay_out(kitchen) catch _ { return false }
+  true
+}
+
+// The air gap that should be offered on one side of an item, if any.
+fn gap_by_the_rule(kitchen: Plan, row: Size, item: Size, side: Hand) -> Suggestion? {
+  :appliance(it) = kitchen.rows[row].items[item] else return none
+  judgment = judge(kitchen)
+  faults = judgment.findings.filter(each => each.rule is :overlap | :blocked | :clearance)
+  if not faults.any(each => each.subject.item == it.name or each.other?.item == it.name)
+      or not it.clearances.any(each => each.side == if side == :left { :left } else { :right }) {
+    return none
+  }
+
+  var lack = 0, best: Suggestion? = none, best_rank = (0, 0, 0)
+  for fault in faults {
+    if fault.rule == :clearance
+        and fault.subject.item == it.name
+        and fault.subject.detail == side.name {
+      lack = max(lack, fault.shortfall())
+    }
+  }
+
+  for width in max(lack, 1)..=20 {
+    if width != lack and not kitchen.guidelines.filler_widths.has(width) { continue }
+    wanted = Strip { row, item, side, width, donor: 0 }
+    for donor in places_for_gap(kitchen, wanted) {
+      tried = try_change(kitchen, judgment, :leave_gap(Strip { ..wanted, donor })) else continue
+      rank = (tried.cures.count(cure => faults.has(cure)), -width, -tried.causes.size)
+      if rank > best_rank { (best, best_rank) = (tried, rank) }
+    }
+  }
+
+  best
+}
+
+test "the air gaps that are offered are those that the rule gives" {
+  set_time_limit(120s)
+  var offered = 0
+  for seed in 0..300 {
+    var kitchen = dollhouse(seed), expected = List<Suggestion>()
+    kitchen.guidelines.filler_widths = [3, 1]
+    for row_at, row in kitchen.rows {
+      for at in 0..row.items.size {
+        expected += Hand.all.filter_map(side => gap_by_the_rule(kitchen, row_at, at, side))
+      }
+    }
+
+    expect suggest(kitchen, judge(kitchen)).filter(each => each.change is :leave_gap(_)) == expected
+    offered += expected.size
+  }
+
+  expect offered >= 50
 }

@@ -2,7 +2,11 @@
 import ./fillers { Strip, insert_strip }
 import ./plan { Door, Filler, Front, HingeSide, Item, Length, Plan }
 
-pub type Change = reverse_hinge(Reversal) | insert_filler(Strip) | fill_out(Ending)
+pub type Change =
+  | reverse_hinge(Reversal)
+  | insert_filler(Strip)
+  | leave_gap(Strip)
+  | fill_out(Ending)
 
 // Hangs one of an item's fronts, counted from 0, on its other side. Its handle moves across with
 // it.
@@ -10,6 +14,15 @@ pub data Reversal { item: Text, front: Size, hinge: HingeSide }
 
 // A filler at the right end of a row that falls short of its wall.
 pub data Ending { row: Size, width: Length }
+
+// How wide the new filler or gap is. A hinge counts as 0.
+pub fn Change.width(self) -> Int {
+  match self {
+    :reverse_hinge(_) => 0
+    :insert_filler(strip) | :leave_gap(strip) => strip.width
+    :fill_out(ending) => ending.width
+  }
+}
 
 // Returns the changed plan. The change has to have been proposed for this plan.
 pub fn Change.applied_to(self, plan: Plan) -> Plan {
@@ -27,7 +40,8 @@ pub fn Change.applied_to(self, plan: Plan) -> Plan {
     :reverse_hinge(reversal) => for edit row in changed.rows {
       for edit item in row.items { rehang_item(edit item, reversal) }
     }
-    :insert_filler(strip) => insert_strip(edit changed.rows[strip.row].items, strip)
+    :insert_filler(strip) => insert_strip(edit changed.rows[strip.row].items, strip, :wood)
+    :leave_gap(strip) => insert_strip(edit changed.rows[strip.row].items, strip, :air)
     :fill_out(ending) =>
       changed.rows[ending.row].items.push(:filler(Filler { width: ending.width }))
   }
@@ -37,10 +51,11 @@ pub fn Change.applied_to(self, plan: Plan) -> Plan {
 
 spec fn total_width(items: [Item]) -> Int { items.sum(item => Int(item.width())) }
 
-// Where an item of the changed plan stood in its row before, or none if it's the new filler.
+// Where an item of the changed plan stood in its row before, or none if it's the new one.
 pub fn Change.former_position(self, plan: Plan, row: Size, at: Size) -> Size? {
   match self {
-    :insert_filler(strip) if strip.row == row => strip.former_positions(plan.rows[row].items)[at]
+    :insert_filler(strip) | :leave_gap(strip) if strip.row == row =>
+      strip.former_positions(plan.rows[row].items)[at]
     else => if at < plan.rows[row].items.size { at } else { none }
   }
 }

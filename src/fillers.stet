@@ -1,10 +1,17 @@
-// Puts a filler strip into a row, and finds the width for it elsewhere in that row.
-import ./plan { Filler, Item, Length }
+// Puts a filler strip or an air gap into a row, and finds the width for it elsewhere in that row.
+import ./plan { Filler, Gap, Item, Length }
 
 pub type Hand = left | right
 
-// A strip on one side of a row's item. The item moves away from that side to make room, as does
-// all that's between it and the donor, which gets narrower. Positions are counted from 0.
+pub fn Hand.opposite(self) -> Hand {
+  if self == :left { :right } else { :left }
+}
+
+// A strip of wood is a filler, and one of air is a gap that the countertop doesn't cover.
+pub type Filling = wood | air
+
+// A strip on one side of a row's item. The donor gets narrower, and all that's between it and the
+// strip moves along to make room. Positions are counted from 0.
 pub data Strip { row: Size, item: Size, side: Hand, width: Length, donor: Size }
 
 // It goes in before the item that's at this position.
@@ -12,21 +19,26 @@ fn Strip.position(self) -> Int {
   if @side == :left { @item } else { @item + 1 }
 }
 
-pub fn insert_strip(edit items: List<Item>, strip: Strip) {
+pub fn insert_strip(edit items: List<Item>, strip: Strip, filling: Filling) {
   require strip.item < items.size, strip.donor < items.size
   require can_give(items[strip.donor], strip.width)
 
   // The row adds up to just what it did.
   claim items.sum(item => Int(item.width())) == (old items).sum(item => Int(item.width()))
 
+  added: Item = match filling {
+    :wood => :filler(Filler { width: strip.width })
+    :air => :gap(Gap { width: strip.width, covered: false })
+  }
+
   at = strip.position()
   rest = items[strip.donor].width() - strip.width
   if rest > 0 {
     set_width(edit items[strip.donor], rest)
-    items.insert(at, :filler(Filler { width: strip.width }))
+    items.insert(at, added)
   } else {
     _ = items.remove(strip.donor)
-    items.insert(if strip.donor < at { at - 1 } else { at }, :filler(Filler { width: strip.width }))
+    items.insert(if strip.donor < at { at - 1 } else { at }, added)
   }
 }
 
@@ -65,13 +77,13 @@ fn set_width(edit item: Item, width: Length) {
   }
 }
 
-// The positions of the items that could give up the width for a strip, nearest first. The search
-// stops at a doorway or a window, since those can't be moved.
-pub fn donors(items: [Item], at: Size, side: Hand, width: Length) -> List<Size> {
+// The positions of the items that could give up the width for a strip, nearest first, from `at`
+// toward one end of the row. The search stops at a doorway or a window, since those can't be moved.
+pub fn donors(items: [Item], at: Size, toward: Hand, width: Length) -> List<Size> {
   var found = List<Size>(), next = Int(at)
   while items.get(next) is some(item) and item is not :doorway(_) | :window(_) {
     if can_give(item, width) { found.push(next) }
-    next += if side == :left { 1 } else { -1 }
+    next += if toward == :right { 1 } else { -1 }
   }
 
   found

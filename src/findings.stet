@@ -29,6 +29,9 @@ pub fn Finding.shortfall(self) -> Int {
   if @measure is some(measure) { (measure.needed - measure.found).abs() } else { 0 }
 }
 
+// Whether the item is either party.
+pub fn Finding.names(self, item: Str) -> Bool { @subject.item == item or @other?.item == item }
+
 // Whether two findings are about the same trouble, though perhaps not to the same degree.
 pub fn Finding.is_like(self, other: Finding) -> Bool {
   claim result == is_about(self, other.rule, other.subject, other.other?.item)

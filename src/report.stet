@@ -1,6 +1,7 @@
 // Puts a judgment into words for the carpenter.
 import ./advice { Suggestion }
 import ./changes { Change }
+import ./fillers { Strip }
 import ./findings { Finding, Measure, Part, Verdict }
 import ./kitchen { Judgment }
 import ./plan { Item, Plan, Waiver }
@@ -80,14 +81,17 @@ pub fn describe_change(change: Change, plan: Plan) -> Text {
   match change {
     :reverse_hinge(reversal) =>
       "Hinge front {reversal.front + 1} of {reversal.item} on the {reversal.hinge.name}"
-    :insert_filler(strip) => {
-      items = plan.rows[strip.row].items
-      place = "{strip.side.name} of {item_label(items, strip.item)}"
-      "Put a {strip.width} mm filler {place}, and take that from {item_label(items, strip.donor)}"
-    }
+    :insert_filler(strip) => "Put a {strip.width} mm filler {place_and_donor(strip, plan)}"
+    :leave_gap(strip) => "Leave a {strip.width} mm gap {place_and_donor(strip, plan)}"
     :fill_out(ending) =>
       "Put a {ending.width} mm filler at the right end of {plan.rows[ending.row].name}"
   }
+}
+
+fn place_and_donor(strip: Strip, plan: Plan) -> Text {
+  items = plan.rows[strip.row].items
+  place = "{strip.side.name} of {item_label(items, strip.item)}"
+  "{place}, and take that from {item_label(items, strip.donor)}"
 }
 
 fn item_label(items: [Item], at: Size) -> Text {

@@ -169,6 +169,11 @@ fn Dice.cabinet(edit self, row: Row, width: Int) -> Cabinet {
   Cabinet {
     name: @name("cabinet"),
     width,
+    min_width: match @names % 5 {  // It's not rolled, which would change every later roll.
+      0 => 1
+      1 => width - 1
+      else => none
+    },
     bottom,
     top,
     depth: @seldom(row.depth - 1, row.depth + 1),

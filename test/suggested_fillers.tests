@@ -1,6 +1,7 @@
 // Crowded kitchens, in which a filler is easily hidden behind a countertop or another filler.
 import random
 import /src/advice { suggest }
+import /src/changes { Change }
 import /src/findings { Finding }
 import /src/kitchen { judge }
 import /src/plan {
@@ -43,8 +44,6 @@ fn any_unit(edit rng: random.Rng, name: Str) -> Item {
   :appliance(Appliance { name, width, top, fronts, clearances: [clearance] })
 }
 
-// A filler is known by the last digit of its width, which no suggestion changes. Those that are
-// drawn end in 1 to 9, and one that's suggested ends in 0.
 fn any_row(edit rng: random.Rng, wall: Compass, start: Int) -> Row {
   var items: List<Item> = [:gap(Gap { width: start, covered: rng.below(2) == 0 })], used = start
   while used + 400 < side and items.size < 9 {
@@ -90,14 +89,37 @@ fn crowded_kitchen(seed: u64) -> Plan {
   }
 }
 
+// A label for each filler that there is once any change is made, in order. Each keeps the one that
+// it had before.
+fn labels_of_fillers(kitchen: Plan, change: Change? = none) -> List<Text> {
+  var labels = List<Text>()
+  for row_at, row in kitchen.rows {
+    for at, item in row.items {
+      is_new_beside = change is some(:insert_filler(it)) and (it.row, it.item) == (row_at, at)
+      is_new_left = change is some(:insert_filler(it)) and it.side == :left
+      is_used_up = change is some(:insert_filler(it) | :leave_gap(it))
+        and (it.row, it.donor, it.width) == (row_at, at, item.width())
+      if is_new_beside and is_new_left { labels.push("new") }
+      if item is :filler(_) and not is_used_up { labels.push("{row.name} {at}") }
+      if is_new_beside and not is_new_left { labels.push("new") }
+    }
+
+    if change is some(:fill_out(it)) and it.row == row_at { labels.push("new") }
+  }
+
+  labels
+}
+
 // What each filler is in the way of. It's swapped for a plain cabinet of the same size, which has a
 // name of its own, and so is reported on its own.
-fn troubles_at_fillers(take kitchen: Plan) -> List<Finding> {
+fn troubles_at_fillers(take kitchen: Plan, labels: [Text]) -> List<Finding> {
+  var count = 0
   for edit row in kitchen.rows {
     for edit item in row.items {
       width = item.width()
       if item is :filler(_) {
-        item = :cabinet(Cabinet { name: "filler {row.name} {width % 10}", width })
+        item = :cabinet(Cabinet { name: "filler {labels[count]}", width })
+        count += 1
       }
     }
   }
@@ -112,9 +134,10 @@ test "no suggestion gets a filler into a fault, or passes what it cures to one" 
   var tried = 0
   for seed in 0..300 {
     kitchen = crowded_kitchen(u64(seed))
-    before = troubles_at_fillers(kitchen)
+    before = troubles_at_fillers(kitchen, labels_of_fillers(kitchen))
     for suggestion in suggest(kitchen, judge(kitchen)) {
-      fresh = troubles_at_fillers(suggestion.change.applied_to(kitchen)).filter(trouble => {
+      labels = labels_of_fillers(kitchen, suggestion.change)
+      fresh = troubles_at_fillers(suggestion.change.applied_to(kitchen), labels).filter(trouble => {
         not before.any(each => each.is_like(trouble) and each.shortfall() >= trouble.shortfall())
       })
 
@@ -187,14 +210,16 @@ fn larder_kitchen(seed: u64) -> Plan {
 
 // What the countertop over each filler is in the way of. A copy of it is put in the same place, as
 // a row with a name of its own, and so is reported on its own.
-fn troubles_over_fillers(kitchen: Plan) -> List<Finding> {
-  tops = Model(kitchen).units.filter(unit => unit.item is :filler(_)).map(unit => {
+fn troubles_over_fillers(kitchen: Plan, labels: [Text]) -> List<Finding> {
+  fillers = Model(kitchen).units.filter(unit => unit.item is :filler(_))
+  tops = List.filled_by(fillers.size, at => {
+    unit = fillers[at]
     (width, corner) = (unit.item.width(), unit.site.point(unit.spot.left, 0, 0))
     :wall(wall) = unit.row.at else panic("only the walls have fillers")
     facing = Compass.all[(Int(wall) + 2) % 4]
     Row {
       ..unit.row,
-      name: "over {unit.row.name} {width % 10}",
+      name: "over {labels[at]}",
       at: :island(Island { x: corner[0], y: corner[1], facing, length: width }),
       items: [:gap(Gap { width, covered: true })],
     }
@@ -219,11 +244,13 @@ test "no suggestion passes what it cures to the countertop over a filler" {
   var tried = 0
   for seed in 0..600 {
     kitchen = if seed < 100 { crowded_kitchen(u64(seed)) } else { larder_kitchen(u64(seed)) }
-    before = troubles_over_fillers(kitchen)
+    before = troubles_over_fillers(kitchen, labels_of_fillers(kitchen))
     for suggestion in suggest(kitchen, judge(kitchen)) {
-      fresh = troubles_over_fillers(suggestion.change.applied_to(kitchen)).filter(trouble => {
-        not before.any(each => each.is_like(trouble) and each.shortfall() >= trouble.shortfall())
-      })
+      labels = labels_of_fillers(kitchen, suggestion.change)
+      fresh = troubles_over_fillers(suggestion.change.applied_to(kitchen), labels)
+        .filter(trouble => {
+          not before.any(each => each.is_like(trouble) and each.shortfall() >= trouble.shortfall())
+        })
 
       expect suggestion.cures
           .filter(cure => fresh.any(each => is_left_with(cure, each)))

@@ -4,7 +4,7 @@ import /src/changes { Change, Reversal }
 import /src/fillers { Hand, Strip }
 import /src/findings { Finding }
 import /src/kitchen { judge }
-import /src/plan { Cabinet, Door, Filler, Front, Item, Plan, Waiver }
+import /src/plan { Cabinet, Door, Filler, Front, Gap, Item, Plan, Waiver }
 import ./dollhouses { dollhouse }
 import ./model { Model }
 
@@ -85,12 +85,18 @@ fn by_hand(take kitchen: Plan, change: Change, filler: fn(plan.Length) -> Item) 
       for edit item in row.items { rehang(edit item, reversal) }
     }
     :fill_out(ending) => kitchen.rows[ending.row].items.push(filler(ending.width))
-    :insert_filler(strip) => {
+    :insert_filler(strip) | :leave_gap(strip) => {
+      added: Item = if change is :leave_gap(_) {
+        :gap(Gap { width: strip.width })
+      } else {
+        filler(strip.width)
+      }
+
       var items = List<Item>()
       for at, item in kitchen.rows[strip.row].items {
-        if at == strip.item and strip.side == :left { items.push(filler(strip.width)) }
+        if at == strip.item and strip.side == :left { items.push(added) }
         if at == strip.donor { items += narrowed(item, strip.width) } else { items.push(item) }
-        if at == strip.item and strip.side == :right { items.push(filler(strip.width)) }
+        if at == strip.item and strip.side == :right { items.push(added) }
       }
 
       kitchen.rows[strip.row].items = items
@@ -163,7 +169,7 @@ fn expect_fixed_things_left_alone(kitchen: Plan, change: Change) {
 
 test "each suggestion is the change that it says, and really helps" {
   set_time_limit(120s)
-  var hinges = 0, strips = 0, endings = 0
+  var hinges = 0, strips = 0, gaps = 0, endings = 0
   for seed in 0..400 {
     kitchen = partly_waived(seed)
     for suggestion in suggest(kitchen, judge(kitchen)) {
@@ -173,12 +179,13 @@ test "each suggestion is the change that it says, and really helps" {
       match suggestion.change {
         :reverse_hinge(_) => hinges += 1
         :insert_filler(_) => strips += 1
+        :leave_gap(_) => gaps += 1
         :fill_out(_) => endings += 1
       }
     }
   }
 
-  expect hinges >= 50 and strips >= 200 and endings >= 5
+  expect hinges >= 50 and strips >= 200 and gaps >= 50 and endings >= 5
 }
 
 fn is_better(before: Plan, after: Plan) -> Bool {
