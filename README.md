@@ -76,20 +76,17 @@ counts only against that cabinet's built-in appliances, hobs included, and their
 
 ## As a library
 A plan is a plain value, whose types are in src/plan.stet. The library uses no files or other ports,
-and is imported only within this project.
+and is imported only within this project. `kitchen.judge` judges a plan, `advice.suggest` lists the
+changes that would help, and `mending.mend` makes them.
 
 ```stet
-import /src/advice { suggest }
-import /src/kitchen { judge }
+import /src/mending { mend }
 import /src/plan { Plan }
 
-// Makes the first suggested change, again and again, until nothing more helps.
-pub fn mend(take plan: Plan) -> Plan {
-  while suggest(plan, judge(plan)).first() is some(suggestion) {
-    plan = suggestion.change.applied_to(plan)
-  }
-
-  plan
+// The plan to cut from, if a mend makes it one that can be built.
+fn buildable(plan: Plan) -> Plan? {
+  mending = mend(plan)
+  if mending.judgment.verdict == :unbuildable { none } else { mending.plan }
 }
 ```
 

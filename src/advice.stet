@@ -216,7 +216,7 @@ fn keeps_its_fronts(plan: Plan, strip: Strip) -> Bool {
   true
 }
 
-fn faults_in(findings: [Finding]) -> Int {
+pub fn faults_in(findings: [Finding]) -> Int {
   findings.count(finding => not finding.rule.is_guideline)
 }
 

@@ -1,19 +1,17 @@
 // The README's example of using the library.
-import /src/advice { suggest }
-import /src/kitchen { judge }
+import /src/kitchen
+import /src/mending { mend }
 import /src/plan { Plan, read_plan }
 
-// Makes the first suggested change, again and again, until nothing more helps.
-fn mend(take plan: Plan) -> Plan {
-  while suggest(plan, judge(plan)).first() is some(suggestion) {
-    plan = suggestion.change.applied_to(plan)
-  }
-
-  plan
+// The plan to cut from, if a mend makes it one that can be built.
+fn buildable(plan: Plan) -> Plan? {
+  mending = mend(plan)
+  if mending.judgment.verdict == :unbuildable { none } else { mending.plan }
 }
 
 const cottage: [u8] = embed "../examples/cottage.json"
 
 test "following the suggestions makes the cottage sound" {
-  expect judge(mend(read_plan(cottage))).verdict == :sound
+  mended = buildable(read_plan(cottage)) else panic("it can be mended")
+  expect kitchen.judge(mended).verdict == :sound
 }

@@ -9,7 +9,7 @@ import ./dollhouses { dollhouse }
 import ./model { Model }
 
 // Every third finding is waived, if it can be.
-fn partly_waived(seed: Int) -> Plan {
+pub fn partly_waived(seed: Int) -> Plan {
   var kitchen = dollhouse(seed)
   for at, finding in judge(kitchen).findings {
     if at % 3 == 2 {
@@ -61,7 +61,7 @@ fn rehang(edit item: Item, reversal: Reversal) {
   }
 }
 
-fn least_width(cabinet: Cabinet) -> plan.Length {
+pub fn least_width(cabinet: Cabinet) -> plan.Length {
   cabinet.min_width else (cabinet.width - cabinet.width / 2)
 }
 
@@ -106,7 +106,7 @@ fn by_hand(take kitchen: Plan, change: Change, filler: fn(plan.Length) -> Item) 
   kitchen
 }
 
-fn changed(kitchen: Plan, change: Change) -> Plan {
+pub fn changed(kitchen: Plan, change: Change) -> Plan {
   by_hand(kitchen, change, width => :filler(Filler { width }))
 }
 
@@ -115,13 +115,15 @@ fn changed_by_name(kitchen: Plan, change: Change) -> Plan {
   by_hand(kitchen, change, width => :cabinet(Cabinet { name: "filler", width }))
 }
 
-fn is_fault(finding: Finding) -> Bool { finding.rule is :length | :overlap | :blocked | :clearance }
+pub fn is_fault(finding: Finding) -> Bool {
+  finding.rule is :length | :overlap | :blocked | :clearance
+}
 
 fn key(finding: Finding) -> Text {
   "{finding.rule.name} {finding.subject} {finding.other?.item else ""}"
 }
 
-fn new_or_worse(before: Plan, after: Plan) -> List<Finding> {
+pub fn new_or_worse(before: Plan, after: Plan) -> List<Finding> {
   was = Map.of(judge(before).all_findings(), each => (key(each), each.shortfall()))
   judge(after).all_findings().filter(each => each.shortfall() > (was.get(key(each)) else -1))
 }

@@ -1,0 +1,42 @@
+import ./changes { Change, Ending, Reversal }
+import ./fillers { Strip }
+import ./findings { Finding, Part, Rule }
+
+const hinge = Change.reverse_hinge(Reversal { item: "pots", front: 0, hinge: :left })
+
+fn strip(width: plan.Length) -> Strip { Strip { row: 0, item: 0, side: :left, width, donor: 1 } }
+
+fn suggestion(change: Change, cures: [Rule], causes: [Rule] = []) -> Suggestion {
+  Suggestion { change, verdict: :unbuildable, cures: cures.map(found), causes: causes.map(found) }
+}
+
+fn found(rule: Rule) -> Finding { Finding { rule, subject: Part { item: "pots" } } }
+
+test "short rows go first, then the most faults, the most cures less causes and the narrowest" {
+  ranked = [
+    suggestion(:fill_out(Ending { row: 0, width: 150 }), [:length]),
+    suggestion(:insert_filler(strip(150)), [:blocked, :overlap], [:clash, :clash, :aisle]),
+    suggestion(:insert_filler(strip(100)), [:blocked, :knock]),
+    suggestion(hinge, [:blocked]),
+    suggestion(:leave_gap(strip(1)), [:blocked, :knock], [:clash]),
+    suggestion(:insert_filler(strip(2)), [:blocked]),
+    suggestion(hinge, [:knock, :knock, :clash]),
+  ]
+
+  for at, better in ranked {
+    for worse in ranked[at + 1..] {
+      expect best_of([better, worse]) == better and best_of([worse, better]) == better
+    }
+  }
+
+  expect best_of([]) is none
+}
+
+test "of two short rows, or two changes that are as good, the first listed is made" {
+  (one, other) = each(
+    (Change.fill_out(Ending { row: 0, width: 9 }), Change.fill_out(Ending { row: 1, width: 1 })),
+    (Change.leave_gap(strip(5)), Change.insert_filler(strip(5))),
+  )
+  expect best_of([suggestion(one, [:length]), suggestion(other, [:length])])?.change == one
+  expect best_of([suggestion(other, [:length]), suggestion(one, [:length])])?.change == other
+}

@@ -1,0 +1,62 @@
+// Whole mends of drawn kitchens, against what must hold however many changes are made.
+import /src/advice { suggest }
+import /src/findings { Finding }
+import /src/kitchen { judge }
+import /src/mending { mend }
+import /src/plan { Item, Plan, Row }
+import ./suggestions { changed, is_fault, least_width, new_or_worse, partly_waived }
+
+fn total(row: Row) -> Int { row.items.sum(item => Int(item.width())) }
+
+fn is_short_or_long(row: Row, findings: [Finding]) -> Bool {
+  findings.any(finding => finding.rule == :length and finding.subject.item == row.name)
+}
+
+fn expect_same_but_narrower(entered: Item, mended: Item) {
+  expect mended.names() == entered.names()
+  match (entered, mended) {
+    (:cabinet(was), :cabinet(now)) if was.built_in.is_empty() => {
+      expect least_width(was) <= now.width <= was.width
+      expect now.min_width == if now.width < was.width { least_width(was) } else { was.min_width }
+    }
+    else => expect mended.width() == entered.width()
+  }
+}
+
+fn expect_no_harm(entered: Plan, mended: Plan) {
+  expect new_or_worse(entered, mended).filter(is_fault) == []
+  expect Plan { ..mended, rows: entered.rows } == entered
+  findings = judge(entered).findings
+  for at, row in entered.rows {
+    now = mended.rows[at]
+    expect Row { ..now, items: row.items } == row
+    expect total(now) == total(row) or is_short_or_long(row, findings)
+    (before, after) = (row.items.filter(is_named), now.items.filter(is_named))
+    expect before.size == after.size
+    for place, item in before { expect_same_but_narrower(item, after[place]) }
+  }
+}
+
+fn is_named(item: Item) -> Bool { item.name() is not none }
+
+test "a mend is its steps, does no harm, and leaves nothing to suggest" {
+  set_time_limit(120s)
+  var long_mends = 0
+  for seed in 0..150 {
+    entered = partly_waived(seed)
+    mending = mend(entered)
+    var kitchen = entered
+    for step in mending.steps {
+      expect suggest(kitchen, judge(kitchen)).has(step)
+      kitchen = changed(kitchen, step.change)
+    }
+
+    expect mending.plan == kitchen and mending.judgment == judge(kitchen)
+    expect mending.was == judge(entered).verdict
+    expect_no_harm(entered, kitchen)
+    expect mend(kitchen).steps == []
+    if mending.steps.size >= 3 { long_mends += 1 }
+  }
+
+  expect long_mends >= 20
+}
