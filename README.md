@@ -13,6 +13,14 @@ That prints [examples/cottage.txt](examples/cottage.txt), which has lines such a
     - blocked: pan drawers (drawer 2) hits oven (door handle) after 40 mm, but has to open 500 mm
     - Hinge front 1 of cups on the right. The plan is still unbuildable.
 
+Each suggestion is tried on its own. For one set of changes that work together, add `--mend`:
+
+    tmp/main --mend examples/u_shape.json
+
+That makes the best suggestion, judges the changed plan, and goes on until none is left. It prints
+[the changes, the rows as mended and the mended plan's report](examples/u_shape_mended.txt), and exits
+by that plan's verdict. With nothing to change, it prints the plain report alone.
+
 It exits with 0 for sound, 3 for awkward, 4 for unbuildable, 2 for a plan that can't be read or
 contradicts itself, and 1 if the output was lost.
 

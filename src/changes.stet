@@ -25,7 +25,7 @@ pub fn Change.width(self) -> Int {
 }
 
 // Returns the changed plan. The change has to have been proposed for this plan.
-pub fn Change.applied_to(self, plan: Plan) -> Plan {
+pub fn Change.applied_to(self, take plan: Plan) -> Plan {
   // Only the row that's filled out adds up to anything else than it did.
   claim result.room == plan.room and result.rows.size == plan.rows.size
   claim every at in 0..plan.rows.size {

@@ -5,6 +5,9 @@ import server/scenarios { CommandResult, run_command }
 const cottage: [u8] = embed "../examples/cottage.json"
 const cottage_report: [u8] = embed "../examples/cottage.txt"
 
+const u_shape: [u8] = embed "../examples/u_shape.json"
+const u_shape_mended: [u8] = embed "../examples/u_shape_mended.txt"
+
 const one_wall = `
   {
     "room": {"width": 1200, "depth": 2000, "height": 2400},
@@ -109,6 +112,43 @@ test "a plan that contradicts itself is refused by name" with scenarios {
   with_tool(() => {
     expect run_command("", input: cottage_text().replace("crockery", "sink"))
       == refusal("sink: another item has this name")
+  })
+}
+
+test "--mend lists its changes and the rows as mended, and exits by the last verdict"
+    with scenarios {
+  with_tool(() => {
+    expect run_command("--mend", input: cottage) == CommandResult {
+      stdout: """
+        The plan was unbuildable.
+
+        Changes, in order:
+        - Hinge front 1 of cups on the right.
+            cures blocked: cups (door) hits west wall after 86°, but has to open 90°
+        - Put a 50 mm filler left of pan drawers, and take that from pan drawers.
+            cures blocked: pan drawers (drawer 2) hits oven (door handle) after 40 mm, but has to open 500 mm
+
+        Rows as mended:
+        - north base: gap 600, filler 50, pan drawers 550 (was 600), sink 800, crockery 900, gap 50, fridge 600, gap 50
+
+        The plan is sound.
+
+        Waived:
+        - clash: pan drawers (drawer 1) and oven (door) can't both be open (waived by Mrs Hall)
+        - clash: pan drawers (drawer 2) and oven (door) can't both be open (waived by Mrs Hall)
+
+        """,
+    }
+
+    mended = run_command("--mend", input: u_shape)
+    expect mended.exit_code == 3 and mended.stdout.bytes == u_shape_mended
+  })
+}
+
+test "with nothing to change, --mend prints the plain report" with scenarios {
+  source = each(one_wall, one_wall.replace("550", "551"), one_wall.replace("550", "0"))
+  with_tool(() => {
+    expect run_command("--mend", input: source) == run_command("", input: source)
   })
 }
 

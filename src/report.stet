@@ -4,7 +4,8 @@ import ./changes { Change }
 import ./fillers { Strip }
 import ./findings { Finding, Measure, Part, Verdict }
 import ./kitchen { Judgment }
-import ./plan { Item, Plan, Waiver }
+import ./mending { Mending }
+import ./plan { Item, Plan, Row, Waiver }
 
 pub fn report_text(plan: Plan, judgment: Judgment, suggestions: [Suggestion] = []) -> Text {
   var text = "The plan is {judgment.verdict.name}.\n"
@@ -22,6 +23,41 @@ pub fn report_text(plan: Plan, judgment: Judgment, suggestions: [Suggestion] = [
     suggestions.map(each => describe_suggestion(each, plan, judgment.verdict)),
   )
   text
+}
+
+// What was changed in the entered plan, and then the mended one's report.
+pub fn mending_text(entered: Plan, mending: Mending) -> Text {
+  ending = report_text(mending.plan, mending.judgment)
+  if mending.steps.is_empty() { return ending }
+
+  var plan = entered, changes = List<Text>()
+  for step in mending.steps {
+    changes.push("{describe_change(step.change, plan)}.{cures_and_causes(step)}")
+    plan = step.change.applied_to(plan)
+  }
+
+  var rows = List<Text>()
+  for at, row in mending.plan.rows {
+    (was, now) =
+      (describe_row(entered.rows[at], entered.rows[at]), describe_row(row, entered.rows[at]))
+    if now != was { rows.push(now) }
+  }
+
+  "The plan was {mending.was.name}.\n"
+    + section("Changes, in order", changes)
+    + section("Rows as mended", rows)
+    + "\n{ending}"
+}
+
+fn describe_row(row: Row, entered: Row) -> Text {
+  items = row.items.map(item => describe_width(item, entered))
+  "{row.name}: {items.join(", ")}"
+}
+
+fn describe_width(item: Item, entered: Row) -> Text {
+  name = item.name() else return "{kind_of_spacer(item)} {item.width()}"
+  was = entered.items.first_where(each => each.name() == name) else panic("a mend keeps each name")
+  "{name} {item.width()}" + if was.width() == item.width() { "" } else { " (was {was.width()})" }
 }
 
 fn section(title: Str, lines: [Text]) -> Text {
@@ -71,7 +107,11 @@ fn describe_unused(waiver: Waiver) -> Text {
 fn describe_suggestion(suggestion: Suggestion, plan: Plan, before: Verdict) -> Text {
   change = describe_change(suggestion.change, plan)
   link = if suggestion.verdict == before { "still" } else { "then" }
-  var text = "{change}. The plan is {link} {suggestion.verdict.name}."
+  "{change}. The plan is {link} {suggestion.verdict.name}.{cures_and_causes(suggestion)}"
+}
+
+fn cures_and_causes(suggestion: Suggestion) -> Text {
+  var text = ""
   for finding in suggestion.cures { text += "\n    cures {describe(finding)}" }
   for finding in suggestion.causes { text += "\n    causes {describe(finding)}" }
   text
@@ -96,8 +136,12 @@ fn place_and_donor(strip: Strip, plan: Plan) -> Text {
 
 fn item_label(items: [Item], at: Size) -> Text {
   if items[at].name() is some(name) { return name }
-  kind = if items[at] is :gap(_) { "gap" } else { "filler" }
-  "the {items[at].width()} mm {kind} (item {at + 1})"
+  "the {items[at].width()} mm {kind_of_spacer(items[at])} (item {at + 1})"
+}
+
+// What to call an item that has no name.
+fn kind_of_spacer(item: Item) -> Str {
+  if item is :gap(_) { "gap" } else { "filler" }
 }
 
 fn label(part: Part) -> Text {
