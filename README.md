@@ -21,8 +21,12 @@ That makes the best suggestion, judges the changed plan, and goes on until none 
 [the changes, the rows as mended and the mended plan's report](examples/u_shape_mended.txt), and exits
 by that plan's verdict. With nothing to change, it prints the plain report alone.
 
+With `--mend`, `--save FILE` also writes the mended plan, to read, edit and check again. Each narrowed
+cabinet has its `min_width` there. It never replaces a file, and prints no report if it can't save.
+
 It exits with 0 for sound, 3 for awkward, 4 for unbuildable, 2 for a plan that can't be read or
-contradicts itself, and 1 if the output was lost.
+contradicts itself, or for `--save` without `--mend`, and 1 if the plan wasn't saved or the output was
+lost.
 
 | Rule | What was found | Can it be waived? |
 |-|-|-|

@@ -1,7 +1,7 @@
-// kitchen-check [--mend] [FILE]
+// kitchen-check [--mend [--save FILE]] [FILE]
 //
 // Reads a plan from the named file, or from standard input, and prints the judgment of it.
-// With --mend, it first makes the suggested changes.
+// With --mend, it first makes the suggested changes, and --save writes the plan that they leave.
 import cli
 import io
 import system
@@ -9,16 +9,17 @@ import ./advice
 import ./findings { Verdict }
 import ./kitchen
 import ./mending { mend }
-import ./plan { read_plan }
+import ./plan { Plan, read_plan, write_plan }
 import ./report
 
 // Judges a kitchen plan. Exits with 0 if it's sound, 3 if it's awkward and 4 if it's unbuildable.
 data Options {
   file: cli.File?,
-  mend: Bool,  // make the best suggestion, again and again, until none is left
-}
+  mend: Bool,       // make the best suggestion, again and again, until none is left
+  save: cli.File?,  // write the mended plan to a new file
+} where mend or save is none, "--save needs --mend"
 
-Options is cli.Cli { file as "FILE" }
+Options is cli.Cli { file as "FILE", save as "--save FILE" }
 
 const lost_output: u8 = 1
 const bad_input: u8 = 2
@@ -29,22 +30,27 @@ table exit_code(verdict: Verdict) -> u8 {
   :unbuildable => 4
 }
 
-fn judge_file(options: Options) -> (Verdict, Text) {
+// The plan as it ends up, and what's said of it.
+data Outcome { plan: Plan, verdict: Verdict, text: Text }
+
+fn judge_file(options: Options) -> Outcome {
   reader = io.reader_or_stdin(options.file?.path())
   source = reader.read_all()
   if options.mend { mend_source(source) } else { judge_source(source) }
 }
 
-fn judge_source(source: [u8]) -> (Verdict, Text) {
+fn judge_source(source: [u8]) -> Outcome {
   plan = read_plan(source)
   judgment = kitchen.judge(plan)
-  (judgment.verdict, report.report_text(plan, judgment, advice.suggest(plan, judgment)))
+  text = report.report_text(plan, judgment, advice.suggest(plan, judgment))
+  Outcome { plan, verdict: judgment.verdict, text }
 }
 
-fn mend_source(source: [u8]) -> (Verdict, Text) {
-  plan = read_plan(source)
-  mending = mend(plan)
-  (mending.judgment.verdict, report.mending_text(plan, mending))
+fn mend_source(source: [u8]) -> Outcome {
+  entered = read_plan(source)
+  mending = mend(entered)
+  text = report.mending_text(entered, mending)
+  Outcome { plan: mending.plan, verdict: mending.judgment.verdict, text }
 }
 
 fn report_error(code: u8, message: Str) -> u8 {
@@ -53,10 +59,16 @@ fn report_error(code: u8, message: Str) -> u8 {
 
 fn main() -> u8 {
   options = cli.read<Options>("kitchen-check") catch e { return cli.report(e) }
-  (verdict, text) = judge_file(options) catch e { return report_error(bad_input, "{e}") }
-  io.with_stdout(print => print(text)) catch e {
+  outcome = judge_file(options) catch e { return report_error(bad_input, "{e}") }
+  if options.save is some(file) {
+    io.save_new(file.path(), write_plan(outcome.plan)) catch e {
+      return report_error(lost_output, "the plan wasn't saved: {e}")
+    }
+  }
+
+  io.with_stdout(print => print(outcome.text)) catch e {
     return report_error(lost_output, "the output is incomplete: {e}")
   }
 
-  exit_code(verdict)
+  exit_code(outcome.verdict)
 }

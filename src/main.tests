@@ -1,6 +1,6 @@
 // These tests run the real main on a simulated machine.
 import tasks
-import server/scenarios { CommandResult, run_command }
+import server/scenarios { CommandResult, check_all_or_nothing, read_file, run_command }
 
 const cottage: [u8] = embed "../examples/cottage.json"
 const cottage_report: [u8] = embed "../examples/cottage.txt"
@@ -152,12 +152,104 @@ test "with nothing to change, --mend prints the plain report" with scenarios {
   })
 }
 
+// The spices can give 100 mm to either appliance, but not to both.
+const cramped = `
+  {
+    "room": {"width": 1800, "depth": 3000, "height": 2400},
+    "guidelines": {"aisle": 1000, "passage": 800},
+    "rows": [{
+      "name": "north base", "at": {"wall": "north"}, "top": 870, "depth": 600,
+      "countertop": {"thickness": 30, "overhang": 20},
+      "items": [
+        {"type": "appliance", "name": "range", "width": 900, "top": 900,
+         "clearances": [{"side": "right", "distance": 100}]},
+        {"type": "cabinet", "name": "spices", "width": 300, "fronts": []},
+        {"type": "appliance", "name": "fridge", "width": 600, "top": 1850,
+         "clearances": [{"side": "left", "distance": 100}]}
+      ]
+    }]
+  }
+  `
+
+test "a saved plan keeps its least widths, so a second mend takes no more" with scenarios {
+  changes = """
+    The plan was unbuildable.
+
+    Changes, in order:
+    - Leave a 100 mm gap right of range, and take that from spices.
+        cures clearance: range (right) is 0 mm from spices, but its maker requires 100 mm
+        cures clearance: range (right) is 0 mm from north base (countertop), but its maker requires 100 mm
+
+    Rows as mended:
+    - north base: range 900, gap 100, spices 200 (was 300), fridge 600
+
+    """
+  ending = """
+    The plan is unbuildable.
+
+    Must be fixed:
+    - clearance: fridge (left) is 0 mm from spices, but its maker requires 100 mm
+    - clearance: fridge (left) is 0 mm from north base (countertop), but its maker requires 100 mm
+
+    """
+  with_tool(() => {
+    expect run_command("--mend --save mended.json", input: cramped)
+      == CommandResult { exit_code: 4, stdout: "{changes}\n{ending}" }
+    saved = read_file("mended.json") else panic("it was saved")
+    expect saved.lines().has(`          "min_width": 150,`)
+    expect run_command("mended.json") == CommandResult { exit_code: 4, stdout: ending }
+    expect run_command("--mend --save again.json mended.json")
+      == CommandResult { exit_code: 4, stdout: ending }
+    expect read_file("again.json") == saved
+  })
+}
+
+test "--save never replaces a file, and prints no report if it can't write" with scenarios {
+  (name, reason) =
+    each(("plan.json", "it already exists"), ("nowhere/new.json", "no such file or folder"))
+  with_tool(() => {
+    expect run_command("--mend --save {name} plan.json") == CommandResult {
+      exit_code: 1,
+      stderr: "kitchen-check: the plan wasn't saved: \"{name}\": {reason}\n",
+    }
+
+    expect read_file("plan.json") == one_wall and read_file("nowhere/new.json") is none
+  })
+}
+
+test "nothing is saved without --mend, or for a bad plan" with scenarios {
+  (flag, source) = each(
+    ("", one_wall),
+    ("--mend", one_wall.replace("550", "0")),
+    ("--mend", one_wall.replace("pots", "floor")),
+  )
+  with_tool(() => {
+    refused = run_command("{flag} --save new.json", input: source)
+    expect refused.exit_code == 2 and refused.stdout == "" and read_file("new.json") is none
+  })
+}
+
+test "a plan is saved whole or not at all, whatever fails" with scenarios {
+  with_tool(() => check_all_or_nothing("--mend --save new.json plan.json"))
+}
+
+test "of two runs that save to one name at once, only one does" with scenarios {
+  sources = [one_wall, one_wall.replace("pots", "pans")]
+  with_tool(() => {
+    codes =
+      tasks.map(sources, source => run_command("--mend --save new.json", input: source).exit_code)
+    expect codes.sorted() == [0, 1]
+    winner = codes.find(0) else panic("one of them saved")
+    expect read_file("new.json") == write_plan(read_plan(sources[winner]))
+  })
+}
+
 // Changes one digit of a real plan, which mostly leaves it readable, and often makes it absurd.
 test "an odd plan is judged or refused, and never crashes or hangs" (position: u16, digits: u16) {
   places = List.filled_by(cottage.size, at => at).filter(at => cottage[at].is_digit())
   at = places[Int(position) % places.size]
   source = concat([cottage[..at], "{digits}", cottage[at + 1..]])
   _ = tasks.isolated(limits: tasks.Limits { cpu: :total(5s), memory: 1 << 28 }, () => {
-    judge_source(source).1.size catch _ { 0 }
+    judge_source(source).text.size catch _ { 0 }
   })
 }

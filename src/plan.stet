@@ -23,7 +23,7 @@ pub data Plan {
   waivers: List<Waiver> = [],
 }
 
-pub Plan is Json
+pub Plan is Json { is_saved = true }
 
 // The north and south walls are `width` long, and the east and west walls are `depth` long.
 pub data Room { width: Length, depth: Length, height: Length }
@@ -246,3 +246,6 @@ pub fn Plan.names(self) -> List<Text> {
 
 // Reads a plan from JSON. An unknown field is refused, so that a misspelled one can't go unchecked.
 pub fn read_plan(source: [u8]) -> Plan { json.decode_strict<Plan>(source) }
+
+// Writes a plan as JSON, laid out for a person to read and edit.
+pub fn write_plan(plan: Plan) -> Text { json.pretty(json.encode(plan)) + "\n" }

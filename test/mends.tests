@@ -3,7 +3,9 @@ import /src/advice { suggest }
 import /src/findings { Finding }
 import /src/kitchen { judge }
 import /src/mending { mend }
-import /src/plan { Item, Plan, Row }
+import /src/plan { Item, Plan, Row, read_plan, write_plan }
+import /src/report { mending_text }
+import /src/samples { full_report }
 import ./suggestions { changed, is_fault, least_width, new_or_worse, partly_waived }
 
 fn total(row: Row) -> Int { row.items.sum(item => Int(item.width())) }
@@ -39,7 +41,7 @@ fn expect_no_harm(entered: Plan, mended: Plan) {
 
 fn is_named(item: Item) -> Bool { item.name() is not none }
 
-test "a mend is its steps, does no harm, and leaves nothing to suggest" {
+test "a mend is its steps, does no harm, and saves a plan with nothing left to mend" {
   set_time_limit(120s)
   var long_mends = 0
   for seed in 0..150 {
@@ -54,7 +56,9 @@ test "a mend is its steps, does no harm, and leaves nothing to suggest" {
     expect mending.plan == kitchen and mending.judgment == judge(kitchen)
     expect mending.was == judge(entered).verdict
     expect_no_harm(entered, kitchen)
-    expect mend(kitchen).steps == []
+    saved = read_plan(write_plan(kitchen))
+    expect saved == kitchen and mend(saved).steps == []
+    expect mending_text(entered, mending).ends_with(full_report(saved))
     if mending.steps.size >= 3 { long_mends += 1 }
   }
 

@@ -24,6 +24,21 @@ expect_text err 'no such file or folder'
 expect_exit 0 "$PROGRAM" --help
 expect_text out usage
 
+# --save takes no name that's in use, even by a dead link or a device, and leaves nothing behind.
+mkdir saving saving/folder
+ln -s nowhere saving/link
+echo '{"room": {"width": 900, "depth": 900, "height": 2400},
+       "guidelines": {"aisle": 0, "passage": 0}, "rows": []}' > bare.json
+for name in saving/folder saving/link saving/missing/new.json bare.json/new.json /dev/null; do
+  expect_exit 1 "$PROGRAM" --mend --save "$name" bare.json
+  expect_text err "$name"
+  [ ! -s out ] || { echo "a report was printed, though $name wasn't saved"; exit 1; }
+done
+
+expect_exit 0 "$PROGRAM" --mend --save saving/new.json bare.json
+expect_exit 0 "$PROGRAM" saving/new.json
+[ "$(ls -A saving | xargs)" = 'folder link new.json' ] || { ls -A saving; exit 1; }
+
 # A kitchen far beyond any real one: 96 cabinets, whose every door knocks its neighbor's knob.
 python3 - > large.json <<'PLAN'
 import json
