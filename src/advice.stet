@@ -5,6 +5,7 @@ import ./fillers { Hand, Strip, donors, insert_strip }
 import ./findings { Finding, Part, Verdict, are_all_guidelines, is_new_or_worse }
 import ./kitchen { Judgment, judge }
 import ./layout { lay_out }
+import ./lengths { adds_up, check_row }
 import ./plan { Appliance, Length, Plan }
 
 // What one change would do on its own. Two suggestions may be alternatives.
@@ -23,8 +24,16 @@ pub spec fn really_helps(suggestion: Suggestion, plan: Plan, before: Judgment) -
     and has_cures(suggestion.cures, before.findings, after.all_findings())
     and owns_up(suggestion.causes, before.all_findings(), after.all_findings())
     and (suggestion.verdict != :unbuildable or not are_all_guidelines(before.all_findings()))
+    and spoils_no_row(suggestion.change, plan)
     and new_filler_troubles(plan, suggestion.change) returns at_fillers
     and spares_fillers(suggestion.cures, at_fillers)
+}
+
+// Only a row that's filled out changes its length.
+spec fn spoils_no_row(change: Change, plan: Plan) -> Bool {
+  if change is :fill_out(ending) {
+    ending.row < plan.rows.size and not adds_up(plan.rows[ending.row], plan.room)
+  }
 }
 
 // Something that was open is gone, and so is all that's called cured.
@@ -113,9 +122,7 @@ fn suggest_at(plan: Plan, judgment: Judgment, row: Size, item: Size) -> List<Sug
 fn fill_out(plan: Plan, judgment: Judgment, row: Size) -> Suggestion? {
   claim if succeeds and result is some(suggestion) { really_helps(suggestion, plan, judgment) }
 
-  finding = try judgment.findings.first_where(
-    each => each.rule == :length and each.subject.item == plan.rows[row].name
-  )
+  finding = try check_row(plan.rows[row], plan.room)
   measure = finding.measure else panic("a length has a measure")
   width = try Length.of(measure.needed - measure.found)
   if plan.guidelines.filler_widths.all(widest => widest < width) { return none }
@@ -225,6 +232,7 @@ fn is_in_trouble(item: Str, judgment: Judgment) -> Bool {
 }
 
 fn try_change(plan: Plan, before: Judgment, change: Change) -> Suggestion? {
+  proved require spoils_no_row(change, plan)
   claim if succeeds and result is some(suggestion) { really_helps(suggestion, plan, before) }
 
   after = judge(change.applied_to(plan))

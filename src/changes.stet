@@ -1,5 +1,5 @@
 // The small changes to a plan that may be suggested.
-import ./fillers { Strip, insert_strip }
+import ./fillers { Strip, insert_strip, keeps_least_width, keeps_least_widths }
 import ./plan { Door, Filler, Front, HingeSide, Item, Length, Plan }
 
 pub type Change =
@@ -35,6 +35,11 @@ pub fn Change.applied_to(self, take plan: Plan) -> Plan {
           + if self is :fill_out(ending) and ending.row == at { ending.width } else { 0 }
   }
 
+  claim result.waivers == plan.waivers
+  claim every at in 0..plan.rows.size {
+    keeps_least_widths(plan.rows[at].items, result.rows[at].items)
+  }
+
   var changed = plan
   match self {
     :reverse_hinge(reversal) => for edit row in changed.rows {
@@ -62,6 +67,7 @@ pub fn Change.former_position(self, plan: Plan, row: Size, at: Size) -> Size? {
 
 fn rehang_item(edit item: Item, reversal: Reversal) {
   claim item.width() == (old item).width()
+  claim if old item is :cabinet(_) { keeps_least_width(old item, item) }
 
   match edit item {
     :cabinet(cabinet) => {

@@ -1,5 +1,5 @@
 // Puts a filler strip or an air gap into a row, and finds the width for it elsewhere in that row.
-import ./plan { Filler, Gap, Item, Length }
+import ./plan { Cabinet, Filler, Gap, Item, Length }
 
 pub type Hand = left | right
 
@@ -19,12 +19,32 @@ fn Strip.position(self) -> Int {
   if @side == :left { @item } else { @item + 1 }
 }
 
+// Every cabinet is still there, has the least width that it had, and is at least that wide.
+pub spec fn keeps_least_widths(before: [Item], after: [Item]) -> Bool {
+  every item in before {
+    item is not :cabinet(_) or any later in after { keeps_least_width(item, later) }
+  }
+}
+
+pub spec fn keeps_least_width(before: Item, after: Item) -> Bool {
+  before is :cabinet(was)
+    and after is :cabinet(now)
+    and now.name == was.name
+    and least_of(now) == least_of(was)
+    and now.width >= least_of(was)
+}
+
+spec fn least_of(cabinet: Cabinet) -> Int {
+  if cabinet.min_width is some(least) { least } else { cabinet.width - cabinet.width / 2 }
+}
+
 pub fn insert_strip(edit items: List<Item>, strip: Strip, filling: Filling) {
   require strip.item < items.size, strip.donor < items.size
   require can_give(items[strip.donor], strip.width)
 
   // The row adds up to just what it did.
   claim items.sum(item => Int(item.width())) == (old items).sum(item => Int(item.width()))
+  claim keeps_least_widths(old items, items)
 
   added: Item = match filling {
     :wood => :filler(Filler { width: strip.width })
@@ -64,6 +84,7 @@ fn can_give(item: Item, width: Length) -> Bool {
 
 fn set_width(edit item: Item, width: Length) {
   claim item.width() == width
+  claim if old item is :cabinet(_) { keeps_least_width(old item, item) }
 
   match edit item {
     :gap(gap) => gap.width = width

@@ -22,7 +22,7 @@ pub fn check_lengths(plan: Plan) -> List<Finding> {
   plan.rows.filter_map(row => check_row(row, plan.room))
 }
 
-fn check_row(row: Row, room: Room) -> Finding? {
+pub fn check_row(row: Row, room: Room) -> Finding? {
   claim (result is none) == adds_up(row, room)
   claim if result is some(finding) { finding.rule == :length and finding.subject.item == row.name }
 

@@ -1,7 +1,11 @@
 // Mends a whole plan, by making the best suggestion again and again until none is left.
-import ./advice { Suggestion, faults_in, suggest }
-import ./findings { Verdict }
+part proofs/mending
+
+import ./advice { Suggestion, faults_in, really_helps, suggest }
+import ./fillers { keeps_least_widths }
+import ./findings { Finding, Verdict }
 import ./kitchen { Judgment, judge }
+import ./lengths { adds_up }
 import ./plan { Plan }
 
 pub data Mending {
@@ -11,13 +15,63 @@ pub data Mending {
   judgment: Judgment,
 }
 
+// Each fault was there before, and was at least as bad.
+spec fn has_no_worse_fault(before: [Finding], after: [Finding]) -> Bool {
+  every finding in after {
+    finding.rule.is_guideline or any earlier in before {
+      earlier.is_like(finding) and earlier.shortfall() >= finding.shortfall()
+    }
+  }
+}
+
+// Each row that added up still does, and no cabinet is below the least width that it had.
+spec fn spares_rows(before: Plan, after: Plan) -> Bool {
+  after.rows.size == before.rows.size and every at in 0..before.rows.size {
+    (adds_up(after.rows[at], after.room) or not adds_up(before.rows[at], before.room))
+      and keeps_least_widths(before.rows[at].items, after.rows[at].items)
+  }
+}
+
 // Fails with a layout.Mistake if the plan contradicts itself.
 pub fn mend(entered: Plan) -> Mending {
+  // The judgments are those of the two plans, and the mended one has nothing left to suggest.
+  claim if succeeds {
+    result.was == judge(entered).verdict
+      and result.judgment == judge(result.plan)
+      and suggest(result.plan, result.judgment).is_empty()
+  }
+
+  claim if succeeds and suggest(entered, judge(entered)) returns [] {
+    result.steps.is_empty() and result.plan == entered
+  }
+
+  // However many changes are made, the plan is no harder to build.
+  claim if succeeds {
+    has_no_worse_fault(judge(entered).all_findings(), result.judgment.all_findings())
+      and spares_rows(entered, result.plan)
+      and result.plan.waivers == entered.waivers
+  }
+
   var plan = entered, judgment = judge(entered), steps = List<Suggestion>()
   was = judgment.verdict
+  spec first = judgment
   while best_of(suggest(plan, judgment)) is some(step) {
+    invariant judge(plan) returns fresh and identical(judgment, fresh)
+    invariant has_no_worse_fault(first.all_findings(), judgment.all_findings())
+    invariant spares_rows(entered, plan) and plan.waivers == entered.waivers
+    invariant if suggest(entered, first) returns [] {
+      steps.is_empty() and identical(plan, entered)
+    }
+
+    spec before = plan
+    spec last = judgment
+    prove really_helps(step, plan, judgment)
     plan = step.change.applied_to(plan)
     judgment = judge(plan)
+    proof step_spares_rows(step, before, last, plan)
+    proof rows_stay_spared(entered, before, plan)
+    proof step_adds_no_fault(step, before, last, judgment)
+    proof faults_stay_no_worse(first.all_findings(), last.all_findings(), judgment.all_findings())
     steps.push(step)
   }
 
@@ -26,6 +80,11 @@ pub fn mend(entered: Plan) -> Mending {
 
 // A short row is made up first, since its filler may then be what another change takes from.
 fn best_of(suggestions: [Suggestion]) -> Suggestion? {
+  claim (result is none) == suggestions.is_empty()
+  claim if result is some(best) {
+    any each in suggestions { identical(each, best) }
+  }
+
   if suggestions.first_where(each => each.change is :fill_out(_)) is some(ending) { return ending }
   try suggestions.min_by(each => {
     (-faults_in(each.cures), each.causes.size - each.cures.size, each.change.width())

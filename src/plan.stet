@@ -248,4 +248,9 @@ pub fn Plan.names(self) -> List<Text> {
 pub fn read_plan(source: [u8]) -> Plan { json.decode_strict<Plan>(source) }
 
 // Writes a plan as JSON, laid out for a person to read and edit.
-pub fn write_plan(plan: Plan) -> Text { json.pretty(json.encode(plan)) + "\n" }
+pub fn write_plan(plan: Plan) -> Text {
+  claim json.means(result, plan)
+  claim if read_plan(result) returns saved { saved == plan }
+
+  json.pretty(json.encode(plan)) + "\n"
+}
