@@ -2,7 +2,7 @@
 import ./changes { Change, Ending, reversals }
 import ./filler_troubles { FillerTroubles, new_filler_troubles }
 import ./fillers { Hand, Strip, donors, insert_strip }
-import ./findings { Finding, Part, Verdict, are_all_guidelines, is_new_or_worse }
+import ./findings { Finding, Part, Verdict, are_all_guidelines, has_like, is_new_or_worse }
 import ./kitchen { Judgment, judge }
 import ./layout { lay_out }
 import ./lengths { adds_up, check_row }
@@ -20,13 +20,27 @@ pub data Suggestion {
 pub spec fn really_helps(suggestion: Suggestion, plan: Plan, before: Judgment) -> Bool {
   opaque
   judge(suggestion.change.applied_to(plan)) returns after
+    and before.all_findings() returns _
+    and after.all_findings() returns _
     and suggestion.verdict == after.verdict
     and has_cures(suggestion.cures, before.findings, after.all_findings())
     and owns_up(suggestion.causes, before.all_findings(), after.all_findings())
     and (suggestion.verdict != :unbuildable or not are_all_guidelines(before.all_findings()))
+    and makes_headway(before.all_findings(), after.all_findings())
     and spoils_no_row(suggestion.change, plan)
     and new_filler_troubles(plan, suggestion.change) returns at_fillers
     and spares_fillers(suggestion.cures, at_fillers)
+}
+
+// Either a fault is gone, or nothing is new. So changes can't go round in a circle.
+pub spec fn makes_headway(before: [Finding], after: [Finding]) -> Bool {
+  loses_a_fault(before, after) or every finding in after { has_like(before, finding) }
+}
+
+pub spec fn loses_a_fault(before: [Finding], after: [Finding]) -> Bool {
+  any earlier in before {
+    not earlier.rule.is_guideline and not has_like(after, earlier)
+  }
 }
 
 // Only a row that's filled out changes its length.
@@ -248,6 +262,10 @@ fn weigh(open: [Finding], before: [Finding], after: [Finding]) -> (List<Finding>
   // Something is really gone.
   claim if result is some((cures, causes)) {
     has_cures(cures, open, after) and owns_up(causes, before, after)
+  }
+
+  claim if result is not none and every finding in open { before.has(finding) } {
+    makes_headway(before, after)
   }
 
   // A plan that could be built still can be, and gets no worse in any way.

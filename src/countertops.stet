@@ -154,7 +154,11 @@ fn free_until(start: Int, tops: [Span], taken: [Span]) -> Int {
   claim not is_in(result, tops) or is_in(result, taken)
 
   var end = start
-  while tops.first_where(top => top.low <= end < top.high) is some(top) { end = top.high }
+  while tops.first_where(top => top.low <= end < top.high) is some(top) {
+    decreases Int.max_value() - end
+
+    end = top.high
+  }
 
   for span in taken {
     first = max(span.low, start)

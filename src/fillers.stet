@@ -103,6 +103,8 @@ fn set_width(edit item: Item, width: Length) {
 pub fn donors(items: [Item], at: Size, toward: Hand, width: Length) -> List<Size> {
   var found = List<Size>(), next = Int(at)
   while items.get(next) is some(item) and item is not :doorway(_) | :window(_) {
+    decreases if toward == :right { items.size - next } else { next + 1 }
+
     if can_give(item, width) { found.push(next) }
     next += if toward == :right { 1 } else { -1 }
   }

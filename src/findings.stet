@@ -51,6 +51,10 @@ pub spec fn reports(findings: [Finding], rule: Rule, subject: Part, other: Text?
   any finding in findings { is_about(finding, rule, subject, other) }
 }
 
+pub spec fn has_like(findings: [Finding], finding: Finding) -> Bool {
+  any each in findings { each.is_like(finding) }
+}
+
 pub fn is_new_or_worse(finding: Finding, before: [Finding]) -> Bool {
   not before.any(earlier => earlier.is_like(finding) and earlier.shortfall() >= finding.shortfall())
 }

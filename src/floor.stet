@@ -170,6 +170,8 @@ fn Floor.flood(edit self, take waiting: List<Int>) {
 
   columns = @columns()
   while waiting.pop() is some(cell) {
+    decreases (@cells.count(each => each == :free), waiting.size)
+
     if @cells[cell] != :free { continue }
     @cells[cell] = :reached
     if cell % columns > 0 { waiting.push(cell - 1) }

@@ -1,9 +1,9 @@
 // Mends a whole plan, by making the best suggestion again and again until none is left.
 part proofs/mending
 
-import ./advice { Suggestion, faults_in, really_helps, suggest }
+import ./advice { Suggestion, faults_in, loses_a_fault, makes_headway, really_helps, suggest }
 import ./fillers { keeps_least_widths }
-import ./findings { Finding, Verdict }
+import ./findings { Finding, Verdict, has_like }
 import ./kitchen { Judgment, judge }
 import ./lengths { adds_up }
 import ./plan { Plan }
@@ -34,6 +34,8 @@ spec fn spares_rows(before: Plan, after: Plan) -> Bool {
 
 // Fails with a layout.Mistake if the plan contradicts itself.
 pub fn mend(entered: Plan) -> Mending {
+  claim terminates
+
   // The judgments are those of the two plans, and the mended one has nothing left to suggest.
   claim if succeeds {
     result.was == judge(entered).verdict
@@ -55,9 +57,15 @@ pub fn mend(entered: Plan) -> Mending {
   var plan = entered, judgment = judge(entered), steps = List<Suggestion>()
   was = judgment.verdict
   spec first = judgment
+  spec at_first = first.all_findings()
+  spec var now = at_first
+  spec var latest = at_first  // the findings as they were when a fault was last cured
   while best_of(suggest(plan, judgment)) is some(step) {
+    decreases (left_of(faults_of(at_first), now), left_of(latest, now))
     invariant judge(plan) returns fresh and identical(judgment, fresh)
-    invariant has_no_worse_fault(first.all_findings(), judgment.all_findings())
+    invariant identical(now, judgment.all_findings())
+    invariant has_no_worse_fault(at_first, now)
+      and every finding in now { has_like(latest, finding) }
     invariant spares_rows(entered, plan) and plan.waivers == entered.waivers
     invariant if suggest(entered, first) returns [] {
       steps.is_empty() and identical(plan, entered)
@@ -68,10 +76,18 @@ pub fn mend(entered: Plan) -> Mending {
     prove really_helps(step, plan, judgment)
     plan = step.change.applied_to(plan)
     judgment = judge(plan)
-    proof step_spares_rows(step, before, last, plan)
-    proof rows_stay_spared(entered, before, plan)
-    proof step_adds_no_fault(step, before, last, judgment)
-    proof faults_stay_no_worse(first.all_findings(), last.all_findings(), judgment.all_findings())
+    spec next = judgment.all_findings()
+    proof {
+      step_spares_rows(step, before, last, plan)
+      rows_stay_spared(entered, before, plan)
+      step_adds_no_fault(step, before, last, judgment)
+      faults_stay_no_worse(at_first, now, next)
+      step_makes_headway(step, before, last, judgment)
+      fewer_are_left(at_first, latest, now, next)
+    }
+
+    spec latest = if loses_a_fault(now, next) { next } else { latest }
+    spec now = next
     steps.push(step)
   }
 
