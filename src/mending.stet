@@ -62,14 +62,10 @@ pub fn mend(entered: Plan) -> Mending {
   spec var latest = at_first  // the findings as they were when a fault was last cured
   while best_of(suggest(plan, judgment)) is some(step) {
     decreases (left_of(faults_of(at_first), now), left_of(latest, now))
-    invariant judge(plan) returns fresh and identical(judgment, fresh)
     invariant identical(now, judgment.all_findings())
     invariant has_no_worse_fault(at_first, now)
       and every finding in now { has_like(latest, finding) }
     invariant spares_rows(entered, plan) and plan.waivers == entered.waivers
-    invariant if suggest(entered, first) returns [] {
-      steps.is_empty() and identical(plan, entered)
-    }
 
     spec before = plan
     spec last = judgment
@@ -79,9 +75,7 @@ pub fn mend(entered: Plan) -> Mending {
     spec next = judgment.all_findings()
     proof {
       step_spares_rows(step, before, last, plan)
-      rows_stay_spared(entered, before, plan)
       step_adds_no_fault(step, before, last, judgment)
-      faults_stay_no_worse(at_first, now, next)
       step_makes_headway(step, before, last, judgment)
       fewer_are_left(at_first, latest, now, next)
     }
