@@ -19,7 +19,8 @@ Each suggestion is tried on its own. For one set of changes that work together, 
 
 That makes the best suggestion, judges the changed plan, and goes on until none is left. It prints
 [the changes, the rows as mended and the mended plan's report](examples/u_shape_mended.txt), and exits
-by that plan's verdict. With nothing to change, it prints the plain report alone.
+by that plan's verdict. With nothing to change, it prints the plain report alone. Each change takes
+about as long as a plain report does.
 
 With `--mend`, `--save FILE` also writes the mended plan, to read, edit and check again. Each narrowed
 cabinet has its `min_width` there. It never replaces a file, and prints no report if it can't save.
@@ -154,13 +155,27 @@ proved that `suggest` returns none that fails this check:
 - It gets no filler into such a fault, and no trouble that it calls cured has passed to a filler or
   the countertop over one. Finding the troubles of each filler and its countertop is only tested.
 
-It's also proved that a reversed hinge, or a filler beside an item, leaves each row adding up to what
-it did. The rest of what a change does to a plan, and that a helpful one is offered, are only tested.
+It's also proved that a reversed hinge, or a filler or a gap beside an item, leaves each row adding up
+to what it did, and that no change takes a cabinet below its least width. The rest of what a change does
+to a plan, that a helpful one is offered, and which air gap that is, are only tested.
+
+**A mend** is proved to end. That it ends with a plan, and not in a panic, is only tested. It's proved
+of that plan that:
+- No fault is new or worse than as entered, every row that added up still does, and the waivers are the
+  same.
+- Each cabinet is still in its row, has the least width that it was entered with, and is at least that
+  wide. That takes names to differ, which is only tested.
+- Its judgment is the one that it gets afresh, and nothing is left to suggest. A mend of such a plan
+  changes nothing.
+- If the text that's written for it is read back, that gives the very same plan. That the text is
+  accepted, and that it's what `--save` writes, whole and never over a file, are only tested.
+
+Which suggestion is the best, and what a mend prints, are only tested.
 
 **Tests.** Thousands of drawn kitchens, with every kind of part, are compared with a model that works
 from the entered numbers: where each part stands, each overlap, clearance and contact, each aisle,
 passage and countertop, and the distances that are reported. They're also turned to each wall, waived
-and changed by hand. Clashes are compared with a point-by-point model of two parts. Reading a plan and
+and changed by hand, and some are mended, saved and read back. Clashes are compared with a point-by-point model of two parts. Reading a plan and
 the report's wording are only tested, on examples.
 
 The rules that the claims state are in src/rules/ or beside their checks, and the steps between them
