@@ -1,9 +1,12 @@
 # Notes
 
 ## Open questions
-- **Should a narrowed gap or filler show its old width in `Rows as mended`?** The ticket's cases have
-  `(was 600)` only on cabinets, and so does the program. The change that took from a gap or a filler
-  gives its old width. The other way is to mark those too.
+- **May a shortening take a cabinet below its least width?** The ticket doesn't list such a cabinet
+  among those that are passed over, but rule 12 forbids it. So it's passed over too, and the next widest
+  is tried.
+- **Should more be tried when all three shortenings would make a fault new or worse?** Rules 6 and 11
+  forbid those, as when the only gap is a fridge's clearance. The ticket names just three, so the row
+  gets no shortening, even if a narrower item could have given the width.
 
 ## Rules that must always hold
 1. A plan is never passed unless its cabinets, fillers and gaps add up to each wall's length, to the
@@ -17,8 +20,8 @@
 5. A plan is sound only if every guideline is met, or was waived for an item that breaks it. A waiver
    for a post, a low beam or an island never passes another island or a wall that narrows the same
    aisle.
-6. A suggested hinge, filler or gap really helps. It cures something, never makes the plan harder to
-   build, and never spoils a row that adds up.
+6. A suggested hinge, filler, gap or shortening really helps. It cures something, never makes the plan
+   harder to build, and never spoils a row that adds up.
 7. A trouble that a suggestion says it cures hasn't just passed to a filler or its countertop.
 8. A plan isn't sound, unless that's waived, if cabinets leave less of a doorway than the passage or
    the doorway's own width, whichever is less.
@@ -33,6 +36,8 @@
 14. The saved plan, checked afresh, gives exactly the report that ended the mend, and mending it again
     changes nothing.
 15. `--save` never replaces a file, and leaves none half written.
+16. A shortened row adds up to its wall, to the millimeter.
+17. Only a row that's too long is shortened. Shortening changes no answer for a plan without one.
 
 ## Other rules
 - A room is a rectangle. A chimney breast or the missing corner of an L is a fixture, and a run that
@@ -117,6 +122,15 @@
   A cabinet keeps its least width and room for its fronts and handles. Appliances, their housings,
   doorways and windows keep all their width. Doorways and windows never move. A row that's short by no
   more than the widest filler gets one that's cut to fit.
+- A row that's too long by no more than the widest filler gets one shortening, even on an island. It's
+  listed where a short row's filler would be, ahead of the row's other suggestions. All of the excess
+  comes off one item, and what's to the right of that moves left. A gap or a filler that's used up goes.
+- A shortening is tried from the row's widest gap, then its widest filler, then its widest cabinet. Of two
+  that are as wide, it's the one further right. The one that's offered cures the most faults, then was
+  tried first, whatever guidelines it cures or breaks.
+- The search for the widest passes over all that's left of the row's last doorway or window, a gap or a
+  filler that's narrower than the excess, a housing, and a cabinet that would lose its least width or
+  the room for its fronts and handles.
 - An air gap is tried beside an appliance that isn't built in and is named in a fault, on each side,
   left or right, for which a clearance is entered, even one of 0. It's listed after that appliance's
   fillers, left first, and only if it cures a fault. The countertop doesn't cover it.
@@ -126,9 +140,10 @@
   narrowest, then has the fewest causes, then was tried first.
 - A new gap or filler is an item of its own, even beside another.
 - A `min_width` is at least 1, like any width.
-- A mend first makes up short rows, in row order. Otherwise it makes the suggestion that cures the most
-  faults, then has the most cures less causes, then is the narrowest (a hinge counts as 0), then is
-  listed first.
+- A mend first makes up short rows and shortens long ones, all in row order. Otherwise it makes the
+  suggestion that cures the most faults, then has the most cures less causes, then is the narrowest (a
+  hinge counts as 0), then is listed first.
+- In `Rows as mended`, only a cabinet shows its old width.
 - `Rows as mended` also lists a row in which a filler has become a gap of the same width, or the other
   way round.
 - A saved plan spells out the defaults that are fixed, such as `"panel": 18`. What follows from
