@@ -1,7 +1,7 @@
 // Suggests changes that would help. Each is tried on a copy of the plan, which is judged afresh.
 import ./changes { Change, Ending, reversals }
 import ./filler_troubles { FillerTroubles, new_filler_troubles }
-import ./fillers { Hand, Strip, donors, insert_strip }
+import ./fillers { Hand, Strip, donors, take_width }
 import ./findings { Finding, Part, Verdict, are_all_guidelines, has_like, is_new_or_worse }
 import ./kitchen { Judgment, judge }
 import ./layout { lay_out }
@@ -221,15 +221,15 @@ fn nearest_strips(
     donors(items, item, toward, width).map(donor => Strip { row, item, side, width, donor })
   spare = possible.first_where(strip => items[strip.donor] is not :cabinet(_))
   cabinet = possible.first_where(
-    strip => items[strip.donor] is :cabinet(_) and keeps_its_fronts(plan, strip)
+    strip => items[strip.donor] is :cabinet(_) and keeps_its_fronts(plan, row, strip.donor, width)
   )
   (spare, cabinet)
 }
 
 // Whether the cabinet that's narrowed still has room for its doors, drawers and handles.
-fn keeps_its_fronts(plan: Plan, strip: Strip) -> Bool {
-  var row = plan.rows[strip.row]
-  insert_strip(edit row.items, strip, :wood)
+fn keeps_its_fronts(plan: Plan, row_at: Size, donor: Size, width: Length) -> Bool {
+  var row = plan.rows[row_at]
+  take_width(edit row.items, donor, width)
   _ = lay_out(Plan { room: plan.room, guidelines: plan.guidelines, rows: [row] }) catch _ {
     return false
   }

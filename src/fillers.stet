@@ -52,14 +52,21 @@ pub fn insert_strip(edit items: List<Item>, strip: Strip, filling: Filling) {
   }
 
   at = strip.position()
-  rest = items[strip.donor].width() - strip.width
-  if rest > 0 {
-    set_width(edit items[strip.donor], rest)
-    items.insert(at, added)
-  } else {
-    _ = items.remove(strip.donor)
-    items.insert(if strip.donor < at { at - 1 } else { at }, added)
-  }
+  moves_up = strip.donor < at and items[strip.donor].width() == strip.width
+  take_width(edit items, strip.donor, strip.width)
+  items.insert(if moves_up { at - 1 } else { at }, added)
+}
+
+// Narrows the donor, or removes it if it's used up.
+pub fn take_width(edit items: List<Item>, donor: Size, width: Length) {
+  require donor < items.size
+  require can_give(items[donor], width)
+
+  claim items.sum(item => Int(item.width())) == (old items).sum(item => Int(item.width())) - width
+  claim keeps_least_widths(old items, items)
+
+  rest = items[donor].width() - width
+  if rest > 0 { set_width(edit items[donor], rest) } else { _ = items.remove(donor) }
 }
 
 // For each item of the row once the strip is in, its position in `items`. The strip has none.
