@@ -1,5 +1,5 @@
 // Suggests changes that would help. Each is tried on a copy of the plan, which is judged afresh.
-import ./changes { Change, Ending, reversals }
+import ./changes { Change, Cut, Ending, reversals }
 import ./filler_troubles { FillerTroubles, new_filler_troubles }
 import ./fillers { Hand, Strip, donors, take_width }
 import ./findings { Finding, Part, Verdict, are_all_guidelines, has_like, is_new_or_worse }
@@ -43,10 +43,12 @@ pub spec fn loses_a_fault(before: [Finding], after: [Finding]) -> Bool {
   }
 }
 
-// Only a row that's filled out changes its length.
+// Only a row that's filled out or shortened changes its length.
 spec fn spoils_no_row(change: Change, plan: Plan) -> Bool {
-  if change is :fill_out(ending) {
-    ending.row < plan.rows.size and not adds_up(plan.rows[ending.row], plan.room)
+  match change {
+    :fill_out(Ending { row, .. }) | :shorten(Cut { row, .. }) =>
+      row < plan.rows.size and not adds_up(plan.rows[row], plan.room)
+    else => true
   }
 }
 
@@ -98,7 +100,7 @@ pub fn suggest(plan: Plan, judgment: Judgment) -> List<Suggestion> {
   for row_at, row in plan.rows {
     invariant every each in suggestions { really_helps(each, plan, judgment) }
 
-    if fill_out(plan, judgment, row_at) is some(ending) { suggestions.push(ending) }
+    if fit_to_wall(plan, judgment, row_at) is some(fitting) { suggestions.push(fitting) }
     for at, item in row.items {
       if not item.names().any(name => is_in_trouble(name, judgment)) { continue }
       suggestions += suggest_at(plan, judgment, row_at, at)
@@ -132,15 +134,50 @@ fn suggest_at(plan: Plan, judgment: Judgment, row: Size, item: Size) -> List<Sug
   suggestions
 }
 
-// A row that's short by no more than his widest filler is made up with one that's cut to fit.
-fn fill_out(plan: Plan, judgment: Judgment, row: Size) -> Suggestion? {
+// A row may be out by as much as his widest filler. One that's short is made up with a filler
+// that's cut to fit, and one that's too long is shortened.
+fn fit_to_wall(plan: Plan, judgment: Judgment, row: Size) -> Suggestion? {
   claim if succeeds and result is some(suggestion) { really_helps(suggestion, plan, judgment) }
 
   finding = try check_row(plan.rows[row], plan.room)
   measure = finding.measure else panic("a length has a measure")
-  width = try Length.of(measure.needed - measure.found)
+  width = try Length.of(finding.shortfall())
   if plan.guidelines.filler_widths.all(widest => widest < width) { return none }
+  if measure.found > measure.needed { return best_cut(plan, judgment, row, width) }
   try_change(plan, judgment, :fill_out(Ending { row, width }))
+}
+
+// The shortening that cures the most faults, and the first that was tried of those.
+fn best_cut(plan: Plan, judgment: Judgment, row: Size, excess: Length) -> Suggestion? {
+  proved require row < plan.rows.size and not adds_up(plan.rows[row], plan.room)
+  claim if succeeds and result is some(suggestion) { really_helps(suggestion, plan, judgment) }
+
+  var helpful = List<Suggestion>()
+  for choice in widest_donors(plan, row, excess) {
+    invariant every each in helpful { really_helps(each, plan, judgment) }
+
+    if choice is some(donor)
+        and try_change(plan, judgment, :shorten(Cut { row, width: excess, donor }))
+          is some(suggestion) {
+      helpful.push(suggestion)
+    }
+  }
+
+  try helpful.max_by(each => faults_in(each.cures))
+}
+
+// The positions of the row's widest gap, filler and cabinet that can give up the width.
+fn widest_donors(plan: Plan, row: Size, width: Length) -> [Size?; 3] {
+  items = plan.rows[row].items
+
+  // They're found from the right end, so of two that are as wide, the one further right comes
+  // first.
+  widest = donors(items, items.size - 1, :left, width).sorted_by(at => -items[at].width())
+  [
+    widest.first_where(at => items[at] is :gap(_)),
+    widest.first_where(at => items[at] is :filler(_)),
+    widest.first_where(at => items[at] is :cabinet(_) and keeps_its_fronts(plan, row, at, width)),
+  ]
 }
 
 // The strip on one side of an item that does the most good, and the narrowest of those. Each width

@@ -132,8 +132,8 @@ test "a narrowed cabinet keeps the least width that it was entered with" {
     == :cabinet(Cabinet { name: "pots", width: 561, min_width: 301 })
 }
 
-test "a short row is filled out only by as much as a filler can be" {
-  for (width, count) in [(3919, 0), (3920, 1), (4001, 0)] {
+test "a row is filled out or shortened only by as much as a filler can be" {
+  for (width, count) in [(3919, 0), (3920, 1), (4000, 0), (4001, 1), (4080, 1), (4081, 0)] {
     row = plan.Row { ..base_row(:north, []), items: [gap(width)] }
     expect advice_for(with_fillers(room_with([row]))).size == count
   }

@@ -1,5 +1,5 @@
 // The small changes to a plan that may be suggested.
-import ./fillers { Strip, insert_strip, keeps_least_width, keeps_least_widths }
+import ./fillers { Strip, insert_strip, keeps_least_width, keeps_least_widths, take_width }
 import ./plan { Door, Filler, Front, HingeSide, Item, Length, Plan }
 
 pub type Change =
@@ -7,6 +7,7 @@ pub type Change =
   | insert_filler(Strip)
   | leave_gap(Strip)
   | fill_out(Ending)
+  | shorten(Cut)
 
 // Hangs one of an item's fronts, counted from 0, on its other side. Its handle moves across with
 // it.
@@ -15,24 +16,28 @@ pub data Reversal { item: Text, front: Size, hinge: HingeSide }
 // A filler at the right end of a row that falls short of its wall.
 pub data Ending { row: Size, width: Length }
 
-// How wide the new filler or gap is. A hinge counts as 0.
+// Takes the excess of a row that's too long from one of its items, counted from 0. All that's to
+// the right of that moves left to close up.
+pub data Cut { row: Size, width: Length, donor: Size }
+
+// How wide the new filler or gap is, or how much is cut. A hinge counts as 0.
 pub fn Change.width(self) -> Int {
   match self {
     :reverse_hinge(_) => 0
     :insert_filler(strip) | :leave_gap(strip) => strip.width
     :fill_out(ending) => ending.width
+    :shorten(cut) => cut.width
   }
 }
 
 // Returns the changed plan. The change has to have been proposed for this plan.
 pub fn Change.applied_to(self, take plan: Plan) -> Plan {
-  // Only the row that's filled out adds up to anything else than it did.
+  // Only the row that's filled out or shortened adds up to anything else than it did.
   claim result.room == plan.room and result.rows.size == plan.rows.size
   claim every at in 0..plan.rows.size {
     result.rows[at].at == plan.rows[at].at
       and total_width(result.rows[at].items)
-        == total_width(plan.rows[at].items)
-          + if self is :fill_out(ending) and ending.row == at { ending.width } else { 0 }
+        == total_width(plan.rows[at].items) + added_to_row(self, at)
   }
 
   claim result.waivers == plan.waivers
@@ -49,6 +54,7 @@ pub fn Change.applied_to(self, take plan: Plan) -> Plan {
     :leave_gap(strip) => insert_strip(edit changed.rows[strip.row].items, strip, :air)
     :fill_out(ending) =>
       changed.rows[ending.row].items.push(:filler(Filler { width: ending.width }))
+    :shorten(cut) => take_width(edit changed.rows[cut.row].items, cut.donor, cut.width)
   }
 
   changed
@@ -56,11 +62,23 @@ pub fn Change.applied_to(self, take plan: Plan) -> Plan {
 
 spec fn total_width(items: [Item]) -> Int { items.sum(item => Int(item.width())) }
 
+spec fn added_to_row(change: Change, row: Size) -> Int {
+  match change {
+    :fill_out(ending) if ending.row == row => ending.width
+    :shorten(cut) if cut.row == row => -cut.width
+    else => 0
+  }
+}
+
 // Where an item of the changed plan stood in its row before, or none if it's the new one.
 pub fn Change.former_position(self, plan: Plan, row: Size, at: Size) -> Size? {
   match self {
     :insert_filler(strip) | :leave_gap(strip) if strip.row == row =>
       strip.former_positions(plan.rows[row].items)[at]
+    :shorten(cut) if cut.row == row => {
+      is_used_up = plan.rows[row].items[cut.donor].width() == cut.width
+      if is_used_up and at >= cut.donor { at + 1 } else { at }
+    }
     else => if at < plan.rows[row].items.size { at } else { none }
   }
 }

@@ -1,4 +1,4 @@
-// Puts a filler strip or an air gap into a row, and finds the width for it elsewhere in that row.
+// Puts a filler strip or an air gap into a row, and takes width from the items that can spare it.
 import ./plan { Cabinet, Filler, Gap, Item, Length }
 
 pub type Hand = left | right
@@ -105,8 +105,8 @@ fn set_width(edit item: Item, width: Length) {
   }
 }
 
-// The positions of the items that could give up the width for a strip, nearest first, from `at`
-// toward one end of the row. The search stops at a doorway or a window, since those can't be moved.
+// The positions of the items that could give up the width, nearest first, from `at` toward one end
+// of the row. The search stops at a doorway or a window, since those can't be moved.
 pub fn donors(items: [Item], at: Size, toward: Hand, width: Length) -> List<Size> {
   var found = List<Size>(), next = Int(at)
   while items.get(next) is some(item) and item is not :doorway(_) | :window(_) {

@@ -146,7 +146,7 @@ test "--mend lists its changes and the rows as mended, and exits by the last ver
 }
 
 test "with nothing to change, --mend prints the plain report" with scenarios {
-  source = each(one_wall, one_wall.replace("550", "551"), one_wall.replace("550", "0"))
+  source = each(one_wall, one_wall.replace("550", "701"), one_wall.replace("550", "0"))
   with_tool(() => {
     expect run_command("--mend", input: source) == run_command("", input: source)
   })

@@ -125,6 +125,10 @@ pub fn describe_change(change: Change, plan: Plan) -> Text {
     :leave_gap(strip) => "Leave a {strip.width} mm gap {place_and_donor(strip, plan)}"
     :fill_out(ending) =>
       "Put a {ending.width} mm filler at the right end of {plan.rows[ending.row].name}"
+    :shorten(cut) => {
+      row = plan.rows[cut.row]
+      "Shorten {row.name} by {cut.width} mm, and take that from {item_label(row.items, cut.donor)}"
+    }
   }
 }
 

@@ -85,6 +85,11 @@ fn by_hand(take kitchen: Plan, change: Change, filler: fn(plan.Length) -> Item) 
       for edit item in row.items { rehang(edit item, reversal) }
     }
     :fill_out(ending) => kitchen.rows[ending.row].items.push(filler(ending.width))
+    :shorten(cut) => {
+      items = kitchen.rows[cut.row].items
+      kitchen.rows[cut.row].items =
+        items[..cut.donor] + narrowed(items[cut.donor], cut.width) + items[cut.donor + 1..]
+    }
     :insert_filler(strip) | :leave_gap(strip) => {
       added: Item = if change is :leave_gap(_) {
         :gap(Gap { width: strip.width })
@@ -171,7 +176,7 @@ fn expect_fixed_things_left_alone(kitchen: Plan, change: Change) {
 
 test "each suggestion is the change that it says, and really helps" {
   set_time_limit(120s)
-  var hinges = 0, strips = 0, gaps = 0, endings = 0
+  var hinges = 0, strips = 0, gaps = 0, endings = 0, cuts = 0
   for seed in 0..400 {
     kitchen = partly_waived(seed)
     for suggestion in suggest(kitchen, judge(kitchen)) {
@@ -183,11 +188,12 @@ test "each suggestion is the change that it says, and really helps" {
         :insert_filler(_) => strips += 1
         :leave_gap(_) => gaps += 1
         :fill_out(_) => endings += 1
+        :shorten(_) => cuts += 1
       }
     }
   }
 
-  expect hinges >= 50 and strips >= 200 and gaps >= 50 and endings >= 5
+  expect hinges >= 50 and strips >= 200 and gaps >= 50 and endings >= 5 and cuts >= 5
 }
 
 fn is_better(before: Plan, after: Plan) -> Bool {
