@@ -145,6 +145,56 @@ test "--mend lists its changes and the rows as mended, and exits by the last ver
   })
 }
 
+test "once a wall is plastered, its rows are shortened first, and are saved that way"
+    with scenarios {
+  drawn = u_shape.utf8() else panic("it's text")
+  plastered = drawn.replace(`"width": 3400`, `"width": 3388`)
+  changes = """
+    The plan was unbuildable.
+
+    Changes, in order:
+    - Shorten north base by 12 mm, and take that from the 600 mm gap (item 7).
+        cures length: north base adds up to 3400 mm, but has to fill 3388 mm
+        cures overlap: north base (countertop) runs 12 mm into east wall
+    - Shorten north upper by 12 mm, and take that from the 1200 mm gap (item 5).
+        cures length: north upper adds up to 3400 mm, but has to fill 3388 mm
+    - Shorten south side by 12 mm, and take that from the 1400 mm gap (item 3).
+        cures length: south side adds up to 3400 mm, but has to fill 3388 mm
+    - Put a 150 mm filler left of crockery, and take that from crockery.
+        cures knock: crockery (left door) hits dishwasher after 92°, but can swing 110°
+        cures blocked: crockery (left door) hits dishwasher (door handle) after 87°, but has to open 90°
+    - Put a 40 mm filler right of pans, and take that from pans.
+        cures clash: pans (drawer 2) and sink (left door) can't both be open
+        cures clash: pans (drawer 3) and sink (left door) can't both be open
+    - Hinge front 1 of plates on the right.
+        cures clash: cups (door) and plates (door) can't both be open
+    - Put a 40 mm filler right of sink, and take that from sink.
+        cures clash: sink (right door) and dishwasher (door) can't both be open
+
+    Rows as mended:
+    - north base: gap 600, filler 50, pans 560 (was 600), filler 40, sink 860 (was 900), filler 40, dishwasher 600, filler 50, gap 588
+    - east base: gap 600, filler 50, filler 150, crockery 750 (was 900), gap 20, fridge 600, gap 1030
+    - north upper: cups 600, plates 600, gap 100, window 900, gap 1188
+    - south side: gap 1200, hall 800, gap 1388
+
+    """
+  ending = """
+    The plan is awkward.
+
+    Against the guidelines:
+    - clash: pans (drawer 1) and spices (drawer 1) can't both be open
+    - clash: pans (drawer 2) and spices (drawer 2) can't both be open
+    - clash: pans (drawer 3) and spices (drawer 3) can't both be open
+    - clash: dishwasher (door) and crockery (left door) can't both be open
+
+    """
+  with_tool(() => {
+    expect run_command("--mend --save mended.json", input: plastered)
+      == CommandResult { exit_code: 3, stdout: "{changes}\n{ending}" }
+    expect run_command("mended.json") == CommandResult { exit_code: 3, stdout: ending }
+  })
+}
+
 test "with nothing to change, --mend prints the plain report" with scenarios {
   source = each(one_wall, one_wall.replace("550", "701"), one_wall.replace("550", "0"))
   with_tool(() => {

@@ -88,14 +88,18 @@ pub fn mend(entered: Plan) -> Mending {
   Mending { was, steps, plan, judgment }
 }
 
-// A short row is made up first, since its filler may then be what another change takes from.
+// Rows are made to add up first. That moves what's in a long row, and a short row's filler may then
+// be what another change takes from.
 fn best_of(suggestions: [Suggestion]) -> Suggestion? {
   claim (result is none) == suggestions.is_empty()
   claim if result is some(best) {
     any each in suggestions { identical(each, best) }
   }
 
-  if suggestions.first_where(each => each.change is :fill_out(_)) is some(ending) { return ending }
+  if suggestions.first_where(each => each.change is :fill_out(_) | :shorten(_)) is some(fitting) {
+    return fitting
+  }
+
   try suggestions.min_by(each => {
     (-faults_in(each.cures), each.causes.size - each.cures.size, each.change.width())
   })

@@ -1,4 +1,4 @@
-import ./changes { Change, Ending, Reversal }
+import ./changes { Change, Cut, Ending, Reversal }
 import ./fillers { Strip }
 import ./findings { Finding, Part, Rule }
 
@@ -12,9 +12,14 @@ fn suggestion(change: Change, cures: [Rule], causes: [Rule] = []) -> Suggestion 
 
 fn found(rule: Rule) -> Finding { Finding { rule, subject: Part { item: "pots" } } }
 
-test "short rows go first, then the most faults, the most cures less causes and the narrowest" {
+test "lengths go first, then the most faults, the most cures less causes and the narrowest" {
+  fitting = each(
+    Change.fill_out(Ending { row: 0, width: 150 }),
+    Change.shorten(Cut { row: 0, width: 150, donor: 0 }),
+  )
+
   ranked = [
-    suggestion(:fill_out(Ending { row: 0, width: 150 }), [:length]),
+    suggestion(fitting, [:length]),
     suggestion(:insert_filler(strip(150)), [:blocked, :overlap], [:clash, :clash, :aisle]),
     suggestion(:insert_filler(strip(100)), [:blocked, :knock]),
     suggestion(hinge, [:blocked]),
@@ -32,9 +37,13 @@ test "short rows go first, then the most faults, the most cures less causes and 
   expect best_of([]) is none
 }
 
-test "of two short rows, or two changes that are as good, the first listed is made" {
+test "of two short or long rows, or two changes that are as good, the first listed is made" {
   (one, other) = each(
     (Change.fill_out(Ending { row: 0, width: 9 }), Change.fill_out(Ending { row: 1, width: 1 })),
+    (
+      Change.fill_out(Ending { row: 0, width: 9 }),
+      Change.shorten(Cut { row: 1, width: 1, donor: 0 }),
+    ),
     (Change.leave_gap(strip(5)), Change.insert_filler(strip(5))),
   )
   expect best_of([suggestion(one, [:length]), suggestion(other, [:length])])?.change == one

@@ -1,8 +1,9 @@
 // What a mend says that it did.
 import /src/mending { mend }
-import /src/plan { Appliance, Cabinet, Clearance, Front, Handle, Item, Plan, Side }
+import /src/plan { Appliance, Cabinet, Clearance, Front, Handle, Item, Plan, Row, Side }
 import /src/report { mending_text }
-import /src/samples { cabinet, door, drawer, filler, gap, knob, square_room }
+import /src/samples { cabinet, door, drawer, filler, gap, knob, square_room, upper_row }
+import ./long_rows { pan_drawer, with_width }
 
 fn report_of_mend(items: [Item]) -> Text {
   kitchen = square_room([(:north, copy items)])
@@ -69,4 +70,53 @@ test "a row is listed if a filler has become a gap, and only a cabinet shows its
   )
   expect report_of_mend([range([:right])] + rest)
     .ends_with("Rows as mended:\n- north base: range 900, {listed}\n\nThe plan is sound.\n")
+}
+
+test "a filler that's just as wide as the excess goes" {
+  cabinets = [cabinet("pans", 1000), cabinet("pots", 970), cabinet("trays", 1000)]
+  kitchen = with_width(square_room([(:north, [filler(10)] + cabinets + [filler(20)])]), 2980)
+  expect mending_text(kitchen, mend(kitchen)) == """
+    The plan was unbuildable.
+
+    Changes, in order:
+    - Shorten north base by 20 mm, and take that from the 20 mm filler (item 5).
+        cures length: north base adds up to 3000 mm, but has to fill 2980 mm
+        cures overlap: north base (filler) runs 20 mm into east wall
+        cures overlap: north base (countertop) runs 20 mm into east wall
+
+    Rows as mended:
+    - north base: filler 10, pans 1000, pots 970, trays 1000
+
+    The plan is sound.
+
+    """
+}
+
+test "short rows and long ones are mended in row order" {
+  pans = cabinet("pans", 1200, [Front { ..pan_drawer, width: 1200 }])
+  var kitchen = square_room([(:north, [pans, cabinet("pots", 1000), cabinet("trays", 808)])])
+  (north, south) = (upper_row(:north, []), upper_row(:south, []))
+  kitchen.rows.insert(0, Row { ..north, items: [cabinet("cups", 1200), cabinet("plates", 1795)] })
+  kitchen.rows.push(Row { ..south, items: [cabinet("glasses", 1500), cabinet("jars", 1480)] })
+  expect mending_text(kitchen, mend(kitchen)) == """
+    The plan was unbuildable.
+
+    Changes, in order:
+    - Put a 5 mm filler at the right end of north upper.
+        cures length: north upper adds up to 2995 mm, but has to fill 3000 mm
+    - Shorten north base by 8 mm, and take that from pots.
+        cures length: north base adds up to 3008 mm, but has to fill 3000 mm
+        cures overlap: trays runs 8 mm into east wall
+        cures overlap: north base (countertop) runs 8 mm into east wall
+    - Put a 20 mm filler at the right end of south upper.
+        cures length: south upper adds up to 2980 mm, but has to fill 3000 mm
+
+    Rows as mended:
+    - north upper: cups 1200, plates 1795, filler 5
+    - north base: pans 1200, pots 992 (was 1000), trays 808
+    - south upper: glasses 1500, jars 1480, filler 20
+
+    The plan is sound.
+
+    """
 }
