@@ -1,4 +1,4 @@
-import /test/dollhouses { dollhouse }
+import /test/dollhouses { dollhouse, plastered }
 import ./plan { Appliance, Cabinet, Clearance, Door, Fixture, Front, Guidelines, Waiver }
 import ./report { describe_change }
 import ./samples {
@@ -428,4 +428,73 @@ test "the air gaps that are offered are those that the rule gives" {
   }
 
   expect offered >= 50
+}
+
+// The widest item of one kind that a shortening may be taken from. It's written from the rule's
+// words.
+fn widest_by_the_rule(kitchen: Plan, wanted: Cut, kind: Str) -> Size? {
+  items = kitchen.rows[wanted.row].items
+  var widest: Size? = none
+  for donor, item in items {
+    if item is :doorway(_) | :window(_) { widest = none }
+    rest = item.width() - wanted.width
+    can_spare = match item {
+      :gap(_) => kind == "gap" and rest >= 0
+      :filler(_) => kind == "filler" and rest >= 0
+      :cabinet(it) => kind == "cabinet"
+        and it.built_in.is_empty()
+        and (if it.min_width is some(least) { rest >= least } else { 2 * rest >= it.width })
+        and can_be_judged(Change.shorten(Cut { ..wanted, donor }).applied_to(kitchen))
+      else => false
+    }
+
+    if can_spare and item.width() >= items[widest else donor].width() { widest = donor }
+  }
+
+  widest
+}
+
+// The shortening that should be offered for a row, if any. A dollhouse's widest filler is 2 mm.
+fn cut_by_the_rule(kitchen: Plan, row: Size) -> Suggestion? {
+  length = match kitchen.rows[row].at {
+    :wall(wall) => if wall is :east | :west { kitchen.room.depth } else { kitchen.room.width }
+    :island(island) => island.length
+  }
+
+  excess = kitchen.rows[row].items.sum(item => Int(item.width())) - length
+  if excess is not 1 | 2 { return none }
+  wanted = Cut { row, width: excess, donor: 0 }
+  var best: Suggestion? = none, most = 0
+  for kind in ["gap", "filler", "cabinet"] {
+    donor = widest_by_the_rule(kitchen, wanted, kind) else continue
+    tried = try_change(kitchen, judge(kitchen), :shorten(Cut { ..wanted, donor })) else continue
+    count = tried.cures.count(cure => cure.rule is :length | :overlap | :blocked | :clearance)
+    if count > most { (best, most) = (tried, count) }
+  }
+
+  best
+}
+
+test "the shortenings that are offered are those that the rule gives" {
+  set_time_limit(120s)
+  var gaps = 0, strips = 0, cabinets = 0
+  for seed in 0..300 {
+    kitchen = plastered(dollhouse(seed), seed)
+    var expected = List<Suggestion>()
+    for row in 0..kitchen.rows.size {
+      suggestion = cut_by_the_rule(kitchen, row) else continue
+      :shorten(cut) = suggestion.change else panic("it's a shortening")
+      match kitchen.rows[row].items[cut.donor] {
+        :gap(_) => gaps += 1
+        :filler(_) => strips += 1
+        else => cabinets += 1
+      }
+
+      expected.push(suggestion)
+    }
+
+    expect suggest(kitchen, judge(kitchen)).filter(each => each.change is :shorten(_)) == expected
+  }
+
+  expect gaps >= 100 and strips >= 10 and cabinets >= 20
 }

@@ -31,6 +31,14 @@ pub fn dollhouse(seed: Int) -> Plan {
   Plan { room, guidelines: dice.guidelines(), rows, fixtures }
 }
 
+// The kitchen once its room has lost up to 2 mm each way, so that most of its rows are too long.
+pub fn plastered(take kitchen: Plan, seed: Int) -> Plan {
+  (width, depth) = (kitchen.room.width - 1 - seed % 2, kitchen.room.depth - seed % 3)
+  kitchen.room = Room { ..kitchen.room, width, depth }
+  kitchen.fixtures.retain(each => each.x + each.width <= width and each.y + each.depth <= depth)
+  kitchen
+}
+
 // A kitchen that has just one cupboard, with an appliance behind its fronts or level with them.
 pub fn cupboard(seed: Int) -> Plan {
   var dice = Dice { rng: random.new(u64(seed)) }

@@ -1,11 +1,12 @@
 // Whole mends of drawn kitchens, against what must hold however many changes are made.
-import /src/advice { suggest }
+import /src/advice { Suggestion, suggest }
 import /src/findings { Finding }
 import /src/kitchen { judge }
 import /src/mending { mend }
 import /src/plan { Item, Plan, Row, read_plan, write_plan }
 import /src/report { mending_text }
 import /src/samples { full_report }
+import ./dollhouses { plastered }
 import ./suggestions { changed, is_fault, least_width, new_or_worse, partly_waived }
 
 fn total(row: Row) -> Int { row.items.sum(item => Int(item.width())) }
@@ -41,26 +42,41 @@ fn expect_no_harm(entered: Plan, mended: Plan) {
 
 fn is_named(item: Item) -> Bool { item.name() is not none }
 
+// Returns the steps that were taken.
+fn expect_good_mend(entered: Plan) -> List<Suggestion> {
+  mending = mend(entered)
+  var kitchen = entered
+  for step in mending.steps {
+    expect suggest(kitchen, judge(kitchen)).has(step)
+    kitchen = changed(kitchen, step.change)
+  }
+
+  expect mending.plan == kitchen and mending.judgment == judge(kitchen)
+  expect mending.was == judge(entered).verdict
+  expect_no_harm(entered, kitchen)
+  saved = read_plan(write_plan(kitchen))
+  expect saved == kitchen and mend(saved).steps == []
+  expect mending_text(entered, mending).ends_with(full_report(saved))
+  mending.steps
+}
+
 test "a mend is its steps, does no harm, and saves a plan with nothing left to mend" {
   set_time_limit(120s)
   var long_mends = 0
   for seed in 0..150 {
-    entered = partly_waived(seed)
-    mending = mend(entered)
-    var kitchen = entered
-    for step in mending.steps {
-      expect suggest(kitchen, judge(kitchen)).has(step)
-      kitchen = changed(kitchen, step.change)
-    }
-
-    expect mending.plan == kitchen and mending.judgment == judge(kitchen)
-    expect mending.was == judge(entered).verdict
-    expect_no_harm(entered, kitchen)
-    saved = read_plan(write_plan(kitchen))
-    expect saved == kitchen and mend(saved).steps == []
-    expect mending_text(entered, mending).ends_with(full_report(saved))
-    if mending.steps.size >= 3 { long_mends += 1 }
+    if expect_good_mend(partly_waived(seed)).size >= 3 { long_mends += 1 }
   }
 
   expect long_mends >= 20
+}
+
+test "a mend that shortens rows does no harm either" {
+  set_time_limit(120s)
+  var cuts = 0
+  for seed in 0..50 {
+    steps = expect_good_mend(plastered(partly_waived(seed), seed))
+    cuts += steps.count(step => step.change is :shorten(_))
+  }
+
+  expect cuts >= 50
 }

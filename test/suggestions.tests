@@ -5,7 +5,7 @@ import /src/fillers { Hand, Strip }
 import /src/findings { Finding }
 import /src/kitchen { judge }
 import /src/plan { Cabinet, Door, Filler, Front, Gap, Item, Plan, Waiver }
-import ./dollhouses { dollhouse }
+import ./dollhouses { dollhouse, plastered }
 import ./model { Model }
 
 // Every third finding is waived, if it can be.
@@ -194,6 +194,27 @@ test "each suggestion is the change that it says, and really helps" {
   }
 
   expect hinges >= 50 and strips >= 200 and gaps >= 50 and endings >= 5 and cuts >= 5
+}
+
+test "a shortened row adds up, and the shortening does no harm" {
+  set_time_limit(120s)
+  var cuts = 0
+  for seed in 0..200 {
+    kitchen = plastered(partly_waived(seed), seed)
+    for suggestion in suggest(kitchen, judge(kitchen)) {
+      :shorten(cut) = suggestion.change else continue
+      expect_real_help(kitchen, suggestion)
+      expect_nothing_passed_to_fillers(kitchen, suggestion)
+      expect_fixed_things_left_alone(kitchen, suggestion.change)
+      expect suggestion.cures.any(cure => {
+        cure.rule == :length and cure.subject.item == kitchen.rows[cut.row].name
+      })
+
+      cuts += 1
+    }
+  }
+
+  expect cuts >= 200
 }
 
 fn is_better(before: Plan, after: Plan) -> Bool {
