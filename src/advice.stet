@@ -5,7 +5,7 @@ import ./fillers { Hand, Strip, donors, take_width }
 import ./findings { Finding, Part, Verdict, are_all_guidelines, has_like, is_new_or_worse }
 import ./kitchen { Judgment, judge }
 import ./layout { lay_out }
-import ./lengths { adds_up, check_row }
+import ./lengths { adds_up, check_row, excess_of }
 import ./plan { Appliance, Length, Plan }
 
 // What one change would do on its own. Two suggestions may be alternatives.
@@ -32,6 +32,16 @@ pub spec fn really_helps(suggestion: Suggestion, plan: Plan, before: Judgment) -
     and spares_fillers(suggestion.cures, at_fillers)
 }
 
+// Only a row that's too long is shortened, and it then adds up to its wall.
+pub proof fn shortened_row_adds_up(suggestion: Suggestion, plan: Plan, before: Judgment) {
+  require really_helps(suggestion, plan, before)
+  claim if suggestion.change is :shorten(cut) and suggestion.change.applied_to(plan) returns after {
+    cut.row < plan.rows.size
+      and excess_of(plan.rows[cut.row], plan.room) > 0
+      and adds_up(after.rows[cut.row], after.room)
+  }
+}
+
 // Either a fault is gone, or nothing is new. So changes can't go round in a circle.
 pub spec fn makes_headway(before: [Finding], after: [Finding]) -> Bool {
   loses_a_fault(before, after) or every finding in after { has_like(before, finding) }
@@ -43,13 +53,17 @@ pub spec fn loses_a_fault(before: [Finding], after: [Finding]) -> Bool {
   }
 }
 
-// Only a row that's filled out or shortened changes its length.
+// Only a row that's filled out or shortened changes its length, and by just as much as it was out.
 spec fn spoils_no_row(change: Change, plan: Plan) -> Bool {
   match change {
-    :fill_out(Ending { row, .. }) | :shorten(Cut { row, .. }) =>
-      row < plan.rows.size and not adds_up(plan.rows[row], plan.room)
+    :fill_out(ending) => is_out_by(plan, ending.row, -ending.width)
+    :shorten(cut) => is_out_by(plan, cut.row, cut.width)
     else => true
   }
+}
+
+spec fn is_out_by(plan: Plan, row: Size, excess: Int) -> Bool {
+  row < plan.rows.size and excess_of(plan.rows[row], plan.room) == excess
 }
 
 // Something that was open is gone, and so is all that's called cured.
@@ -149,7 +163,7 @@ fn fit_to_wall(plan: Plan, judgment: Judgment, row: Size) -> Suggestion? {
 
 // The shortening that cures the most faults, and the first that was tried of those.
 fn best_cut(plan: Plan, judgment: Judgment, row: Size, excess: Length) -> Suggestion? {
-  proved require row < plan.rows.size and not adds_up(plan.rows[row], plan.room)
+  proved require is_out_by(plan, row, excess)
   claim if succeeds and result is some(suggestion) { really_helps(suggestion, plan, judgment) }
 
   var helpful = List<Suggestion>()

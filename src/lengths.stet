@@ -2,12 +2,15 @@
 import ./findings { Finding, Measure, Part, are_all_guidelines }
 import ./plan { Plan, Room, Row }
 
-pub spec fn adds_up(row: Row, room: Room) -> Bool {
+pub spec fn adds_up(row: Row, room: Room) -> Bool { excess_of(row, room) == 0 }
+
+// How much too long the row is. It's negative if the row is short.
+pub spec fn excess_of(row: Row, room: Room) -> Int {
   total = row.items.sum(item => Int(item.width()))
   match row.at {
-    :wall(:north) | :wall(:south) => total == room.width
-    :wall(:east) | :wall(:west) => total == room.depth
-    :island(island) => total == island.length
+    :wall(:north) | :wall(:south) => total - room.width
+    :wall(:east) | :wall(:west) => total - room.depth
+    :island(island) => total - island.length
   }
 }
 
@@ -25,6 +28,9 @@ pub fn check_lengths(plan: Plan) -> List<Finding> {
 pub fn check_row(row: Row, room: Room) -> Finding? {
   claim (result is none) == adds_up(row, room)
   claim if result is some(finding) { finding.rule == :length and finding.subject.item == row.name }
+  claim if result is some(finding) {
+    finding.measure is some(measure) and measure.found - measure.needed == excess_of(row, room)
+  }
 
   needed = match row.at {
     :wall(side) => if side is :north | :south { room.width } else { room.depth }

@@ -5,7 +5,7 @@ import ./advice { Suggestion, faults_in, loses_a_fault, makes_headway, really_he
 import ./fillers { keeps_least_widths }
 import ./findings { Finding, Verdict, has_like }
 import ./kitchen { Judgment, judge }
-import ./lengths { adds_up }
+import ./lengths { adds_up, excess_of }
 import ./plan { Plan }
 
 pub data Mending {
@@ -24,11 +24,23 @@ spec fn has_no_worse_fault(before: [Finding], after: [Finding]) -> Bool {
   }
 }
 
-// Each row that added up still does, and no cabinet is below the least width that it had.
+// Each row adds up, or is out by just what it was. So one that added up still does. No cabinet is
+// below the least width that it had.
 spec fn spares_rows(before: Plan, after: Plan) -> Bool {
   after.rows.size == before.rows.size and every at in 0..before.rows.size {
-    (adds_up(after.rows[at], after.room) or not adds_up(before.rows[at], before.room))
+    (adds_up(after.rows[at], after.room)
+        or excess_of(after.rows[at], after.room) == excess_of(before.rows[at], before.room))
       and keeps_least_widths(before.rows[at].items, after.rows[at].items)
+  }
+}
+
+// If the step shortens a row, that was too long before, and adds up after.
+spec fn shortens_to_fit(step: Suggestion, before: Plan, after: Plan) -> Bool {
+  if step.change is :shorten(cut) {
+    cut.row < before.rows.size
+      and cut.row < after.rows.size
+      and excess_of(before.rows[cut.row], before.room) > 0
+      and adds_up(after.rows[cut.row], after.room)
   }
 }
 
@@ -54,6 +66,10 @@ pub fn mend(entered: Plan) -> Mending {
       and result.plan.waivers == entered.waivers
   }
 
+  claim if succeeds {
+    every step in result.steps { shortens_to_fit(step, entered, result.plan) }
+  }
+
   var plan = entered, judgment = judge(entered), steps = List<Suggestion>()
   was = judgment.verdict
   spec first = judgment
@@ -66,6 +82,7 @@ pub fn mend(entered: Plan) -> Mending {
     invariant has_no_worse_fault(at_first, now)
       and every finding in now { has_like(latest, finding) }
     invariant spares_rows(entered, plan) and plan.waivers == entered.waivers
+    invariant every done in steps { shortens_to_fit(done, entered, plan) }
 
     spec before = plan
     spec last = judgment

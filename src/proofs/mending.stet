@@ -4,7 +4,7 @@ part of mending
 proof fn step_spares_rows(step: Suggestion, plan: Plan, judgment: Judgment, after: Plan) {
   require really_helps(step, plan, judgment)
   require step.change.applied_to(plan) returns _ and identical(step.change.applied_to(plan), after)
-  claim spares_rows(plan, after)
+  claim spares_rows(plan, after) and shortens_to_fit(step, plan, after)
 }
 
 proof fn step_adds_no_fault(step: Suggestion, plan: Plan, before: Judgment, after: Judgment) {
