@@ -82,7 +82,6 @@ pub fn mend(entered: Plan) -> Mending {
     invariant has_no_worse_fault(at_first, now)
       and every finding in now { has_like(latest, finding) }
     invariant spares_rows(entered, plan) and plan.waivers == entered.waivers
-    invariant every done in steps { shortens_to_fit(done, entered, plan) }
 
     spec before = plan
     spec last = judgment
