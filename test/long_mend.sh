@@ -28,3 +28,10 @@ PLAN
 gaps=$(grep -c '^- Leave a 5 mm gap' report)
 [ "$gaps" = 32 ] || { echo "expected 32 gaps, but got: $(cat report)"; exit 1; }
 [ "$("$PROGRAM" --mend mended.json)" = 'The plan is sound.' ]
+
+# Once the walls are plastered, each row's last cabinet has just enough left to give.
+sed 's/"width": 10200/"width": 10195/' tight.json > plastered.json
+"$PROGRAM" --mend --save shortened.json plastered.json > report
+cuts=$(grep -c '^- Shorten .* by 5 mm, and take that from .* pans 8\.$' report)
+[ "$cuts" = 2 ] || { echo "expected 2 shortenings, but got: $(cat report)"; exit 1; }
+[ "$("$PROGRAM" --mend shortened.json)" = 'The plan is sound.' ]
