@@ -3,7 +3,7 @@
 Judges a custom kitchen plan before any wood is cut. It opens every door and drawer at its own
 height, checks the makers' clearances, the walking space and the countertop beside each work area,
 and marks the plan **sound**, **awkward** or **unbuildable**. Where a reversed hinge, a filler
-strip or an air gap would help, it says so. It's a library, with a small command.
+strip, an air gap or a shorter row would help, it says so. It's a library, with a small command.
 
     stet build
     tmp/main examples/cottage.json    # or give the plan on standard input
@@ -12,6 +12,11 @@ That prints [examples/cottage.txt](examples/cottage.txt), which has lines such a
 
     - blocked: pan drawers (drawer 2) hits oven (door handle) after 40 mm, but has to open 500 mm
     - Hinge front 1 of cups on the right. The plan is still unbuildable.
+
+A row that's short by no more than the widest of `filler_widths` gets a filler. One that's too long by
+no more than that is shortened at one gap, filler or cabinet, if that makes no fault new or worse:
+
+    - Shorten north base by 12 mm, and take that from pots. The plan is then sound.
 
 Each suggestion is tried on its own. For one set of changes that work together, add `--mend`:
 
@@ -156,13 +161,16 @@ proved that `suggest` returns none that fails this check:
   the countertop over one. Finding the troubles of each filler and its countertop is only tested.
 
 It's also proved that a reversed hinge, or a filler or a gap beside an item, leaves each row adding up
-to what it did, and that no change takes a cabinet below its least width. The rest of what a change does
-to a plan, that a helpful one is offered, and which air gap that is, are only tested.
+to what it did, that only a row that's too long is shortened, that it then adds up to its wall, and that
+no change takes a cabinet below its least width. The rest of what a change does to a plan, such as
+leaving doorways and windows where they are, is only tested. So is that a helpful one is offered, and
+which air gap or shortening that is.
 
 **A mend** is proved to end. That it ends with a plan, and not in a panic, is only tested. It's proved
 of that plan that:
 - No fault is new or worse than as entered, every row that added up still does, and the waivers are the
   same.
+- Each row that it shortened was too long as entered, and adds up to its wall.
 - Each cabinet is still in its row, has the least width that it was entered with, and is at least that
   wide. That takes names to differ, which is only tested.
 - Its judgment is the one that it gets afresh, and nothing is left to suggest. A mend of such a plan
@@ -175,7 +183,7 @@ Which suggestion is the best, and what a mend prints, are only tested.
 **Tests.** Thousands of drawn kitchens, with every kind of part, are compared with a model that works
 from the entered numbers: where each part stands, each overlap, clearance and contact, each aisle,
 passage and countertop, and the distances that are reported. They're also turned to each wall, waived
-and changed by hand, and some are mended, saved and read back. Clashes are compared with a point-by-point model of two parts. Reading a plan and
+and changed by hand, and some are given a smaller room, mended, saved and read back. Clashes are compared with a point-by-point model of two parts. Reading a plan and
 the report's wording are only tested, on examples.
 
 The rules that the claims state are in src/rules/ or beside their checks, and the steps between them
