@@ -110,12 +110,16 @@ fn buildable(plan: Plan) -> Plan? {
 
 ## What's proved, and what's tested
 The proofs are about every plan that gets a verdict. That a valid plan gets one is only tested.
+Some proofs assume that names differ, and refusing a repeated name is only tested. The millimeters and
+degrees that a report prints are only tested too. [REVIEWS.md](REVIEWS.md) lists plans that are known
+to be judged wrongly.
 
 **From the entered numbers to the verdict,** it's proved that no plan is passed:
-- With an appliance, other than a hob, that shares some height with its housing and is too big for the
-  opening.
-- With a drawer's box in a built-in appliance of its cabinet, or in that appliance's clearance. That
-  takes the two to have different names, and refusing a repeated name is only tested.
+- With a built-in appliance that's too wide for its housing's opening, or that ends within the top or
+  bottom board. It may still be taller or deeper than the housing. This leaves out one that's wholly
+  above or below its cabinet, and a hob, which is any that has no fronts and reaches the countertop's
+  surface.
+- With a drawer's box in a built-in appliance of its cabinet, or in that appliance's clearance.
 
 **Placing.** It's proved that each wall, fixture, cabinet, appliance, filler, countertop, doorway,
 work area, door, drawer, hinge, handle and clearance is placed where the entered numbers say, and so
@@ -126,45 +130,54 @@ are the panels and the drawers' boxes around a built-in appliance. These are onl
   its front.
 - The edges of a built-in appliance's front.
 - Which of a cabinet's boards, fronts and handles are in the way of its own appliance's doors and
-  drawers, which doors stand open for those, and where they then are.
+  drawers, which doors stand open for those, and where they then are. No board counts against the
+  doors of an appliance that's wholly above or below its cabinet, so they may pass through it unnoticed.
 - That a cabinet's shut fronts count against its appliance's clearances.
 - Which units need room in front of them, and how wide and deep each is taken to be for that.
+- Which wall or island each part is counted with, in an aisle.
 
-**Proved of the placed parts:**
+**Of the placed parts,** the rules below are proved. They rely on finding where a door swings, and
+whether two fronts' paths cross, and both of those are only tested.
 - A plan is unbuildable just when a row doesn't add up exactly to its wall, two things overlap, an
   appliance runs into a drawer's box or a panel that it has to fit, something is inside a required
   clearance, or a door or drawer is found to stop short. No waiver changes that.
 - An appliance that's inside its cabinet runs into a panel just when it doesn't fit the opening.
-- A drawer's first contact is found exactly, to the millimeter.
-- An aisle is listed just when something other than a handle is in it, for each fixture, island or
-  wall that narrows it. Of the parts that it's given, the aisle's check names the nearest on each of
-  those sides, at its true distance.
-- The table of those sides never puts a name with an island or a wall that it isn't in. That the table
-  is complete, and is the one that's used, is only tested.
-- A countertop is listed just when too little of it is free.
+- Whether a drawer meets something within its travel is found exactly, to the millimeter.
+- An aisle is listed just when something other than a handle is too near the middle half of a unit's
+  fronts. Each fixture, island or wall that narrows it is listed. This leaves out a unit that has any
+  part over another unit or a countertop, even just the overhang of its own countertop.
+- A work area is listed just when too little countertop is free on a line through its middle. That
+  line takes no account of height. A top on the wall cabinets counts as countertop, and whatever rests
+  on that top counts as taking up the countertop below.
 - A doorway is listed unless a square as wide as the passage can stand in it, clear of everything
   below the headroom but handles. Whether the square can walk there, or to a unit, is only tested.
-- A knock or a clash is listed just when the paths are found to meet, except that no front clashes
-  with a door that stands open for it. The arc of a swinging door, and whether two paths cross, are
-  only tested.
+- A knock is listed just when a door is found to hit something after it's open far enough. A clash is
+  listed just when two fronts that have to be open together are found to cross. No front clashes with
+  a door that stands open for it.
 - Every overlap, blocked front, knock and clash that's listed is between two things that share some
   height, unless it's about a door that drops or lifts. The heights that those pass are only tested.
 - A plan is sound just when everything that's listed is waived. A waiver excuses only the guideline
-  that it names, in findings about the item that it names.
+  that it names, in findings where its item is either party. Every `passage` finding names the first
+  doorway, so a waiver for that doorway, with no `other`, excuses them all.
 
 **Suggestions** are checked on every call, by judging a copy of the plan with the change made. It's
 proved that `suggest` returns none that fails this check:
-- It has the copy's verdict, and cures at least one open finding. All that it calls cured is gone.
-- Nothing that makes a plan unbuildable is new or worse, and it names each guideline that is.
-  How bad a finding is, and so what counts as worse, is only tested.
-- It gets no filler into such a fault, and no trouble that it calls cured has passed to a filler or
+- It has the copy's verdict, and cures at least one finding that isn't waived. All that it calls cured
+  is gone.
+- No fault (a finding that must be fixed) is new or worse, and it names each broken guideline that is.
+  That compares the listed findings, which give only a part's worst contact with each item. How bad a
+  finding is, and so what counts as worse, is only tested.
+- It gets no filler into a fault, and no trouble that it calls cured has passed to a filler or
   the countertop over one. Finding the troubles of each filler and its countertop is only tested.
 
-It's also proved that a reversed hinge, or a filler or a gap beside an item, leaves each row adding up
-to what it did, that only a row that's too long is shortened, that it then adds up to its wall, and that
-no change takes a cabinet below its least width. The rest of what a change does to a plan, such as
-leaving doorways and windows where they are, is only tested. So is that a helpful one is offered, and
-which air gap or shortening that is.
+It's also proved that:
+- A reversed hinge, or a filler or a gap beside an item, leaves each row adding up to what it did.
+- Only a row that's too long is shortened, and it then adds up to its wall.
+- No change takes a cabinet below its least width.
+
+The rest of what a change does is only tested, such as leaving doorways and windows where they are, and
+appliances and their clearances as they were entered. So is that a helpful change is offered, and which
+one that is.
 
 **A mend** is proved to end. That it ends with a plan, and not in a panic, is only tested. It's proved
 of that plan that:
@@ -172,9 +185,9 @@ of that plan that:
   same.
 - Each row that it shortened was too long as entered, and adds up to its wall.
 - Each cabinet is still in its row, has the least width that it was entered with, and is at least that
-  wide. That takes names to differ, which is only tested.
-- Its judgment is the one that it gets afresh, and nothing is left to suggest. A mend of such a plan
-  changes nothing.
+  wide.
+- Its judgment is the one that it gets afresh, and the program has nothing more to suggest, so mending
+  it again changes nothing. It may still be unbuildable, even where changes by hand would cure it.
 - If the text that's written for it is read back, that gives the very same plan. That the text is
   accepted, and that it's what `--save` writes, whole and never over a file, are only tested.
 
@@ -183,8 +196,9 @@ Which suggestion is the best, and what a mend prints, are only tested.
 **Tests.** Thousands of drawn kitchens, with every kind of part, are compared with a model that works
 from the entered numbers: where each part stands, each overlap, clearance and contact, each aisle,
 passage and countertop, and the distances that are reported. They're also turned to each wall, waived
-and changed by hand, and some are given a smaller room, mended, saved and read back. Clashes are compared with a point-by-point model of two parts. Reading a plan and
-the report's wording are only tested, on examples.
+and changed by hand, and some are given a smaller room, mended, saved and read back. Clashes are
+compared with a point-by-point model of two parts. Reading a plan and the report's wording are only
+tested, on examples.
 
 The rules that the claims state are in src/rules/ or beside their checks, and the steps between them
 are in src/proofs/.
