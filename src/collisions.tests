@@ -356,3 +356,36 @@ test "the door of a fridge that ends above its tower has to get past the sides" 
   expect troubles(room_with([base_row(:north, [gap(600), :cabinet(tower)])]))
     == ["blocked: fridge (door) hits tower (panel) after 0°, but has to open 90°"]
 }
+
+test "a dishwasher that's too tall to go under the countertop is unbuildable" {
+  clearances = [plan.Clearance { side: :above, distance: 5 }]
+  dishwasher = Appliance { name: "dishwasher", width: 600, top: 880, covered: true, clearances }
+  items = [cabinet("pots", 600), :appliance(dishwasher), cabinet("pans", 600), gap(1200)]
+  expect full_report(square_room([(:north, items)])) == """
+    The plan is unbuildable.
+
+    Must be fixed:
+    - overlap: north base (countertop) runs 10 mm into dishwasher
+    - clearance: dishwasher (above) is 0 mm from north base (countertop), but its maker requires 5 mm
+
+    """
+}
+
+test "an appliance stands free only if it isn't covered, or reaches the countertop's surface" {
+  items: List<Item> = [
+    :appliance(Appliance { name: "dishwasher", width: 600, top: 899 }),
+    :appliance(Appliance { name: "range", width: 600, top: 900, covered: true }),
+    :appliance(Appliance { name: "washer", width: 600, top: 880, covered: false }),
+    :appliance(Appliance { name: "fridge", width: 600, top: 1800, covered: true }),
+    :appliance(Appliance { name: "dryer", width: 600, top: 871 }),
+  ]
+
+  expect full_report(square_room([(:north, items)])) == """
+    The plan is unbuildable.
+
+    Must be fixed:
+    - overlap: north base (countertop) runs 29 mm into dishwasher
+    - overlap: north base (countertop) runs 1 mm into dryer
+
+    """
+}
