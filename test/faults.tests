@@ -332,6 +332,33 @@ test "overlaps are just those that the entered numbers give" {
   compare([:overlap], dollhouse, overlaps)
 }
 
+test "no covered appliance ends within its countertop's thickness unreported, built in or not" {
+  var standing = 0, built_in = 0
+  for seed in 0..kitchens {
+    kitchen = dollhouse(seed)
+    for unit in Model(kitchen).units {
+      :appliance(appliance) = unit.item else continue
+      countertop = unit.row.countertop else continue
+      is_covered = match unit.housing {
+        some((_, outer)) => outer.top <= unit.row.top
+        none => appliance.covered
+      }
+
+      if not is_covered or not (0 < unit.spot.top - unit.row.top < countertop.thickness) {
+        continue
+      }
+
+      expect judge(kitchen).findings.any(each => {
+        each.rule == :overlap and each.names(appliance.name) and each.names(unit.row.name)
+      })
+
+      if unit.housing is none { standing += 1 } else { built_in += 1 }
+    }
+  }
+
+  expect standing >= 20 and built_in >= 20
+}
+
 test "missing clearances are just those that the entered numbers give" {
   compare([:clearance], dollhouse, missing_clearances)
 }

@@ -198,11 +198,15 @@ fn Model.add_item(edit self, unit: Unit) {
 pub fn Unit.countertop(self) -> Spot? {
   surface = try @row.countertop
   spot = @housing?.1 else @spot
-  if spot.top > @row.top or @item is :doorway(_) | :window(_) { return none }
-  if @item is :gap(gap) and not gap.covered { return none }
-  if @item is :appliance(appliance) and @housing is none and not appliance.covered { return none }
   (front, top) = (@row.depth + surface.overhang, @row.top + surface.thickness)
-  Spot { ..spot, back: 0, front, bottom: @row.top, top }
+  is_bare = match @item {
+    :appliance(appliance) if @housing is none => not appliance.covered or spot.top >= top
+    :gap(gap) => not gap.covered
+    :doorway(_) | :window(_) => true
+    else => spot.top > @row.top
+  }
+
+  if is_bare { none } else { Spot { ..spot, back: 0, front, bottom: @row.top, top } }
 }
 
 fn Model.add_fronts(edit self, unit: Unit, fronts: [Front]) {

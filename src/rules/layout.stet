@@ -208,22 +208,22 @@ spec fn has_doorstep(layout: Layout, name: Str, frame: Frame, spot: Spot) -> Boo
 
 spec fn has_countertop(layout: Layout, item: Item, row: Row, frame: Frame, slot: Spot) -> Bool {
   countertop = row.countertop else return true
+  (front, surface) = (row.depth + countertop.overhang, row.top + countertop.thickness)
   is_left_bare = match item {
     :cabinet(cabinet) => cabinet.top is some(top) and top > row.top
-    :appliance(appliance) => not appliance.covered or (appliance.top is some(top) and top > row.top)
+    :appliance(appliance) => not appliance.covered or (appliance.top is some(top) and top >= surface)
     :filler(_) => false
     :gap(gap) => not gap.covered
     :doorway(_) | :window(_) => true
   }
 
-  (front, top) = (row.depth + countertop.overhang, row.top + countertop.thickness)
   is_left_bare
     or has_solid(
       layout,
       row.name,
       :countertop,
       frame,
-      Spot { ..slot, front, bottom: row.top, top },
+      Spot { ..slot, front, bottom: row.top, top: surface },
       [],
     )
 }
