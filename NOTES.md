@@ -38,6 +38,7 @@
 15. `--save` never replaces a file, and leaves none half written.
 16. A shortened row adds up to its wall, to the millimeter.
 17. Only a row that's too long is shortened. Shortening changes no answer for a plan without one.
+18. A plan is never passed with a covered appliance that ends within the countertop's thickness.
 
 ## Other rules
 - A room is a rectangle. A chimney breast or the missing corner of an L is a fixture, and a run that
@@ -86,7 +87,7 @@
 - A drawer's box is measured against an appliance's body and clearances, and not against its handles
   or its fronts as they open. Only a cabinet's drawers have boxes, so a `box_top` on any other is held
   to its front's heights, and then has no effect.
-- A countertop stops at anything taller than its row, and at doorways and windows.
+- A countertop stops at a cabinet that's taller than its row, and at doorways and windows.
 - A doorway or a window is in the way only by its door or casement. A cabinet may cover a fixed
   window.
 - An aisle is measured out from the countertop's edge, across the middle half of an item's fronts,

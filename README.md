@@ -75,11 +75,15 @@ brackets may be left out.
 | waiver | `rule`, `item`, [`other`: a second item], `customer` |
 
 Each row fills its whole wall, so in a corner one row has a gap where the other stands. `covered`
-says whether the row's countertop runs over an item. If a maker requires a door to open past 90°,
-give that as its `needs`. For a built-in appliance, enter the sizes of the body that goes into the
-opening, and not those of a front or a trim that overlaps the cabinet. Its door and handle are put
-at `setback` plus `depth`, so give it the `setback` that brings them to where they really are. A front
-that's behind the cabinet's face needs a `left` and a `width` that fit between the sides.
+says whether the row's countertop runs over an item. An appliance that reaches the countertop's surface
+is always taken to stand free, even with `"covered": true`. Any lower one has to fit under the
+countertop, unless it has `"covered": false`.
+
+If a maker requires a door to open past 90°, give that as its `needs`. For a built-in appliance, enter
+the sizes of the body that goes into the opening, and not those of a front or a trim that overlaps the
+cabinet. Its door and handle are put at `setback` plus `depth`, so give it the `setback` that brings
+them to where they really are. A front that's behind the cabinet's face needs a `left` and a `width`
+that fit between the sides.
 
 Cupboard doors that hide all of an appliance's front are assumed to stand open at a right angle,
 handles and all, while that front is opened, even if they could go further. The front can be blocked by

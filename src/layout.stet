@@ -300,8 +300,8 @@ fn Layout.add_countertop(edit self, item: Item, row: Row, slot: Slot) {
   claim has_countertop(self, item, row, slot.frame, slot_at(slot.along.low, item, row))
 
   countertop = row.countertop else return
-  if not is_covered(item, row) { return }
   (out, levels) = (span(0, row.depth + countertop.overhang), span(row.top, countertop.thickness))
+  if not is_covered(item, row, levels.high) { return }
   @solids.push(Solid {
     part: Part { item: row.name, detail: "countertop" },
     kind: :countertop,
@@ -327,11 +327,12 @@ fn Layout.join_countertops(edit self) {
 
 fn meet(a: Block, b: Block) -> Bool { a.z == b.z and a.x.touches(b.x) and a.y.touches(b.y) }
 
-// A countertop stops at anything that's taller than its row.
-fn is_covered(item: Item, row: Row) -> Bool {
+// A countertop stops at a cabinet that's taller than its row, and at an appliance that reaches its
+// surface. One that's any lower has to go under it.
+fn is_covered(item: Item, row: Row, surface: Int) -> Bool {
   match item {
     :cabinet(cabinet) => (cabinet.top else row.top) <= row.top
-    :appliance(appliance) => appliance.covered and (appliance.top else row.top) <= row.top
+    :appliance(appliance) => appliance.covered and (appliance.top else row.top) < surface
     :filler(_) => true
     :gap(gap) => gap.covered
     :doorway(_) | :window(_) => false

@@ -129,7 +129,7 @@ pub data Appliance {
   top: Length? = none,
   depth: Length? = none,
   setback: Distance = 0,  // how far its back stands from the back of the row
-  covered: Bool = true,   // whether the countertop runs over it, if it's low enough
+  covered: Bool = true,   // whether the countertop runs over it, if it's below the surface
   fronts: List<Front> = [],
   clearances: List<Clearance> = [],
   work_area: WorkArea? = none,

@@ -34,7 +34,8 @@ fn Layout.add_cabinet(edit self, cabinet: Cabinet, row: Row, slot: Slot) {
 // The height of the countertop's surface, if one lies over the cabinet.
 fn surface_over(cabinet: Cabinet, row: Row) -> Int? {
   countertop = try row.countertop
-  if is_covered(:cabinet(cabinet), row) { row.top + countertop.thickness } else { none }
+  surface = row.top + countertop.thickness
+  if is_covered(:cabinet(cabinet), row, surface) { surface } else { none }
 }
 
 // It may hang under the cabinet as a hood does, or lie on its countertop. `depth`, `levels` and

@@ -211,7 +211,8 @@ spec fn has_countertop(layout: Layout, item: Item, row: Row, frame: Frame, slot:
   (front, surface) = (row.depth + countertop.overhang, row.top + countertop.thickness)
   is_left_bare = match item {
     :cabinet(cabinet) => cabinet.top is some(top) and top > row.top
-    :appliance(appliance) => not appliance.covered or (appliance.top is some(top) and top >= surface)
+    :appliance(appliance) =>
+      not appliance.covered or (appliance.top is some(top) and top >= surface)
     :filler(_) => false
     :gap(gap) => not gap.covered
     :doorway(_) | :window(_) => true
