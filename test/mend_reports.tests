@@ -1,8 +1,10 @@
 // What a mend says that it did.
 import /src/mending { mend }
-import /src/plan { Appliance, Cabinet, Clearance, Front, Handle, Item, Plan, Row, Side }
+import /src/plan { Appliance, Cabinet, Clearance, Door, Front, Handle, Item, Plan, Row, Side }
 import /src/report { mending_text }
-import /src/samples { cabinet, door, drawer, filler, gap, knob, square_room, upper_row }
+import /src/samples {
+  cabinet, door, drawer, filler, full_report, gap, knob, square_room, upper_row,
+}
 import ./long_rows { pan_drawer, with_width }
 
 fn report_of_mend(items: [Item]) -> Text {
@@ -117,6 +119,49 @@ test "short rows and long ones are mended in row order" {
     - south upper: glasses 1500, jars 1480, filler 20
 
     The plan is sound.
+
+    """
+}
+
+// It needs 30 mm on each of these sides, and its handle needs 50 mm on the hinge's.
+fn reversible_fridge(sides: [Side]) -> Item {
+  handle = Handle { width: 20, projection: 50, bottom: 1000, top: 1300, inset: 30 }
+  fronts = [Front { opens: :door(Door { hinge: :left, reversible: true }), handle }]
+  clearances = sides.map(side => Clearance { side, distance: 30 })
+  :appliance(Appliance { name: "fridge", width: 600, top: 1800, fronts, clearances })
+}
+
+const larder: Item = :cabinet(Cabinet { name: "larder", width: 600, top: 2000 })
+
+test "a fridge that needs space on its hinge's side gets an air gap, and isn't hung the other way" {
+  expect report_of_mend([gap(30), reversible_fridge([:left]), larder, gap(1770)]) == """
+    The plan was unbuildable.
+
+    Changes, in order:
+    - Leave a 20 mm gap left of fridge, and take that from the 1770 mm gap (item 4).
+        cures blocked: fridge (door) hits west wall after 87°, but has to open 90°
+
+    Rows as mended:
+    - north base: gap 30, gap 20, fridge 600, larder 600, gap 1750
+
+    The plan is sound.
+
+    """
+}
+
+test "a fridge that needs as much on each side may be hung the other way" {
+  items = [gap(30), reversible_fridge([:left, :right]), gap(30), larder, gap(1740)]
+  expect full_report(square_room([(:north, items)])) == """
+    The plan is unbuildable.
+
+    Must be fixed:
+    - blocked: fridge (door) hits west wall after 87°, but has to open 90°
+
+    Suggestions, each tried on its own:
+    - Hinge front 1 of fridge on the right. The plan is then sound.
+        cures blocked: fridge (door) hits west wall after 87°, but has to open 90°
+    - Leave a 20 mm gap left of fridge, and take that from larder. The plan is then sound.
+        cures blocked: fridge (door) hits west wall after 87°, but has to open 90°
 
     """
 }
