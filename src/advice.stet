@@ -1,5 +1,5 @@
 // Suggests changes that would help. Each is tried on a copy of the plan, which is judged afresh.
-import ./changes { Change, Cut, Ending, reversals }
+import ./changes { Change, Cut, Ending, may_be_rehung, reversals }
 import ./filler_troubles { FillerTroubles, new_filler_troubles }
 import ./fillers { Hand, Strip, donors, take_width }
 import ./findings { Finding, Part, Verdict, are_all_guidelines, has_like, is_new_or_worse }
@@ -28,6 +28,7 @@ pub spec fn really_helps(suggestion: Suggestion, plan: Plan, before: Judgment) -
     and (suggestion.verdict != :unbuildable or not are_all_guidelines(before.all_findings()))
     and makes_headway(before.all_findings(), after.all_findings())
     and spoils_no_row(suggestion.change, plan)
+    and strands_no_clearance(suggestion.change, plan)
     and new_filler_troubles(plan, suggestion.change) returns at_fillers
     and spares_fillers(suggestion.cures, at_fillers)
 }
@@ -64,6 +65,13 @@ spec fn spoils_no_row(change: Change, plan: Plan) -> Bool {
 
 spec fn is_out_by(plan: Plan, row: Size, excess: Int) -> Bool {
   row < plan.rows.size and excess_of(plan.rows[row], plan.room) == excess
+}
+
+// A reversed hinge never leaves behind a clearance that it may need.
+spec fn strands_no_clearance(change: Change, plan: Plan) -> Bool {
+  if change is :reverse_hinge(reversal) {
+    any row in plan.rows { any item in row.items { may_be_rehung(reversal.item, item) } }
+  }
 }
 
 // Something that was open is gone, and so is all that's called cured.
@@ -297,7 +305,7 @@ fn is_in_trouble(item: Str, judgment: Judgment) -> Bool {
 }
 
 fn try_change(plan: Plan, before: Judgment, change: Change) -> Suggestion? {
-  proved require spoils_no_row(change, plan)
+  proved require spoils_no_row(change, plan) and strands_no_clearance(change, plan)
   claim if succeeds and result is some(suggestion) { really_helps(suggestion, plan, before) }
 
   after = judge(change.applied_to(plan))

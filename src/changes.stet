@@ -1,6 +1,6 @@
 // The small changes to a plan that may be suggested.
 import ./fillers { Strip, insert_strip, keeps_least_width, keeps_least_widths, take_width }
-import ./plan { Door, Filler, Front, HingeSide, Item, Length, Plan }
+import ./plan { Appliance, Door, Filler, Front, HingeSide, Item, Length, Plan, Side }
 
 pub type Change =
   | reverse_hinge(Reversal)
@@ -107,8 +107,33 @@ fn rehang(name: Str, edit fronts: List<Front>, reversal: Reversal) {
   fronts[reversal.front].opens = :door(Door { ..door, hinge: reversal.hinge })
 }
 
+// Whether the name is the item's or a built-in appliance's, and no clearance could belong to just
+// one side's hinge of that.
+pub spec fn may_be_rehung(name: Text, item: Item) -> Bool {
+  match item {
+    :cabinet(cabinet) => cabinet.name == name
+      or any appliance in cabinet.built_in { appliance.name == name and is_even(appliance) }
+    :appliance(appliance) => appliance.name == name and is_even(appliance)
+    else => item.name() == name
+  }
+}
+
+spec fn is_even(appliance: Appliance) -> Bool {
+  needs_no_more(appliance, :left, :right) and needs_no_more(appliance, :right, :left)
+}
+
+spec fn needs_no_more(appliance: Appliance, side: Side, than: Side) -> Bool {
+  every one in appliance.clearances {
+    one.side != side or one.distance == 0 or any other in appliance.clearances {
+      other.side == than and other.distance >= one.distance
+    }
+  }
+}
+
 // Every hinge of the item that can be reversed.
 pub fn reversals(item: Item) -> List<Reversal> {
+  claim every reversal in result { may_be_rehung(reversal.item, item) }
+
   match item {
     :cabinet(cabinet) => reversals_of(cabinet.name, cabinet.fronts, is_custom: true)
       + cabinet.built_in.flat_map(each => reversals_of(each.name, each.fronts))

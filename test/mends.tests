@@ -7,7 +7,7 @@ import /src/plan { Item, Plan, Row, read_plan, write_plan }
 import /src/report { mending_text }
 import /src/samples { full_report }
 import ./dollhouses { plastered }
-import ./suggestions { changed, is_fault, least_width, new_or_worse, partly_waived }
+import ./suggestions { changed, is_fault, least_width, lopsided_appliances, new_or_worse, partly_waived }
 
 fn total(row: Row) -> Int { row.items.sum(item => Int(item.width())) }
 
@@ -29,6 +29,7 @@ fn expect_same_but_narrower(entered: Item, mended: Item) {
 fn expect_no_harm(entered: Plan, mended: Plan) {
   expect new_or_worse(entered, mended).filter(is_fault) == []
   expect Plan { ..mended, rows: entered.rows } == entered
+  expect lopsided_appliances(mended) == lopsided_appliances(entered)
   findings = judge(entered).findings
   for at, row in entered.rows {
     now = mended.rows[at]

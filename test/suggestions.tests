@@ -4,7 +4,8 @@ import /src/changes { Change, Reversal }
 import /src/fillers { Hand, Strip }
 import /src/findings { Finding }
 import /src/kitchen { judge }
-import /src/plan { Cabinet, Door, Filler, Front, Gap, Item, Plan, Waiver }
+import /src/plan { Appliance, Cabinet, Clearance, Door, Filler, Front, Gap, Item, Plan, Waiver }
+import /src/samples { base_row, gap, knob, room_with }
 import ./dollhouses { dollhouse, plastered }
 import ./model { Model }
 
@@ -161,7 +162,25 @@ fn expect_nothing_passed_to_fillers(kitchen: Plan, suggestion: Suggestion) {
   }
 }
 
+// Whether it's an appliance whose largest left and largest right clearances differ.
+fn is_lopsided(item: Item) -> Bool {
+  :appliance(appliance) = item else return false
+  var left = 0, right = 0
+  for clearance in appliance.clearances {
+    if clearance.side == :left { left = max(left, clearance.distance) }
+    if clearance.side == :right { right = max(right, clearance.distance) }
+  }
+
+  left != right
+}
+
+// Those appliances, built in or not. No change may touch them.
+pub fn lopsided_appliances(kitchen: Plan) -> List<Item> {
+  Model(kitchen).units.map(unit => unit.item).filter(is_lopsided)
+}
+
 fn expect_fixed_things_left_alone(kitchen: Plan, change: Change) {
+  expect lopsided_appliances(change.applied_to(kitchen)) == lopsided_appliances(kitchen)
   after = Model(change.applied_to(kitchen)).units
   for unit in Model(kitchen).units {
     name = unit.item.name() else continue
@@ -255,7 +274,8 @@ test "a hinge that only helps is suggested just when it may be reversed" {
         hinge: plan.HingeSide = if door.hinge == :left { :right } else { :left }
         change = Change.reverse_hinge(Reversal { item: unit.name(), front: at, hinge })
         if not only_helps(kitchen, change) { continue }
-        may_reverse = door.reversible else (unit.item is :cabinet(_))
+        may_reverse =
+          (door.reversible else (unit.item is :cabinet(_))) and not is_lopsided(unit.item)
         expect is_suggested(kitchen, each => each == change) == may_reverse
         if may_reverse { offered += 1 } else { withheld += 1 }
       }
@@ -263,6 +283,22 @@ test "a hinge that only helps is suggested just when it may be reversed" {
   }
 
   expect offered >= 20 and withheld >= 20
+}
+
+// Its door's knob hits the wall, and it has room for each clearance that's drawn here.
+test "an appliance's door is reversed just when its largest side clearances are the same" {
+  choices: List<List<plan.Distance>> = [[], [0], [5], [10], [5, 10], [10, 5]]
+  (left, right, is_built_in) = (each(choices), each(choices), each(false, true))
+  clearances = left.map(distance => Clearance { side: :left, distance })
+    + [Clearance { side: :front, distance: 100 }]
+    + right.map(distance => Clearance { side: :right, distance })
+  front = Front { opens: :door(Door { hinge: :left, reversible: true }), handle: knob(700) }
+  fridge = Appliance { name: "fridge", width: 540, fronts: [front], clearances }
+  housing = Cabinet { name: "housing", width: 600, built_in: [fridge] }
+  item: Item = if is_built_in { :cabinet(housing) } else { :appliance(fridge) }
+  kitchen = room_with([base_row(:north, [gap(10), item])])
+  expect is_suggested(kitchen, change => change is :reverse_hinge(_))
+    == ((left.max() else 0) == (right.max() else 0))
 }
 
 test "a filler is suggested beside an item in trouble, if one from the next gap only helps" {
