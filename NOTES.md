@@ -39,6 +39,7 @@
 16. A shortened row adds up to its wall, to the millimeter.
 17. Only a row that's too long is shortened. Shortening changes no answer for a plan without one.
 18. A plan is never passed with a covered appliance that ends within the countertop's thickness.
+19. No suggestion or mend reverses a door of an appliance whose side clearances differ.
 
 ## Other rules
 - A room is a rectangle. A chimney breast or the missing corner of an L is a fixture, and a run that

@@ -18,6 +18,9 @@ no more than that is shortened at one gap, filler or cabinet, if that makes no f
 
     - Shorten north base by 12 mm, and take that from pots. The plan is then sound.
 
+A plan doesn't say which clearance belongs to a hinge. So an appliance's door is never reversed, built in
+or not, if its largest left and largest right clearances differ. A side with none counts as 0.
+
 Each suggestion is tried on its own. For one set of changes that work together, add `--mend`:
 
     tmp/main --mend examples/u_shape.json
@@ -178,6 +181,7 @@ It's also proved that:
 - A reversed hinge, or a filler or a gap beside an item, leaves each row adding up to what it did.
 - Only a row that's too long is shortened, and it then adds up to its wall.
 - No change takes a cabinet below its least width.
+- No suggestion reverses a door of an appliance whose largest left and right clearances differ.
 
 The rest of what a change does is only tested, such as leaving doorways and windows where they are, and
 appliances and their clearances as they were entered. So is that a helpful change is offered, and which

@@ -70,7 +70,9 @@ spec fn is_out_by(plan: Plan, row: Size, excess: Int) -> Bool {
 // A reversed hinge never leaves behind a clearance that it may need.
 spec fn strands_no_clearance(change: Change, plan: Plan) -> Bool {
   if change is :reverse_hinge(reversal) {
-    any row in plan.rows { any item in row.items { may_be_rehung(reversal.item, item) } }
+    any row in plan.rows {
+      any item in row.items { may_be_rehung(reversal.item, item) }
+    }
   }
 }
 

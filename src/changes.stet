@@ -124,9 +124,9 @@ spec fn is_even(appliance: Appliance) -> Bool {
 
 spec fn needs_no_more(appliance: Appliance, side: Side, than: Side) -> Bool {
   every one in appliance.clearances {
-    one.side != side or one.distance == 0 or any other in appliance.clearances {
-      other.side == than and other.distance >= one.distance
-    }
+    one.side != side
+      or one.distance == 0
+      or any other in appliance.clearances { other.side == than and other.distance >= one.distance }
   }
 }
 
@@ -136,12 +136,22 @@ pub fn reversals(item: Item) -> List<Reversal> {
 
   match item {
     :cabinet(cabinet) => reversals_of(cabinet.name, cabinet.fronts, is_custom: true)
-      + cabinet.built_in.flat_map(each => reversals_of(each.name, each.fronts))
-    :appliance(appliance) => reversals_of(appliance.name, appliance.fronts)
+      + cabinet.built_in.flat_map(each => appliance_reversals(each))
+    :appliance(appliance) => appliance_reversals(appliance)
     :doorway(doorway) => reversals_of(doorway.name, doorway.fronts)
     :window(window) => reversals_of(window.name, window.fronts)
     :filler(_) | :gap(_) => []
   }
+}
+
+// A plan doesn't say which clearance belongs to the hinge, so both sides have to need the same.
+fn appliance_reversals(appliance: Appliance) -> List<Reversal> {
+  if largest_clearance(appliance, :left) != largest_clearance(appliance, :right) { return [] }
+  reversals_of(appliance.name, appliance.fronts)
+}
+
+fn largest_clearance(appliance: Appliance, side: Side) -> Int {
+  appliance.clearances.filter(each => each.side == side).map(each => each.distance).max() else 0
 }
 
 // The carpenter can hang his own doors either way. Any other has to be marked as reversible.

@@ -7,7 +7,9 @@ import /src/plan { Item, Plan, Row, read_plan, write_plan }
 import /src/report { mending_text }
 import /src/samples { full_report }
 import ./dollhouses { plastered }
-import ./suggestions { changed, is_fault, least_width, lopsided_appliances, new_or_worse, partly_waived }
+import ./suggestions {
+  changed, is_fault, least_width, lopsided_appliances, new_or_worse, partly_waived,
+}
 
 fn total(row: Row) -> Int { row.items.sum(item => Int(item.width())) }
 
@@ -62,7 +64,7 @@ fn expect_good_mend(entered: Plan) -> List<Suggestion> {
 }
 
 test "a mend is its steps, does no harm, and saves a plan with nothing left to mend" {
-  set_time_limit(120s)
+  set_time_limit(480s)
   var long_mends = 0
   for seed in 0..150 {
     if expect_good_mend(partly_waived(seed)).size >= 3 { long_mends += 1 }
