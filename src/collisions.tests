@@ -389,3 +389,35 @@ test "an appliance stands free only if it isn't covered, or reaches the countert
 
     """
 }
+
+// The appliance hangs under a cabinet that's 600 mm deep.
+fn hung_under(fronts: [plan.Front], hung: Appliance) -> Plan {
+  box = Cabinet { name: "box", width: 600, fronts: copy fronts, built_in: [hung] }
+  items = [gap(600), :cabinet(box), gap(1800)]
+  row = plan.Row { name: "upper", at: :wall(:north), bottom: 1700, top: 2200, depth: 600, items }
+  Plan { ..square_room([]), rows: [row] }
+}
+
+const microwave = Appliance { name: "microwave", width: 500, bottom: 1400, top: 1700, depth: 300 }
+
+test "the lift-up door of a microwave hits the cabinet that it hangs under" {
+  handle = Handle { width: 300, projection: 40, bottom: 1420, top: 1440 }
+  expect full_report(hung_under([], Appliance { ..microwave, fronts: [door(:top, handle)] })) == """
+    The plan is unbuildable.
+
+    Must be fixed:
+    - blocked: microwave (door) hits box after 81°, but has to open 90°
+
+    """
+}
+
+test "a door that lifts past the face of the cabinet above knocks its body, and not its door" {
+  flush = Appliance { ..microwave, depth: 590, fronts: [door(:top, angle: 180)] }
+  expect troubles(hung_under([door(:left)], flush)).filter(line => line.starts_with("knock"))
+    == ["knock: microwave (door) hits box after 90°, but can swing 180°"]
+}
+
+test "a microwave's clearance above isn't measured to the cabinet that it hangs under" {
+  clearances = [plan.Clearance { side: :above, distance: 100 }]
+  expect troubles(hung_under([], Appliance { ..microwave, clearances })) == []
+}
