@@ -62,13 +62,37 @@ pub fn cupboard(seed: Int) -> Plan {
     panel: 1,
   }
 
+  room_around(cabinet, dice.pick(Compass.all))
+}
+
+// A kitchen that has just one cupboard, with an appliance that hangs under it or stands on it. A
+// few reach a millimeter into it.
+pub fn stack(seed: Int) -> Plan {
+  var dice = Dice { rng: random.new(u64(seed)) }
+  (height, inside) = (dice.between(2, 4), dice.pick([0, 0, 0, 1]))
+  bottom = if dice.one_in(2) { 4 - height + inside } else { 20 - inside }
+  appliance = Appliance {
+    name: "appliance",
+    width: dice.between(12, 16),
+    bottom,
+    top: bottom + height,
+    depth: dice.between(2, 7),
+    setback: dice.between(0, 1),
+    fronts: dice.fronts(16, bottom, bottom + height),
+    clearances: [dice.clearance(bottom, bottom + height)],
+  }
+
+  fronts: List<Front> = if dice.one_in(2) { dice.grid() } else { [] }
+  cabinet = Cabinet { name: "cupboard", width: 16, fronts, built_in: [appliance], panel: 1 }
+  room_around(cabinet, dice.pick(Compass.all))
+}
+
+fn room_around(cabinet: Cabinet, wall: Compass) -> Plan {
   items: List<Item> = [:gap(Gap { width: 22 }), :cabinet(cabinet), :gap(Gap { width: 22 })]
   Plan {
     room: Room { width: 60, depth: 60, height: 60 },
     guidelines: Guidelines { aisle: 0, passage: 0 },
-    rows: [
-      Row { name: "row", at: :wall(dice.pick(Compass.all)), bottom: 4, top: 20, depth: 6, items },
-    ],
+    rows: [Row { name: "row", at: :wall(wall), bottom: 4, top: 20, depth: 6, items }],
   }
 }
 

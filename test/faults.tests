@@ -3,7 +3,7 @@ import /src/findings { Part, Rule }
 import /src/kitchen { judge }
 import /src/layout { lay_out }
 import /src/plan { Plan }
-import ./dollhouses { cupboard, dollhouse }
+import ./dollhouses { cupboard, dollhouse, stack }
 import ./model { Box, Leaf, Model, Spot, Thing, Troubles, Unit, differences }
 
 const kitchens = 2000
@@ -70,12 +70,11 @@ fn is_hob(unit: Unit) -> Bool {
     and unit.spot.bottom < surface.top <= unit.spot.top
 }
 
-fn has_to_fit(unit: Unit) -> Bool {
-  unit.housing is some((_, outer))
-    and unit.spot.bottom < outer.top
-    and unit.spot.top > outer.bottom
-    and not is_hob(unit)
+fn shares_height_with_housing(unit: Unit) -> Bool {
+  unit.housing is some((_, outer)) and unit.spot.bottom < outer.top and unit.spot.top > outer.bottom
 }
+
+fn has_to_fit(unit: Unit) -> Bool { shares_height_with_housing(unit) and not is_hob(unit) }
 
 // The doors and drawers of the cabinet that the appliance is built into.
 fn leaves_around(model: Model, unit: Unit) -> List<Leaf> {
@@ -295,8 +294,14 @@ fn contacts(model: Model) -> List<Text> {
       detail: "{each.part.detail} handle",
     })
 
-    others = model.things.filter(thing => not moved.has(thing.part) and not is_housing(thing, unit))
-    for thing in others + housing_around(model, unit, leaf) {
+    // A cabinet is hollow only to an appliance that's in it.
+    var obstacles = model.things.filter(thing => not moved.has(thing.part))
+    if shares_height_with_housing(unit) {
+      obstacles.retain(thing => not is_housing(thing, unit))
+      obstacles += housing_around(model, unit, leaf)
+    }
+
+    for thing in obstacles {
       free = moving_parts(leaf)
           .filter_map(part => if leaf.hinge is none {
             leaf.site.steps_to(thing.box, part, :front, extent)
@@ -374,6 +379,14 @@ test "an appliance in a cupboard meets the doors that hide it open, and all else
 test "an appliance in a cupboard overlaps, and is too near, just the boxes that the numbers give" {
   compare([:overlap], cupboard, overlaps)
   compare([:clearance], cupboard, missing_clearances)
+}
+
+test "an appliance that's above or below its cabinet opens against it as against any other" {
+  compare([:blocked, :knock], stack, contacts)
+}
+
+test "the clearances of such an appliance are still measured to its cabinet's boards and fronts" {
+  compare([:clearance], stack, missing_clearances)
 }
 
 // Whether two paths cross is the library's own answer here, since sweep.tests checks that.
