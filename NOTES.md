@@ -40,6 +40,7 @@
 17. Only a row that's too long is shortened. Shortening changes no answer for a plan without one.
 18. A plan is never passed with a covered appliance that ends within the countertop's thickness.
 19. No suggestion or mend reverses a door of an appliance whose side clearances differ.
+20. A plan is never passed if an appliance's front hits its own cabinet before it's open.
 
 ## Other rules
 - A room is a rectangle. A chimney breast or the missing corner of an L is a fixture, and a run that
@@ -71,9 +72,10 @@
   that's let in and has no fronts is a hob, whatever its name or work area.
 - A plan is refused if a built-in appliance is wholly in front of its cabinet, or is above or below
   it without touching it or its countertop.
-- A built-in appliance's doors and drawers have to get past its cabinet's shut fronts and, if it shares
-  some height with the cabinet, past the sides, top and bottom. A shut front is 1 mm thick, and lies
-  over anything that's level with it.
+- If a built-in appliance shares some height with its cabinet, its doors and drawers have to get past
+  the cabinet's shut fronts, sides, top and bottom. A shut front is 1 mm thick, and lies over anything
+  that's level with it. If it shares none, the cabinet's whole body is in their way, as any other's is,
+  though it still doesn't count against the appliance's clearances.
 - Each of an appliance's fronts, and each leaf of a pair, is hidden or not by itself. Only the doors
   that are in front of some of it, and further out, stand open for it. An open door is 1 mm thick, on
   the inside of its hinge. It's shut for the appliance's clearances and for every other front.

@@ -137,8 +137,8 @@ are the panels and the drawers' boxes around a built-in appliance. These are onl
   its front.
 - The edges of a built-in appliance's front.
 - Which of a cabinet's boards, fronts and handles are in the way of its own appliance's doors and
-  drawers, which doors stand open for those, and where they then are. No board counts against the
-  doors of an appliance that's wholly above or below its cabinet, so they may pass through it unnoticed.
+  drawers, which doors stand open for those, and where they then are. Also that its whole body is in
+  their way, if the appliance is wholly above or below it.
 - That a cabinet's shut fronts count against its appliance's clearances.
 - Which units need room in front of them, and how wide and deep each is taken to be for that.
 - Which wall or island each part is counted with, in an aisle.

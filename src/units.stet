@@ -87,17 +87,23 @@ fn Layout.add_built_in(
   prove are_boxes(housing, cabinet, slot.frame, casing.spot)
   @add_zones(appliance, body.block, facing, housing)
   prove has_zones(self, appliance, slot.frame, spot, casing)
-  has_to_fit = levels.overlaps(body.block.z) and not is_hob(appliance, surface)
-  around: List<Solid> = if has_to_fit { boards } else { [] }
+  shares_height = levels.overlaps(body.block.z)
+  around: List<Solid> = if shares_height and not is_hob(appliance, surface) { boards } else { [] }
   @housed.push(Housed { appliance: body, housing: around + boxes })
   prove is_housed(self, appliance, slot.frame, spot, casing)
   prove has_built_in(self, appliance, slot.frame, casing)
-  @enclose(first_mover, fronts, around, facing)
+  if shares_height {
+    @enclose(first_mover, fronts, around, facing)
+  } else {
+    // From above or below, the cabinet is as solid as any other.
+    whole = Solid { part: Part { item: cabinet.name }, kind: :body, block }
+    @enclose(first_mover, [], [whole], facing)
+  }
 }
 
-// Puts the movers from `first` on, which are an appliance's, behind its cabinet's fronts and
-// boards.
-fn Layout.enclose(edit self, first: Size, fronts: [Mover], boards: [Solid], facing: Facing) {
+// Has the movers from `first` on, which are an appliance's, get past these fronts and fixed parts
+// of its cabinet.
+fn Layout.enclose(edit self, first: Size, fronts: [Mover], fixed: [Solid], facing: Facing) {
   claim extends(self, old self)
 
   for edit mover in @movers[first..] {
@@ -106,7 +112,7 @@ fn Layout.enclose(edit self, first: Size, fronts: [Mover], boards: [Solid], faci
     mover.opened_first = open.flat_map(door => [door.part.detail, door.handle.detail])
     shut = fronts.filter(front => not mover.opens_after(front.part))
     housing = shut.map(front => shut_over(front, inner, facing)) + open.flat_map(standing_open)
-    @enclosed.push(Enclosed { mover, housing: housing + boards })
+    @enclosed.push(Enclosed { mover, housing: housing + fixed })
   }
 }
 
