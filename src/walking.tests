@@ -183,3 +183,49 @@ test "a waiver for one island doesn't pass another that narrows the same aisle" 
 
     """
 }
+
+// The pots stand beside the northwest corner, whose other row ends with a washer.
+fn beside_corner(bottom: plan.Distance, fixture: Fixture) -> Plan {
+  corner_gap: Item = :gap(plan.Gap { width: 600, covered: true })
+  var kitchen = square_room([
+    (:north, [corner_gap, cabinet("pots", 600, [door(:right)]), gap(1800)]),
+    (:west, [gap(1800), samples.appliance("washer", 600), gap(600)]),
+  ])
+
+  kitchen.rows[0].bottom = bottom
+  Plan { ..kitchen, fixtures: [fixture] }
+}
+
+test "a cabinet beside a corner needs its aisle, on a plinth or not" {
+  post = Fixture { name: "post", x: 800, y: 1300, width: 200, depth: 200 }
+  expect full_report(beside_corner(each(0, 100), post)) == """
+    The plan is awkward.
+
+    Against the guidelines:
+    - aisle: pots faces post across 680 mm, but should have 1000 mm
+
+    """
+}
+
+test "a cabinet beside a corner needs its passage, on a plinth or not" {
+  counter = Fixture { name: "counter", x: 1700, y: 0, width: 100, depth: 2300, top: 900 }
+  var kitchen = beside_corner(each(0, 100), counter)
+  kitchen.rows.push(base_row(:east, opening("hall", 500, 800)))
+  expect troubles(kitchen) == [
+    "passage: the way from hall to pots is too narrow",
+    "passage: the way from hall to washer is too narrow",
+  ]
+}
+
+test "a wall cabinet that runs a little into the fridge below it still needs no aisle" {
+  fridge = plan.Appliance { name: "fridge", width: 600, top: 1410 }
+  kitchen = room_with([
+    base_row(:north, [:appliance(fridge)]),
+    upper_row(:north, [cabinet("cups", 600, [door(:right)])]),
+  ])
+
+  expect troubles(with_aisle(kitchen, 1000)) == [
+    "overlap: cups runs 10 mm into fridge",
+    "blocked: cups (door) hits fridge after 0°, but has to open 90°",
+  ]
+}
