@@ -1,7 +1,7 @@
 // Aisles, passages and countertops, against a model that goes a millimeter at a time.
 import /src/findings { Finding, Rule }
 import /src/kitchen { judge }
-import /src/plan { Plan, WorkArea }
+import /src/plan { Plan, Row, WorkArea }
 import ./dollhouses { dollhouse }
 import ./model { Box, Model, Spot, Thing, Unit, differences }
 
@@ -34,14 +34,16 @@ fn used_spot(model: Model, unit: Unit) -> Spot? {
   }
 }
 
+fn is_mostly_under(box: Box, height: Int) -> Bool { height - box.low[2] > box.high[2] - height }
+
 // Each unit that's used from the floor before it, and the middle half of it, up to the headroom.
 fn stances(model: Model) -> List<(Unit, Spot)> {
   used = model.units.filter_map(unit => (unit, try used_spot(model, unit)))
-  underneath = used.map(((unit, spot)) => unit.site.box(spot))
+  underneath = used.map(((unit, _)) => unit.box())
     + model.things.filter(thing => thing.stuff == :countertop).map(thing => thing.box)
   used.filter_map(((unit, spot)) => {
-    below = unit.site.box(Spot { ..spot, bottom: 0, top: spot.bottom })
-    if underneath.any(box => box.meets(below)) { return none }
+    below = unit.site.box(Spot { ..spot, back: unit.spot.back, front: unit.spot.front, bottom: 0 })
+    if underneath.any(box => box.meets(below) and is_mostly_under(box, spot.bottom)) { return none }
     (quarter, top) = ((spot.right - spot.left) / 4, model.plan.guidelines.headroom)
     (unit, Spot { ..spot, left: spot.left + quarter, right: spot.right - quarter, bottom: 0, top })
   })
@@ -92,6 +94,47 @@ test "an aisle is reported to each side that narrows it, with its width and what
   }
 
   expect narrow >= 500 and wide >= 500 and twice >= 50
+}
+
+// Stands each cabinet and appliance of the base rows right on the floor.
+fn without_plinths(take kitchen: Plan) -> Plan {
+  for edit row in kitchen.rows {
+    if not is_base(row) { continue }
+    row.bottom = 0
+    for edit item in row.items {
+      match edit item {
+        :cabinet(it) => it.bottom = none
+        :appliance(it) => it.bottom = none
+        else => {}
+      }
+    }
+  }
+
+  kitchen
+}
+
+fn is_base(row: Row) -> Bool { row.bottom <= 1 }
+
+fn base_aisles(kitchen: Plan) -> List<Finding> {
+  names = kitchen.rows.filter(is_base).flat_map(row => row.items.flat_map(item => item.names()))
+  reported(kitchen, :aisle).filter(finding => names.has(finding.subject.item))
+}
+
+test "a plinth never hides a narrow aisle" {
+  var on_plinths = 0
+  for seed in 0..kitchens {
+    kitchen = dollhouse(seed)
+    (raised, lowered) = (base_aisles(kitchen), base_aisles(without_plinths(kitchen)))
+    expect differences(
+      raised.map(each => measured(seed, each)),
+      lowered.map(each => measured(seed, each)),
+    ) == []
+    on_plinths += Model(kitchen).units.count(unit => {
+      unit.spot.bottom > 0 and raised.any(finding => finding.subject.item == unit.name())
+    })
+  }
+
+  expect on_plinths >= 300
 }
 
 fn measured(seed: Int, finding: Finding) -> Text {
