@@ -41,6 +41,7 @@
 18. A plan is never passed with a covered appliance that ends within the countertop's thickness.
 19. No suggestion or mend reverses a door of an appliance whose side clearances differ.
 20. A plan is never passed if an appliance's front hits its own cabinet before it's open.
+21. A plinth never hides a narrow aisle.
 
 ## Other rules
 - A room is a rectangle. A chimney breast or the missing corner of an L is a fixture, and a run that
@@ -96,7 +97,11 @@
 - An aisle is measured out from the countertop's edge, across the middle half of an item's fronts,
   to whatever is below the headroom and isn't a handle. Each fixture that narrows it is reported, and
   so is the nearest part of each island, and of each wall with all that's along it. A cabinet with no
-  fronts, appliance or work area needs none, and nor does anything above another unit or a countertop.
+  fronts, appliance or work area needs none.
+- A unit needs no aisle or passage if some of its own body, within the width of its fronts, is above a
+  countertop or another unit's body. A cabinet with no fronts, appliance or work area isn't such a unit.
+  Neither a countertop nor a built-in appliance is part of a cabinet's body. Where two things run into
+  each other, one is above the other only if its bottom is above the other's middle.
 - A ceiling that's below the headroom is in every aisle and passage, so a low room needs a lower
   `headroom`.
 - A passage is wide enough if a square of that size can slide from the first doorway (or the first

@@ -140,7 +140,8 @@ are the panels and the drawers' boxes around a built-in appliance. These are onl
   drawers, which doors stand open for those, and where they then are. Also that its whole body is in
   their way, if the appliance is wholly above or below it.
 - That a cabinet's shut fronts count against its appliance's clearances.
-- Which units need room in front of them, and how wide and deep each is taken to be for that.
+- Which units need room in front of them, how wide and deep each is taken to be for that, and which part
+  is its body. So it's only tested that a plinth never hides an aisle.
 - Which wall or island each part is counted with, in an aisle.
 
 **Of the placed parts,** the rules below are proved. They rely on finding where a door swings, and
@@ -151,8 +152,8 @@ whether two fronts' paths cross, and both of those are only tested.
 - An appliance that's inside its cabinet runs into a panel just when it doesn't fit the opening.
 - Whether a drawer meets something within its travel is found exactly, to the millimeter.
 - An aisle is listed just when something other than a handle is too near the middle half of a unit's
-  fronts. Each fixture, island or wall that narrows it is listed. This leaves out a unit that has any
-  part over another unit or a countertop, even just the overhang of its own countertop.
+  fronts. Each fixture, island or wall that narrows it is listed. This leaves out a unit whose own body
+  is above a countertop or another unit's body.
 - A work area is listed just when too little countertop is free on a line through its middle. That
   line takes no account of height. A top on the wall cabinets counts as countertop, and whatever rests
   on that top counts as taking up the countertop below.

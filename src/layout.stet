@@ -59,8 +59,8 @@ pub data Housed { appliance: Solid, housing: List<Solid> }
 pub data Enclosed { mover: Mover, housing: List<Solid> }
 
 // Something that a person stands in front of to use. The block is as wide as its fronts, and comes
-// out as far as its countertop.
-pub data Station { name: Text, block: Block, facing: Facing }
+// out as far as its countertop. The body is just the cabinet or the appliance.
+pub data Station { name: Text, block: Block, body: Block, facing: Facing }
 
 pub data Workplace { name: Text, area: WorkArea, block: Block, facing: Facing }
 

@@ -314,7 +314,7 @@ fn station_of(item: Item, solids: [Solid], movers: [Mover], facing: Facing) -> S
   width = extent(movers.map(mover => mover.sweeps[0].part), across) else body.span(across)
   fixed = solids.filter(solid => solid.kind != :handle).map(solid => solid.block)
   depth = extent(fixed, out) else panic("it has a body")
-  Station { name, block: body.with_span(across, width).with_span(out, depth), facing }
+  Station { name, block: body.with_span(across, width).with_span(out, depth), body, facing }
 }
 
 fn is_used(cabinet: Cabinet) -> Bool {

@@ -123,9 +123,16 @@ fn check_side(
 fn is_reached_over_something(station: Station, layout: Layout) -> Bool {
   claim result == not needs_aisle(station, layout)
 
-  below = station.block.beyond(:down, station.block.z.low)
-  layout.stations.any(other => other.block.overlaps(below))
-    or layout.solids.any(solid => solid.kind == :countertop and solid.block.overlaps(below))
+  across = station.facing.left.axis
+  own = station.body.with_span(across, station.block.span(across))
+  layout.stations.any(other => is_above(own, other.body))
+    or layout.solids.any(solid => solid.kind == :countertop and is_above(own, solid.block))
+}
+
+// It may run into the other's upper half, as a wall cabinet that's hung too low does. One that's
+// on a plinth and runs into its neighbor isn't above that.
+fn is_above(block: Block, other: Block) -> Bool {
+  block.beyond(:down, block.z.low).overlaps(other) and 2 * block.z.low > other.z.low + other.z.high
 }
 
 // Where someone stands to use it: before the middle half of its fronts. The ends are left out so

@@ -1,16 +1,24 @@
 // The guidelines on room to stand and to walk, as the claims state them.
 part of walking
 
-// It needs none if it's above another unit or a countertop.
+// It needs none if its body is above another unit's body or a countertop.
 spec fn needs_aisle(station: Station, layout: Layout) -> Bool {
-  (every other in layout.stations { not is_under(other.block, station) })
+  (every other in layout.stations { not is_under(other.body, station) })
     and every solid in layout.solids {
       solid.kind != :countertop or not is_under(solid.block, station)
     }
 }
 
+// Whether the block is under the part of the body that has fronts, for most of its own height.
 spec fn is_under(block: Block, station: Station) -> Bool {
-  is_within_clearance(block, station.block, :down, station.block.z.low)
+  used = if station.facing is :north | :south {
+    Block { ..station.body, x: station.block.x }
+  } else {
+    Block { ..station.body, y: station.block.y }
+  }
+
+  bottom = used.z.low
+  is_within_clearance(block, used, :down, bottom) and bottom - block.z.low > block.z.high - bottom
 }
 
 // It's the station from the floor to the headroom, without a quarter of its width at each end.
