@@ -1,7 +1,7 @@
 import ./kitchen
 import ./layout { Mistake, lay_out }
 import ./plan { Appliance, Cabinet, Fixture, Guidelines, Item, Plan, Row }
-import ./samples { base_row, cabinet, gap, lenient, room_with, troubles }
+import ./samples { base_row, cabinet, full_report, gap, lenient, room_with, square_room, troubles }
 
 const sink: Item = :cabinet(Cabinet { name: "sink", width: 600, work_area: :sink })
 
@@ -73,4 +73,24 @@ test "a dresser that's half as deep as the sink leaves the countertop free, on e
     dresser = Row { ..samples.upper_row(wall, [cabinet("dresser", 600)]), bottom: 900, depth }
     expect lengths(asking([base, dresser])) == found
   }
+}
+
+test "a hob with no work area takes up the countertop, even when it's flush" {
+  top = each(900, 901)
+  hob = Appliance { name: "hob", width: 580, bottom: 855, top, depth: 510, setback: 50 }
+  items: List<Item> = [
+    :cabinet(Cabinet { name: "sink", width: 800, work_area: :sink }),
+    :cabinet(Cabinet { name: "pots", width: 600, built_in: [hob] }),
+    gap(1600),
+  ]
+
+  var flush = square_room([(:north, items)])
+  flush.guidelines.countertop = [Landing { beside: :sink, one_side: 600 }]
+  expect full_report(flush) == """
+    The plan is awkward.
+
+    Against the guidelines:
+    - countertop: sink (longer side) has 10 mm beside it, but should have 600 mm
+
+    """
 }
