@@ -65,11 +65,11 @@ fn surfaces(layout: Layout, place: Workplace) -> (List<Block>, List<Block>) {
   }
 
   prove every solid in layout.solids {
-    not stands_on_top(solid, layout, place) or standing.has(solid)
+    not takes_up_top(solid, layout, place) or standing.has(solid)
   }
 
   prove every solid in standing {
-    layout.solids.has(solid) and stands_on_top(solid, layout, place)
+    layout.solids.has(solid) and takes_up_top(solid, layout, place)
   }
 
   prove every other in layout.workplaces { not is_sunk(other, place) or sunk.has(other) }

@@ -226,6 +226,12 @@ fn work_area(unit: Unit) -> WorkArea? {
   }
 }
 
+fn is_let_in(unit: Unit) -> Bool {
+  unit.housing is not none
+    and unit.countertop() is some(surface)
+    and unit.spot.bottom < surface.top <= unit.spot.top
+}
+
 // The longest free run of countertop that begins no more than `within` from that side.
 fn free_countertop(model: Model, unit: Unit, side: plan.Side, within: Int) -> Int {
   middle = unit.spot.back + (unit.spot.front - unit.spot.back) / 2
@@ -243,6 +249,7 @@ fn free_countertop(model: Model, unit: Unit, side: plan.Side, within: Int) -> In
   })
 
   sunk = model.units.filter(each => work_area(each) is some(:sink | :hob))
+    + model.units.filter(each => is_let_in(each) and tops.any(top => top.meets(each.box())))
   taken = standing.map(thing => thing.box) + sunk.map(each => each.box())
   var longest = 0
   for start in 0..=within {

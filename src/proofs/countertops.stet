@@ -62,12 +62,12 @@ proof fn found_surfaces(tops: [Block], taken: [Block], layout: Layout, place: Wo
   }
 
   require every solid in layout.solids {
-    not stands_on_top(solid, layout, place) or taken.has(solid.block)
+    not takes_up_top(solid, layout, place) or taken.has(solid.block)
   }
 
   require every other in layout.workplaces { not is_sunk(other, place) or taken.has(other.block) }
   require every block in taken {
-    (any solid in layout.solids { stands_on_top(solid, layout, place) and solid.block == block })
+    (any solid in layout.solids { takes_up_top(solid, layout, place) and solid.block == block })
       or any other in layout.workplaces { is_sunk(other, place) and other.block == block }
   }
 

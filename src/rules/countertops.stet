@@ -12,10 +12,18 @@ spec fn is_top(solid: Solid, place: Workplace) -> Bool {
   solid.kind == :countertop and is_on_line(solid.block, place)
 }
 
-spec fn stands_on_top(solid: Solid, layout: Layout, place: Workplace) -> Bool {
+spec fn takes_up_top(solid: Solid, layout: Layout, place: Workplace) -> Bool {
   solid.kind != :countertop and is_on_line(solid.block, place) and any top in layout.solids {
-    is_top(top, place) and is_within_clearance(solid.block, top.block, :up, 1)
+    is_top(top, place) and is_at_surface(solid, top)
   }
+}
+
+// It rests on the countertop or rises through it, or it's let into it and is flush.
+spec fn is_at_surface(solid: Solid, top: Solid) -> Bool {
+  is_within_clearance(solid.block, top.block, :up, 1)
+    or (top.makes_way_for(solid.part.item)
+      and solid.block.overlaps(top.block)
+      and solid.block.z.high == top.block.z.high)
 }
 
 spec fn is_sunk(other: Workplace, place: Workplace) -> Bool {
@@ -30,7 +38,7 @@ spec fn passes(block: Block, toward: Direction, at: Int) -> Bool {
 spec fn is_free(layout: Layout, place: Workplace, toward: Direction, at: Int) -> Bool {
   (any top in layout.solids { is_top(top, place) and passes(top.block, toward, at) })
     and not (any solid in layout.solids {
-      stands_on_top(solid, layout, place) and passes(solid.block, toward, at)
+      takes_up_top(solid, layout, place) and passes(solid.block, toward, at)
     })
     and not (any other in layout.workplaces {
       is_sunk(other, place) and passes(other.block, toward, at)
