@@ -42,6 +42,7 @@
 19. No suggestion or mend reverses a door of an appliance whose side clearances differ.
 20. A plan is never passed if an appliance's front hits its own cabinet before it's open.
 21. A plinth never hides a narrow aisle.
+22. A hob is never free countertop.
 
 ## Other rules
 - A room is a rectangle. A chimney breast or the missing corner of an L is a fixture, and a run that
@@ -113,9 +114,10 @@
 - Countertop at any height counts as beside a work area, even a top on the wall cabinets.
 - Countertop is measured in a straight line through the middle of a work area. It runs into a corner
   but not around it, and ends at a sink, a hob or anything that stands on it and comes out past that
-  line. Beside a built-in appliance it's measured from the appliance's body, so `within` has to
-  reach past a tall housing's side, or a wider hob above. A plan is refused if one of its work areas
-  has no countertop guideline.
+  line. An appliance that's let into it takes it up even when it's flush, with or without a work area.
+  Beside a built-in appliance it's measured from the appliance's body, so `within` has to reach past a
+  tall housing's side, or a wider hob above. A plan is refused if one of its work areas has no
+  countertop guideline.
 - A waiver covers findings in which its item is either party. One that excuses nothing is listed.
 - Suggestions are made only for items that an unwaived finding names, one change at a time. A change
   may break a guideline only to cure something unbuildable, and then the report says so.

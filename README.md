@@ -154,9 +154,10 @@ whether two fronts' paths cross, and both of those are only tested.
 - An aisle is listed just when something other than a handle is too near the middle half of a unit's
   fronts. Each fixture, island or wall that narrows it is listed. This leaves out a unit whose own body
   is above a countertop or another unit's body.
-- A work area is listed just when too little countertop is free on a line through its middle. That
-  line takes no account of height. A top on the wall cabinets counts as countertop, and whatever rests
-  on that top counts as taking up the countertop below.
+- A work area is listed just when too little countertop is free on a line through its middle. An
+  appliance that's let in takes some up even when it's flush, though which ones are let in is only tested.
+  The line takes no account of height. A top on the wall cabinets counts as countertop, and whatever
+  rests on that top counts as taking up the countertop below.
 - A doorway is listed unless a square as wide as the passage can stand in it, clear of everything
   below the headroom but handles. Whether the square can walk there, or to a unit, is only tested.
 - A knock is listed just when a door is found to hit something after it's open far enough. A clash is

@@ -46,13 +46,14 @@ fn check_side(place: Workplace, detail: Str, needed: Int, found: Int) -> List<Fi
 }
 
 // The countertops on a line through the middle of the workplace, whichever row they belong to, and
-// the parts of them that are taken by a sink, a hob or something that stands there.
+// the parts of them that are taken by a sink, a hob or something that stands or is let in there.
 fn surfaces(layout: Layout, place: Workplace) -> (List<Block>, List<Block>) {
   claim are_surfaces(result.0, result.1, layout, place)
 
   solids = layout.solids.filter(solid => crosses_line(solid.block, place))
-  tops = solids.filter(solid => solid.kind == :countertop).map(solid => solid.block)
-  standing = solids.filter(solid => solid.kind != :countertop and stands_on_any(solid.block, tops))
+  pieces = solids.filter(solid => solid.kind == :countertop)
+  tops = pieces.map(piece => piece.block)
+  standing = solids.filter(solid => solid.kind != :countertop and takes_up_any(solid, pieces))
   sunk = layout.workplaces.filter(
     other => other.area.takes_countertop and crosses_line(other.block, place)
   )
@@ -93,10 +94,13 @@ fn crosses_line(block: Block, place: Workplace) -> Bool {
   other.overlaps(Span { low: middle, high: middle + 1 })
 }
 
-fn stands_on_any(block: Block, tops: [Block]) -> Bool {
-  claim result == any top in tops { is_within_clearance(block, top, :up, 1) }
+fn takes_up_any(solid: Solid, tops: [Solid]) -> Bool {
+  claim result == any top in tops { is_at_surface(solid, top) }
 
-  tops.any(top => top.beyond(:up, 1).overlaps(block))
+  tops.any(top => {
+    top.block.beyond(:up, 1).overlaps(solid.block)
+      or (top.block.skin(:up, 1).overlaps(solid.block) and top.makes_way_for(solid.part.item))
+  })
 }
 
 // The longest free stretch that begins no more than `within` from one side of the block.

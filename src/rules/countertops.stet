@@ -13,16 +13,18 @@ spec fn is_top(solid: Solid, place: Workplace) -> Bool {
 }
 
 spec fn takes_up_top(solid: Solid, layout: Layout, place: Workplace) -> Bool {
-  solid.kind != :countertop and is_on_line(solid.block, place) and any top in layout.solids {
-    is_top(top, place) and is_at_surface(solid, top)
-  }
+  solid.kind != :countertop
+    and is_on_line(solid.block, place)
+    and any top in layout.solids { is_top(top, place) and is_at_surface(solid, top) }
 }
 
 // It rests on the countertop or rises through it, or it's let into it and is flush.
 spec fn is_at_surface(solid: Solid, top: Solid) -> Bool {
   is_within_clearance(solid.block, top.block, :up, 1)
     or (top.makes_way_for(solid.part.item)
-      and solid.block.overlaps(top.block)
+      and solid.block.x.overlaps(top.block.x)
+      and solid.block.y.overlaps(top.block.y)
+      and solid.block.z.low < solid.block.z.high
       and solid.block.z.high == top.block.z.high)
 }
 
