@@ -51,14 +51,6 @@ fn stances(model: Model) -> List<(Unit, Spot)> {
 
 fn obstacles(model: Model) -> List<Thing> { model.things.filter(thing => thing.stuff != :handle) }
 
-// A wall is one side of an aisle with all that's along it, and an island is one with all that's in
-// it.
-fn side_of(model: Model, item: Str) -> Text {
-  unit =
-    model.units.first_where(each => each.name() == item or each.row.name == item) else return item
-  if unit.row.at is :wall(wall) { "{wall.name} wall" } else { unit.row.name }
-}
-
 test "an aisle is reported to each side that narrows it, with its width and what's across it" {
   var narrow = 0, wide = 0, twice = 0
   for seed in 0..kitchens {
@@ -72,7 +64,7 @@ test "an aisle is reported to each side that narrows it, with its width and what
 
       var nearest = Map<Text, Int>()
       for (free, part) in ahead {
-        side = side_of(model, part.item)
+        side = model.side_of(part.item)
         nearest[side] = min(nearest.get(side) else free, free)
       }
 
@@ -89,7 +81,7 @@ test "an aisle is reported to each side that narrows it, with its width and what
     }
 
     actual =
-      findings.map(each => "{measured(seed, each)} to {side_of(model, each.other?.item else "")}")
+      findings.map(each => "{measured(seed, each)} to {model.side_of(each.other?.item else "")}")
     expect differences(actual, expected) == [] and actual.size == expected.size
   }
 

@@ -134,14 +134,34 @@ pub fn new_or_worse(before: Plan, after: Plan) -> List<Finding> {
   judge(after).all_findings().filter(each => each.shortfall() > (was.get(key(each)) else -1))
 }
 
+// An aisle is one trouble for each wall, island or fixture, whichever part of that it names.
+fn trouble_of(finding: Finding, model: Model) -> Text {
+  if finding.rule != :aisle { return key(finding) }
+  "aisle {finding.subject} {model.side_of(finding.other?.item else panic("an aisle has two sides"))}"
+}
+
+// The troubles that are new or worse, or are no longer waived.
+fn caused(before: Plan, after: Plan) -> List<Finding> {
+  (model, was, now) = (Model(before), judge(before), judge(after))
+  shortfalls = Map.of(was.all_findings(), each => (trouble_of(each, model), each.shortfall()))
+  waived = was.excused.map(each => trouble_of(each.finding, model))
+  now.all_findings().filter(each => {
+    trouble = trouble_of(each, model)
+    each.shortfall() > (shortfalls.get(trouble) else -1)
+      or (waived.has(trouble) and now.findings.has(each))
+  })
+}
+
 fn expect_real_help(kitchen: Plan, suggestion: Suggestion) {
   after = changed(kitchen, suggestion.change)
   expect suggestion.change.applied_to(kitchen) == after
   (open, judgment) = (judge(kitchen).findings, judge(after))
   expect suggestion.verdict == judgment.verdict
   expect not suggestion.cures.is_empty() and suggestion.cures.all(cure => open.has(cure))
-  expect not judgment.all_findings().any(each => suggestion.cures.map(key).has(key(each)))
-  expect suggestion.causes == new_or_worse(kitchen, after) and not suggestion.causes.any(is_fault)
+  model = Model(kitchen)
+  left = judgment.all_findings().map(each => trouble_of(each, model))
+  expect not suggestion.cures.any(cure => left.has(trouble_of(cure, model)))
+  expect suggestion.causes == caused(kitchen, after) and not suggestion.causes.any(is_fault)
   expect suggestion.causes.is_empty() or suggestion.cures.any(is_fault)
 }
 
@@ -234,6 +254,46 @@ test "a shortened row adds up, and the shortening does no harm" {
   }
 
   expect cuts >= 200
+}
+
+// Every other aisle is waived, but only to the part that's nearest.
+fn with_aisles_waived(seed: Int) -> Plan {
+  var kitchen = dollhouse(seed)
+  kitchen.guidelines = plan.Guidelines { ..kitchen.guidelines, aisle: 20, passage: 0 }
+  for at, aisle in judge(kitchen).findings.filter(each => each.rule == :aisle) {
+    other = aisle.other else panic("an aisle has two sides")
+    if at % 2 == 0 {
+      kitchen.waivers.push(Waiver {
+        rule: :aisle,
+        item: aisle.subject.item,
+        other: other.item,
+        customer: "Al",
+      })
+    }
+  }
+
+  kitchen
+}
+
+test "an aisle is cured only if it's gone, and caused just if it's new, narrower or not waived" {
+  set_time_limit(120s)
+  var renamed = 0, unwaived = 0
+  for seed in 0..200 {
+    kitchen = with_aisles_waived(seed)
+    for suggestion in suggest(kitchen, judge(kitchen)) {
+      expect_real_help(kitchen, suggestion)
+      fresh = new_or_worse(kitchen, changed(kitchen, suggestion.change))
+      renamed += fresh.count(each => not suggestion.causes.has(each))
+      unwaived += suggestion.causes.count(cause => {
+        judge(kitchen).excused.any(each => {
+          trouble_of(each.finding, Model(kitchen)) == trouble_of(cause, Model(kitchen))
+            and each.finding.shortfall() >= cause.shortfall()
+        })
+      })
+    }
+  }
+
+  expect renamed >= 10 and unwaived >= 10
 }
 
 fn is_better(before: Plan, after: Plan) -> Bool {
