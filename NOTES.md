@@ -121,6 +121,9 @@
 - A waiver covers findings in which its item is either party. One that excuses nothing is listed.
 - Suggestions are made only for items that an unwaived finding names, one change at a time. A change
   may break a guideline only to cure something unbuildable, and then the report says so.
+- For cures and causes, a unit's aisle to one wall, island or fixture is one finding, whichever part of
+  that is nearest. It's cured only when it's gone, and caused only if it's new, is narrower or has lost
+  its waiver. Suggestions are chosen and ranked by those cures and causes.
 - No change is suggested if it gets a filler into a required clearance, into something else or where
   it blocks a door or drawer, whatever else is in the way there. A filler that was already in the
   way may stay or move, so long as that gets no worse.
@@ -128,7 +131,7 @@
   as the row's countertop is in that fault no worse than before.
 - A trouble has passed to a filler or its countertop if that part is now in the way of the same door,
   drawer or clearance, or overlaps either party to an overlap, and wasn't as badly before. An aisle
-  passes to any that's left in it.
+  passes to any that's left in front of the same unit, on whichever side.
 - A filler's width comes from the nearest gap or filler, or the nearest cabinet that can spare it.
   A cabinet keeps its least width and room for its fronts and handles. Appliances, their housings,
   doorways and windows keep all their width. Doorways and windows never move. A row that's short by no

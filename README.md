@@ -172,10 +172,10 @@ whether two fronts' paths cross, and both of those are only tested.
 **Suggestions** are checked on every call, by judging a copy of the plan with the change made. It's
 proved that `suggest` returns none that fails this check:
 - It has the copy's verdict, and cures at least one finding that isn't waived. All that it calls cured
-  is gone.
-- No fault (a finding that must be fixed) is new or worse, and it names each broken guideline that is.
-  That compares the listed findings, which give only a part's worst contact with each item. How bad a
-  finding is, and so what counts as worse, is only tested.
+  is gone. An aisle is gone only when no part of that wall, island or fixture narrows it.
+- No fault (a finding that must be fixed) is new or worse. Its causes are just the broken guidelines that
+  are new or worse, or have lost their waivers. That compares the listed findings, which give only a
+  part's worst contact with each item. How bad a finding is, and so what counts as worse, is only tested.
 - It gets no filler into a fault, and no trouble that it calls cured has passed to a filler or
   the countertop over one. Finding the troubles of each filler and its countertop is only tested.
 

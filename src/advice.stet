@@ -13,7 +13,7 @@ pub data Suggestion {
   change: Change,
   verdict: Verdict,
   cures: List<Finding>,
-  causes: List<Finding>,  // guidelines that it breaks, or breaks further, to cure something worse
+  causes: List<Finding>,  // guidelines that it newly breaks, breaks further or loses a waiver for
 }
 
 // Whether the suggestion is true of the plan with its change made, and is worth making.
@@ -25,6 +25,7 @@ pub spec fn really_helps(suggestion: Suggestion, plan: Plan, before: Judgment) -
     and suggestion.verdict == after.verdict
     and has_cures(suggestion.cures, before.findings, after.all_findings())
     and owns_up(suggestion.causes, before.all_findings(), after.all_findings())
+    and are_just_setbacks(suggestion.causes, before.findings, before.all_findings(), after.findings)
     and (suggestion.verdict != :unbuildable or not are_all_guidelines(before.all_findings()))
     and makes_headway(before.all_findings(), after.all_findings())
     and spoils_no_row(suggestion.change, plan)
@@ -90,6 +91,21 @@ spec fn owns_up(causes: [Finding], before: [Finding], after: [Finding]) -> Bool 
       earlier.is_like(finding) and earlier.shortfall() >= finding.shortfall()
     }
   }
+}
+
+// Whatever has lost its waiver is among the causes too, and nothing else is.
+spec fn are_just_setbacks(
+  causes: [Finding],
+  open: [Finding],
+  before: [Finding],
+  now_open: [Finding],
+) -> Bool {
+  (every finding in now_open { has_like(open, finding) or causes.has(finding) })
+    and every cause in causes {
+      (now_open.has(cause) and not has_like(open, cause)) or every earlier in before {
+        not earlier.is_like(cause) or earlier.shortfall() < cause.shortfall()
+      }
+    }
 }
 
 // No filler gets into a fault, and neither it nor its countertop takes on a trouble that's called
@@ -311,18 +327,28 @@ fn try_change(plan: Plan, before: Judgment, change: Change) -> Suggestion? {
   claim if succeeds and result is some(suggestion) { really_helps(suggestion, plan, before) }
 
   after = judge(change.applied_to(plan))
-  (gone, causes) = try weigh(before.findings, before.all_findings(), after.all_findings())
+  (gone, causes) =
+    try weigh(before.findings, before.all_findings(), after.findings, after.all_findings())
   cures = try real_cures(gone, new_filler_troubles(plan, change))
   Suggestion { change, verdict: after.verdict, cures, causes }
 }
 
 // What a change cures and what it causes, or none if it doesn't help. Only curing one of the `open`
 // findings counts, but `before` and `after` include the waived ones, which mustn't get worse
-// unseen.
-fn weigh(open: [Finding], before: [Finding], after: [Finding]) -> (List<Finding>, List<Finding>)? {
+// unseen. `now_open` are those of `after` that aren't waived.
+fn weigh(
+  open: [Finding],
+  before: [Finding],
+  now_open: [Finding],
+  after: [Finding],
+) -> (List<Finding>, List<Finding>)? {
+  proved require every finding in now_open { after.has(finding) }
+
   // Something is really gone.
   claim if result is some((cures, causes)) {
-    has_cures(cures, open, after) and owns_up(causes, before, after)
+    has_cures(cures, open, after)
+      and owns_up(causes, before, after)
+      and are_just_setbacks(causes, open, before, now_open)
   }
 
   claim if result is not none and every finding in open { before.has(finding) } {
@@ -342,7 +368,11 @@ fn weigh(open: [Finding], before: [Finding], after: [Finding]) -> (List<Finding>
   }
 
   cures = open.filter(earlier => not after.any(finding => finding.is_like(earlier)))
-  causes = after.filter(finding => is_new_or_worse(finding, before))
+  causes = after.filter(finding => {
+    is_new_or_worse(finding, before)
+      or (now_open.has(finding) and not open.any(earlier => earlier.is_like(finding)))
+  })
+
   if cures.is_empty() or has_fault(causes) { return none }
   if not causes.is_empty() and not has_fault(cures) { return none }
   (cures, causes)

@@ -274,7 +274,8 @@ test "a filler that cures a fault isn't said to cure an aisle that it narrows" {
   strip = suggest(kitchen, judge(kitchen)).first_where(each => each.change is :insert_filler(_))
     else panic("a filler frees the door")
   expect strip.cures.map(each => each.rule) == [:blocked]
-  expect strip.causes.map(report.describe)
+  expect strip.causes == []
+  expect judge(strip.change.applied_to(kitchen)).findings.map(report.describe)
     == ["aisle: pans faces north base (filler) across 1780 mm, but should have 1800 mm"]
 }
 

@@ -51,5 +51,5 @@ fn collisions_with(part: Solid, layout: Layout) -> List<Finding> {
 
 fn aisles_narrowed_by(part: Solid, layout: Layout, guidelines: Guidelines) -> List<Finding> {
   alone = [part]
-  layout.stations.filter_map(station => check_aisle(station, alone, guidelines))
+  layout.stations.filter_map(station => check_aisle(station, alone, layout, guidelines))
 }

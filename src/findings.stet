@@ -22,7 +22,13 @@ pub data Part { item: Text, detail: Text = "" }
 pub type Unit = mm | degrees
 pub data Measure { needed: Int, found: Int, unit: Unit = :mm }
 
-pub data Finding { rule: Rule, subject: Part, other: Part? = none, measure: Measure? = none }
+pub data Finding {
+  rule: Rule,
+  subject: Part,
+  other: Part? = none,
+  measure: Measure? = none,
+  side: Text? = none,  // the wall, island or fixture across an aisle, whose nearest part is `other`
+}
 
 // How far the finding is from being put right.
 pub fn Finding.shortfall(self) -> Int {
@@ -32,19 +38,23 @@ pub fn Finding.shortfall(self) -> Int {
 // Whether the item is either party.
 pub fn Finding.names(self, item: Str) -> Bool { @subject.item == item or @other?.item == item }
 
-// Whether two findings are about the same trouble, though perhaps not to the same degree.
+// Whether two findings are about the same trouble, though perhaps not to the same degree. An aisle
+// to one side is one trouble, whichever part of that is nearest.
 pub fn Finding.is_like(self, other: Finding) -> Bool {
-  claim result == is_about(self, other.rule, other.subject, other.other?.item)
+  claim result == is_about(self, other.rule, other.subject, opposite_of(other))
 
-  @rule == other.rule and @subject == other.subject and @other?.item == other.other?.item
+  if @rule != other.rule or @subject != other.subject { return false }
+  if @rule == :aisle { @side == other.side } else { @other?.item == other.other?.item }
 }
 
-// Whether the finding is that `subject` breaks the rule, by itself or with the item `other`.
+// What the subject is in trouble with. That's a side for an aisle, and otherwise an item.
+pub spec fn opposite_of(finding: Finding) -> Text? {
+  if finding.rule == :aisle { finding.side } else { finding.other?.item }
+}
+
+// Whether the finding is that `subject` breaks the rule, by itself or with `other`.
 pub spec fn is_about(finding: Finding, rule: Rule, subject: Part, other: Text?) -> Bool {
-  finding.rule == rule and finding.subject == subject and match finding.other {
-    some(part) => other is some(item) and item == part.item
-    none => other is none
-  }
+  finding.rule == rule and finding.subject == subject and opposite_of(finding) == other
 }
 
 pub spec fn reports(findings: [Finding], rule: Rule, subject: Part, other: Text?) -> Bool {

@@ -9,7 +9,7 @@ import ./collisions {
 }
 import ./countertops { check_countertops, is_short_countertop, reports_every_countertop }
 import ./findings {
-  Finding, Part, Rule, Verdict, are_all_guidelines, reports, verdict_of, worst_of,
+  Finding, Part, Rule, Verdict, are_all_guidelines, opposite_of, reports, verdict_of, worst_of,
 }
 import ./layout {
   Casing, Kind, Layout, Owner, Spot, air_space, appliance_spot, box_spot, built_in_is_placed,

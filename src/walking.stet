@@ -1,7 +1,7 @@
 // Checks that there's room to stand and to walk.
-part proofs/walking, rules/walking
+part rules/walking
 
-import ./findings { Finding, Measure, Part, are_all_guidelines, reports }
+import ./findings { Finding, Measure, Part, are_all_guidelines, is_about, reports }
 import ./floor {
   Floor, Places, has_clear_place, is_among, is_in_doorway, is_on, open_places_are_clear,
   places_in_doorway, places_on,
@@ -81,15 +81,7 @@ fn check_sides(
   findings = sides.filter_map(side => check_side(station, side, ahead, layout, guidelines))
 
   prove every solid in ahead {
-    any finding in findings {
-      is_to_side(finding, station, layout.side_of(solid.part.item), layout)
-    }
-  }
-
-  prove every solid in ahead {
-    reports_side(findings, station, layout.side_of(solid.part.item), layout)
-  } by {
-    side_is_reported(findings, station, layout.side_of(solid.part.item), layout)
+    reports_side(findings, station, layout.side_of(solid.part.item))
   }
 
   findings
@@ -109,12 +101,13 @@ fn check_side(
 
   claim if result is some(finding) {
     is_aisle_to(finding, station, obstacles, layout, guidelines)
-      and is_to_side(finding, station, side, layout)
+      and is_about(finding, :aisle, Part { item: station.name }, side)
   }
 
   check_aisle(
     station,
     obstacles.filter(solid => layout.side_of(solid.part.item) == side),
+    layout,
     guidelines,
   )
 }
@@ -146,10 +139,17 @@ fn stance(station: Station, headroom: Int) -> Block {
   station.block.with_span(axis, middle).with_span(:z, Span { low: 0, high: headroom })
 }
 
-pub fn check_aisle(station: Station, obstacles: [Solid], guidelines: Guidelines) -> Finding? {
+pub fn check_aisle(
+  station: Station,
+  obstacles: [Solid],
+  layout: Layout,
+  guidelines: Guidelines,
+) -> Finding? {
   claim (result is none)
     == every solid in obstacles { not is_ahead(solid, station, guidelines, guidelines.aisle) }
-  claim if result is some(finding) { is_aisle_of(finding, station, obstacles, guidelines) }
+  claim if result is some(finding) {
+    is_aisle_of(finding, station, obstacles, guidelines) and names_its_side(finding, layout)
+  }
 
   from = stance(station, guidelines.headroom)
   ahead = obstacles.filter_map(solid => {
@@ -158,7 +158,8 @@ pub fn check_aisle(station: Station, obstacles: [Solid], guidelines: Guidelines)
 
   (found, other) = try ahead.min_by(((distance, _)) => distance)
   measure = Measure { needed: guidelines.aisle, found }
-  Finding { rule: :aisle, subject: Part { item: station.name }, other, measure }
+  side = layout.side_of(other.item)
+  Finding { rule: :aisle, subject: Part { item: station.name }, other, measure, side }
 }
 
 // A person has to be able to get to one of these places.

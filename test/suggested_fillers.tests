@@ -130,6 +130,13 @@ fn troubles_at_fillers(take kitchen: Plan, labels: [Text]) -> List<Finding> {
   })
 }
 
+// Each filler counts by itself here, even in an aisle.
+fn is_as_bad(earlier: Finding, trouble: Finding) -> Bool {
+  earlier.is_like(trouble)
+    and earlier.other?.item == trouble.other?.item
+    and earlier.shortfall() >= trouble.shortfall()
+}
+
 test "no suggestion gets a filler into a fault, or passes what it cures to one" {
   var tried = 0
   for seed in 0..300 {
@@ -137,9 +144,8 @@ test "no suggestion gets a filler into a fault, or passes what it cures to one" 
     before = troubles_at_fillers(kitchen, labels_of_fillers(kitchen))
     for suggestion in suggest(kitchen, judge(kitchen)) {
       labels = labels_of_fillers(kitchen, suggestion.change)
-      fresh = troubles_at_fillers(suggestion.change.applied_to(kitchen), labels).filter(trouble => {
-        not before.any(each => each.is_like(trouble) and each.shortfall() >= trouble.shortfall())
-      })
+      fresh = troubles_at_fillers(suggestion.change.applied_to(kitchen), labels)
+        .filter(trouble => { not before.any(each => is_as_bad(each, trouble)) })
 
       expect fresh.filter(trouble => not trouble.rule.is_guideline) == []
       expect suggestion.cures.filter(cure => {
@@ -248,9 +254,7 @@ test "no suggestion passes what it cures to the countertop over a filler" {
     for suggestion in suggest(kitchen, judge(kitchen)) {
       labels = labels_of_fillers(kitchen, suggestion.change)
       fresh = troubles_over_fillers(suggestion.change.applied_to(kitchen), labels)
-        .filter(trouble => {
-          not before.any(each => each.is_like(trouble) and each.shortfall() >= trouble.shortfall())
-        })
+        .filter(trouble => { not before.any(each => is_as_bad(each, trouble)) })
 
       expect suggestion.cures
           .filter(cure => fresh.any(each => is_left_with(cure, each)))

@@ -4,7 +4,7 @@ part of kitchen
 
 spec fn keeps(before: [Finding], after: [Finding]) -> Bool {
   every finding in before {
-    reports(after, finding.rule, finding.subject, finding.other?.item)
+    reports(after, finding.rule, finding.subject, opposite_of(finding))
   }
 }
 

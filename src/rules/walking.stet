@@ -87,6 +87,7 @@ spec fn is_aisle_to(
     and finding.subject == Part { item: station.name }
     and finding.measure is some(measure)
     and 0 <= measure.found < guidelines.aisle
+    and names_its_side(finding, layout)
     and any solid in solids {
       finding.other == solid.part
         and is_ahead(solid, station, guidelines, measure.found + 1)
@@ -97,11 +98,13 @@ spec fn is_aisle_to(
     }
 }
 
-// Whether the station's aisle is reported to something that's on this side of it.
-spec fn reports_side(findings: [Finding], station: Station, side: Text, layout: Layout) -> Bool {
-  any item: Text {
-    layout.side_of(item) == side and reports(findings, :aisle, Part { item: station.name }, item)
-  }
+spec fn names_its_side(finding: Finding, layout: Layout) -> Bool {
+  finding.other is some(other) and finding.side == layout.side_of(other.item)
+}
+
+// Whether the station's aisle is reported to this side of it.
+spec fn reports_side(findings: [Finding], station: Station, side: Text) -> Bool {
+  reports(findings, :aisle, Part { item: station.name }, side)
 }
 
 spec fn reports_aisle(
@@ -113,7 +116,7 @@ spec fn reports_aisle(
 ) -> Bool {
   every solid in solids {
     not is_ahead(solid, station, guidelines, guidelines.aisle)
-      or reports_side(findings, station, layout.side_of(solid.part.item), layout)
+      or reports_side(findings, station, layout.side_of(solid.part.item))
   }
 }
 
@@ -130,14 +133,14 @@ pub spec fn reports_every_aisle(
   every station in layout.stations {
     not needs_aisle(station, layout) or every solid in layout.solids {
       not narrows(solid, station, guidelines)
-        or reports_side(findings, station, layout.side_of(solid.part.item), layout)
+        or reports_side(findings, station, layout.side_of(solid.part.item))
     }
   }
 }
 
 // Whether the finding is about a unit that needs an aisle, and something that's in it.
 pub spec fn is_narrow_aisle(finding: Finding, layout: Layout, guidelines: Guidelines) -> Bool {
-  any station in layout.stations {
+  names_its_side(finding, layout) and any station in layout.stations {
     finding.subject.item == station.name
       and needs_aisle(station, layout)
       and any solid in layout.solids {
