@@ -332,6 +332,27 @@ test "a filler is still suggested for what it does cure, though its countertop i
     == [["overlap: larder runs 10 mm into pipe"]]
 }
 
+// A filler left of the larder gives the pans some countertop, and takes as much from the sink.
+test "no guideline is broken for a fault that only passes to the countertop over a filler" {
+  covered: plan.Item = :gap(plan.Gap { width: 600, covered: true })
+  var kitchen = facing_larder(chest())
+  kitchen.rows[0].items = [
+    covered,
+    :cabinet(Cabinet { name: "pans", width: 400, min_width: 400, work_area: :prep }),
+    :cabinet(Cabinet { name: "larder", width: 600, min_width: 600, top: 2100 }),
+    covered,
+    :cabinet(Cabinet { name: "sink", width: 800, min_width: 800, work_area: :sink }),
+  ]
+
+  kitchen.guidelines.countertop = [
+    plan.Landing { beside: :prep, one_side: 600, other_side: 20 },
+    plan.Landing { beside: :sink, one_side: 600 },
+  ]
+
+  expect judge(kitchen).findings.map(each => each.rule) == [:blocked, :blocked, :countertop]
+  expect advice_for(kitchen) == []
+}
+
 test "a hob's clearance doesn't pass to the countertop that it's let into" {
   beside = Clearance { side: :left, distance: 50, bottom: 880, top: 1400 }
   hob = Appliance { name: "hob", width: 580, bottom: 855, top: 905, clearances: [beside] }
