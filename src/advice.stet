@@ -26,6 +26,7 @@ pub spec fn really_helps(suggestion: Suggestion, plan: Plan, before: Judgment) -
     and has_cures(suggestion.cures, before.findings, after.all_findings())
     and owns_up(suggestion.causes, before.all_findings(), after.all_findings())
     and are_just_setbacks(suggestion.causes, before.findings, before.all_findings(), after.findings)
+    and (suggestion.causes.is_empty() or not are_all_guidelines(suggestion.cures))
     and (suggestion.verdict != :unbuildable or not are_all_guidelines(before.all_findings()))
     and makes_headway(before.all_findings(), after.all_findings())
     and spoils_no_row(suggestion.change, plan)
