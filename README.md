@@ -176,6 +176,7 @@ proved that `suggest` returns none that fails this check:
 - No fault (a finding that must be fixed) is new or worse. Its causes are just the broken guidelines that
   are new or worse, or have lost their waivers. That compares the listed findings, which give only a
   part's worst contact with each item. How bad a finding is, and so what counts as worse, is only tested.
+- It has causes only if it cures a fault.
 - It gets no filler into a fault, and no trouble that it calls cured has passed to a filler or
   the countertop over one. Finding the troubles of each filler and its countertop is only tested.
 

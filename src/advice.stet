@@ -331,6 +331,9 @@ fn try_change(plan: Plan, before: Judgment, change: Change) -> Suggestion? {
   (gone, causes) =
     try weigh(before.findings, before.all_findings(), after.findings, after.all_findings())
   cures = try real_cures(gone, new_filler_troubles(plan, change))
+
+  // The fault that made the causes worth it may only have passed to a filler's countertop.
+  if not causes.is_empty() and not has_fault(cures) { return none }
   Suggestion { change, verdict: after.verdict, cures, causes }
 }
 

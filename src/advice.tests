@@ -350,7 +350,11 @@ test "no guideline is broken for a fault that only passes to the countertop over
   ]
 
   expect judge(kitchen).findings.map(each => each.rule) == [:blocked, :blocked, :countertop]
-  expect advice_for(kitchen) == []
+
+  // A filler further left has no part in the drawer's path, and so does count as curing a fault.
+  expect advice_for(kitchen)
+    == ["Put a 20 mm filler left of pans, and take that from the 600 mm gap (item 4): unbuildable"]
+  expect suggest(kitchen, judge(kitchen))[0].cures.map(each => each.rule) == [:blocked]
 }
 
 test "a hob's clearance doesn't pass to the countertop that it's let into" {
