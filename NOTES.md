@@ -1,12 +1,13 @@
 # Notes
 
 ## Open questions
-- **May a shortening take a cabinet below its least width?** The ticket doesn't list such a cabinet
-  among those that are passed over, but rule 12 forbids it. So it's passed over too, and the next widest
-  is tried.
-- **Should more be tried when all three shortenings would make a fault new or worse?** Rules 6 and 11
-  forbid those, as when the only gap is a fridge's clearance. The ticket names just three, so the row
-  gets no shortening, even if a narrower item could have given the width.
+- **Should a cabinet that ends within the countertop's thickness be unbuildable too?** The ticket names
+  only appliances, so the countertop still stops at a cabinet that's even 1 mm taller than its row.
+- **Does rule 20 reach an appliance that's only partly in its cabinet?** There's no board at an end that
+  it sticks out of. So a narrow door may swing through that end, though the appliance is just 1 mm in.
+- **Is every body that's above another let off its aisle?** The ticket says "only if", so two are still
+  checked. One is above a cabinet that has no fronts, appliance or work area, and no countertop. The other
+  is above something only beside its own fronts, as a blind corner's wall cabinet may be.
 
 ## Rules that must always hold
 1. A plan is never passed unless its cabinets, fillers and gaps add up to each wall's length, to the
@@ -141,7 +142,7 @@
   comes off one item, and what's to the right of that moves left. A gap or a filler that's used up goes.
 - A shortening is tried from the row's widest gap, then its widest filler, then its widest cabinet. Of two
   that are as wide, it's the one further right. The one that's offered cures the most faults, then was
-  tried first, whatever guidelines it cures or breaks.
+  tried first, whatever guidelines it cures or breaks. No more are tried, even if none of the three helps.
 - The search for the widest passes over all that's left of the row's last doorway or window, a gap or a
   filler that's narrower than the excess, a housing, and a cabinet that would lose its least width or
   the room for its fronts and handles.

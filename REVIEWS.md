@@ -1,4 +1,7 @@
 # Reviews
+Since these were written, bugs 1, 2 and 5 have been fixed. So have the second review's first two gaps: an
+appliance that's too tall to go under the countertop, and a reversed hinge's clearance. The owner has
+decided that a hung appliance's clearances stay as they're measured. The rest are still open.
 
 ## 2027-01-09, of commit 4cfb37e
 I read the code and its claims, and ran the built program on:
