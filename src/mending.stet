@@ -79,6 +79,8 @@ pub fn mend(entered: Plan) -> Mending {
   while best_of(suggest(plan, judgment)) is some(step) {
     decreases (left_of(faults_of(at_first), now), left_of(latest, now))
     invariant identical(now, judgment.all_findings())
+
+    // No fault is worse than as entered, and nothing is new since a fault was last cured.
     invariant has_no_worse_fault(at_first, now)
       and every finding in now { has_like(latest, finding) }
     invariant spares_rows(entered, plan) and plan.waivers == entered.waivers
@@ -91,7 +93,7 @@ pub fn mend(entered: Plan) -> Mending {
     spec next = judgment.all_findings()
     proof {
       step_spares_rows(step, before, last, plan)
-      step_adds_no_fault(step, before, last, judgment)
+      step_adds_no_fault(step, before, last, judgment)  // So none is worse than as entered.
       step_makes_headway(step, before, last, judgment)
       fewer_are_left(at_first, latest, now, next)
     }
