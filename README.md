@@ -172,7 +172,7 @@ whether two fronts' paths cross, and both of those are only tested.
 **Suggestions** are checked on every call, by judging a copy of the plan with the change made. It's
 proved that `suggest` returns none that fails this check:
 - It has the copy's verdict, and cures at least one finding that isn't waived. All that it calls cured
-  is gone. An aisle is gone only when no part of that wall, island or fixture narrows it.
+  is gone. For an aisle, the unit then has none listed to any part of that wall, island or fixture.
 - No fault (a finding that must be fixed) is new or worse. Its causes are just the broken guidelines that
   are new or worse, or have lost their waivers. That compares the listed findings, which give only a
   part's worst contact with each item. How bad a finding is, and so what counts as worse, is only tested.

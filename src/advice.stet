@@ -85,13 +85,16 @@ spec fn has_cures(cures: [Finding], open: [Finding], after: [Finding]) -> Bool {
   }
 }
 
-// Whatever is new or worse is among the causes, and is only a guideline.
+// Whatever is new or worse is among the causes. Each of those is really there, and is only a
+// guideline.
 spec fn owns_up(causes: [Finding], before: [Finding], after: [Finding]) -> Bool {
-  are_all_guidelines(causes) and every finding in after {
-    causes.has(finding) or any earlier in before {
-      earlier.is_like(finding) and earlier.shortfall() >= finding.shortfall()
+  are_all_guidelines(causes)
+    and (every cause in causes { after.has(cause) })
+    and every finding in after {
+      causes.has(finding) or any earlier in before {
+        earlier.is_like(finding) and earlier.shortfall() >= finding.shortfall()
+      }
     }
-  }
 }
 
 // Whatever has lost its waiver is among the causes too, and nothing else is.
