@@ -1,49 +1,40 @@
 # Notes
 
-## Open questions
-- **Should a cabinet that ends within the countertop's thickness be unbuildable too?** The ticket names
-  only appliances, so the countertop still stops at a cabinet that's even 1 mm taller than its row.
-- **Does rule 20 reach an appliance that's only partly in its cabinet?** There's no board at an end that
-  it sticks out of. So a narrow door may swing through that end, though the appliance is just 1 mm in.
-- **Is every body that's above another let off its aisle?** The ticket says "only if", so two are still
-  checked. One is above a cabinet that has no fronts, appliance or work area, and no countertop. The other
-  is above something only beside its own fronts, as a blind corner's wall cabinet may be.
-
 ## Rules that must always hold
+Each exception is among the known limits in README.md.
+
 1. A plan is never passed unless its cabinets, fillers and gaps add up to each wall's length, to the
    millimeter.
-2. A plan is never passed if a drawer or a door would hit something, such as the oven's handle,
-   before it's open.
+2. A plan is never passed if a drawer or a door would hit something before it's open, such as the oven's
+   handle, or an appliance's own cabinet. *Exception:* a narrow door may swing through the end of its
+   cabinet that the appliance sticks out of, since that end has no board.
 3. Things at separate heights never count as colliding. A door that drops or lifts is at every height
    that it passes through.
 4. A plan is never passed if an appliance lacks a clearance that its maker requires, whatever the
-   customer has waived.
-5. A plan is sound only if every guideline is met, or was waived for an item that breaks it. A waiver
-   for a post, a low beam or an island never passes another island or a wall that narrows the same
-   aisle.
-6. A suggested hinge, filler, gap or shortening really helps. It cures something, never makes the plan
-   harder to build, and never spoils a row that adds up.
-7. A trouble that a suggestion says it cures hasn't just passed to a filler or its countertop.
-8. A plan isn't sound, unless that's waived, if cabinets leave less of a doorway than the passage or
-   the doorway's own width, whichever is less.
-9. A plan is never passed with an appliance, other than a hob, that's too big for its housing's
-   opening, whatever is waived.
-10. A plan is never passed if a drawer's box is in a built-in appliance of its cabinet, or in that
-    appliance's required clearance.
-11. A mend always ends, and never makes a plan harder to build. No fault is new or worse than as
-    entered, and every row that added up still does.
-12. No cabinet ends below the least width that it was entered with, however many changes take from it.
-13. A mend never adds, changes or drops a waiver.
-14. The saved plan, checked afresh, gives exactly the report that ended the mend, and mending it again
+   customer has waived. *Exception:* a clearance isn't measured to the end of its cabinet that the
+   appliance sticks out of or is level with, or to a cabinet that it's wholly above or below.
+5. A plan is never passed with an appliance that doesn't fit, whatever is waived. That's one, other than
+   a hob, that's too big for its housing's opening, or a covered one that ends within the countertop's
+   thickness, or a built-in one that has a drawer's box of its cabinet in it or in its required
+   clearance. *Exceptions:* it may be taller or deeper than its housing, and anything with no fronts
+   that reaches the countertop's surface is taken for a hob.
+6. A plan is sound only if every guideline is met, or was waived for an item that breaks it. So cabinets
+   have to leave as much of a doorway as the passage, or all of a narrower one. A plinth never hides a
+   narrow aisle, and a hob is never free countertop. A waiver for a post, a low beam or an island never
+   passes another island or a wall that narrows the same aisle. *Exceptions:* a `passage` waiver for the
+   first doorway passes every passage, and wall cabinets over a bare countertop have no aisle check.
+7. A suggested hinge, filler, gap or shortening really helps. It cures something, and no trouble that it
+   says it cures has just passed to a filler or its countertop.
+8. No suggestion or mend makes a plan harder to build. No fault is new or worse than as entered, and
+   every row that added up still does. *Exception:* an overlap is measured by its least dimension, so a
+   change may push a countertop further into something once it's in by its own thickness.
+9. Only a row that's too long is shortened, and it then adds up to its wall, to the millimeter.
+10. No cabinet ends below the least width that it was entered with, however many changes take from it.
+11. No suggestion or mend reverses a door of an appliance whose side clearances differ.
+12. A mend always ends, and never adds, changes or drops a waiver.
+13. The saved plan, checked afresh, gives exactly the report that ended the mend, and mending it again
     changes nothing.
-15. `--save` never replaces a file, and leaves none half written.
-16. A shortened row adds up to its wall, to the millimeter.
-17. Only a row that's too long is shortened. Shortening changes no answer for a plan without one.
-18. A plan is never passed with a covered appliance that ends within the countertop's thickness.
-19. No suggestion or mend reverses a door of an appliance whose side clearances differ.
-20. A plan is never passed if an appliance's front hits its own cabinet before it's open.
-21. A plinth never hides a narrow aisle.
-22. A hob is never free countertop.
+14. `--save` never replaces a file, and leaves none half written.
 
 ## Other rules
 - A room is a rectangle. A chimney breast or the missing corner of an L is a fixture, and a run that
@@ -99,11 +90,13 @@
 - An aisle is measured out from the countertop's edge, across the middle half of an item's fronts,
   to whatever is below the headroom and isn't a handle. Each fixture that narrows it is reported, and
   so is the nearest part of each island, and of each wall with all that's along it. A cabinet with no
-  fronts, appliance or work area needs none.
+  fronts, appliance or work area needs none. *Exception:* a unit under another row's countertop is measured
+  from its own face, and so has 0 mm to that countertop's overhang.
 - A unit needs no aisle or passage if some of its own body, within the width of its fronts, is above a
-  countertop or another unit's body. A cabinet with no fronts, appliance or work area isn't such a unit.
-  Neither a countertop nor a built-in appliance is part of a cabinet's body. Where two things run into
-  each other, one is above the other only if its bottom is above the other's middle.
+  countertop or another unit's body. So it's still checked if it's only above a cabinet with no fronts,
+  appliance, work area or countertop, or is above something only beside its own fronts. Neither a
+  countertop nor a built-in appliance is part of a cabinet's body. Where two things run into each other,
+  one is above the other only if its bottom is above the other's middle.
 - A ceiling that's below the headroom is in every aisle and passage, so a low room needs a lower
   `headroom`.
 - A passage is wide enough if a square of that size can slide from the first doorway (or the first
@@ -118,7 +111,8 @@
   line. An appliance that's let into it takes it up even when it's flush, with or without a work area.
   Beside a built-in appliance it's measured from the appliance's body, so `within` has to reach past a
   tall housing's side, or a wider hob above. A plan is refused if one of its work areas has no
-  countertop guideline.
+  countertop guideline. *Exception:* whatever rests on a top on the wall cabinets, even the ceiling, takes
+  up the countertop below.
 - A waiver covers findings in which its item is either party. One that excuses nothing is listed.
 - Suggestions are made only for items that an unwaived finding names, one change at a time. A change
   may break a guideline only to cure something unbuildable, and then the report says so.
