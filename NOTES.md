@@ -59,11 +59,9 @@ Each exception is among the known limits in README.md.
   countertops and fillers all count, and a filler is as deep and as high as its row.
 - A built-in appliance is centered in its cabinet, and its fronts span the cabinet's width. Its
   clearances are measured to that cabinet's shut fronts, and to its sides, top and bottom. The
-  cabinet's back is open, and there's no board at an end that the appliance sticks out of or is level
-  with.
+  cabinet's back is open.
 - A built-in appliance that rises to the countertop's surface from below is let into it, and into any
-  countertop that meets that one at the same height. Every other countertop counts against it. One
-  that's let in and has no fronts is a hob, whatever its name or work area.
+  countertop that meets that one at the same height. Every other countertop counts against it.
 - A plan is refused if a built-in appliance is wholly in front of its cabinet, or is above or below
   it without touching it or its countertop.
 - If a built-in appliance shares some height with its cabinet, its doors and drawers have to get past
@@ -84,7 +82,7 @@ Each exception is among the known limits in README.md.
 - A drawer's box is measured against an appliance's body and clearances, and not against its handles
   or its fronts as they open. Only a cabinet's drawers have boxes, so a `box_top` on any other is held
   to its front's heights, and then has no effect.
-- A countertop stops at a cabinet that's taller than its row, and at doorways and windows.
+- A countertop stops at doorways and windows.
 - A doorway or a window is in the way only by its door or casement. A cabinet may cover a fixed
   window.
 - An aisle is measured out from the countertop's edge, across the middle half of an item's fronts,

@@ -49,6 +49,45 @@ lost.
 | `passage` | The way to something, or what's left of a doorway, is too narrow | Yes |
 | `countertop` | There's too little free countertop beside a work area | Yes |
 
+## Known limits
+**A plan can be called sound in these cases, so look for yourself.**
+- The countertop stops at a cabinet that's any taller than its row, even by 1 mm, and the report doesn't
+  say so.
+- A built-in appliance may be taller or deeper than its housing, and the report doesn't say so.
+- A cabinet is taken to have no board at an end that its appliance sticks out of or is level with, however
+  little of the appliance is inside. So a narrow door may swing through that end, and no clearance is
+  measured to it.
+- The clearance above an appliance that hangs under its cabinet isn't measured to that cabinet.
+- Any built-in appliance that has no fronts and reaches the countertop's surface is taken for a hob, so an
+  oven that's entered that way passes in an opening that's too narrow for it.
+- A `passage` waiver for the first doorway passes every narrow passage in the room, unless it also names an
+  `other` item.
+- Wall cabinets over a countertop with no cabinets under it have no aisle check at all.
+- Countertop counts as free however little room is over it, even under a cabinet that's 1 mm above it.
+- Shortening a row can slide a cabinet over a window that's entered in another row.
+- A suggestion or a mend may narrow the sink to gain countertop beside it, down to half its width unless
+  you give it a `min_width`.
+- A suggestion or a mend may leave a door uselessly narrow, such as 10 mm, if that door has no handle and
+  no `width` of its own.
+
+**The report can be wrong in these cases.**
+- An overlap is given by its least dimension, so a 30 mm countertop is never said to run more than 30 mm
+  into anything. A suggestion or a mend may then push it further in, and the plan stays unbuildable.
+- A unit is said to have an aisle of 0 mm if the countertop that overhangs it belongs to another row.
+- Something deeper that's just above or below a unit, such as a cabinet over a fridge or open shelves under
+  a wall cabinet, can be taken for the far side of an aisle of 0 mm.
+- If a row of wall cabinets has a `countertop` that touches the ceiling, a sink below it can be said to have
+  no countertop beside it.
+
+**You may have to wait, or make a change by hand, in these cases.**
+- `--mend` can take minutes on a kitchen of 32 cabinets or more, and it prints nothing meanwhile.
+- Rows on one wall aren't shortened together, so a tall unit at the end of a wall that's too short can stop
+  the mend.
+- A short row gets no filler if the next wall's cabinet has the corner. Where the corner is free, the filler
+  goes there even if it then stands alone.
+- The names `north wall`, `east wall`, `south wall`, `west wall`, `floor` and `ceiling` are taken, so a row
+  or an item with one of them is refused with `another item has this name`.
+
 ## Writing a plan
 Start from [examples/cottage.json](examples/cottage.json). Lengths are whole millimeters. Every
 `bottom` and `top` is a height above the floor. Left and right are as you face the cabinets. `x` and
@@ -118,8 +157,7 @@ fn buildable(plan: Plan) -> Plan? {
 ## What's proved, and what's tested
 The proofs are about every plan that gets a verdict. That a valid plan gets one is only tested.
 Some proofs assume that names differ, and refusing a repeated name is only tested. The millimeters and
-degrees that a report prints are only tested too. [REVIEWS.md](REVIEWS.md) lists plans that are known
-to be judged wrongly.
+degrees that a report prints are only tested too.
 
 **From the entered numbers to the verdict,** it's proved that no plan is passed:
 - With a built-in appliance that's too wide for its housing's opening, or that ends within the top or
