@@ -1,5 +1,5 @@
 import ./kitchen
-import ./plan { Appliance, Cabinet, Fixture, Handle, Item, Plan }
+import ./plan { Appliance, Cabinet, Fixture, Front, Guidelines, Handle, Item, Plan }
 import ./samples {
   appliance, bar, base_row, cabinet, corner, door, drawer, filler, full_report, gap, knob,
   room_with, square_room, troubles, upper_row,
@@ -420,4 +420,36 @@ test "a door that lifts past the face of the cabinet above knocks its body, and 
 test "a microwave's clearance above isn't measured to the cabinet that it hangs under" {
   clearances = [plan.Clearance { side: :above, distance: 100 }]
   expect troubles(hung_under([], Appliance { ..microwave, clearances })) == []
+}
+
+test "a door that needs more than a right angle is blocked if it stops short of that" {
+  fronts = [Front { opens: :door(plan.Door { hinge: :left, angle: 130, needs: 110 }) }]
+  fridge = Appliance { name: "fridge", width: 600, top: 1800, fronts }
+  var kitchen = square_room([(:north, [gap(100), :appliance(fridge), gap(2300)])])
+  kitchen.rows[0].countertop = none
+  kitchen.guidelines.filler_widths = []
+  expect full_report(kitchen) == """
+    The plan is unbuildable.
+
+    Must be fixed:
+    - blocked: fridge (door) hits west wall after 99°, but has to open 110°
+
+    """
+}
+
+test "a rail blocks the drawer at its own height, and not the one that ends just below it" {
+  pans = cabinet("pans", 600, [drawer(100, 700), drawer(700, 870)])
+  var kitchen = square_room([(:north, [pans, gap(2400)])])
+  kitchen.rows[0].countertop = none
+  kitchen.guidelines = Guidelines { aisle: 0, passage: 0, filler_widths: [] }
+  kitchen.fixtures = [
+    Fixture { name: "rail", x: 0, y: 800, width: 50, depth: 400, bottom: 700, top: 720 },
+  ]
+  expect full_report(kitchen) == """
+    The plan is unbuildable.
+
+    Must be fixed:
+    - blocked: pans (drawer 2) hits rail after 200 mm, but has to open 500 mm
+
+    """
 }

@@ -94,3 +94,27 @@ test "a hob with no work area takes up the countertop, even when it's flush" {
 
     """
 }
+
+test "a cabinet that's a millimeter taller than its row ends the stretch" {
+  var kitchen = square_room([
+    (
+      :north,
+      [
+        :cabinet(Cabinet { name: "sink", width: 800, work_area: :sink }),
+        cabinet("pots", 400),
+        :cabinet(Cabinet { name: "trays", width: 600, top: 871 }),
+        gap(1200),
+      ],
+    ),
+  ])
+
+  kitchen.guidelines.filler_widths = []
+  kitchen.guidelines.countertop = [Landing { beside: :sink, one_side: 600 }]
+  expect full_report(kitchen) == """
+    The plan is awkward.
+
+    Against the guidelines:
+    - countertop: sink (longer side) has 400 mm beside it, but should have 600 mm
+
+    """
+}

@@ -1,7 +1,9 @@
 import ./findings { Rule }
 import ./plan { Appliance, Clearance, Guidelines }
 import ./report { report_text }
-import ./samples { base_row, cabinet, corner, door, drawer, lenient, room_with }
+import ./samples {
+  base_row, cabinet, corner, door, drawer, full_report, gap, lenient, room_with, square_room,
+}
 
 // Its two fronts clash, and nothing else is wrong.
 fn clashing(given: [Waiver]) -> Plan {
@@ -62,6 +64,25 @@ test "no waiver excuses a maker's clearance" {
     Waivers that excuse nothing:
     - clearance: fridge, by Mrs Hall (only a guideline can be waived)
     - clash: fridge and sink, by Mrs Hall (no such finding)
+
+    """
+}
+
+test "a waiver for the clearance behind a fridge, or for an aisle that's wide enough, is listed" {
+  clearances = [Clearance { side: :back, distance: 50 }]
+  fridge = Appliance { name: "fridge", width: 600, top: 1800, setback: 30, clearances }
+  var kitchen = square_room([(:north, [gap(600), :appliance(fridge), gap(1800)])])
+  kitchen.rows[0].countertop = none
+  kitchen.waivers = [waiver(:clearance, "fridge"), waiver(:aisle, "fridge", "south wall")]
+  expect full_report(kitchen) == """
+    The plan is unbuildable.
+
+    Must be fixed:
+    - clearance: fridge (back) is 30 mm from north wall, but its maker requires 50 mm
+
+    Waivers that excuse nothing:
+    - clearance: fridge, by Mrs Hall (only a guideline can be waived)
+    - aisle: fridge and south wall, by Mrs Hall (no such finding)
 
     """
 }

@@ -115,6 +115,13 @@ test "a plan that contradicts itself is refused by name" with scenarios {
   })
 }
 
+test "a row can't have a wall's name" with scenarios {
+  with_tool(() => {
+    expect run_command("", input: one_wall.replace("base", "north wall"))
+      == refusal("north wall: another item has this name")
+  })
+}
+
 test "--mend lists its changes and the rows as mended, and exits by the last verdict"
     with scenarios {
   with_tool(() => {
@@ -264,6 +271,14 @@ test "--save never replaces a file, and prints no report if it can't write" with
     }
 
     expect read_file("plan.json") == one_wall and read_file("nowhere/new.json") is none
+  })
+}
+
+test "--save without --mend is told what it needs" with scenarios {
+  with_tool(() => {
+    refused = run_command("--save new.json", input: one_wall)
+    expect refused.exit_code == 2 and refused.stdout == ""
+    expect refused.stderr.contains("--save needs --mend")
   })
 }
 

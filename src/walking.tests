@@ -44,6 +44,23 @@ test "something overhead narrows an aisle only if it's below the headroom" {
     == ["aisle: pans faces beam across 380 mm, but should have 1000 mm"]
 }
 
+test "the headroom is the carpenter's own" {
+  var kitchen = square_room([(:north, [cabinet("pans", 600, [drawer(0, 870)]), gap(2400)])])
+  kitchen.guidelines.headroom = 1900
+  kitchen.fixtures = [
+    Fixture { name: "beam", x: 0, y: 900, width: 3000, depth: 200, bottom: 1900 },
+    Fixture { name: "lamp", x: 200, y: 1300, width: 200, depth: 200, bottom: 1899 },
+  ]
+
+  expect full_report(kitchen) == """
+    The plan is awkward.
+
+    Against the guidelines:
+    - aisle: pans faces lamp across 680 mm, but should have 1000 mm
+
+    """
+}
+
 // A counter reaches south from the north wall, between the doorway and the pans.
 fn with_peninsula(length: Length, doorway: Bool = true) -> Plan {
   way_in: Item = if doorway {

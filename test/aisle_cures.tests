@@ -88,6 +88,26 @@ test "an aisle that loses its waiver is caused, and one that keeps or gains a wa
   expect advice_for(waived_for(each("pots", "linen"), kitchen)) == [from_gap]
 }
 
+test "the report lists an aisle as waived, and as caused by the change that loses its waiver" {
+  var kitchen = galley(linen_and_trays(), unyielding)
+  kitchen.waivers = [Waiver { rule: :aisle, item: "trays", customer: "Mrs Hall" }]
+  expect full_report(kitchen) == """
+    The plan is unbuildable.
+
+    Must be fixed:
+    - blocked: pots (door) hits west wall after 85°, but has to open 90°
+
+    Waived:
+    - aisle: pots faces trays across 900 mm, but should have 1000 mm (waived by Mrs Hall)
+
+    Suggestions, each tried on its own:
+    - Put a 40 mm filler left of pots, and take that from the 2400 mm gap (item 2). The plan is then awkward.
+        cures blocked: pots (door) hits west wall after 85°, but has to open 90°
+        causes aisle: pots faces linen across 900 mm, but should have 1000 mm
+
+    """
+}
+
 test "a filler that keeps an aisle's waiver is chosen before one that loses it" {
   expect advice_for(waived_for("trays", galley(linen_and_trays())))
     == ["Put a 40 mm filler left of pots, and take that from pots"]
