@@ -2,7 +2,9 @@
 import ./changes { Change, Cut, Ending, may_be_rehung, reversals }
 import ./filler_troubles { FillerTroubles, new_filler_troubles }
 import ./fillers { Hand, Strip, donors, take_width }
-import ./findings { Finding, Part, Verdict, are_all_guidelines, has_like, is_new_or_worse }
+import ./findings {
+  Finding, Part, Verdict, are_all_guidelines, faults_in, has_fault, has_like, is_new_or_worse,
+}
 import ./kitchen { Judgment, judge }
 import ./layout { lay_out }
 import ./lengths { adds_up, check_row, excess_of }
@@ -276,8 +278,7 @@ fn gap_widths(
   judgment: Judgment,
   filler_widths: [Length],
 ) -> List<Length> {
-  faults =
-    judgment.findings.filter(each => not each.rule.is_guideline and each.names(appliance.name))
+  faults = judgment.findings.filter(each => each.is_fault() and each.names(appliance.name))
   has_clearance = appliance.clearances.any(clearance => clearance.side.name == side.name)
   if faults.is_empty() or not has_clearance { return [] }
 
@@ -316,10 +317,6 @@ fn keeps_its_fronts(plan: Plan, row_at: Size, donor: Size, width: Length) -> Boo
   }
 
   true
-}
-
-pub fn faults_in(findings: [Finding]) -> Int {
-  findings.count(finding => not finding.rule.is_guideline)
 }
 
 fn is_in_trouble(item: Str, judgment: Judgment) -> Bool {
@@ -411,5 +408,3 @@ fn has_passed(cure: Finding, troubles: [Finding]) -> Bool {
     else => cure.rule == trouble.rule and trouble.subject == cure.subject
   })
 }
-
-fn has_fault(findings: [Finding]) -> Bool { findings.any(finding => not finding.rule.is_guideline) }

@@ -30,6 +30,12 @@ pub data Finding {
   side: Text? = none,  // the wall, island or fixture across an aisle, whose nearest part is `other`
 }
 
+// Whether it has to be fixed. The claims ask `is_guideline`, so as to share no slip with this.
+pub fn Finding.is_fault(self) -> Bool { not @rule.is_guideline }
+
+pub fn has_fault(findings: [Finding]) -> Bool { findings.any(finding => finding.is_fault()) }
+pub fn faults_in(findings: [Finding]) -> Int { findings.count(finding => finding.is_fault()) }
+
 // How far the finding is from being put right.
 pub fn Finding.shortfall(self) -> Int {
   if @measure is some(measure) { (measure.needed - measure.found).abs() } else { 0 }
@@ -98,6 +104,6 @@ pub spec fn are_all_guidelines(findings: [Finding]) -> Bool {
 }
 
 pub fn verdict_of(findings: [Finding]) -> Verdict {
-  if findings.any(finding => not finding.rule.is_guideline) { return :unbuildable }
+  if has_fault(findings) { return :unbuildable }
   if findings.is_empty() { :sound } else { :awkward }
 }

@@ -1,9 +1,9 @@
 // Mends a whole plan, by making the best suggestion again and again until none is left.
 part proofs/mending
 
-import ./advice { Suggestion, faults_in, loses_a_fault, makes_headway, really_helps, suggest }
+import ./advice { Suggestion, loses_a_fault, makes_headway, really_helps, suggest }
 import ./fillers { keeps_least_widths }
-import ./findings { Finding, Verdict, has_like }
+import ./findings { Finding, Verdict, faults_in, has_like }
 import ./kitchen { Judgment, judge }
 import ./lengths { adds_up, excess_of }
 import ./plan { Plan }

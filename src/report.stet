@@ -9,8 +9,8 @@ import ./plan { Item, Plan, Row, Waiver }
 
 pub fn report_text(plan: Plan, judgment: Judgment, suggestions: [Suggestion] = []) -> Text {
   var text = "The plan is {judgment.verdict.name}.\n"
-  faults = judgment.findings.filter(finding => not finding.rule.is_guideline)
-  lapses = judgment.findings.filter(finding => finding.rule.is_guideline)
+  faults = judgment.findings.filter(finding => finding.is_fault())
+  lapses = judgment.findings.filter(finding => not finding.is_fault())
   text += section("Must be fixed", faults.map(describe))
   text += section("Against the guidelines", lapses.map(describe))
   text += section(

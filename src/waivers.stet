@@ -25,7 +25,7 @@ pub fn excuses(waiver: Waiver, finding: Finding) -> Bool {
     }
   }
 
-  if not finding.rule.is_guideline or finding.rule != waiver.rule { return false }
+  if finding.is_fault() or finding.rule != waiver.rule { return false }
   (subject, other) = (finding.subject.item, finding.other?.item)
   match waiver.other {
     none => subject == waiver.item or other == waiver.item
