@@ -1,5 +1,5 @@
-// Suggests changes that would help. Each is tried on a copy of the plan, which is judged afresh.
-part rules/advice
+// Searches for changes that would help, and picks the best of each kind.
+part weighing, rules/advice
 
 import ./changes { Change, Cut, Ending, may_be_rehung, reversals }
 import ./filler_troubles { FillerTroubles, new_filler_troubles }
@@ -205,90 +205,4 @@ fn keeps_its_fronts(plan: Plan, row_at: Size, donor: Size, width: Length) -> Boo
 
 fn is_in_trouble(item: Str, judgment: Judgment) -> Bool {
   judgment.findings.any(finding => finding.names(item))
-}
-
-fn try_change(plan: Plan, before: Judgment, change: Change) -> Suggestion? {
-  proved require spoils_no_row(change, plan) and strands_no_clearance(change, plan)
-  claim if succeeds and result is some(suggestion) { really_helps(suggestion, plan, before) }
-
-  after = judge(change.applied_to(plan))
-  (gone, causes) =
-    try weigh(before.findings, before.all_findings(), after.findings, after.all_findings())
-  cures = try real_cures(gone, new_filler_troubles(plan, change))
-
-  // The fault that made the causes worth it may only have passed to a filler's countertop.
-  if not causes.is_empty() and not has_fault(cures) { return none }
-  Suggestion { change, verdict: after.verdict, cures, causes }
-}
-
-// What a change cures and what it causes, or none if it doesn't help. Only curing one of the `open`
-// findings counts, but `before` and `after` include the waived ones, which mustn't get worse
-// unseen. `now_open` are those of `after` that aren't waived.
-fn weigh(
-  open: [Finding],
-  before: [Finding],
-  now_open: [Finding],
-  after: [Finding],
-) -> (List<Finding>, List<Finding>)? {
-  proved require every finding in now_open { after.has(finding) }
-
-  // Something is really gone.
-  claim if result is some((cures, causes)) {
-    has_cures(cures, open, after)
-      and owns_up(causes, before, after)
-      and are_just_setbacks(causes, open, before, now_open)
-  }
-
-  claim if result is not none and every finding in open { before.has(finding) } {
-    makes_headway(before, after)
-  }
-
-  // A plan that could be built still can be, and gets no worse in any way.
-  claim if result is not none and are_all_guidelines(before) { are_all_guidelines(after) }
-  claim if result is not none {
-    every finding in after {
-      if not finding.rule.is_guideline or are_all_guidelines(open) {
-        any earlier in before {
-          earlier.is_like(finding) and earlier.shortfall() >= finding.shortfall()
-        }
-      }
-    }
-  }
-
-  cures = open.filter(earlier => not after.any(finding => finding.is_like(earlier)))
-  causes = after.filter(finding => {
-    is_new_or_worse(finding, before)
-      or (now_open.has(finding) and not open.any(earlier => earlier.is_like(finding)))
-  })
-
-  if cures.is_empty() or has_fault(causes) { return none }
-  if not causes.is_empty() and not has_fault(cures) { return none }
-  (cures, causes)
-}
-
-// The cures that haven't just passed to a filler or its countertop, or none if the change isn't to
-// be suggested. `at_fillers` are the troubles that it gets those into.
-fn real_cures(cures: [Finding], at_fillers: FillerTroubles) -> List<Finding>? {
-  claim if result is some(real) {
-    not real.is_empty()
-      and spares_fillers(real, at_fillers)
-      and every cure in real { cures.has(cure) }
-  }
-
-  real = cures.filter(cure => {
-    not has_passed(cure, at_fillers.at_strips) and not has_passed(cure, at_fillers.at_countertops)
-  })
-
-  if real.is_empty() or has_fault(at_fillers.at_strips) { return none }
-  real
-}
-
-// In an overlap the filler's part is the subject, and in any other trouble it's the obstacle.
-fn has_passed(cure: Finding, troubles: [Finding]) -> Bool {
-  troubles.any(trouble => match trouble.rule {
-    :overlap => cure.rule == :overlap
-      and (trouble.other?.item == cure.subject.item or trouble.other?.item == cure.other?.item)
-    :blocked => cure.rule is :blocked | :knock and trouble.subject == cure.subject
-    else => cure.rule == trouble.rule and trouble.subject == cure.subject
-  })
 }
