@@ -46,13 +46,8 @@ fn suggest_at(plan: Plan, judgment: Judgment, row: Size, item: Size) -> List<Sug
     every suggestion in result { really_helps(suggestion, plan, judgment) }
   }
 
-  var suggestions = List<Suggestion>()
-  for reversal in reversals(plan.rows[row].items[item]) {
-    if try_change(plan, judgment, :reverse_hinge(reversal)) is some(hinge) {
-      suggestions.push(hinge)
-    }
-  }
-
+  hinges = reversals(plan.rows[row].items[item]).map(reversal => Change.reverse_hinge(reversal))
+  var suggestions = try_each(plan, judgment, hinges)
   for side in Hand.all {
     if best_strip(plan, judgment, row, item, side) is some(strip) { suggestions.push(strip) }
   }
@@ -82,17 +77,9 @@ fn best_cut(plan: Plan, judgment: Judgment, row: Size, excess: Length) -> Sugges
   proved require is_out_by(plan, row, excess)
   claim if succeeds and result is some(suggestion) { really_helps(suggestion, plan, judgment) }
 
-  var helpful = List<Suggestion>()
-  for choice in widest_donors(plan, row, excess) {
-    invariant every each in helpful { really_helps(each, plan, judgment) }
-
-    if choice is some(donor)
-        and try_change(plan, judgment, :shorten(Cut { row, width: excess, donor }))
-          is some(suggestion) {
-      helpful.push(suggestion)
-    }
-  }
-
+  cuts = widest_donors(plan, row, excess)
+    .filter_map(donor => Change.shorten(Cut { row, width: excess, donor: try donor }))
+  helpful = try_each(plan, judgment, cuts)
   try helpful.max_by(each => faults_in(each.cures))
 }
 
@@ -115,19 +102,12 @@ fn widest_donors(plan: Plan, row: Size, width: Length) -> [Size?; 3] {
 fn best_strip(plan: Plan, judgment: Judgment, row: Size, item: Size, side: Hand) -> Suggestion? {
   claim if succeeds and result is some(suggestion) { really_helps(suggestion, plan, judgment) }
 
-  var helpful = List<Suggestion>()
-  for width in plan.guidelines.filler_widths.sorted() {
-    invariant every each in helpful { really_helps(each, plan, judgment) }
-
+  fillers = plan.guidelines.filler_widths.sorted().flat_map(width => {
     (spare, cabinet) = nearest_strips(plan, row, item, side, width, toward: side.opposite())
-    for choice in [spare, cabinet] {
-      if choice is some(strip)
-          and try_change(plan, judgment, :insert_filler(strip)) is some(suggestion) {
-        helpful.push(suggestion)
-      }
-    }
-  }
+    [spare, cabinet].filter_map(strip => Change.insert_filler(try strip))
+  })
 
+  helpful = try_each(plan, judgment, fillers)
   try helpful.min_by(each => (-faults_in(each.cures), each.causes.size - each.cures.size))
 }
 
@@ -136,21 +116,13 @@ fn best_gap(plan: Plan, judgment: Judgment, row: Size, item: Size, side: Hand) -
   claim if succeeds and result is some(suggestion) { really_helps(suggestion, plan, judgment) }
 
   :appliance(appliance) = plan.rows[row].items[item] else return none
-  var helpful = List<Suggestion>()
-  for width in gap_widths(appliance, side, judgment, plan.guidelines.filler_widths) {
-    invariant every each in helpful { really_helps(each, plan, judgment) }
-
+  gaps = gap_widths(appliance, side, judgment, plan.guidelines.filler_widths).flat_map(width => {
     (spare, cabinet) = nearest_strips(plan, row, item, side, width, toward: side)
     (far_spare, far_cabinet) = nearest_strips(plan, row, item, side, width, toward: side.opposite())
-    for choice in [spare, far_spare, cabinet, far_cabinet] {
-      if choice is some(strip)
-          and try_change(plan, judgment, :leave_gap(strip)) is some(suggestion)
-          and has_fault(suggestion.cures) {
-        helpful.push(suggestion)
-      }
-    }
-  }
+    [spare, far_spare, cabinet, far_cabinet].filter_map(strip => Change.leave_gap(try strip))
+  })
 
+  helpful = try_each(plan, judgment, gaps).filter(each => has_fault(each.cures))
   try helpful.min_by(each => (-faults_in(each.cures), each.change.width(), each.causes.size))
 }
 

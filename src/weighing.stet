@@ -1,5 +1,18 @@
-// Weighs one change. It's made on a copy of the plan, which is judged afresh.
+// Weighs changes. Each is made on a copy of the plan, which is judged afresh.
 part of advice
+
+// The changes that are worth making, in the order that they're given.
+fn try_each(plan: Plan, before: Judgment, changes: [Change]) -> List<Suggestion> {
+  proved require every change in changes {
+    spoils_no_row(change, plan) and strands_no_clearance(change, plan)
+  }
+
+  claim if succeeds {
+    every suggestion in result { really_helps(suggestion, plan, before) }
+  }
+
+  changes.filter_map(change => try_change(plan, before, change))
+}
 
 // The change as a suggestion, or none if it isn't worth making.
 fn try_change(plan: Plan, before: Judgment, change: Change) -> Suggestion? {
