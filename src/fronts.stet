@@ -15,6 +15,9 @@ pub data Mover {
 // `built_in` is an appliance in the cabinet of that name.
 pub type Owner = cabinet | appliance | built_in(Text) | room
 
+// Where the door or the drawer's front is when it's shut, without its handle.
+pub fn Mover.panel(self) -> Block { @sweeps[0].part }
+
 // Whether that door, or that handle's door, stands open while this one is opened.
 pub fn Mover.opens_after(self, part: Part) -> Bool {
   @owner is :built_in(housing) and housing == part.item and @opened_first.has(part.detail)

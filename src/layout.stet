@@ -247,9 +247,8 @@ fn Layout.fill_slot(edit self, row_at: Size, at: Size, row: Row, slot: Slot) {
   item = row.items[at]
   (first_solid, first_mover) = (@solids.size, @movers.size)
   @add_item(item, row, slot)
-  @add_countertop(item, row, slot)
+  countertop = @add_countertop(item, row, slot)
   if item is :filler(_) {
-    countertop: Size? = if row.countertop is none { none } else { first_solid + 1 }
     @fillers[(row_at, at)] = FillerParts { strip: first_solid, countertop }
   }
 
@@ -294,20 +293,23 @@ fn Layout.add_item(edit self, item: Item, row: Row, slot: Slot) {
   }
 }
 
-fn Layout.add_countertop(edit self, item: Item, row: Row, slot: Slot) {
+// Returns its position among the solids, or none if the item is left bare.
+fn Layout.add_countertop(edit self, item: Item, row: Row, slot: Slot) -> Size? {
   proved require slot.along.high - slot.along.low == item.width()
   claim extends(self, old self)
   claim has_countertop(self, item, row, slot.frame, slot_at(slot.along.low, item, row))
 
-  countertop = row.countertop else return
+  countertop = try row.countertop
   (out, levels) = (span(0, row.depth + countertop.overhang), span(row.top, countertop.thickness))
-  if not is_covered(item, row, levels.high) { return }
+  if not is_covered(item, row, levels.high) { return none }
   @solids.push(Solid {
     part: Part { item: row.name, detail: "countertop" },
     kind: :countertop,
     block: slot.frame.place(slot.along, out, levels),
     let_in: set_into_countertop(item, levels.high),
   })
+
+  @solids.size - 1
 }
 
 // Countertops that meet at one height are one surface, so a hob's cut-out may run on past a

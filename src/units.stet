@@ -107,7 +107,7 @@ fn Layout.enclose(edit self, first: Size, fronts: [Mover], fixed: [Solid], facin
   claim extends(self, old self)
 
   for edit mover in @movers[first..] {
-    inner = mover.sweeps[0].part
+    inner = mover.panel()
     open = doors_hiding(inner, fronts, facing).filter(door => door.opening.needs >= right_angle)
     mover.opened_first = open.flat_map(door => [door.part.detail, door.handle.detail])
     shut = fronts.filter(front => not mover.opens_after(front.part))
@@ -121,7 +121,7 @@ fn Layout.enclose(edit self, first: Size, fronts: [Mover], fixed: [Solid], facin
 fn doors_hiding(inner: Block, fronts: [Mover], facing: Facing) -> List<Mover> {
   across = facing.left.axis
   doors = fronts.filter(front => is_door_before(front, inner, facing))
-  leaves = doors.map(door => door.sweeps[0].part)
+  leaves = doors.map(door => door.panel())
 
   // The lowest height at which they fall short is the block's bottom, or the top of one of them.
   levels = [inner.z.low] + leaves.map(leaf => leaf.z.high).filter(top => top < inner.z.high)
@@ -135,7 +135,7 @@ fn doors_hiding(inner: Block, fronts: [Mover], facing: Facing) -> List<Mover> {
 
 // Whether it's a door that's further out than the block, and in front of some of it.
 fn is_door_before(front: Mover, inner: Block, facing: Facing) -> Bool {
-  (panel, across) = (front.sweeps[0].part, facing.left.axis)
+  (panel, across) = (front.panel(), facing.left.axis)
   front.opening.motion is :swing(_)
     and panel.z.overlaps(inner.z)
     and panel.span(across).overlaps(inner.span(across))
@@ -155,7 +155,7 @@ fn standing_open(door: Mover) -> List<Solid> {
 // A cabinet's shut front. Its thickness isn't entered, so it's taken to lie just over anything in
 // the cabinet that's level with it.
 fn shut_over(front: Mover, inner: Block, facing: Facing) -> Solid {
-  panel = front.sweeps[0].part
+  panel = front.panel()
   block = if panel.overlaps(inner) { panel.beyond(facing.front, 1) } else { panel }
   Solid { part: front.part, kind: :body, block }
 }
@@ -163,7 +163,7 @@ fn shut_over(front: Mover, inner: Block, facing: Facing) -> Solid {
 // A built-in appliance's front may be wider than its body. Where it also stands out of the cabinet,
 // the edges that stick out beside the body are in the way by themselves.
 fn exposed_edges(mover: Mover, body: Block, cabinet: Block, facing: Facing) -> List<Solid> {
-  (panel, axis) = (mover.sweeps[0].part, facing.left.axis)
+  (panel, axis) = (mover.panel(), facing.left.axis)
   if cabinet.covers(panel) { return [] }
   (whole, inner) = (panel.span(axis), body.span(axis))
   [
@@ -311,7 +311,7 @@ fn station_of(item: Item, solids: [Solid], movers: [Mover], facing: Facing) -> S
 
   (across, out) = (facing.left.axis, facing.front.axis)
   body = solids[0].block
-  width = extent(movers.map(mover => mover.sweeps[0].part), across) else body.span(across)
+  width = extent(movers.map(mover => mover.panel()), across) else body.span(across)
   fixed = solids.filter(solid => solid.kind != :handle).map(solid => solid.block)
   depth = extent(fixed, out) else panic("it has a body")
   Station { name, block: body.with_span(across, width).with_span(out, depth), body, facing }
