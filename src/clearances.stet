@@ -5,7 +5,7 @@ import ./space { is_within_clearance }
 
 pub spec fn has_every_clearance(layout: Layout) -> Bool {
   every zone in layout.zones {
-    is_clear(zone, layout.solids) and is_clear(zone, zone.housing)
+    is_clear(zone, layout.solids) and is_clear(zone, zone.cabinet_parts)
   }
 }
 
@@ -23,7 +23,7 @@ spec fn intrudes(solid: Solid, zone: Zone) -> Bool {
 // Whether the finding is about a clearance, and something that's in it.
 pub spec fn is_lacking(finding: Finding, layout: Layout) -> Bool {
   any zone in layout.zones {
-    is_intrusion(finding, zone, layout.solids) or is_intrusion(finding, zone, zone.housing)
+    is_intrusion(finding, zone, layout.solids) or is_intrusion(finding, zone, zone.cabinet_parts)
   }
 }
 
@@ -36,7 +36,9 @@ pub fn check_clearances(layout: Layout) -> List<Finding> {
   claim are_all_guidelines(result) == has_every_clearance(layout)
   claim every finding in result { finding.rule == :clearance and is_lacking(finding, layout) }
 
-  layout.zones.flat_map(zone => check_zone(zone, layout.solids) + check_zone(zone, zone.housing))
+  layout.zones.flat_map(
+    zone => check_zone(zone, layout.solids) + check_zone(zone, zone.cabinet_parts)
+  )
 }
 
 fn check_zone(zone: Zone, solids: [Solid]) -> List<Finding> {

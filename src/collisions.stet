@@ -23,7 +23,7 @@ pub spec fn is_overlap(finding: Finding, layout: Layout) -> Bool {
 }
 
 spec fn is_in_housing(finding: Finding, housed: Housed) -> Bool {
-  any part in housed.housing { is_between(finding, housed.appliance, part) }
+  any part in housed.must_clear { is_between(finding, housed.appliance, part) }
 }
 
 spec fn is_between(finding: Finding, a: Solid, b: Solid) -> Bool {
@@ -69,7 +69,7 @@ pub spec fn every_appliance_fits(layout: Layout) -> Bool {
 }
 
 spec fn clears_its_housing(housed: Housed) -> Bool {
-  every part in housed.housing { fit_together(housed.appliance, part) }
+  every part in housed.must_clear { fit_together(housed.appliance, part) }
 }
 
 // Finds built-in appliances that are too big for their cabinets' openings, or run into a drawer's
@@ -85,12 +85,12 @@ fn check_housed(housed: Housed) -> List<Finding> {
   claim are_all_guidelines(result) == clears_its_housing(housed)
   claim every finding in result { finding.rule == :overlap and is_in_housing(finding, housed) }
 
-  housed.housing.filter_map(part => check_overlap(housed.appliance, part))
+  housed.must_clear.filter_map(part => check_overlap(housed.appliance, part))
 }
 
 pub spec fn everything_opens(layout: Layout) -> Bool {
   (every mover in layout.movers { gets_past_all(mover, layout.solids) })
-    and every inner in layout.enclosed { gets_past_all(inner.mover, inner.housing) }
+    and every inner in layout.enclosed { gets_past_all(inner.mover, inner.obstacles) }
 }
 
 spec fn gets_past_all(mover: Mover, solids: [Solid]) -> Bool {
@@ -139,7 +139,7 @@ pub spec fn hits(mover: Mover, solid: Solid) -> Bool {
 // Whether the finding is about a door or drawer that hits something, at a height that both are at.
 pub spec fn is_contact(finding: Finding, layout: Layout) -> Bool {
   (any mover in layout.movers { is_contact_among(finding, mover, layout.solids) })
-    or any inner in layout.enclosed { is_contact_among(finding, inner.mover, inner.housing) }
+    or any inner in layout.enclosed { is_contact_among(finding, inner.mover, inner.obstacles) }
 }
 
 spec fn is_contact_among(finding: Finding, mover: Mover, solids: [Solid]) -> Bool {
@@ -158,7 +158,7 @@ spec fn is_contact_with(finding: Finding, mover: Mover, solid: Solid) -> Bool {
 
 pub spec fn reports_every_knock(findings: [Finding], layout: Layout) -> Bool {
   (every mover in layout.movers { reports_knocks_of(findings, mover, layout.solids) })
-    and every inner in layout.enclosed { reports_knocks_of(findings, inner.mover, inner.housing) }
+    and every inner in layout.enclosed { reports_knocks_of(findings, inner.mover, inner.obstacles) }
 }
 
 spec fn reports_knocks_of(findings: [Finding], mover: Mover, solids: [Solid]) -> Bool {
@@ -179,7 +179,7 @@ pub fn check_opening(layout: Layout) -> List<Finding> {
   }
 
   layout.movers.flat_map(mover => check_mover(mover, layout.solids))
-    + layout.enclosed.flat_map(inner => check_mover(inner.mover, inner.housing))
+    + layout.enclosed.flat_map(inner => check_mover(inner.mover, inner.obstacles))
 }
 
 fn check_mover(mover: Mover, solids: [Solid]) -> List<Finding> {

@@ -1,5 +1,5 @@
 // Works out where everything in a plan stands. The checks look only at the result.
-part fronts, units, proofs/layout, rules/fronts, rules/layout, rules/units
+part built_ins, fronts, units, proofs/layout, rules/fronts, rules/layout, rules/units
 
 import ./findings { Part, Unit }
 import ./plan {
@@ -49,14 +49,15 @@ pub data Zone {
   from: Block,
   toward: Direction,
   distance: Int,
-  housing: List<Solid>,  // the panels, shut fronts and drawer boxes of the cabinet that it's in
+  // the panels, shut fronts and drawer boxes of the cabinet that it's in
+  cabinet_parts: List<Solid>,
 }
 
 // A built-in appliance, its cabinet's drawer boxes, and the panels if it has to go between them.
-pub data Housed { appliance: Solid, housing: List<Solid> }
+pub data Housed { appliance: Solid, must_clear: List<Solid> }
 
 // A built-in appliance's door or drawer, and the parts of its cabinet that it has to get past.
-pub data Enclosed { mover: Mover, housing: List<Solid> }
+pub data Enclosed { mover: Mover, obstacles: List<Solid> }
 
 // Something that a person stands in front of to use. The block is as wide as its fronts, and comes
 // out as far as its countertop. The body is just the cabinet or the appliance.
@@ -270,7 +271,7 @@ fn Layout.add_item(edit self, item: Item, row: Row, slot: Slot) {
     :cabinet(cabinet) => @add_cabinet(cabinet, row, slot)
     :appliance(appliance) => {
       body = @add_appliance(appliance, :appliance, slot, slot.along, row.depth, levels)
-      @add_zones(appliance, body.block, slot.frame.facing, housing: [])
+      @add_zones(appliance, body.block, slot.frame.facing, cabinet_parts: [])
     }
     :filler(_) => {
       block = slot.frame.place(slot.along, span(0, row.depth), levels)

@@ -193,6 +193,21 @@ spec fn spot_in(slot: Slot, depth: Int, levels: Span) -> Spot {
   }
 }
 
+spec fn casing_in(housing: Housing) -> Casing {
+  spot = spot_in(housing.slot, housing.depth, housing.body.block.z)
+  Casing { cabinet: housing.cabinet, spot, surface: housing.surface }
+}
+
+// Whether the housing's body and drawer boxes are its cabinet's, and stand in its slot.
+spec fn is_as_placed(housing: Housing) -> Bool {
+  (cabinet, frame, spot) = (housing.cabinet, housing.slot.frame, casing_in(housing).spot)
+  spot.right - spot.left == cabinet.width
+    and spot.bottom < spot.top
+    and (if housing.surface is some(height) { spot.top < height })
+    and is_at(housing.body.block, frame, spot)
+    and are_boxes(housing.boxes, cabinet, frame, spot)
+}
+
 spec fn has_skin(boards: [Solid], cabinet: Cabinet, block: Block, side: Direction) -> Bool {
   any board in boards {
     board.part.item == cabinet.name
@@ -208,7 +223,7 @@ spec fn has_zone_from(
   clearance: Clearance,
   body: Block,
   facing: Facing,
-  housing: [Solid],
+  cabinet_parts: [Solid],
 ) -> Bool {
   any zone in layout.zones {
     zone.part.item == name
@@ -221,7 +236,7 @@ spec fn has_zone_from(
         given_or(clearance.top, body.z.high),
       )
       and leads_out(zone.toward, clearance.side, facing)
-      and zone.housing == housing
+      and zone.cabinet_parts == cabinet_parts
   }
 }
 

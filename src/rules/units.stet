@@ -98,8 +98,9 @@ spec fn is_housed(
 ) -> Bool {
   any housed in layout.housed {
     is_solid(housed.appliance, appliance.name, :body, frame, body, [])
-      and (not must_fit(appliance, body, casing) or are_boards(housed.housing, frame, body, casing))
-      and are_boxes(housed.housing, casing.cabinet, frame, casing.spot)
+      and (not must_fit(appliance, body, casing)
+        or are_boards(housed.must_clear, frame, body, casing))
+      and are_boxes(housed.must_clear, casing.cabinet, frame, casing.spot)
   }
 }
 
@@ -184,8 +185,8 @@ pub spec fn has_zone(
 ) -> Bool {
   any zone in layout.zones {
     is_zone(zone, name, clearance, frame, body) and match casing {
-      some(outer) => are_boards(zone.housing, frame, body, outer)
-        and are_boxes(zone.housing, outer.cabinet, frame, outer.spot)
+      some(outer) => are_boards(zone.cabinet_parts, frame, body, outer)
+        and are_boxes(zone.cabinet_parts, outer.cabinet, frame, outer.spot)
       none => true
     }
   }
