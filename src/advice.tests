@@ -1,15 +1,9 @@
 import /test/dollhouses { dollhouse, plastered }
 import ./plan { Appliance, Cabinet, Clearance, Door, Fixture, Front, Guidelines, Waiver }
-import ./report { describe_change }
+import ./report
 import ./samples {
-  appliance, bar, base_row, cabinet, corner, door, drawer, filler, full_report, gap, knob, lenient,
-  room_with, square_room, upper_row,
-}
-
-// Each suggestion in words, with the verdict that it leads to.
-fn advice_for(kitchen_plan: Plan) -> List<Text> {
-  suggest(kitchen_plan, judge(kitchen_plan))
-    .map(each => "{describe_change(each.change, kitchen_plan)}: {each.verdict.name}")
+  advice_for, appliance, bar, base_row, cabinet, corner, door, drawer, filler, full_report, gap,
+  knob, lenient, room_with, square_room, upper_row,
 }
 
 test "a door that hits the wall is hung on its other side" {

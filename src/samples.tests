@@ -1,5 +1,5 @@
 // Short ways to write the plans that the tests judge.
-import ./advice { suggest }
+import ./advice { Suggestion, suggest }
 import ./kitchen { judge }
 import ./plan {
   Appliance, Cabinet, Compass, Countertop, Door, Drawer, Filler, Front, Gap, Guidelines, Handle,
@@ -84,6 +84,14 @@ pub fn square_room(rows: [(Compass, List<Item>)]) -> Plan {
     guidelines: Guidelines { aisle: 1000, passage: 800 },
     rows: rows.map(((wall, items)) => Row { ..base_row(wall, []), items }),
   }
+}
+
+pub fn suggestions_for(plan: Plan) -> List<Suggestion> { suggest(plan, judge(plan)) }
+
+// Each suggestion in words, with the verdict that it leads to.
+pub fn advice_for(plan: Plan) -> List<Text> {
+  suggestions_for(plan)
+    .map(each => "{report.describe_change(each.change, plan)}: {each.verdict.name}")
 }
 
 // All that the command would print.

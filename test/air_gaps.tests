@@ -1,13 +1,11 @@
 // Gaps that are left beside an appliance, to give it the clearance that its maker requires.
-import /src/advice { suggest }
-import /src/kitchen { judge }
 import /src/plan {
   Appliance, Cabinet, Clearance, Doorway, Front, Gap, Guidelines, Handle, Item, Landing, Length,
   Plan, Room,
 }
-import /src/report { describe_change }
 import /src/samples {
-  base_row, cabinet, door, drawer, filler, full_report, gap, knob, room_with, square_room,
+  advice_for, base_row, cabinet, door, drawer, filler, full_report, gap, knob, room_with,
+  square_room,
 }
 
 // It needs 5 mm on its right.
@@ -69,12 +67,12 @@ test "a gap is as wide as the side lacks, or as a wider filler that cures more" 
     """
 }
 
-// What's suggested for a row of these items, which a washer fills out.
-fn advice_for(items: [Item], filler_widths: [Length] = []) -> List<Text> {
+// A kitchen with a row of these items, which a washer fills out.
+fn filled_out(items: [Item], filler_widths: [Length] = []) -> Plan {
   washer = samples.appliance("washer", 4000 - items.sum(item => Int(item.width())))
   var kitchen = room_with([base_row(:north, items + [washer])])
   kitchen.guidelines.filler_widths = copy filler_widths
-  suggest(kitchen, judge(kitchen)).map(each => describe_change(each.change, kitchen))
+  kitchen
 }
 
 test "a gap comes from a gap or a filler before a cabinet, and from its own side first" {
@@ -90,36 +88,40 @@ test "a gap comes from a gap or a filler before a cabinet, and from its own side
     ([trays, cooker, fixed], "trays"),
     ([trays, cooker, railed], "trays"),
   )
-  expect advice_for(items) == ["Leave a 5 mm gap right of range, and take that from {donor}"]
+  expect advice_for(filled_out(items))
+    == ["Leave a 5 mm gap right of range, and take that from {donor}: sound"]
 }
 
 test "a gap that's there already counts, unless the countertop covers it" {
   pans = cabinet("pans", 600)
-  expect advice_for([:appliance(range), gap(3), pans])
-    == ["Leave a 2 mm gap right of range, and take that from pans"]
-  expect advice_for([:appliance(range), :gap(Gap { width: 50, covered: true }), pans])
-    == ["Leave a 5 mm gap right of range, and take that from the 50 mm gap (item 2)"]
+  expect advice_for(filled_out([:appliance(range), gap(3), pans]))
+    == ["Leave a 2 mm gap right of range, and take that from pans: sound"]
+  expect advice_for(filled_out([:appliance(range), :gap(Gap { width: 50, covered: true }), pans]))
+    == ["Leave a 5 mm gap right of range, and take that from the 50 mm gap (item 2): sound"]
 }
 
 test "a side that lacks nothing gets a gap for another fault, after the fillers" {
   low = Appliance { ..fridge, clearances: [Clearance { side: :left, distance: 0 }] }
-  expect advice_for([:appliance(low), gap(100)], [50, 30, 40]) == [
-    "Put a 40 mm filler left of fridge, and take that from the 100 mm gap (item 2)",
-    "Leave a 40 mm gap left of fridge, and take that from the 100 mm gap (item 2)",
+  expect advice_for(filled_out([:appliance(low), gap(100)], [50, 30, 40])) == [
+    "Put a 40 mm filler left of fridge, and take that from the 100 mm gap (item 2): sound",
+    "Leave a 40 mm gap left of fridge, and take that from the 100 mm gap (item 2): sound",
   ]
 }
 
 test "there's no gap on a side with no clearance, or beside a built-in appliance" {
   bare = Appliance { ..fridge, clearances: [Clearance { side: :right, distance: 5 }] }
   housing = Cabinet { name: "housing", width: 640, top: 2100, built_in: [fridge] }
-  (item, name) = each((Item.appliance(bare), "fridge"), (Item.cabinet(housing), "housing"))
-  expect advice_for([item, gap(200)], [100])
-    == ["Put a 100 mm filler left of {name}, and take that from the 200 mm gap (item 2)"]
+  (item, name, verdict) = each(
+    (Item.appliance(bare), "fridge", "sound"),
+    (Item.cabinet(housing), "housing", "unbuildable"),  // The fridge is still 2 mm from its side.
+  )
+  expect advice_for(filled_out([item, gap(200)], [100]))
+    == ["Put a 100 mm filler left of {name}, and take that from the 200 mm gap (item 2): {verdict}"]
 }
 
 // With a clearance at its back, the fridge is named in a fault too, which no gap can cure.
 test "a gap isn't offered just to cure a knock" {
   var wide = Appliance { ..fridge, fronts: [door(:left, knob(700), angle: 95)] }
   wide.clearances.push(Clearance { side: :back, distance: each(0, 50) })
-  expect advice_for([gap(40), :appliance(wide), gap(200)], [100]) == []
+  expect advice_for(filled_out([gap(40), :appliance(wide), gap(200)], [100])) == []
 }

@@ -1,9 +1,7 @@
 // What a change cures and causes, when it moves a unit along an aisle.
-import /src/advice { suggest }
-import /src/kitchen { judge }
 import /src/plan { Cabinet, Door, Front, Handle, Item, Plan, Row, Waiver }
 import /src/report { describe, describe_change }
-import /src/samples { base_row, cabinet, full_report, gap, square_room }
+import /src/samples { base_row, cabinet, full_report, gap, square_room, suggestions_for }
 
 const pots = Cabinet {
   name: "pots",
@@ -35,8 +33,8 @@ fn linen_and_trays(depth: plan.Length = 600) -> List<Item> {
 }
 
 // The first suggestion, and the aisles that it cures and causes.
-fn advice_for(kitchen: Plan) -> List<Text> {
-  first = suggest(kitchen, judge(kitchen))[0]
+fn first_with_its_aisles(kitchen: Plan) -> List<Text> {
+  first = suggestions_for(kitchen)[0]
   [describe_change(first.change, kitchen)]
     + first.cures.filter(each => each.rule == :aisle).map(each => "cures {describe(each)}")
     + first.causes.map(each => "causes {describe(each)}")
@@ -63,7 +61,7 @@ test "an aisle that's no wider is neither cured nor caused, though another part 
 }
 
 test "an aisle that gets narrower is caused, and isn't cured too" {
-  expect advice_for(galley(linen_and_trays(depth: 610), unyielding))
+  expect first_with_its_aisles(galley(linen_and_trays(depth: 610), unyielding))
     == [from_gap, "causes aisle: pots faces linen across 890 mm, but should have 1000 mm"]
 }
 
@@ -73,7 +71,8 @@ test "an aisle that gets wider is cured only once it's wide enough" {
     (500, ["cures aisle: pots faces trays across 900 mm, but should have 1000 mm"]),
   ] {
     linen = Cabinet { name: "linen", width: 600, depth }
-    expect advice_for(galley([:cabinet(linen), cabinet("trays", 190)])) == [Text(from_gap)] + cures
+    expect first_with_its_aisles(galley([:cabinet(linen), cabinet("trays", 190)]))
+      == [Text(from_gap)] + cures
   }
 }
 
@@ -83,9 +82,9 @@ fn waived_for(item: Str, take kitchen: Plan) -> Plan {
 
 test "an aisle that loses its waiver is caused, and one that keeps or gains a waiver isn't" {
   kitchen = galley(linen_and_trays(), unyielding)
-  expect advice_for(waived_for("trays", kitchen))
+  expect first_with_its_aisles(waived_for("trays", kitchen))
     == [from_gap, "causes aisle: pots faces linen across 900 mm, but should have 1000 mm"]
-  expect advice_for(waived_for(each("pots", "linen"), kitchen)) == [from_gap]
+  expect first_with_its_aisles(waived_for(each("pots", "linen"), kitchen)) == [from_gap]
 }
 
 test "the report lists an aisle as waived, and as caused by the change that loses its waiver" {
@@ -109,6 +108,6 @@ test "the report lists an aisle as waived, and as caused by the change that lose
 }
 
 test "a filler that keeps an aisle's waiver is chosen before one that loses it" {
-  expect advice_for(waived_for("trays", galley(linen_and_trays())))
+  expect first_with_its_aisles(waived_for("trays", galley(linen_and_trays())))
     == ["Put a 40 mm filler left of pots, and take that from pots"]
 }

@@ -1,13 +1,11 @@
 // Rows that are too long for their walls, and what's taken off them.
-import /src/advice { suggest }
-import /src/kitchen { judge }
+import /src/findings { Verdict }
 import /src/plan {
   Appliance, Cabinet, Clearance, Doorway, Front, Handle, Island, Item, Length, Plan, Row, Window,
 }
-import /src/report { describe_change }
 import /src/samples {
-  appliance, bar, base_row, cabinet, door, drawer, filler, full_report, gap, knob, room_with,
-  square_room, upper_row,
+  advice_for, appliance, bar, base_row, cabinet, door, drawer, filler, full_report, gap, knob,
+  room_with, square_room, upper_row,
 }
 
 pub fn with_width(take kitchen: Plan, width: Length) -> Plan {
@@ -107,15 +105,17 @@ test "a row that's too long by more than the widest filler isn't shortened" {
     """
 }
 
-// What's suggested for a row of these items, which is 12 mm too long.
-fn advice_for(items: [Item], filler_widths: [Length] = [12]) -> List<Text> {
+// A kitchen with a row of these items, which is 12 mm too long.
+fn too_long(items: [Item], filler_widths: [Length] = [12]) -> Plan {
   var kitchen = room_with([Row { ..base_row(:north, []), items: copy items }])
   kitchen.room.width = items.sum(item => Int(item.width())) - 12
   kitchen.guidelines.filler_widths = copy filler_widths
-  suggest(kitchen, judge(kitchen)).map(each => describe_change(each.change, kitchen))
+  kitchen
 }
 
-fn taken_from(donor: Str) -> Text { "Shorten north base by 12 mm, and take that from {donor}" }
+fn taken_from(donor: Str, verdict: Verdict = :sound) -> Text {
+  "Shorten north base by 12 mm, and take that from {donor}: {verdict.name}"
+}
 
 test "a gap comes before a filler and a filler before a cabinet, the widest and then the last" {
   (pans, pots) = (cabinet("pans", 600), cabinet("pots", 500))
@@ -126,7 +126,7 @@ test "a gap comes before a filler and a filler before a cabinet, the widest and 
     ([gap(30), gap(30), gap(29), pans], "the 30 mm gap (item 2)"),
     ([filler(30), filler(30), filler(29), pans], "the 30 mm filler (item 2)"),
   )
-  expect advice_for(items) == [taken_from(donor)]
+  expect advice_for(too_long(items)) == [taken_from(donor)]
 }
 
 test "a cabinet is passed over if it would lose its least width, or room for a front or a handle" {
@@ -139,39 +139,41 @@ test "a cabinet is passed over if it would lose its least width, or room for a f
     (Cabinet { ..pans, width: 572, fronts: [drawer(100, 870, bar(800))] }, "pans"),
     (Cabinet { ..pans, width: 571, fronts: [drawer(100, 870, bar(800))] }, "pots"),
   )
-  expect advice_for([:cabinet(widest), cabinet("pots", 500)]) == [taken_from(donor)]
+  expect advice_for(too_long([:cabinet(widest), cabinet("pots", 500)])) == [taken_from(donor)]
 }
 
 test "a row isn't shortened if nothing can give the width, or he cuts no fillers" {
   hall = Item.doorway(Doorway { name: "hall", width: 800, top: 2000 })
   washer = appliance("washer", 600)
-  expect advice_for([gap(500), window, gap(500), hall]) == []
-  expect advice_for([gap(500), hall, gap(500), window, gap(11), filler(11)]) == []
-  expect advice_for([cabinet("spices", 23), washer]) == []
-  expect advice_for([cabinet("spices", 24), washer]) == [taken_from("spices")]
-  expect advice_for([gap(500), washer], filler_widths: []) == []
+  expect advice_for(too_long([gap(500), window, gap(500), hall])) == []
+  expect advice_for(too_long([gap(500), hall, gap(500), window, gap(11), filler(11)])) == []
+  expect advice_for(too_long([cabinet("spices", 23), washer])) == []
+  expect advice_for(too_long([cabinet("spices", 24), washer])) == [taken_from("spices")]
+  expect advice_for(too_long([gap(500), washer], filler_widths: [])) == []
 }
 
 test "a shortening never takes an appliance's clearance" {
   clearances = [Clearance { side: :left, distance: 50 }]
   fridge = Item.appliance(Appliance { name: "fridge", width: 600, top: 1800, clearances })
-  expect advice_for([gap(62), fridge, cabinet("pans", 600)])
+  expect advice_for(too_long([gap(62), fridge, cabinet("pans", 600)]))
     == [taken_from("the 62 mm gap (item 1)")]
-  expect advice_for([gap(61), fridge, cabinet("pans", 600)]) == [taken_from("pans")]
-  expect advice_for([gap(61), fridge, gap(20)]) == []
+  expect advice_for(too_long([gap(61), fridge, cabinet("pans", 600)])) == [taken_from("pans")]
+  expect advice_for(too_long([gap(61), fridge, gap(20)])) == []
 }
 
 test "a filler that was already in the way may move up, when the item before it is used up" {
   clearances = [Clearance { side: :left, distance: 50 }]
   freezer = Item.appliance(Appliance { name: "freezer", width: 600, clearances })
   (spacer, kind) = each((gap(12), "gap"), (filler(12), "filler"))
-  expect advice_for([spacer, appliance("washer", 600), filler(5), freezer])
-    == [taken_from("the 12 mm {kind} (item 1)")]
+  expect advice_for(too_long([spacer, appliance("washer", 600), filler(5), freezer]))
+    == [taken_from("the 12 mm {kind} (item 1)", :unbuildable)]
 }
 
 test "a shortening is listed ahead of its row's other suggestions" {
-  expect advice_for([cabinet("pots", 600, [door(:left, knob(700))]), gap(600)])
-    == [taken_from("the 600 mm gap (item 2)"), "Hinge front 1 of pots on the right"]
+  expect advice_for(too_long([cabinet("pots", 600, [door(:left, knob(700))]), gap(600)])) == [
+    taken_from("the 600 mm gap (item 2)", :unbuildable),
+    "Hinge front 1 of pots on the right: unbuildable",
+  ]
 }
 
 test "an island is shortened to its length" {
