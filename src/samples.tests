@@ -52,6 +52,9 @@ pub fn drawer(bottom: plan.Distance, top: Length, handle: Handle? = none) -> Fro
   Front { opens: :drawer(Drawer { travel: 500 }), bottom, top, handle }
 }
 
+pub const pan_drawer =
+  drawer(100, 400, Handle { width: 128, projection: 32, bottom: 340, top: 352 })
+
 pub fn door(hinge: HingeSide, handle: Handle? = none, angle: plan.Degrees = 90) -> Front {
   Front { opens: :door(Door { hinge, angle }), handle }
 }
@@ -72,6 +75,11 @@ pub fn corner(north: [Item], west: Item) -> Plan {
     base_row(:north, [cabinet("corner", 600)] + north),
     base_row(:west, [gap(2400 - west.width()), west]),
   ])
+}
+
+pub fn with_width(take kitchen: Plan, width: Length) -> Plan {
+  kitchen.room.width = width
+  kitchen
 }
 
 // Each finding, as the carpenter would read it.

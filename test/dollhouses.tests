@@ -2,10 +2,11 @@
 // windows, fixtures and built-in appliances. They're a hundredth of the real size, so things often
 // just touch or just miss, and a model can go through them a millimeter at a time.
 import random
+import /src/kitchen { judge }
 import /src/plan {
   Action, Appliance, Cabinet, Clearance, Compass, Countertop, Door, Doorway, Drawer, Filler,
   Fixture, Front, Gap, Guidelines, Handle, HingeSide, Island, Item, Landing, OpenTogether, Plan,
-  Room, Row, Side, Window, WorkArea,
+  Room, Row, Side, Waiver, Window, WorkArea,
 }
 
 // None of them contradicts itself. Some are nearly bare, and some are crowded.
@@ -29,6 +30,22 @@ pub fn dollhouse(seed: Int) -> Plan {
 
   fixtures = List.filled_by(dice.between(0, 2), _ => dice.fixture(room))
   Plan { room, guidelines: dice.guidelines(), rows, fixtures }
+}
+
+// Every third finding is waived, if it can be.
+pub fn partly_waived(seed: Int) -> Plan {
+  var kitchen = dollhouse(seed)
+  for at, finding in judge(kitchen).findings {
+    if at % 3 == 2 {
+      kitchen.waivers.push(Waiver {
+        rule: finding.rule,
+        item: finding.subject.item,
+        customer: "Al",
+      })
+    }
+  }
+
+  kitchen
 }
 
 // The kitchen once its room has lost up to 2 mm each way, so that most of its rows are too long.

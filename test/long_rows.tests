@@ -1,20 +1,12 @@
 // Rows that are too long for their walls, and what's taken off them.
 import /src/findings { Verdict }
 import /src/plan {
-  Appliance, Cabinet, Clearance, Doorway, Front, Handle, Island, Item, Length, Plan, Row, Window,
+  Appliance, Cabinet, Clearance, Doorway, Front, Island, Item, Length, Plan, Row, Window,
 }
 import /src/samples {
   advice_for, appliance, bar, base_row, cabinet, door, drawer, filler, full_report, gap, knob,
-  room_with, square_room, upper_row,
+  pan_drawer, room_with, square_room, upper_row, with_width,
 }
-
-pub fn with_width(take kitchen: Plan, width: Length) -> Plan {
-  kitchen.room.width = width
-  kitchen
-}
-
-pub const pan_drawer =
-  drawer(100, 400, Handle { width: 128, projection: 32, bottom: 340, top: 352 })
 
 const window = Item.window(Window { name: "window", width: 900, bottom: 1050, top: 2000 })
 

@@ -3,9 +3,9 @@ import /src/mending { mend }
 import /src/plan { Appliance, Cabinet, Clearance, Door, Front, Handle, Item, Plan, Row, Side }
 import /src/report { mending_text }
 import /src/samples {
-  cabinet, door, drawer, filler, full_report, gap, knob, square_room, upper_row,
+  cabinet, door, drawer, filler, full_report, gap, knob, pan_drawer, square_room, upper_row,
+  with_width,
 }
-import ./long_rows { pan_drawer, with_width }
 
 fn report_of_mend(items: [Item]) -> Text {
   kitchen = square_room([(:north, copy items)])

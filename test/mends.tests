@@ -6,10 +6,8 @@ import /src/mending { mend }
 import /src/plan { Item, Plan, Row, read_plan, write_plan }
 import /src/report { mending_text }
 import /src/samples { full_report }
-import ./dollhouses { plastered }
-import ./suggestions {
-  changed, is_fault, least_width, lopsided_appliances, new_or_worse, partly_waived,
-}
+import ./by_hand { changed, is_fault, least_width, lopsided_appliances, new_or_worse }
+import ./dollhouses { partly_waived, plastered }
 
 fn total(row: Row) -> Int { row.items.sum(item => Int(item.width())) }
 

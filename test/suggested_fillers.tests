@@ -1,7 +1,6 @@
 // Crowded kitchens, in which a filler is easily hidden behind a countertop or another filler.
 import random
 import /src/advice { suggest }
-import /src/changes { Change }
 import /src/findings { Finding }
 import /src/kitchen { judge }
 import /src/plan {
@@ -9,6 +8,7 @@ import /src/plan {
   Guidelines, Handle, Island, Item, Plan, Room, Row,
 }
 import /src/report { describe }
+import ./by_hand { labels_of_fillers, with_named_fillers }
 import ./model { Model }
 
 const side = 1800
@@ -89,42 +89,9 @@ fn crowded_kitchen(seed: u64) -> Plan {
   }
 }
 
-// A label for each filler that there is once any change is made, in order. Each keeps the one that
-// it had before.
-fn labels_of_fillers(kitchen: Plan, change: Change? = none) -> List<Text> {
-  var labels = List<Text>()
-  for row_at, row in kitchen.rows {
-    for at, item in row.items {
-      is_new_beside = change is some(:insert_filler(it)) and (it.row, it.item) == (row_at, at)
-      is_new_left = change is some(:insert_filler(it)) and it.side == :left
-      is_used_up = change is some(:insert_filler(it) | :leave_gap(it))
-        and (it.row, it.donor, it.width) == (row_at, at, item.width())
-      if is_new_beside and is_new_left { labels.push("new") }
-      if item is :filler(_) and not is_used_up { labels.push("{row.name} {at}") }
-      if is_new_beside and not is_new_left { labels.push("new") }
-    }
-
-    if change is some(:fill_out(it)) and it.row == row_at { labels.push("new") }
-  }
-
-  labels
-}
-
-// What each filler is in the way of. It's swapped for a plain cabinet of the same size, which has a
-// name of its own, and so is reported on its own.
-fn troubles_at_fillers(take kitchen: Plan, labels: [Text]) -> List<Finding> {
-  var count = 0
-  for edit row in kitchen.rows {
-    for edit item in row.items {
-      width = item.width()
-      if item is :filler(_) {
-        item = :cabinet(Cabinet { name: "filler {labels[count]}", width })
-        count += 1
-      }
-    }
-  }
-
-  judge(kitchen).findings.filter(finding => {
+// What each filler is in the way of.
+fn troubles_at_fillers(kitchen: Plan, labels: [Text]) -> List<Finding> {
+  judge(with_named_fillers(kitchen, labels)).findings.filter(finding => {
     finding.subject.item.starts_with("filler")
       or (finding.other?.item else "").starts_with("filler")
   })

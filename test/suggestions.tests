@@ -4,135 +4,14 @@ import /src/changes { Change, Reversal }
 import /src/fillers { Hand, Strip }
 import /src/findings { Finding }
 import /src/kitchen { judge }
-import /src/plan { Appliance, Cabinet, Clearance, Door, Filler, Front, Gap, Item, Plan, Waiver }
+import /src/plan { Appliance, Cabinet, Clearance, Door, Front, Item, Plan, Waiver }
 import /src/samples { base_row, gap, knob, room_with }
-import ./dollhouses { dollhouse, plastered }
+import ./by_hand {
+  changed, changed_by_name, is_fault, is_lopsided, key, labels_of_fillers, least_width,
+  lopsided_appliances, new_or_worse, with_named_fillers,
+}
+import ./dollhouses { dollhouse, partly_waived, plastered }
 import ./model { Model }
-
-// Every third finding is waived, if it can be.
-pub fn partly_waived(seed: Int) -> Plan {
-  var kitchen = dollhouse(seed)
-  for at, finding in judge(kitchen).findings {
-    if at % 3 == 2 {
-      kitchen.waivers.push(Waiver {
-        rule: finding.rule,
-        item: finding.subject.item,
-        customer: "Al",
-      })
-    }
-  }
-
-  kitchen
-}
-
-// A filler becomes a plain cabinet of the same size, so that it's reported on its own.
-fn with_named_fillers(take kitchen: Plan) -> Plan {
-  for edit row in kitchen.rows {
-    for at, edit item in row.items {
-      width = item.width()
-      if item is :filler(_) {
-        item = :cabinet(Cabinet { name: "filler {at} of {row.name}", width })
-      }
-    }
-  }
-
-  kitchen
-}
-
-fn rehung(take fronts: List<Front>, reversal: Reversal) -> List<Front> {
-  :door(door) = fronts[reversal.front].opens else panic("it's a door")
-  expect door.hinge is :left | :right
-    and reversal.hinge is :left | :right
-    and door.hinge != reversal.hinge
-  fronts[reversal.front].opens = :door(Door { ..door, hinge: reversal.hinge })
-  fronts
-}
-
-fn rehang(edit item: Item, reversal: Reversal) {
-  is_named = item.name() == reversal.item
-  match edit item {
-    :cabinet(it) if is_named => it.fronts = rehung(it.fronts, reversal)
-    :cabinet(cabinet) => for edit it in cabinet.built_in {
-      if it.name == reversal.item { it.fronts = rehung(it.fronts, reversal) }
-    }
-    :appliance(it) if is_named => it.fronts = rehung(it.fronts, reversal)
-    :doorway(it) if is_named => it.fronts = rehung(it.fronts, reversal)
-    :window(it) if is_named => it.fronts = rehung(it.fronts, reversal)
-    else => {}
-  }
-}
-
-pub fn least_width(cabinet: Cabinet) -> plan.Length {
-  cabinet.min_width else (cabinet.width - cabinet.width / 2)
-}
-
-// The item once it has given up some width, if any of it is left.
-fn narrowed(take item: Item, by: Int) -> List<Item> {
-  width = plan.Length.of(item.width() - by) else return []
-  match edit item {
-    :cabinet(it) => it = Cabinet { ..it, width, min_width: least_width(it) }
-    :filler(it) => it.width = width
-    :gap(it) => it.width = width
-    else => panic("its width is fixed")
-  }
-
-  [item]
-}
-
-// `filler` makes the new filler from its width.
-fn by_hand(take kitchen: Plan, change: Change, filler: fn(plan.Length) -> Item) -> Plan {
-  match change {
-    :reverse_hinge(reversal) => for edit row in kitchen.rows {
-      for edit item in row.items { rehang(edit item, reversal) }
-    }
-    :fill_out(ending) => kitchen.rows[ending.row].items.push(filler(ending.width))
-    :shorten(cut) => {
-      items = kitchen.rows[cut.row].items
-      kitchen.rows[cut.row].items =
-        items[..cut.donor] + narrowed(items[cut.donor], cut.width) + items[cut.donor + 1..]
-    }
-    :insert_filler(strip) | :leave_gap(strip) => {
-      added: Item = if change is :leave_gap(_) {
-        :gap(Gap { width: strip.width })
-      } else {
-        filler(strip.width)
-      }
-
-      var items = List<Item>()
-      for at, item in kitchen.rows[strip.row].items {
-        if at == strip.item and strip.side == :left { items.push(added) }
-        if at == strip.donor { items += narrowed(item, strip.width) } else { items.push(item) }
-        if at == strip.item and strip.side == :right { items.push(added) }
-      }
-
-      kitchen.rows[strip.row].items = items
-    }
-  }
-
-  kitchen
-}
-
-pub fn changed(kitchen: Plan, change: Change) -> Plan {
-  by_hand(kitchen, change, width => :filler(Filler { width }))
-}
-
-// The same, for a kitchen whose fillers have been named.
-fn changed_by_name(kitchen: Plan, change: Change) -> Plan {
-  by_hand(kitchen, change, width => :cabinet(Cabinet { name: "filler", width }))
-}
-
-pub fn is_fault(finding: Finding) -> Bool {
-  finding.rule is :length | :overlap | :blocked | :clearance
-}
-
-fn key(finding: Finding) -> Text {
-  "{finding.rule.name} {finding.subject} {finding.other?.item else ""}"
-}
-
-pub fn new_or_worse(before: Plan, after: Plan) -> List<Finding> {
-  was = Map.of(judge(before).all_findings(), each => (key(each), each.shortfall()))
-  judge(after).all_findings().filter(each => each.shortfall() > (was.get(key(each)) else -1))
-}
 
 // An aisle is one trouble for each wall, island or fixture, whichever part of that it names.
 fn trouble_of(finding: Finding, model: Model) -> Text {
@@ -166,7 +45,7 @@ fn expect_real_help(kitchen: Plan, suggestion: Suggestion) {
 }
 
 fn expect_nothing_passed_to_fillers(kitchen: Plan, suggestion: Suggestion) {
-  before = with_named_fillers(kitchen)
+  before = with_named_fillers(kitchen, labels_of_fillers(kitchen))
   after = changed_by_name(before, suggestion.change)
   for trouble in new_or_worse(before, after) {
     if not [trouble.subject.item, trouble.other?.item else ""].any(
@@ -180,23 +59,6 @@ fn expect_nothing_passed_to_fillers(kitchen: Plan, suggestion: Suggestion) {
       cure => (cure.rule, cure.subject) == (trouble.rule, trouble.subject)
     )
   }
-}
-
-// Whether it's an appliance whose largest left and largest right clearances differ.
-fn is_lopsided(item: Item) -> Bool {
-  :appliance(appliance) = item else return false
-  var left = 0, right = 0
-  for clearance in appliance.clearances {
-    if clearance.side == :left { left = max(left, clearance.distance) }
-    if clearance.side == :right { right = max(right, clearance.distance) }
-  }
-
-  left != right
-}
-
-// Those appliances, built in or not. No change may touch them.
-pub fn lopsided_appliances(kitchen: Plan) -> List<Item> {
-  Model(kitchen).units.map(unit => unit.item).filter(is_lopsided)
 }
 
 fn expect_fixed_things_left_alone(kitchen: Plan, change: Change) {
@@ -303,7 +165,7 @@ fn is_better(before: Plan, after: Plan) -> Bool {
 
 // Whether it takes away some finding, and leaves the rest as they were, for each filler too.
 fn only_helps(kitchen: Plan, change: Change) -> Bool {
-  named = with_named_fillers(kitchen)
+  named = with_named_fillers(kitchen, labels_of_fillers(kitchen))
   is_better(kitchen, changed(kitchen, change)) and is_better(named, changed_by_name(named, change))
 }
 
