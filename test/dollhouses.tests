@@ -1,17 +1,17 @@
 // Draws kitchens that have everything a plan can: oblong rooms, islands, wall cabinets, doorways,
 // windows, fixtures and built-in appliances. They're a hundredth of the real size, so things often
 // just touch or just miss, and a model can go through them a millimeter at a time.
-import random
 import /src/kitchen { judge }
 import /src/plan {
   Action, Appliance, Cabinet, Clearance, Compass, Countertop, Door, Doorway, Drawer, Filler,
   Fixture, Front, Gap, Guidelines, Handle, HingeSide, Island, Item, Landing, OpenTogether, Plan,
   Room, Row, Side, Waiver, Window, WorkArea,
 }
+import ./dice { Dice }
 
 // None of them contradicts itself. Some are nearly bare, and some are crowded.
 pub fn dollhouse(seed: Int) -> Plan {
-  var dice = Dice { rng: random.new(u64(seed)) }
+  var dice = Dice(seed)
   room = Room { width: dice.between(22, 36), depth: dice.between(22, 36), height: 24 }
   bareness = dice.between(1, 4)
   var rows = List<Row>()
@@ -58,7 +58,7 @@ pub fn plastered(take kitchen: Plan, seed: Int) -> Plan {
 
 // A kitchen that has just one cupboard, with an appliance behind its fronts or level with them.
 pub fn cupboard(seed: Int) -> Plan {
-  var dice = Dice { rng: random.new(u64(seed)) }
+  var dice = Dice(seed)
   (left, bottom) = (dice.between(1, 6), dice.between(5, 10))
   (width, top) = (dice.between(2, 15 - left), dice.between(bottom + 1, 19))
   appliance = Appliance {
@@ -85,7 +85,7 @@ pub fn cupboard(seed: Int) -> Plan {
 // A kitchen that has just one cupboard, with an appliance that hangs under it or stands on it. A
 // few reach a millimeter into it.
 pub fn stack(seed: Int) -> Plan {
-  var dice = Dice { rng: random.new(u64(seed)) }
+  var dice = Dice(seed)
   (height, inside) = (dice.between(2, 4), dice.pick([0, 0, 0, 1]))
   bottom = if dice.one_in(2) { 4 - height + inside } else { 20 - inside }
   appliance = Appliance {
@@ -113,20 +113,9 @@ fn room_around(cabinet: Cabinet, wall: Compass) -> Plan {
   }
 }
 
-type Dice { rng: random.Rng, names: Int = 0 }
-
-fn Dice.between(edit self, low: Int, high: Int) -> Int { low + @rng.below(high - low + 1) }
-fn Dice.one_in(edit self, chances: Int) -> Bool { @rng.below(chances) == 0 }
-fn Dice.pick<T: Copy>(edit self, choices: [T]) -> T { choices[@rng.below(choices.size)] }
-
 // A number for a field that's usually left out.
 fn Dice.seldom(edit self, low: Int, high: Int) -> plan.Length? {
   if @one_in(4) { @between(low, high) } else { none }
-}
-
-fn Dice.name(edit self, kind: Str) -> Text {
-  @names += 1
-  "{kind} {@names}"
 }
 
 fn Dice.guidelines(edit self) -> Guidelines {
