@@ -19,7 +19,7 @@ fn Dice.door_or_drawer(
 }
 
 // Two or three rows, around the corners from the north wall. They all add up.
-pub fn ordinary_kitchen(seed: Int, first_wall: Int = 0) -> Plan {
+pub fn ordinary_kitchen(seed: Int) -> Plan {
   var dice = Dice(seed), rows = List<Row>()
   length = dice.between(2000, 3000)
   for turn in 0..dice.between(2, 3) {
@@ -32,7 +32,7 @@ pub fn ordinary_kitchen(seed: Int, first_wall: Int = 0) -> Plan {
     }
 
     items.push(:gap(Gap { width: length - used, covered: true }))
-    at = plan.Position.wall(Compass.all[(first_wall + turn) % 4])
+    at = plan.Position.wall(Compass.all[turn])
     countertop = Countertop { thickness: 30, overhang: 20 }
     rows.push(Row { name: "row {turn}", at, top: 870, depth: 600, countertop, items })
   }

@@ -1,4 +1,4 @@
-// Every suggestion for a dollhouse, against the same change made by hand.
+// Every suggestion for a drawn kitchen, against the same change made by hand.
 import /src/advice { Suggestion, suggest }
 import /src/changes { Change, Reversal }
 import /src/fillers { Hand, Strip }
@@ -11,6 +11,7 @@ import ./by_hand {
   lopsided_appliances, new_or_worse, with_named_fillers,
 }
 import ./dollhouses { dollhouse, partly_waived, plastered }
+import ./full_size { ordinary_kitchen }
 import ./model { Model }
 
 // An aisle is one trouble for each wall, island or fixture, whichever part of that it names.
@@ -42,6 +43,8 @@ fn expect_real_help(kitchen: Plan, suggestion: Suggestion) {
   expect not suggestion.cures.any(cure => left.has(trouble_of(cure, model)))
   expect suggestion.causes == caused(kitchen, after) and not suggestion.causes.any(is_fault)
   expect suggestion.causes.is_empty() or suggestion.cures.any(is_fault)
+  expect (judgment.findings.count(is_fault), judgment.findings.size)
+    < (open.count(is_fault), open.size)
 }
 
 fn expect_nothing_passed_to_fillers(kitchen: Plan, suggestion: Suggestion) {
@@ -95,6 +98,23 @@ test "each suggestion is the change that it says, and really helps" {
   }
 
   expect hinges >= 50 and strips >= 200 and gaps >= 50 and endings >= 5 and cuts >= 5
+}
+
+test "in a kitchen of real size, each suggestion really helps, and the rows still add up" {
+  var tried = 0
+  for seed in 0..60 {
+    kitchen = ordinary_kitchen(seed)
+    for suggestion in suggest(kitchen, judge(kitchen)) {
+      expect_real_help(kitchen, suggestion)
+      expect suggestion.change.applied_to(kitchen).rows.all(row => {
+        row.items.sum(item => Int(item.width())) == kitchen.room.width
+      })
+
+      tried += 1
+    }
+  }
+
+  expect tried >= 50
 }
 
 test "a shortened row adds up, and the shortening does no harm" {

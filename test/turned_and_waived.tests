@@ -1,10 +1,11 @@
-// What has to hold between two judgments of the same dollhouse.
+// What has to hold between two judgments of the same drawn kitchen.
 import random
 import /src/findings { Finding, Rule }
-import /src/kitchen { judge }
+import /src/kitchen { Judgment, judge }
 import /src/plan { Compass, Fixture, Island, Plan, Room, Waiver }
+import ./by_hand { is_fault }
 import ./dollhouses { dollhouse }
-import ./model { differences }
+import ./full_size { ordinary_kitchen }
 
 fn clockwise(compass: Compass) -> Compass { Compass.all[(Int(compass) + 1) % 4] }
 
@@ -34,19 +35,23 @@ fn turned(take kitchen: Plan) -> Plan {
 }
 
 fn summary(kitchen: Plan) -> List<Text> {
-  judge(kitchen).findings.map(each => {
-    other = each.other?.item else ""
-    "{each.rule.name} {each.subject} {if other.ends_with("wall") { "wall" } else { other }} {each.shortfall()}"
-  })
+  judge(kitchen).findings
+    .map(each => {
+      other = each.other?.item else ""
+      party = if other.ends_with("wall") { "wall" } else { other }
+      "{each.rule.name} {each.subject} {party} {each.measure?.found else -1} {each.shortfall()}"
+    })
+    .sorted()
 }
 
 test "a kitchen is judged the same whichever way it's turned" {
-  for seed in 0..500 {
-    var kitchen = dollhouse(seed)
+  small = List.filled_by(500, seed => dollhouse(seed))
+  for drawn in small + List.filled_by(100, seed => ordinary_kitchen(seed)) {
+    var kitchen = copy drawn
     first = summary(kitchen)
     for _ in 0..3 {
       kitchen = turned(kitchen)
-      expect differences(summary(kitchen), first) == []
+      expect summary(kitchen) == first
     }
   }
 }
@@ -74,26 +79,48 @@ fn covers(waiver: Waiver, finding: Finding) -> Bool {
     and finding.rule is not :length | :overlap | :blocked | :clearance
 }
 
+// `before` is the kitchen's judgment. Returns the one that it gets with the waivers.
+fn expect_waived(kitchen: Plan, before: Judgment, waivers: List<Waiver>) -> Judgment {
+  after = judge(Plan { ..kitchen, waivers })
+  left = before.findings.filter(finding => not waivers.any(waiver => covers(waiver, finding)))
+  expect after.findings == left
+  expect after.verdict == if left.is_empty() { :sound } else { before.verdict }
+  expect after.excused.map(each => each.finding)
+    == before.findings.filter(each => not left.has(each))
+  expect after.excused.all(each => {
+    waivers.any(waiver => waiver.customer == each.customer and covers(waiver, each.finding))
+  })
+
+  expect after.unused_waivers
+    == waivers.filter(waiver => not before.findings.any(each => covers(waiver, each)))
+  after
+}
+
 test "waivers take away just the findings that they name, and never a fault" {
   var rng = random.new(11), verdicts = Map<Text, Int>()
   for seed in 0..2000 {
     kitchen = dollhouse(seed)
     before = judge(kitchen)
     waivers = before.findings.map(finding => waiver_near(edit rng, finding, kitchen.names()))
-    after = judge(Plan { ..kitchen, waivers })
-    left = before.findings.filter(finding => not waivers.any(waiver => covers(waiver, finding)))
-    expect after.findings == left
-    expect after.verdict == if left.is_empty() { :sound } else { before.verdict }
-    expect after.excused.map(each => each.finding)
-      == before.findings.filter(each => not left.has(each))
-    expect after.excused.all(each => {
-      waivers.any(waiver => waiver.customer == each.customer and covers(waiver, each.finding))
-    })
-
-    expect after.unused_waivers
-      == waivers.filter(waiver => not before.findings.any(each => covers(waiver, each)))
+    after = expect_waived(kitchen, before, waivers)
     verdicts.increment("{before.verdict.name} to {after.verdict.name}")
   }
 
   expect verdicts.size == 4 and verdicts.all((_, count) => count >= 20)
+}
+
+test "waiving everything leaves just the faults" {
+  var verdicts = Set<Text>()
+  for seed in 0..200 {
+    kitchen = ordinary_kitchen(seed)
+    before = judge(kitchen)
+    waivers =
+      kitchen.names().flat_map(item => Rule.all.map(rule => Waiver { rule, item, customer: "Al" }))
+    after = expect_waived(kitchen, before, waivers)
+    expect after.findings == before.findings.filter(is_fault)
+    expect after.verdict == if after.findings.is_empty() { :sound } else { :unbuildable }
+    verdicts.add(before.verdict.name)
+  }
+
+  expect verdicts.size == 3
 }
