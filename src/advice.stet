@@ -3,7 +3,7 @@ part weighing, rules/advice
 
 import ./changes { Change, Cut, Ending, may_be_rehung, reversals }
 import ./filler_troubles { FillerTroubles, new_filler_troubles }
-import ./fillers { Hand, Strip, donors, take_width }
+import ./row_edits { Hand, Strip, donors, take_width }
 import ./findings {
   Finding, Part, Verdict, are_all_guidelines, faults_in, has_fault, has_like, is_new_or_worse,
 }
@@ -49,7 +49,7 @@ fn suggest_at(plan: Plan, judgment: Judgment, row: Size, item: Size) -> List<Sug
   hinges = reversals(plan.rows[row].items[item]).map(reversal => Change.reverse_hinge(reversal))
   var suggestions = try_each(plan, judgment, hinges)
   for side in Hand.all {
-    if best_strip(plan, judgment, row, item, side) is some(strip) { suggestions.push(strip) }
+    if best_filler(plan, judgment, row, item, side) is some(filler) { suggestions.push(filler) }
   }
 
   for side in Hand.all {
@@ -97,9 +97,9 @@ fn widest_donors(plan: Plan, row: Size, width: Length) -> [Size?; 3] {
   ]
 }
 
-// The strip on one side of an item that does the most good, and the narrowest of those. Each width
+// The filler on one side of an item that does the most good, and the narrowest of those. Each width
 // is tried from the nearest gap or filler, and from the nearest cabinet that can spare it.
-fn best_strip(plan: Plan, judgment: Judgment, row: Size, item: Size, side: Hand) -> Suggestion? {
+fn best_filler(plan: Plan, judgment: Judgment, row: Size, item: Size, side: Hand) -> Suggestion? {
   claim if succeeds and result is some(suggestion) { really_helps(suggestion, plan, judgment) }
 
   fillers = plan.guidelines.filler_widths.sorted().flat_map(width => {

@@ -265,11 +265,11 @@ test "a filler that cures a fault isn't said to cure an aisle that it narrows" {
     guidelines: Guidelines { ..lenient, aisle: 1800, filler_widths: [40] },
   }
 
-  strip = suggest(kitchen, judge(kitchen)).first_where(each => each.change is :insert_filler(_))
+  first = suggest(kitchen, judge(kitchen)).first_where(each => each.change is :insert_filler(_))
     else panic("a filler frees the door")
-  expect strip.cures.map(each => each.rule) == [:blocked]
-  expect strip.causes == []
-  expect judge(strip.change.applied_to(kitchen)).findings.map(report.describe)
+  expect first.cures.map(each => each.rule) == [:blocked]
+  expect first.causes == []
+  expect judge(first.change.applied_to(kitchen)).findings.map(report.describe)
     == ["aisle: pans faces north base (filler) across 1780 mm, but should have 1800 mm"]
 }
 
@@ -497,7 +497,7 @@ fn cut_by_the_rule(kitchen: Plan, row: Size) -> Suggestion? {
 
 test "the shortenings that are offered are those that the rule gives" {
   set_time_limit(120s)
-  var gaps = 0, strips = 0, cabinets = 0
+  var gaps = 0, fillers = 0, cabinets = 0
   for seed in 0..300 {
     kitchen = plastered(dollhouse(seed), seed)
     var expected = List<Suggestion>()
@@ -506,7 +506,7 @@ test "the shortenings that are offered are those that the rule gives" {
       :shorten(cut) = suggestion.change else panic("it's a shortening")
       match kitchen.rows[row].items[cut.donor] {
         :gap(_) => gaps += 1
-        :filler(_) => strips += 1
+        :filler(_) => fillers += 1
         else => cabinets += 1
       }
 
@@ -516,5 +516,5 @@ test "the shortenings that are offered are those that the rule gives" {
     expect suggest(kitchen, judge(kitchen)).filter(each => each.change is :shorten(_)) == expected
   }
 
-  expect gaps >= 100 and strips >= 10 and cabinets >= 20
+  expect gaps >= 100 and fillers >= 10 and cabinets >= 20
 }

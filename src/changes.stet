@@ -1,5 +1,5 @@
 // The small changes to a plan that may be suggested.
-import ./fillers { Strip, insert_strip, keeps_least_width, keeps_least_widths, take_width }
+import ./row_edits { Strip, insert_strip, keeps_least_width, keeps_least_widths, take_width }
 import ./plan { Appliance, Door, Filler, Front, HingeSide, Item, Length, Plan, Side }
 
 pub type Change =

@@ -8,7 +8,7 @@ import ./layout { Layout, Solid, lay_out }
 import ./plan { Guidelines, Plan }
 import ./walking { check_aisle }
 
-pub data FillerTroubles { at_strips: List<Finding> = [], at_countertops: List<Finding> = [] }
+pub data FillerTroubles { at_fillers: List<Finding> = [], at_countertops: List<Finding> = [] }
 
 // The troubles that each filler and the countertop over it have after the change, and that they
 // didn't have as badly before.
@@ -17,7 +17,7 @@ pub fn new_filler_troubles(plan: Plan, change: Change) -> FillerTroubles {
   var fresh = FillerTroubles {}
   for (row, at), filler in after.fillers {
     former = change.former_position(plan, row, at).map(position => before.fillers[(row, position)])
-    fresh.at_strips += new_troubles(former?.strip, before, filler.strip, after, plan.guidelines)
+    fresh.at_fillers += new_troubles(former?.body, before, filler.body, after, plan.guidelines)
     if filler.countertop is some(top) {
       fresh.at_countertops += new_troubles(former?.countertop, before, top, after, plan.guidelines)
     }

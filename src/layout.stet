@@ -69,7 +69,7 @@ pub data Workplace { name: Text, area: WorkArea, block: Block, facing: Facing }
 pub data Doorstep { name: Text, block: Block, facing: Facing }
 
 // Where a filler and the piece of countertop over it are among the solids.
-pub data FillerParts { strip: Size, countertop: Size? }
+pub data FillerParts { body: Size, countertop: Size? }
 
 pub data Layout {
   solids: List<Solid>,
@@ -250,7 +250,7 @@ fn Layout.fill_slot(edit self, row_at: Size, at: Size, row: Row, slot: Slot) {
   @add_item(item, row, slot)
   countertop = @add_countertop(item, row, slot)
   if item is :filler(_) {
-    @fillers[(row_at, at)] = FillerParts { strip: first_solid, countertop }
+    @fillers[(row_at, at)] = FillerParts { body: first_solid, countertop }
   }
 
   if station_of(item, @solids[first_solid..], @movers[first_mover..], slot.frame.facing)

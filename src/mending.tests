@@ -1,5 +1,5 @@
 import ./changes { Change, Cut, Ending, Reversal }
-import ./fillers { Strip }
+import ./row_edits { Strip }
 import ./findings { Finding, Part, Rule }
 
 const hinge = Change.reverse_hinge(Reversal { item: "pots", front: 0, hinge: :left })

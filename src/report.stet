@@ -1,7 +1,7 @@
 // Puts a judgment into words for the carpenter.
 import ./advice { Suggestion }
 import ./changes { Change }
-import ./fillers { Strip }
+import ./row_edits { Strip }
 import ./findings { Finding, Measure, Part, Verdict }
 import ./kitchen { Judgment }
 import ./mending { Mending }

@@ -91,10 +91,10 @@ fn real_cures(balance: Balance, troubles: FillerTroubles) -> List<Finding>? {
   }
 
   real = balance.gone.filter(cure => {
-    not has_passed(cure, troubles.at_strips) and not has_passed(cure, troubles.at_countertops)
+    not has_passed(cure, troubles.at_fillers) and not has_passed(cure, troubles.at_countertops)
   })
 
-  if has_fault(troubles.at_strips) or not balance.reasons.any(reason => real.has(reason)) {
+  if has_fault(troubles.at_fillers) or not balance.reasons.any(reason => real.has(reason)) {
     return none
   }
 

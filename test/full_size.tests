@@ -123,13 +123,13 @@ pub fn larder_kitchen(seed: Int) -> Plan {
   (bottom, reach) = (dice.pick([860, 875, 900]), dice.pick([10, 20, 45, 60]))
   larder = Cabinet { name: "larder", width: 400, top: 2100, depth: dice.pick([400, 550, 600, 650]) }
 
-  strip = dice.pick([0, 0, 11])
+  filler = dice.pick([0, 0, 11])
   var items: List<Item> = [
-    :gap(Gap { width: 800 - strip, covered: true }),
+    :gap(Gap { width: 800 - filler, covered: true }),
     :cabinet(larder),
     :gap(Gap { width: 600 }),
   ]
-  if strip > 0 { items.insert(1, :filler(Filler { width: strip })) }
+  if filler > 0 { items.insert(1, :filler(Filler { width: filler })) }
   countertop = Countertop { thickness: 30, overhang: dice.pick([0, 20]) }
   north = Row { name: "north", at: :wall(:north), top: 870, depth: 600, countertop, items }
 

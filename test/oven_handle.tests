@@ -9,7 +9,7 @@ import ./dice { Dice }
 test "a drawer hits the oven's handle just when it's near enough, high enough and long enough" {
   var dice = Dice(7), hits = 0
   for _ in 0..3000 {
-    (strip, projection) = (dice.between(40, 46), dice.between(40, 46))
+    (filler, projection) = (dice.between(40, 46), dice.between(40, 46))
     (bottom, top) = (dice.between(696, 704), dice.between(705, 712))
     handle_bottom = dice.between(688, 716)
     (travel, inset) = (dice.between(95, 105), dice.between(95, 105))
@@ -23,8 +23,8 @@ test "a drawer hits the oven's handle just when it's near enough, high enough an
 
     north: List<Item> = [
       :gap(Gap { width: 600 }),
-      :filler(Filler { width: strip }),
-      :cabinet(Cabinet { name: "pans", width: 1400 - strip, fronts: [front] }),
+      :filler(Filler { width: filler }),
+      :cabinet(Cabinet { name: "pans", width: 1400 - filler, fronts: [front] }),
     ]
     west: List<Item> = [:gap(Gap { width: 800 }), :appliance(oven), :gap(Gap { width: 600 })]
     judgment = judge(Plan {
@@ -37,7 +37,7 @@ test "a drawer hits the oven's handle just when it's near enough, high enough an
     })
 
     same_height = handle_bottom < top and bottom < handle_bottom + 5
-    hits_it = strip < projection and same_height and travel > 600 - 400 - inset
+    hits_it = filler < projection and same_height and travel > 600 - 400 - inset
     expect judgment.verdict == if hits_it { :unbuildable } else { :sound }
     if hits_it { hits += 1 }
   }

@@ -1,7 +1,7 @@
 // Every suggestion for a drawn kitchen, against the same change made by hand.
 import /src/advice { Suggestion, suggest }
 import /src/changes { Change, Reversal }
-import /src/fillers { Hand, Strip }
+import /src/row_edits { Hand, Strip }
 import /src/findings { Finding }
 import /src/kitchen { judge }
 import /src/plan { Appliance, Cabinet, Clearance, Door, Front, Item, Plan, Waiver }
@@ -80,7 +80,7 @@ fn expect_fixed_things_left_alone(kitchen: Plan, change: Change) {
 
 test "each suggestion is the change that it says, and really helps" {
   set_time_limit(120s)
-  var hinges = 0, strips = 0, gaps = 0, endings = 0, cuts = 0
+  var hinges = 0, fillers = 0, gaps = 0, endings = 0, cuts = 0
   for seed in 0..400 {
     kitchen = partly_waived(seed)
     for suggestion in suggest(kitchen, judge(kitchen)) {
@@ -89,7 +89,7 @@ test "each suggestion is the change that it says, and really helps" {
       expect_fixed_things_left_alone(kitchen, suggestion.change)
       match suggestion.change {
         :reverse_hinge(_) => hinges += 1
-        :insert_filler(_) => strips += 1
+        :insert_filler(_) => fillers += 1
         :leave_gap(_) => gaps += 1
         :fill_out(_) => endings += 1
         :shorten(_) => cuts += 1
@@ -97,7 +97,7 @@ test "each suggestion is the change that it says, and really helps" {
     }
   }
 
-  expect hinges >= 50 and strips >= 200 and gaps >= 50 and endings >= 5 and cuts >= 5
+  expect hinges >= 50 and fillers >= 200 and gaps >= 50 and endings >= 5 and cuts >= 5
 }
 
 test "in a kitchen of real size, each suggestion really helps, and the rows still add up" {

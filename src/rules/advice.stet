@@ -16,8 +16,8 @@ pub spec fn really_helps(suggestion: Suggestion, plan: Plan, before: Judgment) -
     and makes_headway(before.all_findings(), after.all_findings())
     and spoils_no_row(suggestion.change, plan)
     and strands_no_clearance(suggestion.change, plan)
-    and new_filler_troubles(plan, suggestion.change) returns at_fillers
-    and spares_fillers(suggestion.cures, at_fillers)
+    and new_filler_troubles(plan, suggestion.change) returns troubles
+    and spares_fillers(suggestion.cures, troubles)
 }
 
 // Only a row that's too long is shortened, and it then adds up to its wall.
@@ -99,10 +99,10 @@ spec fn are_just_setbacks(
 
 // No filler gets into a fault, and neither it nor its countertop takes on a trouble that's called
 // cured.
-spec fn spares_fillers(cures: [Finding], at_fillers: FillerTroubles) -> Bool {
-  are_all_guidelines(at_fillers.at_strips)
-    and takes_none(at_fillers.at_strips, cures)
-    and takes_none(at_fillers.at_countertops, cures)
+spec fn spares_fillers(cures: [Finding], troubles: FillerTroubles) -> Bool {
+  are_all_guidelines(troubles.at_fillers)
+    and takes_none(troubles.at_fillers, cures)
+    and takes_none(troubles.at_countertops, cures)
 }
 
 // A door that knocked isn't cured by being blocked, and an overlap may pass from either party.

@@ -1,4 +1,5 @@
-// Puts a filler strip or an air gap into a row, and takes width from the items that can spare it.
+// Edits a row's items. It puts in a filler or an air gap, and takes width from an item that can
+// spare it, which by itself shortens the row.
 import ./plan { Cabinet, Filler, Gap, Item, Length }
 
 pub type Hand = left | right
