@@ -109,7 +109,7 @@ pub spec fn drawers_are_clear(layout: Layout) -> Bool {
   every mover in layout.movers {
     every solid in layout.solids {
       solid.part.item == mover.handle.item
-        or (solid.kind == :body and not solid.let_in.is_empty())
+        or (solid.kind == :body and not solid.guests.is_empty())
         or (solid.kind == :handle and mover.owner == :built_in(solid.part.item))
         or is_out_of_reach(solid, mover)
     }

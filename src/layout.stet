@@ -38,10 +38,10 @@ pub data Solid {
   part: Part,
   kind: Kind,
   block: Block,
-  let_in: List<Text> = [],  // the built-in appliances that it's hollowed or cut out for
+  guests: List<Text> = [],  // the built-in appliances that it's hollowed or cut out for
 }
 
-pub fn Solid.makes_way_for(self, item: Str) -> Bool { @let_in.any(name => name == item) }
+pub fn Solid.makes_way_for(self, item: Str) -> Bool { @guests.any(name => name == item) }
 
 // A clearance: the space within `distance` of one face of the block `from`.
 pub data Zone {
@@ -307,7 +307,7 @@ fn Layout.add_countertop(edit self, item: Item, row: Row, slot: Slot) -> Size? {
     part: Part { item: row.name, detail: "countertop" },
     kind: :countertop,
     block: slot.frame.place(slot.along, out, levels),
-    let_in: set_into_countertop(item, levels.high),
+    guests: set_into_countertop(item, levels.high),
   })
 
   @solids.size - 1
@@ -319,11 +319,11 @@ fn Layout.join_countertops(edit self) {
   claim extends(self, old self)
 
   tops = @solids.filter(solid => solid.kind == :countertop)
-  for cut in tops.filter(top => not top.let_in.is_empty()) {
+  for cut in tops.filter(top => not top.guests.is_empty()) {
     own = tops.filter(top => top.part == cut.part)
     joined = tops.filter(top => own.any(each => meet(each.block, top.block))).map(top => top.part)
     for edit solid in @solids {
-      if solid.kind == :countertop and joined.has(solid.part) { solid.let_in += cut.let_in }
+      if solid.kind == :countertop and joined.has(solid.part) { solid.guests += cut.guests }
     }
   }
 }

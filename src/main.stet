@@ -21,7 +21,7 @@ data Options {
 
 Options is cli.Cli { file as "FILE", save as "--save FILE" }
 
-const lost_output: u8 = 1
+const write_failed: u8 = 1  // The plan wasn't saved, or the output was lost.
 const bad_input: u8 = 2
 
 table exit_code(verdict: Verdict) -> u8 {
@@ -62,12 +62,12 @@ fn main() -> u8 {
   outcome = judge_file(options) catch e { return report_error(bad_input, "{e}") }
   if options.save is some(file) {
     io.save_new(file.path(), write_plan(outcome.plan)) catch e {
-      return report_error(lost_output, "the plan wasn't saved: {e}")
+      return report_error(write_failed, "the plan wasn't saved: {e}")
     }
   }
 
   io.with_stdout(print => print(outcome.text)) catch e {
-    return report_error(lost_output, "the output is incomplete: {e}")
+    return report_error(write_failed, "the output is incomplete: {e}")
   }
 
   exit_code(outcome.verdict)

@@ -16,7 +16,7 @@ fn Layout.add_cabinet(edit self, cabinet: Cabinet, row: Row, slot: Slot) {
   depth = cabinet.depth else row.depth
   block = slot.frame.place(slot.along, span(0, depth), levels)
   body = Solid { part: Part { item: cabinet.name }, kind: :body, block }
-  @solids.push(Solid { ..body, let_in: cabinet.built_in.map(appliance => Text(appliance.name)) })
+  @solids.push(Solid { ..body, guests: cabinet.built_in.map(appliance => Text(appliance.name)) })
   (face, first_mover) = (slot.face(:cabinet, depth, levels), @movers.size)
   @add_fronts(cabinet.name, cabinet.fronts, face)
   @add_workplace(cabinet.name, cabinet.work_area, block, slot.frame.facing)

@@ -21,7 +21,7 @@ spec fn is_same_solid(a: Solid, b: Solid) -> Bool {
   a.part == b.part
     and a.kind == b.kind
     and a.block == b.block
-    and (a.kind == :countertop or a.let_in == b.let_in)
+    and (a.kind == :countertop or a.guests == b.guests)
 }
 
 // It may still be put behind doors.
@@ -212,7 +212,7 @@ spec fn has_skin(boards: [Solid], cabinet: Cabinet, block: Block, side: Directio
   any board in boards {
     board.part.item == cabinet.name
       and board.kind == :body
-      and board.let_in.is_empty()
+      and board.guests.is_empty()
       and board.block == block.skin(side, cabinet.panel)
   }
 }

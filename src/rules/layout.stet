@@ -51,7 +51,7 @@ spec fn is_solid(
   solid.part.item == item
     and solid.kind == kind
     and is_at(solid.block, frame, spot)
-    and (kind == :countertop or every name in solid.let_in {
+    and (kind == :countertop or every name in solid.guests {
       any guest in guests { guest.name == name }
     })
 }
@@ -66,7 +66,7 @@ pub spec fn is_laid_out(plan: Plan, layout: Layout) -> Bool {
 spec fn has_building(layout: Layout, spot: Spot) -> Bool {
   any solid in layout.solids {
     solid.kind == :building
-      and solid.let_in.is_empty()
+      and solid.guests.is_empty()
       and runs(solid.block.x, spot.left, spot.right)
       and runs(solid.block.y, spot.back, spot.front)
       and runs(solid.block.z, spot.bottom, spot.top)
