@@ -48,12 +48,12 @@ fn suggest_at(plan: Plan, judgment: Judgment, row: Size, item: Size) -> List<Sug
 
   hinges = reversals(plan.rows[row].items[item]).map(reversal => Change.reverse_hinge(reversal))
   var suggestions = try_each(plan, judgment, hinges)
-  for side in Hand.all {
-    if best_filler(plan, judgment, row, item, side) is some(filler) { suggestions.push(filler) }
+  for hand in Hand.all {
+    if best_filler(plan, judgment, row, item, hand) is some(filler) { suggestions.push(filler) }
   }
 
-  for side in Hand.all {
-    if best_gap(plan, judgment, row, item, side) is some(gap) { suggestions.push(gap) }
+  for hand in Hand.all {
+    if best_gap(plan, judgment, row, item, hand) is some(gap) { suggestions.push(gap) }
   }
 
   suggestions
@@ -99,11 +99,11 @@ fn widest_donors(plan: Plan, row: Size, width: Length) -> [Size?; 3] {
 
 // The filler on one side of an item that does the most good, and the narrowest of those. Each width
 // is tried from the nearest gap or filler, and from the nearest cabinet that can spare it.
-fn best_filler(plan: Plan, judgment: Judgment, row: Size, item: Size, side: Hand) -> Suggestion? {
+fn best_filler(plan: Plan, judgment: Judgment, row: Size, item: Size, hand: Hand) -> Suggestion? {
   claim if succeeds and result is some(suggestion) { really_helps(suggestion, plan, judgment) }
 
   fillers = plan.guidelines.filler_widths.sorted().flat_map(width => {
-    (spare, cabinet) = nearest_strips(plan, row, item, side, width, toward: side.opposite())
+    (spare, cabinet) = nearest_strips(plan, row, item, hand, width, toward: hand.opposite())
     [spare, cabinet].filter_map(strip => Change.insert_filler(try strip))
   })
 
@@ -112,13 +112,13 @@ fn best_filler(plan: Plan, judgment: Judgment, row: Size, item: Size, side: Hand
 }
 
 // The air gap on one side of an appliance that cures the most faults, and the narrowest of those.
-fn best_gap(plan: Plan, judgment: Judgment, row: Size, item: Size, side: Hand) -> Suggestion? {
+fn best_gap(plan: Plan, judgment: Judgment, row: Size, item: Size, hand: Hand) -> Suggestion? {
   claim if succeeds and result is some(suggestion) { really_helps(suggestion, plan, judgment) }
 
   :appliance(appliance) = plan.rows[row].items[item] else return none
-  gaps = gap_widths(appliance, side, judgment, plan.guidelines.filler_widths).flat_map(width => {
-    (spare, cabinet) = nearest_strips(plan, row, item, side, width, toward: side)
-    (far_spare, far_cabinet) = nearest_strips(plan, row, item, side, width, toward: side.opposite())
+  gaps = gap_widths(appliance, hand, judgment, plan.guidelines.filler_widths).flat_map(width => {
+    (spare, cabinet) = nearest_strips(plan, row, item, hand, width, toward: hand)
+    (far_spare, far_cabinet) = nearest_strips(plan, row, item, hand, width, toward: hand.opposite())
     [spare, far_spare, cabinet, far_cabinet].filter_map(strip => Change.leave_gap(try strip))
   })
 
@@ -130,15 +130,15 @@ fn best_gap(plan: Plan, judgment: Judgment, row: Size, item: Size, side: Hand) -
 // named in a fault, and has a clearance on that side.
 fn gap_widths(
   appliance: Appliance,
-  side: Hand,
+  hand: Hand,
   judgment: Judgment,
   filler_widths: [Length],
 ) -> List<Length> {
   faults = judgment.findings.filter(each => each.is_fault() and each.names(appliance.name))
-  has_clearance = appliance.clearances.any(clearance => clearance.side.name == side.name)
+  has_clearance = appliance.clearances.any(clearance => clearance.side == hand.side)
   if faults.is_empty() or not has_clearance { return [] }
 
-  zone = Part { item: appliance.name, detail: side.name }
+  zone = Part { item: appliance.name, detail: hand.side.name }
   lacks = faults.filter(each => each.rule == :clearance and each.subject == zone)
   most = lacks.map(each => Length(each.shortfall())).max() else return copy filler_widths
   [most] + filler_widths.filter(width => width > most)
@@ -150,13 +150,13 @@ fn nearest_strips(
   plan: Plan,
   row: Size,
   item: Size,
-  side: Hand,
+  hand: Hand,
   width: Length,
   toward: Hand,
 ) -> (Strip?, Strip?) {
   items = plan.rows[row].items
   possible =
-    donors(items, item, toward, width).map(donor => Strip { row, item, side, width, donor })
+    donors(items, item, toward, width).map(donor => Strip { row, item, hand, width, donor })
   spare = possible.first_where(strip => items[strip.donor] is not :cabinet(_))
   cabinet = possible.first_where(
     strip => items[strip.donor] is :cabinet(_) and keeps_its_fronts(plan, row, strip.donor, width)

@@ -370,7 +370,7 @@ fn places_for_gap(kitchen: Plan, wanted: Strip) -> List<Size> {
     (positions[..wanted.item].reversed(), positions[wanted.item + 1..].filter(_ => true))
   var places = List<Size>()
   for wants_cabinet in [false, true] {
-    for way in if wanted.side == :left { [left, right] } else { [right, left] } {
+    for way in if wanted.hand == :left { [left, right] } else { [right, left] } {
       for donor in way {
         rest = items[donor].width() - wanted.width
         can_spare = match items[donor] {
@@ -400,12 +400,12 @@ fn can_be_judged(kitchen: Plan) -> Bool {
 }
 
 // The air gap that should be offered on one side of an item, if any.
-fn gap_by_the_rule(kitchen: Plan, row: Size, item: Size, side: Hand) -> Suggestion? {
+fn gap_by_the_rule(kitchen: Plan, row: Size, item: Size, hand: Hand) -> Suggestion? {
   :appliance(it) = kitchen.rows[row].items[item] else return none
   judgment = judge(kitchen)
   faults = judgment.findings.filter(each => each.rule is :overlap | :blocked | :clearance)
   if not faults.any(each => each.subject.item == it.name or each.other?.item == it.name)
-      or not it.clearances.any(each => each.side == if side == :left { :left } else { :right }) {
+      or not it.clearances.any(each => each.side == if hand == :left { :left } else { :right }) {
     return none
   }
 
@@ -413,14 +413,14 @@ fn gap_by_the_rule(kitchen: Plan, row: Size, item: Size, side: Hand) -> Suggesti
   for fault in faults {
     if fault.rule == :clearance
         and fault.subject.item == it.name
-        and fault.subject.detail == side.name {
+        and fault.subject.detail == hand.name {
       lack = max(lack, fault.shortfall())
     }
   }
 
   for width in max(lack, 1)..=20 {
     if width != lack and not kitchen.guidelines.filler_widths.has(width) { continue }
-    wanted = Strip { row, item, side, width, donor: 0 }
+    wanted = Strip { row, item, hand, width, donor: 0 }
     for donor in places_for_gap(kitchen, wanted) {
       tried = try_change(kitchen, judgment, :leave_gap(Strip { ..wanted, donor })) else continue
       rank = (tried.cures.count(cure => faults.has(cure)), -width, -tried.causes.size)
@@ -439,7 +439,7 @@ test "the air gaps that are offered are those that the rule gives" {
     kitchen.guidelines.filler_widths = [3, 1]
     for row_at, row in kitchen.rows {
       for at in 0..row.items.size {
-        expected += Hand.all.filter_map(side => gap_by_the_rule(kitchen, row_at, at, side))
+        expected += Hand.all.filter_map(hand => gap_by_the_rule(kitchen, row_at, at, hand))
       }
     }
 

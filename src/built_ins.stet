@@ -176,11 +176,11 @@ fn panels(cabinet: Cabinet, block: Block, facing: Facing, appliance: Block) -> L
   claim appliance.z.high >= block.z.high or has_skin(result, cabinet, block, :up)
   claim appliance.z.low <= block.z.low or has_skin(result, cabinet, block, :down)
 
-  var sides: List<Direction> = [facing.left, facing.right]
-  if appliance.z.high < block.z.high { sides.push(:up) }
-  if appliance.z.low > block.z.low { sides.push(:down) }
+  var faces: List<Direction> = [facing.left, facing.right]
+  if appliance.z.high < block.z.high { faces.push(:up) }
+  if appliance.z.low > block.z.low { faces.push(:down) }
   part = Part { item: cabinet.name, detail: "panel" }
-  sides.map(side => Solid { part, kind: :body, block: block.skin(side, cabinet.panel) })
+  faces.map(toward => Solid { part, kind: :body, block: block.skin(toward, cabinet.panel) })
 }
 
 // It may still stick out at the front, the top or the bottom.

@@ -35,11 +35,11 @@ fn check_landing(layout: Layout, place: Workplace, landing: Landing) -> List<Fin
   right = free_beside(place.block, place.facing.right, tops, taken, landing.within)
   proof measures(layout, place, tops, taken, place.facing.left, landing, left)
   proof measures(layout, place, tops, taken, place.facing.right, landing, right)
-  check_side(place, "longer side", landing.one_side, max(left, right))
-    + check_side(place, "shorter side", landing.other_side, min(left, right))
+  check_stretch(place, "longer side", landing.one_side, max(left, right))
+    + check_stretch(place, "shorter side", landing.other_side, min(left, right))
 }
 
-fn check_side(place: Workplace, detail: Str, needed: Int, found: Int) -> List<Finding> {
+fn check_stretch(place: Workplace, detail: Str, needed: Int, found: Int) -> List<Finding> {
   if found >= needed { return [] }
   subject = Part { item: place.name, detail }
   [Finding { rule: :countertop, subject, measure: Measure { needed, found } }]

@@ -18,14 +18,14 @@ type Cell = blocked | free | reached
 pub data Places { x: Span, y: Span }
 
 // Walks a square from every free place in `start`. The heights of obstacles are ignored.
-pub fn Floor.new(width: Int, depth: Int, side: Int, obstacles: [Block], start: Places) -> Floor {
-  require side > 0
+pub fn Floor.new(width: Int, depth: Int, size: Int, obstacles: [Block], start: Places) -> Floor {
+  require size > 0
 
-  claim result.keeps_clear(obstacles, side)
+  claim result.keeps_clear(obstacles, size)
 
-  taken = obstacles.map(obstacle => places_on(obstacle, side))
-  x_cuts = cuts(taken.map(places => places.x), width - side + 1)
-  y_cuts = cuts(taken.map(places => places.y), depth - side + 1)
+  taken = obstacles.map(obstacle => places_on(obstacle, size))
+  x_cuts = cuts(taken.map(places => places.x), width - size + 1)
+  y_cuts = cuts(taken.map(places => places.y), depth - size + 1)
   cells = List.filled((x_cuts.size - 1) * (y_cuts.size - 1), Cell.free)
   var floor = Floor { x_cuts, y_cuts, cells }
   for places in taken { floor.block(places) }
@@ -53,23 +53,23 @@ pub fn Floor.reaches(self, places: Places) -> Bool {
 }
 
 // Where the square overlaps the block.
-pub fn places_on(block: Block, side: Int) -> Places {
-  Places { x: touching(block.x, side), y: touching(block.y, side) }
+pub fn places_on(block: Block, size: Int) -> Places {
+  Places { x: touching(block.x, size), y: touching(block.y, size) }
 }
 
 // Where the square stands against a doorway's wall, within the doorway or covering all of it.
 // `step` is the first millimeter of floor inside the doorway.
-pub fn places_in_doorway(step: Block, facing: Facing, side: Int) -> Places {
+pub fn places_in_doorway(step: Block, facing: Facing, size: Int) -> Places {
   claim result.x.low < result.x.high and result.y.low < result.y.high
   claim every x: Int, y: Int {
-    is_among(x, y, result) == is_in_doorway(x, y, side, step, facing)
+    is_among(x, y, result) == is_in_doorway(x, y, size, step, facing)
   }
 
   match facing {
-    :south => Places { x: lined_up(step.x, side), y: only(step.y.low) }
-    :north => Places { x: lined_up(step.x, side), y: only(step.y.high - side) }
-    :east => Places { x: only(step.x.low), y: lined_up(step.y, side) }
-    :west => Places { x: only(step.x.high - side), y: lined_up(step.y, side) }
+    :south => Places { x: lined_up(step.x, size), y: only(step.y.low) }
+    :north => Places { x: lined_up(step.x, size), y: only(step.y.high - size) }
+    :east => Places { x: only(step.x.low), y: lined_up(step.y, size) }
+    :west => Places { x: only(step.x.high - size), y: lined_up(step.y, size) }
   }
 }
 
@@ -78,38 +78,38 @@ pub spec fn is_among(x: Int, y: Int, places: Places) -> Bool {
 }
 
 // Whether the square with this corner overlaps the block, as seen from above.
-pub spec fn is_on(x: Int, y: Int, side: Int, block: Block) -> Bool {
-  x < block.x.high and block.x.low < x + side and y < block.y.high and block.y.low < y + side
+pub spec fn is_on(x: Int, y: Int, size: Int, block: Block) -> Bool {
+  x < block.x.high and block.x.low < x + size and y < block.y.high and block.y.low < y + size
 }
 
-pub spec fn is_in_doorway(x: Int, y: Int, side: Int, step: Block, facing: Facing) -> Bool {
+pub spec fn is_in_doorway(x: Int, y: Int, size: Int, step: Block, facing: Facing) -> Bool {
   match facing {
-    :south => y == step.y.low and takes_up(x, side, step.x)
-    :north => y + side == step.y.high and takes_up(x, side, step.x)
-    :east => x == step.x.low and takes_up(y, side, step.y)
-    :west => x + side == step.x.high and takes_up(y, side, step.y)
+    :south => y == step.y.low and takes_up(x, size, step.x)
+    :north => y + size == step.y.high and takes_up(x, size, step.x)
+    :east => x == step.x.low and takes_up(y, size, step.y)
+    :west => x + size == step.x.high and takes_up(y, size, step.y)
   }
 }
 
 // Whether the square takes up its own width of the opening, or all of a narrower one.
-spec fn takes_up(at: Int, side: Int, opening: Span) -> Bool {
-  min(at + side, opening.high) - max(at, opening.low) == min(side, opening.high - opening.low)
+spec fn takes_up(at: Int, size: Int, opening: Span) -> Bool {
+  min(at + size, opening.high) - max(at, opening.low) == min(size, opening.high - opening.low)
 }
 
 fn only(position: Int) -> Span { Span { low: position, high: position + 1 } }
 
 // The positions at which a square is within the opening, or covers it.
-fn lined_up(opening: Span, side: Int) -> Span {
+fn lined_up(opening: Span, size: Int) -> Span {
   claim every at: Int {
-    (result.low <= at < result.high) == takes_up(at, side, opening)
+    (result.low <= at < result.high) == takes_up(at, size, opening)
   }
 
-  last = opening.high - side
+  last = opening.high - size
   Span { low: min(opening.low, last), high: max(opening.low, last) + 1 }
 }
 
 // The positions at which a square overlaps the span.
-fn touching(span: Span, side: Int) -> Span { Span { low: span.low - side + 1, high: span.high } }
+fn touching(span: Span, size: Int) -> Span { Span { low: span.low - size + 1, high: span.high } }
 
 // Where the cells begin and end, among the positions from 0 up to `end`.
 fn cuts(spans: [Span], end: Int) -> List<Int> {

@@ -33,7 +33,7 @@ pub fn check_row(row: Row, room: Room) -> Finding? {
   }
 
   needed = match row.at {
-    :wall(side) => if side is :north | :south { room.width } else { room.depth }
+    :wall(wall) => if wall is :north | :south { room.width } else { room.depth }
     :island(island) => island.length
   }
 

@@ -4,7 +4,7 @@ import ./findings { Finding, Part, Rule }
 
 const hinge = Change.reverse_hinge(Reversal { item: "pots", front: 0, hinge: :left })
 
-fn strip(width: plan.Length) -> Strip { Strip { row: 0, item: 0, side: :left, width, donor: 1 } }
+fn strip(width: plan.Length) -> Strip { Strip { row: 0, item: 0, hand: :left, width, donor: 1 } }
 
 fn suggestion(change: Change, cures: [Rule], causes: [Rule] = []) -> Suggestion {
   Suggestion { change, verdict: :unbuildable, cures: cures.map(found), causes: causes.map(found) }

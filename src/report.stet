@@ -134,7 +134,7 @@ pub fn describe_change(change: Change, plan: Plan) -> Text {
 
 fn place_and_donor(strip: Strip, plan: Plan) -> Text {
   items = plan.rows[strip.row].items
-  place = "{strip.side.name} of {item_label(items, strip.item)}"
+  place = "{strip.hand.name} of {item_label(items, strip.item)}"
   "{place}, and take that from {item_label(items, strip.donor)}"
 }
 

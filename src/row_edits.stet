@@ -1,8 +1,12 @@
 // Edits a row's items. It puts in a filler or an air gap, and takes width from an item that can
 // spare it, which by itself shortens the row.
-import ./plan { Cabinet, Filler, Gap, Item, Length }
+import ./plan { Cabinet, Filler, Gap, Item, Length, Side }
 
-pub type Hand = left | right
+// A way along a row, and the side of an appliance that faces that way.
+pub table Hand | side: Side {
+  left         | :left
+  right        | :right
+}
 
 pub fn Hand.opposite(self) -> Hand {
   if self == :left { :right } else { :left }
@@ -13,11 +17,11 @@ pub type Filling = wood | air
 
 // A strip on one side of a row's item. The donor gets narrower, and all that's between it and the
 // strip moves along to make room. Positions are counted from 0.
-pub data Strip { row: Size, item: Size, side: Hand, width: Length, donor: Size }
+pub data Strip { row: Size, item: Size, hand: Hand, width: Length, donor: Size }
 
 // It goes in before the item that's at this position.
 fn Strip.position(self) -> Int {
-  if @side == :left { @item } else { @item + 1 }
+  if @hand == :left { @item } else { @item + 1 }
 }
 
 // Every cabinet is still there, has the least width that it had, and is at least that wide.

@@ -171,16 +171,16 @@ fn destinations(layout: Layout, stations: [Station], guidelines: Guidelines) -> 
     leads_to(result[at], layout.doorways[at], guidelines.passage)
   }
 
-  side = guidelines.passage
+  size = guidelines.passage
   layout.doorways.map(doorway => Destination {
     name: doorway.name,
-    places: places_in_doorway(doorway.block, doorway.facing, side),
+    places: places_in_doorway(doorway.block, doorway.facing, size),
   })
     + stations.map(station => Destination {
       name: station.name,
       places: places_on(
-        stance(station, guidelines.headroom).beyond(station.facing.front, side),
-        side,
+        stance(station, guidelines.headroom).beyond(station.facing.front, size),
+        size,
       ),
     })
 }

@@ -67,9 +67,9 @@ fn by_hand(take kitchen: Plan, change: Change, filler: fn(plan.Length) -> Item) 
 
       var items = List<Item>()
       for at, item in kitchen.rows[strip.row].items {
-        if at == strip.item and strip.side == :left { items.push(added) }
+        if at == strip.item and strip.hand == :left { items.push(added) }
         if at == strip.donor { items += narrowed(item, strip.width) } else { items.push(item) }
-        if at == strip.item and strip.side == :right { items.push(added) }
+        if at == strip.item and strip.hand == :right { items.push(added) }
       }
 
       kitchen.rows[strip.row].items = items
@@ -90,7 +90,7 @@ pub fn labels_of_fillers(kitchen: Plan, change: Change? = none) -> List<Text> {
   for row_at, row in kitchen.rows {
     for at, item in row.items {
       is_new_beside = change is some(:insert_filler(it)) and (it.row, it.item) == (row_at, at)
-      is_new_left = change is some(:insert_filler(it)) and it.side == :left
+      is_new_left = change is some(:insert_filler(it)) and it.hand == :left
       is_used_up = change is some(:insert_filler(it) | :leave_gap(it))
         and (it.row, it.donor, it.width) == (row_at, at, item.width())
       if is_new_beside and is_new_left { labels.push("new") }

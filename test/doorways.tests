@@ -65,13 +65,13 @@ fn plan_of(doorways: [Patch], cabinets: [Patch], passage: Int) -> Plan {
 
 // The northwest corner of each square that's against the doorway's wall, and is within the doorway
 // or covers it.
-fn squares_in(doorway: Patch, side: Int) -> List<(Int, Int)> {
+fn squares_in(doorway: Patch, size: Int) -> List<(Int, Int)> {
   var corners = List<(Int, Int)>()
-  for left in 0..=wall_length(doorway.wall) - side {
-    is_within = doorway.left <= left and left + side <= doorway.left + doorway.width
-    covers = left <= doorway.left and doorway.left + doorway.width <= left + side
+  for left in 0..=wall_length(doorway.wall) - size {
+    is_within = doorway.left <= left and left + size <= doorway.left + doorway.width
+    covers = left <= doorway.left and doorway.left + doorway.width <= left + size
     if is_within or covers {
-      square = Patch { wall: doorway.wall, left, width: side, depth: side }
+      square = Patch { wall: doorway.wall, left, width: size, depth: size }
       corners.push(square.points().min() else panic("a square has a corner"))
     }
   }
@@ -79,11 +79,11 @@ fn squares_in(doorway: Patch, side: Int) -> List<(Int, Int)> {
   corners
 }
 
-fn walk(take waiting: List<(Int, Int)>, side: Int, taken: [(Int, Int)]) -> Set<(Int, Int)> {
+fn walk(take waiting: List<(Int, Int)>, size: Int, taken: [(Int, Int)]) -> Set<(Int, Int)> {
   var seen = Set<(Int, Int)>()
   while waiting.pop() is some((x, y)) {
-    if x < 0 or y < 0 or x + side > room.width or y + side > room.depth { continue }
-    if seen.has((x, y)) or taken.any(((u, v)) => x <= u < x + side and y <= v < y + side) {
+    if x < 0 or y < 0 or x + size > room.width or y + size > room.depth { continue }
+    if seen.has((x, y)) or taken.any(((u, v)) => x <= u < x + size and y <= v < y + size) {
       continue
     }
 
@@ -99,22 +99,22 @@ test "a doorway is passed just when the square can walk there and stand in it" {
   for _ in 0..2000 {
     doorways = List.filled_by(1 + rng.below(3), _ => any_patch(edit rng, 8, 1))
     cabinets = List.filled_by(rng.below(4), _ => any_patch(edit rng, 4, 8))
-    (side, taken) = (1 + rng.below(6), cabinets.flat_map(cabinet => cabinet.points()))
-    judgment = judge(plan_of(doorways, cabinets, side))
+    (size, taken) = (1 + rng.below(6), cabinets.flat_map(cabinet => cabinet.points()))
+    judgment = judge(plan_of(doorways, cabinets, size))
     verdicts.add(judgment.verdict.name)
 
     // Whatever the rule is, a sound plan leaves enough of each doorway.
     for doorway in doorways {
       left_free = doorway.points().count(point => not taken.has(point))
-      expect judgment.verdict != :sound or left_free >= min(side, doorway.width)
+      expect judgment.verdict != :sound or left_free >= min(size, doorway.width)
     }
 
-    reached = walk(squares_in(doorways[0], side), side, taken)
+    reached = walk(squares_in(doorways[0], size), size, taken)
     for at, doorway in doorways {
       is_reported = judgment.findings.any(
         finding => finding.rule == :passage and finding.subject.item == "doorway {at}"
       )
-      expect is_reported != squares_in(doorway, side).any(corner => reached.has(corner))
+      expect is_reported != squares_in(doorway, size).any(corner => reached.has(corner))
     }
   }
 

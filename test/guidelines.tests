@@ -137,19 +137,19 @@ fn measured(seed: Int, finding: Finding) -> Text {
 
 // Someone who stands with this northwest corner.
 fn person(model: Model, x: Int, y: Int) -> Box {
-  (side, headroom) = (model.plan.guidelines.passage, model.plan.guidelines.headroom)
-  Box { low: [x, y, 0], high: [x + side, y + side, headroom] }
+  (size, headroom) = (model.plan.guidelines.passage, model.plan.guidelines.headroom)
+  Box { low: [x, y, 0], high: [x + size, y + size, headroom] }
 }
 
 // Each doorway and then each unit, with the corners at which a person has got to it.
 fn goals(model: Model) -> List<(Text, List<(Int, Int)>)> {
-  side = model.plan.guidelines.passage
+  size = model.plan.guidelines.passage
   var found = List<(Text, List<(Int, Int)>)>()
   for unit in model.units.filter(each => each.item is :doorway(_)) {
-    (a, b) = (unit.spot.left, unit.spot.right - side)
+    (a, b) = (unit.spot.left, unit.spot.right - size)
     corners = List.filled_by((a - b).abs() + 1, step => {
       left = min(a, b) + step
-      square = unit.site.box(Spot { ..unit.spot, left, right: left + side, back: 0, front: side })
+      square = unit.site.box(Spot { ..unit.spot, left, right: left + size, back: 0, front: size })
       (square.low[0], square.low[1])
     })
 
@@ -157,10 +157,10 @@ fn goals(model: Model) -> List<(Text, List<(Int, Int)>)> {
   }
 
   for (unit, stance) in stances(model) {
-    before = unit.site.box(Spot { ..stance, back: stance.front, front: stance.front + side })
+    before = unit.site.box(Spot { ..stance, back: stance.front, front: stance.front + size })
     var corners = List<(Int, Int)>()
-    for x in before.low[0] - side..=before.high[0] {
-      for y in before.low[1] - side..=before.high[1] {
+    for x in before.low[0] - size..=before.high[0] {
+      for y in before.low[1] - size..=before.high[1] {
         if person(model, x, y).meets(before) { corners.push((x, y)) }
       }
     }

@@ -253,12 +253,12 @@ test "a filler is suggested beside an item in trouble, if one from the next gap 
           continue
         }
 
-        for (side, donor) in [(Hand.left, at + 1), (Hand.right, at - 1)] {
+        for (hand, donor) in [(Hand.left, at + 1), (Hand.right, at - 1)] {
           some(:gap(_)) = row.items.get(donor) else continue
-          strip = Strip { row: row_at, item: at, side, width: 1, donor }
+          strip = Strip { row: row_at, item: at, hand, width: 1, donor }
           if not only_helps(kitchen, :insert_filler(strip)) { continue }
           expect is_suggested(kitchen, change => {
-            change is :insert_filler(it) and (it.row, it.item, it.side) == (row_at, at, side)
+            change is :insert_filler(it) and (it.row, it.item, it.hand) == (row_at, at, hand)
           })
 
           offered += 1

@@ -40,16 +40,16 @@ spec fn Floor.still_blocks(self, before: Floor) -> Bool {
     and every cell in 0..@cells.size { before.cells[cell] != :blocked or @cells[cell] == :blocked }
 }
 
-spec fn are_places_on(places: Places, block: Block, side: Int) -> Bool {
-  places.x.low == block.x.low - side + 1
+spec fn are_places_on(places: Places, block: Block, size: Int) -> Bool {
+  places.x.low == block.x.low - size + 1
     and places.x.high == block.x.high
-    and places.y.low == block.y.low - side + 1
+    and places.y.low == block.y.low - size + 1
     and places.y.high == block.y.high
 }
 
-pub spec fn Floor.keeps_clear(self, obstacles: [Block], side: Int) -> Bool {
+pub spec fn Floor.keeps_clear(self, obstacles: [Block], size: Int) -> Bool {
   every obstacle in obstacles {
-    any places: Places { are_places_on(places, obstacle, side) and @blocks(places) }
+    any places: Places { are_places_on(places, obstacle, size) and @blocks(places) }
   }
 }
 
@@ -60,14 +60,14 @@ pub spec fn Floor.is_open_at(self, places: Places) -> Bool {
 }
 
 // The witness is the first of the places that lies in the open cell.
-pub proof fn open_places_are_clear(floor: Floor, places: Places, obstacles: [Block], side: Int) {
-  require floor.keeps_clear(obstacles, side), floor.is_open_at(places)
+pub proof fn open_places_are_clear(floor: Floor, places: Places, obstacles: [Block], size: Int) {
+  require floor.keeps_clear(obstacles, size), floor.is_open_at(places)
   require places.x.low < places.x.high, places.y.low < places.y.high
-  claim has_clear_place(places, obstacles, side)
+  claim has_clear_place(places, obstacles, size)
 
   prove every row: Int, column: Int {
     if floor.cell_has(row, column, places) and not floor.is_blocked(floor.index(row, column)) {
-      has_clear_place(places, obstacles, side)
+      has_clear_place(places, obstacles, size)
     }
   } by {
     spec x = max(floor.x_cuts[column], places.x.low)
@@ -78,12 +78,12 @@ pub proof fn open_places_are_clear(floor: Floor, places: Places, obstacles: [Blo
   }
 }
 
-pub spec fn is_clear_place(x: Int, y: Int, obstacles: [Block], side: Int) -> Bool {
-  every obstacle in obstacles { not is_on(x, y, side, obstacle) }
+pub spec fn is_clear_place(x: Int, y: Int, obstacles: [Block], size: Int) -> Bool {
+  every obstacle in obstacles { not is_on(x, y, size, obstacle) }
 }
 
-pub spec fn has_clear_place(places: Places, obstacles: [Block], side: Int) -> Bool {
+pub spec fn has_clear_place(places: Places, obstacles: [Block], size: Int) -> Bool {
   any x: Int, y: Int {
-    is_among(x, y, places) and is_clear_place(x, y, obstacles, side)
+    is_among(x, y, places) and is_clear_place(x, y, obstacles, size)
   }
 }

@@ -208,12 +208,12 @@ spec fn is_as_placed(housing: Housing) -> Bool {
     and are_boxes(housing.boxes, cabinet, frame, spot)
 }
 
-spec fn has_skin(boards: [Solid], cabinet: Cabinet, block: Block, side: Direction) -> Bool {
+spec fn has_skin(boards: [Solid], cabinet: Cabinet, block: Block, toward: Direction) -> Bool {
   any board in boards {
     board.part.item == cabinet.name
       and board.kind == :body
       and board.guests.is_empty()
-      and board.block == block.skin(side, cabinet.panel)
+      and board.block == block.skin(toward, cabinet.panel)
   }
 }
 

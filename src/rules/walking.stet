@@ -182,8 +182,8 @@ spec fn is_empty(places: Places) -> Bool {
   places.x.high <= places.x.low or places.y.high <= places.y.low
 }
 
-spec fn leads_to(goal: Destination, doorway: Doorstep, side: Int) -> Bool {
+spec fn leads_to(goal: Destination, doorway: Doorstep, size: Int) -> Bool {
   goal.name == doorway.name and not is_empty(goal.places) and every x: Int, y: Int {
-    is_among(x, y, goal.places) == is_in_doorway(x, y, side, doorway.block, doorway.facing)
+    is_among(x, y, goal.places) == is_in_doorway(x, y, size, doorway.block, doorway.facing)
   }
 }
