@@ -27,7 +27,7 @@ pub data Finding {
   subject: Part,
   other: Part? = none,
   measure: Measure? = none,
-  side: Text? = none,  // the wall, island or fixture across an aisle, whose nearest part is `other`
+  boundary: Text? = none,  // the wall, island or fixture across an aisle, which `other` is in
 }
 
 // Whether it has to be fixed. The claims ask `is_guideline`, so as to share no slip with this.
@@ -45,17 +45,17 @@ pub fn Finding.shortfall(self) -> Int {
 pub fn Finding.names(self, item: Str) -> Bool { @subject.item == item or @other?.item == item }
 
 // Whether two findings are about the same trouble, though perhaps not to the same degree. An aisle
-// to one side is one trouble, whichever part of that is nearest.
+// to one boundary is one trouble, whichever part of that is nearest.
 pub fn Finding.is_like(self, other: Finding) -> Bool {
   claim result == is_about(self, other.rule, other.subject, opposite_of(other))
 
   if @rule != other.rule or @subject != other.subject { return false }
-  if @rule == :aisle { @side == other.side } else { @other?.item == other.other?.item }
+  if @rule == :aisle { @boundary == other.boundary } else { @other?.item == other.other?.item }
 }
 
-// What the subject is in trouble with. That's a side for an aisle, and otherwise an item.
+// What the subject is in trouble with. That's a boundary for an aisle, and otherwise an item.
 pub spec fn opposite_of(finding: Finding) -> Text? {
-  if finding.rule == :aisle { finding.side } else { finding.other?.item }
+  if finding.rule == :aisle { finding.boundary } else { finding.other?.item }
 }
 
 // Whether the finding is that `subject` breaks the rule, by itself or with `other`.

@@ -81,17 +81,17 @@ pub data Layout {
   workplaces: List<Workplace> = [],
   doorways: List<Doorstep> = [],
   fillers: Map<(Size, Size), FillerParts> = Map(),  // by row and position in it
-  sides: Map<Text, Text> = Map(),  // the wall or the island of each row and item, by their names
+  boundaries: Map<Text, Text> = Map(),  // the wall or island of each row and item, by name
 }
 
-// The side of an aisle that something is on. A wall is one with all that's along it, and an island
-// is one with all that's in it. A fixture is on its own.
-pub fn Layout.side_of(self, item: Str) -> Text { @sides.get(item) else item }
+// The boundary of an aisle that something is part of. A wall is one with all that's along it, and
+// an island is one with all that's in it. A fixture is on its own.
+pub fn Layout.boundary_of(self, item: Str) -> Text { @boundaries.get(item) else item }
 
 pub fn lay_out(plan: Plan) -> Layout {
   claim if succeeds { is_laid_out(plan, result) }
 
-  var layout = Layout { solids: shell(plan.room), sides: sides_of(plan.rows) }
+  var layout = Layout { solids: shell(plan.room), boundaries: boundaries_of(plan.rows) }
   check_names(layout.solids.map(solid => solid.part.item) + plan.names())
   for at, fixture in plan.fixtures {
     invariant every done in plan.fixtures[..at] { has_fixture(layout, done, plan.room) }
@@ -124,19 +124,19 @@ fn check_names(names: [Text]) {
   }
 }
 
-fn sides_of(rows: [Row]) -> Map<Text, Text> {
-  claim every name, side in result {
-    any row in rows { is_in_row(name, row) and is_side_of(side, row) }
+fn boundaries_of(rows: [Row]) -> Map<Text, Text> {
+  claim every name, boundary in result {
+    any row in rows { is_in_row(name, row) and is_boundary_of(boundary, row) }
   }
 
-  var sides = Map<Text, Text>()
+  var boundaries = Map<Text, Text>()
   for row in rows {
-    side: Text = if row.at is :wall(wall) { "{wall.name} wall" } else { row.name }
-    sides[row.name] = side
-    for name in row.items.flat_map(item => item.names()) { sides[name] = side }
+    boundary: Text = if row.at is :wall(wall) { "{wall.name} wall" } else { row.name }
+    boundaries[row.name] = boundary
+    for name in row.items.flat_map(item => item.names()) { boundaries[name] = boundary }
   }
 
-  sides
+  boundaries
 }
 
 // Walls are so thick that nothing can be placed beyond one.

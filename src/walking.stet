@@ -56,7 +56,7 @@ fn check_aisles(
   stations.flat_map(station => check_sides(station, obstacles, layout, guidelines))
 }
 
-// Each side is measured on its own, so that a waiver for a post doesn't pass the island behind it.
+// Each boundary is measured on its own, so that a waiver for a post doesn't pass the island behind.
 fn check_sides(
   station: Station,
   obstacles: [Solid],
@@ -71,17 +71,18 @@ fn check_sides(
     from.free_distance(solid.block, station.facing.front, guidelines.aisle) is not none
   })
 
-  var sides = List<Text>()
+  var boundaries = List<Text>()
   for at, solid in ahead {
-    invariant every done in ahead[..at] { sides.has(layout.side_of(done.part.item)) }
+    invariant every done in ahead[..at] { boundaries.has(layout.boundary_of(done.part.item)) }
 
-    sides.push_unique(layout.side_of(solid.part.item))
+    boundaries.push_unique(layout.boundary_of(solid.part.item))
   }
 
-  findings = sides.filter_map(side => check_side(station, side, ahead, layout, guidelines))
+  findings =
+    boundaries.filter_map(boundary => check_side(station, boundary, ahead, layout, guidelines))
 
   prove every solid in ahead {
-    reports_side(findings, station, layout.side_of(solid.part.item))
+    reports_boundary(findings, station, layout.boundary_of(solid.part.item))
   }
 
   findings
@@ -89,24 +90,24 @@ fn check_sides(
 
 fn check_side(
   station: Station,
-  side: Text,
+  boundary: Text,
   obstacles: [Solid],
   layout: Layout,
   guidelines: Guidelines,
 ) -> Finding? {
   claim (result is none) == every solid in obstacles {
-    layout.side_of(solid.part.item) != side
+    layout.boundary_of(solid.part.item) != boundary
       or not is_ahead(solid, station, guidelines, guidelines.aisle)
   }
 
   claim if result is some(finding) {
     is_aisle_to(finding, station, obstacles, layout, guidelines)
-      and is_about(finding, :aisle, Part { item: station.name }, side)
+      and is_about(finding, :aisle, Part { item: station.name }, boundary)
   }
 
   check_aisle(
     station,
-    obstacles.filter(solid => layout.side_of(solid.part.item) == side),
+    obstacles.filter(solid => layout.boundary_of(solid.part.item) == boundary),
     layout,
     guidelines,
   )
@@ -148,7 +149,7 @@ pub fn check_aisle(
   claim (result is none)
     == every solid in obstacles { not is_ahead(solid, station, guidelines, guidelines.aisle) }
   claim if result is some(finding) {
-    is_aisle_of(finding, station, obstacles, guidelines) and names_its_side(finding, layout)
+    is_aisle_of(finding, station, obstacles, guidelines) and names_its_boundary(finding, layout)
   }
 
   from = stance(station, guidelines.headroom)
@@ -158,8 +159,8 @@ pub fn check_aisle(
 
   (found, other) = try ahead.min_by(((distance, _)) => distance)
   measure = Measure { needed: guidelines.aisle, found }
-  side = layout.side_of(other.item)
-  Finding { rule: :aisle, subject: Part { item: station.name }, other, measure, side }
+  boundary = layout.boundary_of(other.item)
+  Finding { rule: :aisle, subject: Part { item: station.name }, other, measure, boundary }
 }
 
 // A person has to be able to get to one of these places.

@@ -51,7 +51,7 @@ fn stances(model: Model) -> List<(Unit, Spot)> {
 
 fn obstacles(model: Model) -> List<Thing> { model.things.filter(thing => thing.stuff != :handle) }
 
-test "an aisle is reported to each side that narrows it, with its width and what's across it" {
+test "an aisle is reported to each boundary that narrows it, with its width and what's across it" {
   var narrow = 0, wide = 0, twice = 0
   for seed in 0..kitchens {
     model = Model(dollhouse(seed))
@@ -64,12 +64,12 @@ test "an aisle is reported to each side that narrows it, with its width and what
 
       var nearest = Map<Text, Int>()
       for (free, part) in ahead {
-        side = model.side_of(part.item)
-        nearest[side] = min(nearest.get(side) else free, free)
+        boundary = model.boundary_of(part.item)
+        nearest[boundary] = min(nearest.get(boundary) else free, free)
       }
 
-      for side, free in nearest {
-        expected.push("{seed}: {unit.name()} has {free} of {aisle} to {side}")
+      for boundary, free in nearest {
+        expected.push("{seed}: {unit.name()} has {free} of {aisle} to {boundary}")
       }
 
       for finding in findings.filter(each => each.subject.item == unit.name()) {
@@ -80,8 +80,9 @@ test "an aisle is reported to each side that narrows it, with its width and what
       if nearest.size > 1 { twice += 1 }
     }
 
-    actual =
-      findings.map(each => "{measured(seed, each)} to {model.side_of(each.other?.item else "")}")
+    actual = findings.map(
+      each => "{measured(seed, each)} to {model.boundary_of(each.other?.item else "")}"
+    )
     expect differences(actual, expected) == [] and actual.size == expected.size
   }
 

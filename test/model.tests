@@ -279,7 +279,7 @@ fn Model.add_leaf(
 
 // A wall is one side of an aisle with all that's along it, and an island is one with all that's in
 // it.
-pub fn Model.side_of(self, item: Str) -> Text {
+pub fn Model.boundary_of(self, item: Str) -> Text {
   unit = @units.first_where(each => each.name() == item or each.row.name == item) else return item
   if unit.row.at is :wall(wall) { "{wall.name} wall" } else { unit.row.name }
 }

@@ -17,7 +17,7 @@ import ./model { Model }
 // An aisle is one trouble for each wall, island or fixture, whichever part of that it names.
 fn trouble_of(finding: Finding, model: Model) -> Text {
   if finding.rule != :aisle { return key(finding) }
-  "aisle {finding.subject} {model.side_of(finding.other?.item else panic("an aisle has two sides"))}"
+  "aisle {finding.subject} {model.boundary_of(finding.other?.item else panic("an aisle has two sides"))}"
 }
 
 // The troubles that are new or worse, or are no longer waived.

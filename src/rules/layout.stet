@@ -133,11 +133,11 @@ spec fn is_in_row(name: Text, row: Row) -> Bool {
   name == row.name or any item in row.items { item.names().has(name) }
 }
 
-// Each island goes by its own name, and so is never on a side with another.
-spec fn is_side_of(side: Text, row: Row) -> Bool {
+// Each island goes by its own name, and so never shares a boundary with another.
+spec fn is_boundary_of(boundary: Text, row: Row) -> Bool {
   match row.at {
-    :wall(wall) => side == "{wall.name} wall"
-    :island(_) => side == row.name
+    :wall(wall) => boundary == "{wall.name} wall"
+    :island(_) => boundary == row.name
   }
 }
 

@@ -75,7 +75,7 @@ spec fn is_aisle_of(
 }
 
 // Whether the finding is about the station, and a solid that's in its aisle at the distance given,
-// with none nearer on the same side.
+// with none nearer in the same boundary.
 spec fn is_aisle_to(
   finding: Finding,
   station: Station,
@@ -87,24 +87,24 @@ spec fn is_aisle_to(
     and finding.subject == Part { item: station.name }
     and finding.measure is some(measure)
     and 0 <= measure.found < guidelines.aisle
-    and names_its_side(finding, layout)
+    and names_its_boundary(finding, layout)
     and any solid in solids {
       finding.other == solid.part
         and is_ahead(solid, station, guidelines, measure.found + 1)
         and every other in solids {
-          layout.side_of(other.part.item) != layout.side_of(solid.part.item)
+          layout.boundary_of(other.part.item) != layout.boundary_of(solid.part.item)
             or not is_ahead(other, station, guidelines, measure.found)
         }
     }
 }
 
-spec fn names_its_side(finding: Finding, layout: Layout) -> Bool {
-  finding.other is some(other) and finding.side == layout.side_of(other.item)
+spec fn names_its_boundary(finding: Finding, layout: Layout) -> Bool {
+  finding.other is some(other) and finding.boundary == layout.boundary_of(other.item)
 }
 
-// Whether the station's aisle is reported to this side of it.
-spec fn reports_side(findings: [Finding], station: Station, side: Text) -> Bool {
-  reports(findings, :aisle, Part { item: station.name }, side)
+// Whether the station's aisle is reported to this boundary.
+spec fn reports_boundary(findings: [Finding], station: Station, boundary: Text) -> Bool {
+  reports(findings, :aisle, Part { item: station.name }, boundary)
 }
 
 spec fn reports_aisle(
@@ -116,7 +116,7 @@ spec fn reports_aisle(
 ) -> Bool {
   every solid in solids {
     not is_ahead(solid, station, guidelines, guidelines.aisle)
-      or reports_side(findings, station, layout.side_of(solid.part.item))
+      or reports_boundary(findings, station, layout.boundary_of(solid.part.item))
   }
 }
 
@@ -124,7 +124,7 @@ spec fn narrows(solid: Solid, station: Station, guidelines: Guidelines) -> Bool 
   solid.kind != :handle and is_ahead(solid, station, guidelines, guidelines.aisle)
 }
 
-// Whatever narrows an aisle is reported, or something else on its side of the aisle is.
+// Whatever narrows an aisle is reported, or something else in the same boundary is.
 pub spec fn reports_every_aisle(
   findings: [Finding],
   layout: Layout,
@@ -133,14 +133,14 @@ pub spec fn reports_every_aisle(
   every station in layout.stations {
     not needs_aisle(station, layout) or every solid in layout.solids {
       not narrows(solid, station, guidelines)
-        or reports_side(findings, station, layout.side_of(solid.part.item))
+        or reports_boundary(findings, station, layout.boundary_of(solid.part.item))
     }
   }
 }
 
 // Whether the finding is about a unit that needs an aisle, and something that's in it.
 pub spec fn is_narrow_aisle(finding: Finding, layout: Layout, guidelines: Guidelines) -> Bool {
-  names_its_side(finding, layout) and any station in layout.stations {
+  names_its_boundary(finding, layout) and any station in layout.stations {
     finding.subject.item == station.name
       and needs_aisle(station, layout)
       and any solid in layout.solids {
