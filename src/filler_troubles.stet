@@ -6,7 +6,7 @@ import ./collisions { check_contact, check_overlap }
 import ./findings { Finding, is_new_or_worse }
 import ./layout { Layout, Solid, lay_out }
 import ./plan { Guidelines, Plan }
-import ./walking { check_aisle }
+import ./walking { narrowings }
 
 pub data FillerTroubles { at_fillers: List<Finding> = [], at_countertops: List<Finding> = [] }
 
@@ -51,5 +51,5 @@ fn collisions_with(part: Solid, layout: Layout) -> List<Finding> {
 
 fn aisles_narrowed_by(part: Solid, layout: Layout, guidelines: Guidelines) -> List<Finding> {
   alone = [part]
-  layout.stations.filter_map(station => check_aisle(station, alone, layout, guidelines))
+  layout.stations.flat_map(station => narrowings(station, alone, layout, guidelines))
 }

@@ -85,10 +85,20 @@ pub fn worst_of(findings: [Finding]) -> List<Finding> {
   }
 
   claim every kept in result { findings.has(kept) }
+  claim every kept in result {
+    every finding in findings {
+      not kept.is_like(finding) or kept.shortfall() >= finding.shortfall()
+    }
+  }
+
   claim are_all_guidelines(result) == are_all_guidelines(findings)
 
   var worst = List<Finding>()
   for finding in findings {
+    invariant every a in 0..worst.size {
+      every b in 0..worst.size { a == b or not worst[a].is_like(worst[b]) }
+    }
+
     if worst.find_where(kept => kept.is_like(finding)) is some(at) {
       if finding.shortfall() > worst[at].shortfall() { worst[at] = finding }
     } else {

@@ -1,7 +1,7 @@
 // Checks that there's room to stand and to walk.
 part rules/walking
 
-import ./findings { Finding, Measure, Part, are_all_guidelines, is_about, reports }
+import ./findings { Finding, Measure, Part, are_all_guidelines, reports, worst_of }
 import ./floor {
   Floor, Places, has_clear_place, is_among, is_in_doorway, is_on, open_places_are_clear,
   places_in_doorway, places_on,
@@ -39,6 +39,8 @@ pub fn check_walking(layout: Layout, room: Room, guidelines: Guidelines) -> List
   findings
 }
 
+// A station's aisle is reported to each boundary that narrows it, by the nearest part of that. So a
+// waiver for a post doesn't pass the island behind it.
 fn check_aisles(
   stations: [Station],
   obstacles: [Solid],
@@ -50,67 +52,41 @@ fn check_aisles(
   }
 
   claim every finding in result {
-    any station in stations { is_aisle_to(finding, station, obstacles, layout, guidelines) }
+    any station in stations {
+      names_the_nearest(finding, station, obstacles, layout, guidelines)
+    }
   }
 
-  stations.flat_map(station => check_sides(station, obstacles, layout, guidelines))
+  stations.flat_map(station => worst_of(narrowings(station, obstacles, layout, guidelines)))
 }
 
-// Each boundary is measured on its own, so that a waiver for a post doesn't pass the island behind.
-fn check_sides(
+// A finding for each of the obstacles that's in the station's aisle.
+pub fn narrowings(
   station: Station,
   obstacles: [Solid],
   layout: Layout,
   guidelines: Guidelines,
 ) -> List<Finding> {
-  claim reports_aisle(result, station, obstacles, layout, guidelines)
-  claim every finding in result { is_aisle_to(finding, station, obstacles, layout, guidelines) }
+  claim every solid in obstacles {
+    not is_ahead(solid, station, guidelines, guidelines.aisle)
+      or any finding in result { is_aisle_to(finding, station, solid, layout, guidelines) }
+  }
+
+  claim every finding in result {
+    any solid in obstacles { is_aisle_to(finding, station, solid, layout, guidelines) }
+  }
 
   from = stance(station, guidelines.headroom)
-  ahead = obstacles.filter(solid => {
-    from.free_distance(solid.block, station.facing.front, guidelines.aisle) is not none
+  obstacles.filter_map(solid => {
+    found = try from.free_distance(solid.block, station.facing.front, guidelines.aisle)
+    Finding {
+      rule: :aisle,
+      subject: Part { item: station.name },
+      other: solid.part,
+      measure: Measure { needed: guidelines.aisle, found },
+      boundary: layout.boundary_of(solid.part.item),
+    }
   })
-
-  var boundaries = List<Text>()
-  for at, solid in ahead {
-    invariant every done in ahead[..at] { boundaries.has(layout.boundary_of(done.part.item)) }
-
-    boundaries.push_unique(layout.boundary_of(solid.part.item))
-  }
-
-  findings =
-    boundaries.filter_map(boundary => check_side(station, boundary, ahead, layout, guidelines))
-
-  prove every solid in ahead {
-    reports_boundary(findings, station, layout.boundary_of(solid.part.item))
-  }
-
-  findings
-}
-
-fn check_side(
-  station: Station,
-  boundary: Text,
-  obstacles: [Solid],
-  layout: Layout,
-  guidelines: Guidelines,
-) -> Finding? {
-  claim (result is none) == every solid in obstacles {
-    layout.boundary_of(solid.part.item) != boundary
-      or not is_ahead(solid, station, guidelines, guidelines.aisle)
-  }
-
-  claim if result is some(finding) {
-    is_aisle_to(finding, station, obstacles, layout, guidelines)
-      and is_about(finding, :aisle, Part { item: station.name }, boundary)
-  }
-
-  check_aisle(
-    station,
-    obstacles.filter(solid => layout.boundary_of(solid.part.item) == boundary),
-    layout,
-    guidelines,
-  )
 }
 
 // A wall cabinet is used from wherever one stands for the cabinet or the countertop below it.
@@ -138,29 +114,6 @@ fn stance(station: Station, headroom: Int) -> Block {
   whole = station.block.span(axis)
   middle = Span { low: whole.low + whole.size() / 4, high: whole.high - whole.size() / 4 }
   station.block.with_span(axis, middle).with_span(:z, Span { low: 0, high: headroom })
-}
-
-pub fn check_aisle(
-  station: Station,
-  obstacles: [Solid],
-  layout: Layout,
-  guidelines: Guidelines,
-) -> Finding? {
-  claim (result is none)
-    == every solid in obstacles { not is_ahead(solid, station, guidelines, guidelines.aisle) }
-  claim if result is some(finding) {
-    is_aisle_of(finding, station, obstacles, guidelines) and names_its_boundary(finding, layout)
-  }
-
-  from = stance(station, guidelines.headroom)
-  ahead = obstacles.filter_map(solid => {
-    (try from.free_distance(solid.block, station.facing.front, guidelines.aisle), solid.part)
-  })
-
-  (found, other) = try ahead.min_by(((distance, _)) => distance)
-  measure = Measure { needed: guidelines.aisle, found }
-  boundary = layout.boundary_of(other.item)
-  Finding { rule: :aisle, subject: Part { item: station.name }, other, measure, boundary }
 }
 
 // A person has to be able to get to one of these places.

@@ -277,8 +277,8 @@ fn Model.add_leaf(
   }
 }
 
-// A wall is one side of an aisle with all that's along it, and an island is one with all that's in
-// it.
+// A wall is one boundary of an aisle with all that's along it, and an island is one with all that's
+// in it.
 pub fn Model.boundary_of(self, item: Str) -> Text {
   unit = @units.first_where(each => each.name() == item or each.row.name == item) else return item
   if unit.row.at is :wall(wall) { "{wall.name} wall" } else { unit.row.name }

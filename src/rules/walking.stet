@@ -47,54 +47,38 @@ spec fn is_ahead(solid: Solid, station: Station, guidelines: Guidelines, distanc
   )
 }
 
-// Whether the solid is in the station's aisle, `distance` away, and none of the others is nearer.
-spec fn is_nearest(
-  solid: Solid,
-  distance: Int,
-  station: Station,
-  solids: [Solid],
-  guidelines: Guidelines,
-) -> Bool {
-  0 <= distance < guidelines.aisle
-    and is_ahead(solid, station, guidelines, distance + 1)
-    and every other in solids { not is_ahead(other, station, guidelines, distance) }
-}
-
-spec fn is_aisle_of(
+// Whether the finding says that the solid is in the station's aisle, and just how far away.
+spec fn is_aisle_to(
   finding: Finding,
   station: Station,
-  solids: [Solid],
+  solid: Solid,
+  layout: Layout,
   guidelines: Guidelines,
 ) -> Bool {
   finding.rule == :aisle
     and finding.subject == Part { item: station.name }
+    and finding.other == solid.part
+    and names_its_boundary(finding, layout)
     and finding.measure is some(measure)
-    and any solid in solids {
-      finding.other == solid.part and is_nearest(solid, measure.found, station, solids, guidelines)
-    }
+    and measure.needed == guidelines.aisle
+    and 0 <= measure.found < guidelines.aisle
+    and is_ahead(solid, station, guidelines, measure.found + 1)
+    and not is_ahead(solid, station, guidelines, measure.found)
 }
 
-// Whether the finding is about the station, and a solid that's in its aisle at the distance given,
-// with none nearer in the same boundary.
-spec fn is_aisle_to(
+// Whether it says so of one of the solids, and none in the same boundary is nearer.
+spec fn names_the_nearest(
   finding: Finding,
   station: Station,
   solids: [Solid],
   layout: Layout,
   guidelines: Guidelines,
 ) -> Bool {
-  finding.rule == :aisle
-    and finding.subject == Part { item: station.name }
+  (any solid in solids { is_aisle_to(finding, station, solid, layout, guidelines) })
     and finding.measure is some(measure)
-    and 0 <= measure.found < guidelines.aisle
-    and names_its_boundary(finding, layout)
-    and any solid in solids {
-      finding.other == solid.part
-        and is_ahead(solid, station, guidelines, measure.found + 1)
-        and every other in solids {
-          layout.boundary_of(other.part.item) != layout.boundary_of(solid.part.item)
-            or not is_ahead(other, station, guidelines, measure.found)
-        }
+    and every other in solids {
+      finding.boundary != layout.boundary_of(other.part.item)
+        or not is_ahead(other, station, guidelines, measure.found)
     }
 }
 
