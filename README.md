@@ -1,41 +1,58 @@
 # Kitchen Layout Check
 
-Judges a custom kitchen plan before any wood is cut. It opens every door and drawer at its own
-height, checks the makers' clearances, the walking space and the countertop beside each work area,
-and marks the plan **sound**, **awkward** or **unbuildable**. Where a reversed hinge, a filler
-strip, an air gap or a shorter row would help, it says so. It's a library, with a small command.
+This program checks a custom kitchen plan before you price it or cut any wood. You enter the room, the
+cabinets and the appliances, with the makers' clearances and your own guidelines. It opens every door and
+drawer at its own height, and checks those clearances, the walking space and the countertop beside each
+work area. Where a reversed hinge, a filler strip, an air gap or a shorter row would help, it says so.
+It's a library, with a small command.
+
+## Checking a plan
+A plan is a JSON file. This one is [examples/corner.json](examples/corner.json), in which a drawer and an
+oven meet at a corner. Lengths are in millimeters.
+
+```json
+{
+  "room": {"width": 2400, "depth": 2400, "height": 2400},
+  "guidelines": {"aisle": 1000, "passage": 800, "open_together": "nothing"},
+  "rows": [
+    {"name": "north base", "at": {"wall": "north"}, "top": 870, "depth": 600, "items": [
+      {"type": "cabinet", "name": "corner", "width": 600},
+      {"type": "cabinet", "name": "pans", "width": 600,
+       "fronts": [{"opens": {"type": "drawer", "travel": 500}, "bottom": 700}]},
+      {"type": "gap", "width": 1200}
+    ]},
+    {"name": "west base", "at": {"wall": "west"}, "top": 870, "depth": 600, "items": [
+      {"type": "gap", "width": 1200},
+      {"type": "appliance", "name": "oven", "width": 600,
+       "fronts": [{"opens": {"type": "door", "hinge": "bottom"}, "bottom": 270,
+                   "handle": {"width": 560, "projection": 50, "bottom": 780, "top": 800}}]},
+      {"type": "gap", "width": 600}
+    ]}
+  ]
+}
+```
+
+Build the program once, and then give it the plan's file, or the plan itself on standard input.
 
     stet build
-    tmp/main examples/cottage.json    # or give the plan on standard input
+    tmp/main examples/corner.json
 
-That prints [examples/cottage.txt](examples/cottage.txt), which has lines such as:
+It prints this report:
 
-    - blocked: pan drawers (drawer 2) hits oven (door handle) after 40 mm, but has to open 500 mm
-    - Hinge front 1 of cups on the right. The plan is still unbuildable.
+```text
+The plan is unbuildable.
 
-A row that's short by no more than the widest of `filler_widths` gets a filler. One that's too long by
-no more than that is shortened at one gap, filler or cabinet, if that makes no fault new or worse:
+Must be fixed:
+- blocked: pans (drawer) hits oven (door handle) after 20 mm, but has to open 500 mm
 
-    - Shorten north base by 12 mm, and take that from pots. The plan is then sound.
+Suggestions, each tried on its own:
+- Put a 50 mm filler left of pans, and take that from the 1200 mm gap (item 3). The plan is then sound.
+    cures blocked: pans (drawer) hits oven (door handle) after 20 mm, but has to open 500 mm
+```
 
-A plan doesn't say which clearance belongs to a hinge. So an appliance's door is never reversed, built in
-or not, if its largest left and largest right clearances differ. A side with none counts as 0.
-
-Each suggestion is tried on its own. For one set of changes that work together, add `--mend`:
-
-    tmp/main --mend examples/u_shape.json
-
-That makes the best suggestion, judges the changed plan, and goes on until none is left. It prints
-[the changes, the rows as mended and the mended plan's report](examples/u_shape_mended.txt), and exits
-by that plan's verdict. With nothing to change, it prints the plain report alone. Each change takes
-about as long as a plain report does.
-
-With `--mend`, `--save FILE` also writes the mended plan, to read, edit and check again. Each narrowed
-cabinet has its `min_width` there. It never replaces a file, and prints no report if it can't save.
-
-It exits with 0 for sound, 3 for awkward, 4 for unbuildable, 2 for a plan that can't be read or
-contradicts itself, or for `--save` without `--mend`, and 1 if the plan wasn't saved or the output was
-lost.
+A plan is **unbuildable** if something must be fixed, and **awkward** if it only breaks a guideline. It's
+**sound** if nothing was found, or the customer has waived all that was. Before you cut from a sound plan,
+read the [known limits](#known-limits). Each line of a report begins with one of these rules:
 
 | Rule | What was found | Can it be waived? |
 |-|-|-|
@@ -49,6 +66,31 @@ lost.
 | `passage` | The way to something, or what's left of a doorway, is too narrow | Yes |
 | `countertop` | There's too little free countertop beside a work area | Yes |
 
+The command exits with 0 for a sound plan, 3 for an awkward one and 4 for an unbuildable one. It exits
+with 2 if the plan can't be read or contradicts itself, or if `--save` is given without `--mend`. It exits
+with 1 if the plan wasn't saved or the output was lost.
+
+## Mending a plan
+Each suggestion in a report is tried on its own. For one set of changes that work together, add `--mend`:
+
+    tmp/main --mend examples/u_shape.json
+
+That makes the best suggestion, judges the changed plan, and goes on until none is left. It prints
+[the changes, the rows as mended and the mended plan's report](examples/u_shape_mended.txt), and exits
+by that plan's verdict. With nothing to change, it prints the plain report alone. Each change takes
+about as long as a plain report does. The plan may still be unbuildable, even where changes by hand
+would cure it.
+
+With `--mend`, `--save FILE` also writes the mended plan, for you to read, edit and check again. Each
+narrowed cabinet has its `min_width` there. It never replaces a file, and prints no report if it can't save.
+
+A row that's short by no more than the widest of `filler_widths` gets a filler that's cut to fit. One
+that's too long by no more than that is shortened at one gap, filler or cabinet. Neither is done if it
+makes a fault (something that must be fixed) new or worse.
+
+A plan doesn't say which clearance belongs to a hinge. So an appliance's door is never reversed, built in
+or not, if its largest left and largest right clearances differ. A side with none counts as 0.
+
 ## Known limits
 **A plan can be called sound in these cases, so look for yourself.**
 - The countertop stops at a cabinet that's any taller than its row, even by 1 mm, and the report doesn't
@@ -57,7 +99,8 @@ lost.
 - A cabinet is taken to have no board at an end that its appliance sticks out of or is level with, however
   little of the appliance is inside. So a narrow door may swing through that end, and no clearance is
   measured to it.
-- The clearance above an appliance that hangs under its cabinet isn't measured to that cabinet.
+- The clearance above an appliance that hangs under its cabinet isn't measured to that cabinet's
+  underside.
 - Any built-in appliance that has no fronts and reaches the countertop's surface is taken for a hob, so an
   oven that's entered that way passes in an opening that's too narrow for it.
 - A `passage` waiver for the first doorway passes every narrow passage in the room, unless it also names an
@@ -89,7 +132,8 @@ lost.
   or an item with one of them is refused with `another item has this name`.
 
 ## Writing a plan
-Start from [examples/cottage.json](examples/cottage.json). Lengths are whole millimeters. Every
+Start from [examples/cottage.json](examples/cottage.json), a fuller plan whose report is
+[examples/cottage.txt](examples/cottage.txt). Lengths are whole millimeters. Every
 `bottom` and `top` is a height above the floor. Left and right are as you face the cabinets. `x` and
 `y` are distances from the west and the north wall. Each name has to be different. Fields in
 brackets may be left out.

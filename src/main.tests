@@ -8,6 +8,9 @@ const cottage_report: [u8] = embed "../examples/cottage.txt"
 const u_shape: [u8] = embed "../examples/u_shape.json"
 const u_shape_mended: [u8] = embed "../examples/u_shape_mended.txt"
 
+const corner: [u8] = embed "../examples/corner.json"
+const readme: [u8] = embed "../README.md"
+
 const one_wall = `
   {
     "room": {"width": 1200, "depth": 2000, "height": 2400},
@@ -33,6 +36,15 @@ test "a plan is read from a file or from standard input" with scenarios {
     sound = CommandResult { stdout: "The plan is sound.\n" }
     expect run_command("plan.json") == sound
     expect run_command("", input: one_wall) == sound
+  })
+}
+
+test "the README shows a whole plan, and just the report that it gets" with scenarios {
+  with_tool(() => {
+    ran = run_command("", input: corner)
+    expect ran.exit_code == 4
+    expect readme.contains(concat(["```json\n", corner, "```\n"]))
+    expect readme.contains("```text\n{ran.stdout}```\n")
   })
 }
 
