@@ -12,7 +12,7 @@ Each exception is among the known limits in README.md.
    that it passes through.
 4. A plan is never passed if an appliance lacks a clearance that its maker requires, whatever the
    customer has waived. *Exception:* a clearance isn't measured to the end of its cabinet that the
-   appliance sticks out of or is level with, or to a cabinet that it's wholly above or below.
+   appliance sticks out of or is level with, or to the underside that it hangs from.
 5. A plan is never passed with an appliance that doesn't fit, whatever is waived. That's one, other than
    a hob, that's too big for its housing's opening, or a covered one that ends within the countertop's
    thickness, or a built-in one that has a drawer's box of its cabinet in it or in its required
@@ -42,8 +42,6 @@ Each exception is among the known limits in README.md.
   entered.
 - Whether a door or drawer is blocked is judged with everything else shut, but for the doors that
   hide it.
-- A plan whose findings are all waived is sound. The report still lists what was excused, and for
-  whom.
 - Things that only touch don't collide. There's no built-in tolerance for a wall that's out of true.
 - No length may be over a kilometer.
 - A wall with no row is bare. A row that doesn't add up is still laid out from its left end, and
@@ -61,7 +59,8 @@ Each exception is among the known limits in README.md.
   clearances are measured to that cabinet's shut fronts, and to its sides, top and bottom. The
   cabinet's back is open.
 - A built-in appliance that rises to the countertop's surface from below is let into it, and into any
-  countertop that meets that one at the same height. Every other countertop counts against it.
+  countertop that meets that one at the same height. Every other countertop counts against it. One
+  that's let in and has no fronts is a hob, whatever its name or work area.
 - A plan is refused if a built-in appliance is wholly in front of its cabinet, or is above or below
   it without touching it or its countertop.
 - If a built-in appliance shares some height with its cabinet, its doors and drawers have to get past
@@ -72,7 +71,7 @@ Each exception is among the known limits in README.md.
   that are in front of some of it, and further out, stand open for it. An open door is 1 mm thick, on
   the inside of its hinge. It's shut for the appliance's clearances and for every other front.
 - Doors that are side by side hide a front however wide the gap between them. One above the other, they
-  have to meet. A hiding door whose `needs` is under 90° counts as shut, so the front may clash with it.
+  have to meet. A front may clash with a hiding door that counts as shut.
 - An appliance's handle or body that comes even 1 mm through a shut cupboard door gives `blocked`, for
   that door.
 - Where a built-in appliance's front stands out of its cabinet, all of that front is in the way, and
@@ -88,8 +87,8 @@ Each exception is among the known limits in README.md.
 - An aisle is measured out from the countertop's edge, across the middle half of an item's fronts,
   to whatever is below the headroom and isn't a handle. Each fixture that narrows it is reported, and
   so is the nearest part of each island, and of each wall with all that's along it. A cabinet with no
-  fronts, appliance or work area needs none. *Exception:* a unit under another row's countertop is measured
-  from its own face, and so has 0 mm to that countertop's overhang.
+  fronts, appliance or work area needs none. *Exceptions:* another row's countertop over a unit, or
+  something deeper that's just above or below it, is taken to be across its aisle.
 - A unit needs no aisle or passage if some of its own body, within the width of its fronts, is above a
   countertop or another unit's body. So it's still checked if it's only above a cabinet with no fronts,
   appliance, work area or countertop, or is above something only beside its own fronts. Neither a
@@ -102,7 +101,7 @@ Each exception is among the known limits in README.md.
   An `aisle` or a `passage` of 0 turns that check off.
 - A doorway can be used only where that square stands against its wall, either wholly within the
   doorway's width or covering all of it. The walk starts from such a place, and has to reach one at
-  each other doorway.
+  each other doorway. Every `passage` finding names where the walk starts.
 - Countertop at any height counts as beside a work area, even a top on the wall cabinets.
 - Countertop is measured in a straight line through the middle of a work area. It runs into a corner
   but not around it, and ends at a sink, a hob or anything that stands on it and comes out past that
@@ -111,7 +110,8 @@ Each exception is among the known limits in README.md.
   tall housing's side, or a wider hob above. A plan is refused if one of its work areas has no
   countertop guideline. *Exception:* whatever rests on a top on the wall cabinets, even the ceiling, takes
   up the countertop below.
-- A waiver covers findings in which its item is either party. One that excuses nothing is listed.
+- A waiver covers findings in which its item is either party. The report lists what was excused, and
+  for whom, and each waiver that excuses nothing.
 - Suggestions are made only for items that an unwaived finding names, one change at a time. A change
   may break a guideline only to cure something unbuildable, and then the report says so.
 - For cures and causes, a unit's aisle to one wall, island or fixture is one finding, whichever part of
@@ -127,11 +127,10 @@ Each exception is among the known limits in README.md.
   passes to any that's left in front of the same unit, on whichever side.
 - A filler's width comes from the nearest gap or filler, or the nearest cabinet that can spare it.
   A cabinet keeps its least width and room for its fronts and handles. Appliances, their housings,
-  doorways and windows keep all their width. Doorways and windows never move. A row that's short by no
-  more than the widest filler gets one that's cut to fit.
-- A row that's too long by no more than the widest filler gets one shortening, even on an island. It's
-  listed where a short row's filler would be, ahead of the row's other suggestions. All of the excess
-  comes off one item, and what's to the right of that moves left. A gap or a filler that's used up goes.
+  doorways and windows keep all their width. Doorways and windows never move.
+- A long row gets just one shortening, even on an island. It's listed where a short row's filler would be,
+  ahead of the row's other suggestions. What's to the right of the item that's cut moves left, and a gap
+  or a filler that's used up goes.
 - A shortening is tried from the row's widest gap, then its widest filler, then its widest cabinet. Of two
   that are as wide, it's the one further right. The one that's offered cures the most faults, then was
   tried first, whatever guidelines it cures or breaks. No more are tried, even if none of the three helps.

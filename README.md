@@ -199,99 +199,38 @@ fn buildable(plan: Plan) -> Plan? {
 ```
 
 ## What's proved, and what's tested
-The proofs are about every plan that gets a verdict. That a valid plan gets one is only tested.
-Some proofs assume that names differ, and refusing a repeated name is only tested. The millimeters and
-degrees that a report prints are only tested too.
+What's proved holds for every plan that gets a verdict. What's only tested has been tried on examples, and
+most of it on thousands of made-up kitchens too. The [known limits](#known-limits) apply to both.
 
-**From the entered numbers to the verdict,** it's proved that no plan is passed:
-- With a built-in appliance that's too wide for its housing's opening, or that ends within the top or
-  bottom board. It may still be taller or deeper than the housing. This leaves out one that's wholly
-  above or below its cabinet, and a hob, which is any that has no fronts and reaches the countertop's
-  surface.
-- With a drawer's box in a built-in appliance of its cabinet, or in that appliance's clearance.
+**These things are proved.** Some of them rest on jobs in the next list.
+- Each wall, cabinet, appliance, door, drawer and handle is put where your numbers say.
+- Whatever is waived, a plan is unbuildable if a row doesn't add up to its wall, two things overlap,
+  something is in a maker's clearance, or a door or drawer is found to stop short.
+- Whether a drawer meets something on its way out is found to the millimeter.
+- No plan passes with an appliance, other than a hob, that's too wide for the opening that it's in. Nor
+  does one pass with a drawer's box in its cabinet's own appliance, or in that one's clearance.
+- Drawers and side-hung doors are never said to hit something at another height.
+- The report lists each narrow aisle in front of a unit that needs one, each work area that's short of
+  countertop, and each doorway that leaves too little room to stand in.
+- A plan is sound only if all that's listed is waived, and a waiver excuses only the guideline that it names.
+- A suggestion spoils no row that adds up, and takes no cabinet below its least width.
+- A mend ends, keeps your waivers, and leaves no listed fault new or worse.
 
-**Placing.** It's proved that each wall, fixture, cabinet, appliance, filler, countertop, doorway,
-work area, door, drawer, hinge, handle and clearance is placed where the entered numbers say, and so
-are the panels and the drawers' boxes around a built-in appliance. These are only tested:
-- That nothing else is placed.
-- Which parts may touch, such as an oven and its housing, or a hob and the countertops it's let into.
-- That a built-in appliance is refused unless it's at its cabinet, and a `box_top` unless it's within
-  its front.
-- The edges of a built-in appliance's front.
-- Which of a cabinet's boards, fronts and handles are in the way of its own appliance's doors and
-  drawers, which doors stand open for those, and where they then are. Also that its whole body is in
-  their way, if the appliance is wholly above or below it.
-- That a cabinet's shut fronts count against its appliance's clearances.
-- Which units need room in front of them, how wide and deep each is taken to be for that, and which part
-  is its body. So it's only tested that a plinth never hides an aisle.
-- Which wall or island each part is counted with, in an aisle.
+**Each suggestion is checked on every run,** by judging the plan with that change made. It's proved that one
+is offered only if it cures something, and makes no listed fault new or worse.
 
-**Of the placed parts,** the rules below are proved. They rely on finding where a door swings, and
-whether two fronts' paths cross, and both of those are only tested.
-- A plan is unbuildable just when a row doesn't add up exactly to its wall, two things overlap, an
-  appliance runs into a drawer's box or a panel that it has to fit, something is inside a required
-  clearance, or a door or drawer is found to stop short. No waiver changes that.
-- An appliance that's inside its cabinet runs into a panel just when it doesn't fit the opening.
-- Whether a drawer meets something within its travel is found exactly, to the millimeter.
-- An aisle is listed just when something other than a handle is too near the middle half of a unit's
-  fronts. Each fixture, island or wall that narrows it is listed. This leaves out a unit whose own body
-  is above a countertop or another unit's body.
-- A work area is listed just when too little countertop is free on a line through its middle. An
-  appliance that's let in takes some up even when it's flush, though which ones are let in is only tested.
-  The line takes no account of height. A top on the wall cabinets counts as countertop, and whatever
-  rests on that top counts as taking up the countertop below.
-- A doorway is listed unless a square as wide as the passage can stand in it, clear of everything
-  below the headroom but handles. Whether the square can walk there, or to a unit, is only tested.
-- A knock is listed just when a door is found to hit something after it's open far enough. A clash is
-  listed just when two fronts that have to be open together are found to cross. No front clashes with
-  a door that stands open for it.
-- Every overlap, blocked front, knock and clash that's listed is between two things that share some
-  height, unless it's about a door that drops or lifts. The heights that those pass are only tested.
-- A plan is sound just when everything that's listed is waived. A waiver excuses only the guideline
-  that it names, in findings where its item is either party. Every `passage` finding names the first
-  doorway, so a waiver for that doorway, with no `other`, excuses them all.
+**These jobs are only tested:**
+- Finding where a door swings, and whether two doors or drawers get in each other's way.
+- Deciding which parts may touch, such as a hob and its countertop, and which parts of a cabinet are in
+  the way of its own appliance's doors, drawers and clearances.
+- Deciding which units need an aisle, how wide and deep they are for that, and which wall or island is
+  across it.
+- Finding whether a person can walk through the room.
+- Measuring how bad a fault is, finding what a new filler is in the way of, and choosing the best change.
+- Leaving doorways, windows and appliances as they were entered when a change is made.
+- Reading a plan, refusing a bad one, giving a good one its verdict or its mend, and saving it.
+- Printing the report, with its millimeters and degrees.
 
-**Suggestions** are checked on every call, by judging a copy of the plan with the change made. It's
-proved that `suggest` returns none that fails this check:
-- It has the copy's verdict, and cures at least one finding that isn't waived. All that it calls cured
-  is gone. For an aisle, the unit then has none listed to any part of that wall, island or fixture.
-- No fault (a finding that must be fixed) is new or worse. Its causes are just the broken guidelines that
-  are new or worse, or have lost their waivers. That compares the listed findings, which give only a
-  part's worst contact with each item. How bad a finding is, and so what counts as worse, is only tested.
-- It has causes only if it cures a fault.
-- It gets no filler into a fault, and no trouble that it calls cured has passed to a filler or
-  the countertop over one. Finding the troubles of each filler and its countertop is only tested.
-
-It's also proved that:
-- A reversed hinge, or a filler or a gap beside an item, leaves each row adding up to what it did.
-- Only a row that's too long is shortened, and it then adds up to its wall.
-- No change takes a cabinet below its least width.
-- No suggestion reverses a door of an appliance whose largest left and right clearances differ.
-
-The rest of what a change does is only tested, such as leaving doorways and windows where they are, and
-appliances and their clearances as they were entered. So is that a helpful change is offered, and which
-one that is.
-
-**A mend** is proved to end. That it ends with a plan, and not in a panic, is only tested. It's proved
-of that plan that:
-- No fault is new or worse than as entered, every row that added up still does, and the waivers are the
-  same.
-- Each row that it shortened was too long as entered, and adds up to its wall.
-- Each cabinet is still in its row, has the least width that it was entered with, and is at least that
-  wide.
-- Its judgment is the one that it gets afresh, and the program has nothing more to suggest, so mending
-  it again changes nothing. It may still be unbuildable, even where changes by hand would cure it.
-- If the text that's written for it is read back, that gives the very same plan. That the text is
-  accepted, and that it's what `--save` writes, whole and never over a file, are only tested.
-
-Which suggestion is the best, and what a mend prints, are only tested.
-
-**Tests.** Thousands of drawn kitchens, with every kind of part, are compared with a model that works
-from the entered numbers: where each part stands, each overlap, clearance and contact, each aisle,
-passage and countertop, and the distances that are reported. They're also turned to each wall, waived
-and changed by hand, and some are given a smaller room, mended, saved and read back. Clashes are
-compared with a point-by-point model of two parts. Reading a plan and the report's wording are only
-tested, on examples.
-
-The rules that the claims state are in src/rules/ or beside their checks, and the steps between them
-are in src/proofs/.
+More is proved than is listed here. A programmer can see it all with `stet prove --list-claims`. The rules
+that the claims state are in src/rules/ or beside their checks, and the steps between them are in
+src/proofs/. The tests compare made-up kitchens with a model that works straight from the entered numbers.
