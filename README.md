@@ -202,7 +202,7 @@ fn buildable(plan: Plan) -> Plan? {
 What's proved holds for every plan that gets a verdict. What's only tested has been tried on examples, and
 most of it on thousands of made-up kitchens too. The [known limits](#known-limits) apply to both.
 
-**These things are proved.** Some of them rest on jobs in the next list.
+**These things are proved.** Some of them rest on the jobs that are only tested.
 - Each wall, cabinet, appliance, door, drawer and handle is put where your numbers say.
 - Whatever is waived, a plan is unbuildable if a row doesn't add up to its wall, two things overlap,
   something is in a maker's clearance, or a door or drawer is found to stop short.
@@ -227,7 +227,7 @@ is offered only if it cures something, and makes no listed fault new or worse.
   across it.
 - Finding whether a person can walk through the room.
 - Measuring how bad a fault is, finding what a new filler is in the way of, and choosing the best change.
-- Leaving doorways, windows and appliances as they were entered when a change is made.
+- Keeping doorways and windows in place, and appliances' sizes and clearances as entered, through a change.
 - Reading a plan, refusing a bad one, giving a good one its verdict or its mend, and saving it.
 - Printing the report, with its millimeters and degrees.
 
