@@ -83,6 +83,8 @@ pub fn mend(entered: Plan) -> Mending {
     // No fault is worse than as entered, and nothing is new since a fault was last cured.
     invariant has_no_worse_fault(at_first, now)
       and every finding in now { has_like(latest, finding) }
+
+    // The rows and the waivers are held to the plan as entered, and not just to the last one.
     invariant spares_rows(entered, plan) and plan.waivers == entered.waivers
 
     spec before = plan

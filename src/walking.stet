@@ -27,6 +27,8 @@ pub fn check_walking(layout: Layout, room: Room, guidelines: Guidelines) -> List
   goals = destinations(layout, stations, guidelines)
   findings = check_aisles(stations, obstacles, layout, guidelines)
     + check_passage(goals, blocks, room, guidelines.passage)
+
+  // The walk leaves out nothing that's in a person's way.
   prove every solid in layout.solids {
     not is_in_the_way(solid, guidelines) or blocks.has(solid.block)
   }
