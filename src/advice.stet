@@ -3,7 +3,6 @@ part weighing, rules/advice
 
 import ./changes { Change, Cut, Ending, may_be_rehung, reversals }
 import ./filler_troubles { FillerTroubles, new_filler_troubles }
-import ./row_edits { Hand, Strip, donors, take_width }
 import ./findings {
   Finding, Part, Verdict, are_all_guidelines, faults_in, has_fault, has_like, is_new_or_worse,
 }
@@ -11,6 +10,7 @@ import ./kitchen { Judgment, judge }
 import ./layout { lay_out }
 import ./lengths { adds_up, check_row, excess_of }
 import ./plan { Appliance, Length, Plan }
+import ./row_edits { Hand, Strip, donors, take_width }
 
 // What one change would do on its own. Two suggestions may be alternatives.
 pub data Suggestion {

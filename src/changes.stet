@@ -1,6 +1,6 @@
 // The small changes to a plan that may be suggested.
-import ./row_edits { Strip, insert_strip, keeps_least_width, keeps_least_widths, take_width }
 import ./plan { Appliance, Door, Filler, Front, HingeSide, Item, Length, Plan, Side }
+import ./row_edits { Strip, insert_strip, keeps_least_width, keeps_least_widths, take_width }
 
 pub type Change =
   | reverse_hinge(Reversal)

@@ -2,11 +2,11 @@
 part proofs/mending
 
 import ./advice { Suggestion, loses_a_fault, makes_headway, really_helps, suggest }
-import ./row_edits { keeps_least_widths }
 import ./findings { Finding, Verdict, faults_in, has_like }
 import ./kitchen { Judgment, judge }
 import ./lengths { adds_up, excess_of }
 import ./plan { Plan }
+import ./row_edits { keeps_least_widths }
 
 pub data Mending {
   was: Verdict,

@@ -1,6 +1,6 @@
 import ./changes { Change, Cut, Ending, Reversal }
-import ./row_edits { Strip }
 import ./findings { Finding, Part, Rule }
+import ./row_edits { Strip }
 
 const hinge = Change.reverse_hinge(Reversal { item: "pots", front: 0, hinge: :left })
 

@@ -1,11 +1,11 @@
 // Puts a judgment into words for the carpenter.
 import ./advice { Suggestion }
 import ./changes { Change }
-import ./row_edits { Strip }
 import ./findings { Finding, Measure, Part, Verdict }
 import ./kitchen { Judgment }
 import ./mending { Mending }
 import ./plan { Item, Plan, Row, Waiver }
+import ./row_edits { Strip }
 
 pub fn report_text(plan: Plan, judgment: Judgment, suggestions: [Suggestion] = []) -> Text {
   var text = "The plan is {judgment.verdict.name}.\n"

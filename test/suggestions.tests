@@ -1,10 +1,10 @@
 // Every suggestion for a drawn kitchen, against the same change made by hand.
 import /src/advice { Suggestion, suggest }
 import /src/changes { Change, Reversal }
-import /src/row_edits { Hand, Strip }
 import /src/findings { Finding }
 import /src/kitchen { judge }
 import /src/plan { Appliance, Cabinet, Clearance, Door, Front, Item, Plan, Waiver }
+import /src/row_edits { Hand, Strip }
 import /src/samples { base_row, gap, knob, room_with }
 import ./by_hand {
   changed, changed_by_name, is_fault, is_lopsided, key, labels_of_fillers, least_width,
