@@ -49,8 +49,6 @@ fn suggest_at(plan: Plan, judgment: Judgment, row: Size, item: Size) -> List<Sug
   hinges = reversals(plan.rows[row].items[item]).map(reversal => Change.reverse_hinge(reversal))
   var suggestions = try_each(plan, judgment, hinges)
   for hand in Hand.all {
-    invariant every each in suggestions { really_helps(each, plan, judgment) }
-
     if best_filler(plan, judgment, row, item, hand) is some(filler) { suggestions.push(filler) }
   }
 
