@@ -128,6 +128,11 @@ pub fn Block.free_distance(self, obstacle: Block, toward: Direction, limit: Int)
   }
 
   if not @beyond(toward, limit).overlaps(obstacle) { return none }
+  @distance_to(obstacle, toward)
+}
+
+// How far beyond one of the block's faces the obstacle begins, or 0 if it begins before that.
+pub fn Block.distance_to(self, obstacle: Block, toward: Direction) -> Int {
   max(obstacle.span_toward(toward).low - @span_toward(toward).high, 0)
 }
 

@@ -79,8 +79,10 @@ pub fn narrowings(
   }
 
   from = stance(station, guidelines.headroom)
+  aisle = from.beyond(station.facing.front, guidelines.aisle)
   obstacles.filter_map(solid => {
-    found = try from.free_distance(solid.block, station.facing.front, guidelines.aisle)
+    if not aisle.overlaps(solid.block) { return none }
+    found = from.distance_to(solid.block, station.facing.front)
     Finding {
       rule: :aisle,
       subject: Part { item: station.name },
